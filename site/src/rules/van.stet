@@ -1,0 +1,44 @@
+// The parts of the van that the cushions have to fit.
+import json { Json }
+import ./geometry { Rect }
+import ./measures { Extent, Length, Outline, cm }
+
+pub table Kind | label: Str | height_label: Str | usual_height: Length {
+  seat         | "Seat"     | "Bench height"    | 380
+  backrest     | "Backrest" | "Least height"    | 280
+  cupboard     | "Cupboard" | "Height"          | 850
+}
+
+pub Kind is Json
+
+// The height of a seat or a cupboard is measured from the floor, without any cushion. A backrest is
+// a strip where cushions should stand, and its height is how tall they have to be.
+pub data Fixture is Json { kind: Kind, name: Text, outline: Outline, height: Length }
+
+pub fn Fixture.rect(self) -> Rect { @outline.rect() }
+
+pub fn Fixture.title(self) -> Text {
+  if @name.is_blank() { @kind.label } else { @name }
+}
+
+// The whole of the bed's base, with the height of the table or boards that fill in between benches.
+pub data Platform is Json { outline: Outline, height: Length }
+
+pub data Van is Json { length: Length, width: Length, platform: Platform, fixtures: List<Fixture> }
+
+pub fn Van.floor(self) -> Rect { Rect.at(0, 0, @length, @width) }
+pub fn Van.bed(self) -> Rect { @platform.outline.rect() }
+
+pub fn Van.rects_of(self, kind: Kind) -> List<Rect> {
+  @fixtures.filter(it => it.kind == kind).map(it => it.rect())
+}
+
+// Any storage space, by its inside measures.
+pub data Locker is Json { name: Text, length: Length, width: Length, height: Length }
+
+pub fn Locker.title(self) -> Text {
+  if @name.is_blank() { "Storage" } else { @name }
+}
+
+pub fn Locker.room(self) -> Extent { Extent { x: @length, y: @width, z: @height } }
+pub fn Locker.size_text(self) -> Text { "{cm(@length)} × {cm(@width)} × {cm(@height)} cm" }
