@@ -1,0 +1,220 @@
+// Whether the cushions make a bed: one with no gap, and no step, beyond the chosen limits.
+import ./cushion { Letter }
+import ./fit
+import ./gaps
+import ./geometry { Rect, uncovered }
+import ./plan { Piece, Plan }
+import ./van { Van }
+
+// A level part of the bed's base, with its height from the floor.
+data Level { rect: Rect, height: Int }
+
+// A level part of one cushion's top, with its height from the floor.
+pub data Patch { letter: Letter, rect: Rect, height: Int }
+
+// Whether the bed's base is at this height at this point. The base is the platform, except where a
+// bench is higher.
+pub spec fn is_base_at(van: Van, x: Int, y: Int, height: Int) -> Bool {
+  opaque
+
+  van.bed().has(x, y)
+    and height >= van.platform.height
+    and (height == van.platform.height or any it in van.fixtures {
+      it.kind is :seat and it.rect().has(x, y) and it.height == height
+    })
+    and every it in van.fixtures {
+      if it.kind is :seat and it.rect().has(x, y) { it.height <= height }
+    }
+}
+
+// Whether the top of the mattress is at this height at this point.
+pub spec fn is_top_at(plan: Plan, x: Int, y: Int, height: Int) -> Bool {
+  opaque
+
+  any piece in plan.in_use(:night) {
+    piece.is_flat()
+      and piece.rect().has(x, y)
+      and is_base_at(plan.van, x, y, height - piece.cushion.size.thickness)
+  }
+}
+
+// Whether a square just wider than the gap limit would drop through the mattress at this point.
+pub spec fn is_gap_at(plan: Plan, x: Int, y: Int) -> Bool {
+  (bed, limit) = (plan.van.bed(), plan.limits.gap)
+  bed.left <= x
+    and x + limit < bed.right
+    and bed.top <= y
+    and y + limit < bed.bottom
+    and every piece in plan.in_use(:night) {
+      rect = piece.rect()
+      not piece.is_flat()
+        or rect.right <= x
+        or x + limit < rect.left
+        or rect.bottom <= y
+        or y + limit < rect.top
+    }
+}
+
+pub spec fn has_no_gap(plan: Plan) -> Bool {
+  every x: Int, y: Int { not is_gap_at(plan, x, y) }
+}
+
+// Any two points count, and not just neighbours, so small steps can't add up to a slope.
+pub spec fn is_level(plan: Plan) -> Bool {
+  every x: Int, y: Int, height: Int {
+    if is_top_at(plan, x, y, height) { is_nowhere_below(plan, height - plan.limits.step) }
+  }
+}
+
+pub spec fn is_nowhere_below(plan: Plan, floor: Int) -> Bool {
+  opaque
+
+  every x: Int, y: Int, height: Int {
+    if is_top_at(plan, x, y, height) { height >= floor }
+  }
+}
+
+pub fn passes(plan: Plan) -> Bool {
+  claim result
+    == (has_no_gap(plan)
+      and is_level(plan)
+      and is_wide_enough(plan)
+      and fit.misfits(plan, :night).is_empty())
+
+  // Whatever the limits are, nobody is told that bare boards are a bed.
+  claim if result {
+    any piece in plan.in_use(:night) { piece.is_flat() and piece.rect().overlaps(plan.van.bed()) }
+  }
+
+  // If nothing lay on the bed, there would be a gap in its corner.
+  prove if has_no_gap(plan) { not is_gap_at(plan, plan.van.bed().left, plan.van.bed().top) }
+  is_wide_enough(plan)
+    and find_gaps(plan).is_empty()
+    and height_difference(plan) <= plan.limits.step
+    and fit.misfits(plan, :night).is_empty()
+}
+
+// On a platform no wider than the gap limit, no gap could be found even with nothing on it.
+pub fn is_wide_enough(plan: Plan) -> Bool {
+  min(plan.van.bed().length(), plan.van.bed().width()) > plan.limits.gap
+}
+
+pub fn mattress(plan: Plan) -> List<Piece> { plan.in_use(:night).filter(piece => piece.is_flat()) }
+
+pub fn find_gaps(plan: Plan) -> List<Rect> {
+  claim result.is_empty() == has_no_gap(plan)
+
+  gaps.find(plan.van.bed(), mattress(plan).map(piece => piece.rect()), plan.limits.gap)
+}
+
+// How far the mattress's highest point is above its lowest.
+pub fn height_difference(plan: Plan) -> Int {
+  claim (result <= plan.limits.step) == is_level(plan)
+
+  patches = surface(plan)
+  highest = patches.max_by(patch => patch.height) else return 0
+  lowest = patches.min_by(patch => patch.height) else return 0
+  proof within_step(plan, highest, lowest)
+  highest.height - lowest.height
+}
+
+proof fn within_step(plan: Plan, high: Patch, low: Patch) {
+  require is_top_at(plan, high.rect.left, high.rect.top, high.height)
+  require is_top_at(plan, low.rect.left, low.rect.top, low.height)
+  claim if is_level(plan) { high.height - low.height <= plan.limits.step }
+
+  prove if is_level(plan) { is_nowhere_below(plan, high.height - plan.limits.step) }
+}
+
+pub fn surface(plan: Plan) -> List<Patch> {
+  claim every patch in result { not patch.rect.is_empty() }
+  claim every x: Int, y: Int, height: Int {
+    is_top_at(plan, x, y, height) == result.any(it => it.rect.has(x, y) and it.height == height)
+  }
+
+  (pieces, levels) = (plan.in_use(:night), base(plan.van))
+  patches = pieces.flat_map(piece => patches_of(piece, levels))
+  prove every x: Int, y: Int, height: Int {
+    if is_top_at(plan, x, y, height) {
+      patches.any(it => it.rect.has(x, y) and it.height == height)
+    }
+  } by {
+    if pieces.first_where(
+      piece => piece.is_flat()
+        and piece.rect().has(x, y)
+        and is_base_at(plan.van, x, y, height - piece.cushion.size.thickness)
+    ) is some(piece) {
+      prove patches_of(piece, levels).any(it => it.rect.has(x, y) and it.height == height)
+    }
+  }
+
+  patches
+}
+
+// Foam follows what's under it, so a cushion that lies across two levels has a step of its own.
+fn patches_of(piece: Piece, levels: [Level]) -> List<Patch> {
+  claim every patch in result { not patch.rect.is_empty() }
+  claim every x: Int, y: Int, height: Int {
+    result.any(it => it.rect.has(x, y) and it.height == height)
+      == (piece.is_flat()
+        and piece.rect().has(x, y)
+        and levels.any(
+          it => it.rect.has(x, y) and it.height == height - piece.cushion.size.thickness
+        ))
+  }
+
+  if not piece.is_flat() { return [] }
+  levels
+    .map(level => Patch {
+      letter: piece.cushion.letter,
+      rect: level.rect.meet(piece.rect()),
+      height: level.height + piece.cushion.size.thickness,
+    })
+    .filter(patch => not patch.rect.is_empty())
+}
+
+fn base(van: Van) -> List<Level> {
+  claim every x: Int, y: Int, height: Int {
+    is_base_at(van, x, y, height) == result.any(it => it.rect.has(x, y) and it.height == height)
+  }
+
+  supports = supports_of(van)
+  levels = supports.flat_map(support => exposed(support, supports))
+  prove every x: Int, y: Int, height: Int {
+    if is_base_at(van, x, y, height) { levels.any(it => it.rect.has(x, y) and it.height == height) }
+  } by {
+    if supports.first_where(it => it.rect.has(x, y) and it.height == height) is some(support) {
+      prove exposed(support, supports).any(it => it.rect.has(x, y) and it.height == height)
+    }
+  }
+
+  levels
+}
+
+fn supports_of(van: Van) -> List<Level> {
+  claim every x: Int, y: Int, height: Int {
+    is_base_at(van, x, y, height)
+      == (result.any(it => it.rect.has(x, y) and it.height == height) and every other in result {
+        if other.rect.has(x, y) { other.height <= height }
+      })
+  }
+
+  var supports = van.fixtures
+    .filter(it => it.kind is :seat)
+    .map(seat => Level { rect: seat.rect().meet(van.bed()), height: seat.height })
+  supports.push(Level { rect: van.bed(), height: van.platform.height })
+  supports
+}
+
+// The parts of a support that nothing higher lies over.
+fn exposed(support: Level, supports: [Level]) -> List<Level> {
+  claim every x: Int, y: Int, height: Int {
+    result.any(it => it.rect.has(x, y) and it.height == height)
+      == (height == support.height and support.rect.has(x, y) and every other in supports {
+        if other.rect.has(x, y) { other.height <= height }
+      })
+  }
+
+  higher = supports.filter(other => other.height > support.height).map(other => other.rect)
+  uncovered(support.rect, higher).map(rect => Level { rect, height: support.height })
+}
