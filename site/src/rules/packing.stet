@@ -1,0 +1,136 @@
+// Whether cushions fit in a locker. A search proposes a packing, and a small proved check decides.
+import ./cushion { Cushion, Dimensions, Letter, Lie, Pose, Time, is_same_block }
+import ./measures { Extent }
+import ./plan { Plan }
+import ./solid { Solid }
+
+// This many tries take a few milliseconds, so the search can run during a drag.
+const most_tries = 30_000
+
+// A packing has a solid for each cushion, in the cushions' order. `no_way_found` leaves open that
+// there's a way, since the search doesn't try them all.
+pub type Outcome = fits(List<Solid>) | too_big(Letter) | overfull | no_way_found
+
+// Every cushion keeps its size, is inside the walls, and shares no room with another.
+pub spec fn is_packed(solids: [Solid], cushions: [Cushion], room: Extent) -> Bool {
+  solids.size == cushions.size and every at, solid in solids {
+    is_same_block(solid.extent, cushions[at].size)
+      and 0 <= solid.x
+      and solid.x + solid.extent.x <= room.x
+      and 0 <= solid.y
+      and solid.y + solid.extent.y <= room.y
+      and 0 <= solid.z
+      and solid.z + solid.extent.z <= room.z
+      and every earlier in 0..at { not solid.overlaps(solids[earlier]) }
+  }
+}
+
+// Packs each of the plan's lockers, in order.
+pub fn pack_all(plan: Plan, time: Time) -> List<Outcome> {
+  claim result.size == plan.lockers.size
+  claim every at, outcome in result {
+    if outcome is :fits(solids) {
+      is_packed(solids, plan.stowed(time, at), plan.lockers[at].room())
+    }
+  }
+
+  List.filled_by(plan.lockers.size, at => pack(plan.stowed(time, at), plan.lockers[at].room()))
+}
+
+pub fn pack(cushions: [Cushion], room: Extent) -> Outcome {
+  claim if result is :fits(solids) { is_packed(solids, cushions, room) }
+
+  if cushions.first_where(it => ways_in(it.size, room).is_empty()) is some(cushion) {
+    return :too_big(cushion.letter)
+  }
+
+  if cushions.sum(it => Lie {}.extent(it.size).volume()) > room.volume() { return :overfull }
+  solids = propose(cushions, room) else return :no_way_found
+  if is_sound(solids, cushions, room) { :fits(solids) } else { :no_way_found }
+}
+
+fn is_sound(solids: [Solid], cushions: [Cushion], room: Extent) -> Bool {
+  claim if result { is_packed(solids, cushions, room) }
+
+  if solids.size != cushions.size { return false }
+  for at, solid in solids {
+    if not extents_of(cushions[at].size).has(solid.extent) or not solid.is_inside(room) {
+      return false
+    }
+
+    if solids[..at].any(other => solid.overlaps(other)) { return false }
+  }
+
+  true
+}
+
+fn extents_of(size: Dimensions) -> List<Extent> {
+  claim every extent in result { is_same_block(extent, size) }
+
+  Pose.all.flat_map(pose => [Lie { pose }.extent(size), Lie { pose, is_turned: true }.extent(size)])
+}
+
+// The different ways round that a cushion could go into an empty locker.
+fn ways_in(size: Dimensions, room: Extent) -> List<Extent> {
+  var ways = List<Extent>()
+  for extent in extents_of(size) {
+    if Solid { x: 0, y: 0, z: 0, extent }.is_inside(room) and not ways.has(extent) {
+      ways.push(extent)
+    }
+  }
+
+  ways
+}
+
+type Search { room: Extent, ways: List<List<Extent>>, placed: List<Solid> = [], tries: Int = 0 }
+
+fn propose(cushions: [Cushion], room: Extent) -> List<Solid>? {
+  // The largest go in first, since the small ones can fill in around them.
+  order = List
+    .filled_by(cushions.size, at => at)
+    .sorted_by(at => -Lie {}.extent(cushions[at].size).volume())
+  var search = Search { room, ways: order.map(at => ways_in(cushions[at].size, room)) }
+  if not search.place_rest() { return none }
+
+  var solids = copy search.placed
+  for turn, at in order { solids[at] = search.placed[turn] }
+
+  solids
+}
+
+fn Search.place_rest(edit self) -> Bool {
+  ways = copy (@ways.get(@placed.size) else return true)
+  for (x, y, z) in @corners() {
+    for extent in ways {
+      @tries += 1
+      if @tries > most_tries { return false }
+      solid = Solid { x, y, z, extent }
+      if not solid.is_inside(@room) or @placed.any(other => other.overlaps(solid)) { continue }
+
+      @placed.push(solid)
+      if @place_rest() { return true }
+      _ = @placed.pop()
+    }
+  }
+
+  false
+}
+
+// The free points that line up with a wall or with a cushion's far faces, lowest first.
+fn Search.corners(self) -> List<(Int, Int, Int)> {
+  xs = from_zero(@placed.map(it => it.rect().right), @room.x)
+  ys = from_zero(@placed.map(it => it.rect().bottom), @room.y)
+  zs = from_zero(@placed.map(it => it.top()), @room.z)
+  zs
+    .flat_map(z => ys.flat_map(y => xs.map(x => (x, y, z))))
+    .filter(((x, y, z)) => not @placed.any(it => it.has(x, y, z)))
+}
+
+fn from_zero(ends: [Int], limit: Int) -> List<Int> {
+  var points: List<Int> = [0]
+  for end in ends.sorted() {
+    if end < limit and not points.has(end) { points.push(end) }
+  }
+
+  points
+}
