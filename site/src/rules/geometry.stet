@@ -93,3 +93,18 @@ pub fn Rect.spanning(self, axis: Axis, start: Int, end: Int) -> Rect {
     :y => Rect { ..self, top: start, bottom: end }
   }
 }
+
+pub fn Rect.middle(self, axis: Axis) -> Int { (@start(axis) + @end(axis)) / 2 }
+
+pub fn Rect.long_axis(self) -> Axis {
+  if @length() >= @width() { :x } else { :y }
+}
+
+pub fn Rect.grown(self, margin: Int) -> Rect {
+  Rect {
+    left: @left - margin,
+    top: @top - margin,
+    right: @right + margin,
+    bottom: @bottom + margin,
+  }
+}
