@@ -1,0 +1,98 @@
+// Puts the checks on the bed into words.
+import ./bed { Patch }
+import ./finding { Check, Finding, Mark, verdict_of }
+import ./fit
+import ./hips
+import ./measures { cm }
+import ./plan { Plan }
+import ./wording { gap_finding, listed, misfit_finding, size_of, title_of }
+
+pub fn check_bed(plan: Plan) -> Check {
+  claim (result.verdict is :good) == bed.passes(plan)
+
+  if bed.passes(plan) {
+    return Check { title: "The bed passes", verdict: :good, notes: [describe_bed(plan)] }
+  }
+
+  var findings = bed.find_gaps(plan).map(gap => gap_finding(gap, "in the bed"))
+  if bed.height_difference(plan) > plan.limits.step { findings.push(step_finding(plan)) }
+  findings += fit.misfits(plan, :night).map(it => misfit_finding(plan, it))
+  if not bed.is_wide_enough(plan) {
+    findings.push(Finding { text: "The platform is too small to sleep on." })
+  }
+
+  Check { title: "The bed doesn't pass", verdict: :bad, findings }
+}
+
+fn describe_bed(plan: Plan) -> Text {
+  limits = plan.limits
+  "It's {size_of(plan.van.bed())}, with no gap over {cm(limits.gap)} cm and no height difference over {cm(limits.step)} cm."
+}
+
+// The height that most of the mattress is at, which the rest is measured against.
+pub fn usual_height(patches: [Patch]) -> Int? {
+  widest = try patches.max_by(patch => {
+    patches.filter(it => it.height == patch.height).sum(it => it.rect.length() * it.rect.width())
+  })
+
+  widest.height
+}
+
+fn step_finding(plan: Plan) -> Finding {
+  patches = bed.surface(plan)
+  usual = usual_height(patches) else panic("an uneven mattress has no surface")
+  var phrases = List<Text>(), marks = List<Mark>()
+  for patch in patches {
+    if patch.height == usual { continue }
+    offset =
+      "{cm((patch.height - usual).abs())} cm {if patch.height > usual { "high" } else { "low" }}"
+    marks.push(Mark { kind: :step, rect: patch.rect, label: offset })
+    is_partly = patches.any(it => it.letter == patch.letter and it.height != patch.height)
+    phrase = "{if is_partly { "part of " } else { "" }}{title_of(plan, patch.letter)} is {offset}"
+    if not phrases.has(phrase) { phrases.push(phrase) }
+  }
+
+  text = "The top is uneven by {cm(bed.height_difference(plan))} cm: {listed(phrases)}."
+  Finding { text, marks, subject: :step }
+}
+
+pub fn check_sleepers(plan: Plan) -> Check {
+  if plan.sleepers.is_empty() or bed.mattress(plan).is_empty() {
+    return Check {
+      title: "Hips aren't checked",
+      verdict: :idle,
+      notes: ["That needs a sleeper, and cushions on the bed."],
+    }
+  }
+
+  var findings = List<Finding>()
+  for at, sleeper in plan.sleepers {
+    if hip_finding(plan, at) is some(found) { findings.push(found) }
+    if not plan.van.bed().contains(hips.body(plan, sleeper)) {
+      findings.push(Finding { text: "{sleeper.title()} hangs over the edge of the bed." })
+    }
+  }
+
+  title = if findings.is_empty() {
+    "No join is under anyone's hips"
+  } else {
+    "Someone won't sleep well"
+  }
+
+  Check { title, verdict: verdict_of(findings), findings }
+}
+
+fn hip_finding(plan: Plan, at: Int) -> Finding? {
+  sleeper = plan.sleepers[at]
+  (joins, zone) = (hips.joins(plan, sleeper), hips.zone(plan, sleeper))
+  under = bed.mattress(plan).filter(it => it.rect().overlaps(zone)).map(it => it.cushion.title())
+  if joins.is_empty() and not under.is_empty() { return none }
+
+  text = match under {
+    [] => "There's no cushion under {sleeper.title()}'s hips."
+    [only] => "The edge of {only} is under {sleeper.title()}'s hips."
+    else => "{sleeper.title()}'s hips are on a join, across {listed(under)}."
+  }
+
+  Finding { text, marks: joins.map(rect => Mark { kind: :join, rect }), subject: :hips(at) }
+}

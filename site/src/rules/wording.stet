@@ -1,0 +1,46 @@
+// Phrases that several parts of the page share.
+import ./cushion { Letter }
+import ./finding { Finding, Mark }
+import ./fit { Misfit }
+import ./geometry { Rect }
+import ./measures { cm }
+import ./plan { Plan }
+
+// Joins names as in "A, B and C".
+pub fn listed(names: [Text]) -> Text {
+  last = names.last() else return ""
+  if names.size == 1 { last } else { "{names[..names.size - 1].join(", ")} and {last}" }
+}
+
+expect listed([]) == "" and listed(["A"]) == "A" and listed(["A", "B", "C"]) == "A, B and C"
+
+pub fn size_of(rect: Rect) -> Text { "{cm(rect.length())} × {cm(rect.width())} cm" }
+
+pub fn title_of(plan: Plan, letter: Letter) -> Text {
+  (plan.cushion(letter) else panic("no cushion has this letter")).title()
+}
+
+// `place` says where it is, as in "in the bed".
+pub fn gap_finding(gap: Rect, place: Str) -> Finding {
+  Finding {
+    text: "There's a gap of {size_of(gap)} {place}.",
+    marks: [Mark { kind: :gap, rect: gap, label: "gap" }],
+    subject: :gap(gap),
+  }
+}
+
+pub fn misfit_finding(plan: Plan, misfit: Misfit) -> Finding {
+  fault = match misfit.fault {
+    :overlaps(other) => "overlaps {title_of(plan, other)} by {size_of(misfit.area)}"
+    :through_wall => "goes through the van's wall"
+    :in_cupboard => "runs into a cupboard"
+    :unsupported => "has nothing under {size_of(misfit.area)} of it"
+    :no_backrest => "is standing where there's no backrest"
+    :stands_on_bed => "is still standing on the bed"
+  }
+
+  Finding {
+    text: "{title_of(plan, misfit.letter)} {fault}.",
+    marks: [Mark { kind: :misfit, rect: misfit.area }],
+  }
+}
