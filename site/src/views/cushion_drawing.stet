@@ -1,0 +1,46 @@
+// A cushion from above.
+import ../rules/cushion { Letter, letter_text }
+import ../rules/measures { cm }
+import ../rules/plan { Piece }
+import ./shapes { Block, Caption }
+
+// The style sheet has this many cloths, which the letters take in turn.
+const cloth_count = 9
+
+pub fn cloth(letter: Letter) -> Int { letter % cloth_count }
+
+pub view CushionShape(piece: Piece, unit: F64, ...g) {
+  (cushion, rect) = (piece.cushion, piece.rect())
+  (letter, size) = (letter_text(cushion.letter), cushion.size)
+  titles = ["{letter} · {cushion.name}", letter]
+  names = if cushion.name.is_blank() { titles[1..] } else { titles[..] }
+  measures = "{cm(size.length)} × {cm(size.width)} × {cm(size.thickness)}"
+  breadth = F64(min(rect.length(), rect.width()))
+  <g class="cushion cloth-{cloth(cushion.letter)}" class.standing={not piece.is_flat()} ...>
+    <Block area={rect} radius={min(5.0 * unit, breadth / 3.0)} class="cover"/>
+    if breadth > 24.0 * unit {
+      <Block
+        area={rect.grown(-(3.5 * unit).to_int_clamped(0, 100))}
+        radius={3.0 * unit}
+        class="stitches"
+      />
+    }
+    if breadth > 36.0 * unit {
+      <Caption area={rect} choices={names} size={12.0 * unit} shift={-7.0 * unit} class="name"/>
+      <Caption
+        area={rect}
+        choices={[measures]}
+        size={10.5 * unit}
+        shift={8.0 * unit}
+        class="measures"
+      />
+    } else {
+      <Caption
+        area={rect}
+        choices={names.map(it => "{it} · {measures}") + names.list()}
+        size={10.5 * unit}
+        class="name"
+      />
+    }
+  </g>
+}

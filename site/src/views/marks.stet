@@ -1,0 +1,30 @@
+// The faults that a review found, drawn over the cushions.
+import ../rules/finding { Mark }
+import ./shapes { Block }
+
+pub view Marks(marks: [Mark], unit: F64) {
+  <g class="marks" aria-hidden="true">
+    for at, mark in marks key at {
+      rect = mark.rect
+      if mark.kind is :join {
+        <line class="mark join" x1={rect.left} y1={rect.top} x2={rect.right} y2={rect.bottom}/>
+      } else {
+        <Block area={rect} class="mark {mark.kind.name}"/>
+      }
+    }
+    for at, mark in marks key at {
+      if not mark.label.is_empty() { <Tag mark={mark} unit={unit}/> }
+    }
+  </g>
+}
+
+// A tag sits on its area's top edge, clear of the cushion's own lettering.
+view Tag(mark: Mark, unit: F64) {
+  half = (F64(mark.label.char_count()) * 3.0 + 6.0) * unit
+  x = max(F64(mark.rect.middle(:x)), F64(mark.rect.right) - half - 8.0 * unit)
+
+  <g class="tag {mark.kind.name}" transform="translate({x} {mark.rect.top})">
+    <rect x={-half} y={-8.0 * unit} width={2.0 * half} height={16.0 * unit} rx={8.0 * unit}/>
+    <text class="caption" font-size={10.5 * unit}>{mark.label}</text>
+  </g>
+}

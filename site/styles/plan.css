@@ -1,0 +1,117 @@
+/* The day and night views. Each keeps its own light, whatever the device prefers. */
+.view {
+  display: flex;
+  flex-direction: column;
+  gap: 0.6rem;
+  padding: 0.75rem 0.9rem 1rem;
+  border-radius: 16px;
+  color: var(--foreground);
+
+  h2 {
+    display: flex;
+    align-items: center;
+    gap: 0.5rem;
+    margin: 0;
+    font-size: 1.3rem;
+  }
+
+  h2 svg { color: var(--glow) }
+}
+
+.day {
+  --glow: #d58a12;
+  --body: #fffdf8;
+  --outline: #8d7f6c;
+  --glass: #bcdbe4;
+  --floor: #efe2cb;
+  --timber: #cfab79;
+  --boards: #e0c69d;
+  --unit: #d9d5cb;
+  --faint: #6f6353;
+  --well: #ffffff99;
+  background: linear-gradient(#fdeec6, #fffaf0 22rem);
+  box-shadow: inset 0 0 0 1px #ecdcb8;
+}
+
+.night {
+  --glow: #f4e3a1;
+  --body: #313c5e;
+  --outline: #7f8cb5;
+  --glass: #5b7299;
+  --floor: #262e4b;
+  --timber: #6d5f58;
+  --boards: #51484d;
+  --unit: #414b6b;
+  --faint: #b4bedd;
+  --well: #ffffff12;
+  background: linear-gradient(#131a33, #1f2848 22rem);
+}
+
+.plan {
+  width: 100%;
+  flex: none;
+  overflow: visible;
+  user-select: none;
+
+  * { vector-effect: non-scaling-stroke }
+}
+
+.caption {
+  text-anchor: middle;
+  dominant-baseline: central;
+  pointer-events: none;
+}
+
+.faint { fill: var(--faint) }
+.wheel { fill: light-dark(#4b453f, #090d1c) }
+.shell-line { fill: var(--body); stroke: var(--outline); stroke-width: 1.5 }
+.windscreen { fill: var(--glass) }
+.floor { fill: var(--floor); stroke: var(--outline) }
+.plank { stroke: var(--outline); opacity: 0.18 }
+.platform { fill: var(--boards); stroke: var(--glow); stroke-width: 1.5 }
+.fixture { stroke: var(--outline) }
+.fixture.seat { fill: var(--timber) }
+.fixture.backrest { fill: color-mix(in oklab, var(--timber), black 22%) }
+.fixture.cupboard { fill: var(--unit) }
+
+.cushion {
+  outline: none;
+
+  .cover { fill: var(--cloth); stroke: color-mix(in oklab, var(--cloth), black 38%) }
+  .stitches { fill: none; stroke: #fff; stroke-dasharray: 4 3; opacity: 0.6 }
+  text { fill: var(--ink) }
+  .name { font-weight: 600 }
+}
+
+.cushion.standing .cover { filter: drop-shadow(0 0 18px #0007) }
+
+.marks { pointer-events: none }
+.mark.gap { fill: #e5322699; stroke: #ff4b3e; stroke-width: 2 }
+.mark.step { fill: #ffffff30; stroke: #ffb020; stroke-width: 2.5; stroke-dasharray: 7 4 }
+.mark.misfit { fill: #e5322655; stroke: #e53226; stroke-width: 2; stroke-dasharray: 4 3 }
+.mark.join { stroke: #e01b3c; stroke-width: 5; stroke-linecap: round }
+.tag text { font-weight: 700 }
+.tag.gap { rect { fill: #c92318 } text { fill: #fff } }
+.tag.step { rect { fill: #ffb020 } text { fill: var(--ink) } }
+
+.checks { display: grid; gap: 0.7rem }
+
+.check {
+  display: grid;
+  gap: 0.25rem;
+
+  h3 {
+    display: flex;
+    align-items: center;
+    gap: 0.45rem;
+    margin: 0;
+    font: 600 1rem var(--font-sans);
+  }
+
+  p { margin: 0; font-size: 0.93rem }
+  .note, .finding { padding-inline-start: 1.5rem }
+  .note { color: var(--faint) }
+}
+
+.check.good h3 { color: var(--good) }
+.check.bad h3 { color: var(--bad) }
