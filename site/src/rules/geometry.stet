@@ -108,3 +108,18 @@ pub fn Rect.grown(self, margin: Int) -> Rect {
     bottom: @bottom + margin,
   }
 }
+
+pub fn Rect.area(self) -> Int {
+  if @is_empty() { 0 } else { @length() * @width() }
+}
+
+pub fn Rect.moved(self, x: Int, y: Int) -> Rect {
+  Rect.at(@left + x, @top + y, @length(), @width())
+}
+
+// Slides a rectangle back inside another. One that's too big sticks out at the right or the bottom.
+pub fn Rect.pushed_into(self, room: Rect) -> Rect {
+  x = max(room.left, min(@left, room.right - @length()))
+  y = max(room.top, min(@top, room.bottom - @width()))
+  Rect.at(x, y, @length(), @width())
+}

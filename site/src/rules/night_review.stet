@@ -32,7 +32,7 @@ fn describe_bed(plan: Plan) -> Text {
 // The height that most of the mattress is at, which the rest is measured against.
 pub fn usual_height(patches: [Patch]) -> Int? {
   widest = try patches.max_by(patch => {
-    patches.filter(it => it.height == patch.height).sum(it => it.rect.length() * it.rect.width())
+    patches.filter(it => it.height == patch.height).sum(it => it.rect.area())
   })
 
   widest.height
