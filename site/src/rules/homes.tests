@@ -1,0 +1,42 @@
+import ./examples { Example }
+import ./helpers { cushion_of, stow }
+import ./review { Review }
+
+fn without_cushions(example: Example) -> Plan {
+  var plan = example.plan()
+  for letter in 0..5 { plan.remove_cushion(letter) }
+
+  plan
+}
+
+test "a cushion that comes out of a locker goes back to the hole that it left" {
+  original = Example.dinette.plan()
+  (time, letter) = each((Time.day, 1), (Time.day, 2), (Time.night, 1), (Time.night, 4))
+  var plan = copy original
+  stow(edit plan, time, letter)
+  cushion = cushion_of(original, letter)
+  expect somewhere_in_use(plan, time, cushion.size) == cushion.place(time)
+}
+
+test "an infill that's drawn at night is stowed by day, and is as thick as the rest" {
+  plan = Example.old_cushions.plan()
+  infill = drawn(plan, :night, Rect.at(1180, 900, 120, 300)) else panic("no cushion")
+  expect infill.title() == "Cushion F" and infill.size.text() == "30 × 12 × 12 cm"
+  expect infill.day == :stowed(0)
+}
+
+test "a strip that's drawn on a backrest stands up" {
+  back =
+    drawn(without_cushions(:dinette), :day, Rect.at(700, 0, 110, 1250)) else panic("no cushion")
+  expect back.size.text() == "125 × 30 × 11 cm"
+  expect back.spot(:day)?.lie == Lie { pose: :on_edge, is_turned: true }
+}
+
+test "bare benches are upholstered, and their backs are laid in the bed" {
+  var plan = without_cushions(:old_cushions)
+  upholster(edit plan)
+  expect plan.cushions.map(it => it.size.text())
+    == ["190 × 60 × 10 cm", "190 × 60 × 10 cm", "190 × 30 × 10 cm", "130 × 30 × 10 cm"]
+  expect Review(plan, :day).findings().is_empty() and bare_fixtures(plan).is_empty()
+  expect bed.find_gaps(plan) == [Rect.at(2000, 900, 600, 300)]
+}
