@@ -1,14 +1,17 @@
 // A planner for camper van cushions that have to make both the seats and the bed.
+import widgets/toasts
+import ./views/masthead { Masthead }
 import ./views/plan_view { PlanView }
+import ./views/side_panel { SidePanel }
 
 view Page() {
   <div class="app">
-    <header class="masthead">
-      <h1><img src="/icon.svg" alt=""/>"Cushions Into a Bed"</h1>
-    </header>
+    <Masthead/>
     <main class="workspace">
       <PlanView time={:day}/>
       <PlanView time={:night}/>
+      <SidePanel/>
     </main>
+    <toasts.ToastList/>
   </div>
 }

@@ -1,4 +1,5 @@
 import test_tabs { css, open_tab }
+import ./page_helpers { drawn_at, enter, findings, footprint }
 
 with test_tabs
 
@@ -12,8 +13,70 @@ test "the first screen shows good seats, and what's wrong with the bed" {
 }
 
 test "the gap is drawn where it is" {
+  expect drawn_at(open_tab("/"), ".night .mark.gap") == "1180 900 120 300"
+}
+
+test "a size that's typed changes both views, and the bed passes once it's mended" {
   tab = open_tab("/")
-  drawn =
-    ["x", "y", "width", "height"].map(name => tab.attribute(css(".night .mark.gap"), name) else "")
-  expect drawn == ["1180", "900", "120", "300"]
+  tab.focus("Left back (D) by day")
+  enter(tab, "Thickness", "12")
+  expect footprint(tab, "day", "D") == "1300 1680 1300 120"
+  enter(tab, "Length", "142")
+  expect footprint(tab, "day", "D") == "1180 1680 1420 120"
+  expect footprint(tab, "night", "D") == "1180 900 1420 300"
+  expect tab.texts(css(".night .check.good")) == [
+    "The bed passes It's 190 × 180 cm, with no gap over 1 cm and no height difference over 0.5 cm.",
+  ]
+}
+
+test "a size that makes no sense is turned down" {
+  tab = open_tab("/")
+  tab.focus("Left back (D) by day")
+  enter(tab, "Length", each("0", "-5", "801"))
+  expect tab.is_visible("Length has to be from 1 to 800 cm.")
+  expect footprint(tab, "night", "D") == "1300 900 1300 300" and tab.is_disabled("Undo")
+}
+
+test "the checks follow the chosen limits" {
+  tab = open_tab("/")
+  enter(tab, "Height difference", "2")
+  expect tab.texts(css(".night .tag")) == ["gap"]
+  tab.click(css("summary"))
+  enter(tab, "Least depth", "49")
+  expect findings(tab, "day") == ["Right bench is 48 cm deep, and you want 49 to 58."]
+}
+
+test "a cushion is divided in both views, and Undo and Redo follow" {
+  tab = open_tab("/")
+  tab.focus("Right back (C) by night")
+  tab.click("Half length")
+  expect footprint(tab, "day", "F") == "1650 0 950 120"
+  expect footprint(tab, "night", "F") == "1650 600 950 300"
+  tab.click("Undo")
+  expect tab.count(css("[data-letter=F]")) == 0 and footprint(tab, "day", "C") == "700 0 1900 120"
+  tab.click("Redo")
+  expect tab.count(css("[data-letter=F]")) == 2
+}
+
+test "laying, turning and placing a cushion in one view leave the other alone" {
+  tab = open_tab("/")
+  tab.focus("Left back (D) by day")
+  tab.type("Which way up by day", "Lying flat")
+  expect footprint(tab, "day", "D") == "1300 1500 1300 300"
+  tab.click("Turn by day")
+  enter(tab, "From the front by day", "100")
+  expect footprint(tab, "day", "D") == "1000 500 300 1300"
+  expect footprint(tab, "night", "D") == "1300 900 1300 300"
+}
+
+test "the plan outlasts a reload, and another tab's change can't be undone from this one" {
+  tab = open_tab("/")
+  tab.focus("Right seat (A) by day")
+  enter(tab, "Name", "Window seat")
+  other = open_tab("/")
+  other.focus("Window seat (A) by night")
+  other.click("Delete")
+  expect tab.count(css("[data-letter=A]")) == 0 and tab.is_disabled("Undo")
+  tab.reload()
+  expect tab.count(css(".night .cushion")) == 4
 }

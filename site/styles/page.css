@@ -43,6 +43,7 @@ html { background: var(--paper) }
   }
 
   img { width: 1.9rem }
+  .actions { display: flex; gap: 0.15rem; margin-inline-start: auto }
 }
 
 .workspace {

@@ -16,7 +16,12 @@ pub view CushionShape(piece: Piece, unit: F64, ...g) {
   names = if cushion.name.is_blank() { titles[1..] } else { titles[..] }
   measures = "{cm(size.length)} × {cm(size.width)} × {cm(size.thickness)}"
   breadth = F64(min(rect.length(), rect.width()))
-  <g class="cushion cloth-{cloth(cushion.letter)}" class.standing={not piece.is_flat()} ...>
+  <g
+    class="cushion cloth-{cloth(cushion.letter)}"
+    data-letter={letter}
+    class.standing={not piece.is_flat()}
+    ...
+  >
     <Block area={rect} radius={min(5.0 * unit, breadth / 3.0)} class="cover"/>
     if breadth > 24.0 * unit {
       <Block

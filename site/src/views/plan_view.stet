@@ -35,7 +35,14 @@ pub view PlanView(time: Time) {
       <Body van={session.plan.van} unit={@frame.unit}/>
       <Fittings van={session.plan.van} time={time} unit={@frame.unit}/>
       for piece in @pieces key piece.cushion.letter {
-        <CushionShape piece={piece} unit={@frame.unit}/>
+        <CushionShape
+          piece={piece}
+          unit={@frame.unit}
+          tabindex="0"
+          role="button"
+          aria-label="{piece.cushion.title()} by {time.name}"
+          on.focus={session.select(:cushion(piece.cushion.letter))}
+        />
       }
       <Marks marks={@review.marks()} unit={@frame.unit}/>
     </svg>

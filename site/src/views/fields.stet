@@ -1,0 +1,40 @@
+// Fields that save what's typed when the person presses Enter or moves on.
+import widgets/toasts
+import ../rules/measures { Length, cm, longest, nearest_length, shortest }
+
+type Centimetres = Decimal(1)
+
+// Shows centimetres, and reports millimetres. A number outside the range is turned down.
+pub view CmField(label: Str, mm: Int, least: Int, most: Int, on.change: Int, name: Str? = none) {
+  fn report(typed: Int) {
+    if least <= typed <= most { return on.change(typed) }
+    toasts.show("{label} has to be from {cm(least)} to {cm(most)} cm.", kind: :warning)
+  }
+
+  <label>
+    {label}
+    <span class="input">
+      <input
+        inputmode="decimal"
+        aria-label={name else label}
+        value={Centimetres.units(mm)}
+        on.change={report(value.units)}
+      />
+      "cm"
+    </span>
+  </label>
+}
+
+pub view LengthField(label: Str, mm: Length, on.change: Length) {
+  <CmField
+    label={label}
+    mm={mm}
+    least={shortest}
+    most={longest}
+    on.change={on.change(nearest_length(value))}
+  />
+}
+
+pub view NameField(name: Str, on.change: Text) {
+  <label>"Name" <input maxlength="40" value={name} on.change={on.change(value.trim())}/></label>
+}

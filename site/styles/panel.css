@@ -1,0 +1,58 @@
+/* The panel beside the views, and the fields in it. */
+.panel {
+  display: flex;
+  flex-direction: column;
+  gap: 0.7rem;
+  padding: 0.75rem 0.9rem 1rem;
+  border: 1px solid var(--border);
+  border-radius: 16px;
+  background: var(--card);
+  outline: none;
+
+  > header { display: flex; align-items: center; justify-content: space-between }
+
+  h2, h3 {
+    display: flex;
+    align-items: center;
+    gap: 0.45rem;
+    margin: 0;
+  }
+
+  h2 { font: 600 1.3rem var(--font-heading) }
+  h3, summary { font: 600 0.95rem var(--font-sans) }
+  h3 select { flex: 1; min-width: 0; margin-inline-start: 0.4rem; font-weight: 400 }
+  p { margin: 0; font-size: 0.93rem; color: var(--muted-foreground) }
+  label { gap: 0.15rem; font-size: 0.85rem }
+}
+
+.group {
+  display: grid;
+  gap: 0.45rem;
+  padding-top: 0.7rem;
+  border-top: 1px solid var(--border);
+}
+
+.fields {
+  display: grid;
+  grid-template-columns: repeat(2, minmax(0, 1fr));
+  gap: 0.45rem;
+
+  input { min-width: 0 }
+  .input { gap: 0.15rem; padding-inline: 0.5rem; font-weight: 400 }
+}
+
+.fields.three { grid-template-columns: repeat(3, minmax(0, 1fr)) }
+.fields.wide-first { grid-template-columns: minmax(0, 1fr) auto }
+
+.letter {
+  display: inline-grid;
+  flex: none;
+  place-items: center;
+  width: 1.6em;
+  height: 1.6em;
+  border-radius: 0.4em;
+  background: var(--cloth);
+  color: var(--ink);
+  font: 700 0.9em var(--font-sans);
+  print-color-adjust: exact;
+}
