@@ -123,3 +123,9 @@ pub fn Rect.pushed_into(self, room: Rect) -> Rect {
   y = max(room.top, min(@top, room.bottom - @width()))
   Rect.at(x, y, @length(), @width())
 }
+
+pub data Point { x: Int, y: Int }
+
+pub fn Point.along(self, axis: Axis) -> Int {
+  if axis is :x { @x } else { @y }
+}

@@ -1,4 +1,19 @@
 // The things in a plan that can be selected or dragged. All but cushions are known by position.
-import ./cushion { Letter }
+import ./cushion { Letter, Time }
+import ./geometry { Rect }
+import ./plan { Plan }
 
 pub type Target = cushion(Letter) | fixture(Int) | platform | locker(Int) | sleeper(Int)
+
+// The rectangle by which something is moved and resized in one view, if it has one there.
+pub fn Target.rect(self, plan: Plan, time: Time) -> Rect? {
+  match self {
+    :cushion(letter) => {
+      cushion = try plan.cushion(letter)
+      (try cushion.spot(time)).footprint(cushion.size)
+    }
+    :fixture(at) if time is :day => (try plan.van.fixtures.get(at)).rect()
+    :platform if time is :night => plan.van.bed()
+    else => none
+  }
+}
