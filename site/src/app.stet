@@ -1,11 +1,12 @@
 // A planner for camper van cushions that have to make both the seats and the bed.
 import widgets/toasts
+import ./state/keys
 import ./views/masthead { Masthead }
 import ./views/plan_view { PlanView }
 import ./views/side_panel { SidePanel }
 
 view Page() {
-  <div class="app">
+  <div class="app" on.keydown={keys.press_anywhere(event)}>
     <Masthead/>
     <main class="workspace">
       <PlanView time={:day}/>

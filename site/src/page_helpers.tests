@@ -1,5 +1,5 @@
 // Steps and questions that the page's tests share.
-import test_tabs { BrowserTab, css }
+import test_tabs { BrowserTab, css, open_tab }
 
 pub fn enter(tab: BrowserTab, field: Str, text: Str) {
   tab.type(field, text)
@@ -15,4 +15,26 @@ pub fn drawn_at(tab: BrowserTab, selector: Str) -> Text {
 
 pub fn footprint(tab: BrowserTab, time: Str, letter: Str) -> Text {
   drawn_at(tab, ".{time} .cushion[data-letter={letter}] .cover")
+}
+
+pub fn open_laptop() -> BrowserTab {
+  tab = open_tab("/")
+  tab.resize(1366, 900)
+  tab
+}
+
+// Points at a place on the van's floor, which is given in millimetres.
+pub fn point(tab: BrowserTab, time: Str, x: Int, y: Int) {
+  tab.point_at(css("#plan-{time}"), F64(x), F64(y))
+}
+
+pub fn begin_drag(tab: BrowserTab, time: Str, from: (Int, Int), to: (Int, Int)) {
+  point(tab, time, from.0, from.1)
+  tab.pointer_down()
+  point(tab, time, to.0, to.1)
+}
+
+pub fn drag(tab: BrowserTab, time: Str, from: (Int, Int), to: (Int, Int)) {
+  begin_drag(tab, time, from, to)
+  tab.pointer_up()
 }

@@ -115,3 +115,14 @@
 
 .check.good h3 { color: var(--good) }
 .check.bad h3 { color: var(--bad) }
+
+.board { display: grid; gap: 0.5rem; outline: none }
+.plan { touch-action: none }
+.cushion { cursor: grab }
+.selection { fill: none; stroke: light-dark(#12403b, #fff); stroke-width: 2.5; pointer-events: none }
+.reach { fill: transparent }
+.knob { fill: #fff; stroke: #12403b; stroke-width: 2 }
+[data-handle=left], [data-handle=right] { cursor: ew-resize }
+[data-handle=top], [data-handle=bottom] { cursor: ns-resize }
+[data-handle=top_left], [data-handle=bottom_right] { cursor: nwse-resize }
+[data-handle=top_right], [data-handle=bottom_left] { cursor: nesw-resize }

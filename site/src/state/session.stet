@@ -12,27 +12,33 @@ live store = storage.slot("plan", Example.old_cushions.plan(), on.outside_change
 
 pub var selected: Target? = none
 
-pub live plan = @store.value
+// The plan as a drag would leave it. It's shown and checked, but isn't saved until the drag ends.
+var draft: Plan? = none
+
+pub live saved = @store.value
+pub live plan = @draft else @saved
 pub live can_undo = @history.can_undo()
 pub live can_redo = @history.can_redo()
 
 pub fn select(target: Target?) { @selected = target }
 
+pub fn show_draft(take plan: Plan?) { @draft = plan }
+
 // Makes a change as one step that can be undone.
 pub fn change(make_change: fn(edit Plan)) {
-  var next = copy @store.value
+  var next = copy @saved
   make_change(edit next)
-  if next == @store.value { return }
-  @history.record(copy @store.value)
+  if next == @saved { return }
+  @history.record(copy @saved)
   @store.set(next)
 }
 
 pub fn undo() {
-  var next = copy @store.value
+  var next = copy @saved
   if @history.undo(edit next) { @store.set(next) }
 }
 
 pub fn redo() {
-  var next = copy @store.value
+  var next = copy @saved
   if @history.redo(edit next) { @store.set(next) }
 }

@@ -2,12 +2,13 @@
 import widgets/toasts
 import ../rules/measures { Length, cm, longest, nearest_length, shortest }
 
-type Centimetres = Decimal(1)
-
 // Shows centimetres, and reports millimetres. A number outside the range is turned down.
 pub view CmField(label: Str, mm: Int, least: Int, most: Int, on.change: Int, name: Str? = none) {
-  fn report(typed: Int) {
-    if least <= typed <= most { return on.change(typed) }
+  fn report(centimetres: F64) {
+    if (centimetres * 10.0).round().to_int() is some(typed) and least <= typed <= most {
+      return on.change(typed)
+    }
+
     toasts.show("{label} has to be from {cm(least)} to {cm(most)} cm.", kind: :warning)
   }
 
@@ -17,8 +18,8 @@ pub view CmField(label: Str, mm: Int, least: Int, most: Int, on.change: Int, nam
       <input
         inputmode="decimal"
         aria-label={name else label}
-        value={Centimetres.units(mm)}
-        on.change={report(value.units)}
+        value={F64(mm) / 10.0}
+        on.change={report(value)}
       />
       "cm"
     </span>

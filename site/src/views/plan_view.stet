@@ -1,20 +1,21 @@
 // One of the two linked views: the van by day, or by night.
 import icons { Icon }
 import ../rules/cushion { Time }
+import ../rules/finding { Mark }
+import ../rules/frame { Frame }
 import ../rules/review { Review }
+import ../rules/target { Target }
+import ../state/dragging
+import ../state/keys
 import ../state/session
 import ./checks { Checks }
 import ./cushion_drawing { CushionShape }
-import ./frame { Frame }
+import ./handles { Handles }
 import ./marks { Marks }
 import ./van_drawing { Body, Fittings }
 
 pub view PlanView(time: Time) {
-  live frame = Frame(session.plan.van)
   live review = Review(session.plan, time)
-
-  // Standing cushions are drawn last, since they're on top.
-  live pieces = session.plan.in_use(time).sorted_by(piece => not piece.is_flat())
 
   <section
     class="view {time.name}"
@@ -25,27 +26,58 @@ pub view PlanView(time: Time) {
     <h2>
       <Icon name={if time is :day { icons.sun } else { icons.moon }}/>{time.label}
     </h2>
-    <svg
-      id="plan-{time.name}"
-      class="plan"
-      viewBox="{@frame.left} {@frame.top} {@frame.width} {@frame.height}"
-      role="group"
-      aria-label="The van from above"
+    // This outlasts whatever is dragged in it, so it's what follows the pointer.
+    <div
+      class="board"
+      tabindex="-1"
+      on.pointerdown={if not dragging.is_holding { session.select(none) }}
+      on.pointermove={dragging.follow(event)}
+      on.pointerup={dragging.finish(event)}
+      on.pointercancel={dragging.cancel()}
+      on.keydown={keys.press_in_view(time, event)}
     >
-      <Body van={session.plan.van} unit={@frame.unit}/>
-      <Fittings van={session.plan.van} time={time} unit={@frame.unit}/>
-      for piece in @pieces key piece.cushion.letter {
-        <CushionShape
-          piece={piece}
-          unit={@frame.unit}
-          tabindex="0"
-          role="button"
-          aria-label="{piece.cushion.title()} by {time.name}"
-          on.focus={session.select(:cushion(piece.cushion.letter))}
-        />
-      }
-      <Marks marks={@review.marks()} unit={@frame.unit}/>
-    </svg>
+      <Drawing time={time} marks={@review.marks()}/>
+    </div>
     <Checks checks={@review.checks}/>
   </section>
+}
+
+view Drawing(time: Time, marks: [Mark]) {
+  live frame = Frame(session.plan.van)
+
+  unit = @frame.unit
+
+  <svg
+    id="plan-{time.name}"
+    class="plan"
+    viewBox="{@frame.left} {@frame.top} {@frame.width} {@frame.height}"
+    role="group"
+    aria-label="The van from above"
+  >
+    <Body van={session.plan.van} unit={unit}/>
+    <Fittings van={session.plan.van} time={time} unit={unit}/>
+    <Cushions time={time} unit={unit}/>
+    <Marks marks={marks} unit={unit}/>
+    if session.selected is some(target) and target.rect(session.plan, time) is some(rect) {
+      <Handles target={target} rect={rect} time={time} unit={unit}/>
+    }
+  </svg>
+}
+
+view Cushions(time: Time, unit: F64) {
+  // Standing cushions are on top, and a small one mustn't be lost under a large one.
+  live pieces = session.plan.in_use(time).sorted_by(it => (not it.is_flat(), -it.rect().area()))
+
+  for piece in @pieces key piece.cushion.letter {
+    target = Target.cushion(piece.cushion.letter)
+    <CushionShape
+      piece={piece}
+      unit={unit}
+      tabindex="0"
+      role="button"
+      aria-label="{piece.cushion.title()} by {time.name}"
+      on.focus={session.select(target)}
+      on.pointerdown={dragging.start(time, :move(target), event)}
+    />
+  }
 }

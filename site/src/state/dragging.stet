@@ -1,0 +1,76 @@
+// Follows one pointer from a press to its release.
+import page
+import ../rules/cushion { Time }
+import ../rules/frame { Frame }
+import ../rules/geometry { Point }
+import ../rules/gesture { Aim, Drag, Grip }
+import ./session
+
+// A press that wanders less than this many pixels is only a click.
+const click_slack = 4.0
+const snap_pixels = 5.0
+
+data Held { drag: Drag, pointer: Int, x: F64, y: F64, has_moved: Bool = false }
+
+var held: Held? = none
+
+pub live is_holding = @held is not none
+
+// Where on the van's floor a pointer is.
+pub fn point_of(time: Time, event: PointerEvent) -> Point? {
+  box = try page.rect("#plan-{time.name}")
+  Frame(session.saved.van)
+    .point_at((event.client_x - box.x) / box.width, (event.client_y - box.y) / box.height)
+}
+
+// It does nothing while something else is held, so a second finger can't take over.
+pub fn start(time: Time, grip: Grip, event: PointerEvent) {
+  if @is_holding or event.button != 0 { return }
+  from = point_of(time, event) else return
+  @held = Held {
+    drag: Drag { time, grip, from },
+    pointer: event.id,
+    x: event.client_x,
+    y: event.client_y,
+  }
+
+  if grip is :move(target) { session.select(target) }
+}
+
+pub fn follow(event: PointerEvent) {
+  now = copy (@held else return)
+  distance = (event.client_x - now.x).abs() + (event.client_y - now.y).abs()
+  if event.id != now.pointer or (distance < click_slack and not now.has_moved) { return }
+  @held = Held { ..now, has_moved: true }
+
+  var draft = copy session.saved
+  now.drag.apply(edit draft, aim_of(now.drag.time, event) else return)
+  session.show_draft(draft)
+}
+
+pub fn finish(event: PointerEvent) {
+  now = copy (@held else return)
+  if event.id != now.pointer { return }
+  cancel()
+  aim = aim_of(now.drag.time, event) else return
+  if now.has_moved { session.change(plan => now.drag.apply(edit plan, aim)) }
+}
+
+pub fn cancel() {
+  @held = none
+  session.show_draft(none)
+}
+
+// Holding Alt turns snapping off.
+fn aim_of(time: Time, event: PointerEvent) -> Aim? {
+  reach = if event.alt { 0 } else { Frame(session.saved.van).pixels(snap_pixels) }
+  Aim { point: try point_of(time, event), reach }
+}
+
+// A button that's let go in another window may never be reported.
+task let_go_on_leaving {
+  loop {
+    await Window.wait_for(["blur"])
+    cancel()
+  }
+}
