@@ -2,5 +2,6 @@
 @import "./styles/page.css";
 @import "./styles/plan.css";
 @import "./styles/panel.css";
+@import "./styles/blocks.css";
 
 @palette { color: #1f6f66; gray: warm }

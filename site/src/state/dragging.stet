@@ -64,7 +64,17 @@ pub fn cancel() {
 // Holding Alt turns snapping off.
 fn aim_of(time: Time, event: PointerEvent) -> Aim? {
   reach = if event.alt { 0 } else { Frame(session.saved.van).pixels(snap_pixels) }
-  Aim { point: try point_of(time, event), reach }
+  Aim { point: try point_of(time, event), reach, locker: locker_under(time, event) }
+}
+
+fn locker_under(time: Time, event: PointerEvent) -> Int? {
+  for at in 0..session.saved.lockers.size {
+    box = page.rect("#locker-{time.name}-{at}") else continue
+    (x, y) = (event.client_x - box.x, event.client_y - box.y)
+    if 0.0 <= x < box.width and 0.0 <= y < box.height { return at }
+  }
+
+  none
 }
 
 // A button that's let go in another window may never be reported.

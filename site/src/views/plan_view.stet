@@ -11,6 +11,7 @@ import ../state/session
 import ./checks { Checks }
 import ./cushion_drawing { CushionShape }
 import ./handles { Handles }
+import ./lockers { Lockers }
 import ./marks { Marks }
 import ./van_drawing { Body, Fittings }
 
@@ -37,6 +38,7 @@ pub view PlanView(time: Time) {
       on.keydown={keys.press_in_view(time, event)}
     >
       <Drawing time={time} marks={@review.marks()}/>
+      <Lockers time={time} packings={@review.packings}/>
     </div>
     <Checks checks={@review.checks}/>
   </section>
