@@ -56,3 +56,5 @@
   font: 700 0.9em var(--font-sans);
   print-color-adjust: exact;
 }
+
+.picks { display: flex; flex-wrap: wrap; gap: 0.35rem; button { padding-inline: 0.6rem; font-size: 0.87rem } }

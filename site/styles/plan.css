@@ -126,3 +126,18 @@
 [data-handle=top], [data-handle=bottom] { cursor: ns-resize }
 [data-handle=top_left], [data-handle=bottom_right] { cursor: nwse-resize }
 [data-handle=top_right], [data-handle=bottom_left] { cursor: nesw-resize }
+
+.figure { fill: #1b234614; stroke: #1b2346; stroke-opacity: 0.3; pointer-events: none }
+.hips { fill: none; stroke: #1b2346; stroke-dasharray: 3 3; opacity: 0.55; pointer-events: none }
+.hips.on-join { fill: #e01b3c22; stroke: #b80f2b; stroke-width: 1.5; opacity: 1 }
+.sleeper.selected .figure { fill: #1b234633; stroke-opacity: 0.8 }
+
+.head {
+  cursor: grab;
+  outline: none;
+
+  rect { fill: #27305a; stroke: #fff }
+  text { fill: #fff; font-weight: 600 }
+}
+
+.sleeper.selected .head rect { stroke-width: 3 }

@@ -51,6 +51,20 @@ pub fn Drag.apply(self, edit plan: Plan, aim: Aim) {
   }
 }
 
+// Moves something by exactly this much, as the arrow keys do. A stowed cushion stays stowed.
+pub fn nudge(edit plan: Plan, target: Target, time: Time, x: Int, y: Int) {
+  drag = Drag { time, grip: :move(target), from: Point { x: 0, y: 0 } }
+  match target {
+    :cushion(letter) => if plan.cushion(letter) is some(it) {
+      plan.put(edits.nudged(plan, it, time, x, y))
+    }
+    :sleeper(_) => if time is :night { drag.apply(edit plan, Aim { point: Point { x, y } }) }
+    else => if target.rect(plan, time) is some(rect) {
+      drag.set_rect(edit plan, target, rect.moved(x, y).pushed_into(plan.van.floor()))
+    }
+  }
+}
+
 // Everything in the view guides a drag, except the thing that's being dragged.
 fn Drag.snapper(self, plan: Plan, aim: Aim) -> Snapper {
   held: Target? = match @grip {

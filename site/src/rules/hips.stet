@@ -9,8 +9,9 @@ import ./plan { Plan }
 const hip_percent = 48
 const hip_length = 300
 const hip_breadth = 360
-
-pub const shoulder_breadth = 460
+const head_length = 240
+const head_breadth = 190
+const shoulder_breadth = 460
 
 // The part of a sleeper that's between two distances from their crown.
 fn part_of(plan: Plan, sleeper: Sleeper, from: Int, to: Int, breadth: Int) -> Rect {
@@ -28,6 +29,10 @@ fn part_of(plan: Plan, sleeper: Sleeper, from: Int, to: Int, breadth: Int) -> Re
 
 pub fn body(plan: Plan, sleeper: Sleeper) -> Rect {
   part_of(plan, sleeper, 0, sleeper.height, shoulder_breadth)
+}
+
+pub fn head(plan: Plan, sleeper: Sleeper) -> Rect {
+  part_of(plan, sleeper, 0, head_length, head_breadth)
 }
 
 pub fn zone(plan: Plan, sleeper: Sleeper) -> Rect {

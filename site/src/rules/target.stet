@@ -17,3 +17,14 @@ pub fn Target.rect(self, plan: Plan, time: Time) -> Rect? {
     else => none
   }
 }
+
+// The platform can't be removed, since a van always has a bed.
+pub fn Target.remove_from(self, edit plan: Plan) {
+  match self {
+    :cushion(letter) => plan.remove_cushion(letter)
+    :fixture(at) => if at < plan.van.fixtures.size { _ = plan.van.fixtures.remove(at) }
+    :locker(at) => plan.remove_locker(at)
+    :sleeper(at) => if at < plan.sleepers.size { _ = plan.sleepers.remove(at) }
+    :platform => {}
+  }
+}

@@ -22,10 +22,6 @@ pub fn resize(letter: Letter, side: Side, mm: Length) {
   update(letter, (plan, it) => edits.resized(plan, it, it.size.resized(side, mm)))
 }
 
-pub fn nudge(letter: Letter, time: Time, x: Int, y: Int) {
-  update(letter, (plan, it) => edits.nudged(plan, it, time, x, y))
-}
-
 pub fn relay(letter: Letter, time: Time, lie: Lie) {
   update(letter, (plan, it) => edits.relaid(plan, it, time, lie))
 }
@@ -57,9 +53,4 @@ pub fn divide(letter: Letter, side: Side, at: Int) {
 
 pub fn say_letters_are_taken() {
   toasts.show("A plan can have 26 cushions, A to Z. Delete one first.", kind: :warning)
-}
-
-pub fn delete(letter: Letter) {
-  session.change(plan => plan.remove_cushion(letter))
-  session.select(none)
 }

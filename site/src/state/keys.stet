@@ -3,6 +3,7 @@ import widgets/shortcuts { Command }
 import ../rules/cushion { Time }
 import ./cushions
 import ./dragging
+import ./parts
 import ./session
 
 type Shortcut = undo | redo | escape
@@ -31,15 +32,15 @@ pub fn press_anywhere(event: KeyEvent) {
 // These keys act on the selection as one view shows it, so each view hears its own.
 pub fn press_in_view(time: Time, event: KeyEvent) {
   if dragging.is_holding or event.ctrl or event.meta or event.alt { return }
-  some(:cushion(letter)) = session.selected else return
+  target = session.selected else return
   step = if event.shift { 100 } else { 10 }
   match event.key {
-    "ArrowLeft" => cushions.nudge(letter, time, -step, 0)
-    "ArrowRight" => cushions.nudge(letter, time, step, 0)
-    "ArrowUp" => cushions.nudge(letter, time, 0, -step)
-    "ArrowDown" => cushions.nudge(letter, time, 0, step)
-    "r" | "R" => cushions.turn(letter, time)
-    "Delete" | "Backspace" => cushions.delete(letter)
+    "ArrowLeft" => parts.nudge(target, time, -step, 0)
+    "ArrowRight" => parts.nudge(target, time, step, 0)
+    "ArrowUp" => parts.nudge(target, time, 0, -step)
+    "ArrowDown" => parts.nudge(target, time, 0, step)
+    "r" | "R" => if target is :cushion(letter) { cushions.turn(letter, time) }
+    "Delete" | "Backspace" => parts.delete(target)
     else => return
   }
 

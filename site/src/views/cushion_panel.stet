@@ -3,6 +3,7 @@ import icons { Icon }
 import ../rules/cushion { Cushion, Lie, Pose, Side, Spot, Time, letter_text }
 import ../rules/measures { longest }
 import ../state/cushions
+import ../state/parts
 import ../state/session
 import ./cushion_drawing { cloth }
 import ./fields { CmField, LengthField, NameField }
@@ -15,7 +16,7 @@ pub view CushionPanel(cushion: Cushion) {
 
   <header>
     <h2><span class="letter cloth-{cloth(letter)}">{letter_text(letter)}</span>"Cushion"</h2>
-    <button class="ghost small" on.click={cushions.delete(letter)}>
+    <button class="ghost small" on.click={parts.delete(:cushion(letter))}>
       <Icon name={icons.trash}/>"Delete"
     </button>
   </header>
@@ -93,7 +94,7 @@ view SpotFields(cushion: Cushion, time: Time, spot: Spot) {
       mm={spot.x}
       least={0}
       most={longest}
-      on.change={cushions.nudge(letter, time, value - spot.x, 0)}
+      on.change={parts.nudge(:cushion(letter), time, value - spot.x, 0)}
     />
     <CmField
       label="From the right wall"
@@ -101,7 +102,7 @@ view SpotFields(cushion: Cushion, time: Time, spot: Spot) {
       mm={spot.y}
       least={0}
       most={longest}
-      on.change={cushions.nudge(letter, time, 0, value - spot.y)}
+      on.change={parts.nudge(:cushion(letter), time, 0, value - spot.y)}
     />
   </div>
 }

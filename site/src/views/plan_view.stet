@@ -13,6 +13,7 @@ import ./cushion_drawing { CushionShape }
 import ./handles { Handles }
 import ./lockers { Lockers }
 import ./marks { Marks }
+import ./sleepers { Sleepers }
 import ./van_drawing { Body, Fittings }
 
 pub view PlanView(time: Time) {
@@ -59,6 +60,7 @@ view Drawing(time: Time, marks: [Mark]) {
     <Body van={session.plan.van} unit={unit}/>
     <Fittings van={session.plan.van} time={time} unit={unit}/>
     <Cushions time={time} unit={unit}/>
+    if time is :night { <Sleepers unit={unit}/> }
     <Marks marks={marks} unit={unit}/>
     if session.selected is some(target) and target.rect(session.plan, time) is some(rect) {
       <Handles target={target} rect={rect} time={time} unit={unit}/>

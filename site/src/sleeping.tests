@@ -1,0 +1,40 @@
+import test_tabs { css }
+import ./page_helpers { drag, drawn_at, enter, findings, open_laptop }
+
+with test_tabs
+
+const alans_hips = "Alan's hips are on a join, across Left seat (B) and Left back (D)."
+
+test "dragging a sleeper by the head takes their hips off the join" {
+  tab = open_laptop()
+  expect findings(tab, "night").has(alans_hips)
+  expect drawn_at(tab, ".hips.on-join") == "1546 1120 300 360"
+  drag(tab, "night", (2430, 1300), (2430, 1450))
+  expect tab.is_visible("No join is under anyone's hips") and tab.count(css(".mark.join")) == 0
+}
+
+test "a cut that falls under a sleeper's hips is exposed, unless they're tall enough to miss it" {
+  tab = open_laptop()
+  tab.focus("Right seat (A) by day")
+  tab.click("Half length")
+  jeans_hips = "Jean's hips are on a join, across Right seat (A) and Right seat (F)."
+  expect findings(tab, "night").has(jeans_hips)
+
+  tab.focus("Jean on the bed")
+  enter(tab, "Height", "150")
+  expect not findings(tab, "night").has(jeans_hips)
+}
+
+test "sleepers are added, turned and deleted" {
+  tab = open_laptop()
+  tab.type("Heads toward", "The right side")
+  expect findings(tab, "night").has("Alan hangs over the edge of the bed.")
+  for name in ["Alan", "Jean"] {
+    tab.focus("{name} on the bed")
+    tab.press("delete")
+  }
+
+  expect tab.is_visible("Hips aren't checked")
+  tab.click("Add a sleeper")
+  expect tab.value("Name") == "Sleeper 1" and tab.count(css(".sleeper")) == 1
+}
