@@ -4,11 +4,13 @@ import ./state/keys
 import ./views/masthead { Masthead }
 import ./views/plan_view { PlanView }
 import ./views/side_panel { SidePanel }
+import ./views/toolbar { Toolbar }
 
 view Page() {
   <div class="app" on.keydown={keys.press_anywhere(event)}>
     <Masthead/>
     <main class="workspace">
+      <Toolbar/>
       <PlanView time={:day}/>
       <PlanView time={:night}/>
       <SidePanel/>

@@ -51,3 +51,13 @@ html { background: var(--paper) }
   grid-template-columns: minmax(0, 1fr) minmax(0, 1fr) 18.5rem;
   gap: 0.75rem;
 }
+
+.toolbar {
+  display: flex;
+  flex-wrap: wrap;
+  grid-column: 1 / -1;
+  align-items: center;
+  gap: 0.4rem 1rem;
+
+  p { margin: 0; color: var(--muted-foreground) }
+}

@@ -27,6 +27,7 @@
 
 .group {
   display: grid;
+  grid-template-columns: minmax(0, 1fr);
   gap: 0.45rem;
   padding-top: 0.7rem;
   border-top: 1px solid var(--border);

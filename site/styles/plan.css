@@ -141,3 +141,11 @@
 }
 
 .sleeper.selected .head rect { stroke-width: 3 }
+
+.has-tool { .plan { cursor: crosshair } .plan *, .locker { pointer-events: none } }
+
+.cut {
+  line { stroke: var(--ink); stroke-width: 2.5; stroke-dasharray: 6 4 }
+  rect { fill: var(--ink); stroke: #fff }
+  text { fill: #fff; font-weight: 700 }
+}

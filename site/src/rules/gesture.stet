@@ -166,6 +166,14 @@ fn Drag.add(self, edit plan: Plan, sketch: Sketch, rect: Rect) {
   }
 }
 
+// Adds something of a usual size in the middle of the floor.
+pub fn Sketch.add_anywhere(self, edit plan: Plan) {
+  floor = plan.van.floor()
+  width = if self == :fixture(:backrest) { 100 } else { 600 }
+  rect = Rect.at(floor.middle(:x) - 500, floor.middle(:y) - 300, 1000, width).meet(floor)
+  Drag { time: :day, grip: :draw(self), from: Point { x: 0, y: 0 } }.add(edit plan, self, rect)
+}
+
 fn Drag.slide_sleeper(self, edit plan: Plan, at: Int, aim: Aim) {
   var sleeper = copy (plan.sleepers.get(at) else return)
   (bed, along, grid) = (plan.van.bed(), plan.head_end.axis, Snapper { guides: [], reach: 0 })

@@ -17,7 +17,7 @@ var held: Held? = none
 pub live is_holding = @held is not none
 
 // Where on the van's floor a pointer is.
-pub fn point_of(time: Time, event: PointerEvent) -> Point? {
+fn point_of(time: Time, event: PointerEvent) -> Point? {
   box = try page.rect("#plan-{time.name}")
   Frame(session.saved.van)
     .point_at((event.client_x - box.x) / box.width, (event.client_y - box.y) / box.height)
@@ -62,7 +62,7 @@ pub fn cancel() {
 }
 
 // Holding Alt turns snapping off.
-fn aim_of(time: Time, event: PointerEvent) -> Aim? {
+pub fn aim_of(time: Time, event: PointerEvent) -> Aim? {
   reach = if event.alt { 0 } else { Frame(session.saved.van).pixels(snap_pixels) }
   Aim { point: try point_of(time, event), reach, locker: locker_under(time, event) }
 }

@@ -5,6 +5,7 @@ import ./cushions
 import ./dragging
 import ./parts
 import ./session
+import ./tools
 
 type Shortcut = undo | redo | escape
 
@@ -25,7 +26,7 @@ pub fn press_anywhere(event: KeyEvent) {
   match shortcut {
     :undo => session.undo()
     :redo => session.redo()
-    :escape => session.select(none)
+    :escape => tools.choose(:select)
   }
 }
 

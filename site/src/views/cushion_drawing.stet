@@ -1,5 +1,6 @@
 // A cushion from above.
 import ../rules/cushion { Letter, letter_text }
+import ../rules/geometry { Rect }
 import ../rules/measures { cm }
 import ../rules/plan { Piece }
 import ./shapes { Block, Caption }
@@ -9,7 +10,7 @@ const cloth_count = 9
 
 pub fn cloth(letter: Letter) -> Int { letter % cloth_count }
 
-pub view CushionShape(piece: Piece, unit: F64, ...g) {
+pub view CushionShape(piece: Piece, label_area: Rect, unit: F64, ...g) {
   (cushion, rect) = (piece.cushion, piece.rect())
   (letter, size) = (letter_text(cushion.letter), cushion.size)
   titles = ["{letter} · {cushion.name}", letter]
@@ -31,9 +32,15 @@ pub view CushionShape(piece: Piece, unit: F64, ...g) {
       />
     }
     if breadth > 36.0 * unit {
-      <Caption area={rect} choices={names} size={12.0 * unit} shift={-7.0 * unit} class="name"/>
       <Caption
-        area={rect}
+        area={label_area}
+        choices={names}
+        size={12.0 * unit}
+        shift={-7.0 * unit}
+        class="name"
+      />
+      <Caption
+        area={label_area}
         choices={[measures]}
         size={10.5 * unit}
         shift={8.0 * unit}
@@ -41,7 +48,7 @@ pub view CushionShape(piece: Piece, unit: F64, ...g) {
       />
     } else {
       <Caption
-        area={rect}
+        area={label_area}
         choices={names.map(it => "{it} · {measures}") + names.list()}
         size={10.5 * unit}
         class="name"

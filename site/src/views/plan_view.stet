@@ -3,13 +3,17 @@ import icons { Icon }
 import ../rules/cushion { Time }
 import ../rules/finding { Mark }
 import ../rules/frame { Frame }
+import ../rules/geometry { Rect }
+import ../rules/plan { Piece }
 import ../rules/review { Review }
 import ../rules/target { Target }
 import ../state/dragging
 import ../state/keys
 import ../state/session
+import ../state/tools
 import ./checks { Checks }
 import ./cushion_drawing { CushionShape }
+import ./cut_line { CutLine }
 import ./handles { Handles }
 import ./lockers { Lockers }
 import ./marks { Marks }
@@ -32,9 +36,11 @@ pub view PlanView(time: Time) {
     <div
       class="board"
       tabindex="-1"
-      on.pointerdown={if not dragging.is_holding { session.select(none) }}
-      on.pointermove={dragging.follow(event)}
-      on.pointerup={dragging.finish(event)}
+      class.has-tool={tools.tool is not :select}
+      on.pointerdown={tools.press(time, event)}
+      on.pointermove={tools.move(time, event)}
+      on.pointerup={tools.release(event)}
+      on.pointerleave={tools.lift_scissors()}
       on.pointercancel={dragging.cancel()}
       on.keydown={keys.press_in_view(time, event)}
     >
@@ -62,6 +68,7 @@ view Drawing(time: Time, marks: [Mark]) {
     <Cushions time={time} unit={unit}/>
     if time is :night { <Sleepers unit={unit}/> }
     <Marks marks={marks} unit={unit}/>
+    if tools.cut is some(cut) { <CutLine cut={cut} time={time} unit={unit}/> }
     if session.selected is some(target) and target.rect(session.plan, time) is some(rect) {
       <Handles target={target} rect={rect} time={time} unit={unit}/>
     }
@@ -76,6 +83,7 @@ view Cushions(time: Time, unit: F64) {
     target = Target.cushion(piece.cushion.letter)
     <CushionShape
       piece={piece}
+      label_area={label_area(piece, time)}
       unit={unit}
       tabindex="0"
       role="button"
@@ -83,5 +91,17 @@ view Cushions(time: Time, unit: F64) {
       on.focus={session.select(target)}
       on.pointerdown={dragging.start(time, :move(target), event)}
     />
+  }
+}
+
+// At night a long cushion's lettering goes down by the sleepers' feet, clear of their hips.
+fn label_area(piece: Piece, time: Time) -> Rect {
+  (rect, head_end) = (piece.rect(), session.plan.head_end)
+  axis = head_end.axis
+  if time is :day or rect.span(axis) < 1200 { return rect }
+  if head_end.is_at_start {
+    rect.spanning(axis, rect.middle(axis), rect.end(axis))
+  } else {
+    rect.spanning(axis, rect.start(axis), rect.middle(axis))
   }
 }

@@ -1,0 +1,30 @@
+// The tools above the two views, and a line on how to use the one that's in hand.
+import icons { Icon }
+import ../state/tools { Tool }
+
+pub view Toolbar() {
+  <div class="toolbar">
+    <div class="segmented" role="group" aria-label="Tools">
+      <ToolButton tool={:select}><Icon name={icons.mouse_pointer_2}/>"Move"</ToolButton>
+      <ToolButton tool={:draw(:cushion)}><Icon name={icons.square_plus}/>"New cushion"</ToolButton>
+      <ToolButton tool={:scissors}><Icon name={icons.scissors}/>"Cut"</ToolButton>
+    </div>
+    <p>
+      match tools.tool {
+        :select => "Drag a cushion to move it, or choose one and pull its edges. The other view follows."
+        :scissors => "Click on a cushion, near the edge where the scissors should go in."
+        :draw(sketch) => {
+          "Drag across the floor to draw it, or "
+          <button class="link" on.click={tools.add_without_drawing(sketch)}>
+            "add one and type its size"
+          </button>
+          "."
+        }
+      }
+    </p>
+  </div>
+}
+
+view ToolButton(tool: Tool, children: view()) {
+  <button aria-pressed={tools.tool == tool} on.click={tools.choose(tool)}>children()</button>
+}
