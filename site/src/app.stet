@@ -1,4 +1,5 @@
 // A planner for camper van cushions that have to make both the seats and the bed.
+import widgets/tabs
 import widgets/toasts
 import ./state/keys
 import ./views/masthead { Masthead }
@@ -9,12 +10,18 @@ import ./views/toolbar { Toolbar }
 view Page() {
   <div class="app" on.keydown={keys.press_anywhere(event)}>
     <Masthead/>
-    <main class="workspace">
-      <Toolbar/>
-      <PlanView time={:day}/>
-      <PlanView time={:night}/>
-      <SidePanel/>
+    <main>
+      <tabs.Panel id="stages"><Workspace/></tabs.Panel>
     </main>
     <toasts.ToastList/>
+  </div>
+}
+
+view Workspace() {
+  <div class="workspace">
+    <Toolbar/>
+    <PlanView time={:day}/>
+    <PlanView time={:night}/>
+    <SidePanel/>
   </div>
 }

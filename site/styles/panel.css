@@ -59,3 +59,21 @@
 }
 
 .picks { display: flex; flex-wrap: wrap; gap: 0.35rem; button { padding-inline: 0.6rem; font-size: 0.87rem } }
+
+.cushion-list {
+  display: grid;
+  gap: 0.1rem;
+
+  button {
+    display: flex;
+    align-items: center;
+    gap: 0.5rem;
+    padding: 0.15rem 0.2rem;
+    border-radius: 7px;
+    font-size: 0.93rem;
+  }
+
+  button:hover { background: var(--muted) }
+  span:not(.letter) { overflow: hidden; text-overflow: ellipsis; white-space: nowrap }
+  small { flex: none; margin-inline-start: auto; color: var(--muted-foreground) }
+}

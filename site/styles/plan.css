@@ -149,3 +149,15 @@
   rect { fill: var(--ink); stroke: #fff }
   text { fill: #fff; font-weight: 700 }
 }
+
+.advice { margin: 0; color: var(--faint) }
+.bed-outline { fill: none; stroke: var(--glow); stroke-width: 1.5; stroke-dasharray: 6 5 }
+
+.fitting {
+  cursor: grab;
+  outline: none;
+
+  rect { fill: transparent }
+  text { fill: light-dark(#1d1610, #fff) }
+  .name { font-weight: 600 }
+}

@@ -21,7 +21,7 @@ pub fn check_seats(plan: Plan) -> Check {
     return Check {
       title: "There are no seats yet",
       verdict: :idle,
-      notes: ["Choose Seat, and drag across the floor."],
+      notes: ["Draw them under Van, at the top of the page."],
     }
   }
 

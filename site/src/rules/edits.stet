@@ -1,7 +1,7 @@
-// The ways to change one cushion. Each returns the cushion as it would be, for `Plan.put`.
+// The ways to change a cushion or the floor. A changed cushion is returned, for `Plan.put`.
 import ./cushion { Cushion, Dimensions, Lie, Place, Spot, Time }
 import ./geometry { Axis, Rect }
-import ./measures { nearest_length, nearest_offset }
+import ./measures { Length, Outline, nearest_length, nearest_offset }
 import ./plan { Plan }
 
 // The place for a cushion that would like this footprint, kept inside the van.
@@ -93,4 +93,21 @@ fn is_flush(rects: [Rect], footprint: Rect, axis: Axis, edge: Int) -> Bool {
     it => (it.start(axis) == edge or it.end(axis) == edge)
       and it.meet(footprint).span(axis.other()) > 0
   )
+}
+
+// Changes the floor, and brings whatever a wall has passed back inside it. Cushions keep their
+// sizes.
+pub fn resize_floor(edit plan: Plan, length: Length, width: Length) {
+  (plan.van.length, plan.van.width) = (length, width)
+  floor = plan.van.floor()
+  plan.van.platform.outline = fitted(plan.van.bed(), floor)
+  for edit fixture in plan.van.fixtures { fixture.outline = fitted(fixture.rect(), floor) }
+
+  for cushion in copy plan.cushions {
+    plan.put(nudged(plan, nudged(plan, cushion, :day, 0, 0), :night, 0, 0))
+  }
+}
+
+pub fn fitted(rect: Rect, floor: Rect) -> Outline {
+  Outline.nearest(rect.pushed_into(floor).meet(floor))
 }

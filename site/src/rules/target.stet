@@ -18,13 +18,24 @@ pub fn Target.rect(self, plan: Plan, time: Time) -> Rect? {
   }
 }
 
+pub fn Target.is_in(self, plan: Plan) -> Bool {
+  match self {
+    :cushion(letter) => plan.cushion(letter) is not none
+    :fixture(at) => plan.van.fixtures.get(at) is not none
+    :locker(at) => plan.lockers.get(at) is not none
+    :sleeper(at) => plan.sleepers.get(at) is not none
+    :platform => true
+  }
+}
+
 // The platform can't be removed, since a van always has a bed.
 pub fn Target.remove_from(self, edit plan: Plan) {
+  if not @is_in(plan) { return }
   match self {
     :cushion(letter) => plan.remove_cushion(letter)
-    :fixture(at) => if at < plan.van.fixtures.size { _ = plan.van.fixtures.remove(at) }
+    :fixture(at) => _ = plan.van.fixtures.remove(at)
     :locker(at) => plan.remove_locker(at)
-    :sleeper(at) => if at < plan.sleepers.size { _ = plan.sleepers.remove(at) }
+    :sleeper(at) => _ = plan.sleepers.remove(at)
     :platform => {}
   }
 }

@@ -33,6 +33,11 @@ pub fn Van.rects_of(self, kind: Kind) -> List<Rect> {
   @fixtures.filter(it => it.kind == kind).map(it => it.rect())
 }
 
+// The fixtures' positions, with the largest first so that none hides another.
+pub fn Van.drawing_order(self) -> List<Int> {
+  List.filled_by(@fixtures.size, at => at).sorted_by(at => -@fixtures[at].rect().area())
+}
+
 // Any storage space, by its inside measures.
 pub data Locker is Json { name: Text, length: Length, width: Length, height: Length }
 

@@ -5,6 +5,7 @@ import ../rules/cushion { Time }
 import ../rules/gesture
 import ../rules/measures { nearest_offset }
 import ../rules/target { Target }
+import ../rules/van { Locker }
 import ./session
 
 pub fn add_sleeper() {
@@ -26,6 +27,18 @@ pub fn add_sleeper() {
 
   session.change(plan => plan.sleepers.push(sleeper))
   session.select(:sleeper(count))
+}
+
+pub fn add_locker() {
+  count = session.saved.lockers.size
+  session.change(plan => plan.add_locker(Locker {
+    name: "Locker {count + 1}",
+    length: 1000,
+    width: 500,
+    height: 300,
+  }))
+
+  session.select(:locker(count))
 }
 
 pub fn nudge(target: Target, time: Time, x: Int, y: Int) {

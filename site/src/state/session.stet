@@ -10,17 +10,25 @@ var history = undo.History<Plan>.new(max_steps: 200)
 // Undo would erase what another tab has done, so that tab's change starts the history afresh.
 live store = storage.slot("plan", Example.old_cushions.plan(), on.outside_change: @history.clear())
 
-pub var selected: Target? = none
+var chosen: Target? = none
 
 // The plan as a drag would leave it. It's shown and checked, but isn't saved until the drag ends.
 var draft: Plan? = none
 
 pub live saved = @store.value
 pub live plan = @draft else @saved
+
+// Undo or another tab may have taken away what was chosen.
+pub live selected: Target? = if @chosen is some(target) and target.is_in(@plan) {
+  target
+} else {
+  none
+}
+
 pub live can_undo = @history.can_undo()
 pub live can_redo = @history.can_redo()
 
-pub fn select(target: Target?) { @selected = target }
+pub fn select(target: Target?) { @chosen = target }
 
 pub fn show_draft(take plan: Plan?) { @draft = plan }
 

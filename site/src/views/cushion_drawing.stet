@@ -3,7 +3,7 @@ import ../rules/cushion { Letter, letter_text }
 import ../rules/geometry { Rect }
 import ../rules/measures { cm }
 import ../rules/plan { Piece }
-import ./shapes { Block, Caption }
+import ./shapes { Block, Lettering }
 
 // The style sheet has this many cloths, which the letters take in turn.
 const cloth_count = 9
@@ -31,28 +31,10 @@ pub view CushionShape(piece: Piece, label_area: Rect, unit: F64, ...g) {
         class="stitches"
       />
     }
-    if breadth > 36.0 * unit {
-      <Caption
-        area={label_area}
-        choices={names}
-        size={12.0 * unit}
-        shift={-7.0 * unit}
-        class="name"
-      />
-      <Caption
-        area={label_area}
-        choices={[measures]}
-        size={10.5 * unit}
-        shift={8.0 * unit}
-        class="measures"
-      />
-    } else {
-      <Caption
-        area={label_area}
-        choices={names.map(it => "{it} · {measures}") + names.list()}
-        size={10.5 * unit}
-        class="name"
-      />
-    }
+    <Lettering area={label_area} names={names} measures={measures} unit={unit}/>
   </g>
+}
+
+pub view LetterTile(letter: Letter) {
+  <span class="letter cloth-{cloth(letter)}">{letter_text(letter)}</span>
 }

@@ -1,12 +1,12 @@
 // The selected cushion's size, and its place in each view.
 import icons { Icon }
-import ../rules/cushion { Cushion, Lie, Pose, Side, Spot, Time, letter_text }
+import ../rules/cushion { Cushion, Lie, Pose, Side, Spot, Time }
 import ../rules/measures { longest }
 import ../state/cushions
 import ../state/parts
 import ../state/session
-import ./cushion_drawing { cloth }
-import ./fields { CmField, LengthField, NameField }
+import ./cushion_drawing { LetterTile }
+import ./fields { CmField, LengthField, NameField, PanelTitle }
 
 // A select gives a locker's position, or this for a cushion that's in use.
 const in_use = -1
@@ -14,12 +14,7 @@ const in_use = -1
 pub view CushionPanel(cushion: Cushion) {
   letter = cushion.letter
 
-  <header>
-    <h2><span class="letter cloth-{cloth(letter)}">{letter_text(letter)}</span>"Cushion"</h2>
-    <button class="ghost small" on.click={parts.delete(:cushion(letter))}>
-      <Icon name={icons.trash}/>"Delete"
-    </button>
-  </header>
+  <PanelTitle target={:cushion(letter)}><LetterTile letter={letter}/>"Cushion"</PanelTitle>
   <NameField name={cushion.name} on.change={cushions.rename(letter, value)}/>
   <div class="fields three">
     for side in Side.all {

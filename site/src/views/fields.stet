@@ -1,6 +1,9 @@
-// Fields that save what's typed when the person presses Enter or moves on.
+// The parts of a panel. A field saves what's typed when the person presses Enter or moves on.
+import icons { Icon }
 import widgets/toasts
 import ../rules/measures { Length, cm, longest, nearest_length, shortest }
+import ../rules/target { Target }
+import ../state/parts
 
 // Shows centimetres, and reports millimetres. A number outside the range is turned down.
 pub view CmField(label: Str, mm: Int, least: Int, most: Int, on.change: Int, name: Str? = none) {
@@ -38,4 +41,13 @@ pub view LengthField(label: Str, mm: Length, on.change: Length) {
 
 pub view NameField(name: Str, on.change: Text) {
   <label>"Name" <input maxlength="40" value={name} on.change={on.change(value.trim())}/></label>
+}
+
+pub view PanelTitle(target: Target, children: view()) {
+  <header>
+    <h2>children()</h2>
+    <button class="ghost small" on.click={parts.delete(target)}>
+      <Icon name={icons.trash}/>"Delete"
+    </button>
+  </header>
 }

@@ -10,6 +10,7 @@ import ../rules/target { Target }
 import ../state/dragging
 import ../state/keys
 import ../state/session
+import ../state/stages
 import ../state/tools
 import ./checks { Checks }
 import ./cushion_drawing { CushionShape }
@@ -19,6 +20,7 @@ import ./lockers { Lockers }
 import ./marks { Marks }
 import ./sleepers { Sleepers }
 import ./van_drawing { Body, Fittings }
+import ./van_editor { VanEditor }
 
 pub view PlanView(time: Time) {
   live review = Review(session.plan, time)
@@ -45,16 +47,25 @@ pub view PlanView(time: Time) {
       on.keydown={keys.press_in_view(time, event)}
     >
       <Drawing time={time} marks={@review.marks()}/>
-      <Lockers time={time} packings={@review.packings}/>
+      if stages.stage is :cushions { <Lockers time={time} packings={@review.packings}/> }
     </div>
-    <Checks checks={@review.checks}/>
+    if stages.stage is :cushions {
+      <Checks checks={@review.checks}/>
+    } else {
+      <p class="advice">{advice(time)}</p>
+    }
   </section>
+}
+
+table advice(time: Time) -> Str {
+  :day   => "Draw each bench as a seat, and then a backrest along the edge that you lean on. The dashed line is where the bed will be."
+  :night => "The platform is the whole bed, benches and all. Drag it or pull its edges."
 }
 
 view Drawing(time: Time, marks: [Mark]) {
   live frame = Frame(session.plan.van)
 
-  unit = @frame.unit
+  (unit, is_editing_van) = (@frame.unit, stages.stage is :van)
 
   <svg
     id="plan-{time.name}"
@@ -64,10 +75,19 @@ view Drawing(time: Time, marks: [Mark]) {
     aria-label="The van from above"
   >
     <Body van={session.plan.van} unit={unit}/>
-    <Fittings van={session.plan.van} time={time} unit={unit}/>
-    <Cushions time={time} unit={unit}/>
-    if time is :night { <Sleepers unit={unit}/> }
-    <Marks marks={marks} unit={unit}/>
+    <Fittings
+      van={session.plan.van}
+      time={time}
+      names_cupboards={not is_editing_van or time is :night}
+      unit={unit}
+    />
+    if is_editing_van {
+      <VanEditor time={time} unit={unit}/>
+    } else {
+      <Cushions time={time} unit={unit}/>
+      if time is :night { <Sleepers unit={unit}/> }
+      <Marks marks={marks} unit={unit}/>
+    }
     if tools.cut is some(cut) { <CutLine cut={cut} time={time} unit={unit}/> }
     if session.selected is some(target) and target.rect(session.plan, time) is some(rect) {
       <Handles target={target} rect={rect} time={time} unit={unit}/>

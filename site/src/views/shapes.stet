@@ -27,3 +27,14 @@ pub view Caption(area: Rect, choices: [Text], size: F64, shift: F64 = 0.0, ...te
     {words}
   </text>
 }
+
+// A name and its measures, on two lines if there's room. Later names are shorter.
+pub view Lettering(area: Rect, names: [Text], measures: Str, unit: F64) {
+  if F64(min(area.length(), area.width())) > 36.0 * unit {
+    <Caption area={area} choices={names} size={12.0 * unit} shift={-7.0 * unit} class="name"/>
+    <Caption area={area} choices={[measures]} size={10.5 * unit} shift={8.0 * unit}/>
+  } else {
+    choices = names.first_items(1).map(name => "{name} · {measures}") + names.list()
+    <Caption area={area} choices={choices} size={10.5 * unit} class="name"/>
+  }
+}

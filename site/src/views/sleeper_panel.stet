@@ -4,7 +4,7 @@ import ../rules/choices { HeadEnd, Sleeper, shortest_sleeper, tallest_sleeper }
 import ../rules/measures { cm, longest }
 import ../state/parts
 import ../state/session
-import ./fields { CmField, NameField }
+import ./fields { CmField, NameField, PanelTitle }
 
 pub view SleeperList() {
   <div class="group">
@@ -29,12 +29,7 @@ pub view SleeperList() {
 }
 
 pub view SleeperPanel(at: Int, sleeper: Sleeper) {
-  <header>
-    <h2>"Sleeper"</h2>
-    <button class="ghost small" on.click={parts.delete(:sleeper(at))}>
-      <Icon name={icons.trash}/>"Delete"
-    </button>
-  </header>
+  <PanelTitle target={:sleeper(at)}>"Sleeper"</PanelTitle>
   <NameField
     name={sleeper.name}
     on.change={session.change(it => it.sleepers[at].name = copy value)}

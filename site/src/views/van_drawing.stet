@@ -51,12 +51,13 @@ pub view Body(van: Van, unit: F64) {
   </g>
 }
 
-pub view Fittings(van: Van, time: Time, unit: F64) {
+pub view Fittings(van: Van, time: Time, names_cupboards: Bool, unit: F64) {
   <g aria-hidden="true">
     if time is :night { <Block area={van.bed()} class="platform"/> }
-    for at, fixture in van.fixtures key at {
+    for at in van.drawing_order() {
+      fixture = van.fixtures[at]
       <Block area={fixture.rect()} radius={2.0 * unit} class="fixture {fixture.kind.name}"/>
-      if fixture.kind is :cupboard {
+      if fixture.kind is :cupboard and names_cupboards {
         <Caption
           area={fixture.rect()}
           choices={[fixture.title()]}

@@ -1,0 +1,70 @@
+import json
+import test_tabs { css }
+import ./page_helpers { drag, drawn_at, enter, findings, footprint, open_laptop }
+import ./rules/examples { Example }
+
+with test_tabs
+
+test "an empty van is drawn, upholstered and made into a bed" {
+  tab = open_laptop()
+  tab.store(:local, "plan", json.encode(Example.empty.plan()))
+  expect tab.is_visible("There are no seats yet") and tab.is_visible("There are none yet.")
+
+  tab.click("Van")
+  tab.click("Seat")
+  drag(tab, "day", (1010, 10), (2890, 600))
+  expect tab.value("Along the van") == "190"
+  enter(tab, "Across the van", "60")
+  tab.click("Backrest")
+  drag(tab, "day", (1010, 10), (2890, 100))
+  tab.click("Platform")
+  drag(tab, "night", (1010, 10), (2890, 800))
+  enter(tab, "Across the van", "90")
+
+  tab.click("Cushions")
+  expect findings(tab, "day") == ["Seat 1 has no cushion.", "Backrest 1 has no cushion."]
+  tab.click("Cover the bare seats and backs")
+  expect footprint(tab, "night", "B") == "1000 600 1900 300"
+  expect tab.is_visible("The seats are comfortable") and tab.is_visible("The bed passes")
+}
+
+test "a lower platform puts a step in the bed" {
+  tab = open_laptop()
+  tab.click("Van")
+  tab.click("Sleeping platform")
+  enter(tab, "Platform height", "37")
+  tab.click("Cushions")
+  expect tab.texts(css(".night .tag.step")) == ["1 cm low", "3 cm low", "1 cm low"]
+}
+
+test "a narrower van brings the left bench and its cushions in with the wall" {
+  tab = open_laptop()
+  tab.click("Van")
+  enter(tab, "Floor width", "175")
+  expect drawn_at(tab, ".night .platform") == "700 0 1900 1750"
+  tab.click("Cushions")
+  expect footprint(tab, "day", "B") == "700 1150 1900 600" and findings(tab, "day").is_empty()
+}
+
+test "a bench is dragged, resized by a handle and deleted" {
+  tab = open_laptop()
+  tab.click("Van")
+  drag(tab, "day", (1000, 1400), (310, 1400))
+  drag(tab, "day", (1900, 1500), (2590, 1500))
+  expect tab.value("From the front") == "0" and tab.value("Along the van") == "260"
+  tab.click("Delete")
+  expect tab.count(css(".day .fixture.seat")) == 1
+}
+
+test "storage can't be deleted while a cushion is in it, and can be made too small" {
+  tab = open_laptop()
+  tab.click("Van")
+  tab.click("Add storage")
+  tab.click("Delete")
+  tab.click("Over the cab")
+  tab.click("Delete")
+  expect tab.is_visible("Take the cushions out first, by day and by night.")
+  enter(tab, "Height", "11")
+  tab.click("Cushions")
+  expect tab.count(css(".day .locker")) == 1 and tab.is_visible("What's stowed doesn't fit")
+}

@@ -1,0 +1,14 @@
+// Which part of the job the page is showing.
+import ./tools
+
+pub table Stage | label: Str {
+  van           | "Van"
+  cushions      | "Cushions"
+}
+
+pub var stage = Stage.cushions
+
+pub fn go_to(next: Stage) {
+  tools.choose(:select)
+  @stage = next
+}

@@ -1,0 +1,109 @@
+// The panels for a seat, a backrest, a cupboard, the platform and a locker.
+import ../rules/edits
+import ../rules/measures { Outline, longest }
+import ../rules/van { Fixture, Locker }
+import ../state/session
+import ./fields { CmField, LengthField, NameField, PanelTitle }
+
+pub view FixturePanel(at: Int, fixture: Fixture) {
+  <PanelTitle target={:fixture(at)}>{fixture.kind.label}</PanelTitle>
+  <NameField
+    name={fixture.name}
+    on.change={session.change(it => it.van.fixtures[at].name = copy value)}
+  />
+  <OutlineFields
+    outline={fixture.outline}
+    on.change={session.change(it => it.van.fixtures[at].outline = value)}
+  />
+  <LengthField
+    label={fixture.kind.height_label}
+    mm={fixture.height}
+    on.change={session.change(it => it.van.fixtures[at].height = value)}
+  />
+  <p>
+    match fixture.kind {
+      :seat => "Measure from the floor to the bare top of the bench, without its cushion."
+      :backrest => "This is how far the back cushions should rise above the seat."
+      :cupboard => "No cushion can go where a cupboard is."
+    }
+  </p>
+}
+
+pub view PlatformPanel() {
+  platform = session.plan.van.platform
+
+  <h2>"Sleeping platform"</h2>
+  <p>"This is the whole bed, including any benches that are part of it."</p>
+  <OutlineFields
+    outline={platform.outline}
+    on.change={session.change(it => it.van.platform.outline = value)}
+  />
+  <LengthField
+    label="Platform height"
+    mm={platform.height}
+    on.change={session.change(it => it.van.platform.height = value)}
+  />
+  <p>
+    "Measure from the floor to the lowered table or boards. Where a bench is higher, the cushions lie on the bench."
+  </p>
+}
+
+view OutlineFields(outline: Outline, on.change: Outline) {
+  fn report(typed: Outline) {
+    on.change(edits.fitted(typed.rect(), session.plan.van.floor()))
+  }
+
+  <div class="fields">
+    <LengthField
+      label="Along the van"
+      mm={outline.length}
+      on.change={report(Outline { ..outline, length: value })}
+    />
+    <LengthField
+      label="Across the van"
+      mm={outline.width}
+      on.change={report(Outline { ..outline, width: value })}
+    />
+    <CmField
+      label="From the front"
+      mm={outline.x}
+      least={0}
+      most={longest}
+      on.change={report(Outline { ..outline, x: value })}
+    />
+    <CmField
+      label="From the right wall"
+      mm={outline.y}
+      least={0}
+      most={longest}
+      on.change={report(Outline { ..outline, y: value })}
+    />
+  </div>
+}
+
+pub view LockerPanel(at: Int, locker: Locker) {
+  fn save(changed: Locker) { session.change(it => it.set_locker(at, changed)) }
+
+  <PanelTitle target={:locker(at)}>"Storage"</PanelTitle>
+  <NameField name={locker.name} on.change={save(Locker { ..locker, name: value })}/>
+  <div class="fields three">
+    <LengthField
+      label="Length"
+      mm={locker.length}
+      on.change={save(Locker { ..locker, length: value })}
+    />
+    <LengthField
+      label="Width"
+      mm={locker.width}
+      on.change={save(Locker { ..locker, width: value })}
+    />
+    <LengthField
+      label="Height"
+      mm={locker.height}
+      on.change={save(Locker { ..locker, height: value })}
+    />
+  </div>
+  <p>
+    "Give the inside measures. Cushions are turned any way up to fit, but aren't squeezed or folded."
+  </p>
+}
