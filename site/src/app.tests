@@ -80,3 +80,17 @@ test "the plan outlasts a reload, and another tab's change can't be undone from 
   tab.reload()
   expect tab.count(css(".night .cushion")) == 4
 }
+
+test "the page's own suggestions mend the bed, and leave the seats comfortable" {
+  tab = open_tab("/")
+  tab.click("Make Infill (E) 60 cm long")
+  tab.click("Make Left back (D) 12 cm thick")
+  tab.click("Move Alan 8 cm over")
+  expect tab.texts(css(".check h3")) == [
+    "The seats are comfortable",
+    "What's stowed fits",
+    "The bed passes",
+    "No join is under anyone's hips",
+  ]
+  expect tab.count(css(".mark")) == 0
+}

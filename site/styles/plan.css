@@ -161,3 +161,18 @@
   text { fill: light-dark(#1d1610, #fff) }
   .name { font-weight: 600 }
 }
+
+.checks { outline: none }
+.finding { display: flex; flex-wrap: wrap; align-items: center; gap: 0.2rem 0.6rem }
+
+.mend {
+  height: auto;
+  border: 1px solid color-mix(in oklab, var(--glow), transparent 45%);
+  background: var(--well);
+  text-align: start;
+  white-space: normal;
+
+  svg { color: var(--glow) }
+}
+
+.mend:hover { border-color: var(--glow) }

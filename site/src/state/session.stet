@@ -16,6 +16,7 @@ var chosen: Target? = none
 var draft: Plan? = none
 
 pub live saved = @store.value
+pub live has_draft = @draft is not none
 pub live plan = @draft else @saved
 
 // Undo or another tab may have taken away what was chosen.

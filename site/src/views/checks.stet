@@ -1,9 +1,15 @@
 // What the review of one view says.
 import icons { Icon }
-import ../rules/finding { Check }
+import ../rules/cushion { Time }
+import ../rules/finding { Check, Subject }
+import ../rules/mends
+import ../state/session
 
-pub view Checks(checks: [Check]) {
-  <div class="checks">
+// Each suggestion takes several reviews to find, so a long list only has them at its top.
+const most_suggestions = 3
+
+pub view Checks(time: Time, checks: [Check]) {
+  <div class="checks" tabindex="-1">
     for at, check in checks key at {
       <section class="check {check.verdict.name}">
         <h3>
@@ -15,10 +21,31 @@ pub view Checks(checks: [Check]) {
           {check.title}
         </h3>
         for index, finding in check.findings key index {
-          <div class="finding"><p>{finding.text}</p></div>
+          <div class="finding">
+            <p>{finding.text}</p>
+            if index < most_suggestions and not session.has_draft {
+              <Suggestion time={time} subject={finding.subject}/>
+            }
+          </div>
         }
         for index, note in check.notes key index { <p class="note">{note}</p> }
       </section>
     }
   </div>
+}
+
+view Suggestion(time: Time, subject: Subject) {
+  live found = mends.suggest(session.saved, time, subject)
+
+  fn accept() {
+    mend = @found else return
+    session.change(plan => plan = copy mend.plan)
+  }
+
+  if @found is some(mend) {
+    // The next finding moves up into this one's place, where a double click would mend it too.
+    <button class="small mend" on.click={if event.click_count < 2 { accept() }}>
+      <Icon name={icons.sparkles}/>{mend.label}
+    </button>
+  }
 }

@@ -50,7 +50,7 @@ pub view PlanView(time: Time) {
       if stages.stage is :cushions { <Lockers time={time} packings={@review.packings}/> }
     </div>
     if stages.stage is :cushions {
-      <Checks checks={@review.checks}/>
+      <Checks time={time} checks={@review.checks}/>
     } else {
       <p class="advice">{advice(time)}</p>
     }

@@ -1,0 +1,35 @@
+import ./examples { Example }
+import ./helpers { resize }
+import ./van { Locker }
+
+fn labels(plan: Plan, time: Time) -> List<Text> {
+  Review(plan, time).findings().map(it => suggest(plan, time, it.subject)?.label else "none")
+}
+
+test "a cushion isn't lengthened if it would no longer fit its locker" {
+  var plan = Example.old_cushions.plan()
+  expect labels(plan, :night)[0] == "Make Infill (E) 60 cm long"
+  plan.set_locker(0, Locker { ..plan.lockers[0], length: 590 })
+  expect labels(plan, :night)[0] == "Make Left back (D) 142 cm long"
+}
+
+test "a gap that no neighbour can close gets a cushion of its own" {
+  var plan = Example.dinette.plan()
+  plan.remove_cushion(4)
+  expect labels(plan, :night) == ["Add a cushion of 125 × 20 × 12 cm"]
+}
+
+test "the bed isn't levelled at the cost of a seat" {
+  var plan = Example.old_cushions.plan()
+  expect labels(plan, :night)[1] == "Make Left back (D) 12 cm thick"
+  plan.limits.least_depth = 490
+  resize(edit plan, 2, :thickness, 110)
+  expect labels(plan, :night)[1] == "none"
+}
+
+test "a sleeper isn't moved on top of another" {
+  var plan = Example.old_cushions.plan()
+  expect labels(plan, :night)[2] == "Move Alan 8 cm over"
+  plan.sleepers[0].across = 1570
+  expect labels(plan, :night)[2] == "none"
+}
