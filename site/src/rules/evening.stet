@@ -1,0 +1,93 @@
+// The order in which to turn the seats into the bed, so that no cushion is pulled from under
+// another or put down where one still lies.
+import ./cushion { Cushion, Letter, Pose, Time }
+import ./geometry { Rect, uncovered }
+import ./plan { Plan }
+
+// `move` puts a cushion in its place for the night.
+pub type Step = set_aside(Letter) | set_up_platform | move(Letter)
+
+// `waiting` has the cushions that have to move, and are still where they were by day.
+type Evening { waiting: List<Cushion>, steps: List<Step> = [] }
+
+pub fn steps(plan: Plan) -> List<Step> {
+  movers = plan.cushions.filter(it => has_to_move(plan, it))
+  var evening = Evening { waiting: movers }
+
+  // A locker may be under the bed, so it's emptied and filled before the bed is made.
+  for cushion in movers.filter(it => it.day is :stowed(_)) { evening.set_aside(cushion) }
+  for cushion in movers.filter(it => it.night is :stowed(_)) { evening.move(cushion) }
+  if not boards(plan).is_empty() { evening.steps.push(:set_up_platform) }
+
+  // Flat cushions go down before any that stand on them.
+  var rest = movers.filter(it => it.night is :in_use(_))
+  while rest.find_min_by(it => (not lies_flat(it, :night), evening.in_the_way_of(it).size))
+      is some(next) {
+    evening.move(rest.remove(next))
+  }
+
+  evening.steps
+}
+
+// The parts of the platform that aren't there by day.
+pub fn boards(plan: Plan) -> List<Rect> {
+  benches =
+    plan.van.fixtures.filter(it => it.kind is :seat and it.height >= plan.van.platform.height)
+  uncovered(plan.van.bed(), benches.map(it => it.rect()))
+}
+
+// A cushion that ends up where it began still has to be lifted if one under it changes.
+fn has_to_move(plan: Plan, cushion: Cushion) -> Bool {
+  cushion.day != cushion.night or plan.cushions.any(other => {
+    other.day != other.night and Time.all.any(time => stands_on(cushion, other, time))
+  })
+}
+
+fn lies_flat(cushion: Cushion, time: Time) -> Bool { cushion.spot(time)?.lie.pose == Pose.flat }
+
+// Whether the first cushion, where it is by day, is over where the second is at this time.
+fn is_over(first: Cushion, second: Cushion, time: Time) -> Bool {
+  (some(a), some(b)) = (first.spot(:day), second.spot(time)) else return false
+  first.letter != second.letter and a.footprint(first.size).overlaps(b.footprint(second.size))
+}
+
+fn stands_on(top: Cushion, bottom: Cushion, time: Time) -> Bool {
+  not lies_flat(top, :day) and lies_flat(bottom, time) and is_over(top, bottom, time)
+}
+
+fn Evening.on_top_of(self, cushion: Cushion) -> List<Cushion> {
+  if not @waiting.has(cushion) { return [] }
+  @waiting.filter(other => stands_on(other, cushion, :day))
+}
+
+fn Evening.in_the_way_of(self, cushion: Cushion) -> List<Cushion> {
+  @on_top_of(cushion) + @waiting.filter(other => is_over(other, cushion, :night))
+}
+
+fn Evening.set_aside(edit self, cushion: Cushion) {
+  if not @waiting.has(cushion) { return }
+  for other in @on_top_of(cushion) { @set_aside(other) }
+
+  @waiting.retain(it => it.letter != cushion.letter)
+  @steps.push(:set_aside(cushion.letter))
+}
+
+fn Evening.move(edit self, cushion: Cushion) {
+  for other in @in_the_way_of(cushion) { @set_aside(other) }
+
+  @waiting.retain(it => it.letter != cushion.letter)
+  @steps.push(:move(cushion.letter))
+}
+
+pub type Whereabouts = at(Time) | aside
+
+// Where a cushion is once some steps have been taken.
+pub fn whereabouts(done: [Step], letter: Letter) -> Whereabouts {
+  if done.has(:move(letter)) {
+    :at(:night)
+  } else if done.has(:set_aside(letter)) {
+    :aside
+  } else {
+    :at(:day)
+  }
+}
