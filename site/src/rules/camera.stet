@@ -1,4 +1,5 @@
 // Looks down on blocks from an angle, with no perspective, so that equal sizes look equal.
+import ./measures { Extent }
 import ./solid { Solid }
 
 pub const quarter_turn = 1.5707963267948966
@@ -110,14 +111,24 @@ pub fn Camera.painting_order(self, solids: [Solid]) -> List<Int> {
   order
 }
 
-// The viewBox of a drawing that just holds a block.
-pub fn Camera.view_box(self, block: Block) -> Text {
-  middle = @project(block.middle)
-  var across = 0.0, down = 0.0
-  for arm in block.arms() {
-    across += @project(arm).x.abs()
-    down += @project(arm).y.abs()
+// The viewBox of a drawing that just holds some blocks.
+pub fn Camera.view_box(self, blocks: [Block]) -> Text {
+  dots = blocks.flat_map(it => @faces(it)).flat_map(face => face.corners)
+  (xs, ys) = (dots.map(dot => whole(dot.x)), dots.map(dot => whole(dot.y)))
+  (left, top) = (xs.min() else 0, ys.min() else 0)
+  "{left} {top} {(xs.max() else 0) - left} {(ys.max() else 0) - top}"
+}
+
+// The smallest solid that holds a block.
+pub fn Block.bounds(self) -> Solid {
+  var reach = Vector { x: 0.0, y: 0.0, z: 0.0 }
+  for arm in @arms() {
+    reach = reach.plus(Vector { x: arm.x.abs(), y: arm.y.abs(), z: arm.z.abs() })
   }
 
-  "{middle.x - across} {middle.y - down} {2.0 * across} {2.0 * down}"
+  (corner, size) = (@middle.plus(reach.times(-1.0)), reach.times(2.0))
+  extent = Extent { x: whole(size.x), y: whole(size.y), z: whole(size.z) }
+  Solid { x: whole(corner.x), y: whole(corner.y), z: whole(corner.z), extent }
 }
+
+fn whole(mm: F64) -> Int { mm.round().to_int() else panic("a block has no finite size") }

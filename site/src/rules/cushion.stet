@@ -60,6 +60,10 @@ pub Pose is Json
 // `is_turned` is a quarter turn, as seen from above.
 pub data Lie is Json { pose: Pose = :flat, is_turned: Bool = false }
 
+pub fn Lie.all() -> List<Lie> {
+  Pose.all.flat_map(pose => [Lie { pose }, Lie { pose, is_turned: true }])
+}
+
 pub fn Lie.side_along(self, axis: Axis) -> Side {
   if (axis is :x) != @is_turned { @pose.along } else { @pose.across }
 }

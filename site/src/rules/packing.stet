@@ -1,5 +1,5 @@
 // Whether cushions fit in a locker. A search proposes a packing, and a small proved check decides.
-import ./cushion { Cushion, Dimensions, Letter, Lie, Pose, Time, is_same_block }
+import ./cushion { Cushion, Dimensions, Letter, Lie, Time, is_same_block }
 import ./measures { Extent }
 import ./plan { Plan }
 import ./solid { Solid }
@@ -67,7 +67,7 @@ fn is_sound(solids: [Solid], cushions: [Cushion], room: Extent) -> Bool {
 fn extents_of(size: Dimensions) -> List<Extent> {
   claim every extent in result { is_same_block(extent, size) }
 
-  Pose.all.flat_map(pose => [Lie { pose }.extent(size), Lie { pose, is_turned: true }.extent(size)])
+  Lie.all().map(lie => lie.extent(size))
 }
 
 // The different ways round that a cushion could go into an empty locker.

@@ -51,7 +51,7 @@ view Stowed(cushion: Cushion, time: Time) {
 view Packing(locker: Locker, stowed: [Cushion], outcome: Outcome) {
   room = Block.of(Solid { x: 0, y: 0, z: 0, extent: locker.room() })
 
-  <svg class="scene" viewBox={viewpoint.view_box(room)} aria-hidden="true">
+  <svg class="scene" viewBox={viewpoint.view_box([room])} aria-hidden="true">
     <g class="walls"><Faces faces={viewpoint.faces(room, inside: true)}/></g>
     if outcome is :fits(solids) {
       for at in viewpoint.painting_order(solids) {

@@ -1,0 +1,26 @@
+import ./examples { Example }
+import ./geometry { Rect }
+
+fn bounds(scene: Scene, progress: F64, letter: Letter) -> Solid? {
+  scene.props(progress).first_where(it => it.look == :cushion(letter))?.block.bounds()
+}
+
+test "a back cushion begins standing on its seat, and ends flat on the bed" {
+  scene = Scene(Example.dinette.plan())
+  expect bounds(scene, 0.0, 3) == Solid.over(Rect.at(2580, 0, 120, 1250), 500, 300)
+  expect bounds(scene, F64(scene.steps.size), 3)
+    == Solid.over(Rect.at(2400, 0, 300, 1250), 380, 120)
+}
+
+test "a block's angles give it the extent that its lie does" (cushion: Cushion, lie: Lie) {
+  solid = Solid { x: 10, y: 20, z: 30, extent: lie.extent(cushion.size) }
+  expect block_of(cushion, lie, solid).bounds() == solid
+}
+
+type Percent = Int where 0 <= it <= 100
+
+test "every cushion is in the scene once, at every moment" (plan: Plan, percent: Percent) {
+  scene = Scene(plan)
+  props = scene.props(F64(scene.steps.size * percent) / 100.0)
+  expect plan.cushions.all(cushion => props.count(it => it.look == :cushion(cushion.letter)) == 1)
+}
