@@ -3,5 +3,6 @@
 @import "./styles/plan.css";
 @import "./styles/panel.css";
 @import "./styles/blocks.css";
+@import "./styles/evening.css";
 
 @palette { color: #1f6f66; gray: warm }

@@ -2,6 +2,8 @@
 import widgets/tabs
 import widgets/toasts
 import ./state/keys
+import ./state/stages
+import ./views/evening_view { EveningView }
 import ./views/masthead { Masthead }
 import ./views/plan_view { PlanView }
 import ./views/side_panel { SidePanel }
@@ -11,7 +13,12 @@ view Page() {
   <div class="app" on.keydown={keys.press_anywhere(event)}>
     <Masthead/>
     <main>
-      <tabs.Panel id="stages"><Workspace/></tabs.Panel>
+      <tabs.Panel id="stages">
+        match stages.stage {
+          :van | :cushions => <Workspace/>
+          :evening => <EveningView/>
+        }
+      </tabs.Panel>
     </main>
     <toasts.ToastList/>
   </div>

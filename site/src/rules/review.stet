@@ -49,3 +49,14 @@ fn check_storage(plan: Plan, time: Time, packings: [Outcome]) -> Check {
 
   Check { title: "What's stowed doesn't fit", verdict: :bad, findings }
 }
+
+// A phrase for each check that fails, in either view.
+pub fn faults(plan: Plan) -> List<Text> {
+  var phrases = List<Text>()
+  for check in Time.all.flat_map(time => Review(plan, time).checks) {
+    phrase = check.title.lower_ascii()
+    if check.verdict is :bad and not phrases.has(phrase) { phrases.push(phrase) }
+  }
+
+  phrases
+}

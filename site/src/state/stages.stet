@@ -4,6 +4,7 @@ import ./tools
 pub table Stage | label: Str {
   van           | "Van"
   cushions      | "Cushions"
+  evening       | "Evening"
 }
 
 pub var stage = Stage.cushions

@@ -3,7 +3,10 @@ import icons { Icon }
 import ../rules/cushion { Time }
 import ../rules/finding { Check, Subject }
 import ../rules/mends
+import ../rules/review
+import ../rules/wording { listed }
 import ../state/session
+import ../state/stages
 
 // Each suggestion takes several reviews to find, so a long list only has them at its top.
 const most_suggestions = 3
@@ -48,4 +51,15 @@ view Suggestion(time: Time, subject: Subject) {
       <Icon name={icons.sparkles}/>{mend.label}
     </button>
   }
+}
+
+// Warns anyone who is about to rely on a plan that still has faults.
+pub view Caution() {
+  live faults = review.faults(session.plan)
+
+  if @faults.is_empty() { return }
+  <div class="alert warning caution">
+    <span>"This plan isn't ready: {listed(@faults)}."</span>
+    <button class="link" on.click={stages.go_to(:cushions)}>"See why"</button>
+  </div>
 }
