@@ -4,5 +4,6 @@
 @import "./styles/panel.css";
 @import "./styles/blocks.css";
 @import "./styles/evening.css";
+@import "./styles/order.css";
 
 @palette { color: #1f6f66; gray: warm }

@@ -5,6 +5,7 @@ import ./state/keys
 import ./state/stages
 import ./views/evening_view { EveningView }
 import ./views/masthead { Masthead }
+import ./views/order_view { OrderView }
 import ./views/plan_view { PlanView }
 import ./views/side_panel { SidePanel }
 import ./views/toolbar { Toolbar }
@@ -17,6 +18,7 @@ view Page() {
         match stages.stage {
           :van | :cushions => <Workspace/>
           :evening => <EveningView/>
+          :order => <OrderView/>
         }
       </tabs.Panel>
     </main>

@@ -5,6 +5,7 @@ pub table Stage | label: Str {
   van           | "Van"
   cushions      | "Cushions"
   evening       | "Evening"
+  order         | "Order"
 }
 
 pub var stage = Stage.cushions
