@@ -2,6 +2,7 @@
 import widgets/tabs
 import widgets/toasts
 import ./state/keys
+import ./state/session
 import ./state/stages
 import ./views/evening_view { EveningView }
 import ./views/masthead { Masthead }
@@ -13,6 +14,11 @@ import ./views/toolbar { Toolbar }
 view Page() {
   <div class="app" on.keydown={keys.press_anywhere(event)}>
     <Masthead/>
+    if session.is_unreadable {
+      <p class="alert warning" role="alert">
+        "Your saved plan couldn't be read, so this is the example."
+      </p>
+    }
     <main>
       <tabs.Panel id="stages">
         match stages.stage {

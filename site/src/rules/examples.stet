@@ -6,9 +6,9 @@ import ./plan { Plan }
 import ./van { Fixture, Kind, Locker, Platform, Van }
 
 pub table Example | label: Str {
-  old_cushions    | "Two benches, with their old cushions"
-  dinette         | "A dinette that works"
-  empty           | "An empty van"
+  old_cushions    | "two benches with old cushions"
+  dinette         | "a dinette that works"
+  empty           | "an empty van"
 }
 
 pub fn Example.plan(self) -> Plan {

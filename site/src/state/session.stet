@@ -16,6 +16,7 @@ var chosen: Target? = none
 var draft: Plan? = none
 
 pub live saved = @store.value
+pub live is_unreadable = @store.is_unreadable
 pub live has_draft = @draft is not none
 pub live plan = @draft else @saved
 

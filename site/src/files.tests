@@ -1,0 +1,57 @@
+import json
+import test_tabs { BrowserTab, css, open_tab }
+import ./rules/examples { Example }
+
+with test_tabs
+
+fn choose(tab: BrowserTab, item: Str) {
+  tab.click("Plan")
+  tab.click(item)
+}
+
+fn open_file(tab: BrowserTab, text: Str) {
+  tab.add_file("plan.json", "application/json", text.bytes)
+  tab.type("Plan file", "plan.json")
+}
+
+test "an example replaces the plan, and Undo brings it back" {
+  tab = open_tab("/")
+  choose(tab, "Start from a dinette that works")
+  expect tab.is_visible("The bed passes")
+  choose(tab, "Start from an empty van")
+  expect tab.is_visible("Your van") and tab.count(css(".fixture")) == 0
+  tab.click("Undo")
+  expect tab.count(css(".day .fixture")) == 5
+}
+
+test "a plan that's saved to a file opens again" {
+  tab = open_tab("/")
+  choose(tab, "Start from a dinette that works")
+  choose(tab, "Save to a file")
+  choose(tab, "Start from an empty van")
+  open_file(tab, tab.downloads()[0].text())
+  expect tab.is_visible("The bed passes") and tab.count(css(".night .cushion")) == 5
+}
+
+test "a file that isn't a plan, or that has a cushion twice, changes nothing" {
+  twice = json.encode(Example.dinette.plan()).replace(`"letter":1`, `"letter":0`)
+  tab = open_tab("/")
+  open_file(tab, each("", "[1, 2]", twice))
+  expect tab.is_visible("That file isn't a plan from this page, so nothing has changed.")
+  expect tab.is_disabled("Undo")
+}
+
+test "the page says so if what it had saved can't be read" {
+  tab = open_tab("/")
+  notice = "Your saved plan couldn't be read, so this is the example."
+  expect not tab.is_visible(notice)
+  tab.store(:local, "plan", "oops")
+  expect tab.is_visible(notice)
+}
+
+test "nothing that someone clicks or types at random breaks the page" {
+  tab = open_tab("/")
+  tab.set_frame_rate(4)
+  tab.click(each("Van", "Cushions", "Evening", "Order"))
+  tab.run_random_steps(120)
+}
