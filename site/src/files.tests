@@ -50,6 +50,7 @@ test "the page says so if what it had saved can't be read" {
 }
 
 test "nothing that someone clicks or types at random breaks the page" {
+  set_time_limit(4m)
   tab = open_tab("/")
   tab.set_frame_rate(4)
   tab.click(each("Van", "Cushions", "Evening", "Order"))

@@ -23,10 +23,10 @@ test "the foam is listed by size, and follows a change to a cushion" {
   tab.click("Make Infill (E) 60 cm long")
   tab.click("Order")
   expect tab.texts(css(".foam tbody td")).chunks(5).list().map(row => row.join(" | ")) == [
-    "2 | 190 cm | 60 cm | 12 cm | Right seat (A) and Left seat (B)",
-    "1 | 190 cm | 30 cm | 12 cm | Right back (C)",
-    "1 | 130 cm | 30 cm | 10 cm | Left back (D)",
-    "1 | 60 cm | 30 cm | 12 cm | Infill (E)",
+    "Right seat (A) and Left seat (B) | 2 | 190 cm | 60 cm | 12 cm",
+    "Right back (C) | 1 | 190 cm | 30 cm | 12 cm",
+    "Left back (D) | 1 | 130 cm | 30 cm | 10 cm",
+    "Infill (E) | 1 | 60 cm | 30 cm | 12 cm",
   ]
 
   // That's 273.6 + 68.4 + 39 + 21.6 litres, and 3 × 1.9 + 1.3 + 0.6 metres of zip.

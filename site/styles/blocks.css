@@ -3,9 +3,8 @@
   overflow: visible;
 
   polygon { vector-effect: non-scaling-stroke; stroke-linejoin: round }
-  .face { fill: var(--cloth) }
   .shade { fill: #20140a }
-  .face { stroke: color-mix(in oklab, var(--cloth), black 40%) }
+  .face { fill: var(--cloth); stroke: color-mix(in oklab, var(--cloth), black 40%) }
   text { fill: var(--ink); font-weight: 700 }
 }
 

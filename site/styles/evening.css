@@ -22,6 +22,8 @@
 
   .scene { position: relative; display: block; width: 100%; height: clamp(16rem, 100dvh - 14.5rem, 50rem) }
   .deck { --cloth: #e6d6ba }
+  .lining { --cloth: #fffaf0; opacity: 0.45 }
+  .stitching { fill: none; stroke: #fff; stroke-dasharray: 5 4; opacity: 0.7 }
   .timber { --cloth: #c39a63 }
   .unit { --cloth: #e4e0d6 }
   .walls { --cloth: #cfc6b6 }
@@ -30,9 +32,10 @@
 
 .sky.is-dark .sign { fill: #fff }
 
+.sunset, .dusk { position: absolute; inset: 0 }
+.sunset { background: linear-gradient(#5b4a94, #b8608a 60%, #d8735f) }
+
 .dusk {
-  position: absolute;
-  inset: 0;
   background:
     radial-gradient(circle at 92% 11%, #fdf3c8 1.3rem, #fdf3c833 1.4rem, transparent 4rem),
     radial-gradient(circle at 20% 30%, #fffb 1px, transparent 2px) 0 0 / 11rem 7rem,

@@ -3,6 +3,7 @@
   display: grid;
   grid-template-columns: repeat(2, minmax(0, 1fr));
   gap: 0.75rem;
+  --background: var(--card);
 
   .panel { padding: 1rem 1.2rem }
   .summary, .cutting { grid-column: 1 / -1 }

@@ -43,6 +43,8 @@ html { background: var(--paper) }
   }
 
   img { width: 1.9rem }
+  [role=tablist] { counter-reset: stage }
+  [role=tab]::before { content: counter(stage) / ""; counter-increment: stage; color: var(--primary-text) }
   .actions { display: flex; gap: 0.15rem; margin-inline-start: auto }
 }
 

@@ -22,6 +22,8 @@
   h3, summary { font: 600 0.95rem var(--font-sans) }
   h3 select { flex: 1; min-width: 0; margin-inline-start: 0.4rem; font-weight: 400 }
   p { margin: 0; font-size: 0.93rem; color: var(--muted-foreground) }
+  .input { gap: 0.15rem; padding-inline: 0 0.55rem; font-weight: 400 }
+  details { border-bottom: none; padding-top: 0 }
   label { gap: 0.15rem; font-size: 0.85rem }
 }
 
@@ -39,7 +41,6 @@
   gap: 0.45rem;
 
   input { min-width: 0 }
-  .input { gap: 0.15rem; padding-inline: 0.5rem; font-weight: 400 }
 }
 
 .fields.three { grid-template-columns: repeat(3, minmax(0, 1fr)) }

@@ -12,7 +12,7 @@
     align-items: center;
     gap: 0.5rem;
     margin: 0;
-    font-size: 1.3rem;
+    font: 600 1.4rem var(--font-heading);
   }
 
   h2 svg { color: var(--glow) }
@@ -68,10 +68,10 @@
 .windscreen { fill: var(--glass) }
 .floor { fill: var(--floor); stroke: var(--outline) }
 .plank { stroke: var(--outline); opacity: 0.18 }
-.platform { fill: var(--boards); stroke: var(--glow); stroke-width: 1.5 }
+.platform { fill: var(--boards); stroke: var(--outline) }
 .fixture { stroke: var(--outline) }
 .fixture.seat { fill: var(--timber) }
-.fixture.backrest { fill: color-mix(in oklab, var(--timber), black 22%) }
+.fixture.backrest { fill: color-mix(in oklab, var(--timber), black 14%) }
 .fixture.cupboard { fill: var(--unit) }
 
 .cushion {
@@ -151,7 +151,8 @@
 }
 
 .advice { margin: 0; color: var(--faint) }
-.bed-outline { fill: none; stroke: var(--glow); stroke-width: 1.5; stroke-dasharray: 6 5 }
+.bed-outline { fill: none; stroke: var(--glow); stroke-width: 2; stroke-dasharray: 6 5 }
+.night .bed-outline { fill: #f4e3a118; stroke-dasharray: none }
 
 .fitting {
   cursor: grab;

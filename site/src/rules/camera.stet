@@ -52,7 +52,7 @@ fn Block.arms(self) -> List<Vector> {
 pub data Dot { x: F64, y: F64 }
 
 // `shade` runs from 0 for a face that's in full light to 1 for one that's in none.
-pub data Face { corners: List<Dot>, middle: Dot, shade: F64, area: F64 }
+pub data Face { corners: List<Dot>, middle: Dot, shade: F64 }
 
 // At a bearing of 0, the van is seen as in the plans, from its left side.
 pub data Camera { bearing: F64 }
@@ -77,9 +77,7 @@ pub fn Camera.faces(self, block: Block, inside: Bool = false) -> List<Face> {
     corners = [(1.0, 1.0), (1.0, -1.0), (-1.0, -1.0), (-1.0, 1.0)].map(
       ((i, j)) => @project(middle.plus(a.times(i)).plus(b.times(j)))
     )
-    (flat_a, flat_b) = (@project(a), @project(b))
-    area = 4.0 * (flat_a.x * flat_b.y - flat_a.y * flat_b.x).abs()
-    Face { corners, middle: @project(middle), shade: @shade(toward), area }
+    Face { corners, middle: @project(middle), shade: @shade(toward) }
   })
 }
 

@@ -12,6 +12,9 @@ const spacing = 250
 const board_thickness = 30
 const floor_thickness = 50
 
+// The walls are cut off at about the windows.
+const wall_height = 950
+
 // How high a cushion is carried, and how far the platform is lowered.
 const lift = 420.0
 
@@ -39,6 +42,8 @@ pub fn Scene.floor(self) -> Block {
   Block.of(Solid.over(@plan.van.floor(), -floor_thickness, floor_thickness))
 }
 
+pub fn Scene.cabin(self) -> Block { Block.of(Solid.over(@plan.van.floor(), 0, wall_height)) }
+
 // Where something starts in the row, after this many lockers.
 fn Scene.row_start(self, count: Int) -> Int {
   @plan.lockers[..count].sum(it => it.length + spacing)
@@ -55,7 +60,8 @@ pub fn Scene.locker(self, at: Int) -> Solid {
 
 // Blocks that between them reach as far as anything does all evening.
 pub fn Scene.limits(self) -> List<Block> {
-  var blocks = List.filled_by(@plan.lockers.size, at => Block.of(@locker(at))) + [@floor()]
+  var blocks =
+    List.filled_by(@plan.lockers.size, at => Block.of(@locker(at))) + [@floor(), @cabin()]
   for half_steps in 0..=2 * @steps.size {
     blocks += @props(F64(half_steps) / 2.0).map(it => it.block)
   }

@@ -1,10 +1,8 @@
 // The picture of the van as it's made up for the night.
 import ../rules/camera { Block, Camera, Vector }
-import ../rules/cushion { letter_text }
 import ../rules/scene { Prop, Scene }
 import ../state/session
-import ./blocks { BlockShape, Faces }
-import ./cushion_drawing { cloth }
+import ./blocks { BlockShape, CushionBlock, Faces }
 
 pub view EveningScene(scene: Scene, progress: F64, camera: Camera) {
   live limits = scene.limits()
@@ -21,6 +19,7 @@ pub view EveningScene(scene: Scene, progress: F64, camera: Camera) {
     aria-label="The van as the steps so far leave it"
   >
     <BlockShape block={scene.floor()} camera={camera} class="deck"/>
+    <g class="lining"><Faces faces={camera.faces(scene.cabin(), inside: true)[..2]}/></g>
     <Sign
       at={Vector { x: -2.5 * size, y: F64(van.width) / 2.0, z: 0.0 }}
       camera={camera}
@@ -47,13 +46,7 @@ pub view EveningScene(scene: Scene, progress: F64, camera: Camera) {
 
 view PropShape(prop: Prop, camera: Camera, size: F64) {
   if prop.look is :cushion(letter) {
-    <BlockShape
-      block={prop.block}
-      camera={camera}
-      label={letter_text(letter)}
-      size={size}
-      class="cloth-{cloth(letter)}"
-    />
+    <CushionBlock block={prop.block} camera={camera} letter={letter} size={size}/>
   } else {
     <BlockShape
       block={prop.block}

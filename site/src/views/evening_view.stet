@@ -45,8 +45,10 @@ pub view EveningView() {
 
   <div class="evening">
     <section class="theatre" aria-label="The evening, acted out">
-      <div class="sky" class.is-dark={2.0 * @progress > F64(@count)}>
-        <div class="dusk" style.opacity={@progress / F64(max(@count, 1))}></div>
+      <div class="sky" class.is-dark={3.0 * @progress > F64(@count)}>
+        lateness = @progress / F64(max(@count, 1))
+        <div class="sunset" style.opacity={min(1.0, 2.0 * lateness)}></div>
+        <div class="dusk" style.opacity={max(0.0, 2.0 * lateness - 1.0)}></div>
         <EveningScene
           scene={@scene}
           progress={@progress}

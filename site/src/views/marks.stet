@@ -18,12 +18,18 @@ pub view Marks(marks: [Mark], unit: F64) {
   </g>
 }
 
-// A tag sits just above its area, clear of the cushion's lettering and handles.
+// A gap is bare, so its tag can lie in it. Any other sits just above its area, clear of the
+// cushion's lettering and handles.
 view Tag(mark: Mark, unit: F64) {
-  half = (F64(mark.label.char_count()) * 3.0 + 6.0) * unit
-  x = max(F64(mark.rect.middle(:x)), F64(mark.rect.right) - half - 8.0 * unit)
+  (rect, half) = (mark.rect, (F64(mark.label.char_count()) * 3.0 + 6.0) * unit)
+  x = max(F64(rect.middle(:x)), F64(rect.right) - half - 8.0 * unit)
+  placing = if mark.kind is :gap {
+    "translate({rect.middle(:x)} {rect.middle(:y)}) rotate({if rect.long_axis() is :y { -90 } else { 0 }})"
+  } else {
+    "translate({x} {F64(rect.top) - 11.0 * unit})"
+  }
 
-  <g class="tag {mark.kind.name}" transform="translate({x} {F64(mark.rect.top) - 11.0 * unit})">
+  <g class="tag {mark.kind.name}" transform={placing}>
     <rect x={-half} y={-8.0 * unit} width={2.0 * half} height={16.0 * unit} rx={8.0 * unit}/>
     <text class="caption" font-size={10.5 * unit}>{mark.label}</text>
   </g>

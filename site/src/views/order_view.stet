@@ -1,8 +1,9 @@
 // What to buy: the foam, the fabric and the zips.
 import icons { Icon }
-import extra/data_table { column }
+import extra/data_table { Query, column }
 import widgets/toasts
 import ../rules/choices { narrowest_roll, widest_roll, widest_seam }
+import ../rules/cushion { letter_count }
 import ../rules/foam
 import ../rules/measures { cm }
 import ../rules/order { metres }
@@ -11,6 +12,9 @@ import ../state/session
 import ./checks { Caution }
 import ./fields { CmField }
 import ./roll_drawing { RollDrawing }
+
+// There's never more than a row for each cushion, so the tables need no pages.
+const one_page = Query { page_size: letter_count }
 
 action copy_order() {
   skip if running
@@ -74,15 +78,21 @@ pub view OrderView() {
 }
 
 view FoamTable() {
+  var query = one_page
   live columns = [
+    column("cushions", "For", cell_class: "wrap"),
     column("quantity", "Pieces"),
     column("length", "Length"),
     column("width", "Width"),
     column("thickness", "Thickness"),
-    column("cushions", "For", cell_class: "wrap"),
   ]
-  live table =
-    data_table.table(order.foam_rows(session.plan), row => row.cushions, @columns, is_paged: false)
+  live table = data_table.table(
+    order.foam_rows(session.plan),
+    row => row.cushions,
+    @columns,
+    @query,
+    on.query: @query = value,
+  )
 
   <section class="panel foam">
     <h2>"Foam sizes"</h2>
@@ -101,12 +111,18 @@ view FoamTable() {
 }
 
 view CoverTable() {
+  var query = one_page
   live columns = [
     column("cushion", "Cushion"),
     column("panels", "Panels, in cm", sortable: false, cell_class: "wrap"),
   ]
-  live table =
-    data_table.table(order.cover_rows(session.plan), row => row.cushion, @columns, is_paged: false)
+  live table = data_table.table(
+    order.cover_rows(session.plan),
+    row => row.cushion,
+    @columns,
+    @query,
+    on.query: @query = value,
+  )
 
   <section class="panel covers">
     <h2>"Panels to cut"</h2>

@@ -10,12 +10,12 @@ import ./shapes { Block, Lettering }
 pub view VanEditor(time: Time, unit: F64) {
   van = session.plan.van
 
+  <Block area={van.bed()} class="bed-outline"/>
   if time is :night {
     <Fitting target={:platform} name="Sleeping platform" rect={van.bed()} time={time} unit={unit}/>
     return
   }
 
-  <Block area={van.bed()} class="bed-outline"/>
   for at in van.drawing_order() {
     fixture = van.fixtures[at]
     <Fitting
