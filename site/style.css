@@ -5,5 +5,7 @@
 @import "./styles/blocks.css";
 @import "./styles/evening.css";
 @import "./styles/order.css";
+@import "./styles/narrow.css";
+@import "./styles/print.css";
 
 @palette { color: #1f6f66; gray: warm }

@@ -1,6 +1,7 @@
 // The panel beside the two views, which shows whatever is selected.
 import ../rules/homes
 import ../rules/target { Target }
+import ../state/dragging
 import ../state/session
 import ../state/stages
 import ./cushion_drawing { LetterTile }
@@ -11,7 +12,13 @@ import ./sleeper_panel { SleeperList, SleeperPanel }
 import ./van_panel { VanPanel }
 
 pub view SidePanel() {
-  <aside class="panel" aria-label="Details" tabindex="-1">
+  <aside
+    class="panel"
+    class.has-selection={session.selected is not none}
+    class.is-dragging={dragging.is_holding}
+    aria-label="Details"
+    tabindex="-1"
+  >
     if session.selected is some(target) {
       <Details key={target} target={target}/>
       <button on.click={session.select(none)}>"Done"</button>
