@@ -3,9 +3,9 @@
   display: grid;
   grid-template-columns: repeat(2, minmax(0, 1fr));
   gap: 0.75rem;
-  --background: var(--card);
 
   .panel { padding: 1rem 1.2rem }
+  tr { --row-background: var(--card) }
   .summary, .cutting { grid-column: 1 / -1 }
   .summary header { flex-wrap: wrap; gap: 0.5rem }
 }

@@ -1,12 +1,14 @@
 // A cushion from above.
-import ../rules/cushion { Letter, letter_text }
-import ../rules/geometry { Rect }
+import ../rules/cushion { Letter, Time, letter_text }
+import ../rules/geometry { Rect, uncovered }
+import ../rules/hips
 import ../rules/measures { cm }
-import ../rules/plan { Piece }
+import ../rules/plan { Piece, Plan }
 import ./shapes { Block, Lettering }
 
 // The style sheet has this many cloths, which the letters take in turn.
 const cloth_count = 9
+const long_cushion = 1200
 
 pub fn cloth(letter: Letter) -> Int { letter % cloth_count }
 
@@ -37,4 +39,19 @@ pub view CushionShape(piece: Piece, label_area: Rect, unit: F64, ...g) {
 
 pub view LetterTile(letter: Letter) {
   <span class="letter cloth-{cloth(letter)}">{letter_text(letter)}</span>
+}
+
+// At night a cushion's lettering keeps clear of the sleepers' heads. On a long cushion it goes down
+// by their feet, clear of their hips too.
+pub fn label_area(plan: Plan, piece: Piece, time: Time) -> Rect {
+  var rect = piece.rect()
+  if time is :day { return rect }
+  axis = plan.head_end.axis
+  if rect.span(axis) >= long_cushion {
+    foot = if plan.head_end.is_at_start { rect.end(axis) } else { rect.start(axis) }
+    rect = rect.spanning(axis, min(foot, rect.middle(axis)), max(foot, rect.middle(axis)))
+  }
+
+  heads = plan.sleepers.map(it => hips.head(plan, it))
+  uncovered(rect, heads).max_by(part => part.area()) else rect
 }

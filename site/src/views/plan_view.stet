@@ -3,8 +3,6 @@ import icons { Icon }
 import ../rules/cushion { Time }
 import ../rules/finding { Mark }
 import ../rules/frame { Frame }
-import ../rules/geometry { Rect }
-import ../rules/plan { Piece }
 import ../rules/review { Review }
 import ../rules/target { Target }
 import ../state/dragging
@@ -13,7 +11,7 @@ import ../state/session
 import ../state/stages
 import ../state/tools
 import ./checks { Checks }
-import ./cushion_drawing { CushionShape }
+import ./cushion_drawing { CushionShape, label_area }
 import ./cut_line { CutLine }
 import ./handles { Handles }
 import ./lockers { Lockers }
@@ -103,7 +101,7 @@ view Cushions(time: Time, unit: F64) {
     target = Target.cushion(piece.cushion.letter)
     <CushionShape
       piece={piece}
-      label_area={label_area(piece, time)}
+      label_area={label_area(session.plan, piece, time)}
       unit={unit}
       tabindex="0"
       role="button"
@@ -111,17 +109,5 @@ view Cushions(time: Time, unit: F64) {
       on.focus={session.select(target)}
       on.pointerdown={dragging.start(time, :move(target), event)}
     />
-  }
-}
-
-// At night a long cushion's lettering goes down by the sleepers' feet, clear of their hips.
-fn label_area(piece: Piece, time: Time) -> Rect {
-  (rect, head_end) = (piece.rect(), session.plan.head_end)
-  axis = head_end.axis
-  if time is :day or rect.span(axis) < 1200 { return rect }
-  if head_end.is_at_start {
-    rect.spanning(axis, rect.middle(axis), rect.end(axis))
-  } else {
-    rect.spanning(axis, rect.start(axis), rect.middle(axis))
   }
 }

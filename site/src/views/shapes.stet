@@ -14,7 +14,7 @@ pub view Block(area: Rect, radius: F64 = 0.0, ...rect) {
 
 // Words in the middle of an area, running along it. The first of the choices that fits is used.
 pub view Caption(area: Rect, choices: [Text], size: F64, shift: F64 = 0.0, ...text) {
-  is_upright = area.width() > area.length() and F64(area.length()) < 8.0 * size
+  is_upright = area.long_axis() is :y
   room = F64(if is_upright { area.width() } else { area.length() })
   words = choices.first_where(it => F64(it.char_count()) * size * 0.56 < room) else return
   <text
