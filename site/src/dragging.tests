@@ -60,3 +60,21 @@ test "a size that's half typed goes to its own cushion when another is pressed" 
   expect footprint(tab, "night", "E") == "700 900 600 300"
   expect footprint(tab, "night", "C") == "700 600 1900 300" and tab.value("Length") == "190"
 }
+
+test "the drawing holds still under a drag, though the list below it gets shorter" {
+  tab = open_laptop()
+  tab.resize(1366, 700)
+  drag(tab, "night", (900, 1050), (900, 1050))
+  tab.scroll_by(css("html"), 0.0, 90.0)
+  before = tab.bounding_box(css("#plan-night"))
+  begin_drag(tab, "night", (1180, 1050), (1300, 1050))
+  expect tab.texts(css(".night .tag")) == ["2 cm low"]
+  expect tab.bounding_box(css("#plan-night")) == before
+}
+
+test "Enter on a cushion goes to its details" {
+  tab = open_laptop()
+  tab.focus("Right seat (A) by day")
+  tab.press("enter")
+  expect tab.is_focused(css("aside")) and tab.value("Name") == "Right seat"
+}

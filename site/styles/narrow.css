@@ -29,6 +29,7 @@
   .app { padding-inline: 0.5rem }
   .workspace { grid-template-columns: minmax(0, 1fr) }
   .view { padding-inline: 0.6rem }
+  .view.is-held { max-height: var(--held-height); overflow: clip }
   .sky { padding: 1rem 1rem 1.5rem }
 
   .masthead {

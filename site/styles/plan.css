@@ -18,6 +18,8 @@
   h2 svg { color: var(--glow) }
 }
 
+.view.is-held { min-height: var(--held-height) }
+
 .day {
   --glow: #d58a12;
   --body: #fffdf8;

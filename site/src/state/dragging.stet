@@ -16,6 +16,15 @@ var held: Held? = none
 
 pub live is_holding = @held is not none
 
+// How tall each view was when the drag began, in the order of `Time.all`.
+var heights: List<F64> = []
+
+// A view keeps its height during a drag. Otherwise the page could scroll as findings come and go,
+// and move the drawing under the pointer.
+pub fn held_height(time: Time) -> F64? {
+  if @is_holding { @heights.get(Int(time)) } else { none }
+}
+
 // Where on the van's floor a pointer is.
 fn point_of(time: Time, event: PointerEvent) -> Point? {
   box = try page.rect("#plan-{time.name}")
@@ -34,6 +43,7 @@ pub fn start(time: Time, grip: Grip, event: PointerEvent) {
     y: event.client_y,
   }
 
+  @heights = Time.all.filter_map(it => page.rect(".view.{it.name}")?.height)
   if grip is :move(target) { session.select(target) }
 }
 

@@ -41,6 +41,7 @@ pub fn press_in_view(time: Time, event: KeyEvent) {
     "ArrowUp" => parts.nudge(target, time, 0, -step)
     "ArrowDown" => parts.nudge(target, time, 0, step)
     "r" | "R" => if target is :cushion(letter) { cushions.turn(letter, time) }
+    "Enter" => Window.focus("details")
     "Delete" | "Backspace" => parts.delete(target)
     else => return
   }

@@ -27,6 +27,8 @@ pub view PlanView(time: Time) {
     class="view {time.name}"
     class.light={time is :day}
     class.dark={time is :night}
+    class.is-held={dragging.is_holding}
+    style.--held-height="{dragging.held_height(time) else 0.0}px"
     aria-label={time.label}
   >
     <h2>

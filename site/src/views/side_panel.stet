@@ -13,6 +13,7 @@ import ./van_panel { VanPanel }
 
 pub view SidePanel() {
   <aside
+    id="details"
     class="panel"
     class.has-selection={session.selected is not none}
     class.is-dragging={dragging.is_holding}
