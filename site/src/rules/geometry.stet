@@ -33,7 +33,15 @@ pub fn Rect.meet(self, other: Rect) -> Rect {
   }
 }
 
-pub fn Rect.overlaps(self, other: Rect) -> Bool { not @meet(other).is_empty() }
+// Whether two rectangles have a point in common.
+pub fn Rect.overlaps(self, other: Rect) -> Bool {
+  spec x = max(@left, other.left)
+  spec y = max(@top, other.top)
+  claim if result { @has(x, y) and other.has(x, y) }
+  claim result or every a: Int, b: Int { not @has(a, b) or not other.has(a, b) }
+
+  not @meet(other).is_empty()
+}
 
 pub fn Rect.contains(self, inner: Rect) -> Bool {
   @left <= inner.left and @top <= inner.top and inner.right <= @right and inner.bottom <= @bottom

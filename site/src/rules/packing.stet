@@ -11,6 +11,15 @@ const most_tries = 30_000
 // there's a way, since the search doesn't try them all.
 pub type Outcome = fits(List<Solid>) | too_big(Letter) | overfull | no_way_found
 
+spec fn are_apart(a: Solid, b: Solid) -> Bool {
+  a.x + a.extent.x <= b.x
+    or b.x + b.extent.x <= a.x
+    or a.y + a.extent.y <= b.y
+    or b.y + b.extent.y <= a.y
+    or a.z + a.extent.z <= b.z
+    or b.z + b.extent.z <= a.z
+}
+
 // Every cushion keeps its size, is inside the walls, and shares no room with another.
 pub spec fn is_packed(solids: [Solid], cushions: [Cushion], room: Extent) -> Bool {
   solids.size == cushions.size and every at, solid in solids {
@@ -21,7 +30,7 @@ pub spec fn is_packed(solids: [Solid], cushions: [Cushion], room: Extent) -> Boo
       and solid.y + solid.extent.y <= room.y
       and 0 <= solid.z
       and solid.z + solid.extent.z <= room.z
-      and every earlier in 0..at { not solid.overlaps(solids[earlier]) }
+      and every earlier in 0..at { are_apart(solid, solids[earlier]) }
   }
 }
 

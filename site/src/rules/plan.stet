@@ -58,6 +58,11 @@ pub fn Plan.free_letter(self) -> Letter? {
 // stowed in a locker that has gone.
 pub fn Plan.put(edit self, take cushion: Cushion) {
   claim every it in old @cushions { it.letter == cushion.letter or @cushions.has(it) }
+  claim if exists(cushion.day, @lockers.size) and exists(cushion.night, @lockers.size) {
+    @cushions.has(cushion)
+  } else {
+    identical(self, old self)
+  }
 
   if not exists(cushion.day, @lockers.size) or not exists(cushion.night, @lockers.size) { return }
   if @cushions.find_where(it => it.letter == cushion.letter) is some(at) {

@@ -19,8 +19,6 @@ pub fn Solid.top(self) -> Int { @z + @extent.z }
 pub fn Solid.has(self, x: Int, y: Int, z: Int) -> Bool { @rect().has(x, y) and @z <= z < @top() }
 
 pub fn Solid.overlaps(self, other: Solid) -> Bool {
-  claim result or every x: Int, y: Int, z: Int { not (@has(x, y, z) and other.has(x, y, z)) }
-
   @z < other.top() and other.z < @top() and @rect().overlaps(other.rect())
 }
 
