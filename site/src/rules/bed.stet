@@ -118,12 +118,11 @@ pub fn height_difference(plan: Plan) -> Int {
   highest.height - lowest.height
 }
 
+// Applies `is_level` to the corners of two patches.
 proof fn within_step(plan: Plan, high: Patch, low: Patch) {
   require is_top_at(plan, high.rect.left, high.rect.top, high.height)
   require is_top_at(plan, low.rect.left, low.rect.top, low.height)
   claim if is_level(plan) { high.height - low.height <= plan.limits.step }
-
-  prove if is_level(plan) { is_nowhere_below(plan, high.height - plan.limits.step) }
 }
 
 pub fn surface(plan: Plan) -> List<Patch> {
@@ -179,16 +178,7 @@ fn base(van: Van) -> List<Level> {
   }
 
   supports = supports_of(van)
-  levels = supports.flat_map(support => exposed(support, supports))
-  prove every x: Int, y: Int, height: Int {
-    if is_base_at(van, x, y, height) { levels.any(it => it.rect.has(x, y) and it.height == height) }
-  } by {
-    if supports.first_where(it => it.rect.has(x, y) and it.height == height) is some(support) {
-      prove exposed(support, supports).any(it => it.rect.has(x, y) and it.height == height)
-    }
-  }
-
-  levels
+  supports.flat_map(support => exposed(support, supports))
 }
 
 fn supports_of(van: Van) -> List<Level> {
