@@ -94,3 +94,21 @@ test "the page's own suggestions mend the bed, and leave the seats comfortable" 
   ]
   expect tab.count(css(".mark")) == 0
 }
+
+test "a cushion is lettered with the same size in both views, and in the list" {
+  tab = open_tab("/")
+  expect tab.texts(css(".day [data-letter=D] text")) == ["D · Left back · 130 × 30 × 10"]
+  expect tab.texts(css(".night [data-letter=D] text")) == ["D · Left back", "130 × 30 × 10"]
+  expect tab.texts(css(".cushion-list small"))[3..] == ["130 × 30 × 10 cm", "48 × 30 × 12 cm"]
+}
+
+test "a gap passes once the limit is as wide as it is" {
+  tab = open_tab("/")
+  tab.click("Edit Infill (E)")
+  enter(tab, "Length", "57")
+  tab.click("Done")
+  enter(tab, "Widest gap", "2.9")
+  expect findings(tab, "night")[0] == "There's a gap of 3 × 30 cm in the bed."
+  enter(tab, "Widest gap", "3")
+  expect tab.texts(css(".night .tag")) == ["2 cm low"]
+}

@@ -59,3 +59,14 @@ test "a step that's clicked is acted out by itself" {
   expect current_step(tab) == ["Lay Right back (C) flat, along the van."]
   expect tab.value("Steps taken") == "3"
 }
+
+test "the picture moves a cushion at its own step, and leaves the rest alone" {
+  tab = open_evening()
+  shapes = ["0", "2", "3"].map(steps => {
+    tab.type("Steps taken", steps)
+    [2, 3].map(cloth => tab.attribute(css(".sky .cloth-{cloth} .stitching"), "points"))
+  })
+
+  expect shapes[0] == shapes[1]
+  expect shapes[1][0] != shapes[2][0] and shapes[1][1] == shapes[2][1]
+}

@@ -70,3 +70,14 @@ test "all 26 cushions are listed, and an empty plan has nothing to order" {
   expect open_order_of(26, size).count(css(".covers tbody tr")) == 26
   expect open_order_of(0, size).is_visible("There's nothing to order yet. Add some cushions first.")
 }
+
+test "each panel is drawn at its own place on the roll" {
+  tab = open_order_of(1, Dimensions { length: 2000, width: 600, thickness: 100 })
+  enter(tab, "Seam allowance", "0")
+
+  // The first rectangle is the roll itself.
+  expect [2, 3, 4, 5, 6, 7].map(nth => drawn_at(tab, ".roll rect:nth-of-type({nth})")) == [
+    "0 0 2000 600", "0 600 2000 600", "0 1200 2000 100", "0 1300 2000 100", "2000 0 100 600",
+    "2000 600 100 600",
+  ]
+}

@@ -38,3 +38,8 @@ pub fn drag(tab: BrowserTab, time: Str, from: (Int, Int), to: (Int, Int)) {
   begin_drag(tab, time, from, to)
   tab.pointer_up()
 }
+
+// The ends of an SVG line, as "x1 y1 x2 y2".
+pub fn line_at(tab: BrowserTab, selector: Str) -> Text {
+  ["x1", "y1", "x2", "y2"].map(name => tab.attribute(css(selector), name) else "?").join(" ")
+}

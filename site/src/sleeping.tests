@@ -1,5 +1,5 @@
 import test_tabs { css }
-import ./page_helpers { drag, drawn_at, enter, findings, open_laptop }
+import ./page_helpers { drag, drawn_at, enter, findings, line_at, open_laptop }
 
 with test_tabs
 
@@ -9,6 +9,7 @@ test "dragging a sleeper by the head takes their hips off the join" {
   tab = open_laptop()
   expect findings(tab, "night").has(alans_hips)
   expect drawn_at(tab, ".hips.on-join") == "1546 1120 300 360"
+  expect line_at(tab, ".mark.join:last-of-type") == "1546 1200 1846 1200"
   drag(tab, "night", (2430, 1300), (2430, 1450))
   expect tab.is_visible("No join is under anyone's hips") and tab.count(css(".mark.join")) == 0
 }

@@ -34,8 +34,9 @@ test "a stowed cushion that's made too long no longer fits" {
   tab = open_laptop()
   tab.focus("Infill (E) by day")
   enter(tab, "Length", "110")
-  expect tab.is_visible("What's stowed fits")
+  expect tab.is_visible("What's stowed fits") and tab.count(css(".overfull")) == 0
   enter(tab, "Length", "110.1")
+  expect tab.count(css(".day .overfull")) == 1
   expect findings(tab, "day")
     == ["Infill (E) is too big for Over the cab, which is 110 × 50 × 25 cm."]
 }

@@ -1,5 +1,5 @@
 import test_tabs { css }
-import ./page_helpers { begin_drag, drag, footprint, open_laptop, point }
+import ./page_helpers { begin_drag, drag, footprint, line_at, open_laptop, point }
 
 with test_tabs
 
@@ -28,6 +28,7 @@ test "the scissors show their cut in both views, and make it once" {
   tab.click("Cut")
   point(tab, "day", 1100, 60)
   expect tab.texts(css(".cut text")) == ["40 + 150 cm", "40 + 150 cm"]
+  expect line_at(tab, ".night .cut line") == "1100 600 1100 900"
   drag(tab, "day", (1100, 60), (1100, 60))
   expect footprint(tab, "night", "C") == "700 600 400 300"
   expect footprint(tab, "night", "F") == "1100 600 1500 300"
