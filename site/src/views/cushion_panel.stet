@@ -37,6 +37,9 @@ pub view CushionPanel(cushion: Cushion) {
       </button>
     </div>
   </div>
+  <p class="wide-only">
+    "In a view, the arrow keys nudge it and R turns it. Hold Alt to drag without snapping."
+  </p>
 }
 
 view Placing(cushion: Cushion, time: Time) {

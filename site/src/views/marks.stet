@@ -18,15 +18,15 @@ pub view Marks(marks: [Mark], unit: F64) {
   </g>
 }
 
-// A gap is bare, so its tag can lie in it. Any other sits just above its area, clear of the
-// cushion's lettering and handles.
+// A gap is bare, so its tag can lie along it. Any other sits in a corner of its area, away from the
+// cushion's lettering.
 view Tag(mark: Mark, unit: F64) {
   (rect, half) = (mark.rect, (F64(mark.label.char_count()) * 3.0 + 6.0) * unit)
   x = max(F64(rect.middle(:x)), F64(rect.right) - half - 8.0 * unit)
   placing = if mark.kind is :gap {
     "translate({rect.middle(:x)} {rect.middle(:y)}) rotate({if rect.long_axis() is :y { -90 } else { 0 }})"
   } else {
-    "translate({x} {F64(rect.top) - 11.0 * unit})"
+    "translate({x} {min(F64(rect.top) + 13.0 * unit, F64(rect.middle(:y)))})"
   }
 
   <g class="tag {mark.kind.name}" transform={placing}>
