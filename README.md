@@ -44,8 +44,8 @@ the right plan, is only tested.
 
 It's also proved that:
 
-- No join is reported just when each cushion under a sleeper's hips is under all of the hips that's
-  on the bed. Where the hips come is only tested.
+- A join is found exactly when a cushion's edge runs under a sleeper's hips, other than at the edge
+  of the bed. Where the hips come is only tested.
 - The halves of a cut cushion add up to it, and take just its place in each view, unless the cut
   would leave one standing on the other.
 - Every panel can be cut from the length of fabric that's given, with no overlap, and none is turned
