@@ -1,7 +1,8 @@
+import ./bed
 import ./cushion { Dimensions, Place, Spot }
 import ./examples { Example }
 import ./fit
-import ./helpers { cushion_of, move, standing, stow }
+import ./helpers { cushion_of, move, one_mattress, standing, stow }
 import ./instructions
 import ./plan { Piece }
 
@@ -34,6 +35,11 @@ test "a back that stays is lifted while the seat under it is stowed" {
     "Set up the platform.",
     "Stand Right back (C) on edge, along the van.",
   ]
+}
+
+test "a bed that lies wholly on a bench has no platform to set up" {
+  plan = one_mattress(1200, bench: 350, platform: each(320, 350, 380))
+  expect bed.passes(plan) and said(plan).is_empty()
 }
 
 // Few places, so that cushions are often in each other's way.

@@ -1,7 +1,9 @@
 // Short ways for tests to change a plan.
-import ./cushion { Cushion, Letter, Lie, Side, Spot, Time }
-import ./measures { Length, Offset }
+import ./cushion { Cushion, Dimensions, Letter, Lie, Place, Side, Spot, Time }
+import ./examples { Example }
+import ./measures { Length, Offset, Outline }
 import ./plan { Plan }
+import ./van { Fixture, Platform, Van }
 
 pub fn cushion_of(plan: Plan, letter: Letter) -> Cushion {
   plan.cushion(letter) else panic("there's no such cushion")
@@ -21,3 +23,34 @@ pub fn resize(edit plan: Plan, letter: Letter, side: Side, mm: Length) {
 }
 
 pub const standing = Lie { pose: :on_edge }
+
+pub fn dinette_at(front: Length = 380, rear: Length = 380, platform: Length = 380) -> Plan {
+  var plan = Example.dinette.plan()
+  plan.van.fixtures[0].height = front
+  plan.van.fixtures[1].height = rear
+  plan.van.platform.height = platform
+  plan
+}
+
+// A bed of 190 × 120 cm with a bench under one long side. One cushion covers it, day and night.
+pub fn one_mattress(bench_width: Length, bench: Length, platform: Length) -> Plan {
+  outline = Outline { x: 0, y: 0, length: 1900, width: 1200 }
+  seat = Fixture {
+    kind: :seat,
+    name: "",
+    outline: Outline { ..outline, width: bench_width },
+    height: bench,
+  }
+
+  var plan = Plan(Van {
+    length: 2600,
+    width: 1800,
+    platform: Platform { outline, height: platform },
+    fixtures: [seat],
+  })
+
+  place = Place.in_use(Spot { x: 0, y: 0 })
+  size = Dimensions { length: 1900, width: 1200, thickness: 100 }
+  plan.put(Cushion { letter: 0, name: "Mattress", size, day: place, night: place })
+  plan
+}

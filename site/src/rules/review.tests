@@ -1,5 +1,6 @@
 import ./examples { Example }
-import ./helpers { move, resize, stow }
+import ./helpers { dinette_at, move, one_mattress, resize, stow }
+import ./geometry { Rect }
 
 fn said(plan: Plan, time: Time) -> List<Text> { Review(plan, time).findings().map(it => it.text) }
 
@@ -16,6 +17,39 @@ test "the old cushions make good seats and a poor bed" {
 test "the dinette passes every check" {
   expect Review(Example.dinette.plan(), each(Time.day, Time.night)).checks
     .all(it => it.verdict is :good)
+}
+
+test "a table that's too high is worded as one that's too low is" {
+  expect said(dinette_at(platform: 400), :night)
+    == ["The top is uneven by 2 cm: Rear seat (B) is 2 cm high and Infill (E) is 2 cm high."]
+  expect said(dinette_at(platform: 360), :night)
+    == ["The top is uneven by 2 cm: Rear seat (B) is 2 cm low and Infill (E) is 2 cm low."]
+}
+
+test "a high table passes at the limit, and fails a millimetre over" {
+  expect faults(dinette_at(platform: 385)).is_empty()
+  expect said(dinette_at(platform: 386), :night)
+    == ["The top is uneven by 0.6 cm: Rear seat (B) is 0.6 cm high and Infill (E) is 0.6 cm high."]
+}
+
+test "low benches need a low table" {
+  expect said(dinette_at(front: 350, rear: 350), :night)
+    == ["The top is uneven by 3 cm: Rear seat (B) is 3 cm high and Infill (E) is 3 cm high."]
+  expect faults(dinette_at(front: 350, rear: 350, platform: 350)).is_empty()
+}
+
+test "one low bench needs thicker foam" {
+  var plan = dinette_at(front: 360)
+  expect said(plan, :night) == ["The top is uneven by 2 cm: Front seat (A) is 2 cm low."]
+  resize(edit plan, 0, :thickness, 140)
+  expect faults(plan).is_empty()
+}
+
+test "of a cushion that lies across a bench and higher boards, the part on the boards is marked" {
+  plan = one_mattress(700, bench: 380, platform: 400)
+  expect said(plan, :night) == ["The top is uneven by 2 cm: part of Mattress (A) is 2 cm high."]
+  expect Review(plan, :night).marks()
+    == [Mark { kind: :step, rect: Rect.at(0, 700, 1900, 500), label: "2 cm high" }]
 }
 
 test "each limit for comfort is held to" {

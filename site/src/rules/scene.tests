@@ -1,5 +1,6 @@
 import ./examples { Example }
 import ./geometry { Rect }
+import ./helpers { dinette_at }
 
 fn bounds(scene: Scene, progress: F64, letter: Letter) -> Solid? {
   scene.props(progress).first_where(it => it.look == :cushion(letter))?.block.bounds()
@@ -10,6 +11,15 @@ test "a back cushion begins standing on its seat, and ends flat on the bed" {
   expect bounds(scene, 0.0, 3) == Solid.over(Rect.at(2580, 0, 120, 1250), 500, 300)
   expect bounds(scene, F64(scene.steps.size), 3)
     == Solid.over(Rect.at(2400, 0, 300, 1250), 380, 120)
+}
+
+test "a high table goes only between the benches, and raises only the cushions that lie on it" {
+  scene = Scene(dinette_at(platform: 400))
+  end = F64(scene.steps.size)
+  expect scene.props(end).filter(it => it.look is :board).map(it => it.block.bounds())
+    == [Solid.over(Rect.at(1300, 0, 800, 1250), 370, 30)]
+  expect scene.plan.cushions.filter_map(it => bounds(scene, end, it.letter)?.top())
+    == [500, 520, 500, 500, 520]
 }
 
 test "a block's angles give it the extent that its lie does" (cushion: Cushion, lie: Lie) {

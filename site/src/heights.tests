@@ -1,0 +1,46 @@
+import json
+import test_tabs { BrowserTab, css, open_tab }
+import ./page_helpers { drawn_at, enter, findings }
+import ./rules/helpers { dinette_at, one_mattress }
+import ./rules/plan { Plan }
+
+with test_tabs
+
+fn open_saved(plan: Plan) -> BrowserTab {
+  tab = open_tab("/")
+  tab.store(:local, "plan", json.encode(plan))
+  tab
+}
+
+test "a table that rests on the benches' edges is marked, warned of and mended" {
+  tab = open_saved(dinette_at())
+  tab.click("Van")
+  tab.click("Sleeping platform")
+  enter(tab, "Platform height", "40")
+  for stage in ["Evening", "Order"] {
+    tab.click(stage)
+    expect tab.is_visible("This plan isn't ready: the bed doesn't pass.")
+  }
+
+  tab.click("See why")
+  expect findings(tab, "night")
+    == ["The top is uneven by 2 cm: Rear seat (B) is 2 cm high and Infill (E) is 2 cm high."]
+  expect tab.texts(css(".night .tag.step")) == ["2 cm high", "2 cm high"]
+  tab.click("Make Rear seat (B) 10 cm thick and Infill (E) 10 cm thick")
+  expect tab.is_visible("The bed passes")
+  tab.click("Order")
+  expect tab.count(css(".caution")) == 0
+}
+
+test "a saved plan whose boards are higher than its bench opens with the boards marked" {
+  tab = open_saved(one_mattress(700, bench: 380, platform: 400))
+  expect tab.is_visible("The bed doesn't pass")
+  expect drawn_at(tab, ".night .mark.step") == "0 700 1900 500"
+}
+
+test "a bed that lies wholly on a low bench takes no steps" {
+  tab = open_saved(one_mattress(1200, bench: 350, platform: 380))
+  expect tab.is_visible("The bed passes")
+  tab.click("Evening")
+  expect tab.is_visible("Every evening, in 0 steps") and tab.count(css(".scene .timber")) == 1
+}
