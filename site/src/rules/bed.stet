@@ -12,19 +12,19 @@ data Level { rect: Rect, height: Int }
 // A level part of one cushion's top, with its height from the floor.
 pub data Patch { letter: Letter, rect: Rect, height: Int }
 
-// Whether the bed's base is at this height at this point. The base is the platform, except where a
-// bench is higher.
+// Whether the bed's base is at this height at this point. The base is the highest bench that's
+// there, and the platform only where there's none.
 pub spec fn is_base_at(van: Van, x: Int, y: Int, height: Int) -> Bool {
   opaque
 
-  van.bed().has(x, y)
-    and height >= van.platform.height
-    and (height == van.platform.height or any it in van.fixtures {
-      it.kind is :seat and it.rect().has(x, y) and it.height == height
-    })
-    and every it in van.fixtures {
-      if it.kind is :seat and it.rect().has(x, y) { it.height <= height }
-    }
+  van.bed().has(x, y) and if van.has_bench_at(x, y) {
+    (any it in van.fixtures { it.kind is :seat and it.rect().has(x, y) and it.height == height })
+      and every it in van.fixtures {
+        if it.kind is :seat and it.rect().has(x, y) { it.height <= height }
+      }
+  } else {
+    height == van.platform.height
+  }
 }
 
 // Whether the top of the mattress is at this height at this point.

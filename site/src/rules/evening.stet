@@ -1,7 +1,7 @@
 // The order in which to turn the seats into the bed, so that no cushion is pulled from under
 // another or put down where one still lies.
 import ./cushion { Cushion, Letter, Pose, Time }
-import ./geometry { Rect, uncovered }
+import ./geometry { Rect, covers, uncovered }
 import ./plan { Plan }
 
 // `move` puts a cushion in its place for the night.
@@ -31,6 +31,10 @@ pub fn steps(plan: Plan) -> List<Step> {
 
 // The parts of the platform that aren't there by day.
 pub fn boards(plan: Plan) -> List<Rect> {
+  claim every x: Int, y: Int {
+    covers(result, x, y) == (plan.van.bed().has(x, y) and not plan.van.has_bench_at(x, y))
+  }
+
   benches =
     plan.van.fixtures.filter(it => it.kind is :seat and it.height >= plan.van.platform.height)
   uncovered(plan.van.bed(), benches.map(it => it.rect()))

@@ -33,6 +33,10 @@ pub fn Van.rects_of(self, kind: Kind) -> List<Rect> {
   @fixtures.filter(it => it.kind == kind).map(it => it.rect())
 }
 
+pub spec fn Van.has_bench_at(self, x: Int, y: Int) -> Bool {
+  any it in @fixtures { it.kind is :seat and it.rect().has(x, y) }
+}
+
 // The fixtures' positions, with the largest first so that none hides another.
 pub fn Van.drawing_order(self) -> List<Int> {
   List.filled_by(@fixtures.size, at => at).sorted_by(at => -@fixtures[at].rect().area())
