@@ -63,7 +63,10 @@ The brief left these open.
   cushions, and measures are in centimetres, to one decimal.
 - A gap is a bare place that's wider than the limit in both directions. A cushion may overhang by
   the same amount. The height difference is between the mattress's highest and lowest points.
-- The bed's base is the platform, except where a bench is higher.
+- Where the bed lies over a bench, its base is that bench's top, whether that's higher or lower than
+  the platform. Where benches overlap, the highest counts. The platform's height applies only to the
+  rest of the bed, so a bed that's wholly on benches has no platform to set up. Boards that are laid
+  on top of a bench have to be counted in that bench's height, which then counts by day too.
 - A standing cushion stands on any flat one under it. Otherwise cushions in use aren't stacked, so
   cutting a backrest lengthways leaves its second half to be placed.
 - Stowed foam isn't squeezed or folded, and a locker's opening is as large as its inside.

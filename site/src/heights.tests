@@ -16,6 +16,7 @@ test "a table that rests on the benches' edges is marked, warned of and mended" 
   tab = open_saved(dinette_at())
   tab.click("Van")
   tab.click("Sleeping platform")
+  expect tab.screen().contains("on its top, whether that's higher or lower")
   enter(tab, "Platform height", "40")
   for stage in ["Evening", "Order"] {
     tab.click(stage)

@@ -17,14 +17,17 @@ pub data Patch { letter: Letter, rect: Rect, height: Int }
 pub spec fn is_base_at(van: Van, x: Int, y: Int, height: Int) -> Bool {
   opaque
 
-  van.bed().has(x, y) and if van.has_bench_at(x, y) {
-    (any it in van.fixtures { it.kind is :seat and it.rect().has(x, y) and it.height == height })
-      and every it in van.fixtures {
-        if it.kind is :seat and it.rect().has(x, y) { it.height <= height }
-      }
-  } else {
-    height == van.platform.height
-  }
+  van.bed().has(x, y)
+    and if van.has_bench_at(x, y) {
+      (any it in van.fixtures {
+        it.kind is :seat and it.rect().has(x, y) and it.height == height
+      })
+        and every it in van.fixtures {
+          if it.kind is :seat and it.rect().has(x, y) { it.height <= height }
+        }
+    } else {
+      height == van.platform.height
+    }
 }
 
 // Whether the top of the mattress is at this height at this point.
@@ -131,8 +134,8 @@ pub fn surface(plan: Plan) -> List<Patch> {
     is_top_at(plan, x, y, height) == result.any(it => it.rect.has(x, y) and it.height == height)
   }
 
-  (pieces, levels) = (plan.in_use(:night), base(plan.van))
-  patches = pieces.flat_map(piece => patches_of(piece, levels))
+  pieces = plan.in_use(:night)
+  patches = pieces.flat_map(piece => patches_of(piece, plan.van))
   prove every x: Int, y: Int, height: Int {
     if is_top_at(plan, x, y, height) {
       patches.any(it => it.rect.has(x, y) and it.height == height)
@@ -143,7 +146,7 @@ pub fn surface(plan: Plan) -> List<Patch> {
         and piece.rect().has(x, y)
         and is_base_at(plan.van, x, y, height - piece.cushion.size.thickness)
     ) is some(piece) {
-      prove patches_of(piece, levels).any(it => it.rect.has(x, y) and it.height == height)
+      prove patches_of(piece, plan.van).any(it => it.rect.has(x, y) and it.height == height)
     }
   }
 
@@ -151,49 +154,64 @@ pub fn surface(plan: Plan) -> List<Patch> {
 }
 
 // Foam follows what's under it, so a cushion that lies across two levels has a step of its own.
-fn patches_of(piece: Piece, levels: [Level]) -> List<Patch> {
+fn patches_of(piece: Piece, van: Van) -> List<Patch> {
   claim every patch in result { not patch.rect.is_empty() }
   claim every x: Int, y: Int, height: Int {
     result.any(it => it.rect.has(x, y) and it.height == height)
       == (piece.is_flat()
         and piece.rect().has(x, y)
-        and levels.any(
-          it => it.rect.has(x, y) and it.height == height - piece.cushion.size.thickness
-        ))
+        and is_base_at(van, x, y, height - piece.cushion.size.thickness))
   }
 
   if not piece.is_flat() { return [] }
-  levels
+  base_in(van, piece.rect())
     .map(level => Patch {
       letter: piece.cushion.letter,
-      rect: level.rect.meet(piece.rect()),
+      rect: level.rect,
       height: level.height + piece.cushion.size.thickness,
     })
     .filter(patch => not patch.rect.is_empty())
 }
 
-fn base(van: Van) -> List<Level> {
+fn base_in(van: Van, area: Rect) -> List<Level> {
   claim every x: Int, y: Int, height: Int {
-    is_base_at(van, x, y, height) == result.any(it => it.rect.has(x, y) and it.height == height)
+    (area.has(x, y) and is_base_at(van, x, y, height))
+      == result.any(it => it.rect.has(x, y) and it.height == height)
   }
 
-  supports = supports_of(van)
-  supports.flat_map(support => exposed(support, supports))
+  bench_levels(van, area) + board_levels(van, area)
 }
 
-fn supports_of(van: Van) -> List<Level> {
+fn board_levels(van: Van, area: Rect) -> List<Level> {
   claim every x: Int, y: Int, height: Int {
-    is_base_at(van, x, y, height)
+    (area.has(x, y) and not van.has_bench_at(x, y) and is_base_at(van, x, y, height))
+      == result.any(it => it.rect.has(x, y) and it.height == height)
+  }
+
+  van.boards_in(area).map(rect => Level { rect, height: van.platform.height })
+}
+
+fn bench_levels(van: Van, area: Rect) -> List<Level> {
+  claim every x: Int, y: Int, height: Int {
+    (area.has(x, y) and van.has_bench_at(x, y) and is_base_at(van, x, y, height))
+      == result.any(it => it.rect.has(x, y) and it.height == height)
+  }
+
+  benches = benches_in(van, area)
+  benches.flat_map(bench => exposed(bench, benches))
+}
+
+fn benches_in(van: Van, area: Rect) -> List<Level> {
+  claim every x: Int, y: Int, height: Int {
+    (area.has(x, y) and van.has_bench_at(x, y) and is_base_at(van, x, y, height))
       == (result.any(it => it.rect.has(x, y) and it.height == height) and every other in result {
         if other.rect.has(x, y) { other.height <= height }
       })
   }
 
-  var supports = van.fixtures
+  van.fixtures
     .filter(it => it.kind is :seat)
-    .map(seat => Level { rect: seat.rect().meet(van.bed()), height: seat.height })
-  supports.push(Level { rect: van.bed(), height: van.platform.height })
-  supports
+    .map(seat => Level { rect: seat.rect().meet(van.bed()).meet(area), height: seat.height })
 }
 
 // The parts of a support that nothing higher lies over.

@@ -1,7 +1,6 @@
 // The order in which to turn the seats into the bed, so that no cushion is pulled from under
 // another or put down where one still lies.
 import ./cushion { Cushion, Letter, Pose, Time }
-import ./geometry { Rect, covers, uncovered }
 import ./plan { Plan }
 
 // `move` puts a cushion in its place for the night.
@@ -17,7 +16,7 @@ pub fn steps(plan: Plan) -> List<Step> {
   // A locker may be under the bed, so it's emptied and filled before the bed is made.
   for cushion in movers.filter(it => it.day is :stowed(_)) { evening.set_aside(cushion) }
   for cushion in movers.filter(it => it.night is :stowed(_)) { evening.move(cushion) }
-  if not boards(plan).is_empty() { evening.steps.push(:set_up_platform) }
+  if not plan.van.boards().is_empty() { evening.steps.push(:set_up_platform) }
 
   // Flat cushions go down before any that stand on them.
   var rest = movers.filter(it => it.night is :in_use(_))
@@ -27,17 +26,6 @@ pub fn steps(plan: Plan) -> List<Step> {
   }
 
   evening.steps
-}
-
-// The parts of the platform that aren't there by day.
-pub fn boards(plan: Plan) -> List<Rect> {
-  claim every x: Int, y: Int {
-    covers(result, x, y) == (plan.van.bed().has(x, y) and not plan.van.has_bench_at(x, y))
-  }
-
-  benches =
-    plan.van.fixtures.filter(it => it.kind is :seat and it.height >= plan.van.platform.height)
-  uncovered(plan.van.bed(), benches.map(it => it.rect()))
 }
 
 // A cushion that ends up where it began still has to be lifted if one under it changes.

@@ -94,7 +94,7 @@ pub fn Scene.props(self, progress: F64) -> List<Prop> {
 fn eased(fraction: F64) -> F64 { fraction * fraction * (3.0 - 2.0 * fraction) }
 
 fn Scene.boards(self, lowered: F64) -> List<Prop> {
-  evening.boards(@plan).map(rect => {
+  @plan.van.boards().map(rect => {
     var block =
       Block.of(Solid.over(rect, @plan.van.platform.height - board_thickness, board_thickness))
     block.middle.z += lift * (1.0 - lowered)

@@ -97,7 +97,7 @@ pub fn solid_of(plan: Plan, time: Time, piece: Piece) -> Solid {
   var under = van.fixtures
     .filter(it => it.kind is :seat and it.rect().overlaps(rect))
     .map(it => Int(it.height))
-  if time is :night and van.bed().overlaps(rect) { under.push(van.platform.height) }
+  if time is :night and not van.boards_in(rect).is_empty() { under.push(van.platform.height) }
   if not piece.is_flat() {
     for other in plan.in_use(time) {
       if other.is_flat() and other.rect().overlaps(rect) {

@@ -1,6 +1,6 @@
 // The parts of the van that the cushions have to fit.
 import json { Json }
-import ./geometry { Rect }
+import ./geometry { Rect, covers, uncovered }
 import ./measures { Extent, Length, Outline, cm }
 
 pub table Kind | label: Str | height_label: Str | usual_height: Length {
@@ -36,6 +36,17 @@ pub fn Van.rects_of(self, kind: Kind) -> List<Rect> {
 pub spec fn Van.has_bench_at(self, x: Int, y: Int) -> Bool {
   any it in @fixtures { it.kind is :seat and it.rect().has(x, y) }
 }
+
+// Where the table or boards go in an area: on the bed, and off every bench, however high or low.
+pub fn Van.boards_in(self, area: Rect) -> List<Rect> {
+  claim every x: Int, y: Int {
+    covers(result, x, y) == (area.has(x, y) and @bed().has(x, y) and not @has_bench_at(x, y))
+  }
+
+  uncovered(area.meet(@bed()), @rects_of(:seat))
+}
+
+pub fn Van.boards(self) -> List<Rect> { @boards_in(@bed()) }
 
 // The fixtures' positions, with the largest first so that none hides another.
 pub fn Van.drawing_order(self) -> List<Int> {

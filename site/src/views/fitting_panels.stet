@@ -22,7 +22,7 @@ pub view FixturePanel(at: Int, fixture: Fixture) {
   />
   <p>
     match fixture.kind {
-      :seat => "Measure from the floor to the bare top of the bench, without its cushion."
+      :seat => "Measure from the floor to the bare top of the bench, without its cushion. Include any boards that are laid on top of it."
       :backrest => "This is how far the back cushions should rise above the seat."
       :cupboard => "No cushion can go where a cupboard is."
     }
@@ -44,7 +44,7 @@ pub view PlatformPanel() {
     on.change={session.change(it => it.van.platform.height = value)}
   />
   <p>
-    "Measure from the floor to the lowered table or boards. Where a bench is higher, the cushions lie on the bench."
+    "Measure from the floor to the lowered table or boards. They go only where there's no bench. Over a bench, the cushions lie on its top, whether that's higher or lower, and where benches overlap, on the highest."
   </p>
 }
 
