@@ -1,6 +1,6 @@
 import ./examples { Example }
 import ./geometry { Rect }
-import ./helpers { dinette_at }
+import ./helpers { dinette_at, one_mattress }
 
 fn bounds(scene: Scene, progress: F64, letter: Letter) -> Solid? {
   scene.props(progress).first_where(it => it.look == :cushion(letter))?.block.bounds()
@@ -20,6 +20,12 @@ test "a high table goes only between the benches, and raises only the cushions t
     == [Solid.over(Rect.at(1300, 0, 800, 1250), 370, 30)]
   expect scene.plan.cushions.filter_map(it => bounds(scene, end, it.letter)?.top())
     == [500, 520, 500, 500, 520]
+}
+
+test "a cushion that stays where it is rises on to higher boards, and no further" {
+  scene = Scene(one_mattress(700, bench: 380, platform: 400))
+  expect scene.steps == [:set_up_platform]
+  expect [0.0, 0.5, 1.0].filter_map(progress => bounds(scene, progress, 0)?.z) == [380, 390, 400]
 }
 
 test "a block's angles give it the extent that its lie does" (cushion: Cushion, lie: Lie) {
