@@ -1,8 +1,9 @@
 // Tries the bed and its picture on benches and tables of many heights. The bed is a few square
 // tiles with a cushion on each, so what a tape measure would say can be worked out tile by tile.
 import ./bed
-import ./cushion { Cushion, Dimensions, Spot }
+import ./cushion { Cushion, Dimensions, Place, Spot }
 import ./geometry { Point, Rect }
+import ./helpers { standing }
 import ./measures { Outline }
 import ./plan { Plan }
 import ./scene { Look, Scene }
@@ -99,5 +100,23 @@ test "the picture has boards just where there's no bench, and each cushion on wh
     boards = solids(scene, :board).filter(it => it.rect().has(tile.x, tile.y)).map(it => it.top())
     expect boards == if layout.bench_at(tile) is none { [Int(layout.table)] } else { [] }
     expect solids(scene, :cushion(letter)).map(it => it.z) == [layout.base_at(tile)]
+  }
+}
+
+test "the evening ends in the same picture wherever the cushions spent the day" (
+  layout: Layout,
+  stayers: List<Column>,
+) {
+  var stowed = layout.plan(_ => 500)
+  upright = Place.in_use(Spot { x: 0, y: 0, lie: standing })
+  stowed.put(Cushion { ..stowed.cushions[0], letter: tiles.size, day: upright, night: upright })
+  var left_out = copy stowed
+  for at in stayers {
+    left_out.put(stowed.cushions[at].placed(:day, stowed.cushions[at].night))
+  }
+
+  (first, second) = (Scene(stowed), Scene(left_out))
+  for it in stowed.cushions {
+    expect solids(second, :cushion(it.letter)) == solids(first, :cushion(it.letter))
   }
 }
