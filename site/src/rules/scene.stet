@@ -105,8 +105,10 @@ fn Scene.boards(self, lowered: F64) -> List<Prop> {
 fn carried(from: Block, to: Block, fraction: F64) -> Block {
   if from == to { return from }
   var middle = from.middle.times(1.0 - fraction).plus(to.middle.times(fraction))
-  is_slide = from.angles == to.angles and from.middle.z == to.middle.z
-  if not is_slide { middle.z += lift * 4.0 * fraction * (1.0 - fraction) }
+  is_slide = from.middle.z == to.middle.z
+  is_rise = from.middle.x == to.middle.x and from.middle.y == to.middle.y
+  is_straight = from.angles == to.angles and (is_slide or is_rise)
+  if not is_straight { middle.z += lift * 4.0 * fraction * (1.0 - fraction) }
   Block {
     ..from,
     middle,
@@ -117,8 +119,14 @@ fn carried(from: Block, to: Block, fraction: F64) -> Block {
 fn Scene.resting(self, cushion: Cushion, done: [Step]) -> Block {
   :at(time) = whereabouts(done, cushion.letter) else return @set_down(cushion)
   match cushion.place(time) {
-    :in_use(spot) =>
-      block_of(cushion, spot.lie, seating.solid_of(@plan, time, Piece { cushion, spot }))
+    :in_use(spot) => {
+      has_boards = done.has(:set_up_platform)
+      block_of(
+        cushion,
+        spot.lie,
+        seating.solid_of(@plan, time, Piece { cushion, spot }, has_boards),
+      )
+    }
     :stowed(at) => @packed(cushion, time, at)
   }
 }

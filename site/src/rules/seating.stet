@@ -71,10 +71,10 @@ pub fn measure_backrest(plan: Plan, backrest: Fixture) -> Backrest {
   strip = backrest.rect()
   seat_top = plan.in_use(:day)
     .filter(it => it.is_flat() and it.rect().overlaps(strip.grown(reach)))
-    .map(it => solid_of(plan, :day, it).top())
+    .map(it => solid_of(plan, :day, it, has_boards: false).top())
     .max()
   heights = standing_at(plan, strip).map(it => {
-    solid = solid_of(plan, :day, it)
+    solid = solid_of(plan, :day, it, has_boards: false)
     solid.top() - (seat_top else solid.z)
   })
 
@@ -91,17 +91,18 @@ fn gaps_along(plan: Plan, strip: Rect) -> List<Rect> {
     .map(gap => gap.spanning(across, strip.start(across), strip.end(across)))
 }
 
-// The room that a cushion takes. It rests on the highest thing under it.
-pub fn solid_of(plan: Plan, time: Time, piece: Piece) -> Solid {
+// The room that a cushion takes. It rests on the highest thing under it, and `has_boards` says
+// whether the platform has been set up.
+pub fn solid_of(plan: Plan, time: Time, piece: Piece, has_boards: Bool) -> Solid {
   (van, rect) = (plan.van, piece.rect())
   var under = van.fixtures
     .filter(it => it.kind is :seat and it.rect().overlaps(rect))
     .map(it => Int(it.height))
-  if time is :night and not van.boards_in(rect).is_empty() { under.push(van.platform.height) }
+  if has_boards and not van.boards_in(rect).is_empty() { under.push(van.platform.height) }
   if not piece.is_flat() {
     for other in plan.in_use(time) {
       if other.is_flat() and other.rect().overlaps(rect) {
-        under.push(solid_of(plan, time, other).top())
+        under.push(solid_of(plan, time, other, has_boards).top())
       }
     }
   }
