@@ -52,6 +52,13 @@ test "of a cushion that lies across a bench and higher boards, the part on the b
     == [Mark { kind: :step, rect: Rect.at(0, 700, 1900, 500), label: "2 cm high" }]
 }
 
+test "where two benches of one height overlap, that part of the bed counts once" {
+  var plan = one_mattress(500, bench: 380, platform: 400)
+  plan.van.fixtures.push(plan.van.fixtures[0])
+  expect Review(plan, :night).marks()
+    == [Mark { kind: :step, rect: Rect.at(0, 0, 1900, 500), label: "2 cm low" }]
+}
+
 test "each limit for comfort is held to" {
   var plan = Example.old_cushions.plan()
   resize(edit plan, 0, :thickness, 70)
