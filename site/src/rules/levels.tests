@@ -91,6 +91,11 @@ test "the bed passes just when the cushions' real tops are within the limit" (
   expect bed.passes(plan) == (rise.abs() <= 5)
 }
 
+test "each part of the mattress is measured once" (layout: Layout) {
+  patches = bed.surface(layout.plan(_ => 500))
+  expect tiles.all(tile => patches.count(it => it.rect.has(tile.x, tile.y)) == 1)
+}
+
 test "the picture has boards just where there's no bench, and each cushion on what's under it" (
   layout: Layout,
 ) {
