@@ -197,16 +197,13 @@ fn bench_levels(van: Van, area: Rect) -> List<Level> {
       == result.any(it => it.rect.has(x, y) and it.height == height)
   }
 
-  benches = benches_in(van, area)
-  benches.flat_map(bench => exposed(bench, benches))
+  exposed(benches_in(van, area))
 }
 
 fn benches_in(van: Van, area: Rect) -> List<Level> {
   claim every x: Int, y: Int, height: Int {
     (area.has(x, y) and van.has_bench_at(x, y) and is_base_at(van, x, y, height))
-      == (result.any(it => it.rect.has(x, y) and it.height == height) and every other in result {
-        if other.rect.has(x, y) { other.height <= height }
-      })
+      == is_highest_at(result, x, y, height)
   }
 
   van.fixtures
@@ -214,15 +211,34 @@ fn benches_in(van: Van, area: Rect) -> List<Level> {
     .map(seat => Level { rect: seat.rect().meet(van.bed()).meet(area), height: seat.height })
 }
 
-// The parts of a support that nothing higher lies over.
-fn exposed(support: Level, supports: [Level]) -> List<Level> {
+// The benches' tops as they're seen from above, so that no place is counted twice.
+fn exposed(benches: [Level]) -> List<Level> {
   claim every x: Int, y: Int, height: Int {
     result.any(it => it.rect.has(x, y) and it.height == height)
-      == (height == support.height and support.rect.has(x, y) and every other in supports {
-        if other.rect.has(x, y) { other.height <= height }
-      })
+      == is_highest_at(benches, x, y, height)
   }
 
-  higher = supports.filter(other => other.height > support.height).map(other => other.rect)
-  uncovered(support.rect, higher).map(rect => Level { rect, height: support.height })
+  highest_first = benches.sorted_by(it => -it.height)
+  var levels = List<Level>()
+  for at, bench in highest_first {
+    invariant every x: Int, y: Int, height: Int {
+      levels.any(it => it.rect.has(x, y) and it.height == height)
+        == is_highest_at(highest_first[..at], x, y, height)
+    }
+
+    invariant every x: Int, y: Int {
+      levels.any(it => it.rect.has(x, y)) == highest_first[..at].any(it => it.rect.has(x, y))
+    }
+
+    levels += uncovered(bench.rect, levels.map(it => it.rect))
+      .map(rect => Level { rect, height: bench.height })
+  }
+
+  levels
+}
+
+spec fn is_highest_at(levels: [Level], x: Int, y: Int, height: Int) -> Bool {
+  levels.any(it => it.rect.has(x, y) and it.height == height) and every other in levels {
+    if other.rect.has(x, y) { other.height <= height }
+  }
 }
