@@ -32,10 +32,11 @@ the right plan, is only tested.
   cushion is either in use once or in exactly one locker, and has the same three measures whichever
   way up it lies. A file that breaks this is refused.
 - **The bed passes only with no gap or height difference beyond the limits.** That's proved for
-  every point of the platform, and so is the converse: a bed within the limits passes, unless a
-  cushion is out of place or the platform is no wider than the gap limit. A bare platform never
-  passes. Finding cushions that overlap, overhang or run into a wall is only tested, and so are the
-  size and place that are shown for each gap and step.
+  every point of the platform, with each cushion's top measured from the bench or the boards that
+  are under it. So is the converse: a bed within the limits passes, unless a cushion is out of place
+  or the platform is no wider than the gap limit. A bare platform never passes. Finding cushions
+  that overlap, overhang or run into a wall is only tested, and so are the size and place that are
+  shown for each gap and step.
 - **Stowed cushions must fit their storage.** A search proposes a packing, and it's checked on every
   call. It's proved that one which passes has each cushion at full size, inside the walls and clear
   of the others. That the search finds a packing is only tested. It can miss a tight one, and then
@@ -44,6 +45,8 @@ the right plan, is only tested.
 
 It's also proved that:
 
+- The boards go under just those parts of the bed that have no bench. That the evening's picture
+  shows them there, with each cushion on the highest thing under it, is only tested.
 - A join is found exactly when a cushion's edge runs under a sleeper's hips, other than at the edge
   of the bed. Where the hips come is only tested.
 - The halves of a cut cushion add up to it, and take just its place in each view, unless the cut

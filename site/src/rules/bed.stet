@@ -2,7 +2,7 @@
 import ./cushion { Letter }
 import ./fit
 import ./gaps
-import ./geometry { Rect, uncovered }
+import ./geometry { Point, Rect, uncovered }
 import ./plan { Piece, Plan }
 import ./van { Van }
 
@@ -95,6 +95,38 @@ pub fn passes(plan: Plan) -> Bool {
     and find_gaps(plan).is_empty()
     and height_difference(plan) <= plan.limits.step
     and fit.misfits(plan, :night).is_empty()
+}
+
+// Nobody is told that the bed passes, and then finds a ridge between a cushion on a bench and one
+// on the table. The claim leaves `is_base_at` out, so that a slip there can't make it true.
+pub proof fn has_no_ridge(
+  plan: Plan,
+  seat: Piece,
+  infill: Piece,
+  on_bench: Point,
+  on_table: Point,
+) {
+  require passes(plan)
+  require lies_at(plan, seat, on_bench) and plan.van.has_bench_at(on_bench.x, on_bench.y)
+  require lies_at(plan, infill, on_table) and not plan.van.has_bench_at(on_table.x, on_table.y)
+
+  spec table_top = plan.van.platform.height + infill.cushion.size.thickness
+  claim any it in plan.van.fixtures {
+    it.kind is :seat
+      and it.rect().has(on_bench.x, on_bench.y)
+      and (it.height + seat.cushion.size.thickness - table_top).abs() <= plan.limits.step
+  }
+
+  under = plan.van.fixtures.filter(it => it.kind is :seat and it.rect().has(on_bench.x, on_bench.y))
+  if under.max_by(it => it.height) is some(bench) {
+    prove is_base_at(plan.van, on_bench.x, on_bench.y, bench.height)
+    prove is_top_at(plan, on_bench.x, on_bench.y, bench.height + seat.cushion.size.thickness)
+    prove is_top_at(plan, on_table.x, on_table.y, table_top)
+  }
+}
+
+spec fn lies_at(plan: Plan, piece: Piece, at: Point) -> Bool {
+  mattress(plan).has(piece) and piece.rect().meet(plan.van.bed()).has(at.x, at.y)
 }
 
 // On a platform no wider than the gap limit, no gap could be found even with nothing on it.
