@@ -166,23 +166,7 @@ pub fn surface(plan: Plan) -> List<Patch> {
     is_top_at(plan, x, y, height) == result.any(it => it.rect.has(x, y) and it.height == height)
   }
 
-  pieces = plan.in_use(:night)
-  patches = pieces.flat_map(piece => patches_of(piece, plan.van))
-  prove every x: Int, y: Int, height: Int {
-    if is_top_at(plan, x, y, height) {
-      patches.any(it => it.rect.has(x, y) and it.height == height)
-    }
-  } by {
-    if pieces.first_where(
-      piece => piece.is_flat()
-        and piece.rect().has(x, y)
-        and is_base_at(plan.van, x, y, height - piece.cushion.size.thickness)
-    ) is some(piece) {
-      prove patches_of(piece, plan.van).any(it => it.rect.has(x, y) and it.height == height)
-    }
-  }
-
-  patches
+  plan.in_use(:night).flat_map(piece => patches_of(piece, plan.van))
 }
 
 // Foam follows what's under it, so a cushion that lies across two levels has a step of its own.
