@@ -1,5 +1,5 @@
 import ./examples { Example }
-import ./helpers { resize }
+import ./helpers { dinette_at, resize }
 import ./van { Locker }
 
 fn labels(plan: Plan, time: Time) -> List<Text> {
@@ -25,6 +25,15 @@ test "the bed isn't levelled at the cost of a seat" {
   plan.limits.least_depth = 490
   resize(edit plan, 2, :thickness, 110)
   expect labels(plan, :night)[1] == "none"
+}
+
+test "foam is recut for a table or a bench that's too high or too low" {
+  expect labels(dinette_at(platform: 360), :night)
+    == ["Make Rear seat (B) 14 cm thick and Infill (E) 14 cm thick"]
+  expect labels(dinette_at(front: 350, rear: 350), :night)
+    == ["Make Rear seat (B) 9 cm thick and Infill (E) 9 cm thick"]
+  expect labels(dinette_at(front: 360), :night) == ["Make Front seat (A) 14 cm thick"]
+  expect labels(dinette_at(front: 400), :night) == ["Make Front seat (A) 10 cm thick"]
 }
 
 test "a sleeper isn't moved on top of another" {
