@@ -1,9 +1,10 @@
 // Short ways for tests to change a plan.
+import ./choices { Fabric, HeadEnd, Limits, Sleeper }
 import ./cushion { Cushion, Dimensions, Letter, Lie, Place, Side, Spot, Time }
 import ./examples { Example }
 import ./measures { Length, Offset, Outline }
 import ./plan { Plan }
-import ./van { Fixture, Platform, Van }
+import ./van { Fixture, Locker, Platform, Van }
 
 pub fn cushion_of(plan: Plan, letter: Letter) -> Cushion {
   plan.cushion(letter) else panic("there's no such cushion")
@@ -53,4 +54,31 @@ pub fn one_mattress(bench_width: Length, bench: Length, platform: Length) -> Pla
   size = Dimensions { length: 1900, width: 1200, thickness: 100 }
   plan.put(Cushion { letter: 0, name: "Mattress", size, day: place, night: place })
   plan
+}
+
+// Any plan at all, for a test to generate. `stet test --js` can't generate a Plan itself, because
+// of that type's claims.
+pub data AnyPlan {
+  van: Van,
+  cushions: List<Cushion>,
+  lockers: List<Locker>,
+  sleepers: List<Sleeper>,
+  head_end: HeadEnd,
+  limits: Limits,
+  fabric: Fabric,
+}
+
+pub fn AnyPlan.plan(self) -> Plan {
+  var plan = Plan(@van)
+  (plan.sleepers, plan.head_end, plan.limits, plan.fabric) = (@sleepers, @head_end, @limits, @fabric)
+  for locker in @lockers { plan.add_locker(locker) }
+  for it in @cushions { plan.put(Cushion { ..it, day: @real(it.day), night: @real(it.night) }) }
+
+  plan
+}
+
+// `Plan.put` would drop a cushion whose locker isn't there.
+fn AnyPlan.real(self, place: Place) -> Place {
+  :stowed(locker) = place else return place
+  if @lockers.is_empty() { place } else { :stowed(locker.floor_mod(@lockers.size)) }
 }

@@ -1,5 +1,5 @@
 import ./examples { Example }
-import ./helpers { dinette_at, move, one_mattress, resize, stow }
+import ./helpers { AnyPlan, dinette_at, move, one_mattress, resize, stow }
 import ./geometry { Rect }
 
 fn said(plan: Plan, time: Time) -> List<Text> { Review(plan, time).findings().map(it => it.text) }
@@ -100,10 +100,10 @@ test "a sleeper who is taller than the bed is told so" {
 }
 
 test "any plan that can be saved is reviewed, and a check that fails says why" (
-  plan: Plan,
+  given: AnyPlan,
   time: Time,
 ) {
-  for check in Review(plan, time).checks {
+  for check in Review(given.plan(), time).checks {
     expect (check.verdict is :bad) == not check.findings.is_empty()
   }
 }

@@ -1,6 +1,6 @@
 import ./examples { Example }
 import ./geometry { Rect }
-import ./helpers { dinette_at, one_mattress }
+import ./helpers { AnyPlan, dinette_at, one_mattress }
 
 fn bounds(scene: Scene, progress: F64, letter: Letter) -> Solid? {
   scene.props(progress).first_where(it => it.look == :cushion(letter))?.block.bounds()
@@ -35,7 +35,8 @@ test "a block's angles give it the extent that its lie does" (cushion: Cushion, 
 
 type Percent = Int where 0 <= it <= 100
 
-test "every cushion is in the scene once, at every moment" (plan: Plan, percent: Percent) {
+test "every cushion is in the scene once, at every moment" (given: AnyPlan, percent: Percent) {
+  plan = given.plan()
   scene = Scene(plan)
   props = scene.props(F64(scene.steps.size * percent) / 100.0)
   expect plan.cushions.all(cushion => props.count(it => it.look == :cushion(cushion.letter)) == 1)
