@@ -82,7 +82,7 @@ pub fn passes(plan: Plan) -> Bool {
     == (has_no_gap(plan)
       and is_level(plan)
       and is_wide_enough(plan)
-      and fit.misfits(plan, :night).is_empty())
+      and fit.all_in_place(plan, :night))
 
   // Whatever the limits are, nobody is told that bare boards are a bed.
   claim if result {
@@ -122,6 +122,18 @@ pub proof fn has_no_ridge(
     prove is_base_at(plan.van, on_bench.x, on_bench.y, bench.height)
     prove is_top_at(plan, on_bench.x, on_bench.y, bench.height + seat.cushion.size.thickness)
     prove is_top_at(plan, on_table.x, on_table.y, table_top)
+  }
+}
+
+// Nobody is told that the bed passes, and then finds that a cushion won't go where it's drawn,
+// because a wall, a cupboard or another cushion is there.
+pub proof fn has_room_for_each(plan: Plan, piece: Piece, at: Point) {
+  require passes(plan) and plan.in_use(:night).has(piece) and piece.rect().has(at.x, at.y)
+  claim 0 <= at.x < plan.van.length and 0 <= at.y < plan.van.width
+  claim every it in plan.van.fixtures { not (it.kind is :cupboard and it.rect().has(at.x, at.y)) }
+  claim if plan.van.bed().has(at.x, at.y) {
+    piece.is_flat()
+      and every other in plan.in_use(:night) { other == piece or not other.rect().has(at.x, at.y) }
   }
 }
 

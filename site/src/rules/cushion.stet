@@ -70,6 +70,7 @@ pub fn Lie.side_along(self, axis: Axis) -> Side {
 
 pub fn Lie.extent(self, size: Dimensions) -> Extent {
   claim is_same_block(result, size)
+  claim if @pose is :flat { result.z == size.thickness }
 
   Extent {
     x: size.along(@side_along(:x)),
@@ -81,6 +82,9 @@ pub fn Lie.extent(self, size: Dimensions) -> Extent {
 pub data Spot is Json { x: Offset, y: Offset, lie: Lie = Lie {} }
 
 pub fn Spot.footprint(self, size: Dimensions) -> Rect {
+  claim result.left == @x and result.right - result.left == @lie.extent(size).x
+  claim result.top == @y and result.bottom - result.top == @lie.extent(size).y
+
   extent = @lie.extent(size)
   Rect.at(@x, @y, extent.x, extent.y)
 }

@@ -3,6 +3,7 @@ import ./cushion { Letter, Time }
 import ./gaps
 import ./geometry { Rect }
 import ./plan { Piece, Plan }
+import ./van { Van }
 
 pub type Fault =
   | overlaps(Letter)
@@ -18,16 +19,58 @@ pub data Misfit { letter: Letter, fault: Fault, area: Rect }
 // A standing cushion stands on top of a flat one, so only two of the same sort can be in each
 // other's way.
 pub fn collide(a: Piece, b: Piece) -> Bool {
+  claim every x: Int, y: Int {
+    if a.is_flat() == b.is_flat() and a.rect().has(x, y) and b.rect().has(x, y) { result }
+  }
+
+  claim if result { a.is_flat() == b.is_flat() and a.rect().overlaps(b.rect()) }
+
   a.is_flat() == b.is_flat() and a.rect().overlaps(b.rect())
 }
 
-pub fn misfits(plan: Plan, time: Time) -> List<Misfit> {
-  spec all = plan.in_use(time)
-  claim if result.is_empty() {
-    every later in 0..all.size {
-      every earlier in 0..later { not collide(all[earlier], all[later]) }
+// Whether a bench, or at night the bed, reaches under some part of an area.
+pub spec fn is_held_up(van: Van, time: Time, area: Rect) -> Bool {
+  van.has_in(:seat, area) or (time is :night and van.bed().overlaps(area))
+}
+
+// Whether a square just wider than the gap limit, with its corner at this point, is part of a
+// cushion and has nothing under it.
+pub spec fn overhangs_at(plan: Plan, time: Time, cushion: Rect, x: Int, y: Int) -> Bool {
+  limit = plan.limits.gap
+  gaps.drops_through(x, y, cushion, if time is :night { [plan.van.bed()] } else { [] }, limit)
+    and every it in plan.van.fixtures {
+      it.kind is not :seat or gaps.drops_through(x, y, cushion, [it.rect()], limit)
     }
+}
+
+// Whether a cushion is within the walls and clear of the cupboards, and is held up if it's flat, or
+// else has a backrest to lean on and is off the bed at night.
+pub spec fn is_in_place(plan: Plan, time: Time, piece: Piece) -> Bool {
+  opaque
+
+  (van, rect) = (plan.van, piece.rect())
+  0 <= rect.left
+    and rect.right <= van.length
+    and 0 <= rect.top
+    and rect.bottom <= van.width
+    and not van.has_in(:cupboard, rect)
+    and if piece.is_flat() {
+      is_held_up(van, time, rect)
+        and every x: Int, y: Int { not overhangs_at(plan, time, rect, x, y) }
+    } else {
+      van.has_in(:backrest, rect) and not (time is :night and van.bed().overlaps(rect))
+    }
+}
+
+pub spec fn all_in_place(plan: Plan, time: Time) -> Bool {
+  all = plan.in_use(time)
+  (every piece in all { is_in_place(plan, time, piece) }) and every later in 0..all.size {
+    every earlier in 0..later { not collide(all[earlier], all[later]) }
   }
+}
+
+pub fn misfits(plan: Plan, time: Time) -> List<Misfit> {
+  claim result.is_empty() == all_in_place(plan, time)
 
   pieces = plan.in_use(time)
   collisions(pieces) + pieces.flat_map(piece => out_of_place(plan, time, piece))
@@ -56,11 +99,15 @@ fn collisions(pieces: [Piece]) -> List<Misfit> {
 
 // Only a cushion's first fault is given, since mending that often mends the rest.
 fn out_of_place(plan: Plan, time: Time, piece: Piece) -> List<Misfit> {
+  claim result.is_empty() == is_in_place(plan, time, piece)
+
   (fault, area) = first_fault(plan, time, piece) else return []
   [Misfit { letter: piece.cushion.letter, fault, area }]
 }
 
 fn first_fault(plan: Plan, time: Time, piece: Piece) -> (Fault, Rect)? {
+  claim (result is none) == is_in_place(plan, time, piece)
+
   (van, rect) = (plan.van, piece.rect())
   if not van.floor().contains(rect) { return (:through_wall, rect) }
   if van.rects_of(:cupboard).first_where(it => it.overlaps(rect)) is some(cupboard) {

@@ -70,9 +70,12 @@ pub data AnyPlan {
 
 pub fn AnyPlan.plan(self) -> Plan {
   var plan = Plan(@van)
-  (plan.sleepers, plan.head_end, plan.limits, plan.fabric) = (@sleepers, @head_end, @limits, @fabric)
+  (plan.sleepers, plan.head_end, plan.limits, plan.fabric) =
+    (@sleepers, @head_end, @limits, @fabric)
   for locker in @lockers { plan.add_locker(locker) }
-  for it in @cushions { plan.put(Cushion { ..it, day: @real(it.day), night: @real(it.night) }) }
+  for it in @cushions {
+    plan.put(Cushion { ..it, day: @real(it.day), night: @real(it.night) })
+  }
 
   plan
 }

@@ -33,6 +33,11 @@ pub fn Van.rects_of(self, kind: Kind) -> List<Rect> {
   @fixtures.filter(it => it.kind == kind).map(it => it.rect())
 }
 
+// Whether a fixture of this kind takes up any of an area.
+pub spec fn Van.has_in(self, kind: Kind, area: Rect) -> Bool {
+  any it in @fixtures { it.kind == kind and it.rect().overlaps(area) }
+}
+
 pub spec fn Van.has_bench_at(self, x: Int, y: Int) -> Bool {
   any it in @fixtures { it.kind is :seat and it.rect().has(x, y) }
 }
