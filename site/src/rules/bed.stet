@@ -1,13 +1,11 @@
 // Whether the cushions make a bed: one with no gap, and no step, beyond the chosen limits.
+import ./benches { Level }
 import ./cushion { Letter }
 import ./fit
 import ./gaps
-import ./geometry { Point, Rect, uncovered }
+import ./geometry { Point, Rect }
 import ./plan { Piece, Plan }
 import ./van { Van }
-
-// A level part of the bed's base, with its height from the floor.
-data Level { rect: Rect, height: Int }
 
 // A level part of one cushion's top, with its height from the floor.
 pub data Patch { letter: Letter, rect: Rect, height: Int }
@@ -225,48 +223,5 @@ fn bench_levels(van: Van, area: Rect) -> List<Level> {
       == result.any(it => it.rect.has(x, y) and it.height == height)
   }
 
-  exposed(benches_in(van, area))
-}
-
-fn benches_in(van: Van, area: Rect) -> List<Level> {
-  claim every x: Int, y: Int, height: Int {
-    (area.has(x, y) and van.has_bench_at(x, y) and is_base_at(van, x, y, height))
-      == is_highest_at(result, x, y, height)
-  }
-
-  van.fixtures
-    .filter(it => it.kind is :seat)
-    .map(seat => Level { rect: seat.rect().meet(van.bed()).meet(area), height: seat.height })
-}
-
-// The benches' tops as they're seen from above, so that no place is counted twice.
-fn exposed(benches: [Level]) -> List<Level> {
-  claim every x: Int, y: Int, height: Int {
-    result.any(it => it.rect.has(x, y) and it.height == height)
-      == is_highest_at(benches, x, y, height)
-  }
-
-  highest_first = benches.sorted_by(it => -it.height)
-  var levels = List<Level>()
-  for at, bench in highest_first {
-    invariant every x: Int, y: Int, height: Int {
-      levels.any(it => it.rect.has(x, y) and it.height == height)
-        == is_highest_at(highest_first[..at], x, y, height)
-    }
-
-    invariant every x: Int, y: Int {
-      levels.any(it => it.rect.has(x, y)) == highest_first[..at].any(it => it.rect.has(x, y))
-    }
-
-    levels += uncovered(bench.rect, levels.map(it => it.rect))
-      .map(rect => Level { rect, height: bench.height })
-  }
-
-  levels
-}
-
-spec fn is_highest_at(levels: [Level], x: Int, y: Int, height: Int) -> Bool {
-  levels.any(it => it.rect.has(x, y) and it.height == height) and every other in levels {
-    if other.rect.has(x, y) { other.height <= height }
-  }
+  benches.tops_in(van, area.meet(van.bed()))
 }

@@ -48,7 +48,7 @@ fn describe(seat: Seat) -> Text? {
 
 fn seat_findings(plan: Plan, fixture: Fixture, seat: Seat) -> List<Finding> {
   (name, limits) = (fixture.title(), plan.limits)
-  thickness = seat.thickness else return [bare(fixture)]
+  (some(thickness), some(height)) = (seat.thickness, seat.height) else return [bare(fixture)]
   var faults = List<Text>()
   if thickness.least < limits.least_foam {
     faults.push(
@@ -56,11 +56,11 @@ fn seat_findings(plan: Plan, fixture: Fixture, seat: Seat) -> List<Finding> {
     )
   }
 
-  if thickness.most - thickness.least > limits.step {
-    faults.push("is uneven by {cm(thickness.most - thickness.least)} cm")
+  if height.most - height.least > limits.step {
+    faults.push("is uneven by {cm(height.most - height.least)} cm")
   }
 
-  if seat.height is some(height) and not height.is_within(limits.least_height, limits.most_height) {
+  if not height.is_within(limits.least_height, limits.most_height) {
     faults.push(
       "is {text_of(height)} high, and you want {cm(limits.least_height)} to {cm(limits.most_height)}"
     )

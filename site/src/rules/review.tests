@@ -1,6 +1,8 @@
 import ./examples { Example }
 import ./helpers { AnyPlan, dinette_at, move, one_mattress, resize, stow }
 import ./geometry { Rect }
+import ./measures { Outline }
+import ./van { Fixture }
 
 fn said(plan: Plan, time: Time) -> List<Text> { Review(plan, time).findings().map(it => it.text) }
 
@@ -82,6 +84,22 @@ test "a seat of two thicknesses is uneven" {
   resize(edit plan, 4, :thickness, 100)
   move(edit plan, :day, 4, 2120, 1200)
   expect said(plan, :day) == ["Left bench is uneven by 2 cm."]
+}
+
+test "a seat that runs on to a higher bench is uneven, unless thinner foam makes up for it" {
+  var plan = Example.old_cushions.plan()
+  corner = Outline { x: 700, y: 1200, length: 600, width: 600 }
+  plan.van.fixtures.push(Fixture { kind: :seat, name: "Corner", outline: corner, height: 400 })
+  resize(edit plan, 3, :width, 320)
+  expect said(plan, :day) == ["Left bench is uneven by 2 cm."]
+
+  resize(edit plan, 1, :length, 1300)
+  move(edit plan, :day, 1, 1300, 1200)
+  resize(edit plan, 4, :length, 600)
+  resize(edit plan, 4, :width, 600)
+  resize(edit plan, 4, :thickness, 100)
+  move(edit plan, :day, 4, 700, 1200)
+  expect said(plan, :day).is_empty()
 }
 
 test "a cushion that's too long for its locker is named" {

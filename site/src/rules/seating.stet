@@ -1,10 +1,11 @@
 // How the seats and backrests measure up by day.
+import ./benches
 import ./cushion { Time }
 import ./gaps
 import ./geometry { Rect }
 import ./plan { Piece, Plan }
 import ./solid { Solid }
-import ./van { Fixture }
+import ./van { Fixture, Van }
 
 // A backrest belongs to a seat that it's on, or that's no further from it than this.
 const reach = 150
@@ -29,15 +30,25 @@ pub fn measure_seat(plan: Plan, seat: Fixture) -> Seat {
   (pieces, limit) = (plan.in_use(:day), plan.limits.gap)
 
   // A neighbour that laps over by no more than the gap limit isn't what anyone sits on.
-  thicknesses = pieces
-    .filter(it => it.is_flat() and it.rect().overlaps(seat.rect().grown(-limit)))
-    .map(it => Int(it.cushion.size.thickness))
+  sat_on = seat.rect().grown(-limit)
   Seat {
     gaps: gaps.find(seat.rect(), pieces.map(it => it.rect()), limit),
-    thickness: spread_of(thicknesses),
-    height: spread_of(thicknesses.map(it => seat.height + it)),
+    thickness: spread_of(thicknesses_in(pieces, sat_on)),
+    height: spread_of(heights_in(plan.van, pieces, sat_on)),
     depth: depth_of(plan, seat.rect()),
   }
+}
+
+fn thicknesses_in(pieces: [Piece], area: Rect) -> List<Int> {
+  pieces
+    .filter(it => it.is_flat() and it.rect().overlaps(area))
+    .map(it => Int(it.cushion.size.thickness))
+}
+
+// Foam follows what's under it, and another bench may overlap this one and be higher.
+fn heights_in(van: Van, pieces: [Piece], area: Rect) -> List<Int> {
+  benches.tops_in(van, area)
+    .flat_map(level => thicknesses_in(pieces, level.rect).map(it => level.height + it))
 }
 
 fn depth_of(plan: Plan, seat: Rect) -> Spread? {
