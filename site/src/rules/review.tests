@@ -1,5 +1,5 @@
 import ./examples { Example }
-import ./helpers { AnyPlan, dinette_at, move, one_mattress, resize, stow }
+import ./helpers { AnyPlan, dinette_at, move, one_mattress, resize, standing, stow }
 import ./geometry { Rect }
 import ./measures { Outline }
 import ./van { Fixture }
@@ -100,6 +100,16 @@ test "a seat that runs on to a higher bench is uneven, unless thinner foam makes
   resize(edit plan, 4, :thickness, 100)
   move(edit plan, :day, 4, 700, 1200)
   expect said(plan, :day).is_empty()
+}
+
+test "a bench is held to its depth at each of the backrests along it" {
+  var plan = Example.old_cushions.plan()
+  strip = Outline { x: 700, y: 1700, length: 600, width: 100 }
+  plan.van.fixtures.push(Fixture { kind: :backrest, name: "Short", outline: strip, height: 280 })
+  resize(edit plan, 4, :length, 600)
+  resize(edit plan, 4, :thickness, 250)
+  move(edit plan, :day, 4, 700, 1550, lie: standing)
+  expect said(plan, :day) == ["Left bench is 35 to 50 cm deep, and you want 42 to 58."]
 }
 
 test "a cushion that's too long for its locker is named" {

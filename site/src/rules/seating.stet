@@ -2,7 +2,7 @@
 import ./benches
 import ./cushion { Time }
 import ./gaps
-import ./geometry { Rect }
+import ./geometry { Axis, Rect }
 import ./plan { Piece, Plan }
 import ./solid { Solid }
 import ./van { Fixture, Van }
@@ -52,14 +52,12 @@ fn heights_in(van: Van, pieces: [Piece], area: Rect) -> List<Int> {
 }
 
 fn depth_of(plan: Plan, seat: Rect) -> Spread? {
-  // In a corner, a seat touches two backrests. Its own is the one that runs along more of it.
-  near = plan.van.rects_of(:backrest)
-    .filter(it => it.overlaps(seat.grown(reach)) and run_along(it, seat) > 0)
-  backrest = try near.max_by(it => run_along(it, seat))
-  axis = backrest.long_axis().other()
-  backs = standing_at(plan, backrest)
-    .map(it => it.rect())
-    .filter(it => it.meet(seat).span(axis.other()) > 0)
+  backrest = try backrest_of(plan.van, seat)
+  (along, axis) = (backrest.long_axis(), backrest.long_axis().other())
+
+  // A long bench may have several backrests in a row.
+  row = backrest.spanning(along, seat.start(along), seat.end(along))
+  backs = standing_in(plan, row, along).map(it => it.rect())
   if backrest.middle(axis) < seat.middle(axis) {
     spread_of(backs.map(it => seat.end(axis) - it.end(axis)))
   } else {
@@ -67,14 +65,21 @@ fn depth_of(plan: Plan, seat: Rect) -> Spread? {
   }
 }
 
+// In a corner, a seat touches two backrests. Its own is the one that runs along more of it.
+fn backrest_of(van: Van, seat: Rect) -> Rect? {
+  van.rects_of(:backrest)
+    .filter(it => it.overlaps(seat.grown(reach)) and run_along(it, seat) > 0)
+    .max_by(it => run_along(it, seat))
+}
+
 fn run_along(backrest: Rect, seat: Rect) -> Int { backrest.meet(seat).span(backrest.long_axis()) }
 
 // A cushion that only butts against the strip, as in a corner, belongs to the next backrest.
-fn standing_at(plan: Plan, backrest: Rect) -> List<Piece> {
+fn standing_in(plan: Plan, strip: Rect, along: Axis) -> List<Piece> {
   plan.in_use(:day).filter(
     it => not it.is_flat()
-      and it.rect().overlaps(backrest)
-      and it.spot.lie.side_along(backrest.long_axis()) is not :thickness
+      and it.rect().overlaps(strip)
+      and it.spot.lie.side_along(along) is not :thickness
   )
 }
 
@@ -84,7 +89,7 @@ pub fn measure_backrest(plan: Plan, backrest: Fixture) -> Backrest {
     .filter(it => it.is_flat() and it.rect().overlaps(strip.grown(reach)))
     .map(it => solid_of(plan, :day, it, has_boards: false).top())
     .max()
-  heights = standing_at(plan, strip).map(it => {
+  heights = standing_in(plan, strip, strip.long_axis()).map(it => {
     solid = solid_of(plan, :day, it, has_boards: false)
     solid.top() - (seat_top else solid.z)
   })
