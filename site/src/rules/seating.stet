@@ -1,5 +1,6 @@
 // How the seats and backrests measure up by day.
-import ./benches
+import ./benches { Level }
+import ./comfort
 import ./cushion { Time }
 import ./gaps
 import ./geometry { Axis, Rect }
@@ -7,13 +8,24 @@ import ./plan { Piece, Plan }
 import ./solid { Solid }
 import ./van { Fixture, Van }
 
-// A backrest belongs to a seat that it's on, or that's no further from it than this.
+// A backrest belongs to a seat that it's on, or that's no further from it than this. The claims
+// spell the number out, so that they notice if it's changed.
 const reach = 150
 
 // The least and the greatest of some measures.
 pub data Spread { least: Int, most: Int }
 
+// Whether a spread runs from the least to the greatest of some measures, or is none as they are.
+pub spec fn is_spread_of(spread: Spread?, is_measure: fn(Int) -> Bool) -> Bool {
+  found = spread else return every mm: Int { not is_measure(mm) }
+  is_measure(found.least) and is_measure(found.most) and every mm: Int {
+    if is_measure(mm) { found.least <= mm <= found.most }
+  }
+}
+
 fn spread_of(measures: [Int]) -> Spread? {
+  claim is_spread_of(result, mm => measures.has(mm))
+
   Spread { least: try measures.min(), most: try measures.max() }
 }
 
@@ -27,46 +39,116 @@ pub data Seat { gaps: List<Rect>, thickness: Spread?, height: Spread?, depth: Sp
 pub data Backrest { gaps: List<Rect>, height: Spread? }
 
 pub fn measure_seat(plan: Plan, seat: Fixture) -> Seat {
+  claim result.gaps.is_empty() == comfort.is_covered(plan, seat.rect())
+  claim is_spread_of(result.thickness, mm => comfort.is_foam(plan, seat.rect(), mm))
+  claim is_spread_of(result.height, mm => comfort.is_height(plan, seat.rect(), mm))
+  claim is_spread_of(result.depth, mm => comfort.is_depth(plan, seat.rect(), mm))
+
   (pieces, limit) = (plan.in_use(:day), plan.limits.gap)
 
   // A neighbour that laps over by no more than the gap limit isn't what anyone sits on.
   sat_on = seat.rect().grown(-limit)
+  thicknesses = pieces
+    .filter(it => it.is_flat() and it.rect().overlaps(sat_on))
+    .map(it => Int(it.cushion.size.thickness))
   Seat {
     gaps: gaps.find(seat.rect(), pieces.map(it => it.rect()), limit),
-    thickness: spread_of(thicknesses_in(pieces, sat_on)),
-    height: spread_of(heights_in(plan.van, pieces, sat_on)),
-    depth: depth_of(plan, seat.rect()),
+    thickness: spread_of(thicknesses),
+    height: spread_of(heights_in(plan, sat_on)),
+    depth: spread_of(depths_of(plan, seat.rect())),
   }
 }
 
-fn thicknesses_in(pieces: [Piece], area: Rect) -> List<Int> {
-  pieces
-    .filter(it => it.is_flat() and it.rect().overlaps(area))
-    .map(it => Int(it.cushion.size.thickness))
-}
-
 // Foam follows what's under it, and another bench may overlap this one and be higher.
-fn heights_in(van: Van, pieces: [Piece], area: Rect) -> List<Int> {
-  benches.tops_in(van, area)
-    .flat_map(level => thicknesses_in(pieces, level.rect).map(it => level.height + it))
+fn heights_in(plan: Plan, area: Rect) -> List<Int> {
+  claim every x: Int, y: Int, mm: Int {
+    if area.has(x, y) and comfort.is_top_at(plan, x, y, mm) { result.has(mm) }
+  }
+
+  claim every mm in result {
+    any x: Int, y: Int { area.has(x, y) and comfort.is_top_at(plan, x, y, mm) }
+  }
+
+  var heights = List<Int>()
+  levels = benches.tops_in(plan.van, area)
+  for at, level in levels {
+    invariant every done in levels[..at] {
+      every x: Int, y: Int, mm: Int {
+        if done.rect.has(x, y) and comfort.is_top_at(plan, x, y, mm) { heights.has(mm) }
+      }
+    }
+
+    heights += heights_on(plan, level)
+  }
+
+  heights
 }
 
-fn depth_of(plan: Plan, seat: Rect) -> Spread? {
-  backrest = try backrest_of(plan.van, seat)
+fn heights_on(plan: Plan, level: Level) -> List<Int> {
+  proved require every x: Int, y: Int {
+    if level.rect.has(x, y) { benches.is_top_at(plan.van, x, y, level.height) }
+  }
+
+  claim every x: Int, y: Int, mm: Int {
+    if level.rect.has(x, y) and comfort.is_top_at(plan, x, y, mm) { result.has(mm) }
+  }
+
+  claim every mm in result {
+    any x: Int, y: Int { level.rect.has(x, y) and comfort.is_top_at(plan, x, y, mm) }
+  }
+
+  var heights = List<Int>()
+  pieces = plan.in_use(:day)
+  for at, piece in pieces {
+    invariant every it in pieces[..at] {
+      if it.is_flat() and it.rect().overlaps(level.rect) {
+        heights.has(level.height + it.cushion.size.thickness)
+      }
+    }
+
+    if not piece.is_flat() or not piece.rect().overlaps(level.rect) { continue }
+    spec shared = piece.rect().meet(level.rect)
+    prove level.rect.has(shared.left, shared.top)
+    prove comfort.is_top_at(
+      plan,
+      shared.left,
+      shared.top,
+      level.height + piece.cushion.size.thickness,
+    )
+    heights.push(level.height + piece.cushion.size.thickness)
+  }
+
+  heights
+}
+
+fn depths_of(plan: Plan, seat: Rect) -> List<Int> {
+  claim every mm: Int { result.has(mm) == comfort.is_depth(plan, seat, mm) }
+
+  backrest = backrest_of(plan.van, seat) else return []
   (along, axis) = (backrest.long_axis(), backrest.long_axis().other())
 
   // A long bench may have several backrests in a row.
-  row = backrest.spanning(along, seat.start(along), seat.end(along))
-  backs = standing_in(plan, row, along).map(it => it.rect())
+  backs = standing_in(plan, backrest.spanning(along, seat.start(along), seat.end(along)), along)
   if backrest.middle(axis) < seat.middle(axis) {
-    spread_of(backs.map(it => seat.end(axis) - it.end(axis)))
+    backs.map(it => seat.end(axis) - it.rect().end(axis))
   } else {
-    spread_of(backs.map(it => it.start(axis) - seat.start(axis)))
+    backs.map(it => it.rect().start(axis) - seat.start(axis))
   }
 }
 
 // In a corner, a seat touches two backrests. Its own is the one that runs along more of it.
-fn backrest_of(van: Van, seat: Rect) -> Rect? {
+pub fn backrest_of(van: Van, seat: Rect) -> Rect? {
+  claim every it in van.fixtures {
+    if it.kind is :backrest and it.rect().overlaps(seat.grown(150)) {
+      run_along(it.rect(), seat) <= if result is some(own) { run_along(own, seat) } else { 0 }
+    }
+  }
+
+  claim if result is some(own) {
+    own.overlaps(seat.grown(150))
+      and any it in van.fixtures { it.kind is :backrest and it.rect() == own }
+  }
+
   van.rects_of(:backrest)
     .filter(it => it.overlaps(seat.grown(reach)) and run_along(it, seat) > 0)
     .max_by(it => run_along(it, seat))
@@ -84,21 +166,49 @@ fn standing_in(plan: Plan, strip: Rect, along: Axis) -> List<Piece> {
 }
 
 pub fn measure_backrest(plan: Plan, backrest: Fixture) -> Backrest {
-  strip = backrest.rect()
-  seat_top = plan.in_use(:day)
-    .filter(it => it.is_flat() and it.rect().overlaps(strip.grown(reach)))
-    .map(it => solid_of(plan, :day, it, has_boards: false).top())
-    .max()
-  heights = standing_in(plan, strip, strip.long_axis()).map(it => {
-    solid = solid_of(plan, :day, it, has_boards: false)
-    solid.top() - (seat_top else solid.z)
-  })
+  claim result.gaps.is_empty() == comfort.is_filled(plan, backrest.rect())
+  claim is_spread_of(result.height, mm => comfort.is_rise(plan, backrest.rect(), mm))
 
-  Backrest { gaps: gaps_along(plan, strip), height: spread_of(heights) }
+  strip = backrest.rect()
+  Backrest { gaps: gaps_along(plan, strip), height: spread_of(rises_in(plan, strip)) }
+}
+
+fn rises_in(plan: Plan, strip: Rect) -> List<Int> {
+  claim every mm: Int { result.has(mm) == comfort.is_rise(plan, strip, mm) }
+
+  backs = standing_in(plan, strip, strip.long_axis())
+  seat_top = seat_top_near(plan, strip) else return backs.map(it => it.extent().z)
+  backs.map(it => top_by_day(plan, it) - seat_top)
+}
+
+// The top of the highest seat cushion that's within reach of a backrest.
+pub fn seat_top_near(plan: Plan, strip: Rect) -> Int? {
+  claim every it in plan.in_use(:day) {
+    if it.is_flat() and it.rect().overlaps(strip.grown(150)) {
+      result is some(top) and top >= top_by_day(plan, it)
+    }
+  }
+
+  claim if result is some(top) {
+    any it in plan.in_use(:day) {
+      it.is_flat() and it.rect().overlaps(strip.grown(150)) and top == top_by_day(plan, it)
+    }
+  }
+
+  plan.in_use(:day)
+    .filter(it => it.is_flat() and it.rect().overlaps(strip.grown(reach)))
+    .map(it => top_by_day(plan, it))
+    .max()
+}
+
+pub fn top_by_day(plan: Plan, piece: Piece) -> Int {
+  solid_of(plan, :day, piece, has_boards: false).top()
 }
 
 // Only a backrest's length has to be filled, so a cushion may be thinner than the strip.
 fn gaps_along(plan: Plan, strip: Rect) -> List<Rect> {
+  claim result.is_empty() == comfort.is_filled(plan, strip)
+
   (across, limit) = (strip.long_axis().other(), plan.limits.gap)
   lanes = plan.in_use(:day)
     .filter(it => not it.is_flat() and it.rect().overlaps(strip))
@@ -110,18 +220,49 @@ fn gaps_along(plan: Plan, strip: Rect) -> List<Rect> {
 // The room that a cushion takes. It rests on the highest thing under it, and `has_boards` says
 // whether the platform has been set up.
 pub fn solid_of(plan: Plan, time: Time, piece: Piece, has_boards: Bool) -> Solid {
-  (van, rect) = (plan.van, piece.rect())
-  var under = van.fixtures
-    .filter(it => it.kind is :seat and it.rect().overlaps(rect))
-    .map(it => Int(it.height))
-  if has_boards and not van.boards_in(rect).is_empty() { under.push(van.platform.height) }
+  spec base = base_under(plan.van, piece.rect(), has_boards)
+  claim result.rect() == piece.rect() and result.extent == piece.extent()
+  claim result.z >= base and every it in plan.in_use(time) {
+    if stands_on(piece, it) { result.z >= flat_top(plan.van, it, has_boards) }
+  }
+
+  claim result.z == base or any it in plan.in_use(time) {
+    stands_on(piece, it) and result.z == flat_top(plan.van, it, has_boards)
+  }
+
+  var bottom = base_under(plan.van, piece.rect(), has_boards)
   if not piece.is_flat() {
     for other in plan.in_use(time) {
-      if other.is_flat() and other.rect().overlaps(rect) {
-        under.push(solid_of(plan, time, other, has_boards).top())
-      }
+      if stands_on(piece, other) { bottom = max(bottom, flat_top(plan.van, other, has_boards)) }
     }
   }
 
-  Solid.over(rect, under.max() else 0, piece.extent().z)
+  Solid.over(piece.rect(), bottom, piece.extent().z)
+}
+
+fn stands_on(top: Piece, bottom: Piece) -> Bool {
+  not top.is_flat() and bottom.is_flat() and top.rect().overlaps(bottom.rect())
+}
+
+fn flat_top(van: Van, piece: Piece, has_boards: Bool) -> Int {
+  base_under(van, piece.rect(), has_boards) + piece.cushion.size.thickness
+}
+
+// The height of the highest bench or board in an area, or else of the floor.
+fn base_under(van: Van, area: Rect, has_boards: Bool) -> Int {
+  spec is_on_boards = has_boards and not van.boards_in(area).is_empty()
+  claim result >= if is_on_boards { Int(van.platform.height) } else { 0 }
+  claim every it in van.fixtures {
+    if it.kind is :seat and it.rect().overlaps(area) { result >= it.height }
+  }
+
+  claim result == 0 or (is_on_boards and result == van.platform.height) or any it in van.fixtures {
+    it.kind is :seat and it.rect().overlaps(area) and result == it.height
+  }
+
+  var under = van.fixtures
+    .filter(it => it.kind is :seat and it.rect().overlaps(area))
+    .map(it => Int(it.height))
+  if has_boards and not van.boards_in(area).is_empty() { under.push(van.platform.height) }
+  under.max() else 0
 }
