@@ -1,5 +1,10 @@
-import test_tabs { BrowserTab, css }
+import json
+import test_tabs { BrowserTab, css, open_tab }
 import ./page_helpers { enter, findings, footprint, open_laptop, point }
+import ./rules/cushion { Cushion, Dimensions, Spot }
+import ./rules/examples { Example }
+import ./rules/measures { Outline }
+import ./rules/van { Fixture, Locker }
 
 with test_tabs
 
@@ -48,4 +53,32 @@ test "a cushion is stowed and taken out again without the pointer" {
   expect tab.count(css(".day .stowed-cushion")) == 2 and letters(tab, "day") == [1, 1, 1, 1, 1]
   tab.type("Where by day", "In use")
   expect footprint(tab, "day", "C") == "700 0 1900 120"
+}
+
+test "storage that's too small in either view is enough for a warning on the steps and the order" {
+  var plan = Example.dinette.plan()
+  time = each("day", "night")
+  if time == "day" {
+    plan.set_locker(0, Locker { ..plan.lockers[0], length: 1249 })
+  } else {
+    // A spare seat, whose cushion is a millimetre too long to put away.
+    outline = Outline { x: 700, y: 1350, length: 1301, width: 450 }
+    plan.van.fixtures.push(Fixture { kind: :seat, name: "", outline, height: 380 })
+    plan.put(Cushion {
+      letter: 5,
+      name: "",
+      size: Dimensions { length: 1301, width: 450, thickness: 100 },
+      day: :in_use(Spot { x: 700, y: 1350 }),
+      night: :stowed(0),
+    })
+  }
+
+  tab = open_tab("/")
+  tab.store(:local, "plan", json.encode(plan))
+  expect tab.texts(css(".check.bad h3")) == ["What's stowed doesn't fit"]
+  expect tab.count(css(".{time} .check.bad")) == 1
+  for stage in ["Evening", "Order"] {
+    tab.click(stage)
+    expect tab.is_visible("This plan isn't ready: what's stowed doesn't fit.")
+  }
 }

@@ -13,6 +13,11 @@ import ./wording { gap_finding, misfit_finding }
 pub fn check_seats(plan: Plan) -> Check {
   claim (result.verdict is :good) == comfort.is_comfortable(plan)
   claim (result.verdict is :bad) == not comfort.has_no_fault(plan)
+  claim result.title == match result.verdict {
+    :good => "The seats are comfortable"
+    :bad => "The seats need work"
+    :idle => "There are no seats yet"
+  }
 
   var findings = fit.misfits(plan, :day).map(it => misfit_finding(plan, it)), notes = List<Text>()
   for at, fixture in plan.van.fixtures {

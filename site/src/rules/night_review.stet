@@ -1,5 +1,6 @@
 // Puts the checks on the bed into words.
 import ./bed { Patch }
+import ./choices { Sleeper }
 import ./finding { Check, Finding, Mark, verdict_of }
 import ./fit
 import ./hips
@@ -9,6 +10,9 @@ import ./wording { gap_finding, listed, misfit_finding, size_of, title_of }
 
 pub fn check_bed(plan: Plan) -> Check {
   claim (result.verdict is :good) == bed.passes(plan)
+  claim result.verdict is not :idle
+  claim result.title
+    == if result.verdict is :good { "The bed passes" } else { "The bed doesn't pass" }
 
   if bed.passes(plan) {
     return Check { title: "The bed passes", verdict: :good, notes: [describe_bed(plan)] }
@@ -56,7 +60,28 @@ fn step_finding(plan: Plan) -> Finding {
   Finding { text, marks, subject: :step }
 }
 
+// Whether someone is wholly on the bed, with a cushion under their hips and no join there.
+spec fn is_well_placed(plan: Plan, sleeper: Sleeper) -> Bool {
+  plan.van.bed().contains(hips.body(plan, sleeper)) and has_hips_on_one(plan, sleeper)
+}
+
+spec fn has_hips_on_one(plan: Plan, sleeper: Sleeper) -> Bool {
+  hips.joins(plan, sleeper).is_empty()
+    and bed.mattress(plan).any(it => it.rect().overlaps(hips.zone(plan, sleeper)))
+}
+
+pub spec fn is_someone_ill_placed(plan: Plan) -> Bool {
+  not bed.mattress(plan).is_empty() and any it in plan.sleepers { not is_well_placed(plan, it) }
+}
+
 pub fn check_sleepers(plan: Plan) -> Check {
+  claim (result.verdict is :bad) == is_someone_ill_placed(plan)
+  claim result.title == match result.verdict {
+    :good => "No join is under anyone's hips"
+    :bad => "Someone won't sleep well"
+    :idle => "Hips aren't checked"
+  }
+
   if plan.sleepers.is_empty() or bed.mattress(plan).is_empty() {
     return Check {
       title: "Hips aren't checked",
@@ -83,6 +108,8 @@ pub fn check_sleepers(plan: Plan) -> Check {
 }
 
 fn hip_finding(plan: Plan, at: Int) -> Finding? {
+  claim (result is none) == has_hips_on_one(plan, plan.sleepers[at])
+
   sleeper = plan.sleepers[at]
   (joins, zone) = (hips.joins(plan, sleeper), hips.zone(plan, sleeper))
   under = bed.mattress(plan).filter(it => it.rect().overlaps(zone)).map(it => it.cushion.title())

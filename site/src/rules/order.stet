@@ -59,9 +59,11 @@ pub fn litres(cushions: [Cushion]) -> Text {
 
 // The whole order, to paste into an email.
 pub fn as_text(plan: Plan) -> Text {
-  (fabric, faults) = (plan.fabric, review.faults(plan))
+  claim result.starts_with("This plan isn't ready") == not review.is_ready(plan)
+
+  fabric = plan.fabric
   var lines = List<Text>()
-  if not faults.is_empty() { lines += ["This plan isn't ready: {listed(faults)}.", ""] }
+  if review.warning(plan) is some(warning) { lines += [warning, ""] }
   lines.push("Foam (length × width × thickness)")
   for row in foam_rows(plan) {
     lines.push(

@@ -34,6 +34,11 @@ pub spec fn is_packed(solids: [Solid], cushions: [Cushion], room: Extent) -> Boo
   }
 }
 
+// Whether a packing is found for every locker.
+pub spec fn all_fit(plan: Plan, time: Time) -> Bool {
+  every outcome in pack_all(plan, time) { outcome is :fits(_) }
+}
+
 // Packs each of the plan's lockers, in order.
 pub fn pack_all(plan: Plan, time: Time) -> List<Outcome> {
   claim result.size == plan.lockers.size
@@ -43,12 +48,18 @@ pub fn pack_all(plan: Plan, time: Time) -> List<Outcome> {
     }
   }
 
+  claim every at, outcome in result {
+    if plan.cushions.all(it => it.place(time) != :stowed(at)) { outcome is :fits(_) }
+  }
+
   List.filled_by(plan.lockers.size, at => pack(plan.stowed(time, at), plan.lockers[at].room()))
 }
 
 pub fn pack(cushions: [Cushion], room: Extent) -> Outcome {
   claim if result is :fits(solids) { is_packed(solids, cushions, room) }
+  claim if cushions.is_empty() { result is :fits(_) }
 
+  if cushions.is_empty() { return :fits([]) }
   if cushions.first_where(it => ways_in(it.size, room).is_empty()) is some(cushion) {
     return :too_big(cushion.letter)
   }

@@ -55,11 +55,12 @@ view Suggestion(time: Time, subject: Subject) {
 
 // Warns anyone who is about to rely on a plan that still has faults.
 pub view Caution() {
-  live faults = review.faults(session.plan)
+  live warning = review.warning(session.plan)
 
-  if @faults.is_empty() { return }
+  text = @warning else return
+
   <div class="alert warning caution">
-    <span>"This plan isn't ready: {listed(@faults)}."</span>
+    <span>{text}</span>
     <button class="link" on.click={stages.go_to(:cushions)}>"See why"</button>
   </div>
 }
