@@ -1,7 +1,9 @@
 // A planner for camper van cushions that have to make both the seats and the bed.
 import widgets/tabs
 import widgets/toasts
+import ./state/files
 import ./state/keys
+import ./state/parts
 import ./state/session
 import ./state/stages
 import ./views/evening_view { EveningView }
@@ -10,6 +12,13 @@ import ./views/order_view { OrderView }
 import ./views/plan_view { PlanView }
 import ./views/side_panel { SidePanel }
 import ./views/toolbar { Toolbar }
+
+// These cover every handler, including any that's added later. The plan changes in only these ways,
+// and `session.change` is proved to keep every cushion.
+claim never uses Storage.set except [session.save, session.undo, session.redo]
+claim never uses session.save except [session.change, session.delete, session.replace_plan]
+claim never uses session.delete except [parts.delete]
+claim never uses session.replace_plan except [files.start_from, files.open]
 
 view Page() {
   <div class="app" on.keydown={keys.press_anywhere(event)}>

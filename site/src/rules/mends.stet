@@ -17,7 +17,22 @@ import ./wording { listed }
 // Nobody wants to be moved further than this from where they chose to sleep.
 const furthest_shift = 500
 
-pub data Mend { label: Text, plan: Plan }
+// A mend is a change and not a whole plan, so it can't make a check pass by some other means.
+pub type Remedy = put(List<Cushion>) | move_sleeper(at: Int, to: Sleeper)
+pub data Mend { label: Text, remedy: Remedy }
+
+pub fn Mend.apply(self, edit plan: Plan) {
+  claim plan.keeps_cushions_of(old plan)
+  claim plan.limits == old plan.limits
+    and plan.van == old plan.van
+    and plan.lockers == old plan.lockers
+  claim plan.sleepers.size == old plan.sleepers.size
+
+  match @remedy {
+    :put(cushions) => for cushion in cushions { plan.put(cushion) }
+    :move_sleeper(at, to) => plan.sleepers[at] = to
+  }
+}
 
 pub fn suggest(plan: Plan, time: Time, subject: Subject) -> Mend? {
   guesses = match subject {
@@ -28,9 +43,11 @@ pub fn suggest(plan: Plan, time: Time, subject: Subject) -> Mend? {
   }
 
   (here, there) = (fault_count(plan, time), fault_count(plan, time.other()))
-  guesses.first_where(
-    it => fault_count(it.plan, time) < here and fault_count(it.plan, time.other()) <= there
-  )
+  guesses.first_where(guess => {
+    var next = copy plan
+    guess.apply(edit next)
+    fault_count(next, time) < here and fault_count(next, time.other()) <= there
+  })
 }
 
 // Hips are left out, since a sleeper can move more easily than a cushion can.
@@ -38,11 +55,8 @@ fn fault_count(plan: Plan, time: Time) -> Int {
   Review(plan, time).findings().count(it => it.subject is not :hips(_))
 }
 
-fn putting(plan: Plan, label: Str, cushions: [Cushion]) -> Mend {
-  var next = copy plan
-  for cushion in cushions { next.put(cushion) }
-
-  Mend { label, plan: next }
+fn putting(label: Str, cushions: [Cushion]) -> Mend {
+  Mend { label, remedy: :put(cushions.list()) }
 }
 
 // Each neighbour of a gap, made long enough to reach across it. The smallest comes first.
@@ -59,12 +73,12 @@ fn stretch(plan: Plan, time: Time, piece: Piece, axis: Axis, gap: Rect) -> Mend?
   longer =
     rect.spanning(axis, min(rect.start(axis), gap.start(axis)), max(rect.end(axis), gap.end(axis)))
   label = "Make {piece.cushion.title()} {cm(longer.span(axis))} cm {if side is :length { "long" } else { "wide" }}"
-  putting(plan, label, [edits.reshaped(plan, piece.cushion, time, longer)])
+  putting(label, [edits.reshaped(plan, piece.cushion, time, longer)])
 }
 
 fn infills(plan: Plan, time: Time, gap: Rect) -> List<Mend> {
   infill = homes.drawn(plan, time, gap) else return []
-  [putting(plan, "Add a cushion of {infill.size.text()}", [infill])]
+  [putting("Add a cushion of {infill.size.text()}", [infill])]
 }
 
 // Brings each cushion's top to the height that most of the mattress is at.
@@ -78,7 +92,7 @@ fn levellings(plan: Plan) -> List<Mend> {
   })
 
   changes = changed.map(it => "{it.title()} {cm(it.size.thickness)} cm thick")
-  [putting(plan, "Make {listed(changes)}", changed)]
+  [putting("Make {listed(changes)}", changed)]
 }
 
 // The shortest shift that puts a sleeper's hips on one cushion.
@@ -91,10 +105,11 @@ fn shifted_sleeper(plan: Plan, at: Int) -> Mend? {
       moved = Sleeper { ..sleeper, across, headroom }
       if not sleeps_well(plan, at, moved) { continue }
 
-      var next = copy plan
-      next.sleepers[at] = moved
       way = if down > 0 { "down the bed" } else if down < 0 { "up the bed" } else { "over" }
-      return Mend { label: "Move {sleeper.title()} {cm(distance)} cm {way}", plan: next }
+      return Mend {
+        label: "Move {sleeper.title()} {cm(distance)} cm {way}",
+        remedy: :move_sleeper(at, moved),
+      }
     }
   }
 

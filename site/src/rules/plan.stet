@@ -37,6 +37,11 @@ fn exists(place: Place, locker_count: Int) -> Bool {
 
 pub fn Plan.new(take van: Van) -> Plan { Plan { van } }
 
+// Whether every cushion of an earlier plan is still here, though it may have been changed.
+pub spec fn Plan.keeps_cushions_of(self, earlier: Plan) -> Bool {
+  every it in earlier.cushions { @cushions.any(now => now.letter == it.letter) }
+}
+
 pub fn Plan.cushion(self, letter: Letter) -> Cushion? {
   @cushions.first_where(it => it.letter == letter)
 }
@@ -57,6 +62,7 @@ pub fn Plan.free_letter(self) -> Letter? {
 // Adds a cushion, or replaces the one that has its letter. It does nothing if the cushion would be
 // stowed in a locker that has gone.
 pub fn Plan.put(edit self, take cushion: Cushion) {
+  claim @keeps_cushions_of(old self) and identical(self, Plan { ..old self, cushions: @cushions })
   claim every it in old @cushions { it.letter == cushion.letter or @cushions.has(it) }
   claim if exists(cushion.day, @lockers.size) and exists(cushion.night, @lockers.size) {
     @cushions.has(cushion)
@@ -73,6 +79,8 @@ pub fn Plan.put(edit self, take cushion: Cushion) {
 }
 
 pub fn Plan.remove_cushion(edit self, letter: Letter) {
+  claim every it in old @cushions { @cushions.has(it) == (it.letter != letter) }
+
   at = @cushions.find_where(it => it.letter == letter) else return
   _ = @cushions.remove(at)
 }
@@ -89,6 +97,17 @@ pub fn Plan.is_locker_used(self, at: Int) -> Bool {
 
 // It does nothing while a cushion is stowed there, by day or by night.
 pub fn Plan.remove_locker(edit self, at: Int) {
+  // Every cushion keeps its size, and stays where it was, though its locker's position may change.
+  claim @cushions.size == old @cushions.size and every index, was in old @cushions {
+    now = @cushions[index]
+    now.letter == was.letter and now.size == was.size and every time: Time {
+      match (was.place(time), now.place(time)) {
+        (:stowed(before), :stowed(after)) => @lockers[after] == (old @lockers)[before]
+        else => now.place(time) == was.place(time)
+      }
+    }
+  }
+
   if not 0 <= at < @lockers.size or @is_locker_used(at) { return }
   @cushions = @cushions.map(it => Cushion {
     ..it,

@@ -30,6 +30,11 @@ pub fn Target.is_in(self, plan: Plan) -> Bool {
 
 // The platform can't be removed, since a van always has a bed.
 pub fn Target.remove_from(self, edit plan: Plan) {
+  claim every was in old plan.cushions {
+    self == :cushion(was.letter)
+      or plan.cushions.any(it => it.letter == was.letter and it.size == was.size)
+  }
+
   if not @is_in(plan) { return }
   match self {
     :cushion(letter) => plan.remove_cushion(letter)

@@ -53,9 +53,8 @@ pub fn follow(event: PointerEvent) {
   if event.id != now.pointer or (distance < click_slack and not now.has_moved) { return }
   @held = Held { ..now, has_moved: true }
 
-  var draft = copy session.saved
-  now.drag.apply(edit draft, aim_of(now.drag.time, event) else return)
-  session.show_draft(draft)
+  aim = aim_of(now.drag.time, event) else return
+  session.show_draft(plan => now.drag.apply(edit plan, aim))
 }
 
 pub fn finish(event: PointerEvent) {
@@ -68,7 +67,7 @@ pub fn finish(event: PointerEvent) {
 
 pub fn cancel() {
   @held = none
-  session.show_draft(none)
+  session.drop_draft()
 }
 
 // Holding Alt turns snapping off.

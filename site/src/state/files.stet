@@ -29,6 +29,6 @@ pub action open(file: File) {
 
 fn switch_to(next: Plan) {
   if next == session.saved { return }
-  session.change(plan => plan = copy next)
+  session.replace_plan(next)
   toasts.show("Undo will bring back the plan that you had.")
 }

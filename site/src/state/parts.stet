@@ -50,6 +50,6 @@ pub fn delete(target: Target) {
     return toasts.show("Take the cushions out first, by day and by night.", kind: :warning)
   }
 
-  session.change(plan => target.remove_from(edit plan))
+  session.delete(target)
   session.select(none)
 }

@@ -32,12 +32,35 @@ pub live can_redo = @history.can_redo()
 
 pub fn select(target: Target?) { @chosen = target }
 
-pub fn show_draft(take plan: Plan?) { @draft = plan }
+// Shows what a change would do, without making it.
+pub fn show_draft(make_change: fn(edit Plan)) { @draft = changed(@saved, make_change) }
+
+pub fn drop_draft() { @draft = none }
 
 // Makes a change as one step that can be undone.
-pub fn change(make_change: fn(edit Plan)) {
-  var next = copy @saved
+pub fn change(make_change: fn(edit Plan)) { save(changed(@saved, make_change)) }
+
+fn changed(before: Plan, make_change: fn(edit Plan)) -> Plan {
+  var next = copy before
   make_change(edit next)
+  loses_no_cushion(before, next)
+  next
+}
+
+// This does nothing, but each handler that changes the plan has to prove that it may be called.
+fn loses_no_cushion(before: Plan, next: Plan) {
+  proved require next.keeps_cushions_of(before)
+}
+
+pub fn delete(target: Target) {
+  var next = copy @saved
+  target.remove_from(edit next)
+  save(next)
+}
+
+pub fn replace_plan(take next: Plan) { save(next) }
+
+fn save(take next: Plan) {
   if next == @saved { return }
   @history.record(copy @saved)
   @store.set(next)

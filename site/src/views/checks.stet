@@ -42,7 +42,7 @@ view Suggestion(time: Time, subject: Subject) {
 
   fn accept() {
     mend = @found else return
-    session.change(plan => plan = copy mend.plan)
+    session.change(plan => mend.apply(edit plan))
   }
 
   if @found is some(mend) {
