@@ -17,6 +17,8 @@ pub fn nudged(plan: Plan, cushion: Cushion, time: Time, x: Int, y: Int) -> Cushi
 
 // Turns a cushion, stands it up or lays it down.
 pub fn relaid(plan: Plan, cushion: Cushion, time: Time, lie: Lie) -> Cushion {
+  claim result == cushion.placed(time, result.place(time))
+
   spot = cushion.spot(time) else return cushion
   cushion.placed(time, refitted(plan, cushion, time, spot, cushion.size, lie))
 }
@@ -35,6 +37,8 @@ pub fn resized(plan: Plan, cushion: Cushion, size: Dimensions) -> Cushion {
 // Gives a cushion a new footprint in one view. Its size changes to match, and so the other view's
 // footprint changes too.
 pub fn reshaped(plan: Plan, cushion: Cushion, time: Time, footprint: Rect) -> Cushion {
+  claim result.letter == cushion.letter
+
   spot = cushion.spot(time) else return cushion
   size = cushion.size
     .resized(spot.lie.side_along(:x), nearest_length(footprint.length()))
@@ -98,6 +102,10 @@ fn is_flush(rects: [Rect], footprint: Rect, axis: Axis, edge: Int) -> Bool {
 // Changes the floor, and brings whatever a wall has passed back inside it. Cushions keep their
 // sizes.
 pub fn resize_floor(edit plan: Plan, length: Length, width: Length) {
+  claim every was in old plan.cushions {
+    plan.cushions.any(it => it.letter == was.letter and it.size == was.size)
+  }
+
   (plan.van.length, plan.van.width) = (length, width)
   floor = plan.van.floor()
   plan.van.platform.outline = fitted(plan.van.bed(), floor)

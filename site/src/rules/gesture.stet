@@ -34,6 +34,18 @@ pub data Drag { time: Time, grip: Grip, from: Point }
 pub data Aim { point: Point, reach: Int = 0, locker: Int? = none }
 
 pub fn Drag.apply(self, edit plan: Plan, aim: Aim) {
+  // No cushion changes but the one that's held, and only a resize changes its size or its other
+  // view.
+  claim every was in old plan.cushions {
+    match @grip {
+      :move(:cushion(held)) if held == was.letter => plan.has_only_moved(was, @time)
+      :resize(:cushion(held), _) if held == was.letter => plan.cushions.any(it => it.letter == held)
+      else => plan.cushions.has(was)
+    }
+  }
+
+  claim plan.limits == old plan.limits and plan.lockers == old plan.lockers
+
   match @grip {
     :move(:cushion(letter)) => if plan.cushion(letter) is some(it) {
       plan.put(@carried(plan, it, aim))
@@ -53,6 +65,14 @@ pub fn Drag.apply(self, edit plan: Plan, aim: Aim) {
 
 // Moves something by exactly this much, as the arrow keys do. A stowed cushion stays stowed.
 pub fn nudge(edit plan: Plan, target: Target, time: Time, x: Int, y: Int) {
+  claim every was in old plan.cushions {
+    if target == :cushion(was.letter) {
+      plan.has_only_moved(was, time)
+    } else {
+      plan.cushions.has(was)
+    }
+  }
+
   drag = Drag { time, grip: :move(target), from: Point { x: 0, y: 0 } }
   match target {
     :cushion(letter) => if plan.cushion(letter) is some(it) {

@@ -133,6 +133,8 @@ pub fn bare_fixtures(plan: Plan) -> List<Fixture> {
 // Gives each bare seat and backrest a cushion of its own size. Seats go first, so that they get to
 // stay where they are at night.
 pub fn upholster(edit plan: Plan) {
+  claim every was in old plan.cushions { plan.cushions.has(was) }
+
   for fixture in bare_fixtures(plan).sorted_by(it => it.kind is :backrest) {
     cushion = drawn(plan, :day, fixture.rect()) else return
     plan.put(Cushion { ..cushion, name: fixture.title() })

@@ -42,6 +42,15 @@ pub spec fn Plan.keeps_cushions_of(self, earlier: Plan) -> Bool {
   every it in earlier.cushions { @cushions.any(now => now.letter == it.letter) }
 }
 
+// Whether a cushion is still here with the size that it had, and has moved at most in one view.
+pub spec fn Plan.has_only_moved(self, was: Cushion, time: Time) -> Bool {
+  @cushions.any(now => {
+    now.letter == was.letter
+      and now.size == was.size
+      and now.place(time.other()) == was.place(time.other())
+  })
+}
+
 pub fn Plan.cushion(self, letter: Letter) -> Cushion? {
   @cushions.first_where(it => it.letter == letter)
 }
