@@ -1,7 +1,8 @@
 // The order in which to turn the seats into the bed, so that no cushion is pulled from under
-// another or put down where one still lies.
+// another, put down where one still lies, or left where the boards go.
 import ./cushion { Cushion, Letter, Pose, Time }
-import ./plan { Plan }
+import ./plan { Piece, Plan }
+import ./seating
 
 // `move` puts a cushion in its place for the night.
 pub type Step = set_aside(Letter) | set_up_platform | move(Letter)
@@ -16,6 +17,7 @@ pub fn steps(plan: Plan) -> List<Step> {
   // A locker may be under the bed, so it's emptied and filled before the bed is made.
   for cushion in movers.filter(it => it.day is :stowed(_)) { evening.set_aside(cushion) }
   for cushion in movers.filter(it => it.night is :stowed(_)) { evening.move(cushion) }
+  for cushion in movers.filter(it => blocks_boards(plan, it)) { evening.set_aside(cushion) }
   if not plan.van.boards().is_empty() { evening.steps.push(:set_up_platform) }
 
   // Flat cushions go down before any that stand on them.
@@ -30,9 +32,20 @@ pub fn steps(plan: Plan) -> List<Step> {
 
 // A cushion that ends up where it began still has to be lifted if one under it changes.
 fn has_to_move(plan: Plan, cushion: Cushion) -> Bool {
-  cushion.day != cushion.night or plan.cushions.any(other => {
-    other.day != other.night and Time.all.any(time => stands_on(cushion, other, time))
+  is_disturbed(plan, cushion) or plan.cushions.any(other => {
+    Time.all.any(time => stands_on(cushion, other, time)) and is_disturbed(plan, other)
   })
+}
+
+fn is_disturbed(plan: Plan, cushion: Cushion) -> Bool {
+  cushion.day != cushion.night or blocks_boards(plan, cushion)
+}
+
+// Boards can go in under a cushion that overhangs them, unless they're higher than its underside.
+fn blocks_boards(plan: Plan, cushion: Cushion) -> Bool {
+  piece = Piece { cushion, spot: cushion.spot(:day) else return false }
+  not plan.van.boards_in(piece.rect()).is_empty()
+    and seating.solid_of(plan, :day, piece, has_boards: false).z < plan.van.platform.height
 }
 
 fn lies_flat(cushion: Cushion, time: Time) -> Bool { cushion.spot(time)?.lie.pose == Pose.flat }

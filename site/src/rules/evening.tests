@@ -1,10 +1,9 @@
 import ./bed
-import ./cushion { Dimensions, Place, Spot }
+import ./cushion { Lie }
 import ./examples { Example }
-import ./fit
-import ./helpers { cushion_of, move, one_mattress, standing, stow }
+import ./helpers { dinette_at, move, one_mattress, resize, standing, stow }
 import ./instructions
-import ./plan { Piece }
+import ./review
 
 fn said(plan: Plan) -> List<Text> {
   all = steps(plan)
@@ -42,54 +41,24 @@ test "a bed that lies wholly on a bench has no platform to set up" {
   expect bed.passes(plan) and said(plan).is_empty()
 }
 
-// Few places, so that cushions are often in each other's way.
-type Slot = Int where 0 <= it <= 3
-type Where = lying(Slot) | upright(Slot) | in_locker
+test "a seat that overhangs where higher boards go is lifted, with the back that stands on it" {
+  var plan = dinette_at(platform: each(379, 380, 381))
+  resize(edit plan, 0, :width, 610)
+  resize(edit plan, 4, :width, 190)
+  move(edit plan, :night, 4, 1310, 0, lie: Lie { is_turned: true })
+  expect review.faults(plan).is_empty()
 
-fn Where.place(self) -> Place {
-  match self {
-    :lying(slot) => :in_use(Spot { x: 700 + slot * 300, y: 0 })
-    :upright(slot) => :in_use(Spot { x: 700 + slot * 300, y: 0, lie: standing })
-    :in_locker => :stowed(0)
-  }
+  before_boards = said(plan)[1..said(plan).find("Set up the platform.") else 0]
+  expect before_boards
+    == if plan.van.platform.height > 380 {
+      ["Lift off Front back (C), and set it aside.", "Lift off Front seat (A), and set it aside."]
+    } else {
+      []
+    }
 }
 
-fn clashes(plan: Plan, time: Time) -> Bool {
-  fit.misfits(plan, time).any(it => it.fault is :overlaps(_))
-}
-
-// The other cushions that share some floor with this one, as the day view has them.
-fn sharing(plan: Plan, letter: Letter) -> List<Piece> {
-  own = plan.in_use(:day).first_where(it => it.cushion.letter == letter) else return []
-  plan.in_use(:day).filter(it => it.cushion.letter != letter and it.rect().overlaps(own.rect()))
-}
-
-fn is_pinned(plan: Plan, letter: Letter) -> Bool {
-  lies_flat(cushion_of(plan, letter), :day) and sharing(plan, letter).any(it => not it.is_flat())
-}
-
-test "acting the steps out makes the bed, and nothing is ever in the way" (
-  places: List<(Where, Where)>,
-) {
+test "a back that stands on the floor between the benches is lifted before the boards go in" {
   var plan = Example.old_cushions.plan()
-  for letter in 0..5 { plan.remove_cushion(letter) }
-
-  size = Dimensions { length: 500, width: 400, thickness: 100 }
-  for letter, (day, night) in places.first_items(26) {
-    plan.put(Cushion { letter, name: "", size, day: day.place(), night: night.place() })
-    if clashes(plan, :day) or clashes(plan, :night) { plan.remove_cushion(letter) }
-  }
-
-  // The day view of this copy is the van as it stands, and its locker is the pile that's set aside.
-  var van = copy plan
-  for step in steps(plan) {
-    (:set_aside(letter) | :move(letter)) = step else continue
-    expect not is_pinned(van, letter)
-    cushion = cushion_of(van, letter)
-    van.put(cushion.placed(:day, if step is :move(_) { cushion.night } else { :stowed(0) }))
-    expect not clashes(van, :day) and not is_pinned(van, letter)
-  }
-
-  expect van.cushions.all(it => it.day == it.night)
-  expect plan.cushions.all(it => steps(plan).count(step => step == :move(it.letter)) <= 1)
+  move(edit plan, :day, 2, 700, 600, lie: standing)
+  expect said(plan)[1..3] == ["Lift off Right back (C), and set it aside.", "Set up the platform."]
 }

@@ -22,10 +22,10 @@ test "a high table goes only between the benches, and raises only the cushions t
     == [500, 520, 500, 500, 520]
 }
 
-test "a cushion that stays where it is rises on to higher boards, and no further" {
+test "a cushion that ends where it began is lifted for higher boards, and then rests on them" {
   scene = Scene(one_mattress(700, bench: 380, platform: 400))
-  expect scene.steps == [:set_up_platform]
-  expect [0.0, 0.5, 1.0].filter_map(progress => bounds(scene, progress, 0)?.z) == [380, 390, 400]
+  expect scene.steps == [:set_aside(0), :set_up_platform, :move(0)]
+  expect [0.0, 2.0, 3.0].filter_map(progress => bounds(scene, progress, 0)?.z) == [380, 0, 400]
 }
 
 test "a block's angles give it the extent that its lie does" (cushion: Cushion, lie: Lie) {
