@@ -173,6 +173,32 @@ fn Stage.put_down(edit self, thing: Thing) {
   @things.push(thing)
 }
 
+// Pushes a cushion along in a straight line, a little at a time.
+fn Stage.slide(self, cushion: Cushion) {
+  (some(from), some(to)) =
+    (thing_of(cushion, :day), thing_of(cushion, :night)) else panic("a stowed cushion can't slide")
+  expect @things.has(from) and from.cells.size == to.cells.size and from.height == to.height
+
+  (start, end, bottom) = (from.cells[0], to.cells[0], @underside(from))
+  for eighths in 1..=8 {
+    (x, y) = ((end.0 - start.0) * eighths / 8, (end.1 - start.1) * eighths / 8)
+    cells = from.cells.flat_map(it => cells_under(it.0 + x, it.1 + y))
+    expect (@heights_of(:seat, cells) + @heights_of(:cupboard, cells)).all(top => top <= bottom)
+    expect not @is_over_boards(cells) or @van.platform.height <= bottom
+    for it in @things {
+      if it == from or not share(it.cells, cells) { continue }
+      expect @underside(it) + it.height <= bottom or bottom + from.height <= @underside(it)
+    }
+  }
+}
+
+// The cells that a square of one cell's size reaches into.
+fn cells_under(x: Int, y: Int) -> List<Cell> {
+  (left, right) = (x.floor_div(cell) * cell, x.ceil_div(cell) * cell)
+  (top, bottom) = (y.floor_div(cell) * cell, y.ceil_div(cell) * cell)
+  [(left, top), (right, top), (left, bottom), (right, bottom)]
+}
+
 fn act_out(plan: Plan) {
   steps = evening.steps(plan)
   var stage = Stage { van: plan.van, things: plan.cushions.filter_map(it => thing_of(it, :day)) }
@@ -189,6 +215,10 @@ fn act_out(plan: Plan) {
     is_fetched = cushion.day is :stowed(_) and not steps[..at].has(:set_aside(letter))
     is_put_away = step is :move(_) and cushion.night is :stowed(_)
     expect not (stage.has_boards and (is_fetched or is_put_away))
+
+    if instructions.describe(plan, steps[..at], step).text.starts_with("Slide") {
+      stage.slide(cushion)
+    }
 
     stage.lift(letter)
     if step is :move(_) and thing_of(cushion, :night) is some(thing) { stage.put_down(thing) }

@@ -62,3 +62,20 @@ test "a back that stands on the floor between the benches is lifted before the b
   move(edit plan, :day, 2, 700, 600, lie: standing)
   expect said(plan)[1..3] == ["Lift off Right back (C), and set it aside.", "Set up the platform."]
 }
+
+test "a seat isn't slid into the edge of a higher table" {
+  expect said(dinette_at(platform: each(360, 380)))[4]
+    == "Slide Rear seat (B) 60 cm toward the front."
+  expect said(dinette_at(platform: 381))[4] == "Lay Rear seat (B) flat, across the van."
+}
+
+test "a seat is slid only while no other cushion lies in its path" {
+  var plan = Example.dinette.plan()
+  for letter in [2, 3, 4] { plan.remove_cushion(letter) }
+
+  resize(edit plan, 1, :width, 300)
+  move(edit plan, :night, 0, 1000, 0, lie: Lie { is_turned: true })
+  move(edit plan, :night, 1, 700, 0, lie: Lie { is_turned: true })
+  expect said(plan)[1..]
+    == ["Slide Front seat (A) 30 cm toward the rear.", "Lay Rear seat (B) flat, across the van."]
+}

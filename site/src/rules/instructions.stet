@@ -1,9 +1,10 @@
 // Puts the evening's steps into words.
 import ./cushion { Cushion, Letter, Spot }
-import ./evening { Step, whereabouts }
+import ./evening { Step }
 import ./geometry { Axis, Rect }
 import ./measures { cm }
 import ./plan { Plan }
+import ./sliding
 import ./wording { listed }
 
 pub data Instruction { letter: Letter?, text: Text, detail: Text = "" }
@@ -35,15 +36,15 @@ pub fn describe(plan: Plan, done: [Step], step: Step) -> Instruction {
     :stowed(at) => Instruction { letter, text: "Stow {name} in “{plan.lockers[at].title()}”." }
     :in_use(spot) => Instruction {
       letter,
-      text: putting(cushion, spot, is_aside: whereabouts(done, letter) is :aside),
+      text: putting(cushion, spot, can_slide: sliding.can_slide(plan, done, cushion)),
       detail: position(plan, cushion, spot),
     }
   }
 }
 
-fn putting(cushion: Cushion, spot: Spot, is_aside: Bool) -> Text {
+fn putting(cushion: Cushion, spot: Spot, can_slide: Bool) -> Text {
   name = cushion.title()
-  if not is_aside and cushion.spot(:day) is some(from) and from.lie == spot.lie {
+  if can_slide and cushion.spot(:day) is some(from) {
     return "Slide {name} {listed(shifts(spot.x - from.x, spot.y - from.y))}."
   }
 

@@ -6,6 +6,7 @@ import ./evening { Step, whereabouts }
 import ./packing { Outcome }
 import ./plan { Piece, Plan }
 import ./seating
+import ./sliding
 import ./solid { Solid }
 
 const spacing = 250
@@ -84,7 +85,8 @@ pub fn Scene.props(self, progress: F64) -> List<Prop> {
   }
 
   for cushion in @plan.cushions {
-    block = carried(@resting(cushion, done), @resting(cushion, next), fraction)
+    is_slid = next.last() == Step.move(cushion.letter) and sliding.can_slide(@plan, done, cushion)
+    block = carried(@resting(cushion, done), @resting(cushion, next), fraction, is_slid)
     props.push(Prop { look: :cushion(cushion.letter), block })
   }
 
@@ -102,13 +104,13 @@ fn Scene.boards(self, lowered: F64) -> List<Prop> {
   })
 }
 
-fn carried(from: Block, to: Block, fraction: F64) -> Block {
+fn carried(from: Block, to: Block, fraction: F64, is_slid: Bool) -> Block {
   if from == to { return from }
   var middle = from.middle.times(1.0 - fraction).plus(to.middle.times(fraction))
-  is_slide = from.middle.z == to.middle.z
-  is_rise = from.middle.x == to.middle.x and from.middle.y == to.middle.y
-  is_straight = from.angles == to.angles and (is_slide or is_rise)
-  if not is_straight { middle.z += lift * 4.0 * fraction * (1.0 - fraction) }
+  if not is_slid or from.middle.z != to.middle.z {
+    middle.z += lift * 4.0 * fraction * (1.0 - fraction)
+  }
+
   Block {
     ..from,
     middle,

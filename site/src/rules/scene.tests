@@ -1,6 +1,8 @@
 import ./examples { Example }
 import ./geometry { Rect }
 import ./helpers { AnyPlan, dinette_at, one_mattress }
+import ./measures { Outline }
+import ./van { Fixture }
 
 fn bounds(scene: Scene, progress: F64, letter: Letter) -> Solid? {
   scene.props(progress).first_where(it => it.look == :cushion(letter))?.block.bounds()
@@ -26,6 +28,15 @@ test "a cushion that ends where it began is lifted for higher boards, and then r
   scene = Scene(one_mattress(700, bench: 380, platform: 400))
   expect scene.steps == [:set_aside(0), :set_up_platform, :move(0)]
   expect [0.0, 2.0, 3.0].filter_map(progress => bounds(scene, progress, 0)?.z) == [380, 0, 400]
+}
+
+test "a cushion stays down on its way only if the steps say to slide it" {
+  expect bounds(Scene(dinette_at()), 4.5, 1) == Solid.over(Rect.at(1800, 0, 600, 1250), 380, 120)
+
+  var blocked = dinette_at()
+  post = Outline { x: 2100, y: 0, length: 10, width: 10 }
+  blocked.van.fixtures.push(Fixture { kind: :cupboard, name: "", outline: post, height: 850 })
+  expect bounds(Scene(blocked), 4.5, 1)?.z == 800
 }
 
 test "a block's angles give it the extent that its lie does" (cushion: Cushion, lie: Lie) {
