@@ -1,6 +1,10 @@
 // The order in which to turn the seats into the bed, so that no cushion is pulled from under
 // another, put down where one still lies, or left where the boards go.
+import ./bed
+import ./clearance { are_all_clear, is_clear, is_possible, where_after }
 import ./cushion { Cushion, Letter, Pose, Time }
+import ./fit
+import ./geometry { covers }
 import ./plan { Piece, Plan }
 import ./seating
 
@@ -8,32 +12,78 @@ import ./seating
 pub type Step = set_aside(Letter) | set_up_platform | move(Letter)
 
 // `waiting` has the cushions that have to move, and are still where they were by day.
-type Evening { waiting: List<Cushion>, steps: List<Step> = [] }
+type Evening { plan: Plan, waiting: List<Cushion>, steps: List<Step> = [] }
+
+spec fn Evening.is_sound(self) -> Bool {
+  (every it in @waiting { @plan.cushions.has(it) })
+    and (every it in @plan.cushions {
+      if must_move(@plan, it) {
+        @waiting.has(it) == (where_after(@steps, it.letter) == :at(:day))
+      } else {
+        not @waiting.has(it) and where_after(@steps, it.letter) == :at(:day)
+      }
+    })
+    and (every it in @plan.cushions {
+      if @steps.has(:move(it.letter)) {
+        every other in @waiting { not is_over(other, it, :night) }
+      }
+    })
+    and if is_possible(@plan) { are_all_clear(@plan, @steps) }
+}
 
 pub fn steps(plan: Plan) -> List<Step> {
-  movers = plan.cushions.filter(it => has_to_move(plan, it))
-  var evening = Evening { waiting: movers }
-
-  // A locker may be under the bed, so it's emptied and filled before the bed is made.
-  for cushion in movers.filter(it => it.day is :stowed(_)) { evening.set_aside(cushion) }
-  for cushion in movers.filter(it => it.night is :stowed(_)) { evening.move(cushion) }
-  for cushion in movers.filter(it => blocks_boards(plan, it)) { evening.set_aside(cushion) }
-  if not plan.van.boards().is_empty() { evening.steps.push(:set_up_platform) }
-
-  // Flat cushions go down before any that stand on them.
-  var rest = movers.filter(it => it.night is :in_use(_))
-  while rest.find_min_by(it => (not lies_flat(it, :night), evening.in_the_way_of(it).size))
-      is some(next) {
-    evening.move(rest.remove(next))
+  claim if is_possible(plan) { are_all_clear(plan, result) }
+  claim every it in plan.cushions {
+    where_after(result, it.letter) is :at(time) and it.place(time) == it.night
   }
 
+  claim result.has(:set_up_platform) == not plan.van.boards().is_empty()
+
+  movers = plan.cushions.filter(it => has_to_move(plan, it))
+  var evening = Evening { plan, waiting: movers }
+
+  // A locker may be under the bed, so it's emptied and filled before the bed is made.
+  evening.set_all_aside(movers.filter(it => it.day is :stowed(_)))
+  stowing = movers.filter(it => it.night is :stowed(_))
+  for at, cushion in stowing {
+    invariant evening.is_sound()
+      and identical(evening.plan, plan)
+      and not evening.steps.has(:set_up_platform)
+    invariant every it in plan.cushions {
+      evening.steps.has(:move(it.letter)) == stowing[..at].has(it)
+    }
+
+    evening.move(cushion)
+  }
+
+  evening.set_all_aside(movers.filter(it => blocks_boards(plan, it)))
+  if not plan.van.boards().is_empty() { evening.set_up_platform() }
+
+  // Flat cushions go down before any that stand on them.
+  evening.move_all(movers.filter(it => lies_flat(it, :night)))
+  evening.move_all(movers.filter(it => it.night is :in_use(_) and not lies_flat(it, :night)))
   evening.steps
+}
+
+// Nobody is told that the bed passes, and is then given a step that can't be taken.
+pub proof fn can_make_a_bed_that_passes(plan: Plan) {
+  require bed.passes(plan)
+  claim if steps(plan) returns all { are_all_clear(plan, all) }
+
+  prove every a in plan.in_use(:night) {
+    every b in plan.in_use(:night) { a == b or not fit.collide(a, b) }
+  }
+
+  prove is_possible(plan)
 }
 
 // A cushion that ends up where it began still has to be lifted if one under it changes.
 fn has_to_move(plan: Plan, cushion: Cushion) -> Bool {
+  claim result == must_move(plan, cushion)
+
   is_disturbed(plan, cushion) or plan.cushions.any(other => {
-    Time.all.any(time => stands_on(cushion, other, time)) and is_disturbed(plan, other)
+    (stands_on(cushion, other, :day) or stands_on(cushion, other, :night))
+      and is_disturbed(plan, other)
   })
 }
 
@@ -43,9 +93,24 @@ fn is_disturbed(plan: Plan, cushion: Cushion) -> Bool {
 
 // Boards can go in under a cushion that overhangs them, unless they're higher than its underside.
 fn blocks_boards(plan: Plan, cushion: Cushion) -> Bool {
+  claim result == is_blocking(plan, cushion)
+
   piece = Piece { cushion, spot: cushion.spot(:day) else return false }
-  not plan.van.boards_in(piece.rect()).is_empty()
+  boards = plan.van.boards_in(piece.rect())
+  prove if boards.first() is some(part) { covers(boards, part.left, part.top) }
+  not boards.is_empty()
     and seating.solid_of(plan, :day, piece, has_boards: false).z < plan.van.platform.height
+}
+
+spec fn is_blocking(plan: Plan, cushion: Cushion) -> Bool {
+  cushion.day is :in_use(spot) and clearance.is_under_boards(plan, Piece { cushion, spot })
+}
+
+spec fn must_move(plan: Plan, cushion: Cushion) -> Bool {
+  cushion.day != cushion.night or is_blocking(plan, cushion) or any other in plan.cushions {
+    (stands_on(cushion, other, :day) or stands_on(cushion, other, :night))
+      and (other.day != other.night or is_blocking(plan, other))
+  }
 }
 
 fn lies_flat(cushion: Cushion, time: Time) -> Bool { cushion.spot(time)?.lie.pose == Pose.flat }
@@ -69,25 +134,146 @@ fn Evening.in_the_way_of(self, cushion: Cushion) -> List<Cushion> {
   @on_top_of(cushion) + @waiting.filter(other => is_over(other, cushion, :night))
 }
 
-fn Evening.set_aside(edit self, cushion: Cushion) {
-  if not @waiting.has(cushion) { return }
-  for other in @on_top_of(cushion) { @set_aside(other) }
+// Whether nothing has happened since an earlier time, but that cushions have been set aside.
+spec fn Evening.has_only_lifted(self, earlier: Evening) -> Bool {
+  @is_sound()
+    and identical(@plan, earlier.plan)
+    and (every it in @waiting { earlier.waiting.has(it) })
+    and @steps.has(:set_up_platform) == earlier.steps.has(:set_up_platform)
+    and every letter: Letter {
+      @steps.has(:move(letter)) == earlier.steps.has(:move(letter))
+    }
+}
 
+fn Evening.set_all_aside(edit self, cushions: [Cushion]) {
+  proved require @is_sound()
+  claim @has_only_lifted(old self) and every it in cushions { not @waiting.has(it) }
+
+  for at, cushion in cushions {
+    invariant @has_only_lifted(old self) and every it in cushions[..at] { not @waiting.has(it) }
+
+    on_top = @on_top_of(cushion)
+    spec before = self
+    for index, other in on_top {
+      invariant @has_only_lifted(before) and every it in on_top[..index] { not @waiting.has(it) }
+
+      @lift(other)
+    }
+
+    @lift(cushion)
+  }
+}
+
+fn Evening.lift(edit self, cushion: Cushion) {
+  proved require @is_sound()
+  proved require not @waiting.has(cushion)
+    or every it in @waiting { not stands_on(it, cushion, :day) }
+  claim @has_only_lifted(old self) and not @waiting.has(cushion)
+
+  if not @waiting.has(cushion) { return }
+  proof is_free_to_lift(self, cushion)
+  proof stays_clear(@plan, @steps, :set_aside(cushion.letter))
   @waiting.retain(it => it.letter != cushion.letter)
   @steps.push(:set_aside(cushion.letter))
 }
 
-fn Evening.move(edit self, cushion: Cushion) {
-  for other in @in_the_way_of(cushion) { @set_aside(other) }
+fn Evening.set_up_platform(edit self) {
+  proved require @is_sound()
+  proved require every it in @waiting { not is_blocking(@plan, it) }
+  proved require every it in @plan.cushions {
+    it.night is :stowed(_) or not @steps.has(:move(it.letter))
+  }
 
+  claim @is_sound()
+    and identical(@plan, old @plan)
+    and @steps == old @steps + [Step.set_up_platform]
+
+  prove is_clear(@plan, @steps, :set_up_platform)
+  proof stays_clear(@plan, @steps, :set_up_platform)
+  @steps.push(:set_up_platform)
+}
+
+// Whether a cushion has to move, and hasn't been left until one that stands on it is in place.
+spec fn Evening.is_due(self, cushion: Cushion) -> Bool {
+  @plan.cushions.has(cushion)
+    and must_move(@plan, cushion)
+    and if lies_flat(cushion, :night) {
+      every it in @plan.cushions {
+        if @steps.has(:move(it.letter)) { it.night is :stowed(_) or lies_flat(it, :night) }
+      }
+    }
+}
+
+// The cushion with the least in its way goes next.
+fn Evening.move_all(edit self, cushions: [Cushion]) {
+  proved require @is_sound() and every it in cushions { @is_due(it) }
+  proved require cushions.all(it => lies_flat(it, :night))
+    or cushions.all(it => not lies_flat(it, :night))
+  claim @is_sound() and identical(@plan, old @plan)
+  claim @steps.has(:set_up_platform) == (old @steps).has(:set_up_platform)
+  claim every it in @plan.cushions {
+    @steps.has(:move(it.letter)) == ((old @steps).has(:move(it.letter)) or cushions.has(it))
+  }
+
+  var rest = cushions.list()
+  while rest.find_min_by(it => @in_the_way_of(it).size) is some(next) {
+    invariant @is_sound() and identical(@plan, old @plan)
+    invariant @steps.has(:set_up_platform) == (old @steps).has(:set_up_platform)
+    invariant every it in rest { cushions.has(it) }
+    invariant every it in @plan.cushions {
+      (@steps.has(:move(it.letter)) or rest.has(it))
+        == ((old @steps).has(:move(it.letter)) or cushions.has(it))
+    }
+
+    @move(rest.remove(next))
+  }
+}
+
+fn Evening.move(edit self, cushion: Cushion) {
+  proved require @is_sound() and @is_due(cushion)
+  claim @is_sound() and identical(@plan, old @plan)
+  claim @steps.has(:set_up_platform) == (old @steps).has(:set_up_platform)
+  claim every letter: Letter {
+    @steps.has(:move(letter)) == ((old @steps).has(:move(letter)) or letter == cushion.letter)
+  }
+
+  @set_all_aside(@in_the_way_of(cushion))
+  proof is_free_to_lift(self, cushion)
+  proof is_free_to_put_down(self, cushion)
+  proof stays_clear(@plan, @steps, :move(cushion.letter))
   @waiting.retain(it => it.letter != cushion.letter)
   @steps.push(:move(cushion.letter))
+}
+
+proof fn is_free_to_lift(evening: Evening, cushion: Cushion) {
+  require evening.is_sound()
+    and evening.plan.cushions.has(cushion)
+    and must_move(evening.plan, cushion)
+  require not evening.waiting.has(cushion)
+    or every it in evening.waiting { not stands_on(it, cushion, :day) }
+  claim clearance.can_lift(evening.plan, evening.steps, cushion)
+}
+
+proof fn is_free_to_put_down(evening: Evening, cushion: Cushion) {
+  require evening.is_sound() and evening.is_due(cushion)
+  require every it in evening.waiting { not is_over(it, cushion, :night) }
+  claim if is_possible(evening.plan) {
+    clearance.can_put_down(evening.plan, evening.steps, cushion)
+  }
+}
+
+proof fn stays_clear(plan: Plan, done: [Step], step: Step) {
+  claim if are_all_clear(plan, done) and is_clear(plan, done, step) {
+    are_all_clear(plan, done + [step])
+  }
 }
 
 pub type Whereabouts = at(Time) | aside
 
 // Where a cushion is once some steps have been taken.
 pub fn whereabouts(done: [Step], letter: Letter) -> Whereabouts {
+  claim result == where_after(done, letter)
+
   if done.has(:move(letter)) {
     :at(:night)
   } else if done.has(:set_aside(letter)) {

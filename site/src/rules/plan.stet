@@ -149,6 +149,10 @@ pub fn Plan.in_use(self, time: Time) -> List<Piece> {
       == if it.place(time) is :in_use(_) { 1 } else { 0 }
   }
 
+  claim every it in @cushions {
+    if it.place(time) is :in_use(spot) { result.has(Piece { cushion: it, spot }) }
+  }
+
   var pieces = List<Piece>()
   for it in @cushions {
     if it.place(time) is :in_use(spot) { pieces.push(Piece { cushion: it, spot }) }

@@ -48,6 +48,8 @@ pub fn Van.boards_in(self, area: Rect) -> List<Rect> {
     covers(result, x, y) == (area.has(x, y) and @bed().has(x, y) and not @has_bench_at(x, y))
   }
 
+  claim every part in result { not part.is_empty() }
+
   uncovered(area.meet(@bed()), @rects_of(:seat))
 }
 
