@@ -8,28 +8,13 @@ import ./geometry { covers }
 import ./plan { Piece, Plan }
 import ./seating
 
+part proofs/evening
+
 // `move` puts a cushion in its place for the night.
 pub type Step = set_aside(Letter) | set_up_platform | move(Letter)
 
 // `waiting` has the cushions that have to move, and are still where they were by day.
 type Evening { plan: Plan, waiting: List<Cushion>, steps: List<Step> = [] }
-
-spec fn Evening.is_sound(self) -> Bool {
-  (every it in @waiting { @plan.cushions.has(it) })
-    and (every it in @plan.cushions {
-      if must_move(@plan, it) {
-        @waiting.has(it) == (where_after(@steps, it.letter) == :at(:day))
-      } else {
-        not @waiting.has(it) and where_after(@steps, it.letter) == :at(:day)
-      }
-    })
-    and (every it in @plan.cushions {
-      if @steps.has(:move(it.letter)) {
-        every other in @waiting { not is_over(other, it, :night) }
-      }
-    })
-    and if is_possible(@plan) { are_all_clear(@plan, @steps) }
-}
 
 pub fn steps(plan: Plan) -> List<Step> {
   claim if is_possible(plan) { are_all_clear(plan, result) }
@@ -102,17 +87,6 @@ fn blocks_boards(plan: Plan, cushion: Cushion) -> Bool {
     and seating.solid_of(plan, :day, piece, has_boards: false).z < plan.van.platform.height
 }
 
-spec fn is_blocking(plan: Plan, cushion: Cushion) -> Bool {
-  cushion.day is :in_use(spot) and clearance.is_under_boards(plan, Piece { cushion, spot })
-}
-
-spec fn must_move(plan: Plan, cushion: Cushion) -> Bool {
-  cushion.day != cushion.night or is_blocking(plan, cushion) or any other in plan.cushions {
-    (stands_on(cushion, other, :day) or stands_on(cushion, other, :night))
-      and (other.day != other.night or is_blocking(plan, other))
-  }
-}
-
 fn lies_flat(cushion: Cushion, time: Time) -> Bool { cushion.spot(time)?.lie.pose == Pose.flat }
 
 // Whether the first cushion, where it is by day, is over where the second is at this time.
@@ -134,24 +108,11 @@ fn Evening.in_the_way_of(self, cushion: Cushion) -> List<Cushion> {
   @on_top_of(cushion) + @waiting.filter(other => is_over(other, cushion, :night))
 }
 
-// Whether nothing has happened since an earlier time, but that cushions have been set aside.
-spec fn Evening.has_only_lifted(self, earlier: Evening) -> Bool {
-  @is_sound()
-    and identical(@plan, earlier.plan)
-    and (every it in @waiting { earlier.waiting.has(it) })
-    and @steps.has(:set_up_platform) == earlier.steps.has(:set_up_platform)
-    and every letter: Letter {
-      @steps.has(:move(letter)) == earlier.steps.has(:move(letter))
-    }
-}
-
 fn Evening.set_all_aside(edit self, cushions: [Cushion]) {
   proved require @is_sound()
   claim @has_only_lifted(old self) and every it in cushions { not @waiting.has(it) }
 
-  for at, cushion in cushions {
-    invariant @has_only_lifted(old self) and every it in cushions[..at] { not @waiting.has(it) }
-
+  for cushion in cushions {
     on_top = @on_top_of(cushion)
     spec before = self
     for index, other in on_top {
@@ -188,20 +149,7 @@ fn Evening.set_up_platform(edit self) {
     and identical(@plan, old @plan)
     and @steps == old @steps + [Step.set_up_platform]
 
-  prove is_clear(@plan, @steps, :set_up_platform)
-  proof stays_clear(@plan, @steps, :set_up_platform)
   @steps.push(:set_up_platform)
-}
-
-// Whether a cushion has to move, and hasn't been left until one that stands on it is in place.
-spec fn Evening.is_due(self, cushion: Cushion) -> Bool {
-  @plan.cushions.has(cushion)
-    and must_move(@plan, cushion)
-    and if lies_flat(cushion, :night) {
-      every it in @plan.cushions {
-        if @steps.has(:move(it.letter)) { it.night is :stowed(_) or lies_flat(it, :night) }
-      }
-    }
 }
 
 // The cushion with the least in its way goes next.
@@ -217,8 +165,6 @@ fn Evening.move_all(edit self, cushions: [Cushion]) {
 
   var rest = cushions.list()
   while rest.find_min_by(it => @in_the_way_of(it).size) is some(next) {
-    invariant @is_sound() and identical(@plan, old @plan)
-    invariant @steps.has(:set_up_platform) == (old @steps).has(:set_up_platform)
     invariant every it in rest { cushions.has(it) }
     invariant every it in @plan.cushions {
       (@steps.has(:move(it.letter)) or rest.has(it))
@@ -243,29 +189,6 @@ fn Evening.move(edit self, cushion: Cushion) {
   proof stays_clear(@plan, @steps, :move(cushion.letter))
   @waiting.retain(it => it.letter != cushion.letter)
   @steps.push(:move(cushion.letter))
-}
-
-proof fn is_free_to_lift(evening: Evening, cushion: Cushion) {
-  require evening.is_sound()
-    and evening.plan.cushions.has(cushion)
-    and must_move(evening.plan, cushion)
-  require not evening.waiting.has(cushion)
-    or every it in evening.waiting { not stands_on(it, cushion, :day) }
-  claim clearance.can_lift(evening.plan, evening.steps, cushion)
-}
-
-proof fn is_free_to_put_down(evening: Evening, cushion: Cushion) {
-  require evening.is_sound() and evening.is_due(cushion)
-  require every it in evening.waiting { not is_over(it, cushion, :night) }
-  claim if is_possible(evening.plan) {
-    clearance.can_put_down(evening.plan, evening.steps, cushion)
-  }
-}
-
-proof fn stays_clear(plan: Plan, done: [Step], step: Step) {
-  claim if are_all_clear(plan, done) and is_clear(plan, done, step) {
-    are_all_clear(plan, done + [step])
-  }
 }
 
 pub type Whereabouts = at(Time) | aside

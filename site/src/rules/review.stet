@@ -98,12 +98,7 @@ fn failures(checks: [Check]) -> List<Text> {
   }
 
   var phrases = List<Text>()
-  for at, check in checks {
-    invariant phrases.is_empty() == not checks[..at].any(it => it.verdict is :bad)
-    invariant every it in checks[..at] {
-      if it.verdict is :bad { phrases.has(it.title.lower_ascii()) }
-    }
-
+  for check in checks {
     phrase = check.title.lower_ascii()
     if check.verdict is :bad and not phrases.has(phrase) { phrases.push(phrase) }
   }
