@@ -1,3 +1,4 @@
+import ./choices { HeadEnd }
 import ./examples { Example }
 import ./helpers { cushion_of }
 
@@ -43,6 +44,15 @@ test "a seat is drawn in any direction, and a click draws nothing" {
 test "a sleeper slides across the bed, and down it until their feet reach the end" {
   alan = dragged(:night, :move(:sleeper(1)), -500, 204).sleepers[1]
   expect alan.across == 1500 and alan.headroom == 120
+}
+
+test "the arrow keys move a sleeper the same way whichever end their head is at, but not by day" {
+  var plan = Example.old_cushions.plan()
+  (end, headroom) = each((HeadEnd.front, 60), (HeadEnd.rear, 40))
+  plan.head_end = end
+  nudge(edit plan, :sleeper(0), :day, 100, 100)
+  nudge(edit plan, :sleeper(0), :night, 10, -10)
+  expect plan.sleepers[0].across == 320 and plan.sleepers[0].headroom == headroom
 }
 
 type Distance = Int where -4000 <= it <= 4000
