@@ -44,6 +44,17 @@ pub fn Rect.overlaps(self, other: Rect) -> Bool {
 }
 
 pub fn Rect.contains(self, inner: Rect) -> Bool {
+  claim if result {
+    every x: Int, y: Int {
+      if inner.has(x, y) { @has(x, y) }
+    }
+  }
+
+  claim result
+    or inner.is_empty()
+    or not @has(inner.left, inner.top)
+    or not @has(inner.right - 1, inner.bottom - 1)
+
   @left <= inner.left and @top <= inner.top and inner.right <= @right and inner.bottom <= @bottom
 }
 
