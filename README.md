@@ -7,7 +7,7 @@ along with any gap, step or join under a sleeper's hips. It runs in the browser 
 It's written in Stet, whose pages are experimental, and it has only been tried in Chromium.
 
     stet run --watch    # serves it at http://127.0.0.1:8080, and needs Node 22.15 or later
-    stet prove && stet test
+    stet prove && stet test --scripts
     stet release        # writes the site to site/dist
 
 ## Using it
@@ -25,26 +25,50 @@ saves or opens a file. The plan is also kept in the browser, and any change can 
 
 ## The rules, and what's proved
 
-The proofs are about the code in site/src/rules. That the page draws their answers, and passes them
-the right plan, is only tested.
+The proofs are about the code in site/src/rules, and about how the page's handlers change the plan.
+They cover the calls that return, so they don't rule out a panic. That the page draws their answers,
+and passes them the right plan, is only tested. So are a few one-line helpers that the claims share
+with the code, such as those for a rectangle's middle and its long way.
 
 - **Every cushion appears exactly once in each view, with the same dimensions.** It's proved that a
   cushion is either in use once or in exactly one locker, and has the same three measures whichever
-  way up it lies. A file that breaks this is refused.
+  way up it lies. A file that breaks this is refused, by a check as it's read. A test reads both
+  views back for generated plans.
 - **The bed passes only with no gap or height difference beyond the limits.** That's proved for
   every point of the platform, with each cushion's top measured from the bench or the boards that
   are under it. So is the converse: a bed within the limits passes, unless a cushion is out of place
-  or the platform is no wider than the gap limit. A bare platform never passes. Finding cushions
-  that overlap, overhang or run into a wall is only tested, and so are the size and place that are
-  shown for each gap and step.
+  or the platform is no wider than the gap limit. A bare platform never passes. The size and place
+  that are shown for each gap and step are only tested.
 - **Stowed cushions must fit their storage.** A search proposes a packing, and it's checked on every
   call. It's proved that one which passes has each cushion at full size, inside the walls and clear
   of the others. That the search finds a packing is only tested. It can miss a tight one, and then
   says that no way was found. A plan whose storage doesn't fit can still be edited, but it fails
-  that check, and its steps and its order say that it isn't ready.
+  that check.
 
 It's also proved that:
 
+- **The verdicts are told truly.** The checks say that the bed passes, that what's stowed fits or
+  that the seats are comfortable just when the rules here say so. The warning "This plan isn't
+  ready" is given, and heads the copied order, just when the bed, the storage in either view, the
+  seats or a sleeper fails a check. The words of each finding are only tested.
+- **A cushion is found out of place just when it is.** That means that it overlaps another, goes
+  through a wall or a cupboard, isn't held up, or stands away from any backrest or on the bed at
+  night. Which of those is named, and the area that's marked, are only tested.
+- **The seats are called comfortable just when they follow the rule below,** at every point of each
+  seat and along each backrest. rules/comfort.stet states it in full.
+- **No handler loses a cushion,** even one that's added later. Only deleting it, opening a file or
+  an example, Undo, Redo or a change in another tab can take its letter out of the plan. Deleting
+  anything else keeps every cushion at its size. That Undo brings back the right plan is only
+  tested.
+- **Moving a cushion changes nothing else about the cushions.** A drag or a nudge keeps its size and
+  its place in the other view, and leaves the rest alone. A suggested mend never changes the limits,
+  the van or the lockers. That it helps is only tested.
+- **The evening's steps leave every cushion in its place for the night, and each can be taken.** No
+  cushion is lifted while another stands on it, or put down where another is in the way, and none is
+  in the way of the boards when they go in. That holds unless cushions overlap at night, and so for
+  every bed that passes. A test acts the steps out on generated plans. Only that test sees that a
+  slide's path is clear, that no cushion is moved twice, that the lockers are dealt with before the
+  boards go in, and that the boards are in before anything is laid on them.
 - The boards go under just those parts of the bed that have no bench. That the evening's picture
   shows them there, with each cushion on the highest thing under it, is only tested.
 - A join is found exactly when a cushion's edge runs under a sleeper's hips, other than at the edge
@@ -55,8 +79,9 @@ It's also proved that:
   on a fabric that has a direction. Which panels a cover needs is only tested, and a shorter layout
   may exist.
 
-The rest is only tested: the seats' comfort, the suggested mends, the foam and zip amounts, and the
-evening's steps, which a test acts out on generated plans to see that nothing is ever in the way.
+The rest is only tested, such as the foam and zip amounts and the words of the steps. The rules'
+tests run as native code, and test/rules_as_javascript.sh runs them again as the JavaScript that
+people get.
 
 ## What it takes for granted
 
@@ -65,7 +90,8 @@ The brief left these open.
 - The floor, the platform and every cushion are rectangles, square to the van. There can be up to 26
   cushions, and measures are in centimetres, to one decimal.
 - A gap is a bare place that's wider than the limit in both directions. A cushion may overhang by
-  the same amount. The height difference is between the mattress's highest and lowest points.
+  the same amount, so one that's no wider than the limit only has to rest on something at one point.
+  The height difference is between the mattress's highest and lowest points.
 - Where the bed lies over a bench, its base is that bench's top, whether that's higher or lower than
   the platform. Where benches overlap, the highest counts. The platform's height applies only to the
   rest of the bed, so a bed that's wholly on benches has no platform to set up. Boards that are laid
@@ -77,12 +103,20 @@ The brief left these open.
   check of its own, and doesn't stop the bed from passing.
 - A seat is comfortable if it's covered and level, and within the limits for depth, height and foam,
   and its backrest is filled and high enough. The limits' first values are only rules of thumb.
+  - Its height is measured from the highest bench at each point, leaving out a rim as wide as the
+    gap limit.
+  - Its backrest is the one within 15 cm that runs along most of it, and any in line with that. A
+    seat that has no backrest isn't held to a depth.
+  - A cushion that stands across a backrest, as in a corner, helps to fill it but isn't measured.
+- Boards can go in under a cushion that overhangs them, unless they're higher than its underside.
+  The steps don't allow for a cushion that lies on a locker's lid, or for repacking a locker.
 - A cover is a box of six panels. Nothing is allowed for pattern matching, shrinkage or piping.
 
 ## The code
 
 site/src/rules has plain types and functions, with the claims. site/src/state has the vars,
 site/src/views draws them, and site/styles has the style sheets. Page tests are in site/src.
+app.stet has the claims that cover every handler.
 
 It uses Stet's look, icons, tabs, menus, toasts, shortcuts, undo and data_table. It leaves these:
 
