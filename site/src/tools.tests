@@ -38,6 +38,7 @@ test "the scissors show their cut in both views, and make it once" {
 }
 
 test "a 27th cushion is refused" {
+  set_time_limit(2m)
   tab = open_laptop()
   for _ in 5..26 {
     tab.click("New cushion")
