@@ -28,3 +28,17 @@ test "a finger drags a cushion, and its details come up afterward" {
   tab.finger_up()
   expect footprint(tab, "day", "A") == "700 600 1900 600" and tab.is_visible("Done")
 }
+
+fn touch(tab: BrowserTab, time: Str, x: F64, y: F64) {
+  tab.finger_down(css("#plan-{time}"), x, y)
+  tab.finger_up()
+}
+
+test "a size that's typed is kept when a finger goes on to another cushion" {
+  tab = open_phone()
+  touch(tab, "day", 1500.0, 400.0)
+  tab.type("Length", "150")
+  touch(tab, "day", 1500.0, 1400.0)
+  expect footprint(tab, "day", "A") == "1100 0 1500 600"
+  expect footprint(tab, "day", "B") == "700 1200 1900 600" and tab.value("Name") == "Left seat"
+}
