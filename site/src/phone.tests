@@ -1,5 +1,7 @@
+import json
 import test_tabs { BrowserTab, css, open_blank_tab }
 import ./page_helpers { footprint }
+import ./rules/examples { Example }
 
 with test_tabs
 
@@ -41,4 +43,45 @@ test "a size that's typed is kept when a finger goes on to another cushion" {
   touch(tab, "day", 1500.0, 1400.0)
   expect footprint(tab, "day", "A") == "1100 0 1500 600"
   expect footprint(tab, "day", "B") == "700 1200 1900 600" and tab.value("Name") == "Left seat"
+}
+
+// Each panel, by its stage, the button that opens it if one does, and one of its fields.
+const panels: List<(Text, Text?, Text)> = [
+  ("Cushions", "Edit Left back (D)", "Length"),
+  ("Cushions", "Edit Left back (D)", "Name"),
+  ("Cushions", "Jean, 164 cm", "Height"),
+  ("Cushions", none, "Widest gap"),
+  ("Van", "Kitchen", "Height"),
+  ("Van", "Over the cab", "Width"),
+  ("Van", "Sleeping platform", "Platform height"),
+  ("Van", none, "Floor length"),
+]
+
+// Types into a field, leaves it somehow, and returns the plan that's saved.
+fn saved_after(panel: (Text, Text?, Text), leave: fn(BrowserTab)) -> Text? {
+  (stage, opener, field) = panel
+  tab = open_blank_tab()
+  tab.add_touch_screen()
+  tab.resize(1200, 900)
+  tab.visit("/")
+  tab.store(:local, "plan", json.encode(Example.old_cushions.plan()))
+  tab.click(stage)
+  if opener is some(button) { tab.click(button) }
+  tab.type(field, "{tab.value(field)}.5")
+  leave(tab)
+  saved = tab.stored(:local, "plan")
+  tab.close()
+  saved
+}
+
+test "in any panel, a touch anywhere on the drawings saves what's typed, as Enter does" {
+  set_time_limit(2m)
+  panel = panels[each(0..panels.size)]
+  entered = saved_after(panel, tab => tab.press("enter"))
+  expect entered != json.encode(Example.old_cushions.plan())
+
+  // The bare floor, a bench or its cushion, and the platform or a sleeper's head.
+  for (time, x, y) in [("day", 300.0, 1200.0), ("day", 1500.0, 400.0), ("night", 2430.0, 1300.0)] {
+    expect saved_after(panel, tab => touch(tab, time, x, y)) == entered
+  }
 }
