@@ -1,4 +1,5 @@
 // One of the two linked views: the van by day, or by night.
+import browser
 import icons { Icon }
 import ../rules/cushion { Time }
 import ../rules/finding { Mark }
@@ -39,6 +40,7 @@ pub view PlanView(time: Time) {
       class="board"
       tabindex="-1"
       class.has-tool={tools.tool is not :select}
+      on.mount={save_typing_before_a_press(element)}
       on.pointerdown={tools.press(time, event)}
       on.pointermove={tools.move(time, event)}
       on.pointerup={tools.release(event)}
@@ -55,6 +57,12 @@ pub view PlanView(time: Time) {
       <p class="advice">{advice(time)}</p>
     }
   </section>
+}
+
+// A press can change the selection, which takes its fields away. A finger doesn't move the focus
+// until it's lifted, so by then what was typed would be gone. Leaving the field saves it.
+fn save_typing_before_a_press(board: HTMLElement) {
+  board.on_pointerdown(_ => document.active_element?.as<HTMLInputElement>()?.blur(), capture: true)
 }
 
 table advice(time: Time) -> Str {
