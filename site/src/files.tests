@@ -1,5 +1,6 @@
 import json
 import test_tabs { BrowserTab, css, open_tab }
+import ./page_helpers { enter }
 import ./rules/examples { Example }
 
 with test_tabs
@@ -22,6 +23,22 @@ test "an example replaces the plan, and Undo brings it back" {
   expect tab.is_visible("Your van") and tab.count(css(".fixture")) == 0
   tab.click("Undo")
   expect tab.count(css(".day .fixture")) == 5
+}
+
+// A page whose plan is someone's own work.
+fn open_own_plan() -> BrowserTab {
+  tab = open_tab("/")
+  tab.click("Edit Infill (E)")
+  enter(tab, "Name", "Ours")
+  tab.click("Done")
+  tab
+}
+
+test "one click on an example can't lose someone's own plan" {
+  tab = open_own_plan()
+  choose(tab, "Start from a dinette that works")
+  tab.reload()
+  expect tab.is_visible("Edit Ours (E)")
 }
 
 test "a plan that's saved to a file opens again" {
