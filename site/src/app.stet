@@ -1,4 +1,5 @@
 // A planner for camper van cushions that have to make both the seats and the bed.
+import widgets/dialog
 import widgets/tabs
 import widgets/toasts
 import ./state/files
@@ -19,6 +20,11 @@ claim never uses Storage.set except [session.save, session.undo, session.redo]
 claim never uses session.save except [session.change, session.delete, session.replace_plan]
 claim never uses session.delete except [parts.delete]
 claim never uses session.replace_plan except [files.start_from, files.open]
+
+// Undo doesn't outlast the tab, so someone's own work is only replaced if they agree to lose it.
+claim before session.replace_plan(_) {
+  session.is_own_work returned false or dialog.confirm returned true
+}
 
 view Page() {
   <div class="app" on.keydown={keys.press_anywhere(event)}>

@@ -30,6 +30,9 @@ pub live selected: Target? = if @chosen is some(target) and target.is_in(@plan) 
 pub live can_undo = @history.can_undo()
 pub live can_redo = @history.can_redo()
 
+// An example that hasn't been changed can be had again at any time.
+pub fn is_own_work() -> Bool { not Example.all.any(it => it.plan() == @saved) }
+
 pub fn select(target: Target?) { @chosen = target }
 
 // Shows what a change would do, without making it.
