@@ -13,7 +13,8 @@ It's written in Stet, whose pages are experimental, and it has only been tried i
 ## Using it
 
 It opens on a van whose old cushions make a poor bed. The Plan menu has other starting points, and
-saves or opens a file. The plan is also kept in the browser, and any change can be undone.
+saves or opens a file. One plan is also kept in the browser, so the page asks before it replaces
+yours. The last 200 changes can be undone, until the page is left or another tab changes the plan.
 
 1. **Van.** Draw the seats, backrests, cupboards and sleeping platform, and measure the storage.
 2. **Cushions.** Draw, cut, drag, resize and stow them in either view. What's wrong is marked on the
@@ -60,6 +61,8 @@ It's also proved that:
   an example, Undo, Redo or a change in another tab can take its letter out of the plan. Deleting
   anything else keeps every cushion at its size. That Undo brings back the right plan is only
   tested.
+- **A file or an example replaces your own plan only after you've said yes.** Telling your plan from
+  an unchanged example is only tested, and so is the question's wording.
 - **Moving a cushion changes nothing else about the cushions.** A drag or a nudge keeps its size and
   its place in the other view, and leaves the rest alone. A suggested mend never changes the limits,
   the van or the lockers. That it helps is only tested.
@@ -118,12 +121,12 @@ site/src/rules has plain types and functions, with the claims. site/src/state ha
 site/src/views draws them, and site/styles has the style sheets. Page tests are in site/src.
 app.stet has the claims that cover every handler.
 
-It uses Stet's look, icons, tabs, menus, toasts, shortcuts, undo and data_table. It leaves these:
+It uses Stet's look, icons, tabs, menus, dialog, toasts, shortcuts, undo and data_table. It leaves
+these:
 
 - zoomable and gestures pan a picture by dragging, and here a drag moves a cushion.
 - panes would let the two views differ in scale, and they're meant to be compared.
 - sortable puts lists in order, and nothing here has an order to choose.
 - uploads is a queue for sending files. The one file that's read here is chosen from a menu item.
-- dialog isn't needed to confirm anything, since Undo reverses it, and its sheet would block the
-  drawing that a phone's details panel has to leave in reach.
+- dialog's sheet would block the drawing that a phone's details panel has to leave in reach.
 - tooltips would only repeat the buttons' labels.

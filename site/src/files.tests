@@ -41,6 +41,20 @@ test "one click on an example can't lose someone's own plan" {
   expect tab.is_visible("Edit Ours (E)")
 }
 
+test "a file replaces someone's own plan only if they agree, and Undo brings it back" {
+  tab = open_own_plan()
+  dinette = json.encode(Example.dinette.plan())
+  open_file(tab, dinette)
+  tab.click("Cancel")
+  expect tab.is_visible("Edit Ours (E)") and not tab.is_visible("The bed passes")
+
+  open_file(tab, dinette)
+  tab.click("Replace it")
+  expect tab.is_visible("The bed passes") and not tab.is_visible("Edit Ours (E)")
+  tab.click("Undo")
+  expect tab.is_visible("Edit Ours (E)")
+}
+
 test "a plan that's saved to a file opens again" {
   tab = open_tab("/")
   choose(tab, "Start from a dinette that works")
