@@ -112,6 +112,16 @@ test "a bench is held to its depth at each of the backrests along it" {
   expect said(plan, :day) == ["Left bench is 35 to 50 cm deep, and you want 42 to 58."]
 }
 
+test "a back cushion that only catches the edge of the seat cushion isn't taken to stand on it" {
+  var plan = Example.old_cushions.plan()
+  resize(edit plan, 0, :width, 480)
+  move(edit plan, :day, 0, 700, 120)
+  expect said(plan, :day) == ["Right backrest rises only 18 cm above the seat, and you want 28."]
+
+  resize(edit plan, 2, :thickness, each(121, 140))
+  expect said(plan, :day) == ["Right back (C) would topple off the edge that it stands on."]
+}
+
 test "a cushion that's too long for its locker is named" {
   var plan = Example.old_cushions.plan()
   stow(edit plan, :day, 3)
