@@ -76,6 +76,21 @@ pub fn misfits(plan: Plan, time: Time) -> List<Misfit> {
   collisions(pieces) + pieces.flat_map(piece => out_of_place(plan, time, piece))
 }
 
+// Nobody is told that a cushion can stand where it's drawn, and then finds it balanced on the lip
+// of the one cushion under it. The claim leaves `is_in_place` out, so that a slip there can't make
+// it true.
+pub proof fn stands_firm(plan: Plan, time: Time, back: Piece, seat: Piece) {
+  require misfits(plan, time).is_empty() and plan.in_use(time).has(back) and not back.is_flat()
+  require plan.in_use(time).has(seat) and every it in plan.in_use(time) {
+    (it.is_flat() and it.rect().overlaps(back.rect())) == (it == seat)
+  }
+
+  spec top = back.rect()
+  spec base = seat.rect()
+  claim 2 * base.left <= top.left + top.right <= 2 * base.right
+  claim 2 * base.top <= top.top + top.bottom <= 2 * base.bottom
+}
+
 fn collisions(pieces: [Piece]) -> List<Misfit> {
   claim result.is_empty() == every later in 0..pieces.size {
     every earlier in 0..later { not collide(pieces[earlier], pieces[later]) }
