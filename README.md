@@ -53,8 +53,9 @@ It's also proved that:
   ready" is given, and heads the copied order, just when the bed, the storage in either view, the
   seats or a sleeper fails a check. The words of each finding are only tested.
 - **A cushion is found out of place just when it is.** That means that it overlaps another, goes
-  through a wall or a cupboard, isn't held up, or stands away from any backrest or on the bed at
-  night. Which of those is named, and the area that's marked, are only tested.
+  through a wall or a cupboard, lies flat and isn't held up, or stands where it would topple, away
+  from any backrest or on the bed at night. Which of those is named, and the area that's marked, are
+  only tested.
 - **The seats are called comfortable just when they follow the rule below,** at every point of each
   seat and along each backrest. rules/comfort.stet states it in full.
 - **No handler loses a cushion,** even one that's added later. Only deleting it, opening a file or
@@ -99,8 +100,9 @@ The brief left these open.
   the platform. Where benches overlap, the highest counts. The platform's height applies only to the
   rest of the bed, so a bed that's wholly on benches has no platform to set up. Boards that are laid
   on top of a bench have to be counted in that bench's height, which then counts by day too.
-- A standing cushion stands on any flat one under it. Otherwise cushions in use aren't stacked, so
-  cutting a backrest lengthways leaves its second half to be placed.
+- A standing cushion stands on any flat ones under it, or else on any benches, or else on the floor.
+  It would topple if they're all to one side of its middle. Otherwise cushions in use aren't
+  stacked, so cutting a backrest lengthways leaves its second half to be placed.
 - Stowed foam isn't squeezed or folded, and a locker's opening is as large as its inside.
 - Hips are 36 × 30 cm, centred 48% of the way from the crown to the feet. A join under them is a
   check of its own, and doesn't stop the bed from passing.

@@ -1,7 +1,7 @@
 // Whether the cushions that are in use could really be where they're drawn.
 import ./cushion { Letter, Time }
 import ./gaps
-import ./geometry { Rect }
+import ./geometry { Axis, Rect }
 import ./plan { Piece, Plan }
 import ./van { Van }
 
@@ -12,6 +12,7 @@ pub type Fault =
   | unsupported
   | no_backrest
   | stands_on_bed
+  | would_topple
 
 // `area` is the part of the cushion that's at fault.
 pub data Misfit { letter: Letter, fault: Fault, area: Rect }
@@ -43,8 +44,34 @@ pub spec fn overhangs_at(plan: Plan, time: Time, cushion: Rect, x: Int, y: Int) 
     }
 }
 
+// Whether a standing cushion is balanced on the flat ones under it, or if there are none, on the
+// benches. If there's neither, it stands on the floor.
+pub spec fn is_steady(plan: Plan, time: Time, rect: Rect) -> Bool {
+  opaque
+
+  flats = plan.in_use(time).filter(it => it.is_flat()).map(it => it.rect())
+  if flats.any(it => it.overlaps(rect)) {
+    is_balanced(rect, flats)
+  } else {
+    is_balanced(rect, plan.van.rects_of(:seat))
+  }
+}
+
+// Whether a cushion that's on any of these has one under each side of its middle, both ways.
+spec fn is_balanced(rect: Rect, bases: [Rect]) -> Bool {
+  opaque
+
+  if bases.any(it => it.overlaps(rect)) {
+    every axis: Axis {
+      ends = rect.start(axis) + rect.end(axis)
+      (any it in bases { it.overlaps(rect) and 2 * it.start(axis) <= ends })
+        and any it in bases { it.overlaps(rect) and 2 * it.end(axis) >= ends }
+    }
+  }
+}
+
 // Whether a cushion is within the walls and clear of the cupboards, and is held up if it's flat, or
-// else has a backrest to lean on and is off the bed at night.
+// else is steady, has a backrest to lean on and is off the bed at night.
 pub spec fn is_in_place(plan: Plan, time: Time, piece: Piece) -> Bool {
   opaque
 
@@ -58,7 +85,9 @@ pub spec fn is_in_place(plan: Plan, time: Time, piece: Piece) -> Bool {
       is_held_up(van, time, rect)
         and every x: Int, y: Int { not overhangs_at(plan, time, rect, x, y) }
     } else {
-      van.has_in(:backrest, rect) and not (time is :night and van.bed().overlaps(rect))
+      van.has_in(:backrest, rect)
+        and not (time is :night and van.bed().overlaps(rect))
+        and is_steady(plan, time, rect)
     }
 }
 
@@ -85,10 +114,19 @@ pub proof fn stands_firm(plan: Plan, time: Time, back: Piece, seat: Piece) {
     (it.is_flat() and it.rect().overlaps(back.rect())) == (it == seat)
   }
 
-  spec top = back.rect()
+  spec rect = back.rect()
   spec base = seat.rect()
-  claim 2 * base.left <= top.left + top.right <= 2 * base.right
-  claim 2 * base.top <= top.top + top.bottom <= 2 * base.bottom
+  claim 2 * base.left <= rect.left + rect.right <= 2 * base.right
+  claim 2 * base.top <= rect.top + rect.bottom <= 2 * base.bottom
+
+  prove is_steady(plan, time, rect)
+  spec flats = plan.in_use(time).filter(it => it.is_flat()).map(it => it.rect())
+  prove flats.has(base) and base.overlaps(rect)
+  prove is_balanced(rect, flats)
+  prove every it in flats { it == base or not it.overlaps(rect) }
+  prove every axis: Axis {
+    2 * base.start(axis) <= rect.start(axis) + rect.end(axis) <= 2 * base.end(axis)
+  }
 }
 
 fn collisions(pieces: [Piece]) -> List<Misfit> {
@@ -138,5 +176,27 @@ fn first_fault(plan: Plan, time: Time, piece: Piece) -> (Fault, Rect)? {
 
   if time is :night and van.bed().overlaps(rect) { return (:stands_on_bed, rect.meet(van.bed())) }
   if not van.rects_of(:backrest).any(it => it.overlaps(rect)) { return (:no_backrest, rect) }
+  if would_topple(plan, time, rect) { return (:would_topple, rect) }
   none
+}
+
+fn would_topple(plan: Plan, time: Time, rect: Rect) -> Bool {
+  claim result == not is_steady(plan, time, rect)
+
+  flats = plan.in_use(time).filter(it => it.is_flat()).map(it => it.rect())
+  is_on_cushions = flats.any(it => it.overlaps(rect))
+  is_off_balance(rect, if is_on_cushions { flats } else { plan.van.rects_of(:seat) })
+}
+
+// Whether all that's under a cushion is to one side of its middle.
+fn is_off_balance(rect: Rect, bases: [Rect]) -> Bool {
+  claim result == not is_balanced(rect, bases)
+
+  under = bases.filter(it => it.overlaps(rect))
+  (x, y) = (rect.left + rect.right, rect.top + rect.bottom)
+  not under.is_empty()
+    and (under.all(it => 2 * it.left > x)
+      or under.all(it => 2 * it.right < x)
+      or under.all(it => 2 * it.top > y)
+      or under.all(it => 2 * it.bottom < y))
 }

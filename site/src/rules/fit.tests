@@ -1,5 +1,5 @@
 import ./examples { Example }
-import ./helpers { move, standing }
+import ./helpers { move, resize, standing }
 
 test "the examples' cushions are all where they could be" {
   plan = each(Example.old_cushions, Example.dinette, Example.empty).plan()
@@ -41,4 +41,27 @@ test "a backrest can't be left standing on the bed" {
   var plan = Example.old_cushions.plan()
   move(edit plan, :night, 2, 700, 0, lie: standing)
   expect misfits(plan, :night).map(it => it.fault) == [:stands_on_bed]
+}
+
+test "a back cushion needs its middle over the seat cushion, or else over the bench" {
+  var plan = Example.old_cushions.plan()
+  resize(edit plan, 0, :width, 540)
+  move(edit plan, :day, 0, 700, 60)
+  expect misfits(plan, :day).is_empty()
+  move(edit plan, :day, 0, 700, 61)
+  expect misfits(plan, :day).map(it => it.fault) == [:would_topple]
+
+  plan.remove_cushion(0)
+  for (from_wall, faults) in [(60, 0), (61, 1), (119, 1), (120, 0)] {
+    plan.van.fixtures[0].outline.y = from_wall
+    expect misfits(plan, :day).count(it => it.fault is :would_topple) == faults
+  }
+}
+
+test "a back cushion is steady across the slot between two seat cushions" {
+  var plan = Example.old_cushions.plan()
+  resize(edit plan, 0, :length, 945)
+  resize(edit plan, 1, :length, 945)
+  move(edit plan, :day, 1, 1655, 0)
+  expect misfits(plan, :day).is_empty()
 }

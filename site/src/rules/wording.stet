@@ -37,6 +37,7 @@ pub fn misfit_finding(plan: Plan, misfit: Misfit) -> Finding {
     :unsupported => "has nothing under {size_of(misfit.area)} of it"
     :no_backrest => "is standing where there's no backrest"
     :stands_on_bed => "is still standing on the bed"
+    :would_topple => "would topple off the edge that it stands on"
   }
 
   Finding {
