@@ -1,3 +1,4 @@
+import ./cushion { Cushion, Dimensions, Lie, Spot }
 import ./examples { Example }
 import ./helpers { move, resize, standing, stow }
 import ./measures { Outline }
@@ -46,6 +47,55 @@ test "a backrest across the end of a bench doesn't make it a very deep seat" {
   var plan = Example.old_cushions.plan()
   outline = Outline { x: 2480, y: 120, length: 120, width: 480 }
   plan.van.fixtures.push(Fixture { kind: :backrest, name: "End", outline, height: 280 })
-  move(edit plan, :day, 4, 2480, 120, lie: cushion.Lie { ..standing, is_turned: true })
+  move(edit plan, :day, 4, 2480, 120, lie: Lie { ..standing, is_turned: true })
   expect measure_seat(plan, plan.van.fixtures[0]).depth == just(480)
+}
+
+// One of two benches that are back to back across the van, with its backrest and its back cushion.
+// The backrest is on the bench, or else behind it.
+data Half { depth: Depth, thickness: Thickness, run: Run, is_behind: Bool = false }
+
+type Depth = Int where 400 <= it <= 800
+type Thickness = Int where 50 <= it <= 200
+type Run = Int where 500 <= it <= 1000
+
+const strip = 100
+
+// Adds a bench that faces one way from the middle of the van, and returns it. `way` is 1 or -1.
+fn Half.add_to(self, edit plan: Plan, way: Int) -> Fixture {
+  setback = if @is_behind { strip } else { 0 }
+  outline = Outline.nearest(from_middle(way, setback, @depth, 1000))
+  bench = Fixture { kind: :seat, name: "", outline, height: 380 }
+  plan.van.fixtures += [
+    bench,
+    Fixture {
+      ..bench,
+      kind: :backrest,
+      outline: Outline.nearest(from_middle(way, 0, strip, @run)),
+    },
+  ]
+
+  rect = from_middle(way, 0, @thickness, @run)
+  spot = Spot { x: rect.left, y: 0, lie: Lie { ..standing, is_turned: true } }
+  plan.put(Cushion {
+    letter: plan.cushions.size,
+    name: "",
+    size: Dimensions { length: @run, width: 300, thickness: @thickness },
+    day: :in_use(spot),
+    night: :in_use(spot),
+  })
+
+  bench
+}
+
+fn from_middle(way: Int, start: Int, length: Int, width: Int) -> Rect {
+  Rect.at(if way > 0 { 1400 + start } else { 1400 - start - length }, 0, length, width)
+}
+
+test "a bench isn't measured from the back cushion of the one behind it" {
+  var plan = Example.empty.plan()
+  roomy = Half { depth: 550, thickness: 100, run: 1000 }.add_to(edit plan, -1)
+  shallow = Half { depth: 550, thickness: 200, run: 1000 }.add_to(edit plan, 1)
+  expect measure_seat(plan, roomy).depth == just(450)
+  expect measure_seat(plan, shallow).depth == just(350)
 }
