@@ -99,3 +99,17 @@ test "a bench isn't measured from the back cushion of the one behind it" {
   expect measure_seat(plan, roomy).depth == just(450)
   expect measure_seat(plan, shallow).depth == just(350)
 }
+
+test "each of two benches that are back to back is as deep as its own back cushion leaves it" (
+  first: Half,
+  second: Half,
+  is_first_ahead: Bool,
+) {
+  var plan = Example.empty.plan()
+  way = if is_first_ahead { -1 } else { 1 }
+  benches = [(first, first.add_to(edit plan, way)), (second, second.add_to(edit plan, -way))]
+  for (half, bench) in benches {
+    setback = if half.is_behind { strip } else { 0 }
+    expect measure_seat(plan, bench).depth == just(setback + half.depth - half.thickness)
+  }
+}
