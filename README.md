@@ -57,7 +57,8 @@ It's also proved that:
   from any backrest or on the bed at night. Which of those is named, and the area that's marked, are
   only tested.
 - **The seats are called comfortable just when they follow the rule below,** at every point of each
-  seat and along each backrest. rules/comfort.stet states it in full.
+  seat and along each backrest. rules/comfort.stet states it in full. Which of several backrests is
+  a seat's own is only tested.
 - **No handler loses a cushion,** even one that's added later. Only deleting it, opening a file or
   an example, Undo, Redo or a change in another tab can take its letter out of the plan. Deleting
   anything else keeps every cushion at its size. That Undo brings back the right plan is only
@@ -110,8 +111,9 @@ The brief left these open.
   and its backrest is filled and high enough. The limits' first values are only rules of thumb.
   - Its height is measured from the highest bench at each point, leaving out a rim as wide as the
     gap limit.
-  - Its backrest is the one within 15 cm that runs along most of it, and any in line with that. A
-    seat that has no backrest isn't held to a depth.
+  - Its backrest is the one within 15 cm that runs along most of it, and any in line with that. One
+    that's off the seat, and as near to a seat on its far side, counts only if there's no other.
+  - A seat that has no backrest isn't held to a depth.
   - A cushion that stands across a backrest, as in a corner, helps to fill it but isn't measured.
 - Boards can go in under a cushion that overhangs them, unless they're higher than its underside.
   The steps don't allow for a cushion that lies on a locker's lid, or for repacking a locker.

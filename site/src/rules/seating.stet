@@ -129,18 +129,19 @@ fn depths_of(plan: Plan, seat: Rect) -> List<Int> {
 
   // A long bench may have several backrests in a row.
   backs = standing_in(plan, backrest.spanning(along, seat.start(along), seat.end(along)), along)
-  if backrest.middle(axis) < seat.middle(axis) {
+  if is_before(backrest, seat) {
     backs.map(it => seat.end(axis) - it.rect().end(axis))
   } else {
     backs.map(it => it.rect().start(axis) - seat.start(axis))
   }
 }
 
-// In a corner, a seat touches two backrests. Its own is the one that runs along more of it.
+// Of the backrests that are within reach of a seat and run along it, the one that ranks highest.
 pub fn backrest_of(van: Van, seat: Rect) -> Rect? {
   claim every it in van.fixtures {
-    if it.kind is :backrest and it.rect().overlaps(seat.grown(150)) {
-      run_along(it.rect(), seat) <= if result is some(own) { run_along(own, seat) } else { 0 }
+    strip = it.rect()
+    if it.kind is :backrest and strip.overlaps(seat.grown(150)) and run_along(strip, seat) > 0 {
+      result is some(own) and rank(van, strip, seat) <= rank(van, own, seat)
     }
   }
 
@@ -151,7 +152,31 @@ pub fn backrest_of(van: Van, seat: Rect) -> Rect? {
 
   van.rects_of(:backrest)
     .filter(it => it.overlaps(seat.grown(reach)) and run_along(it, seat) > 0)
-    .max_by(it => run_along(it, seat))
+    .max_by(it => rank(van, it, seat))
+}
+
+// In a corner, a seat touches two backrests, and its own is the one that runs along more of it. Any
+// that could be another seat's rank below zero, with the nearest highest.
+fn rank(van: Van, backrest: Rect, seat: Rect) -> Int {
+  away = distance(backrest, seat)
+  could_be_anothers = away > 0 and van.rects_of(:seat).any(other => {
+    is_before(backrest, other) != is_before(backrest, seat) and distance(backrest, other) <= away
+  })
+
+  if could_be_anothers { -away } else { run_along(backrest, seat) }
+}
+
+// Which side of a seat a backrest is on.
+fn is_before(backrest: Rect, seat: Rect) -> Bool {
+  across = backrest.long_axis().other()
+  backrest.middle(across) < seat.middle(across)
+}
+
+// How far a seat is from the line down a backrest's middle.
+fn distance(backrest: Rect, seat: Rect) -> Int {
+  across = backrest.long_axis().other()
+  between = backrest.spanning(across, backrest.middle(across), backrest.middle(across)).meet(seat)
+  max(0, -min(between.length(), between.width()))
 }
 
 fn run_along(backrest: Rect, seat: Rect) -> Int { backrest.meet(seat).span(backrest.long_axis()) }

@@ -113,3 +113,11 @@ test "each of two benches that are back to back is as deep as its own back cushi
     expect measure_seat(plan, bench).depth == just(setback + half.depth - half.thickness)
   }
 }
+
+test "a bench with no backrest of its own is still measured from its neighbour's" {
+  var plan = Example.empty.plan()
+  _ = Half { depth: 550, thickness: 100, run: 1000 }.add_to(edit plan, -1)
+  bench = Fixture { ..plan.van.fixtures[0], outline: Outline.nearest(from_middle(1, 0, 700, 1000)) }
+  plan.van.fixtures.push(bench)
+  expect measure_seat(plan, bench).depth == just(700)
+}
