@@ -112,6 +112,14 @@ test "a bench is held to its depth at each of the backrests along it" {
   expect said(plan, :day) == ["Left bench is 35 to 50 cm deep, and you want 42 to 58."]
 }
 
+test "a bench with no backrest is held to the least depth" {
+  var plan = one_mattress(150, bench: 380, platform: 380)
+  resize(edit plan, 0, :width, 150)
+  expect said(plan, :day) == ["Seat is only 15 cm deep, and you want at least 42."]
+  plan.limits.least_depth = 150
+  expect said(plan, :day).is_empty()
+}
+
 test "a back cushion that only catches the edge of the seat cushion isn't taken to stand on it" {
   var plan = Example.old_cushions.plan()
   resize(edit plan, 0, :width, 480)
