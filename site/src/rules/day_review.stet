@@ -73,6 +73,14 @@ pub proof fn sits_well(plan: Plan, seat: Fixture, piece: Piece, at: Point) {
   }
 }
 
+// Nor is anyone told so of a ledge that's too narrow to sit on, just because it has no backrest.
+pub proof fn has_room_to_sit(plan: Plan, seat: Fixture) {
+  require check_seats(plan).verdict is :good
+  require plan.van.fixtures.has(seat) and seat.kind is :seat
+  require seating.measure_seat(plan, seat).depth is none
+  claim min(seat.outline.length, seat.outline.width) >= plan.limits.least_depth
+}
+
 fn text_of(spread: Spread) -> Text {
   if spread.least == spread.most {
     "{cm(spread.least)} cm"
