@@ -113,7 +113,7 @@ The brief left these open.
     gap limit.
   - Its backrest is the one within 15 cm that runs along most of it, and any in line with that. One
     that's off the seat, and as near to a seat on its far side, counts only if there's no other.
-  - A seat that has no backrest isn't held to a depth.
+  - A seat that has no back cushion is held to the least depth both ways, and to no greatest depth.
   - A cushion that stands across a backrest, as in a corner, helps to fill it but isn't measured.
 - Boards can go in under a cushion that overhangs them, unless they're higher than its underside.
   The steps don't allow for a cushion that lies on a locker's lid, or for repacking a locker.

@@ -25,7 +25,8 @@ pub spec fn is_good(plan: Plan, fixture: Fixture) -> Bool {
   }
 }
 
-// A seat is covered and level, and within the limits for foam, height and depth.
+// A seat is covered and level, and within the limits for foam, height and depth. With nothing to
+// lean on, it can't be too deep, but it has to be deep enough whichever way someone faces.
 pub spec fn is_good_seat(plan: Plan, seat: Rect) -> Bool {
   opaque
 
@@ -42,9 +43,11 @@ pub spec fn is_good_seat(plan: Plan, seat: Rect) -> Bool {
     and (every a: Int, b: Int {
       if is_height(plan, seat, a) and is_height(plan, seat, b) { a - b <= limits.step }
     })
-    and every mm: Int {
+    and (every mm: Int {
       if is_depth(plan, seat, mm) { limits.least_depth <= mm <= limits.most_depth }
-    }
+    })
+    and ((any mm: Int { is_depth(plan, seat, mm) })
+      or min(seat.length(), seat.width()) >= limits.least_depth)
 }
 
 pub spec fn is_covered(plan: Plan, seat: Rect) -> Bool {

@@ -3,7 +3,7 @@ import ./choices { Limits }
 import ./comfort
 import ./finding { Check, Finding, Mark, verdict_of }
 import ./fit
-import ./geometry { Point }
+import ./geometry { Point, Rect }
 import ./measures { cm }
 import ./plan { Piece, Plan }
 import ./seating { Seat, Spread }
@@ -79,6 +79,8 @@ pub proof fn has_room_to_sit(plan: Plan, seat: Fixture) {
   require plan.van.fixtures.has(seat) and seat.kind is :seat
   require seating.measure_seat(plan, seat).depth is none
   claim min(seat.outline.length, seat.outline.width) >= plan.limits.least_depth
+
+  prove comfort.is_good_seat(plan, seat.rect())
 }
 
 fn text_of(spread: Spread) -> Text {
@@ -98,22 +100,27 @@ fn describe(seat: Seat) -> Text? {
   }
 }
 
-spec fn is_within_limits(seat: Seat, limits: Limits) -> Bool {
+spec fn is_within_limits(seat: Seat, bench: Rect, limits: Limits) -> Bool {
   (some(thickness), some(height)) = (seat.thickness, seat.height) else return false
   seat.gaps.is_empty()
     and thickness.least >= limits.least_foam
     and height.most - height.least <= limits.step
     and height.is_within(limits.least_height, limits.most_height)
-    and if seat.depth is some(depth) { depth.is_within(limits.least_depth, limits.most_depth) }
+    and if seat.depth is some(depth) {
+      depth.is_within(limits.least_depth, limits.most_depth)
+    } else {
+      min(bench.length(), bench.width()) >= limits.least_depth
+    }
 }
 
 proof fn measures_decide(plan: Plan, fixture: Fixture, seat: Seat) {
   require seat == seating.measure_seat(plan, fixture)
-  claim is_within_limits(seat, plan.limits) == comfort.is_good_seat(plan, fixture.rect())
+  claim is_within_limits(seat, fixture.rect(), plan.limits)
+    == comfort.is_good_seat(plan, fixture.rect())
 }
 
 fn seat_findings(plan: Plan, fixture: Fixture, seat: Seat) -> List<Finding> {
-  claim result.is_empty() == is_within_limits(seat, plan.limits)
+  claim result.is_empty() == is_within_limits(seat, fixture.rect(), plan.limits)
 
   (name, limits) = (fixture.title(), plan.limits)
   (some(thickness), some(height)) = (seat.thickness, seat.height) else return [bare(fixture)]
@@ -138,6 +145,11 @@ fn seat_findings(plan: Plan, fixture: Fixture, seat: Seat) -> List<Finding> {
     faults.push(
       "is {text_of(depth)} deep, and you want {cm(limits.least_depth)} to {cm(limits.most_depth)}"
     )
+  }
+
+  breadth = min(fixture.outline.length, fixture.outline.width)
+  if seat.depth is none and breadth < limits.least_depth {
+    faults.push("is only {cm(breadth)} cm deep, and you want at least {cm(limits.least_depth)}")
   }
 
   seat.gaps.map(gap => gap_finding(gap, "on {name}"))
