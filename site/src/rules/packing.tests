@@ -46,3 +46,7 @@ type Thin = Int where 10 <= it <= 150
 test "a stack that's exactly as tall as its locker fits" (a: Thin, b: Thin, c: Thin) {
   expect outcome([(500, 400, a), (400, 500, b), (500, 400, c)], 500, 400, a + b + c) is :fits(_)
 }
+
+test "six cushions that stand side by side, like books on a shelf, fit" {
+  expect outcome([(540, 270, 120); 6], 720, 561, 285) is :fits(_)
+}
