@@ -50,3 +50,44 @@ test "a stack that's exactly as tall as its locker fits" (a: Thin, b: Thin, c: T
 test "six cushions that stand side by side, like books on a shelf, fit" {
   expect outcome([(540, 270, 120); 6], 720, 561, 285) is :fits(_)
 }
+
+type Long = Int where 400 <= it <= 600
+type Wide = Int where 250 <= it <= 400
+type Thick = Int where 80 <= it <= 120
+type Count = Int where 1 <= it <= 12
+type Few = Int where 1 <= it <= 2
+type Spare = Int where 0 <= it <= 50
+
+// `lie` turns the locker, so that the piles may run along it, across it or upward.
+fn fits_in(sizes: [(Length, Length, Length)], room: Dimensions, lie: Lie) -> Bool {
+  pack(cushions_of(sizes), lie.extent(room)) is :fits(_)
+}
+
+test "cushions of any sizes fit a locker that holds them in one pile" (
+  foam: List<(Long, Wide, Thick, Bool)>,
+  lie: Lie,
+) {
+  sizes: List<(Length, Length, Length)> = foam.first_items(26)
+    .map(((long, wide, thick, is_turned)) => {
+      if is_turned { (wide, long, thick) } else { (long, wide, thick) }
+    })
+
+  pile = max(10, sizes.sum(it => Int(it.2)))
+  expect fits_in(sizes, Dimensions { length: 600, width: 400, thickness: pile }, lie)
+}
+
+test "cushions of one size fit a locker that holds them in rows of piles" (
+  size: (Long, Wide, Thick),
+  counts: (Few, Few, Count),
+  spare: (Spare, Spare, Spare),
+  lie: Lie,
+) {
+  room = Dimensions {
+    length: counts.0 * size.0 + spare.0,
+    width: counts.1 * size.1 + spare.1,
+    thickness: counts.2 * size.2 + spare.2,
+  }
+
+  sizes = List<(Length, Length, Length)>.filled(min(26, counts.0 * counts.1 * counts.2), size)
+  expect fits_in(sizes, room, lie)
+}
