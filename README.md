@@ -42,9 +42,9 @@ with the code, such as those for a rectangle's middle and its long way.
   that are shown for each gap and step are only tested.
 - **Stowed cushions must fit their storage.** A search proposes a packing, and it's checked on every
   call. It's proved that one which passes has each cushion at full size, inside the walls and clear
-  of the others. That the search finds a packing is only tested. It can miss a tight one, and then
-  says that no way was found. A plan whose storage doesn't fit can still be edited, but it fails
-  that check.
+  of the others. That the search finds a packing is only tested, for any cushions in one pile and
+  for equal ones in rows of piles. It can miss another, and then says that no way was found. A plan
+  whose storage doesn't fit can still be edited, but it fails that check.
 
 It's also proved that:
 

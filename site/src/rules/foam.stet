@@ -4,7 +4,7 @@ import ./cushion { Cushion, Dimensions }
 pub data Line { size: Dimensions, cushions: List<Cushion> }
 
 // A block of foam has no long way round until it's covered, so the longer side is given first.
-fn cut_size(size: Dimensions) -> Dimensions {
+pub fn cut_size(size: Dimensions) -> Dimensions {
   Dimensions { ..size, length: max(size.length, size.width), width: min(size.length, size.width) }
 }
 

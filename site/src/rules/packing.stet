@@ -1,5 +1,6 @@
 // Whether cushions fit in a locker. A search proposes a packing, and a small proved check decides.
 import ./cushion { Cushion, Dimensions, Letter, Lie, Time, is_same_block }
+import ./foam
 import ./measures { Extent }
 import ./plan { Plan }
 import ./solid { Solid }
@@ -102,9 +103,37 @@ fn ways_in(size: Dimensions, room: Extent) -> List<Extent> {
   ways
 }
 
+// The search can spend all its tries on a bad start, so the plain ways are tried first.
+fn propose(cushions: [Cushion], room: Extent) -> List<Solid>? {
+  for lie in Lie.all() {
+    if in_rows(cushions, room, lie) is some(solids) { return solids }
+  }
+
+  by_search(cushions, room)
+}
+
+// Puts every cushion in the same way round, in rows and then in layers.
+fn in_rows(cushions: [Cushion], room: Extent, lie: Lie) -> List<Solid>? {
+  var solids = List<Solid>(), x = 0, y = 0, z = 0, next_row = 0, next_layer = 0
+  for cushion in cushions {
+    extent = lie.extent(foam.cut_size(cushion.size))
+    if x + extent.x > room.x { (x, y) = (0, next_row) }
+    if y + extent.y > room.y { (x, y, z, next_row) = (0, 0, next_layer, 0) }
+    solid = Solid { x, y, z, extent }
+    if not solid.is_inside(room) { return none }
+
+    solids.push(solid)
+    x += extent.x
+    next_row = max(next_row, y + extent.y)
+    next_layer = max(next_layer, solid.top())
+  }
+
+  solids
+}
+
 type Search { room: Extent, ways: List<List<Extent>>, placed: List<Solid> = [], tries: Int = 0 }
 
-fn propose(cushions: [Cushion], room: Extent) -> List<Solid>? {
+fn by_search(cushions: [Cushion], room: Extent) -> List<Solid>? {
   // The largest go in first, since the small ones can fill in around them.
   order = List
     .filled_by(cushions.size, at => at)
