@@ -67,7 +67,8 @@ pub fn pack(cushions: [Cushion], room: Extent) -> Outcome {
 
   if cushions.sum(it => Lie {}.extent(it.size).volume()) > room.volume() { return :overfull }
   solids = propose(cushions, room) else return :no_way_found
-  if is_sound(solids, cushions, room) { :fits(solids) } else { :no_way_found }
+  if not is_sound(solids, cushions, room) { panic("a packing that was proposed isn't sound") }
+  :fits(solids)
 }
 
 fn is_sound(solids: [Solid], cushions: [Cushion], room: Extent) -> Bool {

@@ -91,3 +91,13 @@ test "cushions of one size fit a locker that holds them in rows of piles" (
   sizes = List<(Length, Length, Length)>.filled(min(26, counts.0 * counts.1 * counts.2), size)
   expect fits_in(sizes, room, lie)
 }
+
+test "a mixed load is packed or given up on, and its packing is never unsound" (
+  foam: List<(Long, Wide, Thick)>,
+  room: (Long, Long, Long),
+) {
+  sizes: List<(Length, Length, Length)> = foam.first_items(12).map(it => (it.0, it.1, it.2))
+  if outcome(sizes, 2 * room.0, room.1, room.2) is :fits(solids) {
+    expect solids.size == sizes.size
+  }
+}
