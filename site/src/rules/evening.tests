@@ -79,3 +79,14 @@ test "a seat is slid only while no other cushion lies in its path" {
   expect said(plan)[1..]
     == ["Slide Front seat (A) 30 cm toward the rear.", "Lay Rear seat (B) flat, across the van."]
 }
+
+test "a seat is slid to the other bench only if there are boards between them" {
+  var plan = Example.old_cushions.plan()
+  for letter in [1, 2, 3, 4] { plan.remove_cushion(letter) }
+
+  move(edit plan, :night, 0, 700, 1200)
+  expect said(plan) == ["Set up the platform.", "Slide Right seat (A) 120 cm toward the left side."]
+
+  plan.van.platform.outline = plan.van.fixtures[1].outline
+  expect bed.passes(plan) and said(plan) == ["Lay Right seat (A) flat, along the van."]
+}
