@@ -136,6 +136,11 @@ fn Stage.is_over_boards(self, cells: [Cell]) -> Bool {
   cells.any(it => bed.has(it) and @heights_of(:seat, [it]).is_empty())
 }
 
+// Whether a bench or the boards are there to hold a cushion up off the floor.
+fn Stage.has_base(self, at: Cell) -> Bool {
+  not @heights_of(:seat, [at]).is_empty() or (@has_boards and @is_over_boards([at]))
+}
+
 // How far a cushion's underside is from the floor.
 fn Stage.underside(self, thing: Thing) -> Int {
   var tops = @heights_of(:seat, thing.cells)
@@ -185,6 +190,7 @@ fn Stage.slide(self, cushion: Cushion) {
     cells = from.cells.flat_map(it => cells_under(it.0 + x, it.1 + y))
     expect (@heights_of(:seat, cells) + @heights_of(:cupboard, cells)).all(top => top <= bottom)
     expect not @is_over_boards(cells) or @van.platform.height <= bottom
+    expect bottom == 0 or cells.all(it => @has_base(it))
     for it in @things {
       if it == from or not share(it.cells, cells) { continue }
       expect @underside(it) + it.height <= bottom or bottom + from.height <= @underside(it)
