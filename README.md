@@ -72,8 +72,9 @@ It's also proved that:
   cushion is lifted while another stands on it, or put down where another is in the way, and none is
   in the way of the boards when they go in. That holds unless cushions overlap at night, and so for
   every bed that passes. A test acts the steps out on generated plans. Only that test sees that a
-  slide's path is clear, that no cushion is moved twice, that the lockers are dealt with before the
-  boards go in, and that the boards are in before anything is laid on them.
+  slide's path is clear and has something under it, that no cushion is moved twice, that the lockers
+  are dealt with before the boards go in, and that the boards are in before anything is laid on
+  them.
 - The boards go under just those parts of the bed that have no bench. That the evening's picture
   shows them there, with each cushion on the highest thing under it, is only tested.
 - A join is found exactly when a cushion's edge runs under a sleeper's hips, other than at the edge

@@ -1,6 +1,7 @@
 // Whether a cushion can be pushed to its place for the night, or has to be carried there.
 import ./cushion { Cushion }
 import ./evening { Step, whereabouts }
+import ./gaps
 import ./geometry { Rect }
 import ./plan { Piece, Plan }
 import ./seating
@@ -16,7 +17,14 @@ pub fn can_slide(plan: Plan, done: [Step], cushion: Cushion) -> Bool {
   others = plan.cushions
     .filter(it => it.letter != cushion.letter)
     .filter_map(it => solid_after(plan, done, it))
-  not (fittings(plan, done) + others).any(it => it.overlaps(path))
+  is_held_up(plan, done, path) and not (fittings(plan, done) + others).any(it => it.overlaps(path))
+}
+
+// Unless it's on the floor already, a cushion needs a bench or the boards under it all the way.
+fn is_held_up(plan: Plan, done: [Step], path: Solid) -> Bool {
+  var supports = plan.van.rects_of(:seat)
+  if done.has(:set_up_platform) { supports += plan.van.boards() }
+  path.z == 0 or gaps.find(path.rect(), supports, plan.limits.gap).is_empty()
 }
 
 fn around(a: Rect, b: Rect) -> Rect {
