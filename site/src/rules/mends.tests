@@ -27,6 +27,14 @@ test "the bed isn't levelled at the cost of a seat" {
   expect labels(plan, :night)[1] == "none"
 }
 
+test "the bed isn't levelled at the cost of the storage, even if that mends a seat too" {
+  var plan = dinette_at(platform: 370)
+  resize(edit plan, 1, :thickness, 40)
+  expect labels(plan, :night) == ["Make Rear seat (B) 13 cm thick and Infill (E) 13 cm thick"]
+  plan.set_locker(0, Locker { ..plan.lockers[0], height: 120 })
+  expect labels(plan, :night) == ["none"]
+}
+
 test "foam is recut for a table or a bench that's too high or too low" {
   expect labels(dinette_at(platform: 360), :night)
     == ["Make Rear seat (B) 14 cm thick and Infill (E) 14 cm thick"]
