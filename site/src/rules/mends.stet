@@ -2,6 +2,7 @@
 // views has shown that it helps.
 import ./bed
 import ./choices { Sleeper }
+import ./comfort
 import ./cushion { Cushion, Time }
 import ./edits
 import ./finding { Subject }
@@ -10,6 +11,7 @@ import ./hips
 import ./homes
 import ./measures { Length, Offset, cm }
 import ./night_review
+import ./packing { all_fit }
 import ./plan { Piece, Plan }
 import ./review { Review }
 import ./wording { listed }
@@ -34,7 +36,22 @@ pub fn Mend.apply(self, edit plan: Plan) {
   }
 }
 
+fn Mend.tried_on(self, plan: Plan) -> Plan {
+  var next = copy plan
+  @apply(edit next)
+  next
+}
+
+// Whether the bed, the seats and the storage each still pass, if they did before.
+spec fn spoils_nothing(before: Plan, after: Plan) -> Bool {
+  (bed.passes(after) or not bed.passes(before))
+    and (comfort.has_no_fault(after) or not comfort.has_no_fault(before))
+    and every time: Time { all_fit(after, time) or not all_fit(before, time) }
+}
+
 pub fn suggest(plan: Plan, time: Time, subject: Subject) -> Mend? {
+  claim if result is some(mend) { spoils_nothing(plan, mend.tried_on(plan)) }
+
   guesses = match subject {
     :gap(gap) => stretches(plan, time, gap) + infills(plan, time, gap)
     :step => levellings(plan)
@@ -44,8 +61,7 @@ pub fn suggest(plan: Plan, time: Time, subject: Subject) -> Mend? {
 
   (here, there) = (fault_count(plan, time), fault_count(plan, time.other()))
   guesses.first_where(guess => {
-    var next = copy plan
-    guess.apply(edit next)
+    next = guess.tried_on(plan)
     fault_count(next, time) < here and fault_count(next, time.other()) <= there
   })
 }
