@@ -66,8 +66,11 @@ It's also proved that:
 - **A file or an example replaces your own plan only after you've said yes.** Telling your plan from
   an unchanged example is only tested, and so is the question's wording.
 - **Moving a cushion changes nothing else about the cushions.** A drag or a nudge keeps its size and
-  its place in the other view, and leaves the rest alone. A suggested mend never changes the limits,
-  the van or the lockers. That it helps is only tested.
+  its place in the other view, and leaves the rest alone.
+- **A suggested mend does no harm to the bed, the seats or the storage.** Each is tried on the plan
+  first, and it's proved that any of those checks which passed still does. It never changes the
+  limits, the van or the lockers. It may leave a join under someone's hips, and that it helps is
+  only tested.
 - **The evening's steps leave every cushion in its place for the night, and each can be taken.** No
   cushion is lifted while another stands on it, or put down where another is in the way, and none is
   in the way of the boards when they go in. That holds unless cushions overlap at night, and so for

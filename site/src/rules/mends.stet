@@ -4,6 +4,7 @@ import ./bed
 import ./choices { Sleeper }
 import ./comfort
 import ./cushion { Cushion, Time }
+import ./day_review
 import ./edits
 import ./finding { Subject }
 import ./geometry { Axis, Rect }
@@ -42,16 +43,20 @@ fn Mend.tried_on(self, plan: Plan) -> Plan {
   next
 }
 
-// Whether the bed, the seats and the storage each still pass, if they did before.
-spec fn spoils_nothing(before: Plan, after: Plan) -> Bool {
-  (bed.passes(after) or not bed.passes(before))
-    and (comfort.has_no_fault(after) or not comfort.has_no_fault(before))
-    and every time: Time { all_fit(after, time) or not all_fit(before, time) }
+pub fn suggest(plan: Plan, time: Time, subject: Subject) -> Mend? {
+  // The bed, the seats and the storage each still pass, if they did before.
+  claim if result is some(mend) {
+    next = mend.tried_on(plan)
+    (bed.passes(next) or not bed.passes(plan))
+      and (comfort.has_no_fault(next) or not comfort.has_no_fault(plan))
+      and every it: Time { all_fit(next, it) or not all_fit(plan, it) }
+  }
+
+  mend = try helpful(plan, time, subject)
+  if spoils(plan, mend.tried_on(plan)) { none } else { mend }
 }
 
-pub fn suggest(plan: Plan, time: Time, subject: Subject) -> Mend? {
-  claim if result is some(mend) { spoils_nothing(plan, mend.tried_on(plan)) }
-
+fn helpful(plan: Plan, time: Time, subject: Subject) -> Mend? {
   guesses = match subject {
     :gap(gap) => stretches(plan, time, gap) + infills(plan, time, gap)
     :step => levellings(plan)
@@ -64,6 +69,26 @@ pub fn suggest(plan: Plan, time: Time, subject: Subject) -> Mend? {
     next = guess.tried_on(plan)
     fault_count(next, time) < here and fault_count(next, time.other()) <= there
   })
+}
+
+// Counting faults isn't enough, since one that goes from a seat would hide a new one in a locker.
+fn spoils(before: Plan, after: Plan) -> Bool {
+  (not bed.passes(after) and bed.passes(before))
+    or (has_seat_fault(after) and not has_seat_fault(before))
+    or (not is_packed(after, :day) and is_packed(before, :day))
+    or (not is_packed(after, :night) and is_packed(before, :night))
+}
+
+fn has_seat_fault(plan: Plan) -> Bool {
+  claim result == not comfort.has_no_fault(plan)
+
+  day_review.check_seats(plan).verdict is :bad
+}
+
+fn is_packed(plan: Plan, time: Time) -> Bool {
+  claim result == all_fit(plan, time)
+
+  packing.pack_all(plan, time).all(outcome => outcome is :fits(_))
 }
 
 // Hips are left out, since a sleeper can move more easily than a cushion can.
