@@ -40,3 +40,11 @@ test "bare benches are upholstered, and their backs are laid in the bed" {
   expect Review(plan, :day).findings().is_empty() and bare_fixtures(plan).is_empty()
   expect bed.find_gaps(plan) == [Rect.at(2000, 900, 600, 300)]
 }
+
+test "a thick backrest is given a cushion that stands in it" {
+  var plan = without_cushions(:old_cushions)
+  plan.van.fixtures[2].outline.width = 210
+  upholster(edit plan)
+  expect bare_fixtures(plan).is_empty()
+  expect cushion_of(plan, 2).size.text() == "190 × 30 × 21 cm"
+}
