@@ -1,5 +1,7 @@
+import ./choices { Tolerance }
 import ./examples { Example }
 import ./helpers { cushion_of, stow }
+import ./measures { Outline }
 import ./review { Review }
 
 fn without_cushions(example: Example) -> Plan {
@@ -47,4 +49,29 @@ test "a thick backrest is given a cushion that stands in it" {
   upholster(edit plan)
   expect bare_fixtures(plan).is_empty()
   expect cushion_of(plan, 2).size.text() == "190 × 30 × 21 cm"
+}
+
+type Start = Int where 0 <= it <= 800
+type Span = Int where 10 <= it <= 800
+
+test "any seats and backrests are covered at one go, each by a cushion of its own" (
+  fittings: List<(Bool, Start, Start, Span, Span, Span)>,
+  gap: Tolerance,
+) {
+  var plan = Example.empty.plan()
+  plan.limits.gap = gap
+  for at, (is_seat, x, y, length, width, height) in fittings.first_items(26) {
+    outline = Outline { x, y, length, width }
+    kind: van.Kind = if is_seat { :seat } else { :backrest }
+    plan.van.fixtures.push(Fixture { kind, name: "{at}", outline, height })
+  }
+
+  upholster(edit plan)
+  expect bare_fixtures(plan).is_empty() and plan.cushions.size == plan.van.fixtures.size
+  for fixture in plan.van.fixtures {
+    piece = plan.in_use(:day).first_where(it => it.cushion.name == fixture.name)
+      else panic("a fixture has no cushion")
+    expect piece.rect() == fixture.rect() and piece.is_flat() == (fixture.kind is :seat)
+    expect piece.is_flat() or piece.extent().z >= fixture.height
+  }
 }
