@@ -114,7 +114,7 @@ The brief left these open.
 - A seat is comfortable if it's covered and level, and within the limits for depth, height and foam,
   and its backrest is filled and high enough. The limits' first values are only rules of thumb.
   - Its height is measured from the highest bench at each point, leaving out a rim as wide as the
-    gap limit.
+    gap limit, but never the whole seat.
   - Its backrest is the one within 15 cm that runs along most of it, and any in line with that. One
     that's off the seat, and as near to a seat on its far side, counts only if there's no other.
   - A seat that has no back cushion is held to the least depth both ways, and to no greatest depth.

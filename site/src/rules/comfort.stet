@@ -58,15 +58,20 @@ pub spec fn is_covered(plan: Plan, seat: Rect) -> Bool {
   }
 }
 
-// Whether a cushion of this thickness is sat on. What laps over the seat's edge by no more than the
-// gap limit doesn't count.
+// A seat without a rim as wide as the gap limit, or a narrower rim if that would leave nothing.
+pub spec fn sat_on(plan: Plan, seat: Rect) -> Rect {
+  opaque
+
+  breadth = min(seat.length(), seat.width())
+  seat.grown(-if 2 * plan.limits.gap < breadth { Int(plan.limits.gap) } else { (breadth - 1) / 2 })
+}
+
+// Whether a cushion of this thickness is sat on.
 pub spec fn is_foam(plan: Plan, seat: Rect, mm: Int) -> Bool {
   opaque
 
   any it in plan.in_use(:day) {
-    it.is_flat()
-      and it.rect().overlaps(seat.grown(-plan.limits.gap))
-      and it.cushion.size.thickness == mm
+    it.is_flat() and it.rect().overlaps(sat_on(plan, seat)) and it.cushion.size.thickness == mm
   }
 }
 
@@ -74,9 +79,7 @@ pub spec fn is_foam(plan: Plan, seat: Rect, mm: Int) -> Bool {
 pub spec fn is_height(plan: Plan, seat: Rect, mm: Int) -> Bool {
   opaque
 
-  any x: Int, y: Int {
-    seat.grown(-plan.limits.gap).has(x, y) and is_top_at(plan, x, y, mm)
-  }
+  any x: Int, y: Int { sat_on(plan, seat).has(x, y) and is_top_at(plan, x, y, mm) }
 }
 
 // Whether a cushion lies on a bench at this point, with its top this far above the floor.

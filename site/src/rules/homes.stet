@@ -4,7 +4,7 @@ import ./cushion { Cushion, Dimensions, Lie, Place, Time }
 import ./edits { place_at }
 import ./gaps
 import ./geometry { Rect }
-import ./measures { nearest_length }
+import ./measures { Length, nearest_length }
 import ./plan { Plan }
 import ./seating
 import ./van { Fixture }
@@ -73,31 +73,38 @@ pub fn somewhere_in_use(plan: Plan, time: Time, size: Dimensions) -> Place {
 // A new cushion that's been drawn in one view, with a place in the other too. Returns none if every
 // letter is taken.
 pub fn drawn(plan: Plan, time: Time, footprint: Rect) -> Cushion? {
-  axis = footprint.long_axis()
-  (long, short) =
-    (nearest_length(footprint.span(axis)), nearest_length(footprint.span(axis.other())))
   backrest =
     plan.van.fixtures.first_where(it => it.kind is :backrest and it.rect().overlaps(footprint))
-  if time is :day and short <= thickest_back and backrest is some(found) {
-    size = Dimensions {
-      length: long,
-      width: max(found.height, usual_back_height),
-      thickness: short,
-    }
-
-    return with_both_places(plan, time, size, place_at(plan, footprint, Lie {
-      pose: :on_edge,
-      is_turned: axis is :y,
-    }))
+  if time is :day and sides_of(footprint).1 <= thickest_back and backrest is some(found) {
+    return back_cushion(plan, footprint, found.height)
   }
 
-  size = Dimensions {
-    length: long,
-    width: short,
-    thickness: plan.cushions.first()?.size.thickness else usual_thickness,
-  }
+  flat_cushion(plan, time, footprint)
+}
 
-  with_both_places(plan, time, size, place_at(plan, footprint, Lie { is_turned: axis is :y }))
+// The longer side comes first.
+fn sides_of(footprint: Rect) -> (Length, Length) {
+  axis = footprint.long_axis()
+  (nearest_length(footprint.span(axis)), nearest_length(footprint.span(axis.other())))
+}
+
+fn back_cushion(plan: Plan, footprint: Rect, least_height: Length) -> Cushion? {
+  (length, thickness) = sides_of(footprint)
+  size = Dimensions { length, width: max(least_height, usual_back_height), thickness }
+  lie = Lie { pose: :on_edge, is_turned: footprint.long_axis() is :y }
+  with_both_places(plan, :day, size, place_at(plan, footprint, lie))
+}
+
+fn flat_cushion(plan: Plan, time: Time, footprint: Rect) -> Cushion? {
+  (length, width) = sides_of(footprint)
+  thickness = plan.cushions.first()?.size.thickness else usual_thickness
+  lie = Lie { is_turned: footprint.long_axis() is :y }
+  with_both_places(
+    plan,
+    time,
+    Dimensions { length, width, thickness },
+    place_at(plan, footprint, lie),
+  )
 }
 
 fn with_both_places(plan: Plan, time: Time, size: Dimensions, place: Place) -> Cushion? {
@@ -136,7 +143,13 @@ pub fn upholster(edit plan: Plan) {
   claim every was in old plan.cushions { plan.cushions.has(was) }
 
   for fixture in bare_fixtures(plan).sorted_by(it => it.kind is :backrest) {
-    cushion = drawn(plan, :day, fixture.rect()) else return
+    made = if fixture.kind is :backrest {
+      back_cushion(plan, fixture.rect(), fixture.height)
+    } else {
+      flat_cushion(plan, :day, fixture.rect())
+    }
+
+    cushion = made else return
     plan.put(Cushion { ..cushion, name: fixture.title() })
   }
 }

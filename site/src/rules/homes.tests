@@ -51,6 +51,14 @@ test "a thick backrest is given a cushion that stands in it" {
   expect cushion_of(plan, 2).size.text() == "190 × 30 × 21 cm"
 }
 
+test "a seat that's only twice as wide as the gap limit isn't bare once it's covered" {
+  var plan = without_cushions(:old_cushions)
+  plan.limits.gap = 100
+  plan.van.fixtures[0].outline.length = 200
+  upholster(edit plan)
+  expect bare_fixtures(plan).is_empty()
+}
+
 type Start = Int where 0 <= it <= 800
 type Span = Int where 10 <= it <= 800
 

@@ -46,17 +46,29 @@ pub fn measure_seat(plan: Plan, seat: Fixture) -> Seat {
 
   (pieces, limit) = (plan.in_use(:day), plan.limits.gap)
 
-  // A neighbour that laps over by no more than the gap limit isn't what anyone sits on.
-  sat_on = seat.rect().grown(-limit)
-  thicknesses = pieces
-    .filter(it => it.is_flat() and it.rect().overlaps(sat_on))
-    .map(it => Int(it.cushion.size.thickness))
+  // A neighbour that laps over by no more than the gap limit isn't what anyone sits on. But
+  // however narrow a seat is, its middle counts.
+  breadth = min(seat.outline.length, seat.outline.width)
+  sat_on = seat.rect().grown(-min(limit, (breadth - 1) / 2))
+  prove sat_on == comfort.sat_on(plan, seat.rect())
   Seat {
     gaps: gaps.find(seat.rect(), pieces.map(it => it.rect()), limit),
-    thickness: spread_of(thicknesses),
+    thickness: spread_of(thicknesses_in(plan, sat_on)),
     height: spread_of(heights_in(plan, sat_on)),
     depth: spread_of(depths_of(plan, seat.rect())),
   }
+}
+
+fn thicknesses_in(plan: Plan, area: Rect) -> List<Int> {
+  claim every mm: Int {
+    result.has(mm) == any it in plan.in_use(:day) {
+      it.is_flat() and it.rect().overlaps(area) and it.cushion.size.thickness == mm
+    }
+  }
+
+  plan.in_use(:day)
+    .filter(it => it.is_flat() and it.rect().overlaps(area))
+    .map(it => Int(it.cushion.size.thickness))
 }
 
 // Foam follows what's under it, and another bench may overlap this one and be higher.
