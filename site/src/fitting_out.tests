@@ -1,5 +1,5 @@
 import json
-import test_tabs { css }
+import test_tabs { BrowserTab, css }
 import ./page_helpers { drag, drawn_at, enter, findings, footprint, open_laptop }
 import ./rules/examples { Example }
 
@@ -67,4 +67,21 @@ test "storage can't be deleted while a cushion is in it, and can be made too sma
   enter(tab, "Height", "11")
   tab.click("Cushions")
   expect tab.count(css(".day .locker")) == 1 and tab.is_visible("What's stowed doesn't fit")
+}
+
+fn add_storage(tab: BrowserTab) {
+  tab.click("Add storage")
+  tab.click("Done")
+}
+
+test "new storage isn't given the name of some that's already there" {
+  tab = open_laptop()
+  tab.click("Van")
+  for _ in 0..2 { add_storage(tab) }
+
+  tab.click("Locker 2")
+  tab.click("Delete")
+  add_storage(tab)
+  expect tab.texts(css(".picks button")).filter(it => it.starts_with("Locker"))
+    == ["Locker 3", "Locker 4"]
 }
