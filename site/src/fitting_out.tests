@@ -69,19 +69,57 @@ test "storage can't be deleted while a cushion is in it, and can be made too sma
   expect tab.count(css(".day .locker")) == 1 and tab.is_visible("What's stowed doesn't fit")
 }
 
-fn add_storage(tab: BrowserTab) {
-  tab.click("Add storage")
-  tab.click("Done")
-}
-
 test "new storage isn't given the name of some that's already there" {
   tab = open_laptop()
   tab.click("Van")
-  for _ in 0..2 { add_storage(tab) }
+  for _ in 0..2 { _ = Thing.locker.add(tab) }
 
   tab.click("Locker 2")
   tab.click("Delete")
-  add_storage(tab)
+  _ = Thing.locker.add(tab)
   expect tab.texts(css(".picks button")).filter(it => it.starts_with("Locker"))
     == ["Locker 3", "Locker 4"]
+}
+
+// The things that the page numbers, and that are known by their positions in a list.
+table Thing | stage: Str | stem: Str {
+  locker    | "Van"      | "Locker"
+  seat      | "Van"      | "Seat"
+  backrest  | "Van"      | "Backrest"
+  cupboard  | "Van"      | "Cupboard"
+  sleeper   | "Cushions" | "Sleeper"
+}
+
+// Adds one, and returns the name that it's given.
+fn Thing.add(self, tab: BrowserTab) -> Text {
+  match self {
+    :locker => tab.click("Add storage")
+    :sleeper => tab.click("Add a sleeper")
+    else => {
+      tab.click(@stem)
+      tab.click("add one and type its size")
+    }
+  }
+
+  name = tab.value("Name")
+  tab.click("Done")
+  name
+}
+
+fn Thing.pick(self, tab: BrowserTab, name: Str) {
+  tab.click(if self is :sleeper { "{name}, 170 cm" } else { name })
+}
+
+test "whatever is added gets a name of its own, whichever was deleted before" {
+  thing = Thing.all[each(0..Thing.all.size)]
+  tab = open_laptop()
+  tab.click(thing.stage)
+  var names = List.filled_by(3, _ => thing.add(tab))
+  for at in [0, 1, 2] {
+    thing.pick(tab, names.remove(at))
+    tab.click("Delete")
+    name = thing.add(tab)
+    expect name.starts_with(thing.stem) and not names.has(name)
+    names.push(name)
+  }
 }
