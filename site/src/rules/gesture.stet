@@ -9,6 +9,7 @@ import ./plan { Plan }
 import ./snapping { Snapper }
 import ./target { Target }
 import ./van { Fixture, Kind }
+import ./wording { next_name }
 
 // Anything smaller than this is a slip of the hand, and couldn't be picked up again.
 const smallest = 30
@@ -178,7 +179,7 @@ fn Drag.add(self, edit plan: Plan, sketch: Sketch, rect: Rect) {
       height = alike.last()?.height else kind.usual_height
       plan.van.fixtures.push(Fixture {
         kind,
-        name: "{kind.label} {alike.size + 1}",
+        name: next_name(kind.label, alike.map(it => it.title())),
         outline: Outline.nearest(rect),
         height,
       })

@@ -14,6 +14,14 @@ pub fn listed(names: [Text]) -> Text {
 
 expect listed([]) == "" and listed(["A"]) == "A" and listed(["A", "B", "C"]) == "A, B and C"
 
+// A name such as "Seat 3" for one more of something, given the names of the others.
+pub fn next_name(stem: Str, taken: [Text]) -> Text {
+  var number = taken.size + 1
+  while taken.has("{stem} {number}") { number += 1 }
+
+  "{stem} {number}"
+}
+
 pub fn size_of(rect: Rect) -> Text { "{cm(rect.length())} × {cm(rect.width())} cm" }
 
 pub fn title_of(plan: Plan, letter: Letter) -> Text {

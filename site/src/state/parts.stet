@@ -6,6 +6,7 @@ import ../rules/gesture
 import ../rules/measures { nearest_offset }
 import ../rules/target { Target }
 import ../rules/van { Locker }
+import ../rules/wording { next_name }
 import ./session
 
 pub fn add_sleeper() {
@@ -20,7 +21,7 @@ pub fn add_sleeper() {
   }
 
   sleeper = Sleeper {
-    name: "Sleeper {count + 1}",
+    name: next_name("Sleeper", session.saved.sleepers.map(it => it.title())),
     height: 1700,
     across: nearest_offset(breadth * quarters / 4),
   }
@@ -32,7 +33,7 @@ pub fn add_sleeper() {
 pub fn add_locker() {
   count = session.saved.lockers.size
   session.change(plan => plan.add_locker(Locker {
-    name: "Locker {count + 1}",
+    name: next_name("Locker", plan.lockers.map(it => it.title())),
     length: 1000,
     width: 500,
     height: 300,
