@@ -123,3 +123,13 @@ test "whatever is added gets a name of its own, whichever was deleted before" {
     names.push(name)
   }
 }
+
+test "Undo doesn't put another bench in the place of the one that's selected" {
+  tab = open_laptop()
+  tab.click("Van")
+  tab.click("Right bench")
+  tab.click("Delete")
+  tab.click("Left bench")
+  tab.click("Undo")
+  expect tab.is_visible("Your van") and tab.count(css(".selection")) == 0
+}
