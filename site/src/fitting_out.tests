@@ -133,3 +133,33 @@ test "Undo doesn't put another bench in the place of the one that's selected" {
   tab.click("Undo")
   expect tab.is_visible("Your van") and tab.count(css(".selection")) == 0
 }
+
+type Upset = undo | redo | other_tab
+
+test "whatever is selected stays selected or is let go, and never becomes another" {
+  set_time_limit(2m)
+  (thing, upset) = (each(Thing.locker, Thing.seat, Thing.sleeper), Upset.all[each(0..3)])
+  tab = open_laptop()
+  tab.click(thing.stage)
+  names = List.filled_by(3, _ => thing.add(tab))
+  thing.pick(tab, names[0])
+  tab.click("Delete")
+  without_first = tab.stored(:local, "plan") else panic("the plan wasn't saved")
+  if upset is not :undo { tab.click("Undo") }
+
+  // Undoing a change to the thing itself leaves it selected.
+  thing.pick(tab, names[1])
+  if upset is not :redo {
+    enter(tab, "Name", "Renamed")
+    tab.click("Undo")
+    expect tab.value("Name") == names[1]
+  }
+
+  match upset {
+    :undo => tab.click("Undo")
+    :redo => tab.click("Redo")
+    :other_tab => tab.store(:local, "plan", without_first)
+  }
+
+  expect not tab.is_visible("Done") or tab.value("Name") == names[1]
+}
