@@ -28,6 +28,17 @@ pub fn Target.is_in(self, plan: Plan) -> Bool {
   }
 }
 
+// Whether this still means the same thing after one change. A position may not, if its list has
+// grown or shrunk.
+pub fn Target.outlasts(self, before: Plan, after: Plan) -> Bool {
+  match self {
+    :fixture(_) => after.van.fixtures.size == before.van.fixtures.size
+    :locker(_) => after.lockers.size == before.lockers.size
+    :sleeper(_) => after.sleepers.size == before.sleepers.size
+    :cushion(_) | :platform => true
+  }
+}
+
 // The platform can't be removed, since a van always has a bed.
 pub fn Target.remove_from(self, edit plan: Plan) {
   claim every was in old plan.cushions {

@@ -7,8 +7,7 @@ import ../rules/target { Target }
 
 var history = undo.History<Plan>.new(max_steps: 200)
 
-// Undo would erase what another tab has done, so that tab's change starts the history afresh.
-live store = storage.slot("plan", Example.old_cushions.plan(), on.outside_change: @history.clear())
+live store = storage.slot("plan", Example.old_cushions.plan(), on.outside_change: start_afresh())
 
 var chosen: Target? = none
 
@@ -20,7 +19,7 @@ pub live is_unreadable = @store.is_unreadable
 pub live has_draft = @draft is not none
 pub live plan = @draft else @saved
 
-// Undo or another tab may have taken away what was chosen.
+// Undo may have taken away what was chosen.
 pub live selected: Target? = if @chosen is some(target) and target.is_in(@plan) {
   target
 } else {
@@ -34,6 +33,12 @@ pub live can_redo = @history.can_redo()
 pub fn is_own_work() -> Bool { not Example.all.any(it => it.plan() == @saved) }
 
 pub fn select(target: Target?) { @chosen = target }
+
+// Undo would erase what another tab has done, and what's selected may have moved.
+fn start_afresh() {
+  @history.clear()
+  @chosen = none
+}
 
 // Shows what a change would do, without making it.
 pub fn show_draft(make_change: fn(edit Plan)) { @draft = changed(@saved, make_change) }
@@ -71,10 +76,15 @@ fn save(take next: Plan) {
 
 pub fn undo() {
   var next = copy @saved
-  if @history.undo(edit next) { @store.set(next) }
+  if @history.undo(edit next) { restore(next) }
 }
 
 pub fn redo() {
   var next = copy @saved
-  if @history.redo(edit next) { @store.set(next) }
+  if @history.redo(edit next) { restore(next) }
+}
+
+fn restore(take next: Plan) {
+  if @chosen is some(target) and not target.outlasts(@saved, next) { @chosen = none }
+  @store.set(next)
 }
