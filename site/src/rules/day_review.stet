@@ -79,8 +79,6 @@ pub proof fn has_room_to_sit(plan: Plan, seat: Fixture) {
   require plan.van.fixtures.has(seat) and seat.kind is :seat
   require seating.measure_seat(plan, seat).depth is none
   claim min(seat.outline.length, seat.outline.width) >= plan.limits.least_depth
-
-  prove comfort.is_good_seat(plan, seat.rect())
 }
 
 fn text_of(spread: Spread) -> Text {

@@ -119,9 +119,7 @@ pub proof fn stands_firm(plan: Plan, time: Time, back: Piece, seat: Piece) {
   claim 2 * base.left <= rect.left + rect.right <= 2 * base.right
   claim 2 * base.top <= rect.top + rect.bottom <= 2 * base.bottom
 
-  prove is_steady(plan, time, rect)
   spec flats = plan.in_use(time).filter(it => it.is_flat()).map(it => it.rect())
-  prove flats.has(base) and base.overlaps(rect)
   prove is_balanced(rect, flats)
   prove every it in flats { it == base or not it.overlaps(rect) }
   prove every axis: Axis {
