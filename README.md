@@ -10,6 +10,29 @@ It's written in Stet, whose pages are experimental, and it has only been tried i
     stet prove && stet test --scripts
     stet release        # writes the site to site/dist
 
+## Questions for the owner
+
+The brief doesn't settle these. In the first four, a plan can be called ready and still disappoint.
+
+1. **Should the bed have a least thickness?** Only the seats do, so a level bed passes with 1 cm of
+   foam over a high table. The seats' limit could apply to it too.
+2. **Should a plan be ready with no seats, no sleepers, or two sleepers in one place?** The first
+   two are shown as not checked, and the third passes. Each could fail instead.
+3. **Should a locker have a place in the van?** It has only a size, so the dinette's first step
+   fetches from under a bench that still has its cushions on. With a place, the steps could lift
+   them, and the size of its opening could be checked.
+4. **How strict should backrests be?** A back cushion can stick out 55 cm past the end of a 125 cm
+   bench, and one that's 5 cm high fills a backrest if it stands across it. A seat with no backrest
+   can be any depth above the least. Each could fail, but so then would some corners and day beds.
+5. **Should boards that lie on top of a bench be drawn separately?** They have to be counted in the
+   bench's height, so that seat is judged higher by day than it is.
+6. **Is a better search for storage worth a slower page?** Mixed cushions in two piles, with no
+   height to spare, are said not to fit in up to a tenth of trials. One such load is 53 × 30 × 11,
+   56 × 33 × 9 and 49 × 36 × 10 cm, in a locker of 120 × 40 × 19 cm.
+7. **May a wide panel be pieced across its length?** Its seams always run the long way, so a
+   mattress of 190 × 140 × 10 cm takes 7.8 m of a 140 cm roll, where about 6 m would do.
+8. **Should back cushions stack?** They don't, so a back that's made in two tiers can't pass.
+
 ## Using it
 
 It opens on a van whose old cushions make a poor bed. The Plan menu has other starting points, and
@@ -67,10 +90,9 @@ It's also proved that:
   an unchanged example is only tested, and so is the question's wording.
 - **Moving a cushion changes nothing else about the cushions.** A drag or a nudge keeps its size and
   its place in the other view, and leaves the rest alone.
-- **A suggested mend does no harm to the bed, the seats or the storage.** Each is tried on the plan
-  first, and it's proved that any of those checks which passed still does. It never changes the
-  limits, the van or the lockers. It may leave a join under someone's hips, and that it helps is
-  only tested.
+- **If the bed, the seats or a view's storage passes, it still does after a suggested mend.** Each
+  mend is tried on a copy of the plan first. It never changes the limits, the van or the lockers. It
+  may leave a join under someone's hips, and that it helps is only tested.
 - **The evening's steps leave every cushion in its place for the night, and each can be taken.** No
   cushion is lifted while another stands on it, or put down where another is in the way, and none is
   in the way of the boards when they go in. That holds unless cushions overlap at night, and so for

@@ -178,7 +178,7 @@ fn rank(van: Van, backrest: Rect, seat: Rect) -> Int {
   if could_be_anothers { -away } else { run_along(backrest, seat) }
 }
 
-// Which side of a seat a backrest is on.
+// Whether a backrest is on the side of a seat that's toward the van's front or its right wall.
 fn is_before(backrest: Rect, seat: Rect) -> Bool {
   across = backrest.long_axis().other()
   backrest.middle(across) < seat.middle(across)
