@@ -56,6 +56,39 @@ pub fn one_mattress(bench_width: Length, bench: Length, platform: Length) -> Pla
   plan
 }
 
+// A bench that's 60 cm deep, with 125 cm of backrest. Its seat cushion is A, and its back cushion B
+// stands on that from the front end. The bed is elsewhere, and both are stowed at night.
+pub fn one_bench(bench_length: Length, back_length: Length) -> Plan {
+  outline = Outline { x: 0, y: 0, length: bench_length, width: 600 }
+  strip = Outline { x: 0, y: 0, length: 1250, width: 120 }
+  var plan = Plan(Van {
+    length: 3000,
+    width: 1800,
+    platform: Platform { outline: Outline { ..outline, y: 1200 }, height: 380 },
+    fixtures: [
+      Fixture { kind: :seat, name: "Bench", outline, height: 380 },
+      Fixture { kind: :backrest, name: "", outline: strip, height: 280 },
+    ],
+  })
+
+  plan.add_locker(Locker { name: "", length: 3000, width: 1000, height: 500 })
+  add(edit plan, "Seat", (bench_length, 600, 120), day: :in_use(Spot { x: 0, y: 0 }))
+  add(edit plan, "Back", (back_length, 300, 120), day: :in_use(Spot { x: 0, y: 0, lie: standing }))
+  plan
+}
+
+pub fn add(
+  edit plan: Plan,
+  name: Str,
+  size: (Length, Length, Length),
+  day: Place = :stowed(0),
+  night: Place = :stowed(0),
+) {
+  letter = plan.free_letter() else panic("there's no letter left")
+  (length, width, thickness) = size
+  plan.put(Cushion { letter, name, size: Dimensions { length, width, thickness }, day, night })
+}
+
 // Any plan at all, for a test to generate. `stet test --js` can't generate a Plan itself, because
 // of that type's claims.
 pub data AnyPlan {

@@ -1,5 +1,5 @@
 import ./examples { Example }
-import ./helpers { AnyPlan, dinette_at, move, one_mattress, resize, standing, stow }
+import ./helpers { AnyPlan, dinette_at, move, one_bench, one_mattress, resize, standing, stow }
 import ./geometry { Rect }
 import ./measures { Outline }
 import ./van { Fixture }
@@ -128,6 +128,21 @@ test "a back cushion that only catches the edge of the seat cushion isn't taken 
 
   resize(edit plan, 2, :thickness, each(121, 140))
   expect said(plan, :day) == ["Right back (C) would topple off the edge that it stands on."]
+}
+
+fn titles(plan: Plan, time: Time) -> List<Text> { Review(plan, time).checks.map(it => it.title) }
+
+test "a back cushion may stick out past its bench by the gap limit and no more" {
+  expect titles(one_bench(1250, back_length: 1260), :day) == ["The seats are comfortable"]
+  expect titles(one_bench(1250, back_length: 1261), :day) == ["The seats need work"]
+
+  plan = one_bench(1250, back_length: 1800)
+  expect said(plan, :day) == ["Back (B) sticks out 55 cm, where there's no seat or backrest."]
+  expect Review(plan, :day).marks() == [Mark { kind: :misfit, rect: Rect.at(1250, 0, 550, 120) }]
+}
+
+test "a back cushion may be longer than its backrest, if it's over the bench all the way" {
+  expect titles(one_bench(1900, back_length: 1800), :day) == ["The seats are comfortable"]
 }
 
 test "a cushion that's too long for its locker is named" {
