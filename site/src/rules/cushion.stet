@@ -68,6 +68,11 @@ pub fn Lie.side_along(self, axis: Axis) -> Side {
   if (axis is :x) != @is_turned { @pose.along } else { @pose.across }
 }
 
+// The way that a standing cushion's face runs, even if it's thicker than it's long.
+pub fn Lie.face_axis(self) -> Axis {
+  if @side_along(:x) is :thickness { :y } else { :x }
+}
+
 pub fn Lie.extent(self, size: Dimensions) -> Extent {
   claim is_same_block(result, size)
   claim if @pose is :flat { result.z == size.thickness }

@@ -70,8 +70,20 @@ spec fn is_balanced(rect: Rect, bases: [Rect]) -> Bool {
   }
 }
 
+// Whether a stretch of a standing cushion's face that starts here, and is just longer than the gap
+// limit, is over no seat and in no backrest.
+pub spec fn sticks_out_from(plan: Plan, piece: Piece, at: Int) -> Bool {
+  (rect, along, limit) = (piece.rect(), piece.spot.lie.face_axis(), plan.limits.gap)
+  rect.start(along) <= at and at + limit < rect.end(along) and every it in plan.van.fixtures {
+    it.kind is :cupboard
+      or not it.rect().overlaps(rect)
+      or it.rect().end(along) <= at
+      or at + limit < it.rect().start(along)
+  }
+}
+
 // Whether a cushion is within the walls and clear of the cupboards, and is held up if it's flat, or
-// else is steady, has a backrest to lean on and is off the bed at night.
+// else is steady, has a backrest to lean on, doesn't stick out and is off the bed at night.
 pub spec fn is_in_place(plan: Plan, time: Time, piece: Piece) -> Bool {
   opaque
 
@@ -88,6 +100,7 @@ pub spec fn is_in_place(plan: Plan, time: Time, piece: Piece) -> Bool {
       van.has_in(:backrest, rect)
         and not (time is :night and van.bed().overlaps(rect))
         and is_steady(plan, time, rect)
+        and every at: Int { not sticks_out_from(plan, piece, at) }
     }
 }
 

@@ -4,9 +4,11 @@ import ./comfort
 import ./cushion { Time }
 import ./day_review
 import ./finding { Check, Finding, Mark, Verdict }
+import ./fit
+import ./geometry { Axis }
 import ./night_review
 import ./packing { Outcome, all_fit }
-import ./plan { Plan }
+import ./plan { Piece, Plan }
 import ./wording { listed, title_of }
 
 pub data Review { checks: List<Check>, packings: List<Outcome> }
@@ -127,4 +129,25 @@ pub proof fn is_safe_to_order(plan: Plan, time: Time) {
         and packing.is_packed(solids, plan.stowed(time, at), locker.room())
     }
   }
+}
+
+// Nor does anyone find a back cushion jutting into the aisle. Take any stretch of its face that's
+// longer than the gap limit, and a seat or a backrest reaches it.
+pub proof fn keeps_the_aisle_clear(
+  plan: Plan,
+  time: Time,
+  back: Piece,
+  along: Axis,
+  from: Int,
+  to: Int,
+) {
+  require warning(plan) is none and plan.in_use(time).has(back) and not back.is_flat()
+  require back.spot.lie.side_along(along) is not :thickness
+  require back.rect().start(along) <= from and to <= back.rect().end(along)
+  require to - from > plan.limits.gap
+
+  spec stretch = back.rect().spanning(along, from, to)
+  claim plan.van.has_in(:seat, stretch) or plan.van.has_in(:backrest, stretch)
+
+  prove not fit.sticks_out_from(plan, back, from)
 }
