@@ -21,9 +21,9 @@ The brief doesn't settle these. In the first four, a plan can be called ready an
 3. **Should a locker have a place in the van?** It has only a size, so the dinette's first step
    fetches from under a bench that still has its cushions on. With a place, the steps could lift
    them, and the size of its opening could be checked.
-4. **How strict should backrests be?** A back cushion can stick out 55 cm past the end of a 125 cm
-   bench, and one that's 5 cm high fills a backrest if it stands across it. A seat with no backrest
-   can be any depth above the least. Each could fail, but so then would some corners and day beds.
+4. **How strict should backrests be?** A back cushion that's 5 cm high fills a backrest if it stands
+   across it. A seat with no backrest can be any depth above the least. Each could fail, but so then
+   would some corners and day beds.
 5. **Should boards that lie on top of a bench be drawn separately?** They have to be counted in the
    bench's height, so that seat is judged higher by day than it is.
 6. **Is a better search for storage worth a slower page?** Mixed cushions in two piles, with no
@@ -76,9 +76,9 @@ It's also proved that:
   ready" is given, and heads the copied order, just when the bed, the storage in either view, the
   seats or a sleeper fails a check. The words of each finding are only tested.
 - **A cushion is found out of place just when it is.** That means that it overlaps another, goes
-  through a wall or a cupboard, lies flat and isn't held up, or stands where it would topple, away
-  from any backrest or on the bed at night. Which of those is named, and the area that's marked, are
-  only tested.
+  through a wall or a cupboard, lies flat and isn't held up, or stands where it would topple or
+  stick out, away from any backrest or on the bed at night. Which of those is named, the area that's
+  marked and how far it's said to stick out are only tested.
 - **The seats are called comfortable just when they follow the rule below,** at every point of each
   seat and along each backrest. rules/comfort.stet states it in full. Which of several backrests is
   a seat's own is only tested.
@@ -130,6 +130,9 @@ The brief left these open.
 - A standing cushion stands on any flat ones under it, or else on any benches, or else on the floor.
   It would topple if they're all to one side of its middle. Otherwise cushions in use aren't
   stacked, so cutting a backrest lengthways leaves its second half to be placed.
+- A standing cushion sticks out, by day or by night, if a stretch of its face that's longer than the
+  gap limit is over no seat and in no backrest. It's enough for part of its thickness to be over
+  one. Each such stretch is a finding of its own.
 - Stowed foam isn't squeezed or folded, and a locker's opening is as large as its inside.
 - Hips are 36 × 30 cm, centred 48% of the way from the crown to the feet. A join under them is a
   check of its own, and doesn't stop the bed from passing.

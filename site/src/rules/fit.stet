@@ -12,6 +12,7 @@ pub type Fault =
   | unsupported
   | no_backrest
   | stands_on_bed
+  | sticks_out(by: Int)
   | would_topple
 
 // `area` is the part of the cushion that's at fault.
@@ -165,30 +166,46 @@ fn collisions(pieces: [Piece]) -> List<Misfit> {
 fn out_of_place(plan: Plan, time: Time, piece: Piece) -> List<Misfit> {
   claim result.is_empty() == is_in_place(plan, time, piece)
 
-  (fault, area) = first_fault(plan, time, piece) else return []
-  [Misfit { letter: piece.cushion.letter, fault, area }]
+  first_fault(plan, time, piece)
+    .map(((fault, area)) => Misfit { letter: piece.cushion.letter, fault, area })
 }
 
-fn first_fault(plan: Plan, time: Time, piece: Piece) -> (Fault, Rect)? {
-  claim (result is none) == is_in_place(plan, time, piece)
+// A cushion may stick out in several places, and then its fault is given for each.
+fn first_fault(plan: Plan, time: Time, piece: Piece) -> List<(Fault, Rect)> {
+  claim result.is_empty() == is_in_place(plan, time, piece)
 
   (van, rect) = (plan.van, piece.rect())
-  if not van.floor().contains(rect) { return (:through_wall, rect) }
+  if not van.floor().contains(rect) { return [(:through_wall, rect)] }
   if van.rects_of(:cupboard).first_where(it => it.overlaps(rect)) is some(cupboard) {
-    return (:in_cupboard, rect.meet(cupboard))
+    return [(:in_cupboard, rect.meet(cupboard))]
   }
 
   if piece.is_flat() {
     var supports = van.rects_of(:seat)
     if time is :night { supports.push(van.bed()) }
-    if not supports.any(it => it.overlaps(rect)) { return (:unsupported, rect) }
-    return (:unsupported, try gaps.find(rect, supports, plan.limits.gap).first())
+    if not supports.any(it => it.overlaps(rect)) { return [(:unsupported, rect)] }
+    overhang = gaps.find(rect, supports, plan.limits.gap).first() else return []
+    return [(:unsupported, overhang)]
   }
 
-  if time is :night and van.bed().overlaps(rect) { return (:stands_on_bed, rect.meet(van.bed())) }
-  if not van.rects_of(:backrest).any(it => it.overlaps(rect)) { return (:no_backrest, rect) }
-  if would_topple(plan, time, rect) { return (:would_topple, rect) }
-  none
+  if time is :night and van.bed().overlaps(rect) { return [(:stands_on_bed, rect.meet(van.bed()))] }
+  if not van.rects_of(:backrest).any(it => it.overlaps(rect)) { return [(:no_backrest, rect)] }
+
+  along = piece.spot.lie.face_axis()
+  jutting = parts_sticking_out(plan, piece)
+  if not jutting.is_empty() {
+    return jutting.map(part => (:sticks_out(part.span(along)), part))
+  }
+
+  if would_topple(plan, time, rect) { return [(:would_topple, rect)] }
+  []
+}
+
+fn parts_sticking_out(plan: Plan, piece: Piece) -> List<Rect> {
+  claim result.is_empty() == every at: Int { not sticks_out_from(plan, piece, at) }
+
+  holders = plan.van.fixtures.filter(it => it.kind is :seat | :backrest).map(it => it.rect())
+  gaps.find_along(piece.rect(), piece.spot.lie.face_axis(), holders, plan.limits.gap)
 }
 
 fn would_topple(plan: Plan, time: Time, rect: Rect) -> Bool {

@@ -1,5 +1,8 @@
+import ./cushion { Lie, Place, Spot }
 import ./examples { Example }
-import ./helpers { move, resize, standing }
+import ./helpers { add, move, one_bench, resize, standing }
+import ./measures { Outline }
+import ./van { Fixture }
 
 test "the examples' cushions are all where they could be" {
   plan = each(Example.old_cushions, Example.dinette, Example.empty).plan()
@@ -64,4 +67,66 @@ test "a back cushion is steady across the slot between two seat cushions" {
   resize(edit plan, 1, :length, 945)
   move(edit plan, :day, 1, 1655, 0)
   expect misfits(plan, :day).is_empty()
+}
+
+test "a back cushion that's left standing at night can't stick out then either" {
+  var plan = one_bench(1250, back_length: 1800)
+  move(edit plan, :night, 1, 0, 0, lie: standing)
+  expect misfits(plan, :night)
+    == [Misfit { letter: 1, fault: :sticks_out(550), area: Rect.at(1250, 0, 550, 120) }]
+}
+
+test "a back cushion is said to stick out even if that would topple it too" {
+  expect misfits(one_bench(1250, back_length: 2600), :day).map(it => it.fault)
+    == [:sticks_out(1350)]
+}
+
+type Near = Int where 0 <= it <= 60
+type Short = Int where 10 <= it <= 60
+type Limit = Int where 0 <= it <= 12
+
+// The stretches of a face that are bare for longer than the limit, found a millimetre at a time.
+fn bare_stretches(plan: Plan, rect: Rect, along: Axis) -> List<Rect> {
+  var stretches = List<Rect>(), start = rect.start(along)
+  for at in rect.start(along)..=rect.end(along) {
+    slice = rect.spanning(along, at, at + 1)
+    if at == rect.end(along) or plan.van.fixtures.any(it => it.rect().overlaps(slice)) {
+      if at - start > plan.limits.gap { stretches.push(rect.spanning(along, start, at)) }
+      start = at + 1
+    }
+  }
+
+  stretches
+}
+
+test "each part that sticks out is marked and measured along the face, whichever way it stands" (
+  fittings: List<(Bool, Near, Near, Short, Short)>,
+  anchor: (Near, Near),
+  size: (Short, Short, Short),
+  gap: Limit,
+) {
+  var plan = Example.empty.plan()
+  plan.limits.gap = gap
+  (is_on_end, is_turned) = (each(false, true), each(false, true))
+  lie = Lie { pose: if is_on_end { :on_end } else { :on_edge }, is_turned }
+  place = Place.in_use(Spot { x: 10, y: 10, lie })
+  add(edit plan, "", (2 * size.0, 2 * size.1, size.2), day: place, night: place)
+  rect = plan.in_use(:day)[0].rect()
+
+  // One backrest always touches the cushion, or its first fault would be that it has none.
+  touching = Rect.at(1 + anchor.0 % rect.length(), 1 + anchor.1 % rect.width(), 10, 10)
+  plan.van.fixtures = [
+    Fixture { kind: :backrest, name: "", outline: Outline.nearest(touching), height: 280 },
+  ]
+  for (is_seat, x, y, length, width) in fittings.first_items(3) {
+    kind: van.Kind = if is_seat { :seat } else { :backrest }
+    outline = Outline { x, y, length, width }
+    plan.van.fixtures.push(Fixture { kind, name: "", outline, height: 380 })
+  }
+
+  along: Axis = if is_on_end == is_turned { :x } else { :y }
+  found = misfits(plan, :day).filter(it => it.fault is not :would_topple)
+  expect found.sorted_by(it => it.area.start(along))
+    == bare_stretches(plan, rect, along)
+      .map(area => Misfit { letter: 0, fault: :sticks_out(area.span(along)), area })
 }

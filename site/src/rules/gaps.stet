@@ -54,6 +54,29 @@ pub fn find(area: Rect, over: [Rect], limit: Size) -> List<Rect> {
   found
 }
 
+// Returns the stretches of a strip, longer than the limit, that no cover reaches at all. A cover
+// needn't be as broad as the strip.
+pub fn find_along(strip: Rect, along: Axis, over: [Rect], limit: Size) -> List<Rect> {
+  claim result.is_empty() == every at: Int { not is_bare_from(at, strip, along, over, limit) }
+
+  across = along.other()
+  lanes = over.filter(it => it.overlaps(strip)).map(it => it.spanning(across, 0, limit + 1))
+  lane = strip.spanning(across, 0, limit + 1)
+  prove every at: Int {
+    (x, y) = if along is :x { (at, 0) } else { (0, at) }
+    is_bare_from(at, strip, along, over, limit) == drops_through(x, y, lane, lanes, limit)
+  }
+
+  find(lane, lanes, limit).map(gap => gap.spanning(across, strip.start(across), strip.end(across)))
+}
+
+// Whether no cover reaches a stretch that starts here, and is just longer than the limit.
+pub spec fn is_bare_from(at: Int, strip: Rect, along: Axis, over: [Rect], limit: Int) -> Bool {
+  strip.start(along) <= at and at + limit < strip.end(along) and every cover in over {
+    not cover.overlaps(strip) or cover.end(along) <= at or at + limit < cover.start(along)
+  }
+}
+
 // Pushes two edges of a bare patch out, until each meets a cover or the edge of the area.
 fn widen(patch: Rect, axis: Axis, area: Rect, over: [Rect]) -> Rect {
   var start = area.start(axis), end = area.end(axis)

@@ -1,5 +1,6 @@
 import ./examples { Example }
-import ./helpers { dinette_at, resize }
+import ./helpers { dinette_at, move, one_bench, resize }
+import ./measures { Outline }
 import ./van { Locker }
 
 fn labels(plan: Plan, time: Time) -> List<Text> {
@@ -11,6 +12,13 @@ test "a cushion isn't lengthened if it would no longer fit its locker" {
   expect labels(plan, :night)[0] == "Make Infill (E) 60 cm long"
   plan.set_locker(0, Locker { ..plan.lockers[0], length: 590 })
   expect labels(plan, :night)[0] == "Make Left back (D) 142 cm long"
+}
+
+test "a back cushion isn't lengthened to fill the bed if it would then stick out" {
+  var plan = one_bench(1250, back_length: 1250)
+  plan.van.platform.outline = Outline { x: 0, y: 1200, length: 1800, width: 300 }
+  move(edit plan, :night, 1, 0, 1200)
+  expect labels(plan, :night) == ["Add a cushion of 55 × 30 × 12 cm"]
 }
 
 test "a gap that no neighbour can close gets a cushion of its own" {

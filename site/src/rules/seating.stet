@@ -246,12 +246,8 @@ pub fn top_by_day(plan: Plan, piece: Piece) -> Int {
 fn gaps_along(plan: Plan, strip: Rect) -> List<Rect> {
   claim result.is_empty() == comfort.is_filled(plan, strip)
 
-  (across, limit) = (strip.long_axis().other(), plan.limits.gap)
-  lanes = plan.in_use(:day)
-    .filter(it => not it.is_flat() and it.rect().overlaps(strip))
-    .map(it => it.rect().spanning(across, 0, limit + 1))
-  gaps.find(strip.spanning(across, 0, limit + 1), lanes, limit)
-    .map(gap => gap.spanning(across, strip.start(across), strip.end(across)))
+  backs = plan.in_use(:day).filter(it => not it.is_flat()).map(it => it.rect())
+  gaps.find_along(strip, strip.long_axis(), backs, plan.limits.gap)
 }
 
 // The room that a cushion takes. It rests on the highest thing under it, and `has_boards` says

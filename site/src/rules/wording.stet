@@ -45,6 +45,7 @@ pub fn misfit_finding(plan: Plan, misfit: Misfit) -> Finding {
     :unsupported => "has nothing under {size_of(misfit.area)} of it"
     :no_backrest => "is standing where there's no backrest"
     :stands_on_bed => "is still standing on the bed"
+    :sticks_out(by) => "sticks out {cm(by)} cm, where there's no seat or backrest"
     :would_topple => "would topple off the edge that it stands on"
   }
 
