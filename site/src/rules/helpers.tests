@@ -56,6 +56,27 @@ pub fn one_mattress(bench_width: Length, bench: Length, platform: Length) -> Pla
   plan
 }
 
+// Two benches of 190 × 60 cm with their cushions A and B, and the infill C over the aisle at night.
+pub fn across_the_aisle(platform: Length, infill: Length) -> Plan {
+  bench = Outline { x: 0, y: 0, length: 1900, width: 600 }
+  var plan = Plan(Van {
+    length: 2600,
+    width: 1800,
+    platform: Platform { outline: Outline { ..bench, width: 1800 }, height: platform },
+    fixtures: [bench, Outline { ..bench, y: 1200 }]
+      .map(outline => Fixture { kind: :seat, name: "", outline, height: 380 }),
+  })
+
+  plan.add_locker(Locker { name: "", length: 2000, width: 700, height: 300 })
+  for it in copy plan.van.fixtures {
+    place = Place.in_use(Spot { x: 0, y: it.outline.y })
+    add(edit plan, "Seat", (1900, 600, 120), day: place, night: place)
+  }
+
+  add(edit plan, "Infill", (1900, 600, infill), night: :in_use(Spot { x: 0, y: 600 }))
+  plan
+}
+
 // A bench that's 60 cm deep, with 125 cm of backrest. Its seat cushion is A, and its back cushion B
 // stands on that from the front end. The bed is elsewhere, and both are stowed at night.
 pub fn one_bench(bench_length: Length, back_length: Length) -> Plan {

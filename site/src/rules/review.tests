@@ -1,5 +1,7 @@
 import ./examples { Example }
-import ./helpers { AnyPlan, dinette_at, move, one_bench, one_mattress, resize, standing, stow }
+import ./helpers {
+  AnyPlan, across_the_aisle, add, dinette_at, move, one_bench, one_mattress, resize, standing, stow,
+}
 import ./geometry { Rect }
 import ./measures { Outline }
 import ./van { Fixture }
@@ -143,6 +145,22 @@ test "a back cushion may stick out past its bench by the gap limit and no more" 
 
 test "a back cushion may be longer than its backrest, if it's over the bench all the way" {
   expect titles(one_bench(1900, back_length: 1800), :day) == ["The seats are comfortable"]
+}
+
+test "a level bed doesn't pass with too little foam over a high table" {
+  plan = across_the_aisle(platform: 490, infill: 10)
+  expect faults(plan) == ["the bed doesn't pass"]
+  expect said(plan, :night) == ["Infill (C) is only 1 cm thick, and you want at least 8."]
+  expect Review(plan, :night).marks() == [Mark { kind: :misfit, rect: Rect.at(0, 600, 1900, 600) }]
+  expect said(across_the_aisle(platform: 421, infill: 79), :night)
+    == ["Infill (C) is only 7.9 cm thick, and you want at least 8."]
+}
+
+test "the bed passes with exactly the least foam, however thin a stowed cushion is" {
+  var plan = across_the_aisle(platform: 420, infill: 80)
+  expect faults(plan).is_empty()
+  add(edit plan, "Spare", (500, 500, 10))
+  expect faults(plan).is_empty()
 }
 
 test "a cushion that's too long for its locker is named" {
