@@ -75,10 +75,20 @@ pub spec fn is_nowhere_below(plan: Plan, floor: Int) -> Bool {
   }
 }
 
+// Whether each cushion that lies on any part of the bed has the least foam, or more.
+pub spec fn is_thick_enough(plan: Plan) -> Bool {
+  every piece in plan.in_use(:night) {
+    if piece.is_flat() and piece.rect().overlaps(plan.van.bed()) {
+      piece.cushion.size.thickness >= plan.limits.least_foam
+    }
+  }
+}
+
 pub fn passes(plan: Plan) -> Bool {
   claim result
     == (has_no_gap(plan)
       and is_level(plan)
+      and is_thick_enough(plan)
       and is_wide_enough(plan)
       and fit.all_in_place(plan, :night))
 

@@ -63,8 +63,12 @@ pub fn across_the_aisle(platform: Length, infill: Length) -> Plan {
     length: 2600,
     width: 1800,
     platform: Platform { outline: Outline { ..bench, width: 1800 }, height: platform },
-    fixtures: [bench, Outline { ..bench, y: 1200 }]
-      .map(outline => Fixture { kind: :seat, name: "", outline, height: 380 }),
+    fixtures: [bench, Outline { ..bench, y: 1200 }].map(outline => Fixture {
+      kind: :seat,
+      name: "",
+      outline,
+      height: 380,
+    }),
   })
 
   plan.add_locker(Locker { name: "", length: 2000, width: 700, height: 300 })

@@ -5,7 +5,7 @@ import ./cushion { Time }
 import ./day_review
 import ./finding { Check, Finding, Mark, Verdict }
 import ./fit
-import ./geometry { Axis }
+import ./geometry { Axis, Point }
 import ./night_review
 import ./packing { Outcome, all_fit }
 import ./plan { Piece, Plan }
@@ -129,6 +129,13 @@ pub proof fn is_safe_to_order(plan: Plan, time: Time) {
         and packing.is_packed(solids, plan.stowed(time, at), locker.room())
     }
   }
+}
+
+// Nor does anyone feel the boards through thin foam, wherever on the bed they lie.
+pub proof fn has_foam_to_lie_on(plan: Plan, piece: Piece, at: Point) {
+  require warning(plan) is none and plan.in_use(:night).has(piece)
+  require plan.van.bed().has(at.x, at.y) and piece.rect().has(at.x, at.y)
+  claim piece.extent().z >= plan.limits.least_foam
 }
 
 // Nor does anyone find a back cushion jutting into the aisle. Take any stretch of its face that's
