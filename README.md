@@ -12,26 +12,24 @@ It's written in Stet, whose pages are experimental, and it has only been tried i
 
 ## Questions for the owner
 
-The brief doesn't settle these. In the first four, a plan can be called ready and still disappoint.
+The brief doesn't settle these. In the first three, a plan can be called ready and still disappoint.
 
-1. **Should the bed have a least thickness?** Only the seats do, so a level bed passes with 1 cm of
-   foam over a high table. The seats' limit could apply to it too.
-2. **Should a plan be ready with no seats, no sleepers, or two sleepers in one place?** The first
+1. **Should a plan be ready with no seats, no sleepers, or two sleepers in one place?** The first
    two are shown as not checked, and the third passes. Each could fail instead.
-3. **Should a locker have a place in the van?** It has only a size, so the dinette's first step
+2. **Should a locker have a place in the van?** It has only a size, so the dinette's first step
    fetches from under a bench that still has its cushions on. With a place, the steps could lift
    them, and the size of its opening could be checked.
-4. **How strict should backrests be?** A back cushion that's 5 cm high fills a backrest if it stands
+3. **How strict should backrests be?** A back cushion that's 5 cm high fills a backrest if it stands
    across it. A seat with no backrest can be any depth above the least. Each could fail, but so then
    would some corners and day beds.
-5. **Should boards that lie on top of a bench be drawn separately?** They have to be counted in the
+4. **Should boards that lie on top of a bench be drawn separately?** They have to be counted in the
    bench's height, so that seat is judged higher by day than it is.
-6. **Is a better search for storage worth a slower page?** Mixed cushions in two piles, with no
+5. **Is a better search for storage worth a slower page?** Mixed cushions in two piles, with no
    height to spare, are said not to fit in up to a tenth of trials. One such load is 53 × 30 × 11,
    56 × 33 × 9 and 49 × 36 × 10 cm, in a locker of 120 × 40 × 19 cm.
-7. **May a wide panel be pieced across its length?** Its seams always run the long way, so a
+6. **May a wide panel be pieced across its length?** Its seams always run the long way, so a
    mattress of 190 × 140 × 10 cm takes 7.8 m of a 140 cm roll, where about 6 m would do.
-8. **Should back cushions stack?** They don't, so a back that's made in two tiers can't pass.
+7. **Should back cushions stack?** They don't, so a back that's made in two tiers can't pass.
 
 ## Using it
 
@@ -58,11 +56,11 @@ with the code, such as those for a rectangle's middle and its long way.
   cushion is either in use once or in exactly one locker, and has the same three measures whichever
   way up it lies. A file that breaks this is refused, by a check as it's read. A test reads both
   views back for generated plans.
-- **The bed passes only with no gap or height difference beyond the limits.** That's proved for
-  every point of the platform, with each cushion's top measured from the bench or the boards that
-  are under it. So is the converse: a bed within the limits passes, unless a cushion is out of place
-  or the platform is no wider than the gap limit. A bare platform never passes. The size and place
-  that are shown for each gap and step are only tested.
+- **The bed passes only with no gap or height difference beyond the limits, and no foam under the
+  least.** That's proved for every point of the platform, with each cushion's top measured from the
+  bench or the boards that are under it. So is the converse: a bed within the limits passes, unless
+  a cushion is out of place or the platform is no wider than the gap limit. A bare platform never
+  passes. The size and place that are shown for each gap, step and thin cushion are only tested.
 - **Stowed cushions must fit their storage.** A search proposes a packing, and it's checked on every
   call. It's proved that one which passes has each cushion at full size, inside the walls and clear
   of the others. That the search finds a packing is only tested, for any cushions in one pile and
@@ -123,6 +121,8 @@ The brief left these open.
 - A gap is a bare place that's wider than the limit in both directions. A cushion may overhang by
   the same amount, so one that's no wider than the limit only has to rest on something at one point.
   The height difference is between the mattress's highest and lowest points.
+- "Least foam" is one limit, for the seats and for each cushion that lies on any part of the bed.
+  Exactly the limit passes. The page doesn't offer to level the bed by cutting foam to less.
 - Where the bed lies over a bench, its base is that bench's top, whether that's higher or lower than
   the platform. Where benches overlap, the highest counts. The platform's height applies only to the
   rest of the bed, so a bed that's wholly on benches has no platform to set up. Boards that are laid

@@ -46,6 +46,19 @@ test "the checks follow the chosen limits" {
   expect findings(tab, "day") == ["Right bench is 48 cm deep, and you want 49 to 58."]
 }
 
+test "one limit for foam is shown, and holds for both the seats and the bed" {
+  tab = open_tab("/")
+  expect tab.is_visible("For both the seats and the bed")
+  enter(tab, "Least foam", "10.1")
+  expect findings(tab, "day").is_empty()
+  expect findings(tab, "night")[2]
+    == "Left back (D) is only 10 cm thick, and you want at least 10.1."
+  expect drawn_at(tab, ".night .mark.misfit") == "1300 900 1300 300"
+  enter(tab, "Least foam", "12.1")
+  expect findings(tab, "day")[0]
+    == "Right bench has only 12 cm of foam, and you want at least 12.1."
+}
+
 test "a cushion is divided in both views, and Undo and Redo follow" {
   tab = open_tab("/")
   tab.focus("Right back (C) by night")

@@ -1,4 +1,4 @@
-// Whether the cushions make a bed: one with no gap, and no step, beyond the chosen limits.
+// Whether the cushions make a bed: one with no gap, step or thin foam beyond the chosen limits.
 import ./benches { Level }
 import ./cushion { Letter }
 import ./fit
@@ -102,6 +102,7 @@ pub fn passes(plan: Plan) -> Bool {
   is_wide_enough(plan)
     and find_gaps(plan).is_empty()
     and height_difference(plan) <= plan.limits.step
+    and thin_cushions(plan).is_empty()
     and fit.misfits(plan, :night).is_empty()
 }
 
@@ -160,6 +161,14 @@ pub fn find_gaps(plan: Plan) -> List<Rect> {
   claim result.is_empty() == has_no_gap(plan)
 
   gaps.find(plan.van.bed(), mattress(plan).map(piece => piece.rect()), plan.limits.gap)
+}
+
+pub fn thin_cushions(plan: Plan) -> List<Piece> {
+  claim result.is_empty() == is_thick_enough(plan)
+
+  mattress(plan).filter(
+    it => it.rect().overlaps(plan.van.bed()) and it.cushion.size.thickness < plan.limits.least_foam
+  )
 }
 
 // How far the mattress's highest point is above its lowest.

@@ -1,5 +1,6 @@
+import ./cushion { Spot }
 import ./examples { Example }
-import ./helpers { move, resize, stow }
+import ./helpers { add, move, resize, stow }
 
 test "the old cushions leave a gap and a step, and pass only once both are mended" {
   var plan = Example.old_cushions.plan()
@@ -63,4 +64,12 @@ test "a platform that's narrower than the gap limit isn't a bed either" {
   var plan = Example.empty.plan()
   plan.van.platform.outline.width = 10
   expect not passes(plan)
+}
+
+test "a thin cushion counts if a millimetre of it is on the bed, and not if it's beside it" {
+  var plan = Example.dinette.plan()
+  add(edit plan, "Mat", (400, 300, 10), night: :in_use(Spot { x: 700, y: 1250 }))
+  expect thin_cushions(plan).is_empty()
+  plan.van.platform.outline.width = 1251
+  expect thin_cushions(plan).map(it => it.cushion.name) == ["Mat"]
 }

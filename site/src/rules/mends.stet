@@ -122,7 +122,8 @@ fn infills(plan: Plan, time: Time, gap: Rect) -> List<Mend> {
   [putting("Add a cushion of {infill.size.text()}", [infill])]
 }
 
-// Brings each cushion's top to the height that most of the mattress is at.
+// Brings each cushion's top to the height that most of the mattress is at, unless that would leave
+// one with too little foam.
 fn levellings(plan: Plan) -> List<Mend> {
   patches = bed.surface(plan)
   usual = night_review.usual_height(patches) else return []
@@ -132,6 +133,7 @@ fn levellings(plan: Plan) -> List<Mend> {
     edits.resized(plan, cushion, cushion.size.resized(:thickness, thickness))
   })
 
+  if changed.any(it => it.size.thickness < plan.limits.least_foam) { return [] }
   changes = changed.map(it => "{it.title()} {cm(it.size.thickness)} cm thick")
   [putting("Make {listed(changes)}", changed)]
 }

@@ -1,5 +1,5 @@
 import ./examples { Example }
-import ./helpers { dinette_at, move, one_bench, resize }
+import ./helpers { across_the_aisle, dinette_at, move, one_bench, resize }
 import ./measures { Outline }
 import ./van { Locker }
 
@@ -38,9 +38,10 @@ test "the bed isn't levelled at the cost of a seat" {
 test "the bed isn't levelled at the cost of the storage, even if that mends a seat too" {
   var plan = dinette_at(platform: 370)
   resize(edit plan, 1, :thickness, 40)
-  expect labels(plan, :night) == ["Make Rear seat (B) 13 cm thick and Infill (E) 13 cm thick"]
+  expect labels(plan, :night)
+    == ["Make Rear seat (B) 13 cm thick and Infill (E) 13 cm thick", "none"]
   plan.set_locker(0, Locker { ..plan.lockers[0], height: 120 })
-  expect labels(plan, :night) == ["none"]
+  expect labels(plan, :night) == ["none", "none"]
 }
 
 test "foam is recut for a table or a bench that's too high or too low" {
@@ -50,6 +51,13 @@ test "foam is recut for a table or a bench that's too high or too low" {
     == ["Make Rear seat (B) 9 cm thick and Infill (E) 9 cm thick"]
   expect labels(dinette_at(front: 360), :night) == ["Make Front seat (A) 14 cm thick"]
   expect labels(dinette_at(front: 400), :night) == ["Make Front seat (A) 10 cm thick"]
+}
+
+test "the bed isn't levelled by cutting foam to less than the least" {
+  expect labels(across_the_aisle(platform: 420, infill: 120), :night)
+    == ["Make Infill (C) 8 cm thick"]
+  expect labels(across_the_aisle(platform: 421, infill: 120), :night) == ["none"]
+  expect labels(across_the_aisle(platform: 450, infill: 70), :night) == ["none", "none"]
 }
 
 test "a sleeper isn't moved on top of another" {

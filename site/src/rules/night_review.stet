@@ -5,7 +5,7 @@ import ./finding { Check, Finding, Mark, verdict_of }
 import ./fit
 import ./hips
 import ./measures { cm }
-import ./plan { Plan }
+import ./plan { Piece, Plan }
 import ./wording { gap_finding, listed, misfit_finding, size_of, title_of }
 
 pub fn check_bed(plan: Plan) -> Check {
@@ -20,6 +20,7 @@ pub fn check_bed(plan: Plan) -> Check {
 
   var findings = bed.find_gaps(plan).map(gap => gap_finding(gap, "in the bed"))
   if bed.height_difference(plan) > plan.limits.step { findings.push(step_finding(plan)) }
+  findings += bed.thin_cushions(plan).map(it => thin_finding(plan, it))
   findings += fit.misfits(plan, :night).map(it => misfit_finding(plan, it))
   if not bed.is_wide_enough(plan) {
     findings.push(Finding { text: "The platform is too small to sleep on." })
@@ -58,6 +59,14 @@ fn step_finding(plan: Plan) -> Finding {
 
   text = "The top is uneven by {cm(bed.height_difference(plan))} cm: {listed(phrases)}."
   Finding { text, marks, subject: :step }
+}
+
+fn thin_finding(plan: Plan, piece: Piece) -> Finding {
+  (cushion, least) = (piece.cushion, plan.limits.least_foam)
+  Finding {
+    text: "{cushion.title()} is only {cm(cushion.size.thickness)} cm thick, and you want at least {cm(least)}.",
+    marks: [Mark { kind: :misfit, rect: piece.rect() }],
+  }
 }
 
 // Whether someone is wholly on the bed, with a cushion under their hips and no join there.

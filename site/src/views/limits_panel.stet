@@ -26,6 +26,16 @@ pub view LimitsPanel() {
       />
     </div>
   </div>
+  <div class="group">
+    <h3>"For both the seats and the bed"</h3>
+    <div class="fields">
+      <LengthField
+        label="Least foam"
+        mm={limits.least_foam}
+        on.change={session.change(it => it.limits.least_foam = value)}
+      />
+    </div>
+  </div>
   <details class="group">
     <summary>"Your limits for the seats"</summary>
     <div class="fields">
@@ -56,11 +66,6 @@ pub view LimitsPanel() {
         least={limits.least_height}
         most={longest}
         on.change={session.change(it => it.limits.most_height = value)}
-      />
-      <LengthField
-        label="Least foam"
-        mm={limits.least_foam}
-        on.change={session.change(it => it.limits.least_foam = value)}
       />
     </div>
   </details>
