@@ -1,5 +1,7 @@
+import json
 import test_tabs { css }
 import ./page_helpers { drag, drawn_at, enter, findings, line_at, open_laptop }
+import ./rules/examples { Example }
 
 with test_tabs
 
@@ -38,4 +40,21 @@ test "sleepers are added, turned and deleted" {
   expect tab.is_visible("Hips aren't checked")
   tab.click("Add a sleeper")
   expect tab.value("Name") == "Sleeper 1" and tab.count(css(".sleeper")) == 1
+}
+
+test "two sleepers may touch, but if they overlap the plan isn't ready, though the bed passes" {
+  tab = open_laptop()
+  tab.store(:local, "plan", json.encode(Example.dinette.plan()))
+  tab.focus("Alan on the bed")
+  enter(tab, "Spine from the side", "78")
+  tab.click("Order")
+  expect tab.count(css(".caution")) == 0
+
+  tab.click("Cushions")
+  tab.focus("Alan on the bed")
+  enter(tab, "Spine from the side", "77.9")
+  expect tab.texts(css(".night .check h3")) == ["The bed passes", "Someone won't sleep well"]
+  expect findings(tab, "night") == ["Alan overlaps Jean, as each takes 46 cm across the bed."]
+  tab.click("Order")
+  expect tab.is_visible("This plan isn't ready: someone won't sleep well.")
 }
