@@ -79,8 +79,23 @@ spec fn has_hips_on_one(plan: Plan, sleeper: Sleeper) -> Bool {
     and bed.mattress(plan).any(it => it.rect().overlaps(hips.zone(plan, sleeper)))
 }
 
+// Whether two bodies overlap, each being 46 cm wide from crown to feet. Touching doesn't count.
+spec fn share_a_place(a: Sleeper, b: Sleeper) -> Bool {
+  (a.across - b.across).abs() < 460
+    and a.headroom < b.headroom + b.height
+    and b.headroom < a.headroom + a.height
+}
+
+spec fn is_crowded(plan: Plan) -> Bool {
+  any later in 0..plan.sleepers.size {
+    any earlier in 0..later { share_a_place(plan.sleepers[earlier], plan.sleepers[later]) }
+  }
+}
+
 pub spec fn is_someone_ill_placed(plan: Plan) -> Bool {
-  not bed.mattress(plan).is_empty() and any it in plan.sleepers { not is_well_placed(plan, it) }
+  is_crowded(plan)
+    or (not bed.mattress(plan).is_empty()
+      and any it in plan.sleepers { not is_well_placed(plan, it) })
 }
 
 pub fn check_sleepers(plan: Plan) -> Check {

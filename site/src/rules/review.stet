@@ -6,6 +6,7 @@ import ./day_review
 import ./finding { Check, Finding, Mark, Verdict }
 import ./fit
 import ./geometry { Axis, Point }
+import ./hips
 import ./night_review
 import ./packing { Outcome, all_fit }
 import ./plan { Piece, Plan }
@@ -157,4 +158,11 @@ pub proof fn keeps_the_aisle_clear(
   claim plan.van.has_in(:seat, stretch) or plan.van.has_in(:backrest, stretch)
 
   prove not fit.sticks_out_from(plan, back, from)
+}
+
+// Nor do any two people find that they've been given the same part of the bed.
+pub proof fn has_room_for_all(plan: Plan, one: Int, other: Int, at: Point) {
+  require warning(plan) is none and 0 <= one < other < plan.sleepers.size
+  require hips.body(plan, plan.sleepers[one]).has(at.x, at.y)
+  claim not hips.body(plan, plan.sleepers[other]).has(at.x, at.y)
 }
