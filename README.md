@@ -14,8 +14,8 @@ It's written in Stet, whose pages are experimental, and it has only been tried i
 
 The brief doesn't settle these. In the first three, a plan can be called ready and still disappoint.
 
-1. **Should a plan be ready with no seats, no sleepers, or two sleepers in one place?** The first
-   two are shown as not checked, and the third passes. Each could fail instead.
+1. **Should a plan be ready with no seats or no sleepers?** They're shown as not checked. Each
+   could fail instead.
 2. **Should a locker have a place in the van?** It has only a size, so the dinette's first step
    fetches from under a bench that still has its cushions on. With a place, the steps could lift
    them, and the size of its opening could be checked.
@@ -102,6 +102,8 @@ It's also proved that:
   shows them there, with each cushion on the highest thing under it, is only tested.
 - A join is found exactly when a cushion's edge runs under a sleeper's hips, other than at the edge
   of the bed. Where the hips come is only tested.
+- The sleepers fail their check whenever two of them overlap, and never just for touching. Who is
+  named is only tested.
 - The halves of a cut cushion add up to it, and take just its place in each view, unless the cut
   would leave one standing on the other.
 - Every panel can be cut from the length of fabric that's given, with no overlap, and none is turned
@@ -136,6 +138,8 @@ The brief left these open.
 - Stowed foam isn't squeezed or folded, and a locker's opening is as large as its inside.
 - Hips are 36 × 30 cm, centred 48% of the way from the crown to the feet. A join under them is a
   check of its own, and doesn't stop the bed from passing.
+- A body is 46 cm wide from crown to feet. Two may touch, but if they overlap then someone won't
+  sleep well, even with no cushions on the bed yet. That doesn't stop the bed from passing either.
 - A seat is comfortable if it's covered and level, and within the limits for depth, height and foam,
   and its backrest is filled and high enough. The limits' first values are only rules of thumb.
   - Its height is measured from the highest bench at each point, leaving out a rim as wide as the

@@ -11,7 +11,7 @@ const hip_length = 300
 const hip_breadth = 360
 const head_length = 240
 const head_breadth = 190
-const shoulder_breadth = 460
+pub const shoulder_breadth = 460
 
 // The part of a sleeper that's between two distances from their crown.
 fn part_of(plan: Plan, sleeper: Sleeper, from: Int, to: Int, breadth: Int) -> Rect {

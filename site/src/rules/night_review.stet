@@ -106,13 +106,46 @@ pub fn check_sleepers(plan: Plan) -> Check {
     :idle => "Hips aren't checked"
   }
 
-  if plan.sleepers.is_empty() or bed.mattress(plan).is_empty() {
+  var findings = overlap_findings(plan)
+  has_mattress = not bed.mattress(plan).is_empty()
+  if plan.sleepers.is_empty() or (not has_mattress and findings.is_empty()) {
     return Check {
       title: "Hips aren't checked",
       verdict: :idle,
       notes: ["That needs a sleeper, and cushions on the bed."],
     }
   }
+
+  if has_mattress { findings += placing_findings(plan) }
+  title = if findings.is_empty() {
+    "No join is under anyone's hips"
+  } else {
+    "Someone won't sleep well"
+  }
+
+  Check { title, verdict: verdict_of(findings), findings }
+}
+
+// Each sleeper is held against the earlier ones, so that a pair is named only once.
+fn overlap_findings(plan: Plan) -> List<Finding> {
+  claim result.is_empty() == not is_crowded(plan)
+
+  var findings = List<Finding>()
+  for at, sleeper in plan.sleepers {
+    body = hips.body(plan, sleeper)
+    others = plan.sleepers[..at].filter(it => hips.body(plan, it).overlaps(body))
+    if others.is_empty() { continue }
+    names = listed(others.map(it => it.title()))
+    findings.push(Finding {
+      text: "{sleeper.title()} overlaps {names}, as each takes {cm(hips.shoulder_breadth)} cm across the bed.",
+    })
+  }
+
+  findings
+}
+
+fn placing_findings(plan: Plan) -> List<Finding> {
+  claim result.is_empty() == every it in plan.sleepers { is_well_placed(plan, it) }
 
   var findings = List<Finding>()
   for at, sleeper in plan.sleepers {
@@ -122,13 +155,7 @@ pub fn check_sleepers(plan: Plan) -> Check {
     }
   }
 
-  title = if findings.is_empty() {
-    "No join is under anyone's hips"
-  } else {
-    "Someone won't sleep well"
-  }
-
-  Check { title, verdict: verdict_of(findings), findings }
+  findings
 }
 
 fn hip_finding(plan: Plan, at: Int) -> Finding? {

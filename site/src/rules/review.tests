@@ -1,3 +1,4 @@
+import ./choices { HeadEnd, Sleeper }
 import ./examples { Example }
 import ./helpers {
   AnyPlan, across_the_aisle, add, dinette_at, move, one_bench, one_mattress, resize, standing, stow,
@@ -176,6 +177,23 @@ test "a sleeper who is taller than the bed is told so" {
   var plan = Example.dinette.plan()
   plan.sleepers[1].height = 1951
   expect said(plan, :night) == ["Alan hangs over the edge of the bed."]
+}
+
+test "someone who lies between two sleepers is said to overlap both" {
+  var plan = Example.dinette.plan()
+  plan.sleepers.push(Sleeper { name: "Sam", height: 1700, across: 620 })
+  expect said(plan, :night) == ["Sam overlaps Jean and Alan, as each takes 46 cm across the bed."]
+}
+
+test "two children can lie head to toe in one line, and are checked even on a bare platform" {
+  var plan = Example.empty.plan()
+  plan.head_end = each(HeadEnd.front, :rear, :right, :left)
+  child = Sleeper { name: "Kim", height: 800, across: 400, headroom: 0 }
+  plan.sleepers = [child, Sleeper { ..child, name: "Lee", headroom: 800 }]
+  expect titles(plan, :night)[1] == "Hips aren't checked"
+  plan.sleepers[1].headroom = 799
+  expect titles(plan, :night)[1] == "Someone won't sleep well"
+  expect said(plan, :night)[1..] == ["Lee overlaps Kim, as each takes 46 cm across the bed."]
 }
 
 test "any plan that can be saved is reviewed, and a check that fails says why" (
