@@ -1,4 +1,5 @@
 import ./choices { HeadEnd, Sleeper }
+import ./cushion { Lie, Spot }
 import ./examples { Example }
 import ./helpers {
   AnyPlan, across_the_aisle, add, dinette_at, move, one_bench, one_mattress, resize, standing, stow,
@@ -113,6 +114,25 @@ test "a bench is held to its depth at each of the backrests along it" {
   resize(edit plan, 4, :thickness, 250)
   move(edit plan, :day, 4, 700, 1550, lie: standing)
   expect said(plan, :day) == ["Left bench is 35 to 50 cm deep, and you want 42 to 58."]
+}
+
+test "a corner seat is measured from the backrest along it, whichever is drawn first" {
+  var plan = one_bench(1900, back_length: 1780)
+  plan.van.fixtures[1].outline = Outline { x: 120, y: 0, length: 1780, width: 120 }
+  move(edit plan, :day, 1, 120, 0, lie: standing)
+
+  outline = Outline { x: 0, y: 0, length: 120, width: 600 }
+  plan.van.fixtures.insert(each(1, 2), Fixture {
+    kind: :backrest,
+    name: "End",
+    outline,
+    height: 280,
+  })
+
+  spot = Spot { x: 0, y: 0, lie: Lie { ..standing, is_turned: true } }
+  add(edit plan, "End", (600, 300, 120), day: :in_use(spot))
+  expect titles(plan, :day) == ["The seats are comfortable"]
+  expect Review(plan, :day).checks[0].notes == ["Bench: 50 cm high and 48 cm deep."]
 }
 
 test "a bench with no backrest is held to the least depth" {
