@@ -78,8 +78,9 @@ It's also proved that:
   stick out, away from any backrest or on the bed at night. Which of those is named, the area that's
   marked and how far it's said to stick out are only tested.
 - **The seats are called comfortable just when they follow the rule below,** at every point of each
-  seat and along each backrest. rules/comfort.stet states it in full. Which of several backrests is
-  a seat's own is only tested.
+  seat and along each backrest. rules/comfort.stet states it in full.
+- **A seat's own backrest is the one that runs along most of it,** unless that could be another
+  seat's. If they all could, it's the nearest.
 - **No handler loses a cushion,** even one that's added later. Only deleting it, opening a file or
   an example, Undo, Redo or a change in another tab can take its letter out of the plan. Deleting
   anything else keeps every cushion at its size. That Undo brings back the right plan is only

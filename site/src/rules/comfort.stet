@@ -6,7 +6,7 @@ import ./gaps
 import ./geometry { Rect }
 import ./plan { Piece, Plan }
 import ./seating
-import ./van { Fixture }
+import ./van { Fixture, Van }
 
 // There's a seat, every cushion is in place, and nothing is wrong with any seat or backrest.
 pub spec fn is_comfortable(plan: Plan) -> Bool {
@@ -90,6 +90,38 @@ pub spec fn is_top_at(plan: Plan, x: Int, y: Int, mm: Int) -> Bool {
     it.is_flat()
       and it.rect().has(x, y)
       and benches.is_top_at(plan.van, x, y, mm - it.cushion.size.thickness)
+  }
+}
+
+// Whether a backrest is within 15 cm of a seat, and runs along some of it.
+pub spec fn is_in_reach(strip: Rect, seat: Rect) -> Bool {
+  strip.overlaps(seat.grown(150)) and shared_length(strip, seat) > 0
+}
+
+// How much of a seat a backrest runs along.
+pub spec fn shared_length(strip: Rect, seat: Rect) -> Int {
+  along = strip.long_axis()
+  min(strip.end(along), seat.end(along)) - max(strip.start(along), seat.start(along))
+}
+
+// How far the line down a backrest's middle is from a seat, past its side or past its end.
+pub spec fn clearance(strip: Rect, seat: Rect) -> Int {
+  across = strip.long_axis().other()
+  line = strip.middle(across)
+  beside = max(line, seat.start(across)) - min(line, seat.end(across))
+  max(beside, -shared_length(strip, seat))
+}
+
+// Whether a backrest is off a seat, and as near to a seat on its far side.
+pub spec fn could_be_anothers(van: Van, strip: Rect, seat: Rect) -> Bool {
+  opaque
+
+  across = strip.long_axis().other()
+  line = strip.middle(across)
+  clearance(strip, seat) > 0 and any it in van.fixtures {
+    it.kind is :seat
+      and (line < it.rect().middle(across)) != (line < seat.middle(across))
+      and clearance(strip, it.rect()) <= clearance(strip, seat)
   }
 }
 

@@ -148,17 +148,25 @@ fn depths_of(plan: Plan, seat: Rect) -> List<Int> {
   }
 }
 
-// Of the backrests that are within reach of a seat and run along it, the one that ranks highest.
+// A seat's own backrest is the one that runs along most of it, unless that could be another seat's.
+// If they all could, it's the nearest.
 pub fn backrest_of(van: Van, seat: Rect) -> Rect? {
   claim every it in van.fixtures {
     strip = it.rect()
-    if it.kind is :backrest and strip.overlaps(seat.grown(150)) and run_along(strip, seat) > 0 {
-      result is some(own) and rank(van, strip, seat) <= rank(van, own, seat)
+    if it.kind is :backrest and comfort.is_in_reach(strip, seat) {
+      result is some(own)
+        and if comfort.could_be_anothers(van, own, seat) {
+          comfort.could_be_anothers(van, strip, seat)
+            and comfort.clearance(own, seat) <= comfort.clearance(strip, seat)
+        } else {
+          comfort.could_be_anothers(van, strip, seat)
+            or comfort.shared_length(own, seat) >= comfort.shared_length(strip, seat)
+        }
     }
   }
 
   claim if result is some(own) {
-    own.overlaps(seat.grown(150))
+    comfort.is_in_reach(own, seat)
       and any it in van.fixtures { it.kind is :backrest and it.rect() == own }
   }
 
@@ -167,9 +175,24 @@ pub fn backrest_of(van: Van, seat: Rect) -> Rect? {
     .max_by(it => rank(van, it, seat))
 }
 
+// Nobody's bench is measured from a short backrest across its end, when a longer one stands on it.
+// The claim leaves rules/comfort out, so that a slip there can't make it true.
+pub proof fn faces_the_right_way(van: Van, seat: Fixture, back: Fixture) {
+  require van.fixtures.has(back) and back.kind is :backrest and seat.rect().contains(back.rect())
+  claim backrest_of(van, seat.rect()) is some(own)
+    and max(own.length(), own.width()) >= max(back.outline.length, back.outline.width)
+}
+
 // In a corner, a seat touches two backrests, and its own is the one that runs along more of it. Any
 // that could be another seat's rank below zero, with the nearest highest.
 fn rank(van: Van, backrest: Rect, seat: Rect) -> Int {
+  claim result
+    == if comfort.could_be_anothers(van, backrest, seat) {
+      -comfort.clearance(backrest, seat)
+    } else {
+      comfort.shared_length(backrest, seat)
+    }
+
   away = distance(backrest, seat)
   could_be_anothers = away > 0 and van.rects_of(:seat).any(other => {
     is_before(backrest, other) != is_before(backrest, seat) and distance(backrest, other) <= away
@@ -186,6 +209,8 @@ fn is_before(backrest: Rect, seat: Rect) -> Bool {
 
 // How far a seat is from the line down a backrest's middle.
 fn distance(backrest: Rect, seat: Rect) -> Int {
+  claim result == comfort.clearance(backrest, seat)
+
   across = backrest.long_axis().other()
   between = backrest.spanning(across, backrest.middle(across), backrest.middle(across)).meet(seat)
   max(0, -min(between.length(), between.width()))
