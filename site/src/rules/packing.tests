@@ -51,6 +51,30 @@ test "six cushions that stand side by side, like books on a shelf, fit" {
   expect outcome([(540, 270, 120); 6], 720, 561, 285) is :fits(_)
 }
 
+test "two cushions in a pile and one beside them fit, with no height to spare" {
+  sizes: List<(Length, Length, Length)> = [(530, 300, 110), (560, 330, 90), (490, 360, 100)]
+  expect outcome(sizes, 1200, 400, 190) is :fits(_)
+  expect outcome(sizes, 1200, 400, 189) == :no_way_found
+}
+
+test "four mixed cushions fit in one layer" {
+  expect outcome(
+    [(700, 500, 100), (780, 600, 100), (500, 370, 100), (620, 200, 100)],
+    1200,
+    1070,
+    100,
+  ) is :fits(_)
+}
+
+test "four mixed cushions fit in two layers" {
+  expect outcome(
+    [(1200, 800, 100), (800, 420, 100), (680, 530, 100), (940, 270, 100)],
+    1450,
+    920,
+    200,
+  ) is :fits(_)
+}
+
 type Long = Int where 400 <= it <= 600
 type Wide = Int where 250 <= it <= 400
 type Thick = Int where 80 <= it <= 120
