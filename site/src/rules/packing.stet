@@ -60,6 +60,16 @@ pub fn pack(cushions: [Cushion], room: Extent) -> Outcome {
   claim if result is :fits(solids) { is_packed(solids, cushions, room) }
   claim if cushions.is_empty() { result is :fits(_) }
 
+  // Four or fewer are refused only if they can't be packed, or have more volume than the locker.
+  claim if cushions.size <= 4 and result is not :fits(_) and result is not :overfull {
+    every solids: List<Solid> { not is_packed(solids, cushions, room) }
+  }
+
+  claim if result is :overfull {
+    cushions.sum(it => it.size.length * it.size.width * it.size.thickness)
+      > room.x * room.y * room.z
+  }
+
   if cushions.is_empty() { return :fits([]) }
   if cushions.first_where(it => ways_in(it.size, room).is_empty()) is some(cushion) {
     return :too_big(cushion.letter)

@@ -116,6 +116,48 @@ test "cushions of one size fit a locker that holds them in rows of piles" (
   expect fits_in(sizes, room, lie)
 }
 
+type Way = Int where 0 <= it <= 2
+
+// Packs some blocks by saying, for each pair, which way they're apart and whether the earlier one
+// is first. Returns the locker that just holds them, or none if those answers go round in a circle.
+fn locker_around(blocks: [[Int; 3]], pairs: [(Way, Bool)]) -> Extent? {
+  var corners = List.filled(blocks.size, [0, 0, 0])
+  for _ in 0..=blocks.size {
+    before = copy corners
+    for later in 0..blocks.size {
+      for earlier in 0..later {
+        (way, is_in_order) = pairs[later * (later - 1) / 2 + earlier]
+        (near, far) = if is_in_order { (earlier, later) } else { (later, earlier) }
+        corners[far][way] = max(corners[far][way], corners[near][way] + blocks[near][way])
+      }
+    }
+
+    if corners != before { continue }
+    ends = [0, 1, 2].map(way => {
+      List.filled_by(blocks.size, at => corners[at][way] + blocks[at][way]).max() else 0
+    })
+
+    return Extent { x: ends[0], y: ends[1], z: ends[2] }
+  }
+
+  none
+}
+
+test "up to four cushions fit a locker that's built around any packing of them" (
+  foam: [(Long, Wide, Thick, Lie); 4],
+  pairs: [(Way, Bool); 6],
+) {
+  load = foam[..each(2, 3, 4)]
+  cushions = cushions_of(load.map(it => (it.0, it.1, it.2)))
+  blocks = cushions.map(it => {
+    extent = load[it.letter].3.extent(it.size)
+    [extent.x, extent.y, extent.z]
+  })
+
+  room = locker_around(blocks, pairs) else return
+  expect pack(cushions, room) is :fits(_)
+}
+
 test "a mixed load is packed or given up on, and its packing is never unsound" (
   foam: List<(Long, Wide, Thick)>,
   room: (Long, Long, Long),
