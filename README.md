@@ -24,12 +24,9 @@ The brief doesn't settle these. In the first three, a plan can be called ready a
    would some corners and day beds.
 4. **Should boards that lie on top of a bench be drawn separately?** They have to be counted in the
    bench's height, so that seat is judged higher by day than it is.
-5. **Is a better search for storage worth a slower page?** Mixed cushions in two piles, with no
-   height to spare, are said not to fit in up to a tenth of trials. One such load is 53 × 30 × 11,
-   56 × 33 × 9 and 49 × 36 × 10 cm, in a locker of 120 × 40 × 19 cm.
-6. **May a wide panel be pieced across its length?** Its seams always run the long way, so a
+5. **May a wide panel be pieced across its length?** Its seams always run the long way, so a
    mattress of 190 × 140 × 10 cm takes 7.8 m of a 140 cm roll, where about 6 m would do.
-7. **Should back cushions stack?** They don't, so a back that's made in two tiers can't pass.
+6. **Should back cushions stack?** They don't, so a back that's made in two tiers can't pass.
 
 ## Using it
 
@@ -63,9 +60,13 @@ with the code, such as those for a rectangle's middle and its long way.
   passes. The size and place that are shown for each gap, step and thin cushion are only tested.
 - **Stowed cushions must fit their storage.** A search proposes a packing, and it's checked on every
   call. It's proved that one which passes has each cushion at full size, inside the walls and clear
-  of the others. That the search finds a packing is only tested, for any cushions in one pile and
-  for equal ones in rows of piles. It can miss another, and then says that no way was found. A plan
-  whose storage doesn't fit can still be edited, but it fails that check.
+  of the others. A plan whose storage doesn't fit can still be edited, but it fails that check.
+  - **Four cushions or fewer that fit a locker are never refused.** It's proved that they're refused
+    only if there's no packing with each square to the walls, or if they have more volume than the
+    locker. That the search's last step never panics, as it works out where each goes, is only
+    tested.
+  - **With five or more, the search can miss a packing,** and then says that no way was found. That
+    it finds one is only tested, for any cushions in one pile and for equal ones in rows of piles.
 
 It's also proved that:
 
@@ -136,7 +137,8 @@ The brief left these open.
 - A standing cushion sticks out, by day or by night, if a stretch of its face that's longer than the
   gap limit is over no seat and in no backrest. It's enough for part of its thickness to be over
   one. Each such stretch is a finding of its own.
-- Stowed foam isn't squeezed or folded, and a locker's opening is as large as its inside.
+- Stowed foam isn't squeezed, folded or put in at a slant, and a locker's opening is as large as its
+  inside.
 - Hips are 36 × 30 cm, centred 48% of the way from the crown to the feet. A join under them is a
   check of its own, and doesn't stop the bed from passing.
 - A body is 46 cm wide from crown to feet. Two may touch, but if they overlap then someone won't

@@ -3,6 +3,7 @@ import test_tabs { BrowserTab, css, open_tab }
 import ./page_helpers { enter, findings, footprint, open_laptop, point }
 import ./rules/cushion { Cushion, Dimensions, Spot }
 import ./rules/examples { Example }
+import ./rules/helpers { add }
 import ./rules/measures { Outline }
 import ./rules/van { Fixture, Locker }
 
@@ -53,6 +54,22 @@ test "a cushion is stowed and taken out again without the pointer" {
   expect tab.count(css(".day .stowed-cushion")) == 2 and letters(tab, "day") == [1, 1, 1, 1, 1]
   tab.type("Where by day", "In use")
   expect footprint(tab, "day", "C") == "700 0 1900 120"
+}
+
+test "three cushions that only just fit a locker are drawn in it, until it's a millimetre lower" {
+  var plan = Example.empty.plan()
+  plan.add_locker(Locker { name: "Box", length: 1200, width: 400, height: 190 })
+  add(edit plan, "", (530, 300, 110))
+  add(edit plan, "", (560, 330, 90))
+  add(edit plan, "", (490, 360, 100))
+  tab = open_tab("/")
+  tab.store(:local, "plan", json.encode(plan))
+  expect tab.texts(css(".day .check.good h3")) == ["What's stowed fits"]
+  expect [0, 1, 2].all(at => tab.count(css(".day .scene .cloth-{at}")) == 1)
+
+  plan.set_locker(0, Locker { ..plan.lockers[0], height: 189 })
+  tab.store(:local, "plan", json.encode(plan))
+  expect tab.texts(css(".day .check.bad h3")) == ["What's stowed doesn't fit"]
 }
 
 test "storage that's too small in either view is enough for a warning on the steps and the order" {

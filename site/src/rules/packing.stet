@@ -2,17 +2,18 @@
 import ./cushion { Cushion, Dimensions, Letter, Lie, Time, is_same_block }
 import ./foam
 import ./measures { Extent }
+import ./parting
 import ./plan { Plan }
 import ./solid { Solid }
 
 // This many tries take a few milliseconds, so the search can run during a drag.
 const most_tries = 30_000
 
-// A packing has a solid for each cushion, in the cushions' order. `no_way_found` leaves open that
-// there's a way, since the search doesn't try them all.
+// A packing has a solid for each cushion, in the cushions' order. With more than four,
+// `no_way_found` leaves open that there's a way, since the search doesn't try them all.
 pub type Outcome = fits(List<Solid>) | too_big(Letter) | overfull | no_way_found
 
-spec fn are_apart(a: Solid, b: Solid) -> Bool {
+pub spec fn are_apart(a: Solid, b: Solid) -> Bool {
   a.x + a.extent.x <= b.x
     or b.x + b.extent.x <= a.x
     or a.y + a.extent.y <= b.y
@@ -43,6 +44,10 @@ pub spec fn all_fit(plan: Plan, time: Time) -> Bool {
 // Packs each of the plan's lockers, in order.
 pub fn pack_all(plan: Plan, time: Time) -> List<Outcome> {
   claim result.size == plan.lockers.size
+  claim every at, outcome in result {
+    outcome == pack(plan.stowed(time, at), plan.lockers[at].room())
+  }
+
   claim every at, outcome in result {
     if outcome is :fits(solids) {
       is_packed(solids, plan.stowed(time, at), plan.lockers[at].room())
@@ -97,13 +102,22 @@ fn is_sound(solids: [Solid], cushions: [Cushion], room: Extent) -> Bool {
 }
 
 fn extents_of(size: Dimensions) -> List<Extent> {
-  claim every extent in result { is_same_block(extent, size) }
+  claim every extent: Extent { result.has(extent) == is_same_block(extent, size) }
 
   Lie.all().map(lie => lie.extent(size))
 }
 
 // The different ways round that a cushion could go into an empty locker.
 fn ways_in(size: Dimensions, room: Extent) -> List<Extent> {
+  claim every extent: Extent {
+    if is_same_block(extent, size)
+        and extent.x <= room.x
+        and extent.y <= room.y
+        and extent.z <= room.z {
+      result.has(extent)
+    }
+  }
+
   var ways = List<Extent>()
   for extent in extents_of(size) {
     if Solid { x: 0, y: 0, z: 0, extent }.is_inside(room) and not ways.has(extent) {
@@ -114,13 +128,20 @@ fn ways_in(size: Dimensions, room: Extent) -> List<Extent> {
   ways
 }
 
-// The search can spend all its tries on a bad start, so the plain ways are tried first.
+// The search can spend all its tries on a bad start, so the plain ways are tried first. If it
+// misses with only a few cushions, every way is tried.
 fn propose(cushions: [Cushion], room: Extent) -> List<Solid>? {
+  claim if result is none and cushions.size <= 4 {
+    every solids: List<Solid> { not is_packed(solids, cushions, room) }
+  }
+
   for lie in Lie.all() {
     if in_rows(cushions, room, lie) is some(solids) { return solids }
   }
 
-  by_search(cushions, room)
+  if by_search(cushions, room) is some(solids) { return solids }
+  if cushions.size > parting.most_blocks { return none }
+  parting.find(cushions.map(it => ways_in(it.size, room)), room)
 }
 
 // Puts every cushion in the same way round, in rows and then in layers.
