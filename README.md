@@ -10,24 +10,6 @@ It's written in Stet, whose pages are experimental, and it has only been tried i
     stet prove && stet test --scripts
     stet release        # writes the site to site/dist
 
-## Questions for the owner
-
-The brief doesn't settle these. In the first three, a plan can be called ready and still disappoint.
-
-1. **Should a plan be ready with no seats or no sleepers?** They're shown as not checked. Each
-   could fail instead.
-2. **Should a locker have a place in the van?** It has only a size, so the dinette's first step
-   fetches from under a bench that still has its cushions on. With a place, the steps could lift
-   them, and the size of its opening could be checked.
-3. **How strict should backrests be?** A back cushion that's 5 cm high fills a backrest if it stands
-   across it. A seat with no backrest can be any depth above the least. Each could fail, but so then
-   would some corners and day beds.
-4. **Should boards that lie on top of a bench be drawn separately?** They have to be counted in the
-   bench's height, so that seat is judged higher by day than it is.
-5. **May a wide panel be pieced across its length?** Its seams always run the long way, so a
-   mattress of 190 × 140 × 10 cm takes 7.8 m of a 140 cm roll, where about 6 m would do.
-6. **Should back cushions stack?** They don't, so a back that's made in two tiers can't pass.
-
 ## Using it
 
 It opens on a van whose old cushions make a poor bed. The Plan menu has other starting points, and
@@ -73,7 +55,8 @@ It's also proved that:
 - **The verdicts are told truly.** The checks say that the bed passes, that what's stowed fits or
   that the seats are comfortable just when the rules here say so. The warning "This plan isn't
   ready" is given, and heads the copied order, just when the bed, the storage in either view, the
-  seats or a sleeper fails a check. The words of each finding are only tested.
+  seats or a sleeper fails a check. So a plan is never ready with foam under the limit in the bed, a
+  back cushion sticking out or two sleepers overlapping. The words of each finding are only tested.
 - **A cushion is found out of place just when it is.** That means that it overlaps another, goes
   through a wall or a cupboard, lies flat and isn't held up, or stands where it would topple or
   stick out, away from any backrest or on the bed at night. Which of those is named, the area that's
@@ -116,10 +99,11 @@ The rest is only tested, such as the foam and zip amounts and the words of the s
 tests run as native code, and test/rules_as_javascript.sh runs them again as the JavaScript that
 people get.
 
-## What it takes for granted
+## Its other rules and limits
 
-The brief left these open.
+The brief doesn't give these.
 
+- A plan with no seats or no sleepers can be ready, with that part shown as not checked.
 - The floor, the platform and every cushion are rectangles, square to the van. There can be up to 26
   cushions, and measures are in centimetres, to one decimal.
 - A gap is a bare place that's wider than the limit in both directions. A cushion may overhang by
@@ -130,15 +114,18 @@ The brief left these open.
 - Where the bed lies over a bench, its base is that bench's top, whether that's higher or lower than
   the platform. Where benches overlap, the highest counts. The platform's height applies only to the
   rest of the bed, so a bed that's wholly on benches has no platform to set up. Boards that are laid
-  on top of a bench have to be counted in that bench's height, which then counts by day too.
+  on top of a bench have to be counted in that bench's height, which then counts by day too. A slot
+  between two benches is part of the platform, however narrow.
 - A standing cushion stands on any flat ones under it, or else on any benches, or else on the floor.
   It would topple if they're all to one side of its middle. Otherwise cushions in use aren't
-  stacked, so cutting a backrest lengthways leaves its second half to be placed.
+  stacked. So a back that's made in two tiers can't pass, and cutting a backrest lengthways leaves
+  its second half to be placed.
 - A standing cushion sticks out, by day or by night, if a stretch of its face that's longer than the
   gap limit is over no seat and in no backrest. It's enough for part of its thickness to be over
   one. Each such stretch is a finding of its own.
 - Stowed foam isn't squeezed, folded or put in at a slant, and a locker's opening is as large as its
-  inside.
+  inside. A locker has a size but no place in the van, so the dinette's first step fetches from
+  under a bench that still has its cushions on.
 - Hips are 36 × 30 cm, centred 48% of the way from the crown to the feet. A join under them is a
   check of its own, and doesn't stop the bed from passing.
 - A body is 46 cm wide from crown to feet. Two may touch, but if they overlap then someone won't
@@ -150,10 +137,13 @@ The brief left these open.
   - Its backrest is the one within 15 cm that runs along most of it, and any in line with that. One
     that's off the seat, and as near to a seat on its far side, counts only if there's no other.
   - A seat that has no back cushion is held to the least depth both ways, and to no greatest depth.
-  - A cushion that stands across a backrest, as in a corner, helps to fill it but isn't measured.
+  - A cushion that stands across a backrest, as in a corner, helps to fill it but isn't measured,
+    however low it is.
 - Boards can go in under a cushion that overhangs them, unless they're higher than its underside.
   The steps don't allow for a cushion that lies on a locker's lid, or for repacking a locker.
-- A cover is a box of six panels. Nothing is allowed for pattern matching, shrinkage or piping.
+- A cover is a box of six panels. Nothing is allowed for pattern matching, shrinkage or piping. A
+  panel that's too wide for the roll is pieced the long way, so a mattress of 190 × 140 × 10 cm
+  takes 7.8 m of a 140 cm roll, where about 6 m would do with the seams across.
 
 ## The code
 
