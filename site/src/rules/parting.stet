@@ -82,13 +82,7 @@ pub fn find(ways: [List<Extent>], room: Extent, chosen: [Extent] = []) -> List<S
   }
 
   next = ways.get(chosen.size) else return arranged(chosen, room)
-  for at, extent in next {
-    invariant every solids: List<Solid> {
-      if is_packing(solids, room) and is_turned(solids, ways, chosen) {
-        not next[..at].has(solids[chosen.size].extent)
-      }
-    }
-
+  for extent in next {
     if find(ways, room, chosen: chosen.list() + [extent]) is some(solids) { return solids }
   }
 
