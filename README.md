@@ -20,7 +20,7 @@ yours. The last 200 changes can be undone, until the page is left or another tab
 2. **Cushions.** Draw, cut, drag, resize and stow them in either view. What's wrong is marked on the
    drawing and listed below it, often with a button that mends it. Sizes can be typed too. The
    arrow keys nudge by 1 cm, or 10 with Shift, R turns, Enter goes to the details and Escape calls
-   a drag off.
+   a drag off. Or have the page work it out, with "Rearrange my cushions" or "Design new cushions".
 3. **Evening.** Follow the steps that make the bed, or watch them acted out.
 4. **Order.** Copy or print the foam sizes, the fabric and the panels to cut.
 
@@ -144,6 +144,27 @@ The brief doesn't give these.
 - A cover is a box of six panels. Nothing is allowed for pattern matching, shrinkage or piping. A
   panel that's too wide for the roll is pieced the long way, so a mattress of 190 × 140 × 10 cm
   takes 7.8 m of a 140 cm roll, where about 6 m would do with the seams across.
+
+## Offers
+
+"Rearrange my cushions" changes only where cushions go at night. Each is laid on the bed either way
+round, stowed in any locker, or left where it is by day. "Design new cushions" makes a whole new
+set, from foam of a thickness that you choose, which covers the bed edge to edge.
+
+- Either gives up to three offers, all of them ready. Those with the fewest cushions come first, and
+  then those that move the fewest. No two differ only by swapping cushions of the same size, and the
+  same plan always gets the same offers.
+- Nothing changes until one is taken, and then only the cushions do. One Undo brings back what you
+  had. Once the plan has changed, even in another tab, the offers can't be taken.
+- With eight cushions or fewer, rearranging never misses a ready plan that covers the bed exactly,
+  and its first offer moves no more than any such plan does. It may miss a bed that has gaps within
+  your limit, or any bed if you have more cushions.
+- In a design, the cushion on the highest bench has the chosen thickness, and another differs only
+  to level the bed. A back rises no more than 20 cm above its backrest's least height. Backs and
+  infills may be divided. It may miss a plan.
+- If none is found, the page says so, but never that none exists. It names sleepers who overlap or
+  hang over the bed, a day view that fails when you're rearranging, foam that would be under the
+  least, and having nowhere to stow a cushion.
 
 ## The code
 
