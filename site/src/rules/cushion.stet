@@ -129,6 +129,8 @@ pub fn Cushion.spot(self, time: Time) -> Spot? {
   if @place(time) is :in_use(spot) { spot } else { none }
 }
 
+pub fn Cushion.is_moved(self) -> Bool { @night != @day }
+
 pub fn Cushion.placed(self, time: Time, place: Place) -> Cushion {
   claim result.place(time) == place and result.place(time.other()) == @place(time.other())
   claim result.size == @size and result.letter == @letter

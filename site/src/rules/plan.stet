@@ -37,6 +37,8 @@ fn exists(place: Place, locker_count: Int) -> Bool {
 
 pub fn Plan.new(take van: Van) -> Plan { Plan { van } }
 
+pub fn Plan.without_cushions(self) -> Plan { Plan { ..self, cushions: [] } }
+
 // Whether every cushion of an earlier plan is still here, though it may have been changed.
 pub spec fn Plan.keeps_cushions_of(self, earlier: Plan) -> Bool {
   every it in earlier.cushions { @cushions.any(now => now.letter == it.letter) }
