@@ -7,7 +7,7 @@ import ./plan { Plan }
 import ./solid { Solid }
 
 // This many tries take a few milliseconds, so the search can run during a drag.
-const most_tries = 30_000
+pub const most_tries = 30_000
 
 // A packing has a solid for each cushion, in the cushions' order. With more than four,
 // `no_way_found` leaves open that there's a way, since the search doesn't try them all.
@@ -61,7 +61,7 @@ pub fn pack_all(plan: Plan, time: Time) -> List<Outcome> {
   List.filled_by(plan.lockers.size, at => pack(plan.stowed(time, at), plan.lockers[at].room()))
 }
 
-pub fn pack(cushions: [Cushion], room: Extent) -> Outcome {
+pub fn pack(cushions: [Cushion], room: Extent, tries: Int = most_tries) -> Outcome {
   claim if result is :fits(solids) { is_packed(solids, cushions, room) }
   claim if cushions.is_empty() { result is :fits(_) }
 
@@ -81,7 +81,7 @@ pub fn pack(cushions: [Cushion], room: Extent) -> Outcome {
   }
 
   if cushions.sum(it => Lie {}.extent(it.size).volume()) > room.volume() { return :overfull }
-  solids = propose(cushions, room) else return :no_way_found
+  solids = propose(cushions, room, tries) else return :no_way_found
   if not is_sound(solids, cushions, room) { panic("a packing that was proposed isn't sound") }
   :fits(solids)
 }
@@ -130,7 +130,7 @@ fn ways_in(size: Dimensions, room: Extent) -> List<Extent> {
 
 // The search can spend all its tries on a bad start, so the plain ways are tried first. If it
 // misses with only a few cushions, every way is tried.
-fn propose(cushions: [Cushion], room: Extent) -> List<Solid>? {
+fn propose(cushions: [Cushion], room: Extent, tries: Int) -> List<Solid>? {
   claim if result is none and cushions.size <= 4 {
     every solids: List<Solid> { not is_packed(solids, cushions, room) }
   }
@@ -139,7 +139,7 @@ fn propose(cushions: [Cushion], room: Extent) -> List<Solid>? {
     if in_rows(cushions, room, lie) is some(solids) { return solids }
   }
 
-  if by_search(cushions, room) is some(solids) { return solids }
+  if by_search(cushions, room, tries) is some(solids) { return solids }
   if cushions.size > parting.most_blocks { return none }
   parting.find(cushions.map(it => ways_in(it.size, room)), room)
 }
@@ -163,14 +163,19 @@ fn in_rows(cushions: [Cushion], room: Extent, lie: Lie) -> List<Solid>? {
   solids
 }
 
-type Search { room: Extent, ways: List<List<Extent>>, placed: List<Solid> = [], tries: Int = 0 }
+type Search { room: Extent, ways: List<List<Extent>>, tries_left: Int, placed: List<Solid> = [] }
 
-fn by_search(cushions: [Cushion], room: Extent) -> List<Solid>? {
+fn by_search(cushions: [Cushion], room: Extent, tries: Int) -> List<Solid>? {
   // The largest go in first, since the small ones can fill in around them.
   order = List
     .filled_by(cushions.size, at => at)
     .sorted_by(at => -Lie {}.extent(cushions[at].size).volume())
-  var search = Search { room, ways: order.map(at => ways_in(cushions[at].size, room)) }
+  var search = Search {
+    room,
+    ways: order.map(at => ways_in(cushions[at].size, room)),
+    tries_left: tries,
+  }
+
   if not search.place_rest() { return none }
 
   var solids = copy search.placed
@@ -183,8 +188,8 @@ fn Search.place_rest(edit self) -> Bool {
   ways = copy (@ways.get(@placed.size) else return true)
   for (x, y, z) in @corners() {
     for extent in ways {
-      @tries += 1
-      if @tries > most_tries { return false }
+      if @tries_left <= 0 { return false }
+      @tries_left -= 1
       solid = Solid { x, y, z, extent }
       if not solid.is_inside(@room) or @placed.any(other => other.overlaps(solid)) { continue }
 

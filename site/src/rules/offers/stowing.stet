@@ -1,0 +1,105 @@
+// Shares cushions out among the lockers.
+import ../cushion { Cushion, Dimensions }
+import ../measures { Extent }
+import ../packing
+import ../parting
+import ../van { Locker }
+import ./effort { Effort }
+
+// A packing that's found in these few tries is the one that the page's own check finds.
+const hasty_tries = 200
+
+// `locker` is where it has to go, if there's no choice.
+pub data Item { size: Dimensions, locker: Int? = none }
+
+// A thorough one finds a way whenever the page's check would pass one. Any other gives up early on
+// a locker that has more than four cushions.
+pub type Stower {
+  rooms: List<Extent>,
+  is_thorough: Bool,
+  verdicts: Map<(Int, List<Dimensions>), Bool> = Map(),
+}
+
+pub fn Stower.new(lockers: [Locker], is_thorough: Bool) -> Stower {
+  Stower { rooms: lockers.map(it => it.room()), is_thorough }
+}
+
+// Returns a locker for each item. They have to be in the plan's order, which can decide a packing.
+pub fn Stower.stow(edit self, items: [Item], edit effort: Effort) -> List<Int>? {
+  if not effort.spend(2 + items.size * @rooms.size) { return none }
+  homes = items.map(it => @homes_of(it))
+
+  // Those with the least choice go first, so that a dead end shows early.
+  order = List.filled_by(items.size, at => at).sorted_by(at => homes[at].size)
+  var chosen = List<Int?>.filled(items.size, none)
+  if not @stow_rest(items, homes, order, edit chosen, edit effort) { return none }
+  chosen.filter_map(it => it)
+}
+
+// The lockers that an item could go in, if it were alone there.
+fn Stower.homes_of(self, item: Item) -> List<Int> {
+  if item.locker is some(locker) { return [locker] }
+  List.filled_by(@rooms.size, at => at).filter(at => goes_in(item.size, @rooms[at]))
+}
+
+fn goes_in(size: Dimensions, room: Extent) -> Bool {
+  sides = [Int(size.length), Int(size.width), Int(size.thickness)].sorted()
+  walls = [room.x, room.y, room.z].sorted()
+  sides[0] <= walls[0] and sides[1] <= walls[1] and sides[2] <= walls[2]
+}
+
+fn Stower.stow_rest(
+  edit self,
+  items: [Item],
+  homes: [List<Int>],
+  order: [Int],
+  edit chosen: List<Int?>,
+  edit effort: Effort,
+) -> Bool {
+  next = order.first() else return chosen
+    .filter_map(it => it)
+    .all(locker => { @holds(locker, load_of(locker, items, chosen), edit effort) })
+
+  for locker in homes[next].sorted_by(it => chosen.count(other => other == it)) {
+    if not effort.spend(4 + items.size) { break }
+    chosen[next] = locker
+    load = load_of(locker, items, chosen)
+
+    // With more than four, the check can miss a packing and yet find one for a larger load.
+    is_too_soon_to_say = @is_thorough and load.size > parting.most_blocks
+    if (is_too_soon_to_say or @holds(locker, load, edit effort))
+        and @stow_rest(items, homes, order[1..], edit chosen, edit effort) {
+      return true
+    }
+  }
+
+  chosen[next] = none
+  false
+}
+
+fn load_of(locker: Int, items: [Item], chosen: [Int?]) -> List<Dimensions> {
+  var load = List<Dimensions>()
+  for at, item in items {
+    if chosen[at] == locker { load.push(item.size) }
+  }
+
+  load
+}
+
+fn Stower.holds(edit self, locker: Int, load: [Dimensions], edit effort: Effort) -> Bool {
+  key = (locker, load.list())
+  if @verdicts.get(key) is some(verdict) { return verdict }
+
+  // With four or fewer, the verdict is the same however few the tries.
+  is_hard = @is_thorough and load.size > parting.most_blocks
+  cushions =
+    load.map(size => Cushion { letter: 0, name: "", size, day: :stowed(0), night: :stowed(0) })
+  outcome = packing.pack(
+    cushions,
+    @rooms[locker],
+    tries: if is_hard { packing.most_tries } else { hasty_tries },
+  )
+  effort.spend(load.size * if outcome is :no_way_found { 30 * load.size } else { 10 })
+  @verdicts[key] = outcome is :fits(_)
+  outcome is :fits(_)
+}

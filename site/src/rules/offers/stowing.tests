@@ -1,0 +1,62 @@
+import ../measures { Length }
+
+fn item(length: Length, width: Length, locker: Int? = none) -> Item {
+  Item { size: Dimensions { length, width, thickness: 100 }, locker }
+}
+
+fn locker(length: Length, width: Length, height: Length) -> Locker {
+  Locker { name: "", length, width, height }
+}
+
+fn stowed(items: [Item], lockers: [Locker], is_thorough: Bool = true) -> List<Int>? {
+  var stower = Stower(lockers, is_thorough), effort = Effort.unlimited()
+  stower.stow(items, edit effort)
+}
+
+test "with no locker, there's room for nothing" {
+  expect stowed([], []) == some([]) and stowed([item(100, 100)], []) is none
+}
+
+test "a small cushion leaves the large locker to one that needs it" {
+  lockers = [locker(1000, 500, 100), locker(500, 500, 100)]
+  expect stowed([item(400, 400), item(500, 1000)], lockers, is_thorough: each(true, false))
+    == some([1, 0])
+  expect stowed([item(400, 400, locker: 0), item(500, 1000)], lockers) is none
+}
+
+type Long = Int where 250 <= it <= 600
+type Tall = Int where 100 <= it <= 300
+
+test "a way is found just when trying each cushion in each of two lockers finds one" (
+  foam: [(Long, Long); 6],
+  first: (Long, Long, Tall),
+  second: (Long, Long, Tall),
+) {
+  items = foam.map(it => item(it.0, it.1))
+  lockers = [first, second].map(it => locker(it.0 + 200, it.1 + 200, it.2))
+  var is_possible = false
+  for bits in 0..64 {
+    if fits(items, lockers, List.filled_by(6, at => (bits >> at) & 1)) { is_possible = true }
+  }
+
+  found = stowed(items, lockers)
+  expect (found is not none) == is_possible
+  if found is some(chosen) { expect fits(items, lockers, chosen) }
+  if stowed(items, lockers, is_thorough: false) is some(chosen) {
+    expect fits(items, lockers, chosen)
+  }
+}
+
+fn fits(items: [Item], lockers: [Locker], chosen: [Int]) -> Bool {
+  cushions = List.filled_by(items.size, at => Cushion {
+    letter: at,
+    name: "",
+    size: items[at].size,
+    day: :stowed(chosen[at]),
+    night: :stowed(0),
+  })
+
+  [0, 1].all(
+    at => packing.pack(cushions.filter(it => it.day == :stowed(at)), lockers[at].room()) is :fits(_)
+  )
+}
