@@ -218,7 +218,7 @@ fn patches_of(piece: Piece, van: Van) -> List<Patch> {
     .filter(patch => not patch.rect.is_empty())
 }
 
-fn base_in(van: Van, area: Rect) -> List<Level> {
+pub fn base_in(van: Van, area: Rect) -> List<Level> {
   claim every x: Int, y: Int, height: Int {
     (area.has(x, y) and is_base_at(van, x, y, height))
       == result.any(it => it.rect.has(x, y) and it.height == height)
