@@ -55,6 +55,7 @@ pub fn Review.new(plan: Plan, time: Time) -> Review {
   Review { checks, packings }
 }
 
+pub fn Review.passes(self) -> Bool { @checks.all(it => it.verdict is not :bad) }
 pub fn Review.findings(self) -> List<Finding> { @checks.flat_map(check => check.findings) }
 pub fn Review.marks(self) -> List<Mark> { @findings().flat_map(found => found.marks) }
 

@@ -36,6 +36,9 @@ pub fn Stower.stow(edit self, items: [Item], edit effort: Effort) -> List<Int>? 
   chosen.filter_map(it => it)
 }
 
+// Whether a cushion would go in any locker, if it were alone there.
+pub fn Stower.could_take(self, size: Dimensions) -> Bool { @rooms.any(room => goes_in(size, room)) }
+
 // The lockers that an item could go in, if it were alone there.
 fn Stower.homes_of(self, item: Item) -> List<Int> {
   if item.locker is some(locker) { return [locker] }

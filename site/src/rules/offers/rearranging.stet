@@ -1,0 +1,209 @@
+// Looks for places at night for the cushions that there are. It chooses which of those on the bed
+// stay there, covers the rest of it, and then puts away what's left.
+import ../bed
+import ../cushion { Cushion, Lie, Place, Spot }
+import ../fit
+import ../geometry { Rect }
+import ../measures { nearest_offset }
+import ../plan { Plan }
+import ../review { Review }
+import ./effort { Effort, choices }
+import ./ground { Ground }
+import ./shortlist { Shortlist }
+import ./stowing { Item, Stower }
+import ./tiling { Fixed, Laid, Tile }
+
+// What a cushion can do if it's left where it is by day. One that's `aside` is stowed or off the
+// bed, and one that's `in_the_way` is on the bed and can't be slept on there.
+type Role = aside | on_bed | in_the_way
+
+// A cushion's part in one bed. One that's `spare` may still be left where it is.
+type Use = kept | laid | lifted | spare
+
+// Cushions are known by their positions in the plan.
+type Search {
+  plan: Plan,
+  ground: Ground,
+  roles: List<Role>,
+  stower: Stower,
+  put_away: Map<List<Use>, List<Place>?> = Map(),
+  shortlist: Shortlist = Shortlist(),
+}
+
+// Returns the best plans that have nothing wrong with them at night. The sleepers have to be on the
+// bed, and clear of each other.
+pub fn search(plan: Plan) -> List<Plan> {
+  if not is_clear(plan) { return [] }
+  ground = Ground(plan)
+  var it = Search {
+    plan,
+    ground,
+    roles: plan.cushions.map(cushion => role_of(cushion, plan, ground)),
+    stower: Stower(plan.lockers, is_thorough: true),
+  }
+
+  var effort = Effort.unlimited()
+  it.try_all(edit effort)
+  it.shortlist.plans
+}
+
+// Whether cushions could cover the whole of the bed, and pass.
+fn is_clear(plan: Plan) -> Bool {
+  van = plan.van
+  bed.is_wide_enough(plan)
+    and van.floor().contains(van.bed())
+    and not van.rects_of(:cupboard).any(it => it.overlaps(van.bed()))
+}
+
+fn role_of(cushion: Cushion, plan: Plan, ground: Ground) -> Role {
+  spot = cushion.spot(:day) else return :aside
+  rect = spot.footprint(cushion.size)
+  if not rect.overlaps(ground.bed) { return :aside }
+  is_fit_to_lie_on = spot.lie.pose is :flat and cushion.size.thickness >= plan.limits.least_foam
+  if is_fit_to_lie_on and ground.spares_hips(rect) { :on_bed } else { :in_the_way }
+}
+
+fn positions<T>(items: [T], is_wanted: fn(T) -> Bool) -> List<Int> {
+  List.filled_by(items.size, at => at).filter(at => is_wanted(items[at]))
+}
+
+fn Search.try_all(edit self, edit effort: Effort) {
+  on_bed = positions(@roles, it => it is :on_bed)
+  for count in 0..=on_bed.size {
+    for lifted in choices(on_bed, count) {
+      uses = List<Use>.filled_by(@roles.size, at => match @roles[at] {
+        :aside => :spare
+        :on_bed if not lifted.has(at) => :kept
+        else => :lifted
+      })
+
+      @cover_rest(uses, edit effort)
+    }
+  }
+}
+
+// The most cushions that a plan could move, and still be worth offering.
+fn Search.most_moves(self) -> Int {
+  if @shortlist.bar() is some((_, moves)) { moves - 1 } else { @plan.cushions.size }
+}
+
+fn Search.cover_rest(edit self, uses: [Use], edit effort: Effort) {
+  lifted = uses.count(it => it is :lifted)
+  if lifted > @most_moves() { return }
+  (cushions, limits, ground) = (copy @plan.cushions, copy @plan.limits, copy @ground)
+  fixed = positions(uses, it => it is :kept).filter_map(at => {
+    size = cushions[at].size
+    Fixed { rect: (try cushions[at].spot(:day)).footprint(size), thickness: size.thickness }
+  })
+
+  // Those that have to move anyway are tried first, and the larger before the smaller.
+  stock = positions(uses, it => it is not :kept)
+    .filter(at => cushions[at].size.thickness >= limits.least_foam)
+    .sorted_by(at => (uses[at] is :spare, -cushions[at].size.length * cushions[at].size.width))
+  tiles = stock.map(at => {
+    size = cushions[at].size
+    cost = if uses[at] is :spare { 1 } else { 0 }
+    Tile { length: size.length, width: size.width, thickness: size.thickness, cost }
+  })
+
+  tiling.search(
+    ground,
+    limits,
+    fixed,
+    tiles,
+    @most_moves() - lifted,
+    edit effort,
+    (laid, edit left) => {
+      @finish(uses, laid.map(it => Laid { ..it, tile: stock[it.tile] }), edit left)
+      @most_moves() - lifted
+    },
+  )
+}
+
+fn Search.finish(edit self, before: [Use], laid: [Laid], edit effort: Effort) {
+  var uses = before.list()
+  for it in laid { uses[it.tile] = :laid }
+
+  effort.spend(uses.size)
+  if not @put_away.has(uses) { @put_away[uses] = @fewest_stowed(uses, edit effort) }
+  var places = copy (@put_away[uses] else return)
+  for it in laid { places[it.tile] = laid_at(@plan.cushions[it.tile], it.rect) }
+
+  moves = positions(places, _ => true).count(at => places[at] != @plan.cushions[at].day)
+  if moves > @most_moves() { return }
+  plan = @placed(places)
+  effort.spend(3 * places.size * places.size)
+  if @shortlist.would_keep(plan) and Review(plan, :night).passes() { @shortlist.add(plan) }
+}
+
+fn laid_at(cushion: Cushion, rect: Rect) -> Place {
+  if cushion.spot(:day) is some(spot)
+      and spot.lie.pose is :flat
+      and spot.footprint(cushion.size) == rect {
+    return cushion.day
+  }
+
+  lie = Lie { is_turned: rect.length() != cushion.size.length }
+  :in_use(Spot { x: nearest_offset(rect.left), y: nearest_offset(rect.top), lie })
+}
+
+fn Search.placed(self, places: [Place]) -> Plan {
+  var plan = copy @plan
+  for at, cushion in @plan.cushions { plan.put(cushion.placed(:night, places[at])) }
+
+  plan
+}
+
+// A place for each cushion but those that are laid. A spare one is moved only to make room in its
+// locker, or because a back would topple.
+fn Search.fewest_stowed(edit self, uses: [Use], edit effort: Effort) -> List<Place>? {
+  lifted = positions(uses, it => it is :lifted)
+  if not lifted.all(at => @stower.could_take(@plan.cushions[at].size)) { return none }
+  spare = positions(uses, it => it is :spare)
+  for count in 0..=spare.size {
+    for extra in choices(spare, count) {
+      if not effort.spend(uses.size) { return none }
+      var fewer = uses.list()
+      for at in extra { fewer[at] = :lifted }
+
+      if @stowed(fewer, edit effort) is some(places) and @stand_firm(fewer, edit effort) {
+        return places
+      }
+    }
+  }
+
+  none
+}
+
+// Stows the lifted cushions, beside any spare ones that are in a locker already.
+fn Search.stowed(edit self, uses: [Use], edit effort: Effort) -> List<Place>? {
+  var items = List<Item>(), owners = List<Int>()
+  for at, cushion in @plan.cushions {
+    match (uses[at], cushion.day) {
+      (:lifted, _) => items.push(Item { size: cushion.size })
+      (:spare, :stowed(locker)) => items.push(Item { size: cushion.size, locker })
+      else => continue
+    }
+
+    owners.push(at)
+  }
+
+  var places = @plan.cushions.map(it => it.day)
+  for turn, locker in try @stower.stow(items, edit effort) {
+    places[owners[turn]] = :stowed(locker)
+  }
+
+  places
+}
+
+// A back that's left standing may have lost a cushion that held it up.
+fn Search.stand_firm(self, uses: [Use], edit effort: Effort) -> Bool {
+  var left = @plan.without_cushions()
+  for at in positions(uses, it => it is :kept | :spare) {
+    cushion = @plan.cushions[at]
+    left.put(cushion.placed(:night, cushion.day))
+  }
+
+  effort.spend(left.cushions.size * (10 + @plan.van.fixtures.size))
+  fit.misfits(left, :night).is_empty()
+}

@@ -1,0 +1,41 @@
+import ../helpers { add }
+import ./shortlist { moved_count }
+import ./vans {
+  add_locker, dinette_with_a_join, fixture, leave, on_edge, two_benches_with_backs, u_with_cushions,
+}
+
+fn moved(plan: Plan) -> List<Text> { plan.cushions.filter(it => it.is_moved()).map(it => it.name) }
+
+test "the dinette's join is taken from under the hips by moving four cushions" {
+  expect search(dinette_with_a_join()).map(moved_count) == [4, 4, 4]
+}
+
+test "in a U, the five backs are moved, and three of them are stowed" {
+  first = search(u_with_cushions())[0]
+  expect moved(first) == ["Rear back", "Long back", "Short back", "Long back", "Short back"]
+  expect first.stowed(:night, 0).map(it => it.name) == ["Rear back", "Short back", "Short back"]
+}
+
+test "a spare cushion goes to another locker, if that makes room for one that has to be stowed" {
+  var plan = two_benches_with_backs(280)
+  add_locker(edit plan, 1900, 300, 120)
+  add_locker(edit plan, 500, 300, 120)
+  add_locker(edit plan, 1900, 100, 300)
+  add(edit plan, "Spare", (500, 300, 120))
+  add(edit plan, "Infill", (1900, 300, 100), day: :stowed(2))
+  plan.limits.step = 20
+  first = search(plan)[0]
+  expect moved(first) == ["Right back", "Left back", "Spare", "Infill"]
+  expect first.cushions[3].night == :stowed(0) and first.cushions[4].night == :stowed(1)
+}
+
+test "cushions that are off the bed are left there, and a seat may reach beyond it" {
+  var plan = two_benches_with_backs(300)
+  plan.van.fixtures += [
+    fixture(:seat, "Cab", 100, 0, 600, 600), fixture(:backrest, "", 100, 0, 600, 120),
+  ]
+  plan.remove_cushion(0)
+  leave(edit plan, "Long seat", (2500, 600, 120), 100, 0)
+  leave(edit plan, "Cab back", (600, 300, 120), 100, 0, lie: on_edge)
+  expect moved(search(plan)[0]) == ["Right back", "Left back"]
+}

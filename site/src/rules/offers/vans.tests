@@ -1,0 +1,118 @@
+// The vans that the tests of offers share. Their floors are 260 × 180 cm, with the bed against the
+// rear and right walls.
+import ../choices { Sleeper }
+import ../cushion { Lie, Place, Spot }
+import ../examples { Example }
+import ../helpers { add, move }
+import ../measures { Length, Offset, Outline }
+import ../plan { Plan }
+import ../van { Fixture, Kind, Locker, Platform, Van }
+
+pub fn fixture(
+  kind: Kind,
+  name: Str,
+  x: Offset,
+  y: Offset,
+  length: Length,
+  width: Length,
+) -> Fixture {
+  Fixture { kind, name, outline: Outline { x, y, length, width }, height: kind.usual_height }
+}
+
+pub fn van_with(fixtures: [Fixture], bed_width: Length = 1800, alan: Offset = 1500) -> Plan {
+  outline = Outline { x: 700, y: 0, length: 1900, width: bed_width }
+  platform = Platform { outline, height: 380 }
+  var plan = Plan(Van { length: 2600, width: 1800, platform, fixtures: fixtures.list() })
+  plan.sleepers = [
+    Sleeper { name: "Jean", height: 1640, across: 300 },
+    Sleeper { name: "Alan", height: 1780, across: alan },
+  ]
+  plan
+}
+
+pub fn add_locker(edit plan: Plan, length: Length, width: Length, height: Length) {
+  plan.add_locker(Locker { name: "Locker {plan.lockers.size + 1}", length, width, height })
+}
+
+pub fn two_benches(platform: Length = 380) -> Plan {
+  var plan = van_with([
+    fixture(:seat, "Right bench", 700, 0, 1900, 600),
+    fixture(:seat, "Left bench", 700, 1200, 1900, 600),
+    fixture(:backrest, "Right backrest", 700, 0, 1900, 120),
+    fixture(:backrest, "Left backrest", 700, 1680, 1900, 120),
+  ])
+
+  plan.van.platform.height = platform
+  plan
+}
+
+pub fn one_bench() -> Plan {
+  van_with(
+    [fixture(:seat, "Bench", 700, 0, 1900, 600), fixture(:backrest, "Backrest", 700, 0, 1900, 120)],
+    bed_width: 1400,
+    alan: 1150,
+  )
+}
+
+pub fn u_shape() -> Plan {
+  var plan = van_with([
+    fixture(:seat, "Rear bench", 2000, 0, 600, 1800),
+    fixture(:seat, "Right bench", 700, 0, 1300, 600),
+    fixture(:seat, "Left bench", 700, 1200, 1300, 600),
+    fixture(:backrest, "Rear backrest", 2480, 0, 120, 1800),
+    fixture(:backrest, "Right backrest", 700, 0, 1780, 120),
+    fixture(:backrest, "Left backrest", 700, 1680, 1780, 120),
+  ])
+
+  add_locker(edit plan, 1800, 500, 300)
+  plan
+}
+
+pub const turned = Lie { is_turned: true }
+pub const on_edge = Lie { pose: :on_edge }
+
+// Adds a cushion that's left at night where it is by day.
+pub fn leave(
+  edit plan: Plan,
+  name: Str,
+  size: (Length, Length, Length),
+  x: Offset,
+  y: Offset,
+  lie: Lie = Lie {},
+) {
+  place = Place.in_use(Spot { x, y, lie })
+  add(edit plan, name, size, day: place, night: place)
+}
+
+// Both seats stay, and the rest lie between them, with a join under both sleepers' hips.
+pub fn dinette_with_a_join() -> Plan {
+  var plan = Example.dinette.plan()
+  for (letter, x) in [(1, 2100), (2, 1300), (4, 1600), (3, 1800)] {
+    move(edit plan, :night, letter, x, 0, lie: turned)
+  }
+
+  plan
+}
+
+pub fn two_benches_with_backs(second_back: Length) -> Plan {
+  var plan = two_benches()
+  leave(edit plan, "Right seat", (1900, 600, 120), 700, 0)
+  leave(edit plan, "Left seat", (1900, 600, 120), 700, 1200)
+  leave(edit plan, "Right back", (1900, 300, 120), 700, 0, lie: on_edge)
+  leave(edit plan, "Left back", (1900, second_back, 120), 700, 1680, lie: on_edge)
+  plan
+}
+
+pub fn u_with_cushions() -> Plan {
+  var plan = u_shape()
+  leave(edit plan, "Rear seat", (600, 1800, 120), 2000, 0)
+  leave(edit plan, "Right seat", (1300, 600, 120), 700, 0)
+  leave(edit plan, "Left seat", (1300, 600, 120), 700, 1200)
+  leave(edit plan, "Rear back", (1800, 300, 120), 2480, 0, lie: Lie { ..on_edge, is_turned: true })
+  for y in [0, 1680] {
+    leave(edit plan, "Long back", (1300, 300, 120), 700, y, lie: on_edge)
+    leave(edit plan, "Short back", (480, 300, 120), 2000, y, lie: on_edge)
+  }
+
+  plan
+}
