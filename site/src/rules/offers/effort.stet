@@ -2,6 +2,8 @@
 // device. A unit is about a microsecond on a laptop.
 pub type Effort { left: Int }
 
+pub const usual_allowance = 700_000
+
 pub fn Effort.new(units: Int) -> Effort { Effort { left: units } }
 
 // For a search that has to be finished. It would take years to spend.

@@ -1,17 +1,19 @@
 // Looks for places at night for the cushions that there are. It chooses which of those on the bed
 // stay there, covers the rest of it, and then puts away what's left.
 import ../bed
-import ../cushion { Cushion, Lie, Place, Spot }
+import ../cushion { Cushion, Lie, Place, Spot, letter_count }
 import ../fit
-import ../geometry { Rect }
+import ../gaps
+import ../geometry { Rect, uncovered }
 import ../measures { nearest_offset }
 import ../plan { Plan }
 import ../review { Review }
-import ./effort { Effort, choices }
+import ./effort { Effort, choices, usual_allowance }
 import ./ground { Ground }
+import ./offer { only_moves }
 import ./shortlist { Shortlist }
 import ./stowing { Item, Stower }
-import ./tiling { Fixed, Laid, Tile }
+import ./tiling { Fixed, Laid, Manner, Puzzle, Tile }
 
 // What a cushion can do if it's left where it is by day. One that's `aside` is stowed or off the
 // bed, and one that's `in_the_way` is on the bed and can't be slept on there.
@@ -20,10 +22,14 @@ type Role = aside | on_bed | in_the_way
 // A cushion's part in one bed. One that's `spare` may still be left where it is.
 type Use = kept | laid | lifted | spare
 
+// With no more cushions than this, every bed that they cover exactly is tried.
+const most_for_certain = 8
+
 // Cushions are known by their positions in the plan.
 type Search {
   plan: Plan,
   ground: Ground,
+  blocked: List<Rect>,
   roles: List<Role>,
   stower: Stower,
   put_away: Map<List<Use>, List<Place>?> = Map(),
@@ -31,28 +37,41 @@ type Search {
 }
 
 // Returns the best plans that have nothing wrong with them at night. The sleepers have to be on the
-// bed, and clear of each other.
-pub fn search(plan: Plan) -> List<Plan> {
-  if not is_clear(plan) { return [] }
-  ground = Ground(plan)
+// bed, and clear of each other. `allowance` limits all but the search that has to be finished.
+pub fn search(plan: Plan, allowance: Int = usual_allowance) -> List<Plan> {
+  (van, ground) = (plan.van, Ground(plan))
+  usable = uncovered(van.bed().meet(van.floor()), van.rects_of(:cupboard))
+  if not bed.is_wide_enough(plan) or not gaps.find(van.bed(), usable, plan.limits.gap).is_empty() {
+    return []
+  }
+
+  blocked = uncovered(van.bed(), usable)
+  is_certain = plan.cushions.size <= most_for_certain and blocked.is_empty()
   var it = Search {
     plan,
     ground,
+    blocked,
     roles: plan.cushions.map(cushion => role_of(cushion, plan, ground)),
-    stower: Stower(plan.lockers, is_thorough: true),
+    stower: Stower(plan.lockers, is_thorough: is_certain),
   }
 
-  var effort = Effort.unlimited()
-  it.try_all(edit effort)
-  it.shortlist.plans
-}
+  var left = Effort(allowance), unlimited = Effort.unlimited()
+  if is_certain {
+    it.try_all(:thorough, edit unlimited)
+    it.stower = Stower(plan.lockers, is_thorough: false)
+  } else {
+    left.lend(2, (edit share) => it.try_all(:hasty, edit share))
+  }
 
-// Whether cushions could cover the whole of the bed, and pass.
-fn is_clear(plan: Plan) -> Bool {
-  van = plan.van
-  bed.is_wide_enough(plan)
-    and van.floor().contains(van.bed())
-    and not van.rects_of(:cupboard).any(it => it.overlaps(van.bed()))
+  // However hard it would be to find, the bed that they've made may do already.
+  if only_moves(plan, plan) { it.consider(plan) }
+  if plan.limits.gap > 0 {
+    for turn, spacers in [0, 2, letter_count] {
+      left.lend(3 - turn, (edit share) => it.try_all(:loose(spacers), edit share))
+    }
+  }
+
+  it.shortlist.plans
 }
 
 fn role_of(cushion: Cushion, plan: Plan, ground: Ground) -> Role {
@@ -67,17 +86,21 @@ fn positions<T>(items: [T], is_wanted: fn(T) -> Bool) -> List<Int> {
   List.filled_by(items.size, at => at).filter(at => is_wanted(items[at]))
 }
 
-fn Search.try_all(edit self, edit effort: Effort) {
+fn Search.try_all(edit self, manner: Manner, edit effort: Effort) {
   on_bed = positions(@roles, it => it is :on_bed)
-  for count in 0..=on_bed.size {
+
+  // If there's no time to try each choice, lifting them all leaves the most room.
+  counts = List.filled_by(on_bed.size + 1, count => count).sorted_by(it => 2 < it < on_bed.size)
+  for count in counts {
     for lifted in choices(on_bed, count) {
+      if not effort.spend(2 * @roles.size + @ground.levels.size) { return }
       uses = List<Use>.filled_by(@roles.size, at => match @roles[at] {
         :aside => :spare
         :on_bed if not lifted.has(at) => :kept
         else => :lifted
       })
 
-      @cover_rest(uses, edit effort)
+      effort.lend(min(4, on_bed.size + 1), (edit share) => @cover_rest(uses, manner, edit share))
     }
   }
 }
@@ -87,10 +110,10 @@ fn Search.most_moves(self) -> Int {
   if @shortlist.bar() is some((_, moves)) { moves - 1 } else { @plan.cushions.size }
 }
 
-fn Search.cover_rest(edit self, uses: [Use], edit effort: Effort) {
+fn Search.cover_rest(edit self, uses: [Use], manner: Manner, edit effort: Effort) {
   lifted = uses.count(it => it is :lifted)
   if lifted > @most_moves() { return }
-  (cushions, limits, ground) = (copy @plan.cushions, copy @plan.limits, copy @ground)
+  (cushions, limits) = (copy @plan.cushions, copy @plan.limits)
   fixed = positions(uses, it => it is :kept).filter_map(at => {
     size = cushions[at].size
     Fixed { rect: (try cushions[at].spot(:day)).footprint(size), thickness: size.thickness }
@@ -106,18 +129,11 @@ fn Search.cover_rest(edit self, uses: [Use], edit effort: Effort) {
     Tile { length: size.length, width: size.width, thickness: size.thickness, cost }
   })
 
-  tiling.search(
-    ground,
-    limits,
-    fixed,
-    tiles,
-    @most_moves() - lifted,
-    edit effort,
-    (laid, edit left) => {
-      @finish(uses, laid.map(it => Laid { ..it, tile: stock[it.tile] }), edit left)
-      @most_moves() - lifted
-    },
-  )
+  puzzle = Puzzle { ground: @ground, limits, manner, tiles, fixed, blocked: @blocked }
+  tiling.search(puzzle, @most_moves() - lifted, edit effort, (laid, edit left) => {
+    @finish(uses, laid.map(it => Laid { ..it, tile: stock[it.tile] }), edit left)
+    @most_moves() - lifted
+  })
 }
 
 fn Search.finish(edit self, before: [Use], laid: [Laid], edit effort: Effort) {
@@ -125,14 +141,22 @@ fn Search.finish(edit self, before: [Use], laid: [Laid], edit effort: Effort) {
   for it in laid { uses[it.tile] = :laid }
 
   effort.spend(uses.size)
-  if not @put_away.has(uses) { @put_away[uses] = @fewest_stowed(uses, edit effort) }
+  if not @put_away.has(uses) {
+    found = @fewest_stowed(uses, edit effort)
+    if found is none and effort.is_spent() { return }
+    @put_away[uses] = found
+  }
+
   var places = copy (@put_away[uses] else return)
   for it in laid { places[it.tile] = laid_at(@plan.cushions[it.tile], it.rect) }
 
   moves = positions(places, _ => true).count(at => places[at] != @plan.cushions[at].day)
   if moves > @most_moves() { return }
-  plan = @placed(places)
-  effort.spend(3 * places.size * places.size)
+  effort.spend(places.size * (3 * places.size + @plan.van.fixtures.size + @plan.lockers.size))
+  @consider(@placed(places))
+}
+
+fn Search.consider(edit self, plan: Plan) {
   if @shortlist.would_keep(plan) and Review(plan, :night).passes() { @shortlist.add(plan) }
 }
 

@@ -1,4 +1,4 @@
-import ../helpers { add }
+import ../helpers { add, resize }
 import ./shortlist { moved_count }
 import ./vans {
   add_locker, dinette_with_a_join, fixture, leave, on_edge, two_benches_with_backs, u_with_cushions,
@@ -23,7 +23,7 @@ test "a spare cushion goes to another locker, if that makes room for one that ha
   add_locker(edit plan, 1900, 100, 300)
   add(edit plan, "Spare", (500, 300, 120))
   add(edit plan, "Infill", (1900, 300, 100), day: :stowed(2))
-  plan.limits.step = 20
+  (plan.limits.gap, plan.limits.step) = (0, 20)
   first = search(plan)[0]
   expect moved(first) == ["Right back", "Left back", "Spare", "Infill"]
   expect first.cushions[3].night == :stowed(0) and first.cushions[4].night == :stowed(1)
@@ -38,4 +38,44 @@ test "cushions that are off the bed are left there, and a seat may reach beyond 
   leave(edit plan, "Long seat", (2500, 600, 120), 100, 0)
   leave(edit plan, "Cab back", (600, 300, 120), 100, 0, lie: on_edge)
   expect moved(search(plan)[0]) == ["Right back", "Left back"]
+}
+
+fn night_rects(plan: Plan) -> List<Rect> { bed.mattress(plan).map(it => it.rect()) }
+
+test "a gap within the limit is left, and the offers don't differ only in where it is" {
+  found = search(two_benches_with_backs(295))
+  expect moved(found[0]) == ["Right back", "Left back"]
+  expect found.map(it => night_rects(it)[2..].map(rect => rect.top))[..2]
+    == [[600, 900], [895, 600]]
+}
+
+test "a shortfall that's over the limit is shared among the joins, if they can take it" {
+  expect moved(search(two_benches_with_backs(each(285, 280)))[0]) == ["Right back", "Left back"]
+  var plan = two_benches_with_backs(280)
+  plan.limits.gap = 6
+  expect moved(search(plan)[0]).size > 2
+  plan.limits.gap = each(0, 3)
+  expect search(plan).is_empty()
+}
+
+test "a cupboard may take a sliver of the bed, but no more" {
+  var plan = two_benches_with_backs(300)
+  resize(edit plan, 2, :length, 1890)
+  resize(edit plan, 3, :length, 1890)
+  plan.van.fixtures.push(fixture(:cupboard, "", 100, 600, 610, 600))
+  expect moved(search(plan)[0]) == ["Right back", "Left back"]
+  plan.van.fixtures[4].outline.length = 611
+  expect search(plan).is_empty()
+}
+
+test "26 cushions are rearranged, whether or not they quite meet" {
+  var plan = two_benches_with_backs(300)
+  plan.remove_cushion(3)
+  plan.van.fixtures.pop()
+  add_locker(edit plan, 2000, 1000, 500)
+  shortfall = each(0, 4)
+  for _ in 0..20 { add(edit plan, "Infill", (190 - shortfall, 150, 120)) }
+  for _ in 0..3 { add(edit plan, "Spare", (410, 410, 120)) }
+
+  expect moved_count(search(plan)[0]) == 21
 }

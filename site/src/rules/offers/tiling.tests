@@ -11,7 +11,15 @@ fn tile(length: Int, width: Int, thickness: Int = 120) -> Tile {
 
 fn beds(ground: Ground, tiles: [Tile], fixed: [Fixed] = []) -> List<List<Laid>> {
   var all = List<List<Laid>>(), effort = Effort.unlimited()
-  search(ground, Limits {}, fixed, tiles, 0, edit effort, (laid, _) => {
+  puzzle = Puzzle {
+    ground,
+    limits: Limits {},
+    manner: :thorough,
+    tiles: tiles.list(),
+    fixed: fixed.list(),
+  }
+
+  search(puzzle, 0, edit effort, (laid, _) => {
     all.push(laid.list())
     0
   })
