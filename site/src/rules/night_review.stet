@@ -127,7 +127,7 @@ pub fn check_sleepers(plan: Plan) -> Check {
 }
 
 // Each sleeper is held against the earlier ones, so that a pair is named only once.
-fn overlap_findings(plan: Plan) -> List<Finding> {
+pub fn overlap_findings(plan: Plan) -> List<Finding> {
   claim result.is_empty() == not is_crowded(plan)
 
   var findings = List<Finding>()
@@ -150,12 +150,15 @@ fn placing_findings(plan: Plan) -> List<Finding> {
   var findings = List<Finding>()
   for at, sleeper in plan.sleepers {
     if hip_finding(plan, at) is some(found) { findings.push(found) }
-    if not plan.van.bed().contains(hips.body(plan, sleeper)) {
-      findings.push(Finding { text: "{sleeper.title()} hangs over the edge of the bed." })
-    }
+    if overhang_finding(plan, sleeper) is some(found) { findings.push(found) }
   }
 
   findings
+}
+
+pub fn overhang_finding(plan: Plan, sleeper: Sleeper) -> Finding? {
+  if plan.van.bed().contains(hips.body(plan, sleeper)) { return none }
+  Finding { text: "{sleeper.title()} hangs over the edge of the bed." }
 }
 
 fn hip_finding(plan: Plan, at: Int) -> Finding? {

@@ -1,0 +1,111 @@
+// What a command comes back with: some offers, or else whatever is known to be in the way.
+import ../cushion { Time }
+import ../measures { cm, longest, shortest }
+import ../night_review
+import ../plan { Plan }
+import ../review { Review }
+import ../van { Locker }
+import ../wording { listed }
+import ./effort { usual_allowance }
+import ./offer { Command, Offer }
+import ./rearranging
+
+pub table Obstacle | title: Str {
+  overlap          | "The sleepers overlap"
+  overhang         | "A sleeper hangs over the bed"
+  day_view         | "The day view fails a check"
+  thin_foam        | "Foam would be under your least"
+  no_storage       | "There's nowhere to stow a cushion that's needed"
+}
+
+pub data Snag { obstacle: Obstacle, details: List<Text> }
+
+pub data Answer { offers: List<Offer> = [], snags: List<Snag> = [] }
+
+pub fn Answer.new(command: Command, plan: Plan) -> Answer {
+  snags = plain_snags(command, plan)
+  if snags.is_empty() {
+    offers = search(command, plan, usual_allowance).filter_map(it => Offer.of(command, plan, it))
+    if not offers.is_empty() { return Answer { offers } }
+  }
+
+  Answer { snags: snags + hidden_snags(command, plan, snags) }
+}
+
+fn search(command: Command, plan: Plan, allowance: Int) -> List<Plan> {
+  match command {
+    :rearrange => rearranging.search(plan, allowance: allowance)
+  }
+}
+
+// Those that rule out any offer, and can be seen without a search.
+fn plain_snags(command: Command, plan: Plan) -> List<Snag> {
+  overhangs = plan.sleepers.filter_map(it => night_review.overhang_finding(plan, it))
+  var snags: List<Snag> = [
+    Snag { obstacle: :overlap, details: night_review.overlap_findings(plan).map(it => it.text) },
+    Snag { obstacle: :overhang, details: overhangs.map(it => it.text) },
+  ]
+
+  match command {
+    :rearrange => snags.push(Snag {
+      obstacle: :day_view,
+      details: Review(plan, :day).findings().map(it => it.text),
+    })
+  }
+
+  snags.filter(it => not it.details.is_empty())
+}
+
+// Takes away the other obstacles, and sees whether a plan is found then, or once there's room to
+// stow anything.
+fn hidden_snags(command: Command, plan: Plan, known: [Snag]) -> List<Snag> {
+  var eased = copy plan, snags = List<Snag>()
+  if known.any(it => it.obstacle is :overlap | :overhang) { eased.sleepers = [] }
+  thin = plan.cushions.filter(it => it.size.thickness < plan.limits.least_foam)
+  if command is :rearrange and not thin.is_empty() { eased.limits.least_foam = shortest }
+
+  is_worth_trying = eased != plan or not known.is_empty()
+  var found = if is_worth_trying { best(command, eased) } else { none }
+  if found is none {
+    eased.add_locker(Locker { name: "", length: longest, width: longest, height: longest })
+    found = best(command, eased)
+    if found is some(roomy) { snags.push(storage_snag(roomy)) }
+  }
+
+  if command is :rearrange and thin_snag(plan, found) is some(snag) { snags.push(snag) }
+  snags
+}
+
+fn best(command: Command, plan: Plan) -> Plan? {
+  search(command, plan, usual_allowance / 3).first()
+}
+
+fn storage_snag(roomy: Plan) -> Snag {
+  needs = Time.all.filter_map(time => {
+    stowed = roomy.cushions.filter(it => it.place(time) is :stowed(_))
+    if stowed.is_empty() { return none }
+    "One plan would stow {listed(stowed.map(it => it.size.text()))} by {time.name}."
+  })
+
+  Snag { obstacle: :no_storage, details: needs + ["Lockers are added and measured under Van."] }
+}
+
+// A thin cushion is in the way if it would complete a bed, or if the others can't cover this one.
+fn thin_snag(plan: Plan, found: Plan?) -> Snag? {
+  (area, least) = (plan.van.bed().area(), plan.limits.least_foam)
+  thick = plan.cushions.filter(it => it.size.thickness >= least)
+  needed = if found is some(eased) {
+    eased.in_use(:night).filter(it => it.rect().overlaps(plan.van.bed())).map(it => it.cushion)
+  } else if thick.sum(it => it.size.length * it.size.width) < area {
+    plan.cushions
+  } else {
+    return none
+  }
+
+  details = needed
+    .filter(it => it.size.thickness < least)
+    .map(
+      it => "{it.title()} is only {cm(it.size.thickness)} cm thick, and you want at least {cm(least)}."
+    )
+  if details.is_empty() { none } else { Snag { obstacle: :thin_foam, details } }
+}

@@ -1,0 +1,63 @@
+import ../examples { Example }
+import ../helpers { resize }
+import ./vans { dinette_with_a_join, two_benches_with_backs, u_with_cushions }
+
+fn obstacles(command: Command, plan: Plan) -> List<Obstacle> {
+  answer = Answer(command, plan)
+  expect answer.offers.is_empty()
+  answer.snags.map(it => it.obstacle)
+}
+
+test "where there are offers, no obstacle is named" {
+  answer = Answer(:rearrange, dinette_with_a_join())
+  expect answer.offers.size == 3 and answer.snags.is_empty()
+}
+
+test "cushions that just don't add up have no obstacle to blame" {
+  var plan = two_benches_with_backs(280)
+  plan.limits.gap = 0
+  expect obstacles(:rearrange, plan).is_empty()
+}
+
+test "sleepers who overlap or hang over the bed are named, but not those who only touch" {
+  var plan = Example.dinette.plan()
+  plan.sleepers[1].across = 780
+  expect not Answer(:rearrange, plan).offers.is_empty()
+  plan.sleepers[1].across = 779
+  expect obstacles(:rearrange, plan) == [:overlap]
+  plan.sleepers[1].height = 1951
+  expect Answer(:rearrange, plan).snags.map(it => it.details) == [
+    ["Alan overlaps Jean, as each takes 46 cm across the bed."],
+    ["Alan hangs over the edge of the bed."],
+  ]
+}
+
+test "a day view that fails is named, whether for a seat or for its storage" {
+  var plan = Example.dinette.plan()
+  if each(true, false) {
+    plan.limits.most_height = 490
+  } else {
+    plan.set_locker(0, Locker { ..plan.lockers[0], length: 1000 })
+  }
+
+  expect obstacles(:rearrange, plan) == [:day_view]
+}
+
+test "thin foam is named where the bed needs it, whether or not it would be level" {
+  var plan = two_benches_with_backs(300)
+  plan.van.platform.height = each(380, 440)
+  resize(edit plan, 2, :thickness, 60)
+  resize(edit plan, 3, :thickness, 60)
+  expect obstacles(:rearrange, plan) == [:thin_foam]
+}
+
+test "a locker that's too small is named, along with any other obstacle" {
+  var plan = u_with_cushions()
+  plan.set_locker(0, Locker { ..plan.lockers[0], length: 1700 })
+  expect obstacles(:rearrange, plan) == [:no_storage]
+  expect Answer(:rearrange, plan).snags[0].details[0]
+    == "One plan would stow 180 × 30 × 12 cm, 48 × 30 × 12 cm and 48 × 30 × 12 cm by night."
+  plan.sleepers[1].across = 400
+  plan.limits.most_height = 490
+  expect obstacles(:rearrange, plan) == [:overlap, :day_view, :no_storage]
+}
