@@ -5,6 +5,7 @@
 @import "./styles/blocks.css";
 @import "./styles/evening.css";
 @import "./styles/order.css";
+@import "./styles/offers.css";
 @import "./styles/narrow.css";
 @import "./styles/print.css";
 

@@ -4,11 +4,13 @@ import widgets/tabs
 import widgets/toasts
 import ./state/files
 import ./state/keys
+import ./state/offers
 import ./state/parts
 import ./state/session
 import ./state/stages
 import ./views/evening_view { EveningView }
 import ./views/masthead { Masthead }
+import ./views/offers_dialog { OffersDialog }
 import ./views/order_view { OrderView }
 import ./views/plan_view { PlanView }
 import ./views/side_panel { SidePanel }
@@ -17,9 +19,10 @@ import ./views/toolbar { Toolbar }
 // These cover every handler, including any that's added later. The plan changes in only these ways,
 // and `session.change` is proved to keep every cushion.
 claim never uses Storage.set except [session.save, session.undo, session.redo]
-claim never uses session.save except [session.change, session.delete, session.replace_plan]
+claim never uses session.save except [session.change, session.delete, session.replace_plan, session.take_offer]
 claim never uses session.delete except [parts.delete]
 claim never uses session.replace_plan except [files.start_from, files.open]
+claim never uses session.take_offer except [offers.accept]
 
 // Undo doesn't outlast the tab, so someone's own work is only replaced if they agree to lose it.
 claim before session.replace_plan(_) {
@@ -43,6 +46,7 @@ view Page() {
         }
       </tabs.Panel>
     </main>
+    <OffersDialog/>
     <dialog.ConfirmDialog/>
     <toasts.ToastList/>
   </div>

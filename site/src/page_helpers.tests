@@ -1,5 +1,7 @@
 // Steps and questions that the page's tests share.
-import test_tabs { BrowserTab, css, open_tab }
+import json
+import test_tabs { BrowserTab, becomes_true, css, open_tab }
+import ./rules/plan { Plan }
 
 pub fn enter(tab: BrowserTab, field: Str, text: Str) {
   tab.type(field, text)
@@ -42,4 +44,29 @@ pub fn drag(tab: BrowserTab, time: Str, from: (Int, Int), to: (Int, Int)) {
 // The ends of an SVG line, as "x1 y1 x2 y2".
 pub fn line_at(tab: BrowserTab, selector: Str) -> Text {
   ["x1", "y1", "x2", "y2"].map(name => tab.attribute(css(selector), name) else "?").join(" ")
+}
+
+pub fn saved_plan(tab: BrowserTab) -> Plan {
+  text = tab.stored(:local, "plan") else panic("no plan is saved")
+  json.try_decode<Plan>(text) else panic("the saved plan can't be read")
+}
+
+pub fn open_with(plan: Plan) -> BrowserTab {
+  tab = open_tab("/")
+  tab.store(:local, "plan", json.encode(plan))
+  tab
+}
+
+pub fn await_answer(tab: BrowserTab) {
+  expect becomes_true(10s, () => not tab.screen().contains("Looking for plans"))
+}
+
+pub fn ask(tab: BrowserTab, command: Str) {
+  tab.click(command)
+  await_answer(tab)
+}
+
+// The figures that an offer gives, in the order that they're shown.
+pub fn figures(tab: BrowserTab, number: Int) -> List<Text> {
+  tab.texts(css(`[aria-label="Offer ` + "{number}" + `"] .figures li`))
 }

@@ -48,4 +48,9 @@
     /* The hint changes with the tool, and the views mustn't jump when it does. */
     p { flex-basis: 100%; min-height: 2lh }
   }
+
+  .commands { width: 100% }
+  .commands button { flex: 1; height: auto; min-height: 2.6rem; padding-inline: 0.5rem; white-space: normal }
+  dialog.offers { padding-inline: 0.75rem }
+  .offer { grid-template-columns: minmax(0, 1fr) }
 }

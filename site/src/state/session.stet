@@ -2,6 +2,7 @@
 import storage
 import extra/undo
 import ../rules/examples { Example }
+import ../rules/offers/offer { Offer }
 import ../rules/plan { Plan }
 import ../rules/target { Target }
 
@@ -13,6 +14,9 @@ var chosen: Target? = none
 
 // The plan as a drag would leave it. It's shown and checked, but isn't saved until the drag ends.
 var draft: Plan? = none
+
+// This goes up with each change, even one that puts the plan back as it was.
+pub var revision = 0
 
 pub live saved = @store.value
 pub live is_unreadable = @store.is_unreadable
@@ -36,6 +40,7 @@ pub fn select(target: Target?) { @chosen = target }
 
 // Undo would erase what another tab has done, and what's selected may have moved.
 fn start_afresh() {
+  @revision += 1
   @history.clear()
   @chosen = none
 }
@@ -68,8 +73,21 @@ pub fn delete(target: Target) {
 
 pub fn replace_plan(take next: Plan) { save(next) }
 
+// Returns false, and does nothing, unless the offer was worked out from the plan as it is now.
+pub fn take_offer(offer: Offer) -> Bool {
+  // This tab may not have heard yet of a change in another.
+  @store.read_again()
+  if offer.basis != @saved { return false }
+
+  // It's one step for Undo, even if it's the plan that they had.
+  if offer.plan == @saved { @history.record(copy @saved) }
+  save(offer.plan)
+  true
+}
+
 fn save(take next: Plan) {
   if next == @saved { return }
+  @revision += 1
   @history.record(copy @saved)
   @store.set(next)
 }
@@ -86,5 +104,6 @@ pub fn redo() {
 
 fn restore(take next: Plan) {
   if @chosen is some(target) and not target.outlasts(@saved, next) { @chosen = none }
+  @revision += 1
   @store.set(next)
 }

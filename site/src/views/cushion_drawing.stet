@@ -12,6 +12,11 @@ const long_cushion = 1200
 
 pub fn cloth(letter: Letter) -> Int { letter % cloth_count }
 
+// Standing cushions are on top, and a small one mustn't be lost under a large one.
+pub fn drawing_order(plan: Plan, time: Time) -> List<Piece> {
+  plan.in_use(time).sorted_by(it => (not it.is_flat(), -it.rect().area()))
+}
+
 pub view CushionShape(piece: Piece, label_area: Rect, unit: F64, ...g) {
   (cushion, rect) = (piece.cushion, piece.rect())
   (letter, size) = (letter_text(cushion.letter), cushion.size)

@@ -12,7 +12,7 @@ import ../state/session
 import ../state/stages
 import ../state/tools
 import ./checks { Checks }
-import ./cushion_drawing { CushionShape, label_area }
+import ./cushion_drawing { CushionShape, drawing_order, label_area }
 import ./cut_line { CutLine }
 import ./handles { Handles }
 import ./lockers { Lockers }
@@ -104,8 +104,7 @@ view Drawing(time: Time, marks: [Mark]) {
 }
 
 view Cushions(time: Time, unit: F64) {
-  // Standing cushions are on top, and a small one mustn't be lost under a large one.
-  live pieces = session.plan.in_use(time).sorted_by(it => (not it.is_flat(), -it.rect().area()))
+  live pieces = drawing_order(session.plan, time)
 
   for piece in @pieces key piece.cushion.letter {
     target = Target.cushion(piece.cushion.letter)

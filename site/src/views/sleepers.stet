@@ -1,6 +1,7 @@
 // The people on the bed, drawn faintly so that the cushions show through.
 import ../rules/choices { HeadEnd, Sleeper }
 import ../rules/hips
+import ../rules/plan { Plan }
 import ../rules/target { Target }
 import ../state/dragging
 import ../state/session
@@ -19,15 +20,26 @@ table degrees(head_end: HeadEnd) -> Int {
 
 pub view Sleepers(unit: F64) {
   for at, sleeper in session.plan.sleepers key at {
-    <Figure at={at} sleeper={sleeper} unit={unit}/>
+    target = Target.sleeper(at)
+    <Figure
+      plan={session.plan}
+      sleeper={sleeper}
+      is_selected={session.selected == target}
+      unit={unit}
+      tabindex="0"
+      role="button"
+      aria-label="{sleeper.title()} on the bed"
+      on.focus={session.select(target)}
+      on.pointerdown={dragging.start(:night, :move(target), event)}
+    />
   }
 }
 
-view Figure(at: Int, sleeper: Sleeper, unit: F64) {
-  (plan, target) = (session.plan, Target.sleeper(at))
+// Any other attributes and handlers go on the head.
+pub view Figure(plan: Plan, sleeper: Sleeper, unit: F64, is_selected: Bool = false, ...g) {
   (body, head) = (hips.body(plan, sleeper), hips.head(plan, sleeper))
 
-  <g class="sleeper" class.selected={session.selected == target}>
+  <g class="sleeper" class.selected={is_selected}>
     <path
       class="figure"
       d={figure}
@@ -39,14 +51,7 @@ view Figure(at: Int, sleeper: Sleeper, unit: F64) {
       class="hips"
       class.on-join={not hips.joins(plan, sleeper).is_empty()}
     />
-    <g
-      class="head"
-      tabindex="0"
-      role="button"
-      aria-label="{sleeper.title()} on the bed"
-      on.focus={session.select(target)}
-      on.pointerdown={dragging.start(:night, :move(target), event)}
-    >
+    <g class="head" ...>
       <Block area={head} radius={110.0}/>
       <text
         class="caption"

@@ -1,5 +1,6 @@
 // The tools above the two views, and a line on how to use the one that's in hand.
 import icons { Icon }
+import ../state/offers
 import ../state/stages
 import ../state/tools { Tool }
 
@@ -37,6 +38,11 @@ pub view Toolbar() {
         }
       }
     </p>
+    if stages.stage is :cushions {
+      <div class="commands">
+        <button on.click={offers.ask(:rearrange)}><Icon name={icons.shuffle}/>"Rearrange my cushions"</button>
+      </div>
+    }
   </div>
 }
 

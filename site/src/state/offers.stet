@@ -1,0 +1,38 @@
+// The command that's been given, and what it has found. Only `accept` changes the plan.
+import widgets/toasts
+import worker
+import ../rules/offers/answer { Answer }
+import ../rules/offers/offer { Command, Offer }
+import ./session
+import ./tools
+
+pub var command: Command? = none
+
+// It's none while the search goes on.
+pub var answer: Answer? = none
+
+var revision_asked = 0
+
+pub live is_stale = session.revision != @revision_asked
+
+pub action ask(next: Command) {
+  restart if running
+
+  tools.choose(:select)
+  plan = copy session.saved
+  (@command, @answer, @revision_asked) = (next, none, session.revision)
+
+  // If the browser can't start a worker, the page has to wait instead.
+  @answer = await worker.run(() => Answer(next, plan)) else Answer(next, plan)
+}
+
+pub fn close() {
+  ask.stop()
+  (@command, @answer) = (none, none)
+}
+
+pub fn accept(offer: Offer) {
+  if @is_stale or not session.take_offer(offer) { return }
+  close()
+  toasts.show("That's your plan now. Undo will bring back the one that you had.", kind: :success)
+}
