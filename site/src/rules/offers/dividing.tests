@@ -1,0 +1,35 @@
+fn locker(length: Length, width: Length, height: Length) -> Locker {
+  Locker { name: "", length, width, height }
+}
+
+fn infill(length: Int, width: Int) -> Block {
+  Block { area: Rect.at(0, 0, length, width), thickness: 120, axes: [:x, :y] }
+}
+
+// The length, the width and the locker of each piece.
+fn pieces(blocks: [Block], lockers: [Locker]) -> List<(Int, Int, Int)>? {
+  var divider = Divider(lockers), effort = Effort.unlimited()
+  (try divider.divide(blocks, edit effort)).flatten()
+    .map(it => (it.rect.length(), it.rect.width(), it.locker))
+}
+
+test "an infill is left whole if it fits, and halved if it has to be" {
+  expect pieces([infill(1900, 320)], [locker(1900, 450, 250)]) == some([(1900, 320, 0)])
+  expect pieces([infill(1900, 320)], [locker(1000, 450, 250)])
+    == some([(950, 320, 0), (950, 320, 0)])
+  expect pieces([infill(1900, 320)], [locker(1000, 300, 230)]) is none
+  expect pieces([infill(1900, 320)], []) is none and pieces([], []) == some([])
+}
+
+test "no cut goes under the hips, and a back isn't cut into tiers" {
+  under_hips = Block { ..infill(1900, 400), hips: [Rect.at(850, 20, 300, 360)] }
+  expect pieces([under_hips], [locker(1100, 450, 250)]) == some([(850, 400, 0), (1050, 400, 0)])
+  shelf = [locker(1900, 250, 250)]
+  expect pieces([infill(1900, 400)], shelf) == some([(1900, 200, 0), (1900, 200, 0)])
+  expect pieces([Block { ..infill(1900, 400), axes: [:x] }], shelf)?.size == 8
+}
+
+test "the pieces are unequal if the lockers are" {
+  expect pieces([infill(1900, 400)], [locker(1300, 400, 120), locker(600, 400, 120)])
+    == some([(600, 400, 1), (1300, 400, 0)])
+}
