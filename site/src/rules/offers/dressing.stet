@@ -55,14 +55,14 @@ pub fn Row.back(self, from: Int, length: Int, height: Int, thickness: Int) -> Cu
   )
 }
 
-fn standing(name: Str, footprint: Rect, along: Axis, height: Int) -> Cushion? {
+pub fn standing(name: Str, footprint: Rect, along: Axis, height: Int) -> Cushion? {
   size = Dimensions {
     length: try Length.of(footprint.span(along)),
     width: try Length.of(height),
     thickness: try Length.of(footprint.span(along.other())),
   }
 
-  place = try at(footprint, Lie { pose: :on_edge, is_turned: along is :y })
+  place = try place_on(footprint, Lie { pose: :on_edge, is_turned: along is :y })
   Cushion { letter: 0, name, size, day: place, night: place }
 }
 
@@ -75,11 +75,11 @@ pub fn lying(name: Str, area: Rect, thickness: Int) -> Cushion? {
     thickness: try Length.of(thickness),
   }
 
-  place = try at(area, Lie { is_turned: along is :y })
+  place = try place_on(area, Lie { is_turned: along is :y })
   Cushion { letter: 0, name, size, day: place, night: place }
 }
 
-fn at(footprint: Rect, lie: Lie) -> Place? {
+pub fn place_on(footprint: Rect, lie: Lie) -> Place? {
   :in_use(Spot { x: try Offset.of(footprint.left), y: try Offset.of(footprint.top), lie })
 }
 

@@ -1,0 +1,54 @@
+import ../plan { Plan }
+import ../review
+import ./dressing { furnished }
+import ./vans { add_locker, one_bench }
+
+// Makes cushions for a van with one bench, whose seat stays where it is.
+fn made(plan: Plan, patches: [Patch], saves_room: Bool = false) -> List<Text>? {
+  foam = Foam(plan, 120)
+  pattern = Pattern {
+    dressing: dressing.all(plan, foam)[0],
+    sources: [:row(0)],
+    ground: Ground(plan),
+    foam,
+  }
+
+  var divider = Divider(plan.lockers), effort = Effort.unlimited()
+  cushions = try pattern.cushions(patches, saves_room, edit divider, edit effort)
+  expect review.faults(try furnished(plan, cushions)).is_empty()
+  cushions.map(it => "{it.name}: {it.size.text()}")
+}
+
+fn patch(supply: Int?, x: Int, y: Int, length: Int, width: Int) -> Patch {
+  Patch { supply, rect: Rect.at(x, y, length, width), along: :x }
+}
+
+test "an infill is divided to fit the locker by day" {
+  var plan = one_bench()
+  patches = [patch(none, 700, 600, 1900, 320), patch(0, 700, 920, 1900, 480)]
+  expect made(plan, patches) is none
+  add_locker(edit plan, 1000, 450, 250)
+  expect made(plan, patches) == some([
+    "Bench: 190 × 60 × 12 cm",
+    "Backrest: 190 × 48 × 12 cm",
+    "Infill: 95 × 32 × 12 cm",
+    "Infill: 95 × 32 × 12 cm",
+  ])
+}
+
+test "the part of a back that isn't slept on keeps the chosen thickness, and is stowed" {
+  var plan = one_bench()
+  plan.sleepers = []
+  plan.van.platform.height = 400
+  plan.van.platform.outline.length = 700
+  plan.van.platform.outline.width = 1000
+  add_locker(edit plan, 600, 450, 250)
+  expect made(plan, [patch(0, 700, 600, 700, 400)])?.last() == "Backrest: 120 × 40 × 12 cm"
+  plan.van.platform.outline.x = 1900
+  expect made(plan, [patch(0, 1900, 600, 700, 400)], saves_room: true) == some([
+    "Bench: 190 × 60 × 12 cm",
+    "Backrest: 70 × 40 × 10 cm",
+    "Backrest: 60 × 28 × 12 cm",
+    "Backrest: 60 × 28 × 12 cm",
+  ])
+}
