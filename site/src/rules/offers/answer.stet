@@ -1,11 +1,13 @@
 // What a command comes back with: some offers, or else whatever is known to be in the way.
 import ../cushion { Time }
-import ../measures { cm, longest, shortest }
+import ../measures { Length, cm, longest, shortest }
 import ../night_review
 import ../plan { Plan }
 import ../review { Review }
 import ../van { Locker }
 import ../wording { listed }
+import ./designing
+import ./dressing { Foam }
 import ./effort { usual_allowance }
 import ./offer { Command, Offer }
 import ./rearranging
@@ -14,6 +16,7 @@ pub table Obstacle | title: Str {
   overlap          | "The sleepers overlap"
   overhang         | "A sleeper hangs over the bed"
   day_view         | "The day view fails a check"
+  seats            | "The seats wouldn't be comfortable"
   thin_foam        | "Foam would be under your least"
   no_storage       | "There's nowhere to stow a cushion that's needed"
 }
@@ -35,6 +38,7 @@ pub fn Answer.new(command: Command, plan: Plan) -> Answer {
 fn search(command: Command, plan: Plan, allowance: Int) -> List<Plan> {
   match command {
     :rearrange => rearranging.search(plan, allowance: allowance)
+    :design(thickness) => designing.search(plan, thickness, allowance: allowance)
   }
 }
 
@@ -51,9 +55,30 @@ fn plain_snags(command: Command, plan: Plan) -> List<Snag> {
       obstacle: :day_view,
       details: Review(plan, :day).findings().map(it => it.text),
     })
+    :design(thickness) => snags += design_snags(plan, thickness)
   }
 
   snags.filter(it => not it.details.is_empty())
+}
+
+fn design_snags(plan: Plan, thickness: Length) -> List<Snag> {
+  (foam, least) = (Foam(plan, thickness), plan.limits.least_foam)
+  on_boards = foam.over(plan.van.platform.height)
+  var thin = List<Text>()
+  if thickness < least {
+    thin.push("You chose {cm(thickness)} cm of foam, and you want at least {cm(least)}.")
+  } else if on_boards < least and not plan.van.boards().is_empty() {
+    room = if on_boards > 0 { "only {cm(on_boards)} cm" } else { "no room" }
+    thin.push(
+      "A level bed would have {room} for foam over the platform, and you want at least {cm(least)} cm."
+    )
+  }
+
+  var lenient = copy plan
+  lenient.limits.least_foam = shortest
+  dressings = dressing.all(lenient, foam).sorted_by(it => it.faults.size)
+  faults = dressings.first_items(1).flat_map(it => it.faults.map(fault => fault.text))
+  [Snag { obstacle: :seats, details: faults }, Snag { obstacle: :thin_foam, details: thin }]
 }
 
 // Takes away the other obstacles, and sees whether a plan is found then, or once there's room to
@@ -61,8 +86,12 @@ fn plain_snags(command: Command, plan: Plan) -> List<Snag> {
 fn hidden_snags(command: Command, plan: Plan, known: [Snag]) -> List<Snag> {
   var eased = copy plan, snags = List<Snag>()
   if known.any(it => it.obstacle is :overlap | :overhang) { eased.sleepers = [] }
-  thin = plan.cushions.filter(it => it.size.thickness < plan.limits.least_foam)
-  if command is :rearrange and not thin.is_empty() { eased.limits.least_foam = shortest }
+  has_thin_foam = match command {
+    :rearrange => plan.cushions.any(it => it.size.thickness < plan.limits.least_foam)
+    :design(_) => known.any(it => it.obstacle is :thin_foam)
+  }
+
+  if has_thin_foam { eased.limits.least_foam = shortest }
 
   is_worth_trying = eased != plan or not known.is_empty()
   var found = if is_worth_trying { best(command, eased) } else { none }

@@ -1,6 +1,8 @@
 import ../examples { Example }
 import ../helpers { resize }
-import ./vans { dinette_with_a_join, two_benches_with_backs, u_with_cushions }
+import ./vans {
+  dinette_with_a_join, one_bench, two_benches, two_benches_with_backs, u_with_cushions,
+}
 
 fn obstacles(command: Command, plan: Plan) -> List<Obstacle> {
   answer = Answer(command, plan)
@@ -60,4 +62,35 @@ test "a locker that's too small is named, along with any other obstacle" {
   plan.sleepers[1].across = 400
   plan.limits.most_height = 490
   expect obstacles(:rearrange, plan) == [:overlap, :day_view, :no_storage]
+}
+
+test "a design names sleepers who overlap, and ignores the cushions that there are" {
+  var plan = Example.dinette.plan()
+  resize(edit plan, 0, :thickness, 20)
+  expect Answer(:design(120), plan).offers.map(it => it.plan)
+    == Answer(:design(120), plan.without_cushions()).offers.map(it => it.plan)
+  plan.sleepers[1].across = 779
+  expect obstacles(:design(120), plan) == [:overlap]
+}
+
+test "a design names foam that would be too thin, whether it's chosen or levels the bed" {
+  expect obstacles(:design(120), two_benches(platform: each(440, 495, 600))) == [:thin_foam]
+  expect obstacles(:design(79), two_benches()) == [:thin_foam]
+}
+
+test "a design names a missing locker only if one would help" {
+  var plan = one_bench()
+  expect obstacles(:design(120), plan) == [:no_storage]
+  plan.van.platform.height = 440
+  expect obstacles(:design(120), plan) == [:thin_foam, :no_storage]
+
+  // Hips on the step between the bench and the platform need a cushion with a step in it.
+  plan.van.platform.height = 400
+  plan.sleepers[0].across = 600
+  expect obstacles(:design(120), plan).is_empty()
+}
+
+test "a design says why the seats wouldn't do" {
+  expect Answer(:design(160), one_bench()).snags
+    == [Snag { obstacle: :seats, details: ["Bench is 54 cm high, and you want 40 to 53."] }]
 }

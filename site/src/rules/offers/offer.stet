@@ -1,16 +1,25 @@
 // A plan that may be offered in place of another. The searches only propose, and this decides.
+import ../bed
+import ../comfort
 import ../cushion { Cushion }
-import ../geometry { Rect }
+import ../geometry { Rect, uncovered }
+import ../measures { Length }
 import ../plan { Plan }
 import ../review
+import ../seating { Spread }
+import ../van { Fixture, Van }
+import ./dressing { most_extra_rise }
 
-pub type Command = rearrange
+pub type Command = rearrange | design(thickness: Length)
 
 // `basis` is the plan that it was worked out from.
 pub type Offer { pub readonly command: Command, pub readonly basis: Plan, pub readonly plan: Plan }
   claim review.is_ready(@plan)
   claim has_same_setting(@plan, @basis)
-  claim if @command is :rearrange { is_rearranged(@plan, @basis) }
+  claim match @command {
+    :rearrange => is_rearranged(@plan, @basis)
+    :design(thickness) => is_designed(@plan, thickness)
+  }
 
 // Whether two plans differ in nothing but their cushions.
 pub spec fn has_same_setting(a: Plan, b: Plan) -> Bool {
@@ -33,13 +42,45 @@ pub spec fn is_rearranged(plan: Plan, basis: Plan) -> Bool {
   }
 }
 
+// Whether every point of the bed has a cushion on it, the highest bench has the chosen foam, and no
+// back rises more than 20 cm above its least.
+pub spec fn is_designed(plan: Plan, thickness: Int) -> Bool {
+  (every x: Int, y: Int {
+    if plan.van.bed().has(x, y) { bed.mattress(plan).any(it => it.rect().has(x, y)) }
+  })
+    and every it in plan.van.fixtures {
+      every mm: Int {
+        (if is_highest_bench(plan.van, it) and comfort.is_foam(plan, it.rect(), mm) {
+          mm == thickness
+        })
+          and if it.kind is :backrest and comfort.is_rise(plan, it.rect(), mm) {
+            mm <= it.height + 200
+          }
+      }
+    }
+}
+
+fn is_highest_bench(van: Van, fixture: Fixture) -> Bool {
+  claim result
+    == (fixture.kind is :seat
+      and every it in van.fixtures { it.kind is not :seat or it.height <= fixture.height })
+
+  fixture.kind is :seat
+    and not van.fixtures.any(it => it.kind is :seat and it.height > fixture.height)
+}
+
 pub fn Offer.of(command: Command, basis: Plan, plan: Plan) -> Offer? {
   claim if result is some(offer) {
     offer.command == command and offer.basis == basis and offer.plan == plan
   }
 
   if plan.without_cushions() != basis.without_cushions() { return none }
-  if not only_moves(plan, basis) or not review.faults(plan).is_empty() { return none }
+  obeys = match command {
+    :rearrange => only_moves(plan, basis)
+    :design(thickness) => follows_brief(plan, thickness)
+  }
+
+  if not obeys or not review.faults(plan).is_empty() { return none }
   Offer { command, basis, plan }
 }
 
@@ -58,4 +99,21 @@ pub fn only_moves(plan: Plan, basis: Plan) -> Bool {
 fn is_laid_or_stowed(cushion: Cushion, bed: Rect) -> Bool {
   spot = cushion.spot(:night) else return true
   spot.lie.pose is :flat and bed.contains(spot.footprint(cushion.size))
+}
+
+fn follows_brief(plan: Plan, thickness: Int) -> Bool {
+  claim if result { is_designed(plan, thickness) }
+
+  uncovered(plan.van.bed(), bed.mattress(plan).map(it => it.rect())).is_empty()
+    and plan.van.fixtures.all(it => is_covered_as_asked(plan, it, thickness))
+}
+
+fn is_covered_as_asked(plan: Plan, fixture: Fixture, thickness: Int) -> Bool {
+  if fixture.kind is :backrest {
+    rise = seating.measure_backrest(plan, fixture).height else return false
+    return rise.most <= fixture.height + most_extra_rise
+  }
+
+  not is_highest_bench(plan.van, fixture)
+    or seating.measure_seat(plan, fixture).thickness == Spread { least: thickness, most: thickness }
 }

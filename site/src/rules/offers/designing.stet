@@ -1,0 +1,166 @@
+// Looks for a whole new set of cushions. It chooses which seats stay where they are, and fills the
+// rest of the bed, with as few cuts and infills as it can.
+import ../cushion { Cushion }
+import ../gaps
+import ../geometry { Rect }
+import ../measures { Length }
+import ../plan { Plan }
+import ./dividing { Divider }
+import ./dressing { Dressing, Foam, Row, furnished }
+import ./effort { Effort, choices, usual_allowance }
+import ./ground { Ground }
+import ./making { Pattern, Source }
+import ./offer { Offer }
+import ./shortlist { Rank, Shortlist }
+import ./strips { Filling, Stock, Supply }
+
+// This many seats may be moved, besides any that would have an edge under someone's hips.
+const most_lifts = 3
+
+// This many cuts and infills may be made for the bed's sake, and more to suit the lockers.
+const most_extras = 6
+
+// One choice of seats to move, and of how to part what they leave bare into rectangles. `moves` is
+// how many cushions it's sure to move.
+data Start { pattern: Pattern, supplies: List<Supply>, holes: List<Rect>, moves: Int }
+
+type Search {
+  plan: Plan,
+  foam: Foam,
+  ground: Ground,
+  divider: Divider,
+  shortlist: Shortlist = Shortlist(),
+}
+
+// Returns the best plans, which can all be offered.
+pub fn search(plan: Plan, thickness: Length, allowance: Int = usual_allowance) -> List<Plan> {
+  foam = Foam(plan, thickness)
+  dressings = dressing.all(plan, foam).filter(it => it.faults.is_empty())
+  var it = Search {
+    plan: plan.without_cushions(),
+    foam,
+    ground: Ground(plan),
+    divider: Divider(plan.lockers),
+  }
+
+  var left = Effort(allowance)
+  for lifts in 0..=most_lifts {
+    left.lend(if lifts < most_lifts { 2 } else { 1 }, (edit share) => {
+      starts = dressings.flat_map(dressed => it.starts(dressed, lifts, edit share))
+      for extras in 0..=most_extras {
+        for at, start in starts {
+          share.lend(min(3, starts.size - at), (edit part) => it.fill(start, extras, edit part))
+        }
+      }
+    })
+  }
+
+  it.shortlist.plans
+}
+
+fn footprint_of(cushion: Cushion) -> Rect {
+  (cushion.spot(:day) else panic("a seat or a back is stowed by day")).footprint(cushion.size)
+}
+
+fn Search.starts(self, dressed: Dressing, lifts: Int, edit effort: Effort) -> List<Start> {
+  rects = dressed.seats.map(footprint_of)
+  seats = List.filled_by(rects.size, at => at)
+  on_hips = seats.filter(at => not @ground.spares_hips(rects[at]))
+
+  // The backs that have to move anyway are used first.
+  rows =
+    List.filled_by(dressed.rows.size, at => at).sorted_by(at => not @is_on_bed(dressed.rows[at]))
+  var starts = List<Start>()
+  for chosen in choices(seats.filter(at => not on_hips.has(at)), lifts) {
+    if not effort.spend(50 + 10 * rects.size * rects.size) { break }
+    lifted = (copy on_hips) + chosen
+    sources = rows.map(at => Source.row(at)) + lifted.map(at => Source.seat(at))
+    pattern = Pattern { dressing: copy dressed, sources, ground: copy @ground, foam: @foam }
+    supplies = pattern.sources.map(it => supply_of(it, dressed))
+    moves = lifted.size + dressed.rows.count(it => @is_on_bed(it))
+    kept = seats.filter(at => not lifted.has(at)).map(at => rects[at])
+    starts += @ways_to_part(kept).map(holes => Start { pattern, supplies, holes, moves })
+  }
+
+  starts
+}
+
+fn Search.is_on_bed(self, row: Row) -> Bool {
+  row.back(0, row.length, row.lowest, @foam.thickness) is some(it)
+    and footprint_of(it).overlaps(@ground.bed)
+}
+
+fn supply_of(source: Source, dressed: Dressing) -> Supply {
+  match source {
+    :seat(at) => :seat(dressed.seats[at].size.length, dressed.seats[at].size.width)
+    :row(at) => :row(dressed.rows[at].length, dressed.rows[at].lowest, dressed.rows[at].tallest)
+  }
+}
+
+// Each way starts with one of the bare places, and then takes the largest that's left each time.
+fn Search.ways_to_part(self, kept: [Rect]) -> List<List<Rect>> {
+  firsts = @bare_places(kept)
+  if firsts.is_empty() { return [[]] }
+  var ways = List<List<Rect>>()
+  for first in firsts.first_items(4) {
+    var holes: List<Rect> = [first]
+    while @bare_places(kept.list() + (copy holes)).first() is some(next) { holes.push(next) }
+    if holes.all(it => @ground.spares_hips(it)) {
+      ways.push_unique(holes.sorted_by(it => (-it.area(), it.left, it.top)))
+    }
+  }
+
+  ways
+}
+
+// The largest rectangles of the bed that are bare, lengthways and crossways, with the largest
+// first.
+fn Search.bare_places(self, taken: [Rect]) -> List<Rect> {
+  var places = gaps.find(@ground.bed, taken, 0)
+  for it in gaps.find(flipped(@ground.bed), taken.map(flipped), 0) {
+    places.push_unique(flipped(it))
+  }
+
+  places.sorted_by(it => -it.area())
+}
+
+fn flipped(rect: Rect) -> Rect { Rect.at(rect.top, rect.left, rect.width(), rect.length()) }
+
+// Once there's an offer, nothing is looked for that's sure to take more cushions.
+fn Search.is_worth(self, rank: Rank) -> Bool {
+  @shortlist.wants(rank) and @shortlist.plans.first_items(1).all(it => rank.0 <= it.cushions.size)
+}
+
+fn Search.fill(edit self, start: Start, extras: Int, edit effort: Effort) {
+  dressed = start.pattern.dressing
+  at_best = (dressed.seats.size + dressed.rows.size + extras, start.moves + extras)
+  if not @is_worth(at_best) { return }
+  stock = Stock { supplies: start.supplies, extras, allows_infills: not @plan.lockers.is_empty() }
+  strips.search(
+    start.holes,
+    start.pattern.ground.hips,
+    stock,
+    edit effort,
+    (filling, edit left) => {
+      if @is_worth(at_best) { @finish(start.pattern, filling, edit left) }
+    },
+  )
+}
+
+// Even strips look best, but tall backs leave less to stow.
+fn Search.finish(edit self, pattern: Pattern, filling: Filling, edit effort: Effort) {
+  sets = [false, true].filter_map(saves_room => {
+    patches = filling.patches(saves_room)
+    effort.spend((patches.size + pattern.sources.size) * (4 + @ground.levels.size))
+    pattern.cushions(patches, saves_room, edit @divider, edit effort)
+  })
+
+  for cushions in sets.sorted_by(it => it.size) {
+    if not @shortlist.wants((cushions.size, cushions.count(it => it.is_moved()))) { return }
+    plan = furnished(@plan, cushions) else return
+    effort.spend(5 * cushions.size * cushions.size)
+    if not @shortlist.would_keep(plan) { return }
+    effort.spend(cushions.size * (100 + 20 * plan.van.fixtures.size))
+    if Offer.of(:design(@foam.thickness), @plan, plan) is not none { return @shortlist.add(plan) }
+  }
+}

@@ -1,0 +1,53 @@
+import ../cushion { Time }
+import ../examples { Example }
+import ../order
+import ./shortlist { moved_count }
+import ./vans { add_locker, one_bench, two_benches, u_shape }
+
+fn sizes(plan: Plan) -> List<Text> { plan.cushions.map(it => "{it.name}: {it.size.text()}") }
+fn thicknesses(plan: Plan) -> List<Int> { plan.cushions.map(it => Int(it.size.thickness)) }
+
+fn stowed_count(plan: Plan, time: Time) -> Int {
+  plan.cushions.count(it => it.place(time) is :stowed(_))
+}
+
+test "the dinette needs only four cushions, with their join clear of the hips" {
+  first = search(Example.dinette.plan(), 120)[0]
+  expect sizes(first) == [
+    "Front bench: 125 × 60 × 12 cm",
+    "Rear bench: 125 × 60 × 12 cm",
+    "Front backrest: 125 × 34.6 × 12 cm",
+    "Rear backrest: 125 × 45.4 × 12 cm",
+  ]
+  expect order.litres(first.cushions) == "300 litres" and moved_count(first) == 2
+  expect Time.all.all(time => stowed_count(first, time) == 0)
+}
+
+test "two benches' backs fill the aisle" {
+  first = search(two_benches(), 120)[0]
+  expect thicknesses(first) == [120, 120, 120, 120] and moved_count(first) == 2
+  expect order.litres(first.cushions) == "411 litres"
+}
+
+test "the backs are thinner over a higher platform, and thicker over a lower one" {
+  expect thicknesses(search(two_benches(platform: 400), 120)[0]) == [120, 120, 100, 100]
+  expect thicknesses(search(two_benches(platform: 360), 120)[0]) == [120, 120, 140, 140]
+  expect search(two_benches(platform: 440), 120).is_empty()
+  expect thicknesses(search(two_benches(platform: 440), 140)[0]) == [140, 140, 80, 80]
+}
+
+test "one bench needs infills, and a locker for them" {
+  var plan = one_bench()
+  expect search(plan, 120).is_empty()
+  add_locker(edit plan, 1000, 450, 250)
+  first = search(plan, 120)[0]
+  expect first.cushions.size == 4 and stowed_count(first, :day) == 2
+}
+
+test "a U takes no more than eight" { expect search(u_shape(), 120)[0].cushions.size <= 8 }
+
+test "a seat is moved if its edge would be under someone's hips" {
+  var plan = two_benches()
+  (plan.sleepers[0].across, plan.sleepers[1].across) = (600, 1200)
+  expect search(plan, 120).map(it => (it.cushions.size, moved_count(it)))[0] == (4, 4)
+}
