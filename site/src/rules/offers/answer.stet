@@ -8,7 +8,6 @@ import ../van { Locker }
 import ../wording { listed }
 import ./designing
 import ./dressing { Foam }
-import ./effort { usual_allowance }
 import ./offer { Command, Offer }
 import ./rearranging
 
@@ -28,17 +27,17 @@ pub data Answer { offers: List<Offer> = [], snags: List<Snag> = [] }
 pub fn Answer.new(command: Command, plan: Plan) -> Answer {
   snags = plain_snags(command, plan)
   if snags.is_empty() {
-    offers = search(command, plan, usual_allowance).filter_map(it => Offer.of(command, plan, it))
+    offers = search(command, plan, in_haste: false).filter_map(it => Offer.of(command, plan, it))
     if not offers.is_empty() { return Answer { offers } }
   }
 
   Answer { snags: snags + hidden_snags(command, plan, snags) }
 }
 
-fn search(command: Command, plan: Plan, allowance: Int) -> List<Plan> {
+fn search(command: Command, plan: Plan, in_haste: Bool) -> List<Plan> {
   match command {
-    :rearrange => rearranging.search(plan, allowance: allowance)
-    :design(thickness) => designing.search(plan, thickness, allowance: allowance)
+    :rearrange => rearranging.search(plan, in_haste: in_haste)
+    :design(thickness) => designing.search(plan, thickness, in_haste: in_haste)
   }
 }
 
@@ -105,9 +104,7 @@ fn hidden_snags(command: Command, plan: Plan, known: [Snag]) -> List<Snag> {
   snags
 }
 
-fn best(command: Command, plan: Plan) -> Plan? {
-  search(command, plan, usual_allowance / 3).first()
-}
+fn best(command: Command, plan: Plan) -> Plan? { search(command, plan, in_haste: true).first() }
 
 fn storage_snag(roomy: Plan) -> Snag {
   needs = Time.all.filter_map(time => {

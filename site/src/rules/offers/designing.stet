@@ -7,7 +7,7 @@ import ../measures { Length }
 import ../plan { Plan }
 import ./dividing { Divider }
 import ./dressing { Dressing, Foam, Row, furnished }
-import ./effort { Effort, choices, usual_allowance }
+import ./effort { Effort, choices }
 import ./ground { Ground }
 import ./making { Pattern, Source }
 import ./offer { Offer }
@@ -33,7 +33,7 @@ type Search {
 }
 
 // Returns the best plans, which can all be offered.
-pub fn search(plan: Plan, thickness: Length, allowance: Int = usual_allowance) -> List<Plan> {
+pub fn search(plan: Plan, thickness: Length, in_haste: Bool = false) -> List<Plan> {
   foam = Foam(plan, thickness)
   dressings = dressing.all(plan, foam).filter(it => it.faults.is_empty())
   var it = Search {
@@ -43,7 +43,7 @@ pub fn search(plan: Plan, thickness: Length, allowance: Int = usual_allowance) -
     divider: Divider(plan.lockers),
   }
 
-  var left = Effort(allowance)
+  var left = Effort.allowed(in_haste)
   for lifts in 0..=most_lifts {
     left.lend(if lifts < most_lifts { 2 } else { 1 }, (edit share) => {
       starts = dressings.flat_map(dressed => it.starts(dressed, lifts, edit share))
@@ -79,7 +79,8 @@ fn Search.starts(self, dressed: Dressing, lifts: Int, edit effort: Effort) -> Li
     supplies = pattern.sources.map(it => supply_of(it, dressed))
     moves = lifted.size + dressed.rows.count(it => @is_on_bed(it))
     kept = seats.filter(at => not lifted.has(at)).map(at => rects[at])
-    starts += @ways_to_part(kept).map(holes => Start { pattern, supplies, holes, moves })
+    starts += @ways_to_part(kept, edit effort)
+      .map(holes => Start { pattern, supplies, holes, moves })
   }
 
   starts
@@ -98,13 +99,17 @@ fn supply_of(source: Source, dressed: Dressing) -> Supply {
 }
 
 // Each way starts with one of the bare places, and then takes the largest that's left each time.
-fn Search.ways_to_part(self, kept: [Rect]) -> List<List<Rect>> {
+fn Search.ways_to_part(self, kept: [Rect], edit effort: Effort) -> List<List<Rect>> {
   firsts = @bare_places(kept)
   if firsts.is_empty() { return [[]] }
   var ways = List<List<Rect>>()
   for first in firsts.first_items(4) {
     var holes: List<Rect> = [first]
-    while @bare_places(kept.list() + (copy holes)).first() is some(next) { holes.push(next) }
+    while @bare_places(kept.list() + (copy holes)).first() is some(next) {
+      if not effort.spend(20 + 2 * (kept.size + holes.size).pow(2)) { return ways }
+      holes.push(next)
+    }
+
     if holes.all(it => @ground.spares_hips(it)) {
       ways.push_unique(holes.sorted_by(it => (-it.area(), it.left, it.top)))
     }

@@ -108,7 +108,7 @@ fn size_of(piece: Rect, block: Block) -> Dimensions {
 fn Divider.ways_to_cut(self, block: Block, edit effort: Effort) -> List<List<Rect>> {
   var ways = List<List<Rect>>()
   (columns, rows) = (@cuts_along(block, :x), @cuts_along(block, :y))
-  effort.spend(20 * (columns.size + rows.size) + columns.size * rows.size * 2)
+  effort.spend(20 * (columns.size + rows.size) + columns.size * rows.size * 3)
   for ys in rows {
     for xs in columns {
       largest = Rect.at(0, 0, widest_of(xs), widest_of(ys))

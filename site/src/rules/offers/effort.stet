@@ -2,9 +2,12 @@
 // device. A unit is about a microsecond on a laptop.
 pub type Effort { left: Int }
 
-pub const usual_allowance = 700_000
-
 pub fn Effort.new(units: Int) -> Effort { Effort { left: units } }
+
+// A search is made in haste if it's only to find out what was in the way of another.
+pub fn Effort.allowed(in_haste: Bool) -> Effort {
+  Effort(if in_haste { 250_000 } else { 1_000_000 })
+}
 
 // For a search that has to be finished. It would take years to spend.
 pub fn Effort.unlimited() -> Effort { Effort(1_000_000_000_000_000) }

@@ -8,7 +8,7 @@ import ../geometry { Rect, uncovered }
 import ../measures { nearest_offset }
 import ../plan { Plan }
 import ../review { Review }
-import ./effort { Effort, choices, usual_allowance }
+import ./effort { Effort, choices }
 import ./ground { Ground }
 import ./offer { only_moves }
 import ./shortlist { Shortlist }
@@ -37,8 +37,9 @@ type Search {
 }
 
 // Returns the best plans that have nothing wrong with them at night. The sleepers have to be on the
-// bed, and clear of each other. `allowance` limits all but the search that has to be finished.
-pub fn search(plan: Plan, allowance: Int = usual_allowance) -> List<Plan> {
+// bed, and clear of each other. Unless it's `in_haste`, the search for a few cushions' exact beds
+// is finished, whatever the allowance.
+pub fn search(plan: Plan, in_haste: Bool = false) -> List<Plan> {
   (van, ground) = (plan.van, Ground(plan))
   usable = uncovered(van.bed().meet(van.floor()), van.rects_of(:cupboard))
   if not bed.is_wide_enough(plan) or not gaps.find(van.bed(), usable, plan.limits.gap).is_empty() {
@@ -46,7 +47,7 @@ pub fn search(plan: Plan, allowance: Int = usual_allowance) -> List<Plan> {
   }
 
   blocked = uncovered(van.bed(), usable)
-  is_certain = plan.cushions.size <= most_for_certain and blocked.is_empty()
+  is_certain = not in_haste and plan.cushions.size <= most_for_certain and blocked.is_empty()
   var it = Search {
     plan,
     ground,
@@ -55,7 +56,7 @@ pub fn search(plan: Plan, allowance: Int = usual_allowance) -> List<Plan> {
     stower: Stower(plan.lockers, is_thorough: is_certain),
   }
 
-  var left = Effort(allowance), unlimited = Effort.unlimited()
+  var left = Effort.allowed(in_haste), unlimited = Effort.unlimited()
   if is_certain {
     it.try_all(:thorough, edit unlimited)
     it.stower = Stower(plan.lockers, is_thorough: false)

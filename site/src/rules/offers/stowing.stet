@@ -46,9 +46,14 @@ fn Stower.homes_of(self, item: Item) -> List<Int> {
 }
 
 fn goes_in(size: Dimensions, room: Extent) -> Bool {
-  sides = [Int(size.length), Int(size.width), Int(size.thickness)].sorted()
-  walls = [room.x, room.y, room.z].sorted()
-  sides[0] <= walls[0] and sides[1] <= walls[1] and sides[2] <= walls[2]
+  (sides, walls) =
+    (in_order(size.length, size.width, size.thickness), in_order(room.x, room.y, room.z))
+  sides.0 <= walls.0 and sides.1 <= walls.1 and sides.2 <= walls.2
+}
+
+fn in_order(a: Int, b: Int, c: Int) -> (Int, Int, Int) {
+  (least, most) = (min(a, min(b, c)), max(a, max(b, c)))
+  (least, a + b + c - least - most, most)
 }
 
 fn Stower.stow_rest(
@@ -63,6 +68,7 @@ fn Stower.stow_rest(
     .filter_map(it => it)
     .all(locker => { @holds(locker, load_of(locker, items, chosen), edit effort) })
 
+  effort.spend(homes[next].size * (2 + items.size) / 4)
   for locker in homes[next].sorted_by(it => chosen.count(other => other == it)) {
     if not effort.spend(4 + items.size) { break }
     chosen[next] = locker
