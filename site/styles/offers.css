@@ -11,6 +11,10 @@ dialog.offers {
 
   > header { display: flex; flex-wrap: wrap; align-items: center; justify-content: space-between; gap: 0.5rem }
   h2 { margin: 0; font: 600 1.4rem var(--font-heading) }
+  .brief { display: flex; align-items: end; gap: 1rem }
+  .brief label { flex: none; width: 8rem }
+  .brief input { min-width: 0 }
+  .brief p { margin: 0 0 0.4rem }
   .outcome { display: flex; align-items: center; gap: 0.5rem; font-weight: 600 }
 }
 

@@ -1,6 +1,7 @@
 // The command that's been given, and what it has found. Only `accept` changes the plan.
 import widgets/toasts
 import worker
+import ../rules/measures { Length }
 import ../rules/offers/answer { Answer }
 import ../rules/offers/offer { Command, Offer }
 import ./session
@@ -10,6 +11,9 @@ pub var command: Command? = none
 
 // It's none while the search goes on.
 pub var answer: Answer? = none
+
+// The foam for a design. It's no part of the plan, so it isn't saved.
+pub var thickness: Length = 120
 
 var revision_asked = 0
 
@@ -24,6 +28,11 @@ pub action ask(next: Command) {
 
   // If the browser can't start a worker, the page has to wait instead.
   @answer = await worker.run(() => Answer(next, plan)) else Answer(next, plan)
+}
+
+pub fn design(foam: Length) {
+  @thickness = foam
+  ask(:design(foam))
 }
 
 pub fn close() {

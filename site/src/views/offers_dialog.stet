@@ -4,6 +4,7 @@ import widgets/dialog
 import ../rules/offers/answer { Answer }
 import ../rules/offers/offer { Command }
 import ../state/offers
+import ./fields { LengthField }
 import ./offer_card { OfferCard }
 
 pub view OffersDialog() {
@@ -11,10 +12,16 @@ pub view OffersDialog() {
 
   <dialog.Dialog class="offers" aria-labelledby="offers-title" on.close={offers.close()}>
     <header>
-      <h2 id="offers-title">"Ways to rearrange your cushions"</h2>
+      <h2 id="offers-title">if command is :rearrange { "Ways to rearrange your cushions" } else { "Designs for new cushions" }</h2>
       <button autofocus on.click={offers.close()}><Icon name={icons.x}/>"Keep my plan"</button>
     </header>
-    <p>"Only their places at night would change."</p>
+    match command {
+      :rearrange => <p>"Only their places at night would change."</p>
+      :design(thickness) => <div class="brief">
+        <LengthField label="Foam thickness" mm={thickness} on.change={offers.design(value)}/>
+        <p>"Taking a design replaces all of your cushions. Undo will bring them back."</p>
+      </div>
+    }
     <p class="outcome" role="status">
       if offers.answer is some(answer) {
         {summary(answer)}
