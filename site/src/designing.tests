@@ -131,3 +131,24 @@ test "the offers fit a phone, and a finger takes one" {
   tab.tap("Take offer 1")
   expect tab.is_visible("The bed passes")
 }
+
+test "a double click on a command leaves its offers showing" {
+  tab = open_with(Example.dinette.plan())
+  tab.resize(1366, 900)
+  tab.double_click(design)
+  await_answer(tab)
+  expect tab.is_visible("Take offer 1")
+}
+
+test "the views stay put when the tool changes, however wide the window is" {
+  tab = open_with(Example.dinette.plan())
+  for width in [800, 1250, 1310, 1360] {
+    tab.resize(width, 900)
+    tops = ["Cut", "New cushion", "Move"].map(tool => {
+      tab.click(tool)
+      tab.bounding_box(css("#plan-day")).y
+    })
+
+    expect tops.min() == tops.max()
+  }
+}

@@ -1,3 +1,8 @@
+/* The hint gets a line of its own, or the views would jump as its length made the commands wrap. */
+@media screen and (max-width: 1350px) {
+  .toolbar:has(.commands) p { order: 1; flex-basis: 100% }
+}
+
 /* Tablets and phones. */
 @media screen and (max-width: 1100px) {
   .workspace { grid-template-columns: repeat(2, minmax(0, 1fr)) }
@@ -50,7 +55,7 @@
   }
 
   .commands { width: 100% }
-  .commands button { flex: 1; height: auto; min-height: 2.6rem; padding-inline: 0.5rem; white-space: normal }
+  .commands button { flex: 1; height: auto; min-height: 2.6rem; padding-inline: 0.4rem; font-size: 0.85rem; white-space: normal }
   dialog.offers { padding-inline: 0.75rem }
   .offer { grid-template-columns: minmax(0, 1fr) }
 }

@@ -13,6 +13,7 @@ dialog.offers {
   h2 { margin: 0; font: 600 1.4rem var(--font-heading) }
   .brief { display: flex; align-items: end; gap: 1rem }
   .brief label { flex: none; width: 8rem }
+  .brief .input { padding-inline: 0 0.55rem }
   .brief input { min-width: 0 }
   .brief p { margin: 0 0 0.4rem }
   .outcome { display: flex; align-items: center; gap: 0.5rem; font-weight: 600 }

@@ -110,7 +110,8 @@ fn storage_snag(roomy: Plan) -> Snag {
   needs = Time.all.filter_map(time => {
     stowed = roomy.cushions.filter(it => it.place(time) is :stowed(_))
     if stowed.is_empty() { return none }
-    "One plan would stow {listed(stowed.map(it => it.size.text()))} by {time.name}."
+    sizes = listed(stowed.map(it => it.size.text()))
+    "With more storage, one plan would stow foam of {sizes} by {time.name}."
   })
 
   Snag { obstacle: :no_storage, details: needs + ["Lockers are added and measured under Van."] }

@@ -58,7 +58,7 @@ test "a locker that's too small is named, along with any other obstacle" {
   plan.set_locker(0, Locker { ..plan.lockers[0], length: 1700 })
   expect obstacles(:rearrange, plan) == [:no_storage]
   expect Answer(:rearrange, plan).snags[0].details[0]
-    == "One plan would stow 180 × 30 × 12 cm, 48 × 30 × 12 cm and 48 × 30 × 12 cm by night."
+    == "With more storage, one plan would stow foam of 180 × 30 × 12 cm, 48 × 30 × 12 cm and 48 × 30 × 12 cm by night."
   plan.sleepers[1].across = 400
   plan.limits.most_height = 490
   expect obstacles(:rearrange, plan) == [:overlap, :day_view, :no_storage]
