@@ -1,6 +1,7 @@
 // Looks for a whole new set of cushions. It chooses which seats stay where they are, and fills the
 // rest of the bed, with as few cuts and infills as it can.
 import ../cushion { Cushion }
+import ../foam { volume }
 import ../gaps
 import ../geometry { Rect }
 import ../measures { Length }
@@ -138,7 +139,7 @@ fn Search.is_worth(self, rank: Rank) -> Bool {
 
 fn Search.fill(edit self, start: Start, extras: Int, edit effort: Effort) {
   dressed = start.pattern.dressing
-  at_best = (dressed.seats.size + dressed.rows.size + extras, start.moves + extras)
+  at_best = (dressed.seats.size + dressed.rows.size + extras, start.moves + extras, 0)
   if not @is_worth(at_best) { return }
   stock = Stock { supplies: start.supplies, extras, allows_infills: not @plan.lockers.is_empty() }
   strips.search(
@@ -161,7 +162,8 @@ fn Search.finish(edit self, pattern: Pattern, filling: Filling, edit effort: Eff
   })
 
   for cushions in sets.sorted_by(it => it.size) {
-    if not @shortlist.wants((cushions.size, cushions.count(it => it.is_moved()))) { return }
+    rank = (cushions.size, cushions.count(it => it.is_moved()), volume(cushions))
+    if not @shortlist.wants(rank) { return }
     plan = furnished(@plan, cushions) else return
     effort.spend(5 * cushions.size * cushions.size)
     if not @shortlist.would_keep(plan) { return }

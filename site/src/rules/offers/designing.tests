@@ -44,7 +44,10 @@ test "one bench needs infills, and a locker for them" {
   expect first.cushions.size == 4 and stowed_count(first, :day) == 2
 }
 
-test "a U takes no more than eight" { expect search(u_shape(), 120)[0].cushions.size <= 8 }
+test "a U takes no more than eight, and its backs are used on the bed since that saves foam" {
+  first = search(u_shape(), 120)[0]
+  expect first.cushions.size <= 8 and first.cushions.all(it => it.name != "Infill")
+}
 
 test "a seat is moved if its edge would be under someone's hips" {
   var plan = two_benches()

@@ -108,7 +108,7 @@ fn Search.try_all(edit self, manner: Manner, edit effort: Effort) {
 
 // The most cushions that a plan could move, and still be worth offering.
 fn Search.most_moves(self) -> Int {
-  if @shortlist.bar() is some((_, moves)) { moves - 1 } else { @plan.cushions.size }
+  if @shortlist.bar() is some((_, moves, _)) { moves - 1 } else { @plan.cushions.size }
 }
 
 fn Search.cover_rest(edit self, uses: [Use], manner: Manner, edit effort: Effort) {

@@ -1,14 +1,18 @@
 // The best few plans that a search has found so far.
 import ../bed
+import ../foam
 import ../plan { Piece, Plan }
 
 pub const most_offers = 3
 
-// The number of cushions, and how many of them are moved. A lower rank is better.
-pub type Rank = (Int, Int)
+// The number of cushions, how many of them are moved, and their volume. A lower rank is better.
+pub type Rank = (Int, Int, Int)
 
 pub fn moved_count(plan: Plan) -> Int { plan.cushions.count(it => it.is_moved()) }
-pub fn rank_of(plan: Plan) -> Rank { (plan.cushions.size, moved_count(plan)) }
+
+pub fn rank_of(plan: Plan) -> Rank {
+  (plan.cushions.size, moved_count(plan), foam.volume(plan.cushions))
+}
 
 pub type Shortlist { pub readonly plans: List<Plan> = [] }
 

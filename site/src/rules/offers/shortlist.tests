@@ -24,7 +24,8 @@ test "the three with the fewest cushions are kept, and then those that move the 
   (three, four, five) = (laid([0, 2, 4, 3, 1]), laid([0, 4, 1, 2, 3]), laid([4, 0, 1, 2, 3]))
   var larger = laid([0, 4, 2, 3, 1])
   add(edit larger, "Spare", (300, 300, 100))
-  expect [three, four, five, larger].map(rank_of) == [(5, 3), (5, 4), (5, 5), (6, 3)]
+  expect [three, four, five, larger].map(it => (it.cushions.size, moved_count(it)))
+    == [(5, 3), (5, 4), (5, 5), (6, 3)]
   expect kept([larger, five, three, four]) == [three, four, five]
   expect kept([larger, five]) == [five, larger]
 }
