@@ -19,7 +19,14 @@ import ./views/toolbar { Toolbar }
 // These cover every handler, including any that's added later. The plan changes in only these ways,
 // and `session.change` is proved to keep every cushion.
 claim never uses Storage.set except [session.save, session.undo, session.redo]
-claim never uses session.save except [session.change, session.delete, session.replace_plan, session.take_offer]
+
+claim never uses session.save except [
+  session.change,
+  session.delete,
+  session.replace_plan,
+  session.take_offer,
+]
+
 claim never uses session.delete except [parts.delete]
 claim never uses session.replace_plan except [files.start_from, files.open]
 claim never uses session.take_offer except [offers.accept]

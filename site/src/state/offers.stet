@@ -1,6 +1,6 @@
 // The command that's been given, and what it has found. Only `accept` changes the plan.
-import widgets/toasts
 import worker
+import widgets/toasts
 import ../rules/measures { Length }
 import ../rules/offers/answer { Answer }
 import ../rules/offers/offer { Command, Offer }
@@ -22,6 +22,8 @@ pub live is_stale = session.revision != @revision_asked
 pub action ask(next: Command) {
   restart if running
 
+  claim never uses Storage.set
+
   tools.choose(:select)
   plan = copy session.saved
   (@command, @answer, @revision_asked) = (next, none, session.revision)
@@ -36,6 +38,8 @@ pub fn design(foam: Length) {
 }
 
 pub fn close() {
+  claim never uses Storage.set
+
   ask.stop()
   (@command, @answer) = (none, none)
 }

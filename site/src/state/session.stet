@@ -2,8 +2,9 @@
 import storage
 import extra/undo
 import ../rules/examples { Example }
-import ../rules/offers/offer { Offer }
+import ../rules/offers/offer { Offer, has_same_setting, is_rearranged }
 import ../rules/plan { Plan }
+import ../rules/review
 import ../rules/target { Target }
 
 var history = undo.History<Plan>.new(max_steps: 200)
@@ -77,12 +78,20 @@ pub fn replace_plan(take next: Plan) { save(next) }
 pub fn take_offer(offer: Offer) -> Bool {
   // This tab may not have heard yet of a change in another.
   @store.read_again()
-  if offer.basis != @saved { return false }
+  before = copy @saved
+  if offer.basis != before { return false }
+  is_safe_to_take(offer, before)
 
   // It's one step for Undo, even if it's the plan that they had.
-  if offer.plan == @saved { @history.record(copy @saved) }
+  if offer.plan == before { @history.record(before) }
   save(offer.plan)
   true
+}
+
+// This does nothing either. What's taken is ready, and changes no more than its command may.
+fn is_safe_to_take(offer: Offer, before: Plan) {
+  proved require review.is_ready(offer.plan) and has_same_setting(offer.plan, before)
+  proved require if offer.command is :rearrange { is_rearranged(offer.plan, before) }
 }
 
 fn save(take next: Plan) {

@@ -28,7 +28,11 @@ pub view OfferCard(number: Int, offer: Offer) {
         <li>"{order.metres(@fabric)} of fabric"</li>
       </ul>
       if plan == offer.basis { <span class="badge">"As you have it now"</span> }
-      <button class.primary={number == 1} disabled={offers.is_stale} on.click={offers.accept(offer)}>
+      <button
+        class.primary={number == 1}
+        disabled={offers.is_stale}
+        on.click={offers.accept(offer)}
+      >
         "Take offer {number}"
       </button>
     </header>
@@ -38,7 +42,9 @@ pub view OfferCard(number: Int, offer: Offer) {
         <li>
           <LetterTile letter={cushion.letter}/>
           <span>{cushion.name}</span>
-          <small>{cushion.size.text()} if cushion.is_moved() { ", moved" }</small>
+          <small>
+            {cushion.size.text()} if cushion.is_moved() { ", moved" }
+          </small>
         </li>
       }
     </ul>
@@ -49,7 +55,9 @@ view Preview(plan: Plan, time: Time) {
   frame = Frame(plan.van)
 
   <div class="view {time.name}" class.light={time is :day} class.dark={time is :night}>
-    <h4><Icon name={if time is :day { icons.sun } else { icons.moon }}/>{time.label}</h4>
+    <h4>
+      <Icon name={if time is :day { icons.sun } else { icons.moon }}/>{time.label}
+    </h4>
     <svg
       class="plan"
       viewBox="{frame.left} {frame.top} {frame.width} {frame.height}"
@@ -62,7 +70,9 @@ view Preview(plan: Plan, time: Time) {
         <CushionShape piece={piece} label_area={label_area(plan, piece, time)} unit={frame.unit}/>
       }
       if time is :night {
-        for at, sleeper in plan.sleepers key at { <Figure plan={plan} sleeper={sleeper} unit={frame.unit}/> }
+        for at, sleeper in plan.sleepers key at {
+          <Figure plan={plan} sleeper={sleeper} unit={frame.unit}/>
+        }
       }
     </svg>
     <p class="advice">{stowage(plan, time)}</p>

@@ -12,7 +12,13 @@ pub view OffersDialog() {
 
   <dialog.Dialog class="offers" aria-labelledby="offers-title" on.close={offers.close()}>
     <header>
-      <h2 id="offers-title">if command is :rearrange { "Ways to rearrange your cushions" } else { "Designs for new cushions" }</h2>
+      <h2 id="offers-title">
+        if command is :rearrange {
+          "Ways to rearrange your cushions"
+        } else {
+          "Designs for new cushions"
+        }
+      </h2>
       <button autofocus on.click={offers.close()}><Icon name={icons.x}/>"Keep my plan"</button>
     </header>
     match command {

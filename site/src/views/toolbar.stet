@@ -40,8 +40,12 @@ pub view Toolbar() {
     </p>
     if stages.stage is :cushions {
       <div class="commands">
-        <button on.click={offers.ask(:rearrange)}><Icon name={icons.shuffle}/>"Rearrange my cushions"</button>
-        <button on.click={offers.design(offers.thickness)}><Icon name={icons.wand_sparkles}/>"Design new cushions"</button>
+        <button on.click={offers.ask(:rearrange)}>
+          <Icon name={icons.shuffle}/>"Rearrange my cushions"
+        </button>
+        <button on.click={offers.design(offers.thickness)}>
+          <Icon name={icons.wand_sparkles}/>"Design new cushions"
+        </button>
       </div>
     }
   </div>

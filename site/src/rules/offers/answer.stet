@@ -10,6 +10,7 @@ import ./designing
 import ./dressing { Foam }
 import ./offer { Command, Offer }
 import ./rearranging
+import ./shortlist { Shortlist, may_precede }
 
 pub table Obstacle | title: Str {
   overlap          | "The sleepers overlap"
@@ -25,16 +26,32 @@ pub data Snag { obstacle: Obstacle, details: List<Text> }
 pub data Answer { offers: List<Offer> = [], snags: List<Snag> = [] }
 
 pub fn Answer.new(command: Command, plan: Plan) -> Answer {
+  claim result.offers.size <= 3 and are_in_order(result.offers)
+  claim every it in result.offers { it.command == command and it.basis == plan }
+
   snags = plain_snags(command, plan)
   if snags.is_empty() {
-    offers = search(command, plan, in_haste: false).filter_map(it => Offer.of(command, plan, it))
+    offers = offers_from(search(command, plan, in_haste: false), command, plan)
     if not offers.is_empty() { return Answer { offers } }
   }
 
   Answer { snags: snags + hidden_snags(command, plan, snags) }
 }
 
-fn search(command: Command, plan: Plan, in_haste: Bool) -> List<Plan> {
+spec fn are_in_order(offers: [Offer]) -> Bool {
+  every later in 0..offers.size {
+    every earlier in 0..later { may_precede(offers[earlier].plan, offers[later].plan) }
+  }
+}
+
+fn offers_from(shortlist: Shortlist, command: Command, basis: Plan) -> List<Offer> {
+  claim result.size <= 3 and are_in_order(result)
+  claim every it in result { it.command == command and it.basis == basis }
+
+  shortlist.plans.filter_map(it => Offer.of(command, basis, it))
+}
+
+fn search(command: Command, plan: Plan, in_haste: Bool) -> Shortlist {
   match command {
     :rearrange => rearranging.search(plan, in_haste: in_haste)
     :design(thickness) => designing.search(plan, thickness, in_haste: in_haste)
@@ -104,7 +121,9 @@ fn hidden_snags(command: Command, plan: Plan, known: [Snag]) -> List<Snag> {
   snags
 }
 
-fn best(command: Command, plan: Plan) -> Plan? { search(command, plan, in_haste: true).first() }
+fn best(command: Command, plan: Plan) -> Plan? {
+  search(command, plan, in_haste: true).plans.first()
+}
 
 fn storage_snag(roomy: Plan) -> Snag {
   needs = Time.all.filter_map(time => {

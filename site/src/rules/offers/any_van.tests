@@ -182,7 +182,7 @@ test "the first offer moves as few as the best of all the ways to place each cus
   set_time_limit(2m)
   var rng = random.new(seed)
   plan = any_van(edit rng)
-  expect rearranging.search(plan).first().map(it => moved_count(it)) == modelled(plan)
+  expect rearranging.search(plan).plans.first().map(it => moved_count(it)) == modelled(plan)
 }
 
 test "any eight pieces that were cut from the bed, to the millimetre, go back together" (
@@ -226,5 +226,5 @@ test "any eight pieces that were cut from the bed, to the millimetre, go back to
     )
   }
 
-  expect rearranging.search(plan).first().map(it => moved_count(it)) == 8
+  expect rearranging.search(plan).plans.first().map(it => moved_count(it)) == 8
 }

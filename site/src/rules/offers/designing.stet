@@ -34,7 +34,7 @@ type Search {
 }
 
 // Returns the best plans, which can all be offered.
-pub fn search(plan: Plan, thickness: Length, in_haste: Bool = false) -> List<Plan> {
+pub fn search(plan: Plan, thickness: Length, in_haste: Bool = false) -> Shortlist {
   foam = Foam(plan, thickness)
   dressings = dressing.all(plan, foam).filter(it => it.faults.is_empty())
   var it = Search {
@@ -56,7 +56,7 @@ pub fn search(plan: Plan, thickness: Length, in_haste: Bool = false) -> List<Pla
     })
   }
 
-  it.shortlist.plans
+  it.shortlist
 }
 
 fn footprint_of(cushion: Cushion) -> Rect {

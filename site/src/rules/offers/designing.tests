@@ -12,7 +12,7 @@ fn stowed_count(plan: Plan, time: Time) -> Int {
 }
 
 test "the dinette needs only four cushions, with their join clear of the hips" {
-  first = search(Example.dinette.plan(), 120)[0]
+  first = search(Example.dinette.plan(), 120).plans[0]
   expect sizes(first) == [
     "Front bench: 125 × 60 × 12 cm",
     "Rear bench: 125 × 60 × 12 cm",
@@ -24,33 +24,33 @@ test "the dinette needs only four cushions, with their join clear of the hips" {
 }
 
 test "two benches' backs fill the aisle" {
-  first = search(two_benches(), 120)[0]
+  first = search(two_benches(), 120).plans[0]
   expect thicknesses(first) == [120, 120, 120, 120] and moved_count(first) == 2
   expect order.litres(first.cushions) == "411 litres"
 }
 
 test "the backs are thinner over a higher platform, and thicker over a lower one" {
-  expect thicknesses(search(two_benches(platform: 400), 120)[0]) == [120, 120, 100, 100]
-  expect thicknesses(search(two_benches(platform: 360), 120)[0]) == [120, 120, 140, 140]
-  expect search(two_benches(platform: 440), 120).is_empty()
-  expect thicknesses(search(two_benches(platform: 440), 140)[0]) == [140, 140, 80, 80]
+  expect thicknesses(search(two_benches(platform: 400), 120).plans[0]) == [120, 120, 100, 100]
+  expect thicknesses(search(two_benches(platform: 360), 120).plans[0]) == [120, 120, 140, 140]
+  expect search(two_benches(platform: 440), 120).plans.is_empty()
+  expect thicknesses(search(two_benches(platform: 440), 140).plans[0]) == [140, 140, 80, 80]
 }
 
 test "one bench needs infills, and a locker for them" {
   var plan = one_bench()
-  expect search(plan, 120).is_empty()
+  expect search(plan, 120).plans.is_empty()
   add_locker(edit plan, 1000, 450, 250)
-  first = search(plan, 120)[0]
+  first = search(plan, 120).plans[0]
   expect first.cushions.size == 4 and stowed_count(first, :day) == 2
 }
 
 test "a U takes no more than eight, and its backs are used on the bed since that saves foam" {
-  first = search(u_shape(), 120)[0]
+  first = search(u_shape(), 120).plans[0]
   expect first.cushions.size <= 8 and first.cushions.all(it => it.name != "Infill")
 }
 
 test "a seat is moved if its edge would be under someone's hips" {
   var plan = two_benches()
   (plan.sleepers[0].across, plan.sleepers[1].across) = (600, 1200)
-  expect search(plan, 120).map(it => (it.cushions.size, moved_count(it)))[0] == (4, 4)
+  expect search(plan, 120).plans.map(it => (it.cushions.size, moved_count(it)))[0] == (4, 4)
 }

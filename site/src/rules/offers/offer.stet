@@ -1,8 +1,10 @@
 // A plan that may be offered in place of another. The searches only propose, and this decides.
 import ../bed
+import ../choices { Sleeper }
 import ../comfort
 import ../cushion { Cushion }
 import ../geometry { Rect, uncovered }
+import ../hips
 import ../measures { Length }
 import ../plan { Plan }
 import ../review
@@ -82,6 +84,19 @@ pub fn Offer.of(command: Command, basis: Plan, plan: Plan) -> Offer? {
 
   if not obeys or not review.faults(plan).is_empty() { return none }
   Offer { command, basis, plan }
+}
+
+// Nobody takes an offer and is then warned off it, or finds a join under their hips after all.
+pub proof fn lets_them_sleep(offer: Offer, sleeper: Sleeper) {
+  require offer.basis.sleepers.has(sleeper)
+  claim review.warning(offer.plan) is none and hips.joins(offer.plan, sleeper).is_empty()
+}
+
+// Nor does anyone rearrange their cushions, and then have to buy foam or move a seat by day.
+pub proof fn needs_nothing_new(offer: Offer, was: Cushion) {
+  require offer.command is :rearrange and offer.basis.cushions.has(was)
+  claim offer.plan.has_only_moved(was, :night)
+  claim offer.plan.cushions.size == offer.basis.cushions.size
 }
 
 pub fn only_moves(plan: Plan, basis: Plan) -> Bool {

@@ -39,11 +39,11 @@ type Search {
 // Returns the best plans that have nothing wrong with them at night. The sleepers have to be on the
 // bed, and clear of each other. Unless it's `in_haste`, the search for a few cushions' exact beds
 // is finished, whatever the allowance.
-pub fn search(plan: Plan, in_haste: Bool = false) -> List<Plan> {
+pub fn search(plan: Plan, in_haste: Bool = false) -> Shortlist {
   (van, ground) = (plan.van, Ground(plan))
   usable = uncovered(van.bed().meet(van.floor()), van.rects_of(:cupboard))
   if not bed.is_wide_enough(plan) or not gaps.find(van.bed(), usable, plan.limits.gap).is_empty() {
-    return []
+    return Shortlist()
   }
 
   blocked = uncovered(van.bed(), usable)
@@ -72,7 +72,7 @@ pub fn search(plan: Plan, in_haste: Bool = false) -> List<Plan> {
     }
   }
 
-  it.shortlist.plans
+  it.shortlist
 }
 
 fn role_of(cushion: Cushion, plan: Plan, ground: Ground) -> Role {

@@ -7,11 +7,11 @@ import ./vans {
 fn moved(plan: Plan) -> List<Text> { plan.cushions.filter(it => it.is_moved()).map(it => it.name) }
 
 test "the dinette's join is taken from under the hips by moving four cushions" {
-  expect search(dinette_with_a_join()).map(moved_count) == [4, 4, 4]
+  expect search(dinette_with_a_join()).plans.map(moved_count) == [4, 4, 4]
 }
 
 test "in a U, the five backs are moved, and three of them are stowed" {
-  first = search(u_with_cushions())[0]
+  first = search(u_with_cushions()).plans[0]
   expect moved(first) == ["Rear back", "Long back", "Short back", "Long back", "Short back"]
   expect first.stowed(:night, 0).map(it => it.name) == ["Rear back", "Short back", "Short back"]
 }
@@ -24,7 +24,7 @@ test "a spare cushion goes to another locker, if that makes room for one that ha
   add(edit plan, "Spare", (500, 300, 120))
   add(edit plan, "Infill", (1900, 300, 100), day: :stowed(2))
   (plan.limits.gap, plan.limits.step) = (0, 20)
-  first = search(plan)[0]
+  first = search(plan).plans[0]
   expect moved(first) == ["Right back", "Left back", "Spare", "Infill"]
   expect first.cushions[3].night == :stowed(0) and first.cushions[4].night == :stowed(1)
 }
@@ -37,25 +37,26 @@ test "cushions that are off the bed are left there, and a seat may reach beyond 
   plan.remove_cushion(0)
   leave(edit plan, "Long seat", (2500, 600, 120), 100, 0)
   leave(edit plan, "Cab back", (600, 300, 120), 100, 0, lie: on_edge)
-  expect moved(search(plan)[0]) == ["Right back", "Left back"]
+  expect moved(search(plan).plans[0]) == ["Right back", "Left back"]
 }
 
 fn night_rects(plan: Plan) -> List<Rect> { bed.mattress(plan).map(it => it.rect()) }
 
 test "a gap within the limit is left, and the offers don't differ only in where it is" {
-  found = search(two_benches_with_backs(295))
+  found = search(two_benches_with_backs(295)).plans
   expect moved(found[0]) == ["Right back", "Left back"]
   expect found.map(it => night_rects(it)[2..].map(rect => rect.top))[..2]
     == [[600, 900], [895, 600]]
 }
 
 test "a shortfall that's over the limit is shared among the joins, if they can take it" {
-  expect moved(search(two_benches_with_backs(each(285, 280)))[0]) == ["Right back", "Left back"]
+  expect moved(search(two_benches_with_backs(each(285, 280))).plans[0])
+    == ["Right back", "Left back"]
   var plan = two_benches_with_backs(280)
   plan.limits.gap = 6
-  expect moved(search(plan)[0]).size > 2
+  expect moved(search(plan).plans[0]).size > 2
   plan.limits.gap = each(0, 3)
-  expect search(plan).is_empty()
+  expect search(plan).plans.is_empty()
 }
 
 test "a cupboard may take a sliver of the bed, but no more" {
@@ -63,9 +64,9 @@ test "a cupboard may take a sliver of the bed, but no more" {
   resize(edit plan, 2, :length, 1890)
   resize(edit plan, 3, :length, 1890)
   plan.van.fixtures.push(fixture(:cupboard, "", 100, 600, 610, 600))
-  expect moved(search(plan)[0]) == ["Right back", "Left back"]
+  expect moved(search(plan).plans[0]) == ["Right back", "Left back"]
   plan.van.fixtures[4].outline.length = 611
-  expect search(plan).is_empty()
+  expect search(plan).plans.is_empty()
 }
 
 test "26 cushions are rearranged, whether or not they quite meet" {
@@ -77,5 +78,5 @@ test "26 cushions are rearranged, whether or not they quite meet" {
   for _ in 0..20 { add(edit plan, "Infill", (190 - shortfall, 150, 120)) }
   for _ in 0..3 { add(edit plan, "Spare", (410, 410, 120)) }
 
-  expect moved_count(search(plan)[0]) == 21
+  expect moved_count(search(plan).plans[0]) == 21
 }
