@@ -65,10 +65,10 @@ It's also proved that:
   seat and along each backrest. rules/comfort.stet states it in full.
 - **A seat's own backrest is the one that runs along most of it,** unless that could be another
   seat's. If they all could, it's the nearest.
-- **No handler loses a cushion,** even one that's added later. Only deleting it, opening a file or
-  an example, Undo, Redo or a change in another tab can take its letter out of the plan. Deleting
-  anything else keeps every cushion at its size. That Undo brings back the right plan is only
-  tested.
+- **No handler loses a cushion,** even one that's added later. Only deleting it, taking a design,
+  opening a file or an example, Undo, Redo or a change in another tab can take its letter out of the
+  plan. Deleting anything else keeps every cushion at its size. That Undo brings back the right plan
+  is only tested.
 - **A file or an example replaces your own plan only after you've said yes.** Telling your plan from
   an unchanged example is only tested, and so is the question's wording.
 - **Moving a cushion changes nothing else about the cushions.** A drag or a nudge keeps its size and
@@ -149,28 +149,62 @@ The brief doesn't give these.
 
 "Rearrange my cushions" changes only where cushions go at night. Each is laid on the bed either way
 round, stowed in any locker, or left where it is by day. "Design new cushions" makes a whole new
-set, from foam of a thickness that you choose, which covers the bed edge to edge.
+set, from foam of a thickness that you choose. That's 12 cm again whenever the page is opened.
 
-- Either gives up to three offers, all of them ready. Those with the fewest cushions come first, and
-  then those that move the fewest. No two differ only by swapping cushions of the same size, and the
-  same plan always gets the same offers.
-- Nothing changes until one is taken, and then only the cushions do. One Undo brings back what you
-  had. Once the plan has changed, even in another tab, the offers can't be taken.
-- With eight cushions or fewer, rearranging never misses a ready plan that covers the bed exactly,
-  and its first offer moves no more than any such plan does. It may miss a bed that has gaps within
-  your limit, or any bed if you have more cushions.
-- In a design, the cushion on the highest bench has the chosen thickness, and another differs only
-  to level the bed. A back rises no more than 20 cm above its backrest's least height. Backs and
-  infills may be divided. It may miss a plan.
-- If none is found, the page says so, but never that none exists. It names sleepers who overlap or
-  hang over the bed, a day view that fails when you're rearranging, foam that would be under the
-  least, and having nowhere to stow a cushion.
+The searches only propose plans, and each is checked before it's offered. It's proved that:
+
+- **Every offer is ready,** and has the van, lockers, sleepers, limits and fabric that you had. A
+  rearrangement keeps every cushion, with its name, its size and its place by day.
+- **A design leaves no point of the bed bare.** The highest bench has the chosen thickness, and no
+  back rises more than 20 cm above its backrest's least height. The names, and that other cushions
+  differ in thickness only to level the bed, are only tested.
+- **There are at most three,** with the fewest cushions first, and then the fewest moved. No two
+  have the same sizes lying in the same places at night.
+- **Asking for offers, or leaving them, saves nothing.** An offer is taken only if it has the van,
+  lockers, sleepers, limits and fabric of the plan as it is now, and a rearrangement only if it has
+  its cushions. That it can't be taken after any other change, that what's taken is what was drawn,
+  and that one Undo brings back what you had are only tested.
+
+That the searches find anything is only tested, and so is the rest of this section. They count their
+work and don't watch the clock, so the same plan always gets the same offers. The slowest plans that
+were tried took under a second in Chromium, on a desktop machine.
+
+**With eight cushions or fewer, rearranging never misses a ready plan that covers the bed exactly,**
+and its first offer moves no more than any such plan does. A test holds it to a model that tries
+every place for every cushion, in small vans. It may miss a bed that has gaps within your limit, and
+any bed if you have more than eight. A cushion that's moved onto the bed never overhangs it.
+
+**Designing may miss a plan, or one with fewer cushions.** This is what it tries:
+
+- Each bench has one cushion of its own size, and each backrest is filled from end to end. Where two
+  overlap, either may have the corner. A back stands against the far side of its backrest, or flush
+  with the near side if the seat needs that.
+- The seats stay where they are at night, but for any with an edge under someone's hips, and up to
+  three more. One that stays may reach beyond the bed, if its bench does.
+- What's left of the bed is parted into rectangles. Each is filled with strips, which all run along
+  it or all run across it. A strip is seats, backs and an infill, laid end to end. That may take up
+  to six infills and cuts across a back.
+- What has to be stowed is then cut to suit the three largest lockers. An infill may be cut both
+  ways, but not under anyone's hips. A back is only cut to shorter lengths, and a seat is never cut.
+- The bed is exactly level, unless that would take foam just under your least, and the least is
+  within your limit for height difference. A back that isn't slept on has the chosen thickness, so
+  two parts of one backrest may differ in thickness, and in height too.
+
+Offers that make the same bed count as one, even if they stow things differently or leave a gap on
+the other side of a cushion. Of two that rank alike, the one with less foam comes first. The plan
+that you have may be among them, and is then marked.
+
+If none is found, the page says so, but never that none exists. It names sleepers who overlap or
+hang over the bed, a day view that fails when you're rearranging, new seats that wouldn't be
+comfortable, and foam that would be under the least. It says that there's nowhere to stow a cushion
+when it finds a plan only with a larger locker.
 
 ## The code
 
-site/src/rules has plain types and functions, with the claims. site/src/state has the vars,
-site/src/views draws them, and site/styles has the style sheets. Page tests are in site/src.
-app.stet has the claims that cover every handler.
+site/src/rules has plain types and functions, with the claims. Its offers/ has the two searches,
+which run in a worker and begin at answer.stet. site/src/state has the vars, site/src/views draws
+them, and site/styles has the style sheets. Page tests are in site/src. app.stet has the claims that
+cover every handler.
 
 It uses Stet's look, icons, tabs, menus, dialog, toasts, shortcuts, undo and data_table. It leaves
 these:
