@@ -96,8 +96,7 @@ It's also proved that:
   may exist.
 
 The rest is only tested, such as the foam and zip amounts and the words of the steps. The rules'
-tests run as native code, and test/rules_as_javascript.sh runs them again as the JavaScript that
-people get.
+tests run as native code, and the scripts in test/ run them again as the JavaScript that people get.
 
 ## Its other rules and limits
 

@@ -1,4 +1,4 @@
-// The plans that take the searches longest. test/rules_as_javascript.sh runs these too.
+// The plans that take the searches longest. test/offers_as_javascript.sh runs these too.
 import ../cushion { Cushion }
 import ../helpers { add }
 import ../measures { Length }
