@@ -16,7 +16,8 @@ It opens on a van whose old cushions make a poor bed. The Plan menu has other st
 saves or opens a file. One plan is also kept in the browser, so the page asks before it replaces
 yours. The last 200 changes can be undone, until the page is left or another tab changes the plan.
 
-1. **Van.** Draw the seats, backrests, cupboards and sleeping platform, and measure the storage.
+1. **Van.** Draw the seats, backrests, cupboards and sleeping platform, measure the storage, and say
+   when it's free for cushions.
 2. **Cushions.** Draw, cut, drag, resize and stow them in either view. What's wrong is marked on the
    drawing and listed below it, often with a button that mends it. Sizes can be typed too. The
    arrow keys nudge by 1 cm, or 10 with Shift, R turns, Enter goes to the details and Escape calls
@@ -125,6 +126,15 @@ The brief doesn't give these.
 - Stowed foam isn't squeezed, folded or put in at a slant, and a locker's opening is as large as its
   inside. A locker has a size but no place in the van, so the dinette's first step fetches from
   under a bench that still has its cushions on.
+- A locker is free for cushions day and night, by day only or at night only. A new one is free day
+  and night, and so is any in a plan that was saved before there was a choice.
+  - When it isn't free it holds nothing, so a cushion can't be left in a day-only locker overnight.
+    That time's view leaves it out, and so does a cushion's list of places. The evening's picture
+    runs from day to night, and shows every locker.
+  - A time can't be taken from a locker while a cushion is stowed there then, just as a locker that's
+    in use can't be deleted. That choice is disabled, and the panel names the cushions to take out.
+  - A new cushion that has no place in the other view goes in the first locker that's free then, or
+    in the middle of the bed if none is.
 - Hips are 36 × 30 cm, centred 48% of the way from the crown to the feet. A join under them is a
   check of its own, and doesn't stop the bed from passing.
 - A body is 46 cm wide from crown to feet. Two may touch, but if they overlap then someone won't
@@ -147,8 +157,9 @@ The brief doesn't give these.
 ## Offers
 
 "Rearrange my cushions" changes only where cushions go at night. Each is laid on the bed either way
-round, stowed in any locker, or left where it is by day. "Design new cushions" makes a whole new
-set, from foam of a thickness that you choose. That's 12 cm again whenever the page is opened.
+round, stowed in any locker that's free at night, or left where it is by day, unless that's a locker
+that's free by day only. "Design new cushions" makes a whole new set, from foam of a thickness that
+you choose. That's 12 cm again whenever the page is opened.
 
 The searches only propose plans, and each is checked before it's offered. It's proved that:
 
@@ -183,8 +194,9 @@ any bed if you have more than eight. A cushion that's moved onto the bed never o
 - What's left of the bed is parted into rectangles. Each is filled with strips, which all run along
   it or all run across it. A strip is seats, backs and an infill, laid end to end. That may take up
   to six infills and cuts across a back.
-- What has to be stowed is then cut to suit the three largest lockers. An infill may be cut both
-  ways, but not under anyone's hips. A back is only cut to shorter lengths, and a seat is never cut.
+- What has to be stowed is then cut to suit the three largest lockers that are free at that time. An
+  infill may be cut both ways, but not under anyone's hips. A back is only cut to shorter lengths,
+  and a seat is never cut.
 - The bed is exactly level, unless that would take foam just under your least, and the least is
   within your limit for height difference. A back that isn't slept on has the chosen thickness, so
   two parts of one backrest may differ in thickness, and in height too.
@@ -196,7 +208,7 @@ that you have may be among them, and is then marked.
 If none is found, the page says so, but never that none exists. It names sleepers who overlap or
 hang over the bed, a day view that fails when you're rearranging, new seats that wouldn't be
 comfortable, and foam that would be under the least. It says that there's nowhere to stow a cushion
-when it finds a plan only with a larger locker.
+when it finds a plan only with a larger locker that's free day and night.
 
 ## The code
 
