@@ -4,7 +4,7 @@ import ./cushion { Cushion, Dimensions, Letter, Lie, Place, Side, Spot, Time }
 import ./examples { Example }
 import ./measures { Length, Offset, Outline }
 import ./plan { Plan }
-import ./van { Fixture, Locker, Platform, Van }
+import ./van { Availability, Fixture, Locker, Platform, Van, free_lockers }
 
 pub fn cushion_of(plan: Plan, letter: Letter) -> Cushion {
   plan.cushion(letter) else panic("there's no such cushion")
@@ -21,6 +21,19 @@ pub fn stow(edit plan: Plan, time: Time, letter: Letter) {
 pub fn resize(edit plan: Plan, letter: Letter, side: Side, mm: Length) {
   cushion = cushion_of(plan, letter)
   plan.put(Cushion { ..cushion, size: cushion.size.resized(side, mm) })
+}
+
+pub fn set_free(edit plan: Plan, at: Int, free: Availability) {
+  plan.set_locker(at, Locker { ..plan.lockers[at], free })
+  expect plan.lockers[at].free == free
+}
+
+pub const cab_seats = Locker {
+  name: "Cab seats",
+  length: 1400,
+  width: 600,
+  height: 500,
+  free: :night_only,
 }
 
 pub const standing = Lie { pose: :on_edge }
@@ -132,14 +145,15 @@ pub fn AnyPlan.plan(self) -> Plan {
     (@sleepers, @head_end, @limits, @fabric)
   for locker in @lockers { plan.add_locker(locker) }
   for it in @cushions {
-    plan.put(Cushion { ..it, day: @real(it.day), night: @real(it.night) })
+    plan.put(Cushion { ..it, day: @real(it.day, :day), night: @real(it.night, :night) })
   }
 
   plan
 }
 
-// `Plan.put` would drop a cushion whose locker isn't there.
-fn AnyPlan.real(self, place: Place) -> Place {
+// `Plan.put` would drop a cushion whose locker isn't there, or isn't free.
+fn AnyPlan.real(self, place: Place, time: Time) -> Place {
   :stowed(locker) = place else return place
-  if @lockers.is_empty() { place } else { :stowed(locker.floor_mod(@lockers.size)) }
+  free = free_lockers(@lockers, time)
+  if free.is_empty() { place } else { :stowed(free[locker.floor_mod(free.size)]) }
 }

@@ -7,7 +7,7 @@ import ./geometry { Rect }
 import ./measures { Length, nearest_length }
 import ./plan { Plan }
 import ./seating
-import ./van { Fixture }
+import ./van { Fixture, free_lockers }
 
 const usual_thickness = 100
 const usual_back_height = 300
@@ -111,10 +111,10 @@ fn with_both_places(plan: Plan, time: Time, size: Dimensions, place: Place) -> C
   cushion = Cushion { letter: try plan.free_letter(), name: "", size, day: place, night: place }
   if time is :day and can_stay(plan, cushion) { return cushion }
   other = vacancy(plan, time.other(), size)
-    else if plan.lockers.is_empty() {
-      somewhere_in_use(plan, time.other(), size)
+    else if free_lockers(plan.lockers, time.other()).first() is some(locker) {
+      :stowed(locker)
     } else {
-      :stowed(0)
+      somewhere_in_use(plan, time.other(), size)
     }
 
   cushion.placed(time.other(), other)

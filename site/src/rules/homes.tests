@@ -1,6 +1,6 @@
 import ./choices { Tolerance }
 import ./examples { Example }
-import ./helpers { cushion_of, stow }
+import ./helpers { cab_seats, cushion_of, set_free, stow }
 import ./measures { Outline }
 import ./review { Review }
 
@@ -25,6 +25,25 @@ test "an infill that's drawn at night is stowed by day, and is as thick as the r
   infill = drawn(plan, :night, Rect.at(1180, 900, 120, 300)) else panic("no cushion")
   expect infill.title() == "Cushion F" and infill.size.text() == "30 × 12 × 12 cm"
   expect infill.day == :stowed(0)
+}
+
+test "a new cushion goes in the first locker that's free, and stays in use if none is" {
+  var plan = Example.old_cushions.plan()
+  plan.remove_cushion(4)
+  set_free(edit plan, 0, :night_only)
+  hole = Rect.at(700, 900, 600, 300)
+  expect drawn(plan, :night, hole)?.day == Place.in_use(cushion.Spot { x: 1350, y: 750 })
+  plan.add_locker(van.Locker { ..cab_seats, free: :day_only })
+  expect drawn(plan, :night, hole)?.day == Place.stowed(1)
+}
+
+test "backs that the bed has no room for are stowed where it's free at night" {
+  var plan = without_cushions(:dinette)
+  plan.van.platform.outline.length = 600
+  set_free(edit plan, 0, :day_only)
+  plan.add_locker(cab_seats)
+  upholster(edit plan)
+  expect plan.stowed(:night, 1).map(it => it.name) == ["Front backrest", "Rear backrest"]
 }
 
 test "a strip that's drawn on a backrest stands up" {

@@ -1,5 +1,5 @@
 import ./examples { Example }
-import ./helpers { across_the_aisle, dinette_at, move, one_bench, resize }
+import ./helpers { across_the_aisle, cab_seats, dinette_at, move, one_bench, resize, set_free }
 import ./measures { Outline }
 import ./van { Locker }
 
@@ -25,6 +25,18 @@ test "a gap that no neighbour can close gets a cushion of its own" {
   var plan = Example.dinette.plan()
   plan.remove_cushion(4)
   expect labels(plan, :night) == ["Add a cushion of 125 × 20 × 12 cm"]
+}
+
+test "an infill is suggested only if there's a locker for it by day" {
+  var plan = Example.dinette.plan()
+  plan.remove_cushion(4)
+  set_free(edit plan, 0, :night_only)
+  expect labels(plan, :night) == ["none"]
+
+  plan.add_locker(Locker { ..cab_seats, free: :day_only })
+  mend = suggest(plan, :night, Review(plan, :night).findings()[0].subject) else panic("no mend")
+  mend.apply(edit plan)
+  expect plan.stowed(:day, 1).size == 1 and review.warning(plan) is none
 }
 
 test "the bed isn't levelled at the cost of a seat" {

@@ -5,7 +5,7 @@ import ./choices { Fabric, HeadEnd, Limits, Sleeper }
 import ./cushion { Cushion, Letter, Place, Spot, Time, is_same_block, letter_count }
 import ./geometry { Rect }
 import ./measures { Extent }
-import ./van { Locker, Van }
+import ./van { Availability, Locker, Van }
 
 pub type Plan {
   pub van: Van,
@@ -21,17 +21,20 @@ pub type Plan {
   claim every later in 0..@cushions.size {
     every earlier in 0..later { @cushions[earlier].letter != @cushions[later].letter }
   }
-  // No cushion is stowed in a locker that isn't there.
-  claim every it in @cushions {
-    exists(it.day, @lockers.size) and exists(it.night, @lockers.size)
-  }
+  // No cushion is stowed in a locker that isn't there, or that isn't free at that time.
+  claim every it in @cushions { has_places(it, @lockers) }
 
 pub Plan is Json
 
-fn exists(place: Place, locker_count: Int) -> Bool {
+// Whether a cushion could be in both of its places, in a plan that has these lockers.
+pub fn has_places(cushion: Cushion, lockers: [Locker]) -> Bool {
+  is_available(cushion.day, :day, lockers) and is_available(cushion.night, :night, lockers)
+}
+
+fn is_available(place: Place, time: Time, lockers: [Locker]) -> Bool {
   match place {
     :in_use(_) => true
-    :stowed(locker) => 0 <= locker < locker_count
+    :stowed(at) => 0 <= at < lockers.size and lockers[at].free.includes(time)
   }
 }
 
@@ -71,17 +74,17 @@ pub fn Plan.free_letter(self) -> Letter? {
 }
 
 // Adds a cushion, or replaces the one that has its letter. It does nothing if the cushion would be
-// stowed in a locker that has gone.
+// stowed in a locker that has gone, or that isn't free at that time.
 pub fn Plan.put(edit self, take cushion: Cushion) {
   claim @keeps_cushions_of(old self) and identical(self, Plan { ..old self, cushions: @cushions })
   claim every it in old @cushions { it.letter == cushion.letter or @cushions.has(it) }
-  claim if exists(cushion.day, @lockers.size) and exists(cushion.night, @lockers.size) {
+  claim if has_places(cushion, @lockers) {
     @cushions.has(cushion)
   } else {
     identical(self, old self)
   }
 
-  if not exists(cushion.day, @lockers.size) or not exists(cushion.night, @lockers.size) { return }
+  if not has_places(cushion, @lockers) { return }
   if @cushions.find_where(it => it.letter == cushion.letter) is some(at) {
     @cushions[at] = cushion
   } else {
@@ -98,8 +101,16 @@ pub fn Plan.remove_cushion(edit self, letter: Letter) {
 
 pub fn Plan.add_locker(edit self, take locker: Locker) { @lockers.push(locker) }
 
+// It does nothing if the locker would no longer be free for a cushion that's stowed there.
 pub fn Plan.set_locker(edit self, at: Int, take locker: Locker) {
-  if 0 <= at < @lockers.size { @lockers[at] = locker }
+  if 0 <= at < @lockers.size and @shut_out_by(at, locker.free).is_empty() { @lockers[at] = locker }
+}
+
+// The cushions that would have to come out of a locker, for it to be free only at these times.
+pub fn Plan.shut_out_by(self, at: Int, free: Availability) -> List<Cushion> {
+  @cushions.filter(
+    it => Time.all.any(time => it.place(time) == :stowed(at) and not free.includes(time))
+  )
 }
 
 pub fn Plan.is_locker_used(self, at: Int) -> Bool {

@@ -1,4 +1,4 @@
-// A file as the page saves it, with every part of the format, whole and then damaged.
+// A file as the page first saved it, with every part of that format, whole and then damaged.
 import json
 import ./cushion { Time }
 import ./evening
@@ -19,9 +19,11 @@ const sample = `{"van":{"length":2600,"width":1800,"platform":{"outline":{"x":70
   + `"lockers":[{"name":"Roof","length":2000,"width":500,"height":250}],"sleepers":[{"name":"Jean","height":1640,"across":330,"headroom":50}],"head_end":"rear",`
   + `"limits":{"gap":10,"step":5,"least_foam":80,"least_depth":420,"most_depth":580,"least_height":400,"most_height":530},"fabric":{"roll_width":1400,"seam":15,"has_direction":false}}`
 
-test "a file that was saved earlier opens ready to order, and is saved again as it was" {
+test "a file that was saved earlier opens ready to order, with its locker free day and night" {
   plan = json.try_decode<Plan>(sample) else panic("the file was refused")
-  expect review.warning(plan) is none and json.encode(plan) == sample
+  expect review.warning(plan) is none
+  expect json.encode(plan)
+    == sample.replace(`"height":250}`, `"height":250,"free":"day_and_night"}`)
 }
 
 // Puts new numbers in place of some of the sample's, which are known by their order.

@@ -1,5 +1,6 @@
 // The parts of the van that the cushions have to fit.
 import json { Json }
+import ./cushion { Time }
 import ./geometry { Rect, covers, uncovered }
 import ./measures { Extent, Length, Outline, cm }
 
@@ -60,8 +61,34 @@ pub fn Van.drawing_order(self) -> List<Int> {
   List.filled_by(@fixtures.size, at => at).sorted_by(at => -@fixtures[at].rect().area())
 }
 
+// When a locker is free for cushions.
+pub table Availability | label: Str {
+  day_and_night        | "Day and night"
+  day_only             | "By day only"
+  night_only           | "At night only"
+}
+
+pub Availability is Json
+
+pub table Availability.includes(self, time: Time) -> Bool {
+  :day_only   | :night => false
+  :night_only | :day   => false
+  _           | _      => true
+}
+
 // Any storage space, by its inside measures.
-pub data Locker is Json { name: Text, length: Length, width: Length, height: Length }
+pub data Locker is Json {
+  name: Text,
+  length: Length,
+  width: Length,
+  height: Length,
+  free: Availability = :day_and_night,
+}
+
+// The positions of the lockers that are free at this time.
+pub fn free_lockers(lockers: [Locker], time: Time) -> List<Int> {
+  List.filled_by(lockers.size, at => at).filter(at => lockers[at].free.includes(time))
+}
 
 pub fn Locker.title(self) -> Text {
   if @name.is_blank() { "Storage" } else { @name }
