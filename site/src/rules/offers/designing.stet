@@ -6,7 +6,7 @@ import ../gaps
 import ../geometry { Rect }
 import ../measures { Length }
 import ../plan { Plan }
-import ./dividing { Divider }
+import ./dividing { Dividers }
 import ./dressing { Dressing, Foam, Row, furnished }
 import ./effort { Effort, choices }
 import ./ground { Ground }
@@ -29,7 +29,7 @@ type Search {
   plan: Plan,
   foam: Foam,
   ground: Ground,
-  divider: Divider,
+  dividers: Dividers,
   shortlist: Shortlist = Shortlist(),
 }
 
@@ -41,7 +41,7 @@ pub fn search(plan: Plan, thickness: Length, in_haste: Bool = false) -> Shortlis
     plan: plan.without_cushions(),
     foam,
     ground: Ground(plan),
-    divider: Divider(plan.lockers),
+    dividers: Dividers(plan.lockers),
   }
 
   var left = Effort.allowed(in_haste)
@@ -141,7 +141,8 @@ fn Search.fill(edit self, start: Start, extras: Int, edit effort: Effort) {
   dressed = start.pattern.dressing
   at_best = (dressed.seats.size + dressed.rows.size + extras, start.moves + extras, 0)
   if not @is_worth(at_best) { return }
-  stock = Stock { supplies: start.supplies, extras, allows_infills: not @plan.lockers.is_empty() }
+  allows_infills = @plan.lockers.any(it => it.free.includes(:day))
+  stock = Stock { supplies: start.supplies, extras, allows_infills }
   strips.search(
     start.holes,
     start.pattern.ground.hips,
@@ -158,7 +159,7 @@ fn Search.finish(edit self, pattern: Pattern, filling: Filling, edit effort: Eff
   sets = [false, true].filter_map(saves_room => {
     patches = filling.patches(saves_room)
     effort.spend((patches.size + pattern.sources.size) * (4 + @ground.levels.size))
-    pattern.cushions(patches, saves_room, edit @divider, edit effort)
+    pattern.cushions(patches, saves_room, edit @dividers, edit effort)
   })
 
   for cushions in sets.sorted_by(it => it.size) {

@@ -2,7 +2,7 @@ import ../cushion { Time }
 import ../examples { Example }
 import ../order
 import ./shortlist { moved_count }
-import ./vans { add_locker, one_bench, two_benches, u_shape }
+import ./vans { add_locker, narrow_van, one_bench, two_benches, u_shape }
 
 fn sizes(plan: Plan) -> List<Text> { plan.cushions.map(it => "{it.name}: {it.size.text()}") }
 fn thicknesses(plan: Plan) -> List<Int> { plan.cushions.map(it => Int(it.size.thickness)) }
@@ -53,4 +53,12 @@ test "a seat is moved if its edge would be under someone's hips" {
   var plan = two_benches()
   (plan.sleepers[0].across, plan.sleepers[1].across) = (600, 1200)
   expect search(plan, 120).plans.map(it => (it.cushions.size, moved_count(it)))[0] == (4, 4)
+}
+
+test "infills go where it's free by day, and a spare back where it's free at night" {
+  (van, time, locker) = each((one_bench(), Time.day, 1), (narrow_van(), Time.night, 0))
+  var plan = van
+  add_locker(edit plan, 1950, 500, 250, free: :night_only)
+  add_locker(edit plan, 1950, 500, 250, free: :day_only)
+  expect search(plan, 120).plans[0].stowed(time, locker).size == 1
 }

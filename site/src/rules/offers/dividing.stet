@@ -1,5 +1,5 @@
 // Divides cushions that have to be stowed, into as few pieces as it can find room for.
-import ../cushion { Dimensions }
+import ../cushion { Dimensions, Time }
 import ../geometry { Axis, Rect }
 import ../measures { Length, nearest_length }
 import ../van { Locker }
@@ -11,7 +11,7 @@ import ./strips { line_over, narrowest_infill }
 const most_pieces = 24
 const most_even_parts = 6
 
-// Pieces are cut to suit only this many of the largest lockers, though they may go in any.
+// Pieces are cut to suit only this many of the largest free lockers, though they may go in any.
 const lockers_to_suit = 3
 
 // Something to stow, whose corner is at the origin. It may be cut anywhere along `axes`, but for
@@ -29,16 +29,33 @@ pub type Divider {
   known: Map<List<Block>, List<List<Share>>?> = Map(),
 }
 
-pub fn Divider.new(lockers: [Locker]) -> Divider {
-  largest = lockers.sorted_by(it => -it.room().volume()).first_items(lockers_to_suit).list()
+pub fn Divider.new(lockers: [Locker], time: Time) -> Divider {
+  free = lockers.filter(it => it.free.includes(time))
+  largest = free.sorted_by(it => -it.room().volume()).first_items(lockers_to_suit).list()
   var walls =
     largest.flat_map(it => [Int(it.length), Int(it.width), Int(it.height)]).sorted_by(it => -it)
   walls.dedup()
   Divider {
-    stower: Stower(lockers, is_thorough: false),
+    stower: Stower(lockers, time, is_thorough: false),
     walls,
-    volume: lockers.sum(it => it.room().volume()),
+    volume: free.sum(it => it.room().volume()),
   }
+}
+
+// A divider for each time. If both have the same lockers, the day's serves for the night too, so
+// that no effort is spent on trying a load again.
+pub type Dividers { day: Divider, night: Divider? }
+
+pub fn Dividers.new(lockers: [Locker]) -> Dividers {
+  is_shared = lockers.all(it => it.free is :day_and_night)
+  Dividers {
+    day: Divider(lockers, :day),
+    night: if is_shared { none } else { Divider(lockers, :night) },
+  }
+}
+
+pub fn Dividers.at(self, time: Time) -> edit Divider {
+  if time is :night and edit @night is some(own) { own } else { @day }
 }
 
 // Returns the pieces of each block.

@@ -1,3 +1,5 @@
+import ../van
+
 fn locker(length: Length, width: Length, height: Length) -> Locker {
   Locker { name: "", length, width, height }
 }
@@ -7,9 +9,9 @@ fn infill(length: Int, width: Int) -> Block {
 }
 
 // The length, the width and the locker of each piece.
-fn pieces(blocks: [Block], lockers: [Locker]) -> List<(Int, Int, Int)>? {
-  var divider = Divider(lockers), effort = Effort.unlimited()
-  (try divider.divide(blocks, edit effort)).flatten()
+fn pieces(blocks: [Block], lockers: [Locker], time: Time = :day) -> List<(Int, Int, Int)>? {
+  var dividers = Dividers(lockers), effort = Effort.unlimited()
+  (try dividers.at(time).divide(blocks, edit effort)).flatten()
     .map(it => (it.rect.length(), it.rect.width(), it.locker))
 }
 
@@ -32,4 +34,26 @@ test "no cut goes under the hips, and a back isn't cut into tiers" {
 test "the pieces are unequal if the lockers are" {
   expect pieces([infill(1900, 400)], [locker(1300, 400, 120), locker(600, 400, 120)])
     == some([(600, 400, 1), (1300, 400, 0)])
+}
+
+test "pieces are cut to suit the lockers that are free, however large the others are" {
+  at_night = Locker { ..locker(2000, 2000, 2000), free: :night_only }
+  lockers = [at_night, at_night, at_night, locker(1300, 400, 120), locker(600, 400, 120)]
+  expect pieces([infill(1900, 400)], lockers) == some([(600, 400, 4), (1300, 400, 3)])
+  expect pieces([infill(1900, 400)], lockers, time: :night) == some([(1900, 400, 0)])
+}
+
+test "what's been worked out is remembered, and for both times only if they have the same lockers" {
+  (free, then) = each(
+    (van.Availability.day_and_night, Time.night),
+    (van.Availability.day_only, Time.night),
+    (van.Availability.night_only, Time.day),
+  )
+  var dividers = Dividers([Locker { ..locker(1000, 450, 250), free }])
+  var plenty = Effort.unlimited(), nothing = Effort(0)
+  found = dividers.at(then.other()).divide([infill(1900, 320)], edit plenty)
+  expect found is not none
+  expect dividers.at(then.other()).divide([infill(1900, 320)], edit nothing) == found
+  expect dividers.at(then).divide([infill(1900, 320)], edit nothing)
+    == if free is :day_and_night { found } else { none }
 }

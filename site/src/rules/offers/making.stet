@@ -1,7 +1,7 @@
 // Turns a bed of patches into a set of cushions, each with its place by day and by night.
 import ../cushion { Cushion, Lie, Time }
 import ../geometry { Rect }
-import ./dividing { Block, Divider, Share }
+import ./dividing { Block, Dividers, Share }
 import ./dressing { Dressing, Foam, Row, lying, place_on, standing }
 import ./effort { Effort }
 import ./ground { Ground }
@@ -21,7 +21,7 @@ pub fn Pattern.cushions(
   self,
   patches: [Patch],
   saves_room: Bool,
-  edit divider: Divider,
+  edit dividers: Dividers,
   edit effort: Effort,
 ) -> List<Cushion>? {
   var drafts = List<Draft>()
@@ -41,7 +41,7 @@ pub fn Pattern.cushions(
   var shares = List<List<List<Share>>>()
   for time in Time.all {
     blocks = drafts.filter_map(it => it.stowed).filter(it => it.0 == time).map(it => it.1)
-    shares.push((try divider.divide(blocks, edit effort)).reversed())
+    shares.push((try dividers.at(time).divide(blocks, edit effort)).reversed())
   }
 
   var cushions = List<Cushion>()

@@ -13,8 +13,8 @@ fn made(plan: Plan, patches: [Patch], saves_room: Bool = false) -> List<Text>? {
     foam,
   }
 
-  var divider = Divider(plan.lockers), effort = Effort.unlimited()
-  cushions = try pattern.cushions(patches, saves_room, edit divider, edit effort)
+  var dividers = Dividers(plan.lockers), effort = Effort.unlimited()
+  cushions = try pattern.cushions(patches, saves_room, edit dividers, edit effort)
   expect review.faults(try furnished(plan, cushions)).is_empty()
   cushions.map(it => "{it.name}: {it.size.text()}")
 }

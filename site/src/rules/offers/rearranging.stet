@@ -53,13 +53,13 @@ pub fn search(plan: Plan, in_haste: Bool = false) -> Shortlist {
     ground,
     blocked,
     roles: plan.cushions.map(cushion => role_of(cushion, plan, ground)),
-    stower: Stower(plan.lockers, is_thorough: is_certain),
+    stower: Stower(plan.lockers, :night, is_thorough: is_certain),
   }
 
   var left = Effort.allowed(in_haste), unlimited = Effort.unlimited()
   if is_certain {
     it.try_all(:thorough, edit unlimited)
-    it.stower = Stower(plan.lockers, is_thorough: false)
+    it.stower = Stower(plan.lockers, :night, is_thorough: false)
   } else {
     left.lend(2, (edit share) => it.try_all(:hasty, edit share))
   }

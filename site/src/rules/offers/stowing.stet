@@ -1,9 +1,9 @@
-// Shares cushions out among the lockers.
-import ../cushion { Cushion, Dimensions }
+// Shares cushions out among the lockers that are free at one time.
+import ../cushion { Cushion, Dimensions, Time }
 import ../measures { Extent }
 import ../packing
 import ../parting
-import ../van { Locker }
+import ../van { Locker, free_lockers }
 import ./effort { Effort }
 
 // A packing that's found in these few tries is the one that the page's own check finds.
@@ -16,17 +16,18 @@ pub data Item { size: Dimensions, locker: Int? = none }
 // a locker that has more than four cushions.
 pub type Stower {
   rooms: List<Extent>,
+  free: List<Int>,
   is_thorough: Bool,
   verdicts: Map<(Int, List<Dimensions>), Bool> = Map(),
 }
 
-pub fn Stower.new(lockers: [Locker], is_thorough: Bool) -> Stower {
-  Stower { rooms: lockers.map(it => it.room()), is_thorough }
+pub fn Stower.new(lockers: [Locker], time: Time, is_thorough: Bool) -> Stower {
+  Stower { rooms: lockers.map(it => it.room()), free: free_lockers(lockers, time), is_thorough }
 }
 
 // Returns a locker for each item. They have to be in the plan's order, which can decide a packing.
 pub fn Stower.stow(edit self, items: [Item], edit effort: Effort) -> List<Int>? {
-  if not effort.spend(2 + items.size * @rooms.size) { return none }
+  if not effort.spend(2 + items.size * @free.size) { return none }
   homes = items.map(it => @homes_of(it))
 
   // Those with the least choice go first, so that a dead end shows early.
@@ -37,12 +38,14 @@ pub fn Stower.stow(edit self, items: [Item], edit effort: Effort) -> List<Int>? 
 }
 
 // Whether a cushion would go in any locker, if it were alone there.
-pub fn Stower.could_take(self, size: Dimensions) -> Bool { @rooms.any(room => goes_in(size, room)) }
+pub fn Stower.could_take(self, size: Dimensions) -> Bool {
+  @free.any(at => goes_in(size, @rooms[at]))
+}
 
 // The lockers that an item could go in, if it were alone there.
 fn Stower.homes_of(self, item: Item) -> List<Int> {
   if item.locker is some(locker) { return [locker] }
-  List.filled_by(@rooms.size, at => at).filter(at => goes_in(item.size, @rooms[at]))
+  @free.filter(at => goes_in(item.size, @rooms[at]))
 }
 
 fn goes_in(size: Dimensions, room: Extent) -> Bool {

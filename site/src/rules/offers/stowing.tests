@@ -9,7 +9,7 @@ fn locker(length: Length, width: Length, height: Length) -> Locker {
 }
 
 fn stowed(items: [Item], lockers: [Locker], is_thorough: Bool = true) -> List<Int>? {
-  var stower = Stower(lockers, is_thorough), effort = Effort.unlimited()
+  var stower = Stower(lockers, :night, is_thorough), effort = Effort.unlimited()
   stower.stow(items, edit effort)
 }
 
@@ -22,6 +22,12 @@ test "a small cushion leaves the large locker to one that needs it" {
   expect stowed([item(400, 400), item(500, 1000)], lockers, is_thorough: each(true, false))
     == some([1, 0])
   expect stowed([item(400, 400, locker: 0), item(500, 1000)], lockers) is none
+}
+
+test "a locker that isn't free is passed over, and the others keep their positions" {
+  by_day = Locker { ..locker(1000, 500, 100), free: :day_only }
+  expect stowed([item(400, 400)], [by_day, locker(500, 500, 100)]) == some([1])
+  expect stowed([item(500, 1000)], [by_day, locker(500, 500, 100)]) is none
 }
 
 type Long = Int where 250 <= it <= 600

@@ -79,11 +79,17 @@ fn bench(
 test "each usual van gets a design if it has a good locker, and every design keeps to the brief" (
   shape: Shape,
   seed: u32,
+  has_one_for_each_time: Bool,
 ) {
   set_time_limit(2m)
   var rng = random.new(seed)
   var plan = usual_van(shape, edit rng)
-  add_locker(edit plan, 1800, 550, 380)
+  if has_one_for_each_time {
+    add_locker(edit plan, 1800, 550, 380, free: :night_only)
+    add_locker(edit plan, 1800, 550, 380, free: :day_only)
+  } else {
+    add_locker(edit plan, 1800, 550, 380)
+  }
 
   // Only a dinette's sleepers may have their hips over the edge of a bench.
   if shape is not :across { plan.van.platform.height = 360 + 20 * rng.below(3) }

@@ -1,12 +1,12 @@
-// The vans that the tests of offers share. Their floors are 260 × 180 cm, with the bed against the
-// rear and right walls.
+// The vans that the tests of offers share. Most have floors of 260 × 180 cm, and the bed is against
+// the rear and right walls.
 import ../choices { Sleeper }
 import ../cushion { Lie, Place, Spot }
 import ../examples { Example }
 import ../helpers { add, move }
 import ../measures { Length, Offset, Outline }
 import ../plan { Plan }
-import ../van { Fixture, Kind, Locker, Platform, Van }
+import ../van { Availability, Fixture, Kind, Locker, Platform, Van }
 
 pub fn fixture(
   kind: Kind,
@@ -30,8 +30,14 @@ pub fn van_with(fixtures: [Fixture], bed_width: Length = 1800, alan: Offset = 15
   plan
 }
 
-pub fn add_locker(edit plan: Plan, length: Length, width: Length, height: Length) {
-  plan.add_locker(Locker { name: "Locker {plan.lockers.size + 1}", length, width, height })
+pub fn add_locker(
+  edit plan: Plan,
+  length: Length,
+  width: Length,
+  height: Length,
+  free: Availability = :day_and_night,
+) {
+  plan.add_locker(Locker { name: "Locker {plan.lockers.size + 1}", length, width, height, free })
 }
 
 pub fn two_benches(platform: Length = 380) -> Plan {
@@ -43,6 +49,23 @@ pub fn two_benches(platform: Length = 380) -> Plan {
   ])
 
   plan.van.platform.height = platform
+  plan
+}
+
+// Its floor is 260 × 150 cm, so the aisle has room for only one of the backs.
+pub fn narrow_van() -> Plan {
+  var plan = van_with(
+    [
+      fixture(:seat, "Right bench", 700, 0, 1900, 600),
+      fixture(:seat, "Left bench", 700, 900, 1900, 600),
+      fixture(:backrest, "Right backrest", 700, 0, 1900, 120),
+      fixture(:backrest, "Left backrest", 700, 1380, 1900, 120),
+    ],
+    bed_width: 1500,
+    alan: 1200,
+  )
+
+  plan.van.width = 1500
   plan
 }
 
