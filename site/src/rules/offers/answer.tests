@@ -1,7 +1,8 @@
 import ../examples { Example }
-import ../helpers { resize }
+import ../helpers { add, resize, set_free }
 import ./vans {
-  dinette_with_a_join, one_bench, two_benches, two_benches_with_backs, u_with_cushions,
+  add_locker, dinette_with_a_join, narrow_van_with_cushions, one_bench, two_benches,
+  two_benches_with_backs, u_with_cushions,
 }
 
 fn obstacles(command: Command, plan: Plan) -> List<Obstacle> {
@@ -62,6 +63,17 @@ test "a locker that's too small is named, along with any other obstacle" {
   plan.sleepers[1].across = 400
   plan.limits.most_height = 490
   expect obstacles(:rearrange, plan) == [:overlap, :day_view, :no_storage]
+}
+
+test "there's nowhere to stow a back, or a spare cushion, if no locker is free at night" {
+  var plan = narrow_van_with_cushions()
+  set_free(edit plan, 1, :day_only)
+  expect obstacles(:rearrange, plan) == [:no_storage]
+
+  plan = two_benches_with_backs(300)
+  add_locker(edit plan, 500, 500, 200, free: :day_only)
+  add(edit plan, "Spare", (410, 410, 120), night: plan.cushions[0].night)
+  expect obstacles(:rearrange, plan) == [:no_storage]
 }
 
 test "a design names sleepers who overlap, and ignores the cushions that there are" {

@@ -3,7 +3,7 @@ import random
 import ../choices { HeadEnd, Limits, Sleeper }
 import ../cushion { Cushion, Lie, Place, Spot }
 import ../geometry { Axis, Rect }
-import ../helpers { add }
+import ../helpers { add, set_free }
 import ../measures { Outline }
 import ../plan { Plan }
 import ../review { Review }
@@ -128,6 +128,8 @@ fn cells_of(cushion: Cushion) -> Int {
 fn options(plan: Plan, cushion: Cushion) -> List<(Cushion, Int)> {
   var places: List<Place> = [cushion.day]
   for locker in 0..plan.lockers.size { places.push_unique(:stowed(locker)) }
+
+  places.retain(it => not (it is :stowed(locker) and plan.lockers[locker].free is :day_only))
   for at in 0..24 {
     spot = Spot {
       x: bed.left + at % 4 * cell,
@@ -182,6 +184,34 @@ test "the first offer moves as few as the best of all the ways to place each cus
   set_time_limit(2m)
   var rng = random.new(seed)
   plan = any_van(edit rng)
+  expect rearranging.search(plan).plans.first().map(it => moved_count(it)) == modelled(plan)
+}
+
+// Some of the lockers become free by day only, and there may be more that are free only at night.
+fn with_part_time_lockers(van: Plan, edit rng: random.Rng) -> Plan {
+  var plan = copy van
+  for it in van.cushions { plan.put(it.placed(:night, :in_use(Spot { x: 0, y: 0 }))) }
+  for at in 0..van.lockers.size {
+    if rng.below(3) > 0 { set_free(edit plan, at, :day_only) }
+  }
+
+  for _ in 0..rng.below(3) {
+    add_locker(
+      edit plan,
+      cell * (2 + rng.below(3)),
+      cell * (1 + rng.below(3)),
+      240,
+      free: :night_only,
+    )
+  }
+
+  plan
+}
+
+test "so it does when lockers are free at only one time" (seed: u32) {
+  set_time_limit(2m)
+  var rng = random.new(seed)
+  plan = with_part_time_lockers(any_van(edit rng), edit rng)
   expect rearranging.search(plan).plans.first().map(it => moved_count(it)) == modelled(plan)
 }
 

@@ -16,8 +16,9 @@ import ./stowing { Item, Stower }
 import ./tiling { Fixed, Laid, Manner, Puzzle, Tile }
 
 // What a cushion can do if it's left where it is by day. One that's `aside` is stowed or off the
-// bed, and one that's `in_the_way` is on the bed and can't be slept on there.
-type Role = aside | on_bed | in_the_way
+// bed. One that's `in_the_way` is on the bed and can't be slept on there, and one that's `shut_out`
+// is in a locker that isn't free at night.
+type Role = aside | on_bed | in_the_way | shut_out
 
 // A cushion's part in one bed. One that's `spare` may still be left where it is.
 type Use = kept | laid | lifted | spare
@@ -76,6 +77,7 @@ pub fn search(plan: Plan, in_haste: Bool = false) -> Shortlist {
 }
 
 fn role_of(cushion: Cushion, plan: Plan, ground: Ground) -> Role {
+  if cushion.day is :stowed(at) and not plan.lockers[at].free.includes(:night) { return :shut_out }
   spot = cushion.spot(:day) else return :aside
   rect = spot.footprint(cushion.size)
   if not rect.overlaps(ground.bed) { return :aside }

@@ -1,7 +1,8 @@
 import ../helpers { add, resize }
 import ./shortlist { moved_count }
 import ./vans {
-  add_locker, dinette_with_a_join, fixture, leave, on_edge, two_benches_with_backs, u_with_cushions,
+  add_locker, dinette_with_a_join, fixture, leave, narrow_van_with_cushions, on_edge,
+  two_benches_with_backs, u_with_cushions,
 }
 
 fn moved(plan: Plan) -> List<Text> { plan.cushions.filter(it => it.is_moved()).map(it => it.name) }
@@ -27,6 +28,14 @@ test "a spare cushion goes to another locker, if that makes room for one that ha
   first = search(plan).plans[0]
   expect moved(first) == ["Right back", "Left back", "Spare", "Infill"]
   expect first.cushions[3].night == :stowed(0) and first.cushions[4].night == :stowed(1)
+}
+
+test "a spare cushion isn't left overnight in a locker that's free by day only" {
+  var plan = narrow_van_with_cushions()
+  add(edit plan, "Spare", (400, 200, 120), night: :stowed(1))
+  first = search(plan).plans[0]
+  expect moved(first) == ["Right back", "Left back", "Spare"]
+  expect first.stowed(:night, 1).size == 2
 }
 
 test "cushions that are off the bed are left there, and a seat may reach beyond it" {

@@ -126,6 +126,25 @@ pub fn two_benches_with_backs(second_back: Length) -> Plan {
   plan
 }
 
+// Its cushions are all still as they are by day.
+pub fn narrow_van_with_cushions() -> Plan {
+  var plan = narrow_van()
+  plan.add_locker(Locker {
+    name: "Under the bench",
+    length: 1950,
+    width: 500,
+    height: 200,
+    free: :day_only,
+  })
+
+  plan.add_locker(Locker { ..plan.lockers[0], name: "Cab seats", free: :night_only })
+  leave(edit plan, "Right seat", (1900, 600, 120), 700, 0)
+  leave(edit plan, "Left seat", (1900, 600, 120), 700, 900)
+  leave(edit plan, "Right back", (1900, 300, 120), 700, 0, lie: on_edge)
+  leave(edit plan, "Left back", (1900, 300, 120), 700, 1380, lie: on_edge)
+  plan
+}
+
 pub fn u_with_cushions() -> Plan {
   var plan = u_shape()
   leave(edit plan, "Rear seat", (600, 1800, 120), 2000, 0)
