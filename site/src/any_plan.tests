@@ -26,6 +26,8 @@ test "each view shows every cushion once, in its place and at its one size" (giv
   tab.store(:local, "plan", json.encode(plan))
   for time in Time.all {
     expect tab.count(css(".{time.name} [data-letter]")) == plan.cushions.size
+    free = plan.lockers.count(it => it.free is :day_and_night or it.free.name == "{time.name}_only")
+    expect tab.count(css(".{time.name} .locker")) == free
     for cushion in plan.cushions {
       letter = letter_text(cushion.letter)
       match cushion.place(time) {

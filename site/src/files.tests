@@ -1,19 +1,9 @@
 import json
 import test_tabs { BrowserTab, css, open_tab }
-import ./page_helpers { enter }
+import ./page_helpers { choose, enter, open_file }
 import ./rules/examples { Example }
 
 with test_tabs
-
-fn choose(tab: BrowserTab, item: Str) {
-  tab.click("Plan")
-  tab.click(item)
-}
-
-fn open_file(tab: BrowserTab, text: Str) {
-  tab.add_file("plan.json", "application/json", text.bytes)
-  tab.type("Plan file", "plan.json")
-}
 
 test "an example replaces the plan, and Undo brings it back" {
   tab = open_tab("/")

@@ -57,6 +57,17 @@ pub fn open_with(plan: Plan) -> BrowserTab {
   tab
 }
 
+// Chooses from the Plan menu.
+pub fn choose(tab: BrowserTab, item: Str) {
+  tab.click("Plan")
+  tab.click(item)
+}
+
+pub fn open_file(tab: BrowserTab, text: Str) {
+  tab.add_file("plan.json", "application/json", text.bytes)
+  tab.type("Plan file", "plan.json")
+}
+
 pub fn await_answer(tab: BrowserTab) {
   expect becomes_true(10s, () => not tab.screen().contains("Looking for plans"))
 }

@@ -27,6 +27,9 @@
     > button:last-child { position: sticky; bottom: -0.5rem; box-shadow: 0 0 0 0.5rem var(--card) }
   }
 
+  /* A locker isn't in the drawings, so its panel may cover more of them. */
+  .panel.has-selection:has(#shut-out) { max-height: 70dvh }
+
   .panel.has-selection.is-dragging { visibility: hidden }
 }
 

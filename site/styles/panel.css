@@ -23,6 +23,7 @@
   h3 select { flex: 1; min-width: 0; margin-inline-start: 0.4rem; font-weight: 400 }
   p { margin: 0; font-size: 0.93rem; color: var(--muted-foreground) }
   .input { gap: 0.15rem; padding-inline: 0 0.55rem; font-weight: 400 }
+  #shut-out:empty { display: none }
   details { border-bottom: none; padding-top: 0 }
   label { gap: 0.15rem; font-size: 0.85rem }
 }
@@ -59,7 +60,20 @@
   print-color-adjust: exact;
 }
 
-.picks { display: flex; flex-wrap: wrap; gap: 0.35rem; button { padding-inline: 0.6rem; font-size: 0.87rem } }
+.picks {
+  display: flex;
+  flex-wrap: wrap;
+  gap: 0.35rem;
+
+  button {
+    max-width: 100%;
+    padding: 0.2rem 0.6rem;
+    font-size: 0.87rem;
+    text-align: start;
+    white-space: normal;
+    overflow-wrap: anywhere;
+  }
+}
 
 .cushion-list {
   display: grid;

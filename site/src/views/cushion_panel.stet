@@ -60,7 +60,7 @@ view Placing(cushion: Cushion, time: Time) {
       <select aria-label="Where by {time.name}" value={chosen} on.change={send_to(value)}>
         <option value={in_use}>"In use"</option>
         for at, locker in session.plan.lockers key at {
-          <option value={at}>"Stowed: {locker.title()}"</option>
+          if locker.free.includes(time) { <option value={at}>"Stowed: {locker.title()}"</option> }
         }
       </select>
     </h3>

@@ -1,7 +1,8 @@
 // The panels for a seat, a backrest, a cupboard, the platform and a locker.
 import ../rules/edits
 import ../rules/measures { Outline, longest }
-import ../rules/van { Fixture, Locker }
+import ../rules/van { Availability, Fixture, Locker }
+import ../rules/wording { listed }
 import ../state/session
 import ./fields { CmField, LengthField, NameField, PanelTitle }
 
@@ -103,7 +104,30 @@ pub view LockerPanel(at: Int, locker: Locker) {
       on.change={save(Locker { ..locker, height: value })}
     />
   </div>
+  <AvailabilityField at={at} free={locker.free} on.change={save(Locker { ..locker, free: value })}/>
   <p>
     "Give the inside measures. Cushions are turned any way up to fit, but aren't squeezed or folded."
   </p>
+}
+
+// A choice that would shut a cushion out is disabled, so that the arrow keys can get past it.
+view AvailabilityField(at: Int, free: Availability, on.change: Availability) {
+  <label>
+    "Free for cushions"
+    <select aria-describedby="shut-out" value={free} on.change={on.change(value)}>
+      for choice in Availability.all {
+        <option value={choice.name} disabled={not session.plan.shut_out_by(at, choice).is_empty()}>
+          {choice.label}
+        </option>
+      }
+    </select>
+  </label>
+  <div id="shut-out">
+    for choice in Availability.all {
+      names = session.plan.shut_out_by(at, choice).map(it => it.title())
+      if names.is_empty() { continue }
+      when = if choice is :day_only { "at night" } else { "by day" }
+      <p>"To choose “{choice.label}”, first take {listed(names)} out {when}, under Cushions."</p>
+    }
+  </div>
 }

@@ -1,4 +1,4 @@
-// The storage under each view, with what's stowed in it.
+// The storage that's free in each view, with what's stowed in it.
 import ../rules/camera { Block, Camera }
 import ../rules/cushion { Cushion, Time, letter_text }
 import ../rules/packing { Outcome }
@@ -14,6 +14,7 @@ const viewpoint = Camera { bearing: 0.5 }
 
 pub view Lockers(time: Time, packings: [Outcome]) {
   for at, locker in session.plan.lockers key at {
+    if not locker.free.includes(time) { continue }
     stowed = session.plan.stowed(time, at)
     outcome = packings.get(at) else continue
     <div id="locker-{time.name}-{at}" class="locker" class.overfull={outcome is not :fits(_)}>

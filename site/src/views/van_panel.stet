@@ -43,7 +43,10 @@ pub view VanPanel() {
     <h3>"Storage for cushions"</h3>
     <div class="picks">
       for at, locker in session.plan.lockers key at {
-        <button on.click={session.select(:locker(at))}>{locker.title()}</button>
+        <button on.click={session.select(:locker(at))}>
+          {locker.title()}
+          if locker.free is not :day_and_night { " ({locker.free.label.lower_ascii()})" }
+        </button>
       }
       <button class="ghost" on.click={parts.add_locker()}>
         <Icon name={icons.plus}/>"Add storage"
