@@ -2,7 +2,7 @@ import json
 import test_tabs { BrowserTab, css, open_blank_tab }
 import ./page_helpers { ask, await_answer, enter, figures, open_with, saved_plan }
 import ./rules/examples { Example }
-import ./rules/offers/vans { add_locker, one_bench, two_benches, u_shape }
+import ./rules/offers/vans { add_locker, narrow_van, one_bench, two_benches, u_shape }
 
 with test_tabs
 
@@ -92,6 +92,35 @@ test "one bench has nowhere to stow its infills until it has a locker" {
   ask(tab, "Look again")
   expect figures(tab, 1)[0] == "4 cushions"
   expect tab.texts(css("{first} .advice")) == ["Stowed: C and D (Locker 1).", "Nothing is stowed."]
+}
+
+test "one bench's infills are stowed in a locker that's free by day only" {
+  var plan = one_bench()
+  add_locker(edit plan, 1000, 450, 250, free: :day_only)
+  tab = open_with(plan)
+  ask(tab, design)
+  expect figures(tab, 1)[0] == "4 cushions"
+  expect tab.texts(css("{first} .advice")) == ["Stowed: C and D (Locker 1).", "Nothing is stowed."]
+}
+
+test "a narrow van's spare back is stowed in a locker that's free at night only" {
+  var plan = narrow_van()
+  add_locker(edit plan, 1950, 500, 200, free: :night_only)
+  tab = open_with(plan)
+  ask(tab, design)
+  expect figures(tab, 1)[..2] == ["4 cushions", "2 moved"]
+  expect tab.texts(css("{first} .advice")) == ["Nothing is stowed.", "Stowed: D (Locker 1)."]
+  expect tab.texts(css("{first} .sizes span:not(.letter)"))[3] == "Left backrest"
+}
+
+test "neither van has anywhere to stow them if its locker is free only at the other time" {
+  var bench = one_bench(), narrow = narrow_van()
+  add_locker(edit bench, 1000, 450, 250, free: :night_only)
+  add_locker(edit narrow, 1950, 500, 200, free: :day_only)
+  tab = open_with(if each(true, false) { bench } else { narrow })
+  ask(tab, design)
+  expect tab.count(css(".offer")) == 0
+    and obstacles(tab) == ["There's nowhere to stow a cushion that's needed"]
 }
 
 test "a U gets a design of eight cushions or fewer" {

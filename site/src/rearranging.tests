@@ -3,7 +3,9 @@ import test_tabs { BrowserTab, css, open_tab }
 import ./page_helpers {
   ask, await_answer, drawn_at, enter, figures, findings, footprint, open_with, saved_plan,
 }
-import ./rules/offers/vans { dinette_with_a_join, two_benches_with_backs, u_with_cushions }
+import ./rules/offers/vans {
+  dinette_with_a_join, narrow_van_with_cushions, two_benches_with_backs, u_with_cushions,
+}
 
 with test_tabs
 
@@ -75,6 +77,18 @@ test "a U's first offer moves its five backs, and stows three" {
   ask(tab, rearrange)
   expect figures(tab, 1)[..2] == ["8 cushions", "5 moved"]
   expect tab.texts(css(".offer .night .advice"))[0] == "Stowed: D, F and H (Locker 1)."
+}
+
+test "a narrow van's spare back goes on the cab seats, and never under the bench" {
+  tab = open_with(narrow_van_with_cushions())
+  ask(tab, rearrange)
+  expect tab.texts(css(".offer .night .advice"))[0] == "Stowed: D (Cab seats)."
+  expect not tab.texts(css(".offer .advice")).any(it => it.contains("Under the bench"))
+  tab.click("Take offer 1")
+  expect ["A", "C", "B"].map(letter => footprint(tab, "night", letter))
+    == ["700 0 1900 600", "700 600 1900 300", "700 900 1900 600"]
+  tab.click("Evening")
+  expect tab.count(css(".caution")) == 0 and tab.is_visible("Stow Left back (D) in “Cab seats”.")
 }
 
 test "offers can't be taken once another tab has changed the plan, even if it changes it back" {
