@@ -5,7 +5,7 @@ import ./edits { place_at }
 import ./gaps
 import ./geometry { Rect }
 import ./measures { Length, nearest_length }
-import ./plan { Plan }
+import ./plan { Plan, has_places }
 import ./seating
 import ./van { Fixture, free_lockers }
 
@@ -73,6 +73,8 @@ pub fn somewhere_in_use(plan: Plan, time: Time, size: Dimensions) -> Place {
 // A new cushion that's been drawn in one view, with a place in the other too. Returns none if every
 // letter is taken.
 pub fn drawn(plan: Plan, time: Time, footprint: Rect) -> Cushion? {
+  claim if result is some(cushion) { has_places(cushion, plan.lockers) }
+
   backrest =
     plan.van.fixtures.first_where(it => it.kind is :backrest and it.rect().overlaps(footprint))
   if time is :day and sides_of(footprint).1 <= thickest_back and backrest is some(found) {

@@ -103,6 +103,16 @@ pub fn Plan.add_locker(edit self, take locker: Locker) { @lockers.push(locker) }
 
 // It does nothing if the locker would no longer be free for a cushion that's stowed there.
 pub fn Plan.set_locker(edit self, at: Int, take locker: Locker) {
+  claim identical(self, Plan { ..old self, lockers: @lockers })
+  spec is_needed = any it in old @cushions {
+    ((old locker).free is :night_only and it.day == :stowed(at))
+      or ((old locker).free is :day_only and it.night == :stowed(at))
+  }
+
+  claim @lockers.size == old @lockers.size and every index, was in old @lockers {
+    @lockers[index] == if index == at and not is_needed { old locker } else { was }
+  }
+
   if 0 <= at < @lockers.size and @shut_out_by(at, locker.free).is_empty() { @lockers[at] = locker }
 }
 
@@ -202,6 +212,14 @@ pub proof fn appears_exactly_once(plan: Plan, time: Time, cushion: Cushion) {
     times_stowed(plan, time, locker, cushion.letter)
       == if cushion.place(time) == :stowed(locker) { 1 } else { 0 }
   }
+}
+
+// Nobody drives off with a cushion on the cab seats, or makes the bed over one that's in a locker
+// for the day. Every offer and every mended plan is a Plan, so that goes for them too.
+pub proof fn is_empty_unless_free(plan: Plan, at: Int, cushion: Cushion) {
+  require 0 <= at < plan.lockers.size and plan.cushions.has(cushion)
+  claim if plan.lockers[at].free is :night_only { cushion.day != :stowed(at) }
+  claim if plan.lockers[at].free is :day_only { cushion.night != :stowed(at) }
 }
 
 // Whichever way up it is, a cushion has the same three measures by day and by night.

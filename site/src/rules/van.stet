@@ -87,6 +87,10 @@ pub data Locker is Json {
 
 // The positions of the lockers that are free at this time.
 pub fn free_lockers(lockers: [Locker], time: Time) -> List<Int> {
+  claim every at: Int {
+    result.has(at) == (0 <= at < lockers.size and lockers[at].free.includes(time))
+  }
+
   List.filled_by(lockers.size, at => at).filter(at => lockers[at].free.includes(time))
 }
 
