@@ -1,6 +1,6 @@
 // The plans that take the searches longest. test/offers_as_javascript.sh runs these too.
-import ../cushion { Cushion }
-import ../helpers { add }
+import ../cushion { Cushion, Spot }
+import ../helpers { add, set_free }
 import ../measures { Length }
 import ../plan { Plan }
 import ./answer { Answer }
@@ -59,6 +59,19 @@ test "one mattress, and seven backs that nearly go into the lockers" {
   expect offer_count(plan) == 0
 }
 
+test "one mattress, and seven spares that have to leave their locker and nearly go into others" {
+  set_time_limit(2m)
+  var plan = stowed_by_day(List.filled_by(7, at => (500 + at, 400 + at)))
+  add(edit plan, "Mattress", (1900, 1800, 120))
+  for it in copy plan.cushions { plan.put(it.placed(:night, :in_use(Spot { x: 0, y: 0 }))) }
+  set_free(edit plan, 0, :day_only)
+  for at in 0..2 {
+    add_locker(edit plan, 990 + at, 790, 359 - 120 * at, free: :night_only)
+  }
+
+  expect offer_count(plan) == 0
+}
+
 test "26 cushions that never quite add up" {
   set_time_limit(2m)
   var plan = stowed_by_day(List.filled_by(26, at => (400 + 13 * at, 390 - 7 * at)))
@@ -88,6 +101,23 @@ test "a U with many small lockers" {
   var plan = u_shape()
   plan.remove_locker(0)
   for at in 0..40 { add_locker(edit plan, 290 + at, 290, 130) }
+  expect design_count(plan) > 0
+}
+
+test "a U with many small lockers, each free at only one time" {
+  set_time_limit(2m)
+  var plan = u_shape()
+  plan.remove_locker(0)
+  for at in 0..80 {
+    add_locker(
+      edit plan,
+      290 + at / 2,
+      290,
+      130,
+      free: if at % 2 == 0 { :day_only } else { :night_only },
+    )
+  }
+
   expect design_count(plan) > 0
 }
 
