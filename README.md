@@ -53,6 +53,11 @@ with the code, such as those for a rectangle's middle and its long way.
 
 It's also proved that:
 
+- **No cushion is ever in a locker at a time when it isn't free.** That holds of every plan, and so
+  of every offer and after every mend, and a file that breaks it is refused as it's read. A new
+  cushion is only given a locker that's free. A change to a locker moves no cushion, and is refused
+  just when it would shut one out. That the views and the lists of places leave out the right
+  lockers, and that a free one is found and used, are only tested.
 - **The verdicts are told truly.** The checks say that the bed passes, that what's stowed fits or
   that the seats are comfortable just when the rules here say so. The warning "This plan isn't
   ready" is given, and heads the copied order, just when the bed, the storage in either view, the
@@ -131,8 +136,8 @@ The brief doesn't give these.
   - When it isn't free it holds nothing, so a cushion can't be left in a day-only locker overnight.
     That time's view leaves it out, and so does a cushion's list of places. The evening's picture
     runs from day to night, and shows every locker.
-  - A time can't be taken from a locker while a cushion is stowed there then, just as a locker that's
-    in use can't be deleted. That choice is disabled, and the panel names the cushions to take out.
+  - A time can't be taken from a locker while a cushion is stowed there then, just as one that's in
+    use can't be deleted. That choice is disabled, and the panel names the cushions to take out.
   - A new cushion that has no place in the other view goes in the first locker that's free then, or
     in the middle of the bed if none is.
 - Hips are 36 × 30 cm, centred 48% of the way from the crown to the feet. A join under them is a
