@@ -27,10 +27,10 @@ yours. The last 200 changes can be undone, until the page is left or another tab
 
 ## The rules, and what's proved
 
-The proofs are about the code in site/src/rules, and about how the page's handlers change the plan.
-They cover the calls that return, so they don't rule out a panic. That the page draws their answers,
-and passes them the right plan, is only tested. So are a few one-line helpers that the claims share
-with the code, such as those for a rectangle's middle and its long way.
+The proofs are about the code in site/src/rules, and about how the page changes the plan. They don't
+rule out a panic, which is when the code stops with an error and gives no answer. Only tests check
+that the page gives the rules the right plan, and shows what they answer. The same goes for a few
+one-line helpers that the claims share with the code, such as the one for a rectangle's middle.
 
 - **Every cushion appears exactly once in each view, with the same dimensions.** It's proved that a
   cushion is either in use once or in exactly one locker, and has the same three measures whichever
@@ -38,18 +38,18 @@ with the code, such as those for a rectangle's middle and its long way.
   views back for generated plans.
 - **The bed passes only with no gap or height difference beyond the limits, and no foam under the
   least.** That's proved for every point of the platform, with each cushion's top measured from the
-  bench or the boards that are under it. So is the converse: a bed within the limits passes, unless
-  a cushion is out of place or the platform is no wider than the gap limit. A bare platform never
-  passes. The size and place that are shown for each gap, step and thin cushion are only tested.
+  bench or the boards that are under it. Heights aren't measured beyond the platform, so a cushion
+  can pass with one end propped on a higher bench there. It's also proved that a bed within the
+  limits passes, unless a cushion is out of place or the platform is no wider than the gap limit. A
+  bare platform never passes. The size and place that are shown for each gap, step and thin cushion
+  are only tested.
 - **Stowed cushions must fit their storage.** A search proposes a packing, and it's checked on every
   call. It's proved that one which passes has each cushion at full size, inside the walls and clear
   of the others. A plan whose storage doesn't fit can still be edited, but it fails that check.
   - **Four cushions or fewer that fit a locker are never refused.** It's proved that they're refused
-    only if there's no packing with each square to the walls, or if they have more volume than the
-    locker. That the search's last step never panics, as it works out where each goes, is only
-    tested.
-  - **With five or more, the search can miss a packing,** and then says that no way was found. That
-    it finds one is only tested, for any cushions in one pile and for equal ones in rows of piles.
+    only if they have more volume than the locker, or can't be packed square to its walls.
+  - **With five or more, the search can miss a packing,** and then says that no way was found. Tests
+    check that it finds one for any cushions in one pile, and for equal ones in rows of piles.
 
 It's also proved that:
 
@@ -63,32 +63,35 @@ It's also proved that:
   ready" is given, and heads the copied order, just when the bed, the storage in either view, the
   seats or a sleeper fails a check. So a plan is never ready with foam under the limit in the bed, a
   back cushion sticking out or two sleepers overlapping. The words of each finding are only tested.
-- **A cushion is found out of place just when it is.** That means that it overlaps another, goes
-  through a wall or a cupboard, lies flat and isn't held up, or stands where it would topple or
-  stick out, away from any backrest or on the bed at night. Which of those is named, the area that's
-  marked and how far it's said to stick out are only tested.
+- **The page says that a cushion is out of place just when one is.** Any cushion is out of place if
+  it overlaps another, or goes through a wall or a cupboard. So is a flat one that isn't held up. So
+  is a standing one that would topple, sticks out, is in no backrest, or is on the bed at night.
+  Which fault is named, the area that's marked and how far it's said to stick out are only tested.
 - **The seats are called comfortable just when they follow the rule below,** at every point of each
   seat and along each backrest. rules/comfort.stet states it in full.
-- **A seat's own backrest is the one that runs along most of it,** unless that could be another
-  seat's. If they all could, it's the nearest.
-- **No handler loses a cushion,** even one that's added later. Only deleting it, taking a design,
-  opening a file or an example, Undo, Redo or a change in another tab can take its letter out of the
-  plan. Deleting anything else keeps every cushion at its size. That Undo brings back the right plan
-  is only tested.
+- **A seat's depth is measured from its own backrest,** which is the one that runs along most of it.
+  One that could belong to another seat counts only if there's no other, and then the nearest does.
+- **Editing never loses a cushion.** Only deleting it, taking a design, opening a file or an
+  example, Undo, Redo or a change in another tab can take it out of the plan. Deleting anything else
+  keeps every cushion at its size. That Undo brings back the right plan is only tested.
 - **A file or an example replaces your own plan only after you've said yes.** Telling your plan from
-  an unchanged example is only tested, and so is the question's wording.
+  an unchanged example is only tested, and so is the question's wording. Taking a design replaces
+  your cushions with no such question.
 - **Moving a cushion changes nothing else about the cushions.** A drag or a nudge keeps its size and
   its place in the other view, and leaves the rest alone.
 - **If the bed, the seats or a view's storage passes, it still does after a suggested mend.** Each
-  mend is tried on a copy of the plan first. It never changes the limits, the van or the lockers. It
-  may leave a join under someone's hips, and that it helps is only tested.
-- **The evening's steps leave every cushion in its place for the night, and each can be taken.** No
-  cushion is lifted while another stands on it, or put down where another is in the way, and none is
-  in the way of the boards when they go in. That holds unless cushions overlap at night, and so for
-  every bed that passes. A test acts the steps out on generated plans. Only that test sees that a
-  slide's path is clear and has something under it, that no cushion is moved twice, that the lockers
-  are dealt with before the boards go in, and that the boards are in before anything is laid on
-  them.
+  mend is tried on a copy of the plan first. It never changes the limits, the van or the lockers.
+  The sleepers' check isn't covered, so a mend may leave a join under someone's hips. That it helps
+  is only tested.
+- **The evening's steps leave every cushion in its place for the night, and no cushion blocks a
+  step.** None is lifted while another stands on it, put down where another is in the way, or left
+  in the way of the boards. That holds unless cushions overlap at night, and so for every bed that
+  passes. It doesn't cover getting a locker open. A test acts the steps out on generated plans, and
+  only that test checks these:
+  - A slide's path is clear, and has something under it.
+  - No cushion is moved twice.
+  - The lockers are emptied and filled before the boards go in, and the boards are in before
+    anything is laid on them.
 - The boards go under just those parts of the bed that have no bench. That the evening's picture
   shows them there, with each cushion on the highest thing under it, is only tested.
 - A join is found exactly when a cushion's edge runs under a sleeper's hips, other than at the edge
@@ -173,12 +176,13 @@ The searches only propose plans, and each is checked before it's offered. It's p
 - **A design leaves no point of the bed bare.** The highest bench has the chosen thickness, and no
   back rises more than 20 cm above its backrest's least height. The names, and that other cushions
   differ in thickness only to level the bed, are only tested.
-- **There are at most three,** with the fewest cushions first, and then the fewest moved. No two
-  have the same sizes lying in the same places at night.
+- **There are at most three,** with the fewest cushions first, and then the fewest moved. That ranks
+  the ones that were found, and a better plan may exist. No two have the same sizes lying in the
+  same places at night.
 - **Asking for offers, or leaving them, saves nothing.** An offer is taken only if it has the van,
   lockers, sleepers, limits and fabric of the plan as it is now, and a rearrangement only if it has
-  its cushions. That it can't be taken after any other change, that what's taken is what was drawn,
-  and that one Undo brings back what you had are only tested.
+  its cushions. Only tests check that any other change stops it being taken, that you get the plan
+  that was drawn, and that one Undo brings back what you had.
 
 That the searches find anything is only tested, and so is the rest of this section. They count their
 work and don't watch the clock, so the same plan always gets the same offers. The slowest plans that
