@@ -70,3 +70,66 @@ Each of these is within what README.md says, but could hurt someone.
 
 The other gaps that I tried did little harm. Packing missed 4 of the 2,000 loads, each of seven
 cushions or more. One mend left a sleeper failing a check, which the page then reports.
+
+## 2027-01-09, second review, at 547d4f9
+
+I found two more bugs. In both, a press reaches a button that the person didn't choose, and the
+first deletes their work. I saw no panic and no long wait.
+
+**What I tried.** All of it was on the released page in Chromium.
+
+- Emulated touch screens of ten sizes, with taps, drags, cuts and stowing. I had no real phone.
+- A double click on each button of the Cushions and Van lists, and a click elsewhere while a field
+  still had typing in it.
+- Files that were cut short, empty, reformatted or against the rules, and a damaged saved plan.
+- Tight lockers with 5 to 21 spare cushions, where no edit took over 0.2 seconds.
+- Design on 940 generated vans, with other limits, thicknesses and fabrics, heads toward any side, up
+  to three sleepers, and seats off the bed. For the 506 that had offers I took one, and checked the
+  places in the steps' words, the litres and the cutting layout by my own sums. Then I undid its
+  night and asked Rearrange, which found a bed each time.
+
+Measures are in centimetres, but screens and taps are in CSS pixels from the top left.
+
+### Bugs
+
+**1. On a phone, one tap on a cushion can delete it, with no message.**
+
+- Input: open the page for the first time on a touch screen of 390 × 800. Without scrolling, tap the
+  rear end of Left seat (B) in Day, at 332, 527.
+- Right answer: B is selected and its details come up, as they do for a tap on Right seat (A).
+  README.md says that editing never loses a cushion, and no Delete button was showing.
+- What it did: B went from both views and from the saved plan. The same tap pressed Delete in the
+  details that came up under the finger. Undo brings B back, but not after a reload.
+- It happened with touches of 0 to 250 ms, and at nine of the ten sizes, from 360 × 640 to
+  1024 × 768, once a cushion was scrolled to where Delete comes up. These do the like, each in the
+  opening example:
+  - At 390 × 800, choose Cut and tap B at 332, 535. B goes from 60 wide to 38, and the other piece,
+    of 190 × 22, is deleted.
+  - At 360 × 640, choose Van and tap Left bench at 302, 428. The bench is deleted.
+  - At 390 × 800, tap a cushion that's at the foot of the screen. That presses Done, so its details
+    don't stay up.
+
+**2. A click on one mend can make a different one.**
+
+- Input: in the opening example, with a mouse at 1366 × 900, choose Left back (D) and type 142 for
+  its Length, without pressing Enter. Click "Make Infill (E) 60 cm long".
+- Right answer: the length is saved, and then either that mend is made or none is. Nobody asked for
+  a change of thickness, and it goes into the order.
+- What it did: it made the next mend in the list, "Make Left back (D) 12 cm thick". D went from 10
+  thick to 12, E stayed 48 long, and there was no message. Typing 60 or 59.5 for E's Length and
+  clicking the same button also thickens D.
+
+### For the owner to decide
+
+- **Should Design and the order warn when there are no sleepers?** The empty van starts with none.
+  In the dinette, delete Jean and Alan, and choose Design. It says that each plan "passes every
+  check", and the order has no warning. With the two put back, offers 1 and 3 have a join under
+  Alan's hips. Only Night says "Hips aren't checked".
+- **Should Rearrange allow the overhang that the bed's check allows?** In the dinette, make the
+  infill 125.5 long. The plan is still ready, but Rearrange says "No plan was found", and suggests
+  moving a sleeper or changing a limit or a size.
+- **Should a shorter floor move and trim the fittings without a word?** In the dinette, type 170 for
+  the floor's length, and then correct it to 270. The platform stays 170 long and at the front, and
+  the rear bench stays 100 out of place. Only Undo puts them back.
+- **Is it all right to piece a wide cover the long way?** A mattress of 190 × 140 × 10 is given
+  7.8 m of fabric, where README.md says that about 6 m would do. The order doesn't mention that.
