@@ -1,6 +1,6 @@
 import json
-import test_tabs { BrowserTab, css, open_blank_tab }
-import ./page_helpers { footprint }
+import test_tabs { BrowserTab, css, open_blank_tab, wait }
+import ./page_helpers { footprint, saved_plan }
 import ./rules/examples { Example }
 
 with test_tabs
@@ -84,4 +84,36 @@ test "in any panel, a touch anywhere on the drawings saves what's typed, as Ente
   for (time, x, y) in [("day", 300.0, 1200.0), ("day", 1500.0, 400.0), ("night", 2430.0, 1300.0)] {
     expect saved_after(panel, tab => touch(tab, time, x, y)) == entered
   }
+}
+
+// Taps a point of the window, which mustn't have been scrolled.
+fn tap_at(tab: BrowserTab, x: F64, y: F64) {
+  tab.finger_down(css("html"), x, y)
+  tab.finger_up()
+}
+
+test "a tap on a cushion doesn't press the Delete that comes up under it, but the next tap does" {
+  tab = open_phone()
+  tap_at(tab, 332.0, 527.0)
+  expect tab.count(css("[data-letter=B]")) == 2 and tab.is_disabled("Undo")
+  expect tab.value("Name") == "Left seat"
+  wait(1s)
+  tap_at(tab, 332.0, 527.0)
+  expect tab.count(css("[data-letter=B]")) == 0
+}
+
+test "a tap that cuts a cushion keeps both pieces" {
+  tab = open_phone()
+  tab.tap("Cut")
+  tap_at(tab, 332.0, 535.0)
+  expect saved_plan(tab).cushions.filter(it => it.name == "Left seat").map(it => it.size.text())
+    == ["190 × 38 × 12 cm", "190 × 22 × 12 cm"]
+}
+
+test "a tap on a bench selects it and keeps it" {
+  tab = open_phone()
+  tab.resize(360, 640)
+  tab.tap("Van")
+  tap_at(tab, 302.0, 428.0)
+  expect tab.is_disabled("Undo") and tab.value("Name") == "Left bench"
 }
