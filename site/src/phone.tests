@@ -1,6 +1,8 @@
 import json
+import random
 import test_tabs { BrowserTab, css, open_blank_tab, wait }
 import ./page_helpers { footprint, saved_plan }
+import ./rules/cushion { Time }
 import ./rules/examples { Example }
 
 with test_tabs
@@ -116,4 +118,58 @@ test "a tap on a bench selects it and keeps it" {
   tab.tap("Van")
   tap_at(tab, 302.0, 428.0)
   expect tab.is_disabled("Undo") and tab.value("Name") == "Left bench"
+}
+
+table Tap    | stage: Str | tool: Str {
+  on_cushion | "Cushions" | "Move"
+  to_cut     | "Cushions" | "Cut"
+  on_fitting | "Van"      | "Move"
+}
+
+// A place on a bench, in millimetres, in a window that ends `lift` pixels below it.
+data Aim { tap: Tap, width: Int, time: Time, x: Int, y: Int, lift: Int }
+
+// The plan that's saved after one press, and what the panel then says.
+fn outcome(aim: Aim, press: fn(BrowserTab, Str, F64, F64)) -> (Text?, List<Text>) {
+  tab = open_phone()
+  tab.resize(aim.width, 2000)
+  tab.store(:local, "plan", json.encode(Example.old_cushions.plan()))
+  tab.click(aim.tap.stage)
+  tab.click(aim.tap.tool)
+  floor = tab.bounding_box(css("#plan-{aim.time.name} .floor"))
+  y = floor.y + floor.height * F64(aim.y) / 1800.0
+  tab.resize(aim.width, y.to_int_clamped(0, 2000) + aim.lift)
+
+  press(tab, css("#plan-{aim.time.name}"), F64(aim.x), F64(aim.y))
+  expect tab.count(css("#details :focus")) == 0
+  left = (tab.stored(:local, "plan"), tab.texts(css("#details")))
+  tab.close()
+  left
+}
+
+test "a tap on a drawing does just what a mouse does there, whatever comes up under it" {
+  set_time_limit(2m)
+
+  // Each takes seconds in a browser, so it draws only so many.
+  seed = each(0..24)
+  var rng = random.new(seed)
+  aim = Aim {
+    tap: Tap.all[seed % 3],
+    width: [360, 390, 768, 1024][seed % 4],
+    time: Time.all[rng.below(2)],
+    x: 750 + rng.below(1800),
+    y: 1200 * rng.below(2) + 150 + rng.below(300),
+    lift: 10 + 11 * seed,
+  }
+
+  tapped = outcome(aim, (tab, drawing, x, y) => {
+    tab.finger_down(drawing, x, y)
+    tab.finger_up()
+  })
+
+  expect tapped == outcome(aim, (tab, drawing, x, y) => {
+    tab.point_at(drawing, x, y)
+    tab.pointer_down()
+    tab.pointer_up()
+  })
 }
