@@ -8,6 +8,7 @@ import ./state/offers
 import ./state/parts
 import ./state/session
 import ./state/stages
+import ./state/touches
 import ./views/evening_view { EveningView }
 import ./views/masthead { Masthead }
 import ./views/offers_dialog { OffersDialog }
@@ -37,7 +38,7 @@ claim before session.replace_plan(_) {
 }
 
 view Page() {
-  <div class="app" on.keydown={keys.press_anywhere(event)}>
+  <div class="app" on.mount={touches.drop_echoes()} on.keydown={keys.press_anywhere(event)}>
     <Masthead/>
     if session.is_unreadable {
       <p class="alert warning" role="alert">

@@ -173,3 +173,19 @@ test "a tap on a drawing does just what a mouse does there, whatever comes up un
     tab.pointer_up()
   })
 }
+
+test "after a tap on a drawing, the keys still nudge the cushion and press buttons" {
+  tab = open_phone()
+  tap_at(tab, 332.0, 527.0)
+  tab.press("up")
+  expect footprint(tab, "day", "B") == "700 1190 1900 600"
+  tab.press_in("Undo", "enter")
+  expect footprint(tab, "day", "B") == "700 1200 1900 600"
+}
+
+test "a double click on a cushion doesn't delete it" {
+  tab = open_phone()
+  tab.point_at(css("html"), 332.0, 527.0)
+  tab.double_click(css("html"))
+  expect tab.count(css("[data-letter=B]")) == 2
+}

@@ -11,6 +11,7 @@ import ../state/keys
 import ../state/session
 import ../state/stages
 import ../state/tools
+import ../state/touches
 import ./checks { Checks }
 import ./cushion_drawing { CushionShape, drawing_order, label_area }
 import ./cut_line { CutLine }
@@ -40,7 +41,7 @@ pub view PlanView(time: Time) {
       class="board"
       tabindex="-1"
       class.has-tool={tools.tool is not :select}
-      on.mount={save_typing_before_a_press(element)}
+      on.mount={touches.watch(element)}
       on.pointerdown={tools.press(time, event)}
       on.pointermove={tools.move(time, event)}
       on.pointerup={tools.release(event)}
@@ -57,12 +58,6 @@ pub view PlanView(time: Time) {
       <p class="advice">{advice(time)}</p>
     }
   </section>
-}
-
-// A press can change the selection, which takes its fields away. A finger doesn't move the focus
-// until it's lifted, so by then what was typed would be gone. Leaving the field saves it.
-fn save_typing_before_a_press(board: HTMLElement) {
-  board.on_pointerdown(_ => document.active_element?.as<HTMLInputElement>()?.blur(), capture: true)
 }
 
 table advice(time: Time) -> Str {
