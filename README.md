@@ -113,6 +113,8 @@ The brief doesn't give these.
 
 - A touch that begins on a drawing presses no control that comes up under it, and nor does the rest
   of a double tap. The next tap works as usual.
+- A press on a mend first saves what's being typed. If that changes the mend or does away with it,
+  none is made.
 - A plan with no seats or no sleepers can be ready, with that part shown as not checked.
 - The floor, the platform and every cushion are rectangles, square to the van. There can be up to 26
   cushions, and measures are in centimetres, to one decimal.

@@ -79,7 +79,21 @@ test "whatever is typed is saved, and then a press makes the mend that it was on
     expect allowed(entered, label).has(saved_plan(tab))
 
     start_typing(tab, entry)
-    tab.tap(label)
+    tab.finger_down(label, 40.0, 12.0)
+    tab.finger_up()
     expect allowed(entered, label).has(saved_plan(tab))
   }
+}
+
+test "a mend that typing leaves alone is made, by a click, a tap or a key" {
+  (tab, label) = (open_laptop(), "Make Infill (E) 60 cm long")
+  start_typing(tab, ("Edit Right seat (A)", "Name", "Window seat"))
+  match each(0..3) {
+    0 => tab.click(label)
+    1 => tab.tap(label)
+    else => tab.press_in(label, "enter")
+  }
+
+  cushions = saved_plan(tab).cushions
+  expect cushions[0].name == "Window seat" and cushions[4].size.length == 600
 }

@@ -2,7 +2,7 @@
 import icons { Icon }
 import ../rules/cushion { Time }
 import ../rules/finding { Check, Subject }
-import ../rules/mends
+import ../rules/mends { Mend }
 import ../rules/review
 import ../rules/wording { listed }
 import ../state/session
@@ -40,14 +40,21 @@ pub view Checks(time: Time, checks: [Check]) {
 view Suggestion(time: Time, subject: Subject) {
   live found = mends.suggest(session.saved, time, subject)
 
-  fn accept() {
+  // A press saves what's typed, so the button may stand for another mend by the time it's let go.
+  var pressed: Mend? = none
+
+  fn accept(click_count: Int) {
     mend = @found else return
-    session.change(plan => mend.apply(edit plan))
+
+    // A key's click has no count. The next finding moves up into this one's place, where a double
+    // click would mend it too.
+    if click_count == 0 or (click_count == 1 and @pressed == mend) {
+      session.change(plan => mend.apply(edit plan))
+    }
   }
 
   if @found is some(mend) {
-    // The next finding moves up into this one's place, where a double click would mend it too.
-    <button class="small mend" on.click={if event.click_count < 2 { accept() }}>
+    <button class="small mend" on.pointerdown={@pressed = mend} on.click={accept(event.click_count)}>
       <Icon name={icons.sparkles}/>{mend.label}
     </button>
   }
