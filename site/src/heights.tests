@@ -1,7 +1,7 @@
 import json
 import test_tabs { BrowserTab, css, open_tab }
 import ./page_helpers { drawn_at, enter, findings }
-import ./rules/helpers { dinette_at, one_mattress }
+import ./rules/helpers { dinette_at, one_mattress, reaching_the_rear_bench }
 import ./rules/plan { Plan }
 
 with test_tabs
@@ -44,4 +44,14 @@ test "a bed that lies wholly on a low bench takes no steps" {
   expect tab.is_visible("The bed passes")
   tab.click("Evening")
   expect tab.is_visible("Every evening, in 0 steps") and tab.count(css(".scene .timber")) == 1
+}
+
+test "an end that's propped on a bench beyond the platform is marked, and the order warns of it" {
+  tab = open_saved(reaching_the_rear_bench(410, beyond: 100))
+  expect findings(tab, "night")[0]
+    == "The top is uneven by 3 cm: part of Rear seat (B) is 3 cm high."
+  expect drawn_at(tab, ".night .mark.step") == "2100 0 100 1250"
+  expect tab.texts(css(".night .tag.step")) == ["3 cm high"]
+  tab.click("Order")
+  expect tab.is_visible("This plan isn't ready: the bed doesn't pass.")
 }

@@ -1,6 +1,6 @@
 import ./cushion { Spot }
 import ./examples { Example }
-import ./helpers { add, move, resize, stow }
+import ./helpers { add, move, reaching_the_rear_bench, resize, stow }
 
 test "the old cushions leave a gap and a step, and pass only once both are mended" {
   var plan = Example.old_cushions.plan()
@@ -72,4 +72,15 @@ test "a thin cushion counts if a millimetre of it is on the bed, and not if it's
   expect thin_cushions(plan).is_empty()
   plan.van.platform.outline.width = 1251
   expect thin_cushions(plan).map(it => it.cushion.name) == ["Mat"]
+}
+
+test "a cushion's end counts where it's propped on a bench beyond the platform, or hangs over one" {
+  (bench, difference) = each((410, 30), (200, 180), (386, 6), (385, 5))
+  plan = reaching_the_rear_bench(bench, beyond: 100)
+  expect height_difference(plan) == difference and passes(plan) == (bench == 385)
+}
+
+test "but not if it reaches no more than the gap limit beyond" {
+  expect passes(reaching_the_rear_bench(410, beyond: 10, platform: 2000))
+  expect height_difference(reaching_the_rear_bench(410, beyond: 11, platform: 2000)) == 30
 }

@@ -46,6 +46,19 @@ pub fn dinette_at(front: Length = 380, rear: Length = 380, platform: Length = 38
   plan
 }
 
+// The dinette with no kitchen, and a platform that stops where the rear bench begins. At night the
+// rear seat B lies last, and reaches `beyond` the platform onto that bench.
+pub fn reaching_the_rear_bench(bench: Length, beyond: Int, platform: Length = 1900) -> Plan {
+  var plan = dinette_at(rear: bench)
+  plan.van.fixtures.pop()
+  plan.van.platform.outline = Outline { x: 2100 - platform, y: 0, length: platform, width: 1250 }
+  for (letter, x) in [(4, 100), (2, 300), (3, 600), (0, 900), (1, 1500)] {
+    move(edit plan, :night, letter, x + beyond, 0, lie: Lie { is_turned: true })
+  }
+
+  plan
+}
+
 // A bed of 190 × 120 cm with a bench under one long side. One cushion covers it, day and night.
 pub fn one_mattress(bench_width: Length, bench: Length, platform: Length) -> Plan {
   outline = Outline { x: 0, y: 0, length: 1900, width: 1200 }

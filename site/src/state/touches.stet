@@ -23,6 +23,7 @@ pub fn drop_echoes() {
     @is_echo = @began_on_drawing or (@is_echo and event.detail > 1)
     drop_if_echo(event)
   }, capture: true)
+
   window.on_click(event => drop_if_echo(event), capture: true)
 }
 

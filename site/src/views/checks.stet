@@ -54,7 +54,11 @@ view Suggestion(time: Time, subject: Subject) {
   }
 
   if @found is some(mend) {
-    <button class="small mend" on.pointerdown={@pressed = mend} on.click={accept(event.click_count)}>
+    <button
+      class="small mend"
+      on.pointerdown={@pressed = mend}
+      on.click={accept(event.click_count)}
+    >
       <Icon name={icons.sparkles}/>{mend.label}
     </button>
   }
