@@ -134,6 +134,31 @@ pub proof fn has_no_ridge(
   }
 }
 
+// Nor does anyone find one end of a cushion propped on a bench, or hanging over one, further beyond
+// the platform than the gap limit. Its top there is level with any point of the bed.
+pub proof fn has_no_propped_end(
+  plan: Plan,
+  long: Piece,
+  other: Piece,
+  on_bench: Point,
+  on_bed: Point,
+  bench: Int,
+  base: Int,
+) {
+  require passes(plan) and mattress(plan).has(long) and long.rect().overlaps(plan.van.bed())
+  require long.rect().has(on_bench.x, on_bench.y)
+  require not plan.van.bed().grown(plan.limits.gap).has(on_bench.x, on_bench.y)
+  require benches.is_top_at(plan.van, on_bench.x, on_bench.y, bench)
+  require lies_at(plan, other, on_bed) and is_base_at(plan.van, on_bed.x, on_bed.y, base)
+
+  spec end_top = bench + long.cushion.size.thickness
+  spec bed_top = base + other.cushion.size.thickness
+  claim (end_top - bed_top).abs() <= plan.limits.step
+
+  prove is_top_at(plan, on_bench.x, on_bench.y, end_top)
+  prove is_top_at(plan, on_bed.x, on_bed.y, bed_top)
+}
+
 // Nobody is told that the bed passes, and then finds that a cushion won't go where it's drawn,
 // because a wall, a cupboard or another cushion is there.
 pub proof fn has_room_for_each(plan: Plan, piece: Piece, at: Point) {
