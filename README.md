@@ -38,11 +38,11 @@ one-line helpers that the claims share with the code, such as the one for a rect
   views back for generated plans.
 - **The bed passes only with no gap or height difference beyond the limits, and no foam under the
   least.** That's proved for every point of the platform, with each cushion's top measured from the
-  bench or the boards that are under it. Heights aren't measured beyond the platform, so a cushion
-  can pass with one end propped on a higher bench there. It's also proved that a bed within the
-  limits passes, unless a cushion is out of place or the platform is no wider than the gap limit. A
-  bare platform never passes. The size and place that are shown for each gap, step and thin cushion
-  are only tested.
+  bench or the boards that are under it. If a cushion on the bed reaches more than the gap limit
+  beyond the platform, its top over any bench out there counts too. It's also proved that a bed
+  within the limits passes, unless a cushion is out of place or the platform is no wider than the
+  gap limit. A bare platform never passes. The size and place that are shown for each gap, step and
+  thin cushion are only tested.
 - **Stowed cushions must fit their storage.** A search proposes a packing, and it's checked on every
   call. It's proved that one which passes has each cushion at full size, inside the walls and clear
   of the others. A plan whose storage doesn't fit can still be edited, but it fails that check.
@@ -121,6 +121,8 @@ The brief doesn't give these.
 - A gap is a bare place that's wider than the limit in both directions. A cushion may overhang by
   the same amount, so one that's no wider than the limit only has to rest on something at one point.
   The height difference is between the mattress's highest and lowest points.
+- Once a cushion on the bed reaches more than the gap limit beyond the platform on any side, all of
+  it that's over a bench is measured. A cushion that's wholly off the platform isn't.
 - "Least foam" is one limit, for the seats and for each cushion that lies on any part of the bed.
   Exactly the limit passes. The page doesn't offer to level the bed by cutting foam to less.
 - Where the bed lies over a bench, its base is that bench's top, whether that's higher or lower than

@@ -28,14 +28,33 @@ pub spec fn is_base_at(van: Van, x: Int, y: Int, height: Int) -> Bool {
     }
 }
 
+// Whether a cushion is on the bed, and reaches more than the gap limit beyond it on any side.
+spec fn reaches_beyond(plan: Plan, rect: Rect) -> Bool {
+  (bed, limit) = (plan.van.bed(), plan.limits.gap)
+  rect.overlaps(bed)
+    and (bed.left - rect.left > limit
+      or bed.top - rect.top > limit
+      or rect.right - bed.right > limit
+      or rect.bottom - bed.bottom > limit)
+}
+
+// Whether a cushion's height is measured at this point, from a base at this height. Off the bed,
+// that's over any bench, if the cushion reaches far enough beyond.
+spec fn rests_at(plan: Plan, rect: Rect, x: Int, y: Int, height: Int) -> Bool {
+  rect.has(x, y)
+    and if plan.van.bed().has(x, y) {
+      is_base_at(plan.van, x, y, height)
+    } else {
+      reaches_beyond(plan, rect) and benches.is_top_at(plan.van, x, y, height)
+    }
+}
+
 // Whether the top of the mattress is at this height at this point.
 pub spec fn is_top_at(plan: Plan, x: Int, y: Int, height: Int) -> Bool {
   opaque
 
   any piece in plan.in_use(:night) {
-    piece.is_flat()
-      and piece.rect().has(x, y)
-      and is_base_at(plan.van, x, y, height - piece.cushion.size.thickness)
+    piece.is_flat() and rests_at(plan, piece.rect(), x, y, height - piece.cushion.size.thickness)
   }
 }
 
@@ -220,27 +239,40 @@ pub fn surface(plan: Plan) -> List<Patch> {
     is_top_at(plan, x, y, height) == result.any(it => it.rect.has(x, y) and it.height == height)
   }
 
-  plan.in_use(:night).flat_map(piece => patches_of(piece, plan.van))
+  plan.in_use(:night).flat_map(piece => patches_of(piece, plan))
 }
 
 // Foam follows what's under it, so a cushion that lies across two levels has a step of its own.
-fn patches_of(piece: Piece, van: Van) -> List<Patch> {
+fn patches_of(piece: Piece, plan: Plan) -> List<Patch> {
   claim every patch in result { not patch.rect.is_empty() }
   claim every x: Int, y: Int, height: Int {
     result.any(it => it.rect.has(x, y) and it.height == height)
       == (piece.is_flat()
-        and piece.rect().has(x, y)
-        and is_base_at(van, x, y, height - piece.cushion.size.thickness))
+        and rests_at(plan, piece.rect(), x, y, height - piece.cushion.size.thickness))
   }
 
   if not piece.is_flat() { return [] }
-  base_in(van, piece.rect())
+  levels_under(plan, piece.rect())
     .map(level => Patch {
       letter: piece.cushion.letter,
       rect: level.rect,
       height: level.height + piece.cushion.size.thickness,
     })
     .filter(patch => not patch.rect.is_empty())
+}
+
+fn levels_under(plan: Plan, rect: Rect) -> List<Level> {
+  claim every x: Int, y: Int, height: Int {
+    rests_at(plan, rect, x, y, height)
+      == result.any(it => it.rect.has(x, y) and it.height == height)
+  }
+
+  (van, bed) = (plan.van, plan.van.bed())
+  if rect.overlaps(bed) and not bed.grown(plan.limits.gap).contains(rect) {
+    benches.tops_in(van, rect) + board_levels(van, rect)
+  } else {
+    base_in(van, rect)
+  }
 }
 
 pub fn base_in(van: Van, area: Rect) -> List<Level> {
