@@ -64,9 +64,10 @@ It's also proved that:
   seats or a sleeper fails a check. So a plan is never ready with foam under the limit in the bed, a
   back cushion sticking out or two sleepers overlapping. The words of each finding are only tested.
 - **The page says that a cushion is out of place just when one is.** Any cushion is out of place if
-  it overlaps another, or goes through a wall or a cupboard. So is a flat one that isn't held up. So
-  is a standing one that would topple, sticks out, is in no backrest, or is on the bed at night.
-  Which fault is named, the area that's marked and how far it's said to stick out are only tested.
+  it overlaps another, or goes through a wall or a cupboard that's in its way. So is a flat one that
+  isn't held up. So is a standing one that would topple, sticks out, is in no backrest, or is on the
+  bed at night. Which fault is named, the area that's marked and how far it's said to stick out are
+  only tested.
 - **The seats are called comfortable just when they follow the rule below,** at every point of each
   seat and along each backrest. rules/comfort.stet states it in full.
 - **A seat's depth is measured from its own backrest,** which is the one that runs along most of it.
@@ -130,6 +131,8 @@ The brief doesn't give these.
   rest of the bed, so a bed that's wholly on benches has no platform to set up. Boards that are laid
   on top of a bench have to be counted in that bench's height, which then counts by day too. A slot
   between two benches is part of the platform, however narrow.
+- Wherever a cupboard is under a bench, or under the boards at night, and is no higher than that,
+  it's in no cushion's way. Elsewhere it's in the way, however low. It holds nothing up.
 - A standing cushion stands on any flat ones under it, or else on any benches, or else on the floor.
   It would topple if they're all to one side of its middle. Otherwise cushions in use aren't
   stacked. So a back that's made in two tiers can't pass, and cutting a backrest lengthways leaves

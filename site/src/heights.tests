@@ -1,6 +1,7 @@
 import json
 import test_tabs { BrowserTab, css, open_tab }
 import ./page_helpers { drawn_at, enter, findings }
+import ./rules/cupboards { with_wheel_box }
 import ./rules/helpers { dinette_at, one_mattress, reaching_the_rear_bench }
 import ./rules/plan { Plan }
 
@@ -54,4 +55,15 @@ test "an end that's propped on a bench beyond the platform is marked, and the or
   expect tab.texts(css(".night .tag.step")) == ["3 cm high"]
   tab.click("Order")
   expect tab.is_visible("This plan isn't ready: the bed doesn't pass.")
+}
+
+test "a cupboard's panel says when it's in the way, and its height decides" {
+  tab = open_saved(with_wheel_box(1400, height: 381))
+  expect findings(tab, "night").size == 2
+  tab.click("Van")
+  tab.click("Wheel box")
+  expect tab.screen().contains("is no higher than that, it's in no cushion's way")
+  enter(tab, "Height", "38")
+  tab.click("Cushions")
+  expect tab.is_visible("The bed passes")
 }

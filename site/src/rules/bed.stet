@@ -5,7 +5,7 @@ import ./fit
 import ./gaps
 import ./geometry { Point, Rect }
 import ./plan { Piece, Plan }
-import ./van { Van }
+import ./van { Fixture, Van }
 
 // A level part of one cushion's top, with its height from the floor.
 pub data Patch { letter: Letter, rect: Rect, height: Int }
@@ -179,15 +179,31 @@ pub proof fn has_no_propped_end(
 }
 
 // Nobody is told that the bed passes, and then finds that a cushion won't go where it's drawn,
-// because a wall, a cupboard or another cushion is there.
+// because a wall or another cushion is there.
 pub proof fn has_room_for_each(plan: Plan, piece: Piece, at: Point) {
   require passes(plan) and plan.in_use(:night).has(piece) and piece.rect().has(at.x, at.y)
   claim 0 <= at.x < plan.van.length and 0 <= at.y < plan.van.width
-  claim every it in plan.van.fixtures { not (it.kind is :cupboard and it.rect().has(at.x, at.y)) }
   claim if plan.van.bed().has(at.x, at.y) {
     piece.is_flat()
       and every other in plan.in_use(:night) { other == piece or not other.rect().has(at.x, at.y) }
   }
+}
+
+// Nor because a cupboard is there, and is higher than the bench or the boards that it would lie on.
+pub proof fn clears_each_cupboard(plan: Plan, piece: Piece, cupboard: Fixture, at: Point) {
+  require passes(plan) and plan.in_use(:night).has(piece) and piece.rect().has(at.x, at.y)
+  require plan.van.fixtures.has(cupboard) and cupboard.kind is :cupboard
+  require cupboard.rect().has(at.x, at.y)
+  claim if plan.van.has_bench_at(at.x, at.y) {
+    any it in plan.van.fixtures {
+      it.kind is :seat and it.rect().has(at.x, at.y) and cupboard.height <= it.height
+    }
+  } else {
+    plan.van.bed().has(at.x, at.y) and cupboard.height <= plan.van.platform.height
+  }
+
+  prove not plan.van.is_blocked(:night, piece.rect())
+  prove not plan.van.is_blocked_at(:night, at.x, at.y)
 }
 
 spec fn lies_at(plan: Plan, piece: Piece, at: Point) -> Bool {

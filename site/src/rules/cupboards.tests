@@ -13,7 +13,7 @@ import ./plan { Plan }
 import ./review { Review }
 import ./van { Fixture, Kind, Platform, Van }
 
-fn with_wheel_box(x: Offset, height: Length) -> Plan {
+pub fn with_wheel_box(x: Offset, height: Length) -> Plan {
   var plan = Example.dinette.plan()
   outline = Outline { x, y: 0, length: 300, width: 600 }
   plan.van.fixtures.push(Fixture { kind: :cupboard, name: "Wheel box", outline, height })

@@ -83,8 +83,8 @@ pub spec fn sticks_out_from(plan: Plan, piece: Piece, at: Int) -> Bool {
   }
 }
 
-// Whether a cushion is within the walls and clear of the cupboards, and is held up if it's flat, or
-// else is steady, has a backrest to lean on, doesn't stick out and is off the bed at night.
+// Whether a cushion is within the walls with no cupboard in its way, and is held up if it's flat,
+// or else is steady, has a backrest to lean on, doesn't stick out and is off the bed at night.
 pub spec fn is_in_place(plan: Plan, time: Time, piece: Piece) -> Bool {
   opaque
 
@@ -93,7 +93,7 @@ pub spec fn is_in_place(plan: Plan, time: Time, piece: Piece) -> Bool {
     and rect.right <= van.length
     and 0 <= rect.top
     and rect.bottom <= van.width
-    and not van.has_in(:cupboard, rect)
+    and not van.is_blocked(time, rect)
     and if piece.is_flat() {
       is_held_up(van, time, rect)
         and every x: Int, y: Int { not overhangs_at(plan, time, rect, x, y) }
@@ -176,9 +176,7 @@ fn first_fault(plan: Plan, time: Time, piece: Piece) -> List<(Fault, Rect)> {
 
   (van, rect) = (plan.van, piece.rect())
   if not van.floor().contains(rect) { return [(:through_wall, rect)] }
-  if van.rects_of(:cupboard).first_where(it => it.overlaps(rect)) is some(cupboard) {
-    return [(:in_cupboard, rect.meet(cupboard))]
-  }
+  if van.blocked_in(time, rect).first() is some(part) { return [(:in_cupboard, part)] }
 
   if piece.is_flat() {
     var supports = van.rects_of(:seat)

@@ -56,6 +56,60 @@ pub fn Van.boards_in(self, area: Rect) -> List<Rect> {
 
 pub fn Van.boards(self) -> List<Rect> { @boards_in(@bed()) }
 
+// Whether a cupboard is in a cushion's way at this point. It isn't if it's under a bench, or at
+// night the boards, and is no higher than that.
+pub spec fn Van.is_blocked_at(self, time: Time, x: Int, y: Int) -> Bool {
+  opaque
+
+  any it in @fixtures {
+    it.kind is :cupboard and it.rect().has(x, y) and not @has_lid_at(time, x, y, it.height)
+  }
+}
+
+pub spec fn Van.is_blocked(self, time: Time, area: Rect) -> Bool {
+  opaque
+
+  any x: Int, y: Int { area.has(x, y) and @is_blocked_at(time, x, y) }
+}
+
+spec fn Van.has_lid_at(self, time: Time, x: Int, y: Int, height: Int) -> Bool {
+  if @has_bench_at(x, y) {
+    any it in @fixtures {
+      it.kind is :seat and it.rect().has(x, y) and it.height >= height
+    }
+  } else {
+    time is :night and @bed().has(x, y) and @platform.height >= height
+  }
+}
+
+// The parts of an area where a cupboard is in a cushion's way.
+pub fn Van.blocked_in(self, time: Time, area: Rect) -> List<Rect> {
+  claim every x: Int, y: Int {
+    covers(result, x, y) == (area.has(x, y) and @is_blocked_at(time, x, y))
+  }
+
+  claim result.is_empty() == not @is_blocked(time, area)
+
+  parts = @fixtures
+    .filter(it => it.kind is :cupboard and it.rect().overlaps(area))
+    .flat_map(it => @without_lid(time, it.rect().meet(area), it.height))
+  prove if parts.first() is some(part) { covers(parts, part.left, part.top) }
+  parts
+}
+
+// The parts of an area that have no bench or boards over them at this height or above.
+fn Van.without_lid(self, time: Time, area: Rect, height: Int) -> List<Rect> {
+  claim every x: Int, y: Int {
+    covers(result, x, y) == (area.has(x, y) and not @has_lid_at(time, x, y, height))
+  }
+
+  claim every part in result { not part.is_empty() }
+
+  var lids = @fixtures.filter(it => it.kind is :seat and it.height >= height).map(it => it.rect())
+  if time is :night and @platform.height >= height { lids += @boards_in(area) }
+  uncovered(area, lids)
+}
+
 // The fixtures' positions, with the largest first so that none hides another.
 pub fn Van.drawing_order(self) -> List<Int> {
   List.filled_by(@fixtures.size, at => at).sorted_by(at => -@fixtures[at].rect().area())

@@ -25,7 +25,7 @@ pub view FixturePanel(at: Int, fixture: Fixture) {
     match fixture.kind {
       :seat => "Measure from the floor to the bare top of the bench, without its cushion. Include any boards that are laid on top of it."
       :backrest => "This is how far the back cushions should rise above the seat."
-      :cupboard => "No cushion can go where a cupboard is."
+      :cupboard => "Measure from the floor to its top. Wherever it's under a bench, or under the boards at night, and is no higher than that, it's in no cushion's way. Elsewhere no cushion can go where it is. It holds nothing up."
     }
   </p>
 }

@@ -42,7 +42,7 @@ type Search {
 // is finished, whatever the allowance.
 pub fn search(plan: Plan, in_haste: Bool = false) -> Shortlist {
   (van, ground) = (plan.van, Ground(plan))
-  usable = uncovered(van.bed().meet(van.floor()), van.rects_of(:cupboard))
+  usable = uncovered(van.bed().meet(van.floor()), van.blocked_in(:night, van.bed()))
   if not bed.is_wide_enough(plan) or not gaps.find(van.bed(), usable, plan.limits.gap).is_empty() {
     return Shortlist()
   }
