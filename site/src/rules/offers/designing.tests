@@ -2,7 +2,10 @@ import ../cushion { Time }
 import ../examples { Example }
 import ../order
 import ./shortlist { moved_count }
-import ./vans { add_locker, narrow_van, one_bench, two_benches, u_shape }
+import ./vans {
+  add_locker, l_with_a_long_backrest, l_with_a_short_back, narrow_van, one_bench, two_benches,
+  u_shape,
+}
 
 fn sizes(plan: Plan) -> List<Text> { plan.cushions.map(it => "{it.name}: {it.size.text()}") }
 fn thicknesses(plan: Plan) -> List<Int> { plan.cushions.map(it => Int(it.size.thickness)) }
@@ -61,4 +64,31 @@ test "infills go where it's free by day, and a spare back where it's free at nig
   add_locker(edit plan, 1950, 500, 250, free: :night_only)
   add_locker(edit plan, 1950, 500, 250, free: :day_only)
   expect search(plan, 120).plans[0].stowed(time, locker).size == 1
+}
+
+fn slivers(plans: [Plan]) -> List<Text> {
+  plans
+    .flat_map(it => it.cushions)
+    .filter(it => it.size.length < 100 or it.size.width < 100)
+    .map(it => it.size.text())
+}
+
+fn bare_places(plan: Plan) -> List<Rect> {
+  gaps.find(plan.van.bed(), plan.in_use(:night).map(it => it.rect()), 0)
+}
+
+test "no back is cut so as to leave a sliver, and no strip is made up with one" {
+  found = search(l_with_a_long_backrest(), 120).plans
+  expect slivers(found) == [] and found[0].cushions.size <= 6
+  others = search(l_with_a_short_back(), 120).plans
+  expect slivers(others) == [] and not others.is_empty()
+}
+
+test "a slot within the gap limit is left bare, sooner than filled with a sliver" {
+  var plan = Example.dinette.plan()
+  expect search(plan, 120).plans.flat_map(bare_places) == []
+  plan.van.fixtures[1].outline.width = 1240
+  found = search(plan, 120).plans
+  expect slivers(found) == [] and found[0].cushions.size == 4
+  expect bare_places(found[0]) == [Rect.at(2100, 1240, 600, 10)]
 }

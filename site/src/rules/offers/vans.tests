@@ -1,6 +1,6 @@
 // The vans that the tests of offers share. Most have floors of 260 × 180 cm, and the bed is against
 // the rear and right walls.
-import ../choices { Sleeper }
+import ../choices { HeadEnd, Sleeper }
 import ../cushion { Lie, Place, Spot }
 import ../examples { Example }
 import ../helpers { add, move }
@@ -88,6 +88,69 @@ pub fn u_shape() -> Plan {
   ])
 
   add_locker(edit plan, 1800, 500, 300)
+  plan
+}
+
+// Each area is its distances from the front and the right wall, and its size along and across.
+type Area = (Offset, Offset, Length, Length)
+
+fn measured(
+  floor: (Length, Length),
+  platform: (Area, Length),
+  benches: (Area, Area, Length),
+  backrests: (Area, Area, Length),
+  sleepers: (HeadEnd, Offset, Offset),
+) -> Plan {
+  var fixtures = List<Fixture>()
+  for (kind, (first, second, height)) in [(Kind.seat, benches), (Kind.backrest, backrests)] {
+    for area in [first, second] {
+      fixtures.push(Fixture { kind, name: "", outline: outline_of(area), height })
+    }
+  }
+
+  var plan = Plan(Van {
+    length: floor.0,
+    width: floor.1,
+    platform: Platform { outline: outline_of(platform.0), height: platform.1 },
+    fixtures,
+  })
+
+  plan.head_end = sleepers.0
+  plan.sleepers = [
+    Sleeper { name: "Jean", height: 1640, across: sleepers.1 },
+    Sleeper { name: "Alan", height: 1780, across: sleepers.2 },
+  ]
+  plan
+}
+
+fn outline_of(area: Area) -> Outline {
+  Outline { x: area.0, y: area.1, length: area.2, width: area.3 }
+}
+
+// Its rear backrest is 1 cm longer than the place beside its side bench.
+pub fn l_with_a_long_backrest() -> Plan {
+  var plan = measured(
+    floor: (3150, 1740),
+    platform: ((1190, 0, 1960, 1320), 420),
+    benches: ((2500, 0, 650, 1320), (1190, 0, 1310, 650), 400),
+    backrests: ((3020, 0, 130, 1320), (1190, 0, 1830, 130), 250),
+    sleepers: (:front, 240, 1080),
+  )
+  add_locker(edit plan, 1250, 550, 400, free: :day_only)
+  add_locker(edit plan, 800, 650, 400, free: :night_only)
+  plan
+}
+
+// What's left of one of its backs is 2 cm shorter than the place beside its side bench.
+pub fn l_with_a_short_back() -> Plan {
+  var plan = measured(
+    floor: (2620, 1850),
+    platform: ((700, 0, 1920, 1770), 360),
+    benches: ((700, 0, 1340, 580), (2040, 0, 580, 1770), 380),
+    backrests: ((700, 0, 1800, 120), (2500, 0, 120, 1770), 280),
+    sleepers: (:rear, 320, 1440),
+  )
+  add_locker(edit plan, 1800, 520, 250)
   plan
 }
 
