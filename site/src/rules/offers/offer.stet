@@ -22,6 +22,10 @@ pub type Offer { pub readonly command: Command, pub readonly basis: Plan, pub re
     :rearrange => is_rearranged(@plan, @basis)
     :design(thickness) => is_designed(@plan, thickness)
   }
+  // Nobody is asked to order foam and a zipped cover that are under 10 cm long or wide.
+  claim if @command is :design(_) {
+    every it in @plan.cushions { it.size.length >= 100 and it.size.width >= 100 }
+  }
 
 // Whether two plans differ in nothing but their cushions.
 pub spec fn has_same_setting(a: Plan, b: Plan) -> Bool {

@@ -1,11 +1,12 @@
 // Designs cushions for the usual kinds of van, in many sizes.
 import random
 import ../choices { Sleeper }
+import ../gaps
 import ../helpers { AnyPlan }
 import ../measures { Outline }
 import ../plan { Plan }
 import ../review
-import ../van { Fixture, Kind, Platform, Van }
+import ../van { Availability, Fixture, Kind, Platform, Van }
 import ./answer { Answer }
 import ./offer { Command }
 import ./shortlist { rank_of }
@@ -119,6 +120,50 @@ test "each usual van gets a design if it has a good locker, and every design kee
       )
       expect if kind is :seat { it.size.thickness == 120 } else { 280 <= it.size.width <= 480 }
     }
+  }
+}
+
+// Nothing, a few millimetres, or anything up to 12 cm.
+fn oddment(edit rng: random.Rng) -> Int { rng.below([1, 1, 1, 13, 121][rng.below(5)]) }
+
+// A usual van as a tape measure would find it, with nothing quite in line, and with any lockers.
+pub fn measured_van(seed: u32) -> Plan {
+  var rng = random.new(seed)
+  var plan = usual_van(Shape.all[rng.below(5)], edit rng)
+  rise = 250 + 10 * rng.below(13)
+  for edit it in plan.van.fixtures {
+    if it.kind is :backrest { it.height = rise }
+    if it.outline.length > it.outline.width {
+      it.outline.length -= oddment(edit rng)
+    } else {
+      it.outline.width -= oddment(edit rng)
+    }
+  }
+
+  plan.van.platform.height = [360, 380, 380, 400][rng.below(4)]
+  plan.limits.gap = [0, 10, 10, 10, 30, 100][rng.below(6)]
+  for _ in 0..1 + rng.below(2) {
+    add_locker(
+      edit plan,
+      600 + 50 * rng.below(26),
+      400 + 10 * rng.below(26),
+      250 + 50 * rng.below(4),
+      free: Availability.all[rng.below(5) % 3],
+    )
+  }
+
+  plan
+}
+
+test "however a van measures, no design has a sliver, or a bare place that a cushion would fill" (
+  seed: u32,
+) {
+  set_time_limit(2m)
+  plan = measured_van(seed)
+  for offer in Answer(:design(120), plan).offers {
+    expect offer.plan.cushions.all(it => min(it.size.length, it.size.width) >= 100)
+    bare = gaps.find(plan.van.bed(), offer.plan.in_use(:night).map(it => it.rect()), 0)
+    expect bare.all(it => min(it.length(), it.width()) <= min(plan.limits.gap, 99))
   }
 }
 
