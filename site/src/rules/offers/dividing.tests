@@ -57,3 +57,8 @@ test "what's been worked out is remembered, and for both times only if they have
   expect dividers.at(then).divide([infill(1900, 320)], edit nothing)
     == if free is :day_and_night { found } else { none }
 }
+
+test "having nothing to stow takes no effort" {
+  var divider = Divider([], :day), nothing = Effort(0)
+  expect divider.divide([], edit nothing) == some([])
+}
