@@ -62,3 +62,14 @@ test "having nothing to stow takes no effort" {
   var divider = Divider([], :day), nothing = Effort(0)
   expect divider.divide([], edit nothing) == some([])
 }
+
+type Count = Int where 0 <= it <= 3
+
+test "whenever the effort runs out, every block is divided whole or there's no answer" (
+  units: u16,
+  count: Count,
+) {
+  var divider = Divider([locker(1000, 450, 500)], :day), effort = Effort(units)
+  found = divider.divide(List.filled(count, infill(1900, 200)), edit effort) else return
+  expect found.map(shares => shares.sum(it => it.rect.area())) == List.filled(count, 1900 * 200)
+}
