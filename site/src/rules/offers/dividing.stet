@@ -60,6 +60,7 @@ pub fn Dividers.at(self, time: Time) -> edit Divider {
 
 // Returns the pieces of each block.
 pub fn Divider.divide(edit self, blocks: [Block], edit effort: Effort) -> List<List<Share>>? {
+  if blocks.is_empty() { return some([]) }
   if blocks.sum(it => it.area.area() * it.thickness) > @volume { return none }
   if @known.get(blocks.list()) is some(shares) { return shares }
 
