@@ -182,9 +182,10 @@ The searches only propose plans, and each is checked before it's offered. It's p
 
 - **Every offer is ready,** and has the van, lockers, sleepers, limits and fabric that you had. A
   rearrangement keeps every cushion, with its name, its size and its place by day.
-- **A design leaves no point of the bed bare.** The highest bench has the chosen thickness, and no
-  back rises more than 20 cm above its backrest's least height. The names, and that other cushions
-  differ in thickness only to level the bed, are only tested.
+- **No cushion in a design is under 10 cm long or wide,** and a place on the bed is bare only if it's
+  within the gap limit, and too narrow for such a cushion. The highest bench has the chosen
+  thickness, and no back rises more than 20 cm above its backrest's least height. The names, and
+  that other cushions differ in thickness only to level the bed, are only tested.
 - **There are at most three,** with the fewest cushions first, and then the fewest moved. That ranks
   the ones that were found, and a better plan may exist. No two have the same sizes lying in the
   same places at night.
@@ -206,12 +207,16 @@ any bed if you have more than eight. A cushion that's moved onto the bed never o
 
 - Each bench has one cushion of its own size, and each backrest is filled from end to end. Where two
   overlap, either may have the corner. A back stands against the far side of its backrest, or flush
-  with the near side if the seat needs that.
+  with the near side if the seat needs that. Any part of a bench or a backrest that would need a
+  cushion under 10 cm gets none, which passes only within the gap limit.
 - The seats stay where they are at night, but for any with an edge under someone's hips, and up to
   three more. One that stays may reach beyond the bed, if its bench does.
 - What's left of the bed is parted into rectangles. Each is filled with strips, which all run along
   it or all run across it. A strip is seats, backs and an infill, laid end to end. That may take up
   to six infills and cuts across a back.
+- A slot that the seats leave in the bed, under 10 cm wide and within the gap limit, stays bare if
+  that takes fewer cushions than any plan that was found to cover it. Nothing else on the bed does.
+  So a bench that stops 5 cm short of the bed's edge has its seat moved, or there may be no offer.
 - What has to be stowed is then cut to suit the three largest lockers that are free at that time. An
   infill may be cut both ways, but not under anyone's hips. A back is only cut to shorter lengths,
   and a seat is never cut.

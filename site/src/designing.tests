@@ -181,3 +181,14 @@ test "the views stay put when the tool changes, however wide the window is" {
     expect tops.min() == tops.max()
   }
 }
+
+test "a bench that's 1 cm short of the bed's edge puts no sliver in the order" {
+  var plan = Example.dinette.plan()
+  plan.van.fixtures[1].outline.width = 1240
+  tab = open_with(plan)
+  ask(tab, design)
+  expect figures(tab, 1)[0] == "4 cushions" and first_sizes(tab)[1] == "124 × 60 × 12 cm"
+  tab.click("Take offer 1")
+  tab.click("Order")
+  expect tab.count(css(".caution")) == 0
+}

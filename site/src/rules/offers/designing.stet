@@ -1,13 +1,13 @@
 // Looks for a whole new set of cushions. It chooses which seats stay where they are, and fills the
 // rest of the bed, with as few cuts and infills as it can.
-import ../cushion { Cushion }
+import ../cushion { Cushion, letter_count }
 import ../foam { volume }
 import ../gaps
 import ../geometry { Rect }
 import ../measures { Length }
 import ../plan { Plan }
 import ./dividing { Dividers }
-import ./dressing { Dressing, Foam, Row, furnished }
+import ./dressing { Dressing, Foam, Row, furnished, is_sliver }
 import ./effort { Effort, choices }
 import ./ground { Ground }
 import ./making { Pattern, Source }
@@ -25,11 +25,15 @@ const most_extras = 6
 // how many cushions it's sure to move.
 data Start { pattern: Pattern, supplies: List<Supply>, holes: List<Rect>, moves: Int }
 
+// A slot is a hole that's too narrow for a cushion. Every plan of a search that `leaves_slots` has
+// one, and no plan of any other does.
 type Search {
   plan: Plan,
   foam: Foam,
   ground: Ground,
   dividers: Dividers,
+  leaves_slots: Bool = false,
+  most_cushions: Int = letter_count,
   shortlist: Shortlist = Shortlist(),
 }
 
@@ -45,18 +49,27 @@ pub fn search(plan: Plan, thickness: Length, in_haste: Bool = false) -> Shortlis
   }
 
   var left = Effort.allowed(in_haste)
+  it.try_all(dressings, edit left)
+
+  // A slot is left bare only if that takes fewer cushions than any plan that covers the bed.
+  if it.shortlist.plans.first() is some(best) { it.most_cushions = best.cushions.size - 1 }
+  it.leaves_slots = true
+  left = Effort.for_second_try(in_haste)
+  it.try_all(dressings, edit left)
+  it.shortlist
+}
+
+fn Search.try_all(edit self, dressings: [Dressing], edit effort: Effort) {
   for lifts in 0..=most_lifts {
-    left.lend(if lifts < most_lifts { 2 } else { 1 }, (edit share) => {
-      starts = dressings.flat_map(dressed => it.starts(dressed, lifts, edit share))
+    effort.lend(if lifts < most_lifts { 2 } else { 1 }, (edit share) => {
+      starts = dressings.flat_map(dressed => @starts(dressed, lifts, edit share))
       for extras in 0..=most_extras {
         for at, start in starts {
-          share.lend(min(3, starts.size - at), (edit part) => it.fill(start, extras, edit part))
+          share.lend(min(3, starts.size - at), (edit part) => @fill(start, extras, edit part))
         }
       }
     })
   }
-
-  it.shortlist
 }
 
 fn footprint_of(cushion: Cushion) -> Rect {
@@ -102,7 +115,10 @@ fn supply_of(source: Source, dressed: Dressing) -> Supply {
 // Each way starts with one of the bare places, and then takes the largest that's left each time.
 fn Search.ways_to_part(self, kept: [Rect], edit effort: Effort) -> List<List<Rect>> {
   firsts = @bare_places(kept)
-  if firsts.is_empty() { return [[]] }
+  if firsts.is_empty() {
+    return if @leaves_slots { [] } else { [[]] }
+  }
+
   var ways = List<List<Rect>>()
   for first in firsts.first_items(4) {
     var holes: List<Rect> = [first]
@@ -111,8 +127,11 @@ fn Search.ways_to_part(self, kept: [Rect], edit effort: Effort) -> List<List<Rec
       holes.push(next)
     }
 
-    if holes.all(it => @ground.spares_hips(it)) {
-      ways.push_unique(holes.sorted_by(it => (-it.area(), it.left, it.top)))
+    (slots, rest) = (holes.filter(is_sliver), holes.filter(it => not is_sliver(it)))
+    if slots.is_empty() != @leaves_slots
+        and slots.all(it => min(it.length(), it.width()) <= @plan.limits.gap)
+        and holes.all(it => @ground.spares_hips(it)) {
+      ways.push_unique(rest.sorted_by(it => (-it.area(), it.left, it.top)))
     }
   }
 
@@ -132,9 +151,11 @@ fn Search.bare_places(self, taken: [Rect]) -> List<Rect> {
 
 fn flipped(rect: Rect) -> Rect { Rect.at(rect.top, rect.left, rect.width(), rect.length()) }
 
+fn Search.wants(self, rank: Rank) -> Bool { rank.0 <= @most_cushions and @shortlist.wants(rank) }
+
 // Once there's an offer, nothing is looked for that's sure to take more cushions.
 fn Search.is_worth(self, rank: Rank) -> Bool {
-  @shortlist.wants(rank) and @shortlist.plans.first_items(1).all(it => rank.0 <= it.cushions.size)
+  @wants(rank) and @shortlist.plans.first_items(1).all(it => rank.0 <= it.cushions.size)
 }
 
 fn Search.fill(edit self, start: Start, extras: Int, edit effort: Effort) {
@@ -164,7 +185,7 @@ fn Search.finish(edit self, pattern: Pattern, filling: Filling, edit effort: Eff
 
   for cushions in sets.sorted_by(it => it.size) {
     rank = (cushions.size, cushions.count(it => it.is_moved()), volume(cushions))
-    if not @shortlist.wants(rank) { return }
+    if not @wants(rank) { return }
     plan = furnished(@plan, cushions) else return
     effort.spend(5 * cushions.size * cushions.size)
     if not @shortlist.would_keep(plan) { return }

@@ -92,3 +92,20 @@ test "a slot within the gap limit is left bare, sooner than filled with a sliver
   expect slivers(found) == [] and found[0].cushions.size == 4
   expect bare_places(found[0]) == [Rect.at(2100, 1240, 600, 10)]
 }
+
+test "a slot that's over the gap limit is never left, and one of exactly 10 cm gets a cushion" {
+  var plan = Example.dinette.plan()
+  (width, gap) = each((1239, 10), (1240, 9), (1150, 100))
+  (plan.van.fixtures[1].outline.width, plan.limits.gap) = (width, gap)
+  found = search(plan, 120).plans
+  expect slivers(found) == [] and found.flat_map(bare_places) == []
+  expect width != 1150 or sizes(found[0]).has("Infill: 60 × 10 × 12 cm")
+}
+
+test "a back is 10 cm tall, even if its backrest asks for less" {
+  var plan = narrow_van()
+  add_locker(edit plan, 1950, 500, 250)
+  for at in [2, 3] { plan.van.fixtures[at].height = 50 }
+  found = search(plan, 120).plans
+  expect slivers(found) == [] and not found.is_empty()
+}

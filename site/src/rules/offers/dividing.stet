@@ -3,10 +3,11 @@ import ../cushion { Dimensions, Time }
 import ../geometry { Axis, Rect }
 import ../measures { Length, nearest_length }
 import ../van { Locker }
+import ./dressing { least_side }
 import ./effort { Effort }
 import ./joins { Line, Slot, Span }
 import ./stowing { Item, Stower }
-import ./strips { line_over, narrowest_infill }
+import ./strips { line_over }
 
 const most_pieces = 24
 const most_even_parts = 6
@@ -167,6 +168,6 @@ fn Divider.cuts_along(self, block: Block, axis: Axis) -> List<List<Span>> {
 }
 
 fn add_cut(edit cuts: List<List<Span>>, line: Line, count: Int, most: Int, wish: Int?) {
-  slots = List.filled(count, Slot { least: narrowest_infill, most, wish })
+  slots = List.filled(count, Slot { least: least_side, most, wish })
   if line.divide(slots) is some(parts) { cuts.push_unique(parts) }
 }

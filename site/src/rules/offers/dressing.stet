@@ -14,6 +14,11 @@ import ../van { Fixture }
 // How far a back may rise above its backrest's least height.
 pub const most_extra_rise = 200
 
+// Nobody could cover a cushion that's any shorter or narrower than this.
+pub const least_side = 100
+
+pub fn is_sliver(area: Rect) -> Bool { min(area.length(), area.width()) < least_side }
+
 // `top` is the height of the mattress, from the floor.
 pub data Foam { thickness: Length, top: Int, least: Int, step: Int }
 
@@ -141,7 +146,7 @@ fn seats_of(plan: Plan, foam: Foam, first: Axis) -> List<Cushion>? {
     bench => {
       parts = uncovered(bench.rect(), covered)
       covered.push(bench.rect())
-      parts.filter_map(part => {
+      parts.filter(it => not is_sliver(it)).filter_map(part => {
         is_slept_on = part.overlaps(plan.van.bed())
         lying(
           bench.title(),
@@ -166,14 +171,14 @@ fn rows_of(seated: Plan, thicknesses: [Int], usual: Int, first: Axis) -> List<Ro
         thicknesses.map(it => Stance { thickness: it, footprint: stance_in(seated, backrest, it) })
       stretches = gaps.find_along(stance_in(seated, backrest, usual), along, taken, 0)
       taken += stretches
-      stretches.filter(it => Length.of(it.span(along)) is not none).map(stretch => {
+      stretches.filter(it => it.span(along) >= least_side).map(stretch => {
         lowest = backrest.height + depth_below_seat(seated, backrest, stretch)
         Row {
           name: backrest.title(),
           along,
           start: stretch.start(along),
           length: stretch.span(along),
-          lowest,
+          lowest: max(lowest, least_side),
           tallest: lowest + most_extra_rise,
           stances,
         }

@@ -9,6 +9,9 @@ pub fn Effort.allowed(in_haste: Bool) -> Effort {
   Effort(if in_haste { 250_000 } else { 1_000_000 })
 }
 
+// For one more try, in another way, once a search has had its allowance.
+pub fn Effort.for_second_try(in_haste: Bool) -> Effort { Effort(Effort.allowed(in_haste).left / 4) }
+
 // For a search that has to be finished. It would take years to spend.
 pub fn Effort.unlimited() -> Effort { Effort(1_000_000_000_000_000) }
 

@@ -3,14 +3,15 @@ import ../bed
 import ../choices { Sleeper }
 import ../comfort
 import ../cushion { Cushion }
-import ../geometry { Rect, uncovered }
+import ../gaps
+import ../geometry { Rect }
 import ../hips
 import ../measures { Length }
 import ../plan { Plan }
 import ../review
 import ../seating { Spread }
 import ../van { Fixture, Van }
-import ./dressing { most_extra_rise }
+import ./dressing { least_side, most_extra_rise }
 
 pub type Command = rearrange | design(thickness: Length)
 
@@ -48,11 +49,11 @@ pub spec fn is_rearranged(plan: Plan, basis: Plan) -> Bool {
   }
 }
 
-// Whether every point of the bed has a cushion on it, the highest bench has the chosen foam, and no
-// back rises more than 20 cm above its least.
+// Whether no bare place on the bed has room for a cushion of 10 × 10 cm, the highest bench has the
+// chosen foam, and no back rises more than 20 cm above its least.
 pub spec fn is_designed(plan: Plan, thickness: Int) -> Bool {
   (every x: Int, y: Int {
-    if plan.van.bed().has(x, y) { bed.mattress(plan).any(it => it.rect().has(x, y)) }
+    not gaps.drops_through(x, y, plan.van.bed(), bed.mattress(plan).map(it => it.rect()), 99)
   })
     and every it in plan.van.fixtures {
       every mm: Int {
@@ -123,7 +124,9 @@ fn is_laid_or_stowed(cushion: Cushion, bed: Rect) -> Bool {
 fn follows_brief(plan: Plan, thickness: Int) -> Bool {
   claim if result { is_designed(plan, thickness) }
 
-  uncovered(plan.van.bed(), bed.mattress(plan).map(it => it.rect())).is_empty()
+  plan.cushions.all(it => min(it.size.length, it.size.width) >= least_side)
+    and gaps.find(plan.van.bed(), bed.mattress(plan).map(it => it.rect()), least_side - 1)
+      .is_empty()
     and plan.van.fixtures.all(it => is_covered_as_asked(plan, it, thickness))
 }
 

@@ -1,12 +1,9 @@
 // Fills the holes in a bed with cushions that are yet to be cut. Each hole is filled with strips
 // that run right along it or right across it, and each strip with cushions that lie end to end.
 import ../geometry { Axis, Rect }
-import ../measures { shortest }
+import ./dressing { least_side }
 import ./effort { Effort }
 import ./joins { Line, Slot, Span }
-
-// A strip of infill is no narrower than this, unless its hole is.
-pub const narrowest_infill = 50
 
 // What a cushion can be made of. A row of backs can be cut to length, and its height chosen.
 pub type Supply =
@@ -83,7 +80,7 @@ fn Filling.add_strips(
   (rect, along) = (copy @holes[last].rect, copy @holes[last].along)
   follows_infill = @holes[last].strips.last() is some(it) and is_infill(it.parts)
   breadth = line.end - line.start
-  empty = Strip { parts: [], slot: Slot { least: min(narrowest_infill, breadth), most: breadth } }
+  empty = Strip { parts: [], slot: Slot { least: least_side, most: breadth } }
   for (plain, rest) in ways_to_finish(empty, rect.span(along), stock, 0, edit effort) {
     if not effort.spend(3 + @hips.size) { return }
     if follows_infill and is_infill(plain.parts) { continue }
@@ -109,14 +106,14 @@ fn ways_to_finish(
 ) -> List<(Strip, Stock)> {
   if room == 0 { return [(strip, stock)] }
   var ways = List<(Strip, Stock)>()
-  if room < shortest or not effort.spend(2 + stock.supplies.size) { return ways }
+  if room < least_side or not effort.spend(2 + stock.supplies.size) { return ways }
   for at, supply in stock.supplies {
     if stock.supplies[..at].has(supply) { continue }
     for (length, least, most) in ways_round(supply) {
       is_cut = length > room
       if if is_cut { supply is :seat(..) or stock.extras == 0 } else { at < first } { continue }
       slot = Slot { least: max(strip.slot.least, least), most: min(strip.slot.most, most) }
-      if slot.least > slot.most or 0 < length - room < shortest { continue }
+      if slot.least > slot.most or 0 < length - room < least_side { continue }
 
       var rest = copy stock
       rest.supplies[at] = if is_cut { :row(length - room, least, most) } else { :used_up }
