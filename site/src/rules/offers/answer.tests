@@ -1,5 +1,6 @@
 import ../examples { Example }
 import ../helpers { add, resize, set_free }
+import ../review
 import ./vans {
   add_locker, dinette_with_a_join, narrow_van_with_cushions, one_bench, two_benches,
   two_benches_with_backs, u_with_cushions,
@@ -105,4 +106,11 @@ test "a design names a missing locker only if one would help" {
 test "a design says why the seats wouldn't do" {
   expect Answer(:design(160), one_bench()).snags
     == [Snag { obstacle: :seats, details: ["Bench is 54 cm high, and you want 40 to 53."] }]
+}
+
+test "a ready plan whose infill overhangs the bed is offered as it is" {
+  var plan = Example.dinette.plan()
+  resize(edit plan, 4, :length, 1255)
+  expect review.warning(plan) is none
+  expect Answer(:rearrange, plan).offers.map(it => it.plan) == [plan]
 }
