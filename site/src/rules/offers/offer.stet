@@ -81,6 +81,9 @@ pub fn Offer.of(command: Command, basis: Plan, plan: Plan) -> Offer? {
     offer.command == command and offer.basis == basis and offer.plan == plan
   }
 
+  // Nobody whose plan is ready is refused that very plan.
+  claim if command is :rearrange and plan == basis { (result is not none) == review.is_ready(plan) }
+
   if plan.without_cushions() != basis.without_cushions() { return none }
   obeys = match command {
     :rearrange => only_moves(plan, basis)

@@ -2,8 +2,8 @@
 import random
 import ../choices { Sleeper }
 import ../gaps
-import ../helpers { AnyPlan }
-import ../measures { Outline }
+import ../helpers { AnyPlan, move, resize }
+import ../measures { Outline, nearest_offset }
 import ../plan { Plan }
 import ../review
 import ../van { Availability, Fixture, Kind, Platform, Van }
@@ -183,4 +183,30 @@ test "any plan at all gets an answer, and the same one each time" (
   if not has_sleepers { plan.sleepers = [] }
   answer = Answer(command, plan)
   expect answer == Answer(command, plan) and (answer.offers.is_empty() or answer.snags.is_empty())
+}
+
+// Moves one cushion a little at night, or makes it a little larger.
+fn jog(edit plan: Plan, edit rng: random.Rng) {
+  it = copy plan.cushions[rng.below(plan.cushions.size)]
+  spot = it.spot(:night) else return
+  (x, y) = (nearest_offset(spot.x + rng.below(11) - 5), nearest_offset(spot.y + rng.below(11) - 5))
+  match rng.below(4) {
+    0 => move(edit plan, :night, it.letter, x, spot.y, lie: spot.lie)
+    1 => move(edit plan, :night, it.letter, spot.x, y, lie: spot.lie)
+    2 => resize(edit plan, it.letter, :length, it.size.length + rng.below(10))
+    else => resize(edit plan, it.letter, :width, it.size.width + rng.below(10))
+  }
+}
+
+test "a plan that's ready gets an offer, however it came to be" (seed: u32) {
+  set_time_limit(2m)
+  var rng = random.new(seed)
+  var plan = copy (Answer(:design(120), measured_van(seed)).offers.last() else return).plan
+  for _ in 0..30 {
+    var next = copy plan
+    jog(edit next, edit rng)
+    if review.warning(next) is none { plan = next }
+  }
+
+  expect not Answer(:rearrange, plan).offers.is_empty()
 }
