@@ -194,6 +194,9 @@ The searches only propose plans, and each is checked before it's offered. It's p
   its cushions. Only tests check that any other change stops it being taken, that you get the plan
   that was drawn, and that one Undo brings back what you had.
 
+A plan that's ready always gets an offer from Rearrange, which may be itself. It's proved that such a
+plan passes as an offer, and only tested that the search then proposes one.
+
 That the searches find anything is only tested, and so is the rest of this section. They count their
 work and don't watch the clock, so the same plan always gets the same offers. The slowest plans that
 were tried took under a second in Chromium, on a desktop machine.
@@ -201,7 +204,8 @@ were tried took under a second in Chromium, on a desktop machine.
 **With eight cushions or fewer, rearranging never misses a ready plan that covers the bed exactly,**
 and its first offer moves no more than any such plan does. A test holds it to a model that tries
 every place for every cushion, in small vans. It may miss a bed that has gaps within your limit, and
-any bed if you have more than eight. A cushion that's moved onto the bed never overhangs it.
+any bed if you have more than eight. A cushion that's moved onto the bed never overhangs it, unless
+the offer is the plan that you have.
 
 **Designing may miss a plan, or one with fewer cushions.** This is what it tries:
 

@@ -38,8 +38,10 @@ pub spec fn has_same_setting(a: Plan, b: Plan) -> Bool {
     and a.fabric == b.fabric
 }
 
-// Whether every cushion is as it was, but for its place at night.
+// Whether every cushion is as it was, but for its place at night. Unless nothing has changed, each
+// is then stowed, left where it is by day, or laid within the bed.
 pub spec fn is_rearranged(plan: Plan, basis: Plan) -> Bool {
+  if plan.cushions == basis.cushions { return true }
   plan.cushions.size == basis.cushions.size and every at, now in plan.cushions {
     now == Cushion { ..basis.cushions[at], night: now.night } and match now.night {
       :stowed(_) => true
@@ -107,9 +109,10 @@ pub proof fn needs_nothing_new(offer: Offer, was: Cushion) {
   claim offer.plan.cushions.size == offer.basis.cushions.size
 }
 
-pub fn only_moves(plan: Plan, basis: Plan) -> Bool {
+fn only_moves(plan: Plan, basis: Plan) -> Bool {
   claim result == is_rearranged(plan, basis)
 
+  if plan.cushions == basis.cushions { return true }
   if plan.cushions.size != basis.cushions.size { return false }
   for at, now in plan.cushions {
     if now != basis.cushions[at].placed(:night, now.night) { return false }

@@ -10,7 +10,6 @@ import ../plan { Plan }
 import ../review { Review }
 import ./effort { Effort, choices }
 import ./ground { Ground }
-import ./offer { only_moves }
 import ./shortlist { Shortlist }
 import ./stowing { Item, Stower }
 import ./tiling { Fixed, Laid, Manner, Puzzle, Tile }
@@ -66,7 +65,7 @@ pub fn search(plan: Plan, in_haste: Bool = false) -> Shortlist {
   }
 
   // However hard it would be to find, the bed that they've made may do already.
-  if only_moves(plan, plan) { it.consider(plan) }
+  it.consider(plan)
   if plan.limits.gap > 0 {
     for turn, spacers in [0, 2, letter_count] {
       left.lend(3 - turn, (edit share) => it.try_all(:loose(spacers), edit share))
