@@ -1,9 +1,9 @@
 import ../examples { Example }
-import ../helpers { add, resize, set_free }
+import ../helpers { add, move, resize, set_free }
 import ../review
 import ./vans {
   add_locker, dinette_with_a_join, narrow_van_with_cushions, one_bench, two_benches,
-  two_benches_with_backs, u_with_cushions,
+  two_benches_with_backs, u_with_cushions, with_short_backs,
 }
 
 fn obstacles(command: Command, plan: Plan) -> List<Obstacle> {
@@ -113,4 +113,13 @@ test "a ready plan whose infill overhangs the bed is offered as it is" {
   resize(edit plan, 4, :length, 1255)
   expect review.warning(plan) is none
   expect Answer(:rearrange, plan).offers.map(it => it.plan) == [plan]
+}
+
+test "six backs that are tightly stowed are left there, while the long one is put back" {
+  ready = with_short_backs([327, 327, 327, 327, 326, 326])
+  expect review.warning(ready) is none
+  var plan = copy ready
+  move(edit plan, :night, 2, 740, 600)
+  answer = Answer(:rearrange, plan)
+  expect answer.snags.map(it => it.obstacle) == [] and answer.offers[0].plan == ready
 }

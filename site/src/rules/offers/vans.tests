@@ -154,6 +154,30 @@ pub fn l_with_a_short_back() -> Plan {
   plan
 }
 
+// The long back C lies between the seats at night. The other back is in pieces of these lengths,
+// which are then in the first locker.
+pub fn with_short_backs(lengths: [Length]) -> Plan {
+  var plan = measured(
+    floor: (2700, 1610),
+    platform: ((740, 0, 1960, 1610), 400),
+    benches: ((740, 0, 1960, 660), (740, 1050, 1960, 560), 400),
+    backrests: ((740, 0, 1960, 110), (740, 1500, 1960, 110), 370),
+    sleepers: (:front, 340, 1370),
+  )
+  add_locker(edit plan, 650, 600, 350, free: :night_only)
+  add_locker(edit plan, 900, 550, 250, free: :day_only)
+  leave(edit plan, "Right seat", (1960, 660, 120), 740, 0)
+  leave(edit plan, "Left seat", (1960, 560, 120), 740, 1050)
+  leave(edit plan, "Long back", (1960, 390, 120), 740, 0, lie: on_edge)
+  move(edit plan, :night, 2, 740, 660)
+  for at, length in lengths {
+    spot = Spot { x: 740 + lengths[..at].sum(it => Int(it)), y: 1490, lie: on_edge }
+    add(edit plan, "Short back", (length, 370, 120), day: :in_use(spot))
+  }
+
+  plan
+}
+
 pub const turned = Lie { is_turned: true }
 pub const on_edge = Lie { pose: :on_edge }
 
