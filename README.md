@@ -207,6 +207,10 @@ every place for every cushion, in small vans. It may miss a bed that has gaps wi
 any bed if you have more than eight. A cushion that's moved onto the bed never overhangs it, unless
 the offer is the plan that you have.
 
+**A bed that's found is never refused for storage if it only needs cushions to stay where they're
+stowed at night now,** and they pass the page's check there. If no bed is found at first, a shorter
+search tries again with only the cushions that aren't stowed.
+
 **Designing may miss a plan, or one with fewer cushions.** This is what it tries:
 
 - Each bench has one cushion of its own size, and each backrest is filled from end to end. Where two

@@ -5,6 +5,7 @@ import ./page_helpers {
 }
 import ./rules/offers/vans {
   dinette_with_a_join, narrow_van_with_cushions, two_benches_with_backs, u_with_cushions,
+  with_short_backs,
 }
 
 with test_tabs
@@ -133,4 +134,16 @@ test "an offer of the plan that you have is a step for Undo too" {
   tab.click("Take offer 1")
   tab.click("Undo")
   expect saved_plan(tab) == mended
+}
+
+test "a back is put back on the bed, and the six that are tightly stowed stay where they are" {
+  ready = with_short_backs([327, 327, 327, 327, 326, 326])
+  tab = open_with(ready)
+  tab.click("Edit Long back (C)")
+  enter(tab, "From the right wall by night", "60")
+  expect tab.is_visible("The bed doesn't pass")
+  ask(tab, rearrange)
+  expect tab.count(css("dialog .check")) == 0
+  tab.click("Take offer 1")
+  expect saved_plan(tab) == ready
 }

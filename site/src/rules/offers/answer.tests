@@ -3,7 +3,7 @@ import ../helpers { add, move, resize, set_free }
 import ../review
 import ./vans {
   add_locker, dinette_with_a_join, narrow_van_with_cushions, one_bench, two_benches,
-  two_benches_with_backs, u_with_cushions, with_short_backs,
+  two_benches_with_backs, u_with_cushions, with_many_loose_beds, with_short_backs,
 }
 
 fn obstacles(command: Command, plan: Plan) -> List<Obstacle> {
@@ -122,4 +122,23 @@ test "six backs that are tightly stowed are left there, while the long one is pu
   move(edit plan, :night, 2, 740, 600)
   answer = Answer(:rearrange, plan)
   expect answer.snags.map(it => it.obstacle) == [] and answer.offers[0].plan == ready
+}
+
+test "a bed that leaves the lockers alone is found, among very many that they have no room for" {
+  answer = Answer(:rearrange, with_many_loose_beds())
+  expect answer.snags == []
+    and answer.offers[0].plan.cushions[2..5].map(it => it.night)
+      == with_many_loose_beds().cushions[2..5].map(it => it.night)
+}
+
+test "of two backs that are alike, the one that's stowed is left there" {
+  var plan = narrow_van_with_cushions()
+  plan.put(plan.cushions[2].placed(:night, :stowed(1)))
+  expect Answer(:rearrange, plan).offers[0].plan.stowed(:night, 1) == [plan.cushions[2]]
+}
+
+test "storage is still blamed if what's stowed now doesn't fit" {
+  var plan = with_short_backs([327, 327, 327, 327, 326, 326])
+  plan.set_locker(0, Locker { ..plan.lockers[0], height: 200 })
+  expect obstacles(:rearrange, plan) == [:no_storage]
 }

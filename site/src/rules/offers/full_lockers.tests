@@ -25,7 +25,7 @@ fn tighten(edit plan: Plan, at: Int, edit rng: random.Rng) {
 }
 
 // It has 8 to 19 cushions. Its spares spend the day in one locker, and the night among the backs.
-pub fn fully_stowed(edit rng: random.Rng) -> Plan {
+fn fully_stowed(edit rng: random.Rng) -> Plan {
   (count, spread) = (5 + rng.below(8), [1, 5, 60][rng.below(3)])
   var lengths = List<Length>.filled_by(count - 1, _ => 1960 / count - rng.below(spread))
   lengths.push(1960 - lengths.sum(it => Int(it)))
@@ -46,7 +46,7 @@ pub fn fully_stowed(edit rng: random.Rng) -> Plan {
 }
 
 // Any of the bed's three cushions may be pushed aside, or put away in a locker of its own size.
-pub fn spoil_bed(edit plan: Plan, edit rng: random.Rng) {
+fn spoil_bed(edit plan: Plan, edit rng: random.Rng) {
   for it in copy plan.cushions[..3].list() {
     match rng.below(3) {
       0 => move(edit plan, :night, it.letter, 700, 100 * rng.below(10))

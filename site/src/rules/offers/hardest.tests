@@ -1,10 +1,10 @@
 // The plans that take the searches longest. test/offers_as_javascript.sh runs these too.
 import ../cushion { Cushion, Spot }
-import ../helpers { add, set_free }
+import ../helpers { add, resize, set_free }
 import ../measures { Length }
 import ../plan { Plan }
 import ./answer { Answer }
-import ./vans { add_locker, fixture, leave, on_edge, u_shape, van_with }
+import ./vans { add_locker, fixture, leave, on_edge, u_shape, van_with, with_short_backs }
 
 fn stowed_by_day(sizes: [(Length, Length)]) -> Plan {
   var plan = van_with([])
@@ -151,4 +151,24 @@ test "many benches with backs" {
 
   add_locker(edit plan, 2000, 1000, 1000)
   expect design_count(plan) == 0
+}
+
+test "a full locker, and 16 infills that make very many beds with gaps" {
+  set_time_limit(2m)
+  var plan = with_short_backs([327, 327, 327, 327, 326, 326])
+  add_locker(edit plan, 1960, 370, 120, free: :night_only)
+  add_locker(edit plan, 2000, 1000, 1000, free: :day_only)
+  resize(edit plan, 2, :width, 370)
+  plan.put(plan.cushions[2].placed(:night, :stowed(2)))
+  for at in 0..16 {
+    add(
+      edit plan,
+      "",
+      (240 + at % 8, 193 - at % 3, 120),
+      day: :stowed(3),
+      night: plan.cushions[0].night,
+    )
+  }
+
+  expect offer_count(plan) > 0
 }

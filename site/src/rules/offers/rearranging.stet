@@ -6,6 +6,7 @@ import ../fit
 import ../gaps
 import ../geometry { Rect, uncovered }
 import ../measures { nearest_offset }
+import ../packing { Outcome }
 import ../plan { Plan }
 import ../review { Review }
 import ./effort { Effort, choices }
@@ -25,13 +26,15 @@ type Use = kept | laid | lifted | spare
 // With no more cushions than this, every bed that they cover exactly is tried.
 const most_for_certain = 8
 
-// Cushions are known by their positions in the plan.
+// Cushions are known by their positions in the plan. A search that `leaves_stowed` lays none that's
+// stowed at night now.
 type Search {
   plan: Plan,
   ground: Ground,
   blocked: List<Rect>,
   roles: List<Role>,
   stower: Stower,
+  leaves_stowed: Bool = false,
   put_away: Map<List<Use>, List<Place>?> = Map(),
   shortlist: Shortlist = Shortlist(),
 }
@@ -66,13 +69,24 @@ pub fn search(plan: Plan, in_haste: Bool = false) -> Shortlist {
 
   // However hard it would be to find, the bed that they've made may do already.
   it.consider(plan)
-  if plan.limits.gap > 0 {
-    for turn, spacers in [0, 2, letter_count] {
-      left.lend(3 - turn, (edit share) => it.try_all(:loose(spacers), edit share))
-    }
+  it.try_loosely(edit left)
+
+  // With what's stowed left out, there are far fewer beds to try.
+  if it.shortlist.plans.is_empty() and plan.cushions.any(is_stowed_now) {
+    it.leaves_stowed = true
+    left = Effort.for_second_try(in_haste)
+    left.lend(2, (edit share) => it.try_all(:hasty, edit share))
+    it.try_loosely(edit left)
   }
 
   it.shortlist
+}
+
+fn Search.try_loosely(edit self, edit effort: Effort) {
+  if @plan.limits.gap == 0 { return }
+  for turn, spacers in [0, 2, letter_count] {
+    effort.lend(3 - turn, (edit share) => @try_all(:loose(spacers), edit share))
+  }
 }
 
 fn role_of(cushion: Cushion, plan: Plan, ground: Ground) -> Role {
@@ -121,10 +135,18 @@ fn Search.cover_rest(edit self, uses: [Use], manner: Manner, edit effort: Effort
     Fixed { rect: (try cushions[at].spot(:day)).footprint(size), thickness: size.thickness }
   })
 
-  // Those that have to move anyway are tried first, and the larger before the smaller.
+  // Those that have to move anyway are tried first, and the larger before the smaller. Of two that
+  // are alike, the one that's stowed now is left there.
   stock = positions(uses, it => it is not :kept)
     .filter(at => cushions[at].size.thickness >= limits.least_foam)
-    .sorted_by(at => (uses[at] is :spare, -cushions[at].size.length * cushions[at].size.width))
+    .filter(at => not (@leaves_stowed and is_stowed_now(cushions[at])))
+    .sorted_by(
+      at => (
+        uses[at] is :spare,
+        -cushions[at].size.length * cushions[at].size.width,
+        is_stowed_now(cushions[at]),
+      )
+    )
   tiles = stock.map(at => {
     size = cushions[at].size
     cost = if uses[at] is :spare { 1 } else { 0 }
@@ -144,7 +166,7 @@ fn Search.finish(edit self, before: [Use], laid: [Laid], edit effort: Effort) {
 
   effort.spend(uses.size)
   if not @put_away.has(uses) {
-    found = @fewest_stowed(uses, edit effort)
+    found = @fewest_stowed(uses, edit effort) else @stowed_as_now(uses, edit effort)
     if found is none and effort.is_spent() { return }
     @put_away[uses] = found
   }
@@ -200,6 +222,40 @@ fn Search.fewest_stowed(edit self, uses: [Use], edit effort: Effort) -> List<Pla
 
   none
 }
+
+// The same, but only by leaving cushions where they're stowed at night now. The page's own check
+// may pass a load that the stower gives up on.
+fn Search.stowed_as_now(self, uses: [Use], edit effort: Effort) -> List<Place>? {
+  var places = @plan.cushions.map(it => it.day)
+  for at in positions(uses, it => it is :lifted | :spare) {
+    if is_stowed_now(@plan.cushions[at]) {
+      places[at] = @plan.cushions[at].night
+    } else if uses[at] is :lifted {
+      return none
+    }
+  }
+
+  var left = @plan.without_cushions()
+  for at in positions(uses, it => it is not :laid) {
+    left.put(@plan.cushions[at].placed(:night, places[at]))
+  }
+
+  packings = packing.pack_all(left, :night)
+  effort.spend(left.cushions.size * (10 + @plan.van.fixtures.size) + packings.sum(cost_of))
+  fits = packings.all(it => it is :fits(_))
+  if fits and fit.misfits(left, :night).is_empty() { places } else { none }
+}
+
+// About the most that the page's check spends on a locker, to come to this outcome.
+fn cost_of(outcome: Outcome) -> Int {
+  match outcome {
+    :fits(solids) => 500 * solids.size
+    :no_way_found => 5000
+    else => 10
+  }
+}
+
+fn is_stowed_now(cushion: Cushion) -> Bool { cushion.night is :stowed(_) }
 
 // Stows the lifted cushions, beside any spare ones that are in a locker already.
 fn Search.stowed(edit self, uses: [Use], edit effort: Effort) -> List<Place>? {

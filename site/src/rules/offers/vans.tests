@@ -178,6 +178,35 @@ pub fn with_short_backs(lengths: [Length]) -> Plan {
   plan
 }
 
+// With gaps of up to 10 cm, its cushions make very many beds. The lockers have room only for
+// those that leave the three short backs where they're stowed.
+pub fn with_many_loose_beds() -> Plan {
+  var plan = measured(
+    floor: (2600, 1900),
+    platform: ((0, 0, 1980, 1700), 380),
+    benches: ((0, 0, 1916, 620), (0, 1080, 1937, 620), 380),
+    backrests: ((0, 0, 1878, 120), (0, 1580, 1980, 120), 360),
+    sleepers: (:rear, 340, 1370),
+  )
+  plan.limits.gap = 100
+  add_locker(edit plan, 870, 370, 150)
+  add_locker(edit plan, 910, 370, 120)
+  add_locker(edit plan, 660, 100, 120)
+  leave(edit plan, "Right seat", (1916, 620, 120), 0, 0)
+  leave(edit plan, "Left seat", (1937, 620, 120), 0, 1080)
+  for (x, length, locker) in [(0, 100, 2), (100, 868, 0), (968, 910, 1)] {
+    day = Place.in_use(Spot { x, y: 0, lie: on_edge })
+    add(edit plan, "Short back", (length, 360, 120), day: day, night: :stowed(locker))
+  }
+
+  leave(edit plan, "Long back", (1980, 360, 120), 0, 1580, lie: on_edge)
+  for locker in 0..3 {
+    add(edit plan, "Infill", (660, 100, 120), day: :stowed(locker), night: plan.cushions[0].night)
+  }
+
+  plan
+}
+
 pub const turned = Lie { is_turned: true }
 pub const on_edge = Lie { pose: :on_edge }
 
