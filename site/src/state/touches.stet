@@ -18,18 +18,15 @@ pub fn watch(board: HTMLElement) {
 // then. The drawing has had the touch already, and may have brought up Delete there.
 pub fn drop_echoes() {
   window.on_pointerdown(_ => @began_on_drawing = false, capture: true)
-  window.on_mousedown(event => {
-    // `detail` counts quick taps in one place, and the rest of a double tap goes with its first.
-    @is_echo = @began_on_drawing or (@is_echo and event.detail > 1)
-    drop_if_echo(event)
-  }, capture: true)
-
+  window.on_mousedown(event => drop_if_echo(event), capture: true)
   window.on_click(event => drop_if_echo(event), capture: true)
 }
 
-// A click that comes from a key has a `detail` of 0.
+// `detail` counts quick taps in one place, and is 0 for a click that comes from a key. The rest of
+// a double tap goes the way of its first.
 fn drop_if_echo(event: MouseEvent) {
-  if not @is_echo or event.detail == 0 { return }
+  @is_echo = event.detail > 0 and (@began_on_drawing or (@is_echo and event.detail > 1))
+  if not @is_echo { return }
   event.prevent_default()
   event.stop_propagation()
 }
