@@ -105,8 +105,9 @@ It's also proved that:
   on a fabric that has a direction. Which panels a cover needs is only tested, and a shorter layout
   may exist.
 
-The rest is only tested, such as the foam and zip amounts and the words of the steps. The rules'
-tests run as native code, and the scripts in test/ run them again as the JavaScript that people get.
+The rest is only tested, such as the foam and zip amounts, the words of the steps and which control
+a tap or a click reaches. The rules' tests run as native code, and the scripts in test/ run them
+again as the JavaScript that people get.
 
 ## Its other rules and limits
 
@@ -116,7 +117,10 @@ The brief doesn't give these.
   of a double tap. The next tap works as usual.
 - A press on a mend first saves what's being typed. If that changes the mend or does away with it,
   none is made.
-- A plan with no seats or no sleepers can be ready, with that part shown as not checked.
+- A plan with no seats or no sleepers can be ready, with that part shown as not checked. With no
+  sleepers, only Night says so. An offer still "passes every check", and the order has no warning.
+- A smaller floor moves and trims the platform and the fittings to fit it, and moves the cushions,
+  with no warning. Making it larger again doesn't put them back, and only Undo does.
 - The floor, the platform and every cushion are rectangles, square to the van. There can be up to 26
   cushions, and measures are in centimetres, to one decimal.
 - A gap is a bare place that's wider than the limit in both directions. A cushion may overhang by
@@ -169,14 +173,16 @@ The brief doesn't give these.
   The steps don't allow for a cushion that lies on a locker's lid, or for repacking a locker.
 - A cover is a box of six panels. Nothing is allowed for pattern matching, shrinkage or piping. A
   panel that's too wide for the roll is pieced the long way, so a mattress of 190 × 140 × 10 cm
-  takes 7.8 m of a 140 cm roll, where about 6 m would do with the seams across.
+  takes 7.8 m of a 140 cm roll, where about 6 m would do with the seams across. The order doesn't
+  mention that.
 
 ## Offers
 
 "Rearrange my cushions" changes only where cushions go at night. Each is laid on the bed either way
 round, stowed in any locker that's free at night, or left where it is by day, unless that's a locker
 that's free by day only. "Design new cushions" makes a whole new set, from foam of a thickness that
-you choose. That's 12 cm again whenever the page is opened.
+you choose. That's 12 cm again whenever the page is opened. Taking a design doesn't ask first, and
+Undo can't bring your old cushions back once the page has been left or reloaded.
 
 The searches only propose plans, and each is checked before it's offered. It's proved that:
 
@@ -194,8 +200,8 @@ The searches only propose plans, and each is checked before it's offered. It's p
   its cushions. Only tests check that any other change stops it being taken, that you get the plan
   that was drawn, and that one Undo brings back what you had.
 
-A plan that's ready always gets an offer from Rearrange, which may be itself. It's proved that such a
-plan passes as an offer, and only tested that the search then proposes one.
+A plan that's ready always gets an offer from Rearrange, which may be itself. It's proved that such
+a plan passes as an offer, and only tested that the search then proposes one.
 
 That the searches find anything is only tested, and so is the rest of this section. They count their
 work and don't watch the clock, so the same plan always gets the same offers. The slowest plans that
@@ -239,7 +245,8 @@ that you have may be among them, and is then marked.
 If none is found, the page says so, but never that none exists. It names sleepers who overlap or
 hang over the bed, a day view that fails when you're rearranging, new seats that wouldn't be
 comfortable, and foam that would be under the least. It says that there's nowhere to stow a cushion
-when it finds a plan only with a larger locker that's free day and night.
+when it finds a plan only with a larger locker that's free day and night. So Design can blame storage
+when the real trouble is a size, such as a bed that's 1 cm shorter than its benches.
 
 ## The code
 
