@@ -90,24 +90,28 @@ pub fn Van.blocked_in(self, time: Time, area: Rect) -> List<Rect> {
 
   claim result.is_empty() == not @is_blocked(time, area)
 
-  parts = @fixtures
-    .filter(it => it.kind is :cupboard and it.rect().overlaps(area))
-    .flat_map(it => @without_lid(time, it.rect().meet(area), it.height))
+  parts = @fixtures.flat_map(it => @blocked_by(it, time, area))
   prove if parts.first() is some(part) { covers(parts, part.left, part.top) }
   parts
 }
 
-// The parts of an area that have no bench or boards over them at this height or above.
-fn Van.without_lid(self, time: Time, area: Rect, height: Int) -> List<Rect> {
+fn Van.blocked_by(self, fixture: Fixture, time: Time, area: Rect) -> List<Rect> {
   claim every x: Int, y: Int {
-    covers(result, x, y) == (area.has(x, y) and not @has_lid_at(time, x, y, height))
+    covers(result, x, y)
+      == (fixture.kind is :cupboard
+        and fixture.rect().has(x, y)
+        and area.has(x, y)
+        and not @has_lid_at(time, x, y, fixture.height))
   }
 
   claim every part in result { not part.is_empty() }
 
-  var lids = @fixtures.filter(it => it.kind is :seat and it.height >= height).map(it => it.rect())
-  if time is :night and @platform.height >= height { lids += @boards_in(area) }
-  uncovered(area, lids)
+  shared = fixture.rect().meet(area)
+  if fixture.kind is not :cupboard or shared.is_empty() { return [] }
+  var lids =
+    @fixtures.filter(it => it.kind is :seat and it.height >= fixture.height).map(it => it.rect())
+  if time is :night and @platform.height >= fixture.height { lids += @boards_in(shared) }
+  uncovered(shared, lids)
 }
 
 // The fixtures' positions, with the largest first so that none hides another.
