@@ -188,8 +188,8 @@ The searches only propose plans, and each is checked before it's offered. It's p
 
 - **Every offer is ready,** and has the van, lockers, sleepers, limits and fabric that you had. A
   rearrangement keeps every cushion, with its name, its size and its place by day.
-- **No cushion in a design is under 10 cm long or wide,** and a place on the bed is bare only if it's
-  within the gap limit, and too narrow for such a cushion. The highest bench has the chosen
+- **No cushion in a design is under 10 cm long or wide,** and a place on the bed is bare only if
+  it's within the gap limit, and too narrow for such a cushion. The highest bench has the chosen
   thickness, and no back rises more than 20 cm above its backrest's least height. The names, and
   that other cushions differ in thickness only to level the bed, are only tested.
 - **There are at most three,** with the fewest cushions first, and then the fewest moved. That ranks
@@ -245,8 +245,8 @@ that you have may be among them, and is then marked.
 If none is found, the page says so, but never that none exists. It names sleepers who overlap or
 hang over the bed, a day view that fails when you're rearranging, new seats that wouldn't be
 comfortable, and foam that would be under the least. It says that there's nowhere to stow a cushion
-when it finds a plan only with a larger locker that's free day and night. So Design can blame storage
-when the real trouble is a size, such as a bed that's 1 cm shorter than its benches.
+when it finds a plan only with a larger locker that's free day and night. So Design can blame
+storage when the real trouble is a size, such as a bed that's 1 cm shorter than its benches.
 
 ## The code
 

@@ -160,11 +160,17 @@ test "however a van measures, no design has a sliver, or a bare place that a cus
 ) {
   set_time_limit(2m)
   plan = measured_van(seed)
+  var with_slots = List<Int>(), without = List<Int>()
   for offer in Answer(:design(120), plan).offers {
     expect offer.plan.cushions.all(it => min(it.size.length, it.size.width) >= 100)
     bare = gaps.find(plan.van.bed(), offer.plan.in_use(:night).map(it => it.rect()), 0)
     expect bare.all(it => min(it.length(), it.width()) <= min(plan.limits.gap, 99))
+    count = offer.plan.cushions.size
+    if bare.is_empty() { without.push(count) } else { with_slots.push(count) }
   }
+
+  // A slot is only left to save a cushion.
+  expect with_slots.all(fewer => without.all(more => fewer < more))
 }
 
 fn shapes_at_night(plan: Plan) -> List<(Int, Int, Int, Int)> {
