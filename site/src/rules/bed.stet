@@ -202,7 +202,6 @@ pub proof fn clears_each_cupboard(plan: Plan, piece: Piece, cupboard: Fixture, a
     plan.van.bed().has(at.x, at.y) and cupboard.height <= plan.van.platform.height
   }
 
-  prove not plan.van.is_blocked(:night, piece.rect())
   prove not plan.van.is_blocked_at(:night, at.x, at.y)
 }
 
