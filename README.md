@@ -106,8 +106,8 @@ It's also proved that:
   may exist.
 
 The rest is only tested, such as the foam and zip amounts, the words of the steps and which control
-a tap or a click reaches. The rules' tests run as native code, and the scripts in test/ run them
-again as the JavaScript that people get.
+a tap or a click reaches. The rules' tests run as native code, and the scripts in test/ and slow/
+run them again as the JavaScript that people get.
 
 ## Its other rules and limits
 
