@@ -125,3 +125,41 @@ test "a gap passes once the limit is as wide as it is" {
   enter(tab, "Widest gap", "3")
   expect tab.texts(css(".night .tag")) == ["2 cm low"]
 }
+
+test "the least depth can be as much as the most, and no more" {
+  tab = open_tab("/")
+  tab.click(css("summary", text: "Your limits for the seats"))
+  enter(tab, "Least depth", "58.1")
+  expect tab.is_visible("Least depth has to be from 1 to 58 cm.") and tab.is_disabled("Undo")
+  enter(tab, "Least depth", "58")
+  expect findings(tab, "day") == [
+    "Right bench is 48 cm deep, and you want 58 to 58.",
+    "Left bench is 50 cm deep, and you want 58 to 58.",
+  ]
+}
+
+test "a back that's cut to half its width leaves its second half standing in front of it" {
+  tab = open_tab("/")
+  tab.click("Edit Right back (C)")
+  tab.click("Half width")
+  expect footprint(tab, "night", "C") == "700 600 1900 150"
+  expect footprint(tab, "night", "F") == "700 750 1900 150"
+  expect footprint(tab, "day", "F") == "700 120 1900 120"
+  expect findings(tab, "day") == [
+    "Right back (F) is standing where there's no backrest.",
+    "Right backrest rises only 15 cm above the seat, and you want 28.",
+  ]
+}
+
+test "a cushion is only halved if each piece would be at least 1 cm" {
+  tab = open_tab("/")
+  tab.click("Edit Infill (E)")
+  enter(tab, "Width", "1.9")
+  tab.click("Half width")
+  expect tab.is_visible("Each piece has to be at least 1 cm.")
+  expect tab.count(css("[data-letter=F]")) == 0 and footprint(tab, "night", "E") == "700 900 480 19"
+  enter(tab, "Width", "2")
+  tab.click("Half width")
+  expect ["E", "F"].map(letter => footprint(tab, "night", letter))
+    == ["700 900 480 10", "700 910 480 10"]
+}

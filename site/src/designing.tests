@@ -192,3 +192,16 @@ test "a bench that's 1 cm short of the bed's edge puts no sliver in the order" {
   tab.click("Order")
   expect tab.count(css(".caution")) == 0
 }
+
+test "the foam's thickness is kept for the next design, until the page is reloaded" {
+  tab = open_with(Example.dinette.plan())
+  ask(tab, design)
+  enter(tab, "Foam thickness", "10")
+  tab.click("Keep my plan")
+  ask(tab, design)
+  expect tab.value("Foam thickness") == "10"
+  expect figures(tab, 1)[..3] == ["4 cushions", "2 moved", "250 litres of foam"]
+  tab.reload()
+  ask(tab, design)
+  expect tab.value("Foam thickness") == "12"
+}

@@ -1,4 +1,4 @@
-import test_tabs { css }
+import test_tabs { css, open_tab }
 import ./page_helpers { begin_drag, drag, drawn_at, findings, footprint, open_laptop, point }
 
 with test_tabs
@@ -77,4 +77,17 @@ test "Enter on a cushion goes to its details" {
   tab.focus("Right seat (A) by day")
   tab.press("enter")
   expect tab.is_focused(css("aside")) and tab.value("Name") == "Right seat"
+}
+
+test "Backspace deletes a cushion, and either shortcut for Redo deletes it again after an Undo" {
+  tab = open_tab("/")
+  tab.focus("Infill (E) by night")
+  tab.press("backspace")
+  expect tab.count(css("[data-letter=E]")) == 0
+  for redo in ["ctrl+y", "ctrl+shift+z"] {
+    tab.press("ctrl+z")
+    expect ["day", "night"].map(time => tab.count(css(".{time} [data-letter=E]"))) == [1, 1]
+    tab.press(redo)
+    expect tab.count(css("[data-letter=E]")) == 0
+  }
 }

@@ -1,5 +1,5 @@
 import json
-import test_tabs { BrowserTab, css }
+import test_tabs { BrowserTab, css, open_tab }
 import ./page_helpers { drag, drawn_at, enter, findings, footprint, open_laptop }
 import ./rules/examples { Example }
 
@@ -44,6 +44,22 @@ test "a narrower van brings the left bench and its cushions in with the wall" {
   expect drawn_at(tab, ".night .platform") == "700 0 1900 1750"
   tab.click("Cushions")
   expect footprint(tab, "day", "B") == "700 1150 1900 600" and findings(tab, "day").is_empty()
+}
+
+test "a shorter floor trims the platform and moves the cushions, and only Undo puts them back" {
+  tab = open_tab("/")
+  tab.click("Van")
+  for length in ["180", "260"] {
+    enter(tab, "Floor length", length)
+    expect drawn_at(tab, ".night .platform") == "0 0 1800 1800"
+  }
+
+  tab.click("Cushions")
+  expect footprint(tab, "day", "A") == "0 0 1900 600"
+  for _ in 0..2 { tab.click("Undo") }
+
+  expect drawn_at(tab, ".night .platform") == "700 0 1900 1800"
+  expect footprint(tab, "day", "A") == "700 0 1900 600"
 }
 
 test "a bench is dragged, resized by a handle and deleted" {

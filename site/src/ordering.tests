@@ -81,3 +81,22 @@ test "each panel is drawn at its own place on the roll" {
     "2000 600 100 600",
   ]
 }
+
+test "a mattress that's too wide for the roll is pieced, until the roll is just wide enough" {
+  tab = open_tab("/")
+  for name in ["Left seat (B)", "Right back (C)", "Left back (D)", "Infill (E)"] {
+    tab.focus("{name} by night")
+    tab.press("delete")
+  }
+
+  tab.click("Edit Right seat (A)")
+  enter(tab, "Width", "140")
+  enter(tab, "Thickness", "10")
+  tab.click("Order")
+  expect tab.texts(css(".stats dd"))[1..3] == ["266 litres in all", "7.8 m"]
+  expect tab.texts(css(".covers tbody td"))
+    == ["Right seat (A)", "4 of 193 × 73 (pieced), 2 of 193 × 13, 2 of 143 × 13"]
+  enter(tab, "Roll width", "143")
+  expect tab.texts(css(".stats dd"))[2] == "5.8 m"
+  expect tab.texts(css(".covers tbody td"))[1] == "2 of 193 × 143, 2 of 193 × 13, 2 of 143 × 13"
+}

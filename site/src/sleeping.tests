@@ -1,6 +1,6 @@
 import json
 import test_tabs { css }
-import ./page_helpers { drag, drawn_at, enter, findings, line_at, open_laptop }
+import ./page_helpers { drag, drawn_at, enter, findings, line_at, open_laptop, open_with }
 import ./rules/examples { Example }
 
 with test_tabs
@@ -57,4 +57,26 @@ test "two sleepers may touch, but if they overlap the plan isn't ready, though t
   expect findings(tab, "night") == ["Alan overlaps Jean, as each takes 46 cm across the bed."]
   tab.click("Order")
   expect tab.is_visible("This plan isn't ready: someone won't sleep well.")
+}
+
+test "a plan with no sleepers is ready, and a third sleeper is put between the first two" {
+  tab = open_with(Example.dinette.plan())
+  for name in ["Alan", "Jean"] {
+    tab.focus("{name} on the bed")
+    tab.press("delete")
+  }
+
+  expect tab.texts(css(".night .check h3")) == ["The bed passes", "Hips aren't checked"]
+  tab.click("Order")
+  expect tab.count(css(".caution")) == 0
+
+  tab.click("Cushions")
+  for spine in ["31.2", "93.7", "62.5"] {
+    tab.click("Add a sleeper")
+    expect tab.value("Spine from the side") == spine
+    tab.click("Done")
+  }
+
+  expect findings(tab, "night")
+    == ["Sleeper 3 overlaps Sleeper 1 and Sleeper 2, as each takes 46 cm across the bed."]
 }

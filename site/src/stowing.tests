@@ -1,6 +1,6 @@
 import json
 import test_tabs { BrowserTab, css, open_tab }
-import ./page_helpers { enter, findings, footprint, open_laptop, point }
+import ./page_helpers { enter, findings, footprint, open_laptop, open_with, point }
 import ./rules/cushion { Cushion, Dimensions, Spot }
 import ./rules/examples { Example }
 import ./rules/helpers { add }
@@ -98,4 +98,25 @@ test "storage that's too small in either view is enough for a warning on the ste
     tab.click(stage)
     expect tab.is_visible("This plan isn't ready: what's stowed doesn't fit.")
   }
+}
+
+test "a locker that's too low says whether no way was found, or there's too little room" {
+  tab = open_with(Example.dinette.plan())
+  for name in ["Front back (C)", "Rear back (D)", "Infill (E)"] {
+    tab.focus("{name} by day")
+    tab.type("Where by night", "Stowed: Under the rear bench")
+  }
+
+  all = "Front back (C), Rear back (D) and Infill (E)"
+  locker = "Under the rear bench, which is 130 × 45"
+  (height, said) = each(
+    ("24", "What's stowed fits"),
+    ("23.9", "No way was found to pack {all} into {locker} × 23.9 cm."),
+    ("20", "{all} take more room than there is in {locker} × 20 cm."),
+  )
+  tab.click("Van")
+  tab.click("Under the rear bench")
+  enter(tab, "Height", height)
+  tab.click("Cushions")
+  expect tab.texts(css(".night .check :is(h3, p)")).last() == said
 }
