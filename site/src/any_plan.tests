@@ -1,9 +1,9 @@
 // Reads both views back, for any plan that can be saved.
 import json
 import test_tabs { css, open_tab }
-import ./page_helpers { footprint }
 import ./rules/cushion { Cushion, Spot, Time, letter_text }
-import ./rules/helpers { AnyPlan }
+import ./testing/builders { AnyPlan }
+import ./testing/page { footprint }
 
 with test_tabs
 

@@ -1,5 +1,5 @@
 import test_tabs { css, open_tab }
-import ./page_helpers { drawn_at, enter, findings, footprint }
+import ./testing/page { drawn_at, enter, findings, footprint }
 
 with test_tabs
 

@@ -1,8 +1,8 @@
 import json
 import test_tabs { BrowserTab, css, open_blank_tab }
-import ./page_helpers { ask, await_answer, enter, figures, open_with, saved_plan }
 import ./rules/examples { Example }
-import ./rules/offers/vans { add_locker, narrow_van, one_bench, two_benches, u_shape }
+import ./testing/page { ask, await_answer, enter, figures, open_with, saved_plan }
+import ./testing/vans { add_locker, narrow_van, one_bench, two_benches, u_shape }
 
 with test_tabs
 

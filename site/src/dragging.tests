@@ -1,5 +1,5 @@
 import test_tabs { css, open_tab }
-import ./page_helpers { begin_drag, drag, drawn_at, findings, footprint, open_laptop, point }
+import ./testing/page { begin_drag, drag, drawn_at, findings, footprint, open_laptop, point }
 
 with test_tabs
 

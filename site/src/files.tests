@@ -1,7 +1,7 @@
 import json
 import test_tabs { BrowserTab, css, open_tab }
-import ./page_helpers { choose, enter, open_file }
 import ./rules/examples { Example }
+import ./testing/page { choose, enter, open_file }
 
 with test_tabs
 

@@ -1,7 +1,7 @@
 import json
 import test_tabs { BrowserTab, css, open_tab }
-import ./page_helpers { drag, drawn_at, enter, findings, footprint, open_laptop }
 import ./rules/examples { Example }
+import ./testing/page { drag, drawn_at, enter, findings, footprint, open_laptop }
 
 with test_tabs
 

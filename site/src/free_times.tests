@@ -1,13 +1,13 @@
 // Storage that's free only by day, or only at night.
 import json
 import test_tabs { BrowserTab, css, open_blank_tab, open_tab }
-import ./page_helpers {
-  choose, enter, findings, open_file, open_laptop, open_with, point, saved_plan,
-}
 import ./rules/examples { Example }
-import ./rules/helpers { cab_seats, set_free, stow }
 import ./rules/plan { Plan }
 import ./rules/van { Locker }
+import ./testing/builders { cab_seats, set_free, stow }
+import ./testing/page {
+  choose, enter, findings, open_file, open_laptop, open_with, point, saved_plan,
+}
 
 with test_tabs
 

@@ -1,9 +1,9 @@
 import json
 import test_tabs { BrowserTab, css, open_tab }
-import ./page_helpers { drawn_at, enter, findings }
 import ./rules/cupboards { with_wheel_box }
-import ./rules/helpers { dinette_at, one_mattress, reaching_the_rear_bench }
 import ./rules/plan { Plan }
+import ./testing/builders { dinette_at, one_mattress, reaching_the_rear_bench }
+import ./testing/page { drawn_at, enter, findings }
 
 with test_tabs
 

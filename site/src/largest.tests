@@ -1,9 +1,9 @@
 import json
 import test_tabs { css }
-import ./page_helpers { drag, footprint, open_laptop }
 import ./rules/cushion { Cushion, Dimensions, Spot }
 import ./rules/examples { Example }
 import ./rules/van { Locker }
+import ./testing/page { drag, footprint, open_laptop }
 
 with test_tabs
 

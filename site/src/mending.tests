@@ -1,11 +1,11 @@
 import json
 import test_tabs { BrowserTab, css }
-import ./page_helpers { open_laptop, saved_plan }
 import ./rules/cushion { Time }
 import ./rules/examples { Example }
 import ./rules/mends
 import ./rules/plan { Plan }
 import ./rules/review { Review }
+import ./testing/page { open_laptop, saved_plan }
 
 with test_tabs
 

@@ -1,8 +1,8 @@
 import json
 import test_tabs { BrowserTab, css, open_tab }
-import ./page_helpers { drawn_at, enter }
 import ./rules/cushion { Cushion, Dimensions }
 import ./rules/examples { Example }
+import ./testing/page { drawn_at, enter }
 
 with test_tabs
 

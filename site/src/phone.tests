@@ -1,9 +1,10 @@
 import json
 import random
 import test_tabs { BrowserTab, css, open_blank_tab, wait }
-import ./page_helpers { footprint, saved_plan }
 import ./rules/cushion { Time }
 import ./rules/examples { Example }
+import ./testing/page { footprint, saved_plan }
+import ./testing/vans { leave }
 
 with test_tabs
 

@@ -1,9 +1,9 @@
 import json
-import test_tabs { BrowserTab, css, open_tab }
-import ./page_helpers {
+import test_tabs { css, open_tab }
+import ./testing/page {
   ask, await_answer, drawn_at, enter, figures, findings, footprint, open_with, saved_plan,
 }
-import ./rules/offers/vans {
+import ./testing/vans {
   dinette_with_a_join, narrow_van_with_cushions, two_benches_with_backs, u_with_cushions,
   with_short_backs,
 }

@@ -1,7 +1,7 @@
 import json
 import test_tabs { css }
-import ./page_helpers { drag, drawn_at, enter, findings, line_at, open_laptop, open_with }
 import ./rules/examples { Example }
+import ./testing/page { drag, drawn_at, enter, findings, line_at, open_laptop, open_with }
 
 with test_tabs
 

@@ -1,11 +1,11 @@
 import json
 import test_tabs { BrowserTab, css, open_tab }
-import ./page_helpers { enter, findings, footprint, open_laptop, open_with, point }
 import ./rules/cushion { Cushion, Dimensions, Spot }
 import ./rules/examples { Example }
-import ./rules/helpers { add }
 import ./rules/measures { Outline }
 import ./rules/van { Fixture, Locker }
+import ./testing/builders { add }
+import ./testing/page { enter, findings, footprint, open_laptop, open_with, point }
 
 with test_tabs
 

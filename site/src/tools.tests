@@ -1,5 +1,5 @@
 import test_tabs { css }
-import ./page_helpers { begin_drag, drag, footprint, line_at, open_laptop, point }
+import ./testing/page { begin_drag, drag, footprint, line_at, open_laptop, point }
 
 with test_tabs
 

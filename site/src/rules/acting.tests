@@ -1,7 +1,7 @@
 // Acts the evening's steps out on generated plans, to see that nothing is ever in the way. The van
 // is a grid of square cells, so what's where can be worked out cell by cell, without the rules.
 import ./cushion { Cushion, Dimensions, Letter, Lie, Place, Pose, Spot, Time }
-import ./evening { Step }
+import ./evening
 import ./instructions
 import ./measures { Outline }
 import ./plan { Plan }

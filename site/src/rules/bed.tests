@@ -1,6 +1,6 @@
+import ../testing/builders { add, move, reaching_the_rear_bench, resize, stow }
 import ./cushion { Spot }
 import ./examples { Example }
-import ./helpers { add, move, reaching_the_rear_bench, resize, stow }
 
 test "the old cushions leave a gap and a step, and pass only once both are mended" {
   var plan = Example.old_cushions.plan()

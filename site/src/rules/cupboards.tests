@@ -1,10 +1,10 @@
 // Cupboards that are under the benches or the boards, such as wheel boxes.
+import ../testing/builders { add }
 import ./cushion { Place, Spot, Time }
 import ./evening
 import ./examples { Example }
 import ./fit { Fault }
 import ./geometry { Rect, uncovered }
-import ./helpers { add }
 import ./instructions
 import ./measures { Length, Offset, Outline }
 import ./offers/answer { Answer }

@@ -1,5 +1,5 @@
+import ../testing/builders { cushion_of, move }
 import ./examples { Example }
-import ./helpers { cushion_of, move }
 
 fn footprint(cushion: Cushion, time: Time) -> Rect? {
   (try cushion.spot(time)).footprint(cushion.size)

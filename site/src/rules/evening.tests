@@ -1,7 +1,7 @@
+import ../testing/builders { dinette_at, move, one_mattress, resize, standing, stow }
 import ./bed
 import ./cushion { Lie }
 import ./examples { Example }
-import ./helpers { dinette_at, move, one_mattress, resize, standing, stow }
 import ./instructions
 import ./review
 

@@ -1,6 +1,6 @@
+import ../testing/builders { add, move, one_bench, resize, standing }
 import ./cushion { Lie, Place, Spot }
 import ./examples { Example }
-import ./helpers { add, move, one_bench, resize, standing }
 import ./measures { Outline }
 import ./van { Fixture }
 

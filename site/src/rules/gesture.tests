@@ -1,6 +1,6 @@
+import ../testing/builders { cushion_of }
 import ./choices { HeadEnd }
 import ./examples { Example }
-import ./helpers { cushion_of }
 
 // Drags from the origin, since only the distance matters to a move or a resize.
 fn dragged(time: Time, grip: Grip, x: Int, y: Int, reach: Int = 25) -> Plan {

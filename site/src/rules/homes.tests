@@ -1,6 +1,6 @@
+import ../testing/builders { cab_seats, cushion_of, set_free, stow }
 import ./choices { Tolerance }
 import ./examples { Example }
-import ./helpers { cab_seats, cushion_of, set_free, stow }
 import ./measures { Outline }
 import ./review { Review }
 

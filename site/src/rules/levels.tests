@@ -1,14 +1,14 @@
 // Tries the bed and its picture on benches and tables of many heights. The bed is a few square
 // tiles with a cushion on each, so what a tape measure would say can be worked out tile by tile.
+import ../testing/builders { standing }
 import ./bed
 import ./cushion { Cushion, Dimensions, Place, Spot }
 import ./geometry { Point, Rect }
-import ./helpers { standing }
 import ./measures { Outline }
 import ./plan { Plan }
 import ./scene { Look, Scene }
 import ./solid { Solid }
-import ./van { Fixture, Kind, Locker, Platform, Van }
+import ./van { Fixture, Locker, Platform, Van }
 
 const tile_size = 300
 

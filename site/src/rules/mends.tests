@@ -1,5 +1,7 @@
+import ../testing/builders {
+  across_the_aisle, cab_seats, dinette_at, move, one_bench, resize, set_free,
+}
 import ./examples { Example }
-import ./helpers { across_the_aisle, cab_seats, dinette_at, move, one_bench, resize, set_free }
 import ./measures { Outline }
 import ./van { Locker }
 

@@ -1,4 +1,3 @@
-import ./cushion { Place }
 import ./measures { Length }
 
 fn cushions_of(sizes: [(Length, Length, Length)]) -> List<Cushion> {

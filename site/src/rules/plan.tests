@@ -1,5 +1,5 @@
+import ../testing/builders { cab_seats, set_free, stow }
 import ./examples { Example }
-import ./helpers { cab_seats, set_free, stow }
 
 fn letters_in_use(plan: Plan, time: Time) -> List<Int> {
   plan.in_use(time).map(piece => Int(piece.cushion.letter))

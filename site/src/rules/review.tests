@@ -1,9 +1,9 @@
+import ../testing/builders {
+  AnyPlan, across_the_aisle, add, dinette_at, move, one_bench, one_mattress, resize, standing, stow,
+}
 import ./choices { HeadEnd, Sleeper }
 import ./cushion { Lie, Spot }
 import ./examples { Example }
-import ./helpers {
-  AnyPlan, across_the_aisle, add, dinette_at, move, one_bench, one_mattress, resize, standing, stow,
-}
 import ./geometry { Rect }
 import ./measures { Outline }
 import ./van { Fixture }

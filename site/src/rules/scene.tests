@@ -1,6 +1,6 @@
+import ../testing/builders { AnyPlan, dinette_at, one_mattress }
 import ./examples { Example }
 import ./geometry { Rect }
-import ./helpers { AnyPlan, dinette_at, one_mattress }
 import ./measures { Outline }
 import ./van { Fixture }
 

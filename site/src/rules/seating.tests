@@ -1,6 +1,6 @@
+import ../testing/builders { move, resize, standing, stow }
 import ./cushion { Cushion, Dimensions, Lie, Spot }
 import ./examples { Example }
-import ./helpers { move, resize, standing, stow }
 import ./measures { Outline }
 
 fn just(mm: Int) -> Spread { Spread { least: mm, most: mm } }

@@ -1,10 +1,10 @@
-import ../examples { Example }
-import ../helpers { add, move, resize, set_free }
-import ../review
-import ./vans {
+import ../../testing/builders { add, move, resize, set_free }
+import ../../testing/vans {
   add_locker, dinette_with_a_join, narrow_van_with_cushions, one_bench, two_benches,
   two_benches_with_backs, u_with_cushions, with_many_loose_beds, with_short_backs,
 }
+import ../examples { Example }
+import ../review
 
 fn obstacles(command: Command, plan: Plan) -> List<Obstacle> {
   answer = Answer(command, plan)

@@ -1,16 +1,16 @@
 // Holds rearranging to a slow model, in small vans where everything is on a grid.
 import random
+import ../../testing/builders { add, set_free }
+import ../../testing/vans { add_locker, leave }
 import ../choices { HeadEnd, Limits, Sleeper }
 import ../cushion { Cushion, Lie, Place, Spot }
 import ../geometry { Axis, Rect }
-import ../helpers { add, set_free }
 import ../measures { Outline }
 import ../plan { Plan }
 import ../review { Review }
 import ../van { Fixture, Platform, Van }
 import ./rearranging
 import ./shortlist { moved_count }
-import ./vans { add_locker, leave }
 
 const cell = 400
 const bed = Rect.at(cell, 0, 4 * cell, 3 * cell)

@@ -1,11 +1,11 @@
+import ../../testing/vans {
+  add_locker, l_with_a_long_backrest, l_with_a_short_back, narrow_van, one_bench, two_benches,
+  u_shape,
+}
 import ../cushion { Time }
 import ../examples { Example }
 import ../order
 import ./shortlist { moved_count }
-import ./vans {
-  add_locker, l_with_a_long_backrest, l_with_a_short_back, narrow_van, one_bench, two_benches,
-  u_shape,
-}
 
 fn sizes(plan: Plan) -> List<Text> { plan.cushions.map(it => "{it.name}: {it.size.text()}") }
 fn thicknesses(plan: Plan) -> List<Int> { plan.cushions.map(it => Int(it.size.thickness)) }

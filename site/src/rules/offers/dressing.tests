@@ -1,5 +1,5 @@
+import ../../testing/vans { fixture, one_bench, two_benches, u_shape, van_with }
 import ../measures { Outline }
-import ./vans { fixture, one_bench, two_benches, u_shape, van_with }
 
 fn sound(plan: Plan, thickness: Length = 120) -> List<Dressing> {
   all(plan, Foam(plan, thickness)).filter(it => it.faults.is_empty())

@@ -1,12 +1,12 @@
 // Spoils the bed of a ready plan whose lockers are as full as the page's check allows.
 import random
-import ../helpers { add, move }
+import ../../testing/builders { add, move }
+import ../../testing/vans { add_locker, with_short_backs }
 import ../measures { Length }
 import ../plan { Plan }
 import ../review
 import ../van { Locker }
 import ./answer { Answer }
-import ./vans { add_locker, with_short_backs }
 
 // Takes centimetres off a locker's walls, for as long as the plan stays ready.
 fn tighten(edit plan: Plan, at: Int, edit rng: random.Rng) {

@@ -1,10 +1,12 @@
 // The plans that take the searches longest. test/offers_as_javascript.sh runs these too.
+import ../../testing/builders { add, resize, set_free }
+import ../../testing/vans {
+  add_locker, fixture, leave, on_edge, u_shape, van_with, with_short_backs,
+}
 import ../cushion { Cushion, Spot }
-import ../helpers { add, resize, set_free }
 import ../measures { Length }
 import ../plan { Plan }
 import ./answer { Answer }
-import ./vans { add_locker, fixture, leave, on_edge, u_shape, van_with, with_short_backs }
 
 fn stowed_by_day(sizes: [(Length, Length)]) -> Plan {
   var plan = van_with([])

@@ -1,7 +1,7 @@
+import ../../testing/vans { add_locker, one_bench }
 import ../plan { Plan }
 import ../review
 import ./dressing { furnished }
-import ./vans { add_locker, one_bench }
 
 // Makes cushions for a van with one bench, whose seat stays where it is.
 fn made(plan: Plan, patches: [Patch], saves_room: Bool = false) -> List<Text>? {

@@ -1,14 +1,14 @@
 // Tries both searches on vans and cushions whose measures are a little out of line.
 import random
+import ../../testing/builders { move, resize }
+import ../../testing/vans { add_locker }
 import ../gaps
-import ../helpers { move, resize }
 import ../measures { nearest_offset }
 import ../plan { Plan }
 import ../review
 import ../van { Availability }
 import ./answer { Answer }
 import ./usual_vans { Shape, usual_van }
-import ./vans { add_locker }
 
 // Nothing, a few millimetres, or anything up to 12 cm.
 fn oddment(edit rng: random.Rng) -> Int { rng.below([1, 1, 1, 13, 121][rng.below(5)]) }

@@ -1,6 +1,6 @@
-import ../examples { Example }
-import ../helpers { cushion_of, move, resize }
+import ../../testing/builders { cushion_of, move, resize }
 import ../cushion { Lie }
+import ../examples { Example }
 
 fn is_offered(plan: Plan) -> Bool {
   Offer.of(:rearrange, Example.dinette.plan(), plan) is not none

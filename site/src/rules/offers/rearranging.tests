@@ -1,9 +1,9 @@
-import ../helpers { add, resize }
-import ./shortlist { moved_count }
-import ./vans {
+import ../../testing/builders { add, resize }
+import ../../testing/vans {
   add_locker, dinette_with_a_join, fixture, leave, narrow_van_with_cushions, on_edge,
   two_benches_with_backs, u_with_cushions,
 }
+import ./shortlist { moved_count }
 
 fn moved(plan: Plan) -> List<Text> { plan.cushions.filter(it => it.is_moved()).map(it => it.name) }
 

@@ -1,6 +1,6 @@
+import ../../testing/builders { add, cushion_of, move }
 import ../cushion { Letter, Lie }
 import ../examples { Example }
-import ../helpers { add, cushion_of, move }
 
 // The dinette, with its cushions in this order from the front of the bed.
 fn laid(order: [Letter]) -> Plan {

@@ -1,7 +1,8 @@
 // Designs cushions for the usual kinds of van, in many sizes.
 import random
+import ../../testing/builders { AnyPlan }
+import ../../testing/vans { add_locker, fixture }
 import ../choices { Sleeper }
-import ../helpers { AnyPlan }
 import ../measures { Outline }
 import ../plan { Plan }
 import ../review
@@ -9,7 +10,6 @@ import ../van { Fixture, Kind, Platform, Van }
 import ./answer { Answer }
 import ./offer { Command }
 import ./shortlist { rank_of }
-import ./vans { add_locker, fixture }
 
 pub type Shape = one_bench | along | across | l_shape | u_shape
 

@@ -1,10 +1,10 @@
 // Short ways for tests to change a plan.
-import ./choices { Fabric, HeadEnd, Limits, Sleeper }
-import ./cushion { Cushion, Dimensions, Letter, Lie, Place, Side, Spot, Time }
-import ./examples { Example }
-import ./measures { Length, Offset, Outline }
-import ./plan { Plan }
-import ./van { Availability, Fixture, Locker, Platform, Van, free_lockers }
+import ../rules/choices { Fabric, HeadEnd, Limits, Sleeper }
+import ../rules/cushion { Cushion, Dimensions, Letter, Lie, Place, Side, Spot, Time }
+import ../rules/examples { Example }
+import ../rules/measures { Length, Offset, Outline }
+import ../rules/plan { Plan }
+import ../rules/van { Availability, Fixture, Locker, Platform, Van, free_lockers }
 
 pub fn cushion_of(plan: Plan, letter: Letter) -> Cushion {
   plan.cushion(letter) else panic("there's no such cushion")

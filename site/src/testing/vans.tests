@@ -1,12 +1,12 @@
 // The vans that the tests of offers share. Most have floors of 260 × 180 cm, and the bed is against
 // the rear and right walls.
-import ../choices { HeadEnd, Sleeper }
-import ../cushion { Lie, Place, Spot }
-import ../examples { Example }
-import ../helpers { add, move }
-import ../measures { Length, Offset, Outline }
-import ../plan { Plan }
-import ../van { Availability, Fixture, Kind, Locker, Platform, Van }
+import ../rules/choices { HeadEnd, Sleeper }
+import ../rules/cushion { Lie, Place, Spot }
+import ../rules/examples { Example }
+import ../rules/measures { Length, Offset, Outline }
+import ../rules/plan { Plan }
+import ../rules/van { Availability, Fixture, Kind, Locker, Platform, Van }
+import ./builders { add, move }
 
 pub fn fixture(
   kind: Kind,

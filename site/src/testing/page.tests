@@ -1,7 +1,7 @@
 // Steps and questions that the page's tests share.
 import json
 import test_tabs { BrowserTab, becomes_true, css, open_tab }
-import ./rules/plan { Plan }
+import ../rules/plan { Plan }
 
 pub fn enter(tab: BrowserTab, field: Str, text: Str) {
   tab.type(field, text)
