@@ -2,7 +2,7 @@
 import json
 import test_tabs { css, open_tab }
 import ./rules/cushion { Cushion, Spot, Time, letter_text }
-import ./testing/builders { AnyPlan }
+import ./testing/generated { AnyPlan }
 import ./testing/page { footprint }
 
 with test_tabs

@@ -1,8 +1,9 @@
 import json
 import test_tabs { BrowserTab, css, open_blank_tab }
 import ./rules/examples { Example }
+import ./testing/builders { add_locker }
 import ./testing/page { ask, await_answer, enter, figures, open_with, saved_plan }
-import ./testing/vans { add_locker, narrow_van, one_bench, two_benches, u_shape }
+import ./testing/vans { narrow_van, one_bench, two_benches, u_shape }
 
 with test_tabs
 

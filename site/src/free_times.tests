@@ -4,10 +4,11 @@ import test_tabs { BrowserTab, css, open_blank_tab, open_tab }
 import ./rules/examples { Example }
 import ./rules/plan { Plan }
 import ./rules/van { Locker }
-import ./testing/builders { cab_seats, set_free, stow }
+import ./testing/builders { set_free, stow }
 import ./testing/page {
   choose, enter, findings, open_file, open_laptop, open_with, point, saved_plan,
 }
+import ./testing/plans { cab_seats }
 
 with test_tabs
 

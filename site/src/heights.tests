@@ -1,9 +1,8 @@
 import json
 import test_tabs { BrowserTab, css, open_tab }
-import ./rules/cupboards { with_wheel_box }
 import ./rules/plan { Plan }
-import ./testing/builders { dinette_at, one_mattress, reaching_the_rear_bench }
 import ./testing/page { drawn_at, enter, findings }
+import ./testing/plans { dinette_at, one_mattress, reaching_the_rear_bench, with_wheel_box }
 
 with test_tabs
 

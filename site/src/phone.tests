@@ -3,8 +3,8 @@ import random
 import test_tabs { BrowserTab, css, open_blank_tab, wait }
 import ./rules/cushion { Time }
 import ./rules/examples { Example }
+import ./testing/builders { leave }
 import ./testing/page { footprint, saved_plan }
-import ./testing/vans { leave }
 
 with test_tabs
 

@@ -3,7 +3,7 @@ import test_tabs { css, open_tab }
 import ./testing/page {
   ask, await_answer, drawn_at, enter, figures, findings, footprint, open_with, saved_plan,
 }
-import ./testing/vans {
+import ./testing/plans {
   dinette_with_a_join, narrow_van_with_cushions, two_benches_with_backs, u_with_cushions,
   with_short_backs,
 }

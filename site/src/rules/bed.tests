@@ -1,4 +1,5 @@
-import ../testing/builders { add, move, reaching_the_rear_bench, resize, stow }
+import ../testing/builders { add, move, resize, stow }
+import ../testing/plans { reaching_the_rear_bench }
 import ./cushion { Spot }
 import ./examples { Example }
 

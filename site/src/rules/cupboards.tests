@@ -1,24 +1,18 @@
 // Cupboards that are under the benches or the boards, such as wheel boxes.
 import ../testing/builders { add }
+import ../testing/plans { with_wheel_box }
 import ./cushion { Place, Spot, Time }
 import ./evening
 import ./examples { Example }
 import ./fit { Fault }
 import ./geometry { Rect, uncovered }
 import ./instructions
-import ./measures { Length, Offset, Outline }
+import ./measures { Outline }
 import ./offers/answer { Answer }
 import ./offers/offer { Command }
 import ./plan { Plan }
 import ./review { Review }
 import ./van { Fixture, Kind, Platform, Van }
-
-pub fn with_wheel_box(x: Offset, height: Length) -> Plan {
-  var plan = Example.dinette.plan()
-  outline = Outline { x, y: 0, length: 300, width: 600 }
-  plan.van.fixtures.push(Fixture { kind: :cupboard, name: "Wheel box", outline, height })
-  plan
-}
 
 fn findings(plan: Plan, time: Time) -> List<Text> {
   Review(plan, time).findings().map(it => it.text)

@@ -1,4 +1,5 @@
-import ../testing/builders { dinette_at, move, one_mattress, resize, standing, stow }
+import ../testing/builders { move, resize, standing, stow }
+import ../testing/plans { dinette_at, one_mattress }
 import ./bed
 import ./cushion { Lie }
 import ./examples { Example }

@@ -1,4 +1,5 @@
-import ../testing/builders { add, move, one_bench, resize, standing }
+import ../testing/builders { add, move, resize, standing }
+import ../testing/plans { bench_with_back }
 import ./cushion { Lie, Place, Spot }
 import ./examples { Example }
 import ./measures { Outline }
@@ -70,14 +71,14 @@ test "a back cushion is steady across the slot between two seat cushions" {
 }
 
 test "a back cushion that's left standing at night can't stick out then either" {
-  var plan = one_bench(1250, back_length: 1800)
+  var plan = bench_with_back(1250, back_length: 1800)
   move(edit plan, :night, 1, 0, 0, lie: standing)
   expect misfits(plan, :night)
     == [Misfit { letter: 1, fault: :sticks_out(550), area: Rect.at(1250, 0, 550, 120) }]
 }
 
 test "a back cushion is said to stick out even if that would topple it too" {
-  expect misfits(one_bench(1250, back_length: 2600), :day).map(it => it.fault)
+  expect misfits(bench_with_back(1250, back_length: 2600), :day).map(it => it.fault)
     == [:sticks_out(1350)]
 }
 

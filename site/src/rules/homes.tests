@@ -1,4 +1,5 @@
-import ../testing/builders { cab_seats, cushion_of, set_free, stow }
+import ../testing/builders { cushion_of, set_free, stow }
+import ../testing/plans { cab_seats }
 import ./choices { Tolerance }
 import ./examples { Example }
 import ./measures { Outline }

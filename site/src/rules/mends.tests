@@ -1,6 +1,5 @@
-import ../testing/builders {
-  across_the_aisle, cab_seats, dinette_at, move, one_bench, resize, set_free,
-}
+import ../testing/builders { move, resize, set_free }
+import ../testing/plans { across_the_aisle, bench_with_back, cab_seats, dinette_at }
 import ./examples { Example }
 import ./measures { Outline }
 import ./van { Locker }
@@ -17,7 +16,7 @@ test "a cushion isn't lengthened if it would no longer fit its locker" {
 }
 
 test "a back cushion isn't lengthened to fill the bed if it would then stick out" {
-  var plan = one_bench(1250, back_length: 1250)
+  var plan = bench_with_back(1250, back_length: 1250)
   plan.van.platform.outline = Outline { x: 0, y: 1200, length: 1800, width: 300 }
   move(edit plan, :night, 1, 0, 1200)
   expect labels(plan, :night) == ["Add a cushion of 55 × 30 × 12 cm"]

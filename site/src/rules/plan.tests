@@ -1,4 +1,5 @@
-import ../testing/builders { cab_seats, set_free, stow }
+import ../testing/builders { set_free, stow }
+import ../testing/plans { cab_seats }
 import ./examples { Example }
 
 fn letters_in_use(plan: Plan, time: Time) -> List<Int> {

@@ -1,6 +1,6 @@
-import ../testing/builders {
-  AnyPlan, across_the_aisle, add, dinette_at, move, one_bench, one_mattress, resize, standing, stow,
-}
+import ../testing/builders { add, move, resize, standing, stow }
+import ../testing/generated { AnyPlan }
+import ../testing/plans { across_the_aisle, bench_with_back, dinette_at, one_mattress }
 import ./choices { HeadEnd, Sleeper }
 import ./cushion { Lie, Spot }
 import ./examples { Example }
@@ -117,7 +117,7 @@ test "a bench is held to its depth at each of the backrests along it" {
 }
 
 test "a corner seat is measured from the backrest along it, whichever is drawn first" {
-  var plan = one_bench(1900, back_length: 1780)
+  var plan = bench_with_back(1900, back_length: 1780)
   plan.van.fixtures[1].outline = Outline { x: 120, y: 0, length: 1780, width: 120 }
   move(edit plan, :day, 1, 120, 0, lie: standing)
 
@@ -156,16 +156,16 @@ test "a back cushion that only catches the edge of the seat cushion isn't taken 
 fn titles(plan: Plan, time: Time) -> List<Text> { Review(plan, time).checks.map(it => it.title) }
 
 test "a back cushion may stick out past its bench by the gap limit and no more" {
-  expect titles(one_bench(1250, back_length: 1260), :day) == ["The seats are comfortable"]
-  expect titles(one_bench(1250, back_length: 1261), :day) == ["The seats need work"]
+  expect titles(bench_with_back(1250, back_length: 1260), :day) == ["The seats are comfortable"]
+  expect titles(bench_with_back(1250, back_length: 1261), :day) == ["The seats need work"]
 
-  plan = one_bench(1250, back_length: 1800)
+  plan = bench_with_back(1250, back_length: 1800)
   expect said(plan, :day) == ["Back (B) sticks out 55 cm, where there's no seat or backrest."]
   expect Review(plan, :day).marks() == [Mark { kind: :misfit, rect: Rect.at(1250, 0, 550, 120) }]
 }
 
 test "a back cushion may be longer than its backrest, if it's over the bench all the way" {
-  expect titles(one_bench(1900, back_length: 1800), :day) == ["The seats are comfortable"]
+  expect titles(bench_with_back(1900, back_length: 1800), :day) == ["The seats are comfortable"]
 }
 
 test "a level bed doesn't pass with too little foam over a high table" {

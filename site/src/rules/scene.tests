@@ -1,4 +1,5 @@
-import ../testing/builders { AnyPlan, dinette_at, one_mattress }
+import ../testing/generated { AnyPlan }
+import ../testing/plans { dinette_at, one_mattress }
 import ./examples { Example }
 import ./geometry { Rect }
 import ./measures { Outline }

@@ -1,8 +1,9 @@
-import ../../testing/builders { add, move, resize, set_free }
-import ../../testing/vans {
-  add_locker, dinette_with_a_join, narrow_van_with_cushions, one_bench, two_benches,
-  two_benches_with_backs, u_with_cushions, with_many_loose_beds, with_short_backs,
+import ../../testing/builders { add, add_locker, move, resize, set_free }
+import ../../testing/plans {
+  dinette_with_a_join, narrow_van_with_cushions, two_benches_with_backs, u_with_cushions,
+  with_many_loose_beds, with_short_backs,
 }
+import ../../testing/vans { one_bench, two_benches }
 import ../examples { Example }
 import ../review
 

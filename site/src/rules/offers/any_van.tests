@@ -1,7 +1,6 @@
 // Holds rearranging to a slow model, in small vans where everything is on a grid.
 import random
-import ../../testing/builders { add, set_free }
-import ../../testing/vans { add_locker, leave }
+import ../../testing/builders { add, add_locker, leave, set_free }
 import ../choices { HeadEnd, Limits, Sleeper }
 import ../cushion { Cushion, Lie, Place, Spot }
 import ../geometry { Axis, Rect }

@@ -1,6 +1,6 @@
+import ../../testing/builders { add_locker }
 import ../../testing/vans {
-  add_locker, l_with_a_long_backrest, l_with_a_short_back, narrow_van, one_bench, two_benches,
-  u_shape,
+  l_with_a_long_backrest, l_with_a_short_back, narrow_van, one_bench, two_benches, u_shape,
 }
 import ../cushion { Time }
 import ../examples { Example }

@@ -1,4 +1,5 @@
-import ../../testing/vans { fixture, one_bench, two_benches, u_shape, van_with }
+import ../../testing/builders { fixture, van_with }
+import ../../testing/vans { one_bench, two_benches, u_shape }
 import ../measures { Outline }
 
 fn sound(plan: Plan, thickness: Length = 120) -> List<Dressing> {

@@ -1,7 +1,7 @@
 // Spoils the bed of a ready plan whose lockers are as full as the page's check allows.
 import random
-import ../../testing/builders { add, move }
-import ../../testing/vans { add_locker, with_short_backs }
+import ../../testing/builders { add, add_locker, move }
+import ../../testing/plans { with_short_backs }
 import ../measures { Length }
 import ../plan { Plan }
 import ../review

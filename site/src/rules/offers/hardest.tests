@@ -1,8 +1,9 @@
 // The plans that take the searches longest. test/offers_as_javascript.sh runs these too.
-import ../../testing/builders { add, resize, set_free }
-import ../../testing/vans {
-  add_locker, fixture, leave, on_edge, u_shape, van_with, with_short_backs,
+import ../../testing/builders {
+  add, add_locker, fixture, leave, on_edge, resize, set_free, van_with,
 }
+import ../../testing/plans { with_short_backs }
+import ../../testing/vans { u_shape }
 import ../cushion { Cushion, Spot }
 import ../measures { Length }
 import ../plan { Plan }

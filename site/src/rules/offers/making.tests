@@ -1,4 +1,5 @@
-import ../../testing/vans { add_locker, one_bench }
+import ../../testing/builders { add_locker }
+import ../../testing/vans { one_bench }
 import ../plan { Plan }
 import ../review
 import ./dressing { furnished }

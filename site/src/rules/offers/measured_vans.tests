@@ -1,14 +1,13 @@
 // Tries both searches on vans and cushions whose measures are a little out of line.
 import random
-import ../../testing/builders { move, resize }
-import ../../testing/vans { add_locker }
+import ../../testing/builders { add_locker, move, resize }
+import ../../testing/generated { Shape, usual_van }
 import ../gaps
 import ../measures { nearest_offset }
 import ../plan { Plan }
 import ../review
 import ../van { Availability }
 import ./answer { Answer }
-import ./usual_vans { Shape, usual_van }
 
 // Nothing, a few millimetres, or anything up to 12 cm.
 fn oddment(edit rng: random.Rng) -> Int { rng.below([1, 1, 1, 13, 121][rng.below(5)]) }

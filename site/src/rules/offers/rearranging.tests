@@ -1,7 +1,6 @@
-import ../../testing/builders { add, resize }
-import ../../testing/vans {
-  add_locker, dinette_with_a_join, fixture, leave, narrow_van_with_cushions, on_edge,
-  two_benches_with_backs, u_with_cushions,
+import ../../testing/builders { add, add_locker, fixture, leave, on_edge, resize }
+import ../../testing/plans {
+  dinette_with_a_join, narrow_van_with_cushions, two_benches_with_backs, u_with_cushions,
 }
 import ./shortlist { moved_count }
 
