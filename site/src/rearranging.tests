@@ -5,7 +5,7 @@ import ./testing/page {
 }
 import ./testing/plans {
   dinette_with_a_join, narrow_van_with_cushions, two_benches_with_backs, u_with_cushions,
-  with_short_backs,
+  with_six_tight_backs,
 }
 
 with test_tabs
@@ -137,7 +137,7 @@ test "an offer of the plan that you have is a step for Undo too" {
 }
 
 test "a back is put back on the bed, and the six that are tightly stowed stay where they are" {
-  ready = with_short_backs([327, 327, 327, 327, 326, 326])
+  ready = with_six_tight_backs()
   tab = open_with(ready)
   tab.click("Edit Long back (C)")
   enter(tab, "From the right wall by night", "60")

@@ -1,27 +1,17 @@
 // Cupboards that are under the benches or the boards, such as wheel boxes.
 import ../testing/builders { add }
 import ../testing/plans { with_wheel_box }
+import ../testing/readings { findings_in_words, steps_in_words }
 import ./cushion { Place, Spot, Time }
-import ./evening
 import ./examples { Example }
 import ./fit { Fault }
 import ./geometry { Rect, uncovered }
-import ./instructions
 import ./measures { Outline }
 import ./offers/answer { Answer }
 import ./offers/offer { Command }
 import ./plan { Plan }
-import ./review { Review }
+import ./review
 import ./van { Fixture, Kind, Platform, Van }
-
-fn findings(plan: Plan, time: Time) -> List<Text> {
-  Review(plan, time).findings().map(it => it.text)
-}
-
-fn steps_in_words(plan: Plan) -> List<Text> {
-  steps = evening.steps(plan)
-  List.filled_by(steps.size, at => instructions.describe(plan, steps[..at], steps[at]).text)
-}
 
 test "a wheel box that's no higher than the boards or the bench over it is in nothing's way" {
   plan = with_wheel_box(each(1400, 2200), height: each(200, 380))
@@ -30,9 +20,9 @@ test "a wheel box that's no higher than the boards or the bench over it is in no
 }
 
 test "one that's a millimetre higher is" {
-  expect findings(with_wheel_box(1400, height: 381), :night)
+  expect findings_in_words(with_wheel_box(1400, height: 381), :night)
     == ["Rear seat (B) runs into a cupboard.", "Infill (E) runs into a cupboard."]
-  expect findings(with_wheel_box(2200, height: 381), :day)
+  expect findings_in_words(with_wheel_box(2200, height: 381), :day)
     == ["Rear seat (B) runs into a cupboard."]
 }
 

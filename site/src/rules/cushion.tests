@@ -1,13 +1,11 @@
+import ../testing/readings { footprint }
+
 const backrest = Cushion {
   letter: 2,
   name: "Backrest",
   size: Dimensions { length: 1900, width: 300, thickness: 100 },
   day: :in_use(Spot { x: 700, y: 0, lie: Lie { pose: :on_edge } }),
   night: :in_use(Spot { x: 600, y: 50, lie: Lie { is_turned: true } }),
-}
-
-fn footprint(cushion: Cushion, time: Time) -> Rect? {
-  (try cushion.spot(time)).footprint(cushion.size)
 }
 
 test "a backrest takes a strip of floor by day and its whole face at night" {

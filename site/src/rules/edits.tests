@@ -1,9 +1,6 @@
-import ../testing/builders { cushion_of, move }
+import ../testing/builders { cushion_of, move, turned }
+import ../testing/readings { footprint }
 import ./examples { Example }
-
-fn footprint(cushion: Cushion, time: Time) -> Rect? {
-  (try cushion.spot(time)).footprint(cushion.size)
-}
 
 test "a backrest that's made longer by day is longer at night" {
   plan = Example.old_cushions.plan()
@@ -44,6 +41,6 @@ test "a cushion can't be nudged or turned through a wall" {
   expect nudged(plan, cushion_of(plan, 0), :day, 10, -10) == cushion_of(plan, 0)
 
   move(edit plan, :night, 4, 700, 1450)
-  expect footprint(relaid(plan, cushion_of(plan, 4), :night, Lie { is_turned: true }), :night)
+  expect footprint(relaid(plan, cushion_of(plan, 4), :night, turned), :night)
     == Rect.at(700, 1320, 300, 480)
 }

@@ -1,4 +1,4 @@
-import ../testing/builders { add, move, resize, standing }
+import ../testing/builders { add, move, on_edge, resize }
 import ../testing/plans { bench_with_back }
 import ./cushion { Lie, Place, Spot }
 import ./examples { Example }
@@ -36,14 +36,14 @@ test "the platform holds a cushion up only at night" {
 test "a cushion can't go through a wall or a cupboard, or stand by itself" {
   var plan = Example.old_cushions.plan()
   move(edit plan, :day, 0, 701, 0)
-  move(edit plan, :day, 2, 699, 0, lie: standing)
-  move(edit plan, :day, 3, 1300, 1600, lie: standing)
+  move(edit plan, :day, 2, 699, 0, lie: on_edge)
+  move(edit plan, :day, 3, 1300, 1600, lie: on_edge)
   expect misfits(plan, :day).map(it => it.fault) == [:through_wall, :in_cupboard, :no_backrest]
 }
 
 test "a backrest can't be left standing on the bed" {
   var plan = Example.old_cushions.plan()
-  move(edit plan, :night, 2, 700, 0, lie: standing)
+  move(edit plan, :night, 2, 700, 0, lie: on_edge)
   expect misfits(plan, :night).map(it => it.fault) == [:stands_on_bed]
 }
 
@@ -72,7 +72,7 @@ test "a back cushion is steady across the slot between two seat cushions" {
 
 test "a back cushion that's left standing at night can't stick out then either" {
   var plan = bench_with_back(1250, back_length: 1800)
-  move(edit plan, :night, 1, 0, 0, lie: standing)
+  move(edit plan, :night, 1, 0, 0, lie: on_edge)
   expect misfits(plan, :night)
     == [Misfit { letter: 1, fault: :sticks_out(550), area: Rect.at(1250, 0, 550, 120) }]
 }

@@ -1,4 +1,4 @@
-import ../testing/builders { cushion_of, set_free, stow }
+import ../testing/builders { cushion_of, set_free, stow, turned_on_edge }
 import ../testing/plans { cab_seats }
 import ./choices { Tolerance }
 import ./examples { Example }
@@ -51,7 +51,7 @@ test "a strip that's drawn on a backrest stands up" {
   back =
     drawn(without_cushions(:dinette), :day, Rect.at(700, 0, 110, 1250)) else panic("no cushion")
   expect back.size.text() == "125 × 30 × 11 cm"
-  expect back.spot(:day)?.lie == Lie { pose: :on_edge, is_turned: true }
+  expect back.spot(:day)?.lie == turned_on_edge
 }
 
 test "bare benches are upholstered, and their backs are laid in the bed" {

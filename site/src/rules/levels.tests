@@ -1,6 +1,6 @@
 // Tries the bed and its picture on benches and tables of many heights. The bed is a few square
 // tiles with a cushion on each, so what a tape measure would say can be worked out tile by tile.
-import ../testing/builders { standing }
+import ../testing/builders { on_edge }
 import ./bed
 import ./cushion { Cushion, Dimensions, Place, Spot }
 import ./geometry { Point, Rect }
@@ -113,7 +113,7 @@ test "the evening ends in the same picture wherever the cushions spent the day" 
   stayers: List<Column>,
 ) {
   var stowed = layout.plan(_ => 500)
-  upright = Place.in_use(Spot { x: 0, y: 0, lie: standing })
+  upright = Place.in_use(Spot { x: 0, y: 0, lie: on_edge })
   stowed.put(Cushion { ..stowed.cushions[0], letter: tiles.size, day: upright, night: upright })
   var left_out = copy stowed
   for at in stayers {

@@ -1,5 +1,5 @@
-import ../testing/builders { move, resize, standing, stow }
-import ./cushion { Cushion, Dimensions, Lie, Spot }
+import ../testing/builders { move, resize, stow, turned_on_edge }
+import ./cushion { Cushion, Dimensions, Spot }
 import ./examples { Example }
 import ./measures { Outline }
 
@@ -47,7 +47,7 @@ test "a backrest across the end of a bench doesn't make it a very deep seat" {
   var plan = Example.old_cushions.plan()
   outline = Outline { x: 2480, y: 120, length: 120, width: 480 }
   plan.van.fixtures.push(Fixture { kind: :backrest, name: "End", outline, height: 280 })
-  move(edit plan, :day, 4, 2480, 120, lie: Lie { ..standing, is_turned: true })
+  move(edit plan, :day, 4, 2480, 120, lie: turned_on_edge)
   expect measure_seat(plan, plan.van.fixtures[0]).depth == just(480)
 }
 
@@ -76,7 +76,7 @@ fn Half.add_to(self, edit plan: Plan, way: Int) -> Fixture {
   ]
 
   rect = from_middle(way, 0, @thickness, @run)
-  spot = Spot { x: rect.left, y: 0, lie: Lie { ..standing, is_turned: true } }
+  spot = Spot { x: rect.left, y: 0, lie: turned_on_edge }
   plan.put(Cushion {
     letter: plan.cushions.size,
     name: "",

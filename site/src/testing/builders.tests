@@ -5,9 +5,9 @@ import ../rules/measures { Length, Offset, Outline }
 import ../rules/plan { Plan }
 import ../rules/van { Availability, Fixture, Kind, Locker, Platform, Van }
 
-pub const standing = Lie { pose: :on_edge }
 pub const turned = Lie { is_turned: true }
 pub const on_edge = Lie { pose: :on_edge }
+pub const turned_on_edge = Lie { pose: :on_edge, is_turned: true }
 
 pub fn add(
   edit plan: Plan,
@@ -54,6 +54,10 @@ pub fn resize(edit plan: Plan, letter: Letter, side: Side, mm: Length) {
 pub fn set_free(edit plan: Plan, at: Int, free: Availability) {
   plan.set_locker(at, Locker { ..plan.lockers[at], free })
   expect plan.lockers[at].free == free
+}
+
+pub fn locker(length: Length, width: Length, height: Length) -> Locker {
+  Locker { name: "", length, width, height }
 }
 
 pub fn add_locker(

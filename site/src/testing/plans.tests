@@ -1,10 +1,10 @@
 // Sample plans that have cushions. vans.tests has those that have none.
-import ../rules/cushion { Cushion, Dimensions, Lie, Place, Spot }
+import ../rules/cushion { Cushion, Dimensions, Place, Spot }
 import ../rules/examples { Example }
 import ../rules/measures { Length, Offset, Outline }
 import ../rules/plan { Plan }
 import ../rules/van { Fixture, Locker, Platform, Van }
-import ./builders { add, add_locker, leave, measured, move, on_edge, standing, turned }
+import ./builders { add, add_locker, leave, measured, move, on_edge, turned, turned_on_edge }
 import ./vans { narrow_van, two_benches, u_shape }
 
 pub const cab_seats = Locker {
@@ -30,7 +30,7 @@ pub fn reaching_the_rear_bench(bench: Length, beyond: Int, platform: Length = 19
   plan.van.fixtures.pop()
   plan.van.platform.outline = Outline { x: 2100 - platform, y: 0, length: platform, width: 1250 }
   for (letter, x) in [(4, 100), (2, 300), (3, 600), (0, 900), (1, 1500)] {
-    move(edit plan, :night, letter, x + beyond, 0, lie: Lie { is_turned: true })
+    move(edit plan, :night, letter, x + beyond, 0, lie: turned)
   }
 
   plan
@@ -118,7 +118,7 @@ pub fn bench_with_back(bench_length: Length, back_length: Length) -> Plan {
 
   plan.add_locker(Locker { name: "", length: 3000, width: 1000, height: 500 })
   add(edit plan, "Seat", (bench_length, 600, 120), day: :in_use(Spot { x: 0, y: 0 }))
-  add(edit plan, "Back", (back_length, 300, 120), day: :in_use(Spot { x: 0, y: 0, lie: standing }))
+  add(edit plan, "Back", (back_length, 300, 120), day: :in_use(Spot { x: 0, y: 0, lie: on_edge }))
   plan
 }
 
@@ -155,7 +155,7 @@ pub fn u_with_cushions() -> Plan {
   leave(edit plan, "Rear seat", (600, 1800, 120), 2000, 0)
   leave(edit plan, "Right seat", (1300, 600, 120), 700, 0)
   leave(edit plan, "Left seat", (1300, 600, 120), 700, 1200)
-  leave(edit plan, "Rear back", (1800, 300, 120), 2480, 0, lie: Lie { ..on_edge, is_turned: true })
+  leave(edit plan, "Rear back", (1800, 300, 120), 2480, 0, lie: turned_on_edge)
   for y in [0, 1680] {
     leave(edit plan, "Long back", (1300, 300, 120), 700, y, lie: on_edge)
     leave(edit plan, "Short back", (480, 300, 120), 2000, y, lie: on_edge)
@@ -187,6 +187,9 @@ pub fn with_short_backs(lengths: [Length]) -> Plan {
 
   plan
 }
+
+// The short backs only just go into their locker.
+pub fn with_six_tight_backs() -> Plan { with_short_backs([327, 327, 327, 327, 326, 326]) }
 
 // With gaps of up to 10 cm, its cushions make very many beds. The lockers have room only for
 // those that leave the three short backs where they're stowed.

@@ -1,7 +1,7 @@
 import ../../testing/builders { add, add_locker, move, resize, set_free }
 import ../../testing/plans {
   dinette_with_a_join, narrow_van_with_cushions, two_benches_with_backs, u_with_cushions,
-  with_many_loose_beds, with_short_backs,
+  with_many_loose_beds, with_six_tight_backs,
 }
 import ../../testing/vans { one_bench, two_benches }
 import ../examples { Example }
@@ -117,7 +117,7 @@ test "a ready plan whose infill overhangs the bed is offered as it is" {
 }
 
 test "six backs that are tightly stowed are left there, while the long one is put back" {
-  ready = with_short_backs([327, 327, 327, 327, 326, 326])
+  ready = with_six_tight_backs()
   expect review.warning(ready) is none
   var plan = copy ready
   move(edit plan, :night, 2, 740, 600)
@@ -139,7 +139,7 @@ test "of two backs that are alike, the one that's stowed is left there" {
 }
 
 test "storage is still blamed if what's stowed now doesn't fit" {
-  var plan = with_short_backs([327, 327, 327, 327, 326, 326])
+  var plan = with_six_tight_backs()
   plan.set_locker(0, Locker { ..plan.lockers[0], height: 200 })
   expect obstacles(:rearrange, plan) == [:no_storage]
 }

@@ -1,6 +1,6 @@
 // Holds rearranging to a slow model, in small vans where everything is on a grid.
 import random
-import ../../testing/builders { add, add_locker, leave, set_free }
+import ../../testing/builders { add, add_locker, leave, on_edge, set_free }
 import ../choices { HeadEnd, Limits, Sleeper }
 import ../cushion { Cushion, Lie, Place, Spot }
 import ../geometry { Axis, Rect }
@@ -15,7 +15,7 @@ const cell = 400
 const bed = Rect.at(cell, 0, 4 * cell, 3 * cell)
 
 // Cuts an area into pieces, at multiples of `step`.
-pub fn cut_up(area: Rect, count: Int, step: Int, edit rng: random.Rng) -> List<Rect> {
+fn cut_up(area: Rect, count: Int, step: Int, edit rng: random.Rng) -> List<Rect> {
   var pieces: List<Rect> = [area]
   while pieces.size < count {
     (at, axis) = (rng.below(pieces.size), Axis.all[rng.below(2)])
@@ -104,7 +104,7 @@ fn add_by_day(edit plan: Plan, rect: Rect, edit rng: random.Rng) {
         height: 10,
       })
 
-      leave(edit plan, "Back", size, rect.left, rect.top, lie: Lie { pose: :on_edge })
+      leave(edit plan, "Back", size, rect.left, rect.top, lie: on_edge)
     }
   }
 }

@@ -1,8 +1,5 @@
+import ../../testing/builders { locker }
 import ../van
-
-fn locker(length: Length, width: Length, height: Length) -> Locker {
-  Locker { name: "", length, width, height }
-}
 
 fn infill(length: Int, width: Int) -> Block {
   Block { area: Rect.at(0, 0, length, width), thickness: 120, axes: [:x, :y] }

@@ -2,7 +2,7 @@
 import ../../testing/builders {
   add, add_locker, fixture, leave, on_edge, resize, set_free, van_with,
 }
-import ../../testing/plans { with_short_backs }
+import ../../testing/plans { with_six_tight_backs }
 import ../../testing/vans { u_shape }
 import ../cushion { Cushion, Spot }
 import ../measures { Length }
@@ -158,7 +158,7 @@ test "many benches with backs" {
 
 test "a full locker, and 16 infills that make very many beds with gaps" {
   set_time_limit(2m)
-  var plan = with_short_backs([327, 327, 327, 327, 326, 326])
+  var plan = with_six_tight_backs()
   add_locker(edit plan, 1960, 370, 120, free: :night_only)
   add_locker(edit plan, 2000, 1000, 1000, free: :day_only)
   resize(edit plan, 2, :width, 370)

@@ -1,12 +1,9 @@
-import ../../testing/builders { cushion_of, move, resize }
-import ../cushion { Lie }
+import ../../testing/builders { cushion_of, move, resize, turned, turned_on_edge }
 import ../examples { Example }
 
 fn is_offered(plan: Plan) -> Bool {
   Offer.of(:rearrange, Example.dinette.plan(), plan) is not none
 }
-
-const turned = Lie { is_turned: true }
 
 test "a ready plan that only moves cushions at night can be offered" {
   var plan = Example.dinette.plan()
@@ -26,7 +23,7 @@ test "a ready plan isn't offered if anything else has changed" {
     4 => plan.add_locker(copy plan.lockers[0])
     5 => resize(edit plan, 4, :width, 195)
     6 => plan.put(Cushion { ..cushion_of(plan, 4), name: "Other" })
-    else => move(edit plan, :day, 2, 705, 0, lie: Lie { pose: :on_edge, is_turned: true })
+    else => move(edit plan, :day, 2, 705, 0, lie: turned_on_edge)
   }
 
   expect review.faults(plan).is_empty() and not is_offered(plan)

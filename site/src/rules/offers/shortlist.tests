@@ -1,12 +1,12 @@
-import ../../testing/builders { add, cushion_of, move }
-import ../cushion { Letter, Lie }
+import ../../testing/builders { add, cushion_of, move, turned }
+import ../cushion { Letter }
 import ../examples { Example }
 
 // The dinette, with its cushions in this order from the front of the bed.
 fn laid(order: [Letter]) -> Plan {
   var plan = Example.dinette.plan(), x = 700
   for letter in order {
-    move(edit plan, :night, letter, x, 0, lie: Lie { is_turned: true })
+    move(edit plan, :night, letter, x, 0, lie: turned)
     x += cushion_of(plan, letter).size.width
   }
 

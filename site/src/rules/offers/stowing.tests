@@ -1,11 +1,8 @@
+import ../../testing/builders { locker }
 import ../measures { Length }
 
 fn item(length: Length, width: Length, locker: Int? = none) -> Item {
   Item { size: Dimensions { length, width, thickness: 100 }, locker }
-}
-
-fn locker(length: Length, width: Length, height: Length) -> Locker {
-  Locker { name: "", length, width, height }
 }
 
 fn stowed(items: [Item], lockers: [Locker], is_thorough: Bool = true) -> List<Int>? {
