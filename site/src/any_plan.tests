@@ -1,9 +1,8 @@
 // Reads both views back, for any plan that can be saved.
-import json
-import test_tabs { css, open_tab }
+import test_tabs { css }
 import ./rules/cushion { Cushion, Spot, Time, letter_text }
 import ./testing/generated { AnyPlan }
-import ./testing/page { footprint }
+import ./testing/page { footprint, open_with }
 
 with test_tabs
 
@@ -22,8 +21,7 @@ fn outline_of(cushion: Cushion, spot: Spot) -> Text {
 test "each view shows every cushion once, in its place and at its one size" (given: AnyPlan) {
   set_time_limit(2m)
   plan = given.plan()
-  tab = open_tab("/")
-  tab.store(:local, "plan", json.encode(plan))
+  tab = open_with(plan)
   for time in Time.all {
     expect tab.count(css(".{time.name} [data-letter]")) == plan.cushions.size
     free = plan.lockers.count(it => it.free is :day_and_night or it.free.name == "{time.name}_only")

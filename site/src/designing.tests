@@ -1,8 +1,9 @@
-import json
-import test_tabs { BrowserTab, css, open_blank_tab }
+import test_tabs { BrowserTab, css }
 import ./rules/examples { Example }
 import ./testing/builders { add_locker }
-import ./testing/page { ask, await_answer, enter, figures, open_with, saved_plan }
+import ./testing/page {
+  ask, await_answer, enter, figures, open_phone, open_with, saved_plan, store_plan,
+}
 import ./testing/vans { narrow_van, one_bench, two_benches, u_shape }
 
 with test_tabs
@@ -89,7 +90,7 @@ test "one bench has nowhere to stow its infills until it has a locker" {
   expect tab.count(css(".offer")) == 0
     and obstacles(tab) == ["There's nowhere to stow a cushion that's needed"]
   add_locker(edit plan, 1000, 450, 250)
-  tab.store(:local, "plan", json.encode(plan))
+  store_plan(tab, plan)
   ask(tab, "Look again")
   expect figures(tab, 1)[0] == "4 cushions"
   expect tab.texts(css("{first} .advice")) == ["Stowed: C and D (Locker 1).", "Nothing is stowed."]
@@ -148,10 +149,7 @@ test "the keyboard can ask for a design, leave it and take it" {
 }
 
 test "the offers fit a phone, and a finger takes one" {
-  tab = open_blank_tab()
-  tab.add_touch_screen()
-  tab.resize(360, 740)
-  tab.visit("/")
+  tab = open_phone(width: 360, height: 740)
   tab.tap(design)
   await_answer(tab)
   box = tab.bounding_box(css("dialog"))

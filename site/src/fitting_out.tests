@@ -1,13 +1,12 @@
-import json
 import test_tabs { BrowserTab, css, open_tab }
 import ./rules/examples { Example }
-import ./testing/page { drag, drawn_at, enter, findings, footprint, open_laptop }
+import ./testing/page { drag, drawn_at, enter, findings, footprint, open_laptop, store_plan }
 
 with test_tabs
 
 test "an empty van is drawn, upholstered and made into a bed" {
   tab = open_laptop()
-  tab.store(:local, "plan", json.encode(Example.empty.plan()))
+  store_plan(tab, Example.empty.plan())
   expect tab.is_visible("There are no seats yet") and tab.is_visible("There are none yet.")
 
   tab.click("Van")

@@ -1,12 +1,13 @@
 // Storage that's free only by day, or only at night.
 import json
-import test_tabs { BrowserTab, css, open_blank_tab, open_tab }
+import test_tabs { BrowserTab, css, open_tab }
 import ./rules/examples { Example }
 import ./rules/plan { Plan }
 import ./rules/van { Locker }
 import ./testing/builders { set_free, stow }
 import ./testing/page {
-  choose, enter, findings, open_file, open_laptop, open_with, point, saved_plan,
+  choose, enter, findings, open_file, open_laptop, open_phone, open_with, point, saved_plan,
+  store_plan,
 }
 import ./testing/plans { cab_seats }
 
@@ -143,7 +144,7 @@ test "a cushion is dragged into a locker that comes after one that's left out" {
   var plan = dinette_with_cab_seats()
   set_free(edit plan, 0, :day_only)
   tab = open_laptop()
-  tab.store(:local, "plan", json.encode(plan))
+  store_plan(tab, plan)
   point(tab, "night", 1400, 620)
   tab.pointer_down()
   tab.point_at(css(".night .locker"), 200.0, 30.0)
@@ -156,7 +157,7 @@ test "the arrow keys change the setting, and get past a choice that's disabled" 
   set_free(edit plan, 1, :day_and_night)
   plan.put(plan.cushions[2].placed(:night, :stowed(1)))
   tab = open_laptop()
-  tab.store(:local, "plan", json.encode(plan))
+  store_plan(tab, plan)
   open_locker(tab, "Cab seats")
   tab.focus("Height")
   tab.press("tab")
@@ -166,10 +167,7 @@ test "the arrow keys change the setting, and get past a choice that's disabled" 
 
 test "on a phone, the setting is in reach and a long name leaves room to say it" {
   name = "The two cab seats, and the floor between"
-  tab = open_blank_tab()
-  tab.add_touch_screen()
-  tab.resize(360, 740)
-  tab.visit("/")
+  tab = open_phone(width: 360, height: 740)
   tab.tap("Van")
   tab.tap("Add storage")
   enter(tab, "Name", name)

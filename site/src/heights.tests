@@ -1,19 +1,11 @@
-import json
-import test_tabs { BrowserTab, css, open_tab }
-import ./rules/plan { Plan }
-import ./testing/page { drawn_at, enter, findings }
+import test_tabs { css }
+import ./testing/page { drawn_at, enter, findings, open_with }
 import ./testing/plans { dinette_at, one_mattress, reaching_the_rear_bench, with_wheel_box }
 
 with test_tabs
 
-fn open_saved(plan: Plan) -> BrowserTab {
-  tab = open_tab("/")
-  tab.store(:local, "plan", json.encode(plan))
-  tab
-}
-
 test "a table that rests on the benches' edges is marked, warned of and mended" {
-  tab = open_saved(dinette_at())
+  tab = open_with(dinette_at())
   tab.click("Van")
   tab.click("Sleeping platform")
   expect tab.screen().contains("on its top, whether that's higher or lower")
@@ -34,20 +26,20 @@ test "a table that rests on the benches' edges is marked, warned of and mended" 
 }
 
 test "a saved plan whose boards are higher than its bench opens with the boards marked" {
-  tab = open_saved(one_mattress(700, bench: 380, platform: 400))
+  tab = open_with(one_mattress(700, bench: 380, platform: 400))
   expect tab.is_visible("The bed doesn't pass")
   expect drawn_at(tab, ".night .mark.step") == "0 700 1900 500"
 }
 
 test "a bed that lies wholly on a low bench takes no steps" {
-  tab = open_saved(one_mattress(1200, bench: 350, platform: 380))
+  tab = open_with(one_mattress(1200, bench: 350, platform: 380))
   expect tab.is_visible("The bed passes")
   tab.click("Evening")
   expect tab.is_visible("Every evening, in 0 steps") and tab.count(css(".scene .timber")) == 1
 }
 
 test "an end that's propped on a bench beyond the platform is marked, and the order warns of it" {
-  tab = open_saved(reaching_the_rear_bench(410, beyond: 100))
+  tab = open_with(reaching_the_rear_bench(410, beyond: 100))
   expect findings(tab, "night")[0]
     == "The top is uneven by 3 cm: part of Rear seat (B) is 3 cm high."
   expect drawn_at(tab, ".night .mark.step") == "2100 0 100 1250"
@@ -57,7 +49,7 @@ test "an end that's propped on a bench beyond the platform is marked, and the or
 }
 
 test "a cupboard's panel says when it's in the way, and its height decides" {
-  tab = open_saved(with_wheel_box(1400, height: 381))
+  tab = open_with(with_wheel_box(1400, height: 381))
   expect findings(tab, "night").size == 2
   tab.click("Van")
   tab.click("Wheel box")

@@ -1,9 +1,8 @@
-import json
 import test_tabs { css }
 import ./rules/cushion { Cushion, Dimensions, Spot }
 import ./rules/examples { Example }
 import ./rules/van { Locker }
-import ./testing/page { drag, footprint, open_laptop }
+import ./testing/page { drag, footprint, open_laptop, store_plan }
 
 with test_tabs
 
@@ -17,7 +16,7 @@ test "26 cushions that leave many gaps, and can't quite be packed, are planned t
   }
 
   tab = open_laptop()
-  tab.store(:local, "plan", json.encode(plan))
+  store_plan(tab, plan)
   expect tab.is_visible("What's stowed doesn't fit")
   drag(tab, "night", (850, 150), (300, 900))
   expect footprint(tab, "night", "A") != "700 0 300 300"

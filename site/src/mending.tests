@@ -1,11 +1,10 @@
-import json
 import test_tabs { BrowserTab, css }
 import ./rules/cushion { Time }
 import ./rules/examples { Example }
 import ./rules/mends
 import ./rules/plan { Plan }
 import ./rules/review { Review }
-import ./testing/page { open_laptop, saved_plan }
+import ./testing/page { open_laptop, saved_plan, store_plan }
 
 with test_tabs
 
@@ -56,7 +55,7 @@ const entries: List<(Text?, Text, Text)> = [
 
 fn start_typing(tab: BrowserTab, entry: (Text?, Text, Text)) {
   (opener, field, typed) = entry
-  tab.store(:local, "plan", json.encode(Example.old_cushions.plan()))
+  store_plan(tab, Example.old_cushions.plan())
   tab.reload()
   if opener is some(button) { tab.click(button) }
   tab.type(field, typed)

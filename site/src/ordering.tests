@@ -1,8 +1,7 @@
-import json
 import test_tabs { BrowserTab, css, open_tab }
 import ./rules/cushion { Cushion, Dimensions }
 import ./rules/examples { Example }
-import ./testing/page { drawn_at, enter }
+import ./testing/page { drawn_at, enter, open_with }
 
 with test_tabs
 
@@ -12,8 +11,7 @@ fn open_order_of(count: Int, size: Dimensions) -> BrowserTab {
   for letter in 0..5 { plan.remove_cushion(letter) }
   for letter in 0..count { plan.put(Cushion { ..model, letter, name: "", size }) }
 
-  tab = open_tab("/")
-  tab.store(:local, "plan", json.encode(plan))
+  tab = open_with(plan)
   tab.click("Order")
   tab
 }

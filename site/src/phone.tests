@@ -1,20 +1,12 @@
 import json
 import random
-import test_tabs { BrowserTab, css, open_blank_tab, wait }
+import test_tabs { BrowserTab, css, wait }
 import ./rules/cushion { Time }
 import ./rules/examples { Example }
 import ./testing/builders { leave }
-import ./testing/page { footprint, saved_plan }
+import ./testing/page { footprint, open_phone, saved_plan, store_plan }
 
 with test_tabs
-
-fn open_phone() -> BrowserTab {
-  tab = open_blank_tab()
-  tab.add_touch_screen()
-  tab.resize(390, 800)
-  tab.visit("/")
-  tab
-}
 
 test "every stage fits a phone" {
   tab = open_phone()
@@ -63,11 +55,8 @@ const panels: List<(Text, Text?, Text)> = [
 // Types into a field, leaves it somehow, and returns the plan that's saved.
 fn saved_after(panel: (Text, Text?, Text), leave: fn(BrowserTab)) -> Text? {
   (stage, opener, field) = panel
-  tab = open_blank_tab()
-  tab.add_touch_screen()
-  tab.resize(1200, 900)
-  tab.visit("/")
-  tab.store(:local, "plan", json.encode(Example.old_cushions.plan()))
+  tab = open_phone(width: 1200, height: 900)
+  store_plan(tab, Example.old_cushions.plan())
   tab.click(stage)
   if opener is some(button) { tab.click(button) }
   tab.type(field, "{tab.value(field)}.5")
@@ -134,7 +123,7 @@ data Aim { tap: Tap, width: Int, time: Time, x: Int, y: Int, lift: Int }
 fn outcome(aim: Aim, press: fn(BrowserTab, Str, F64, F64)) -> (Text?, List<Text>) {
   tab = open_phone()
   tab.resize(aim.width, 2000)
-  tab.store(:local, "plan", json.encode(Example.old_cushions.plan()))
+  store_plan(tab, Example.old_cushions.plan())
   tab.click(aim.tap.stage)
   tab.click(aim.tap.tool)
   floor = tab.bounding_box(css("#plan-{aim.time.name} .floor"))

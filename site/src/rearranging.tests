@@ -1,7 +1,7 @@
-import json
 import test_tabs { css, open_tab }
 import ./testing/page {
   ask, await_answer, drawn_at, enter, figures, findings, footprint, open_with, saved_plan,
+  store_plan,
 }
 import ./testing/plans {
   dinette_with_a_join, narrow_van_with_cushions, two_benches_with_backs, u_with_cushions,
@@ -110,7 +110,7 @@ test "nor if it changed while the search went on" {
   tab = open_with(dinette_with_a_join())
   tab.click(rearrange)
   expect tab.screen().contains("Looking for plans")
-  tab.store(:local, "plan", json.encode(two_benches_with_backs(300)))
+  store_plan(tab, two_benches_with_backs(300))
   await_answer(tab)
   expect tab.is_disabled("Take offer 1")
 }

@@ -1,7 +1,8 @@
-import json
 import test_tabs { css }
 import ./rules/examples { Example }
-import ./testing/page { drag, drawn_at, enter, findings, line_at, open_laptop, open_with }
+import ./testing/page {
+  drag, drawn_at, enter, findings, line_at, open_laptop, open_with, store_plan,
+}
 
 with test_tabs
 
@@ -44,7 +45,7 @@ test "sleepers are added, turned and deleted" {
 
 test "two sleepers may touch, but if they overlap the plan isn't ready, though the bed passes" {
   tab = open_laptop()
-  tab.store(:local, "plan", json.encode(Example.dinette.plan()))
+  store_plan(tab, Example.dinette.plan())
   tab.focus("Alan on the bed")
   enter(tab, "Spine from the side", "78")
   tab.click("Order")

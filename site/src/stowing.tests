@@ -1,11 +1,10 @@
-import json
-import test_tabs { BrowserTab, css, open_tab }
+import test_tabs { BrowserTab, css }
 import ./rules/cushion { Cushion, Dimensions, Spot }
 import ./rules/examples { Example }
 import ./rules/measures { Outline }
 import ./rules/van { Fixture, Locker }
 import ./testing/builders { add }
-import ./testing/page { enter, findings, footprint, open_laptop, open_with, point }
+import ./testing/page { enter, findings, footprint, open_laptop, open_with, point, store_plan }
 
 with test_tabs
 
@@ -62,13 +61,12 @@ test "three cushions that only just fit a locker are drawn in it, until it's a m
   add(edit plan, "", (530, 300, 110))
   add(edit plan, "", (560, 330, 90))
   add(edit plan, "", (490, 360, 100))
-  tab = open_tab("/")
-  tab.store(:local, "plan", json.encode(plan))
+  tab = open_with(plan)
   expect tab.texts(css(".day .check.good h3")) == ["What's stowed fits"]
   expect [0, 1, 2].all(at => tab.count(css(".day .scene .cloth-{at}")) == 1)
 
   plan.set_locker(0, Locker { ..plan.lockers[0], height: 189 })
-  tab.store(:local, "plan", json.encode(plan))
+  store_plan(tab, plan)
   expect tab.texts(css(".day .check.bad h3")) == ["What's stowed doesn't fit"]
 }
 
@@ -90,8 +88,7 @@ test "storage that's too small in either view is enough for a warning on the ste
     })
   }
 
-  tab = open_tab("/")
-  tab.store(:local, "plan", json.encode(plan))
+  tab = open_with(plan)
   expect tab.texts(css(".check.bad h3")) == ["What's stowed doesn't fit"]
   expect tab.count(css(".{time} .check.bad")) == 1
   for stage in ["Evening", "Order"] {
@@ -109,7 +106,7 @@ test "a locker that's too low says whether no way was found, or there's too litt
 
   all = "Front back (C), Rear back (D) and Infill (E)"
   locker = "Under the rear bench, which is 130 × 45"
-  (height, said) = each(
+  (height, words) = each(
     ("24", "What's stowed fits"),
     ("23.9", "No way was found to pack {all} into {locker} × 23.9 cm."),
     ("20", "{all} take more room than there is in {locker} × 20 cm."),
@@ -118,5 +115,5 @@ test "a locker that's too low says whether no way was found, or there's too litt
   tab.click("Under the rear bench")
   enter(tab, "Height", height)
   tab.click("Cushions")
-  expect tab.texts(css(".night .check :is(h3, p)")).last() == said
+  expect tab.texts(css(".night .check :is(h3, p)")).last() == words
 }

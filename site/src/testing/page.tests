@@ -1,7 +1,36 @@
 // Steps and questions that the page's tests share.
 import json
-import test_tabs { BrowserTab, becomes_true, css, open_tab }
+import test_tabs { BrowserTab, becomes_true, css, open_blank_tab, open_tab }
 import ../rules/plan { Plan }
+
+pub fn open_with(plan: Plan) -> BrowserTab {
+  tab = open_tab("/")
+  store_plan(tab, plan)
+  tab
+}
+
+pub fn open_laptop() -> BrowserTab {
+  tab = open_tab("/")
+  tab.resize(1366, 900)
+  tab
+}
+
+// It has a touch screen.
+pub fn open_phone(width: Int = 390, height: Int = 800) -> BrowserTab {
+  tab = open_blank_tab()
+  tab.add_touch_screen()
+  tab.resize(width, height)
+  tab.visit("/")
+  tab
+}
+
+// Saves a plan as another tab would, and the page then shows it.
+pub fn store_plan(tab: BrowserTab, plan: Plan) { tab.store(:local, "plan", json.encode(plan)) }
+
+pub fn saved_plan(tab: BrowserTab) -> Plan {
+  text = tab.stored(:local, "plan") else panic("no plan is saved")
+  json.try_decode<Plan>(text) else panic("the saved plan can't be read")
+}
 
 pub fn enter(tab: BrowserTab, field: Str, text: Str) {
   tab.type(field, text)
@@ -17,12 +46,6 @@ pub fn drawn_at(tab: BrowserTab, selector: Str) -> Text {
 
 pub fn footprint(tab: BrowserTab, time: Str, letter: Str) -> Text {
   drawn_at(tab, ".{time} .cushion[data-letter={letter}] .cover")
-}
-
-pub fn open_laptop() -> BrowserTab {
-  tab = open_tab("/")
-  tab.resize(1366, 900)
-  tab
 }
 
 // Points at a place on the van's floor, which is given in millimetres.
@@ -44,17 +67,6 @@ pub fn drag(tab: BrowserTab, time: Str, from: (Int, Int), to: (Int, Int)) {
 // The ends of an SVG line, as "x1 y1 x2 y2".
 pub fn line_at(tab: BrowserTab, selector: Str) -> Text {
   ["x1", "y1", "x2", "y2"].map(name => tab.attribute(css(selector), name) else "?").join(" ")
-}
-
-pub fn saved_plan(tab: BrowserTab) -> Plan {
-  text = tab.stored(:local, "plan") else panic("no plan is saved")
-  json.try_decode<Plan>(text) else panic("the saved plan can't be read")
-}
-
-pub fn open_with(plan: Plan) -> BrowserTab {
-  tab = open_tab("/")
-  tab.store(:local, "plan", json.encode(plan))
-  tab
 }
 
 // Chooses from the Plan menu.
