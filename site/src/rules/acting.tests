@@ -14,7 +14,7 @@ type Start = Int where 0 <= it <= 4
 type Span = Int where 1 <= it <= 3
 type Cell = (Int, Int)
 
-data Block { x: Start, y: Start, length: Span, width: Span }
+data GridRect { x: Start, y: Start, length: Span, width: Span }
 
 table Height | mm: Int {
   usual      | 380
@@ -32,12 +32,12 @@ data Foam { length: Span, width: Span, is_thick: Bool, day: Where, night: Change
 data Layout {
   bed: (Start, Start),
   boards: Height,
-  benches: List<(Block, Height)>,
-  cupboard: Block?,
+  benches: List<(GridRect, Height)>,
+  cupboard: GridRect?,
   cushions: List<Foam>,
 }
 
-fn Block.outline(self) -> Outline {
+fn GridRect.outline(self) -> Outline {
   Outline { x: @x * cell, y: @y * cell, length: @length * cell, width: @width * cell }
 }
 
@@ -65,15 +65,15 @@ fn Foam.cushion(self, letter: Letter) -> Cushion {
 // A cushion that would be inside another in either view is left out, since no steps could help it.
 fn Layout.plan(self) -> Plan {
   outline = Outline { x: @bed.0 * cell, y: @bed.1 * cell, length: 5 * cell, width: 4 * cell }
-  var fixtures = @benches.map(((block, height)) => Fixture {
+  var fixtures = @benches.map(((area, height)) => Fixture {
     kind: :seat,
     name: "",
-    outline: block.outline(),
+    outline: area.outline(),
     height: height.mm,
   })
 
-  if @cupboard is some(block) {
-    fixtures.push(Fixture { kind: :cupboard, name: "", outline: block.outline(), height: 850 })
+  if @cupboard is some(area) {
+    fixtures.push(Fixture { kind: :cupboard, name: "", outline: area.outline(), height: 850 })
   }
 
   platform = Platform { outline, height: @boards.mm }

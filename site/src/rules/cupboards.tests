@@ -39,14 +39,20 @@ type Start = Int where 0 <= it <= 2
 type Span = Int where 1 <= it <= 3
 type Height = Int where 379 <= it <= 381
 
-data Block { x: Start, y: Start, length: Span, width: Span, height: Height }
-data Layout { benches: List<Block>, cupboards: List<Block>, platform: Block, cushion: Block }
+data Furniture { x: Start, y: Start, length: Span, width: Span, height: Height }
 
-fn Block.outline(self) -> Outline {
+data Layout {
+  benches: List<Furniture>,
+  cupboards: List<Furniture>,
+  platform: Furniture,
+  cushion: Furniture,
+}
+
+fn Furniture.outline(self) -> Outline {
   Outline { x: @x * cell, y: @y * cell, length: @length * cell, width: @width * cell }
 }
 
-fn Block.has(self, x: Int, y: Int) -> Bool { @x <= x < @x + @length and @y <= y < @y + @width }
+fn Furniture.has(self, x: Int, y: Int) -> Bool { @x <= x < @x + @length and @y <= y < @y + @width }
 
 fn Layout.plan(self) -> Plan {
   fixtures = @benches.map(it => fitting(:seat, it)) + @cupboards.map(it => fitting(:cupboard, it))
@@ -58,8 +64,8 @@ fn Layout.plan(self) -> Plan {
   plan
 }
 
-fn fitting(kind: Kind, block: Block) -> Fixture {
-  Fixture { kind, name: "", outline: block.outline(), height: block.height }
+fn fitting(kind: Kind, furniture: Furniture) -> Fixture {
+  Fixture { kind, name: "", outline: furniture.outline(), height: furniture.height }
 }
 
 // How high a cushion would lie on one cell, if a bench or the boards are there.

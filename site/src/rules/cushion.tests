@@ -28,7 +28,7 @@ test "the top half of a standing cushion is put next to the bottom half" {
   expect footprint(second, :night) == Rect.at(700, 50, 200, 1900)
 }
 
-test "a cut can't leave a sliver" {
+test "a cut can't leave a piece that's under 1 cm" {
   expect backrest.divided(:length, each(-10, 0, 9, 1891, 1900), 7) is none
   expect backrest.divided(:length, each(10, 1890), 7) is not none
 }

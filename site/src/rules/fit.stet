@@ -166,12 +166,13 @@ fn collisions(pieces: [Piece]) -> List<Misfit> {
 fn out_of_place(plan: Plan, time: Time, piece: Piece) -> List<Misfit> {
   claim result.is_empty() == is_in_place(plan, time, piece)
 
-  first_fault(plan, time, piece)
+  faulty_parts(plan, time, piece)
     .map(((fault, area)) => Misfit { letter: piece.cushion.letter, fault, area })
 }
 
-// A cushion may stick out in several places, and then its fault is given for each.
-fn first_fault(plan: Plan, time: Time, piece: Piece) -> List<(Fault, Rect)> {
+// Each part that has a cushion's first fault. There are several only if it sticks out in several
+// places.
+fn faulty_parts(plan: Plan, time: Time, piece: Piece) -> List<(Fault, Rect)> {
   claim result.is_empty() == is_in_place(plan, time, piece)
 
   (van, rect) = (plan.van, piece.rect())

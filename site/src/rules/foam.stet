@@ -1,15 +1,15 @@
-// The foam to order, with a line for each size.
+// The foam to order, in a batch for each size.
 import ./cushion { Cushion, Dimensions }
 
-pub data Line { size: Dimensions, cushions: List<Cushion> }
+pub data Batch { size: Dimensions, cushions: List<Cushion> }
 
 // A block of foam has no long way round until it's covered, so the longer side is given first.
 pub fn cut_size(size: Dimensions) -> Dimensions {
   Dimensions { ..size, length: max(size.length, size.width), width: min(size.length, size.width) }
 }
 
-pub fn lines(cushions: [Cushion]) -> List<Line> {
-  cushions.group_by(it => cut_size(it.size)).map((size, alike) => Line { size, cushions: alike })
+pub fn batches(cushions: [Cushion]) -> List<Batch> {
+  cushions.group_by(it => cut_size(it.size)).map((size, alike) => Batch { size, cushions: alike })
 }
 
 // In cubic millimetres.

@@ -77,18 +77,18 @@ pub spec fn is_bare_from(at: Int, strip: Rect, along: Axis, over: [Rect], limit:
   }
 }
 
-// Pushes two edges of a bare patch out, until each meets a cover or the edge of the area.
-fn widen(patch: Rect, axis: Axis, area: Rect, over: [Rect]) -> Rect {
+// Pushes two edges of a gap out, until each meets a cover or the edge of the area.
+fn widen(gap: Rect, axis: Axis, area: Rect, over: [Rect]) -> Rect {
   var start = area.start(axis), end = area.end(axis)
-  lane = patch.spanning(axis, start, end)
+  lane = gap.spanning(axis, start, end)
   for cover in over {
     if not cover.overlaps(lane) { continue }
-    if cover.end(axis) <= patch.start(axis) {
+    if cover.end(axis) <= gap.start(axis) {
       start = max(start, cover.end(axis))
     } else {
       end = min(end, cover.start(axis))
     }
   }
 
-  patch.spanning(axis, start, end)
+  gap.spanning(axis, start, end)
 }

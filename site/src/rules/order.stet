@@ -15,12 +15,12 @@ pub data FoamRow { quantity: Int, length: Int, width: Int, thickness: Int, cushi
 pub FoamRow is fields.Fields
 
 pub fn foam_rows(plan: Plan) -> List<FoamRow> {
-  foam.lines(plan.cushions).map(line => FoamRow {
-    quantity: line.cushions.size,
-    length: line.size.length,
-    width: line.size.width,
-    thickness: line.size.thickness,
-    cushions: listed(line.cushions.map(it => it.title())),
+  foam.batches(plan.cushions).map(batch => FoamRow {
+    quantity: batch.cushions.size,
+    length: batch.size.length,
+    width: batch.size.width,
+    thickness: batch.size.thickness,
+    cushions: listed(batch.cushions.map(it => it.title())),
   })
 }
 

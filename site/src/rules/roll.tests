@@ -40,8 +40,8 @@ test "the examples waste less than a quarter of their fabric" {
   expect 4 * layout.rects.sum(it => it.area()) > 3 * layout.length * 1400
 }
 
-test "foam of one size is one line, whichever way round it was drawn" {
-  lines = foam.lines([sized(600, 900, 100), sized(900, 600, 120), sized(900, 600, 100)])
-  expect lines.map(it => (it.size.text(), Int(it.cushions.size)))
+test "foam of one size is one batch, whichever way round it was drawn" {
+  batches = foam.batches([sized(600, 900, 100), sized(900, 600, 120), sized(900, 600, 100)])
+  expect batches.map(it => (it.size.text(), Int(it.cushions.size)))
     == [("90 × 60 × 10 cm", 2), ("90 × 60 × 12 cm", 1)]
 }

@@ -4,7 +4,7 @@ import ../rules/geometry { Rect, uncovered }
 import ../rules/hips
 import ../rules/measures { cm }
 import ../rules/plan { Piece, Plan }
-import ./shapes { Block, Lettering }
+import ./shapes { Lettering, Rectangle }
 
 // The style sheet has this many cloths, which the letters take in turn.
 const cloth_count = 9
@@ -30,9 +30,9 @@ pub view CushionShape(piece: Piece, label_area: Rect, unit: F64, ...g) {
     class.standing={not piece.is_flat()}
     ...
   >
-    <Block area={rect} radius={min(5.0 * unit, breadth / 3.0)} class="cover"/>
+    <Rectangle area={rect} radius={min(5.0 * unit, breadth / 3.0)} class="cover"/>
     if breadth > 24.0 * unit {
-      <Block
+      <Rectangle
         area={rect.grown(-(3.5 * unit).to_int_clamped(0, 100))}
         radius={3.0 * unit}
         class="stitches"

@@ -4,14 +4,14 @@ import ../rules/geometry { Rect }
 import ../rules/gesture { Handle }
 import ../rules/target { Target }
 import ../state/dragging
-import ./shapes { Block }
+import ./shapes { Rectangle }
 
 pub view Handles(target: Target, rect: Rect, time: Time, unit: F64) {
   // On something thin, large handles would leave nothing to move it by.
   is_thin = F64(min(rect.length(), rect.width())) < 36.0 * unit
 
   <g class="handles" aria-hidden="true">
-    <Block area={rect} radius={3.0 * unit} class="selection"/>
+    <Rectangle area={rect} radius={3.0 * unit} class="selection"/>
     for handle in Handle.all {
       if is_thin and handle.x != 0 and handle.y != 0 { continue }
       x = rect.middle(:x) + handle.x * rect.length() / 2

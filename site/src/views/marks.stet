@@ -1,6 +1,6 @@
 // The faults that a review found, drawn over the cushions.
 import ../rules/finding { Mark }
-import ./shapes { Block }
+import ./shapes { Rectangle }
 
 pub view Marks(marks: [Mark], unit: F64) {
   <g class="marks" aria-hidden="true">
@@ -9,7 +9,7 @@ pub view Marks(marks: [Mark], unit: F64) {
       if mark.kind is :join {
         <line class="mark join" x1={rect.left} y1={rect.top} x2={rect.right} y2={rect.bottom}/>
       } else {
-        <Block area={rect} class="mark {mark.kind.name}"/>
+        <Rectangle area={rect} class="mark {mark.kind.name}"/>
       }
     }
     for at, mark in marks key at {

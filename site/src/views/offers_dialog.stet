@@ -36,7 +36,7 @@ pub view OffersDialog() {
       }
     </p>
     if offers.is_stale { <Stale command={command}/> }
-    if offers.answer is some(answer) { <Findings answer={answer}/> }
+    if offers.answer is some(answer) { <OffersOrSnags answer={answer}/> }
   </dialog.Dialog>
 }
 
@@ -55,7 +55,7 @@ view Stale(command: Command) {
   </div>
 }
 
-view Findings(answer: Answer) {
+view OffersOrSnags(answer: Answer) {
   for at, offer in answer.offers key at { <OfferCard number={at + 1} offer={offer}/> }
   for snag in answer.snags key snag.obstacle {
     <section class="check bad">

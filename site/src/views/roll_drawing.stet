@@ -4,7 +4,7 @@ import ../rules/geometry { Rect }
 import ../rules/measures { cm }
 import ../rules/roll { Layout }
 import ./cushion_drawing { cloth }
-import ./shapes { Block, Caption }
+import ./shapes { Caption, Rectangle }
 
 // A short length is drawn at the scale of this one, so that it doesn't fill the screen.
 const least_shown = 5000
@@ -18,7 +18,7 @@ pub view RollDrawing(layout: Layout, width: Int) {
       viewBox="0 {-2.0 * size} {shown} {F64(width) + 2.0 * size}"
       style.min-width="{shown / 10}px"
     >
-      <Block area={Rect.at(0, 0, layout.length, width)} class="bolt"/>
+      <Rectangle area={Rect.at(0, 0, layout.length, width)} class="bolt"/>
       for metre in 1..=(layout.length - 200) / 1000 {
         <text class="caption metre" x={metre * 1000} y={-1.2 * size} font-size={size}>
           "{metre} m"
@@ -27,7 +27,7 @@ pub view RollDrawing(layout: Layout, width: Int) {
       }
       for at, panel in layout.panels key at {
         (rect, letter) = (layout.rects[at], letter_text(panel.letter))
-        <Block area={rect} class="swatch cloth-{cloth(panel.letter)}"/>
+        <Rectangle area={rect} class="swatch cloth-{cloth(panel.letter)}"/>
         <Caption
           area={rect}
           choices={["{letter} · {cm(panel.length)} × {cm(panel.width)}", letter]}

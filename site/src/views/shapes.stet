@@ -1,7 +1,7 @@
 // The small parts that the plans are drawn from.
 import ../rules/geometry { Rect }
 
-pub view Block(area: Rect, radius: F64 = 0.0, ...rect) {
+pub view Rectangle(area: Rect, radius: F64 = 0.0, ...rect) {
   <rect
     x={area.left}
     y={area.top}

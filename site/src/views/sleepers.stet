@@ -5,7 +5,7 @@ import ../rules/plan { Plan }
 import ../rules/target { Target }
 import ../state/dragging
 import ../state/session
-import ./shapes { Block }
+import ./shapes { Rectangle }
 
 // A body below its head, for someone 1750 mm tall whose crown is at the origin.
 const figure = "M 250 -60 C 270 -150 280 -225 370 -230 L 800 -228 C 900 -226 900 -185 960 -175 C 1200 -160 1450 -125 1700 -115 Q 1750 -110 1750 -65 Q 1750 -20 1690 -20 L 1000 -12 L 1000 12 L 1690 20 Q 1750 20 1750 65 Q 1750 110 1700 115 C 1450 125 1200 160 960 175 C 900 185 900 226 800 228 L 370 230 C 280 225 270 150 250 60 Z"
@@ -45,14 +45,14 @@ pub view Figure(plan: Plan, sleeper: Sleeper, unit: F64, is_selected: Bool = fal
       d={figure}
       transform="translate({body.middle(:x)} {body.middle(:y)}) rotate({degrees(plan.head_end)}) scale({F64(sleeper.height) / figure_height} 1) translate({-figure_height / 2.0} 0)"
     />
-    <Block
+    <Rectangle
       area={hips.zone(plan, sleeper)}
       radius={90.0}
       class="hips"
       class.on-join={not hips.joins(plan, sleeper).is_empty()}
     />
     <g class="head" ...>
-      <Block area={head} radius={110.0}/>
+      <Rectangle area={head} radius={110.0}/>
       <text
         class="caption"
         x={head.middle(:x)}

@@ -2,7 +2,7 @@
 import ../rules/cushion { Time }
 import ../rules/measures { cm }
 import ../rules/van { Fixture, Van }
-import ./shapes { Block, Caption }
+import ./shapes { Caption, Rectangle }
 
 pub view Body(van: Van, unit: F64) {
   (length, width, wall) = (F64(van.length), F64(van.width), 5.0 * unit)
@@ -34,7 +34,7 @@ pub view Body(van: Van, unit: F64) {
     >
       "FRONT"
     </text>
-    <Block area={van.floor()} class="floor"/>
+    <Rectangle area={van.floor()} class="floor"/>
     for board in 1..van.width.ceil_div(150) {
       <line class="plank" x1="0" x2={length} y1={board * 150} y2={board * 150}/>
     }
@@ -53,10 +53,10 @@ pub view Body(van: Van, unit: F64) {
 
 pub view Fittings(van: Van, time: Time, names_cupboards: Bool, unit: F64) {
   <g aria-hidden="true">
-    if time is :night { <Block area={van.bed()} class="platform"/> }
+    if time is :night { <Rectangle area={van.bed()} class="platform"/> }
     for at in van.drawing_order() {
       fixture = van.fixtures[at]
-      <Block area={fixture.rect()} radius={2.0 * unit} class="fixture {fixture.kind.name}"/>
+      <Rectangle area={fixture.rect()} radius={2.0 * unit} class="fixture {fixture.kind.name}"/>
       if fixture.kind is :cupboard and names_cupboards {
         <Caption
           area={fixture.rect()}

@@ -5,12 +5,12 @@ import ../rules/target { Target }
 import ../rules/wording { size_of }
 import ../state/dragging
 import ../state/session
-import ./shapes { Block, Lettering }
+import ./shapes { Lettering, Rectangle }
 
 pub view VanEditor(time: Time, unit: F64) {
   van = session.plan.van
 
-  <Block area={van.bed()} class="bed-outline"/>
+  <Rectangle area={van.bed()} class="bed-outline"/>
   if time is :night {
     <Fitting target={:platform} name="Sleeping platform" rect={van.bed()} time={time} unit={unit}/>
     return
@@ -37,7 +37,7 @@ view Fitting(target: Target, name: Str, rect: Rect, time: Time, unit: F64) {
     on.focus={session.select(target)}
     on.pointerdown={dragging.start(time, :move(target), event)}
   >
-    <Block area={rect}/>
+    <Rectangle area={rect}/>
     <Lettering area={rect} names={[name]} measures={size_of(rect)} unit={unit}/>
   </g>
 }

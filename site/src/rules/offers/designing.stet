@@ -178,9 +178,9 @@ fn Search.fill(edit self, start: Start, extras: Int, edit effort: Effort) {
 // Even strips look best, but tall backs leave less to stow.
 fn Search.finish(edit self, pattern: Pattern, filling: Filling, edit effort: Effort) {
   sets = [false, true].filter_map(saves_room => {
-    patches = filling.patches(saves_room)
-    effort.spend((patches.size + pattern.sources.size) * (4 + @ground.levels.size))
-    pattern.cushions(patches, saves_room, edit @dividers, edit effort)
+    placements = filling.placements(saves_room)
+    effort.spend((placements.size + pattern.sources.size) * (4 + @ground.levels.size))
+    pattern.cushions(placements, saves_room, edit @dividers, edit effort)
   })
 
   for cushions in sets.sorted_by(it => it.size) {

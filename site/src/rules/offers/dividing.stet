@@ -5,7 +5,7 @@ import ../measures { Length, nearest_length }
 import ../van { Locker }
 import ./dressing { least_side }
 import ./effort { Effort }
-import ./joins { Line, Slot, Span }
+import ./joins { Line, Sizing, Span }
 import ./stowing { Item, Stower }
 import ./strips { line_over }
 
@@ -17,9 +17,9 @@ const lockers_to_suit = 3
 
 // Something to stow, whose corner is at the origin. It may be cut anywhere along `axes`, but for
 // where someone's hips will be.
-pub data Block { area: Rect, thickness: Length, axes: List<Axis>, hips: List<Rect> = [] }
+pub data Slab { area: Rect, thickness: Length, axes: List<Axis>, hips: List<Rect> = [] }
 
-// A piece of a block, and the locker that it goes in.
+// A piece of a slab, and the locker that it goes in.
 pub data Share { rect: Rect, locker: Int }
 
 // `walls` are the lockers' inside measures, longest first.
@@ -27,7 +27,7 @@ pub type Divider {
   stower: Stower,
   walls: List<Int>,
   volume: Int,
-  known: Map<List<Block>, List<List<Share>>?> = Map(),
+  known: Map<List<Slab>, List<List<Share>>?> = Map(),
 }
 
 pub fn Divider.new(lockers: [Locker], time: Time) -> Divider {
@@ -59,26 +59,26 @@ pub fn Dividers.at(self, time: Time) -> edit Divider {
   if time is :night and edit @night is some(own) { own } else { @day }
 }
 
-// Returns the pieces of each block.
-pub fn Divider.divide(edit self, blocks: [Block], edit effort: Effort) -> List<List<Share>>? {
-  if blocks.is_empty() { return some([]) }
-  if blocks.sum(it => it.area.area() * it.thickness) > @volume { return none }
-  if @known.get(blocks.list()) is some(shares) { return shares }
+// Returns the pieces of each slab.
+pub fn Divider.divide(edit self, slabs: [Slab], edit effort: Effort) -> List<List<Share>>? {
+  if slabs.is_empty() { return some([]) }
+  if slabs.sum(it => it.area.area() * it.thickness) > @volume { return none }
+  if @known.get(slabs.list()) is some(shares) { return shares }
 
-  var best = @stowed(blocks, blocks.map(it => [it.area]), edit effort)
+  var best = @stowed(slabs, slabs.map(it => [it.area]), edit effort)
   if best is none {
-    ways = blocks.map(it => @ways_to_cut(it, edit effort))
-    effort.lend(20, (edit share) => @improve(blocks, ways, [], edit best, edit share))
+    ways = slabs.map(it => @ways_to_cut(it, edit effort))
+    effort.lend(20, (edit share) => @improve(slabs, ways, [], edit best, edit share))
   }
 
-  @known[blocks.list()] = best
+  @known[slabs.list()] = best
   best
 }
 
-// Tries each way to cut the next block, for as long as that could lead to fewer pieces.
+// Tries each way to cut the next slab, for as long as that could lead to fewer pieces.
 fn Divider.improve(
   edit self,
-  blocks: [Block],
+  slabs: [Slab],
   ways: [List<List<Rect>>],
   chosen: [List<Rect>],
   edit best: List<List<Share>>?,
@@ -90,24 +90,24 @@ fn Divider.improve(
     bar = if best is some(shares) { shares.sum(it => it.size) } else { most_pieces + 1 }
     if others + way.size >= bar or effort.is_spent() { return }
     more = chosen.list() + [way]
-    shares = @stowed(blocks, more, edit effort) else continue
-    if more.size == blocks.size {
+    shares = @stowed(slabs, more, edit effort) else continue
+    if more.size == slabs.size {
       best = shares
     } else {
-      @improve(blocks, ways, more, edit best, edit effort)
+      @improve(slabs, ways, more, edit best, edit effort)
     }
   }
 }
 
 fn Divider.stowed(
   edit self,
-  blocks: [Block],
+  slabs: [Slab],
   pieces: [List<Rect>],
   edit effort: Effort,
 ) -> List<List<Share>>? {
   var items = List<Item>()
   for at, rects in pieces {
-    items += rects.map(it => Item { size: size_of(it, blocks[at]) })
+    items += rects.map(it => Item { size: size_of(it, slabs[at]) })
   }
 
   var lockers = (try @stower.stow(items, edit effort)).reversed()
@@ -117,21 +117,21 @@ fn Divider.stowed(
   }))
 }
 
-fn size_of(piece: Rect, block: Block) -> Dimensions {
+fn size_of(piece: Rect, slab: Slab) -> Dimensions {
   along = piece.long_axis()
   (length, width) = (nearest_length(piece.span(along)), nearest_length(piece.span(along.other())))
-  Dimensions { length, width, thickness: block.thickness }
+  Dimensions { length, width, thickness: slab.thickness }
 }
 
 // Each is a grid whose every piece would go in some locker. Those with the fewest come first.
-fn Divider.ways_to_cut(self, block: Block, edit effort: Effort) -> List<List<Rect>> {
+fn Divider.ways_to_cut(self, slab: Slab, edit effort: Effort) -> List<List<Rect>> {
   var ways = List<List<Rect>>()
-  (columns, rows) = (@cuts_along(block, :x), @cuts_along(block, :y))
+  (columns, rows) = (@cuts_along(slab, :x), @cuts_along(slab, :y))
   effort.spend(20 * (columns.size + rows.size) + columns.size * rows.size * 3)
   for ys in rows {
     for xs in columns {
       largest = Rect.at(0, 0, widest_of(xs), widest_of(ys))
-      if xs.size * ys.size > most_pieces or not @stower.could_take(size_of(largest, block)) {
+      if xs.size * ys.size > most_pieces or not @stower.could_take(size_of(largest, slab)) {
         continue
       }
 
@@ -150,10 +150,10 @@ fn Divider.ways_to_cut(self, block: Block, edit effort: Effort) -> List<List<Rec
 fn widest_of(parts: [Span]) -> Int { parts.map(it => it.to - it.from).max() else 0 }
 
 // Some equal parts, or parts that are no longer than one of the lockers' walls.
-fn Divider.cuts_along(self, block: Block, axis: Axis) -> List<List<Span>> {
-  line = line_over(block.area, axis, block.hips)
+fn Divider.cuts_along(self, slab: Slab, axis: Axis) -> List<List<Span>> {
+  line = line_over(slab.area, axis, slab.hips)
   var cuts: List<List<Span>> = [[Span { from: 0, to: line.end }]]
-  if not block.axes.has(axis) { return cuts }
+  if not slab.axes.has(axis) { return cuts }
   for count in 2..=most_even_parts { add_cut(edit cuts, line, count, line.end, none) }
   for wall in @walls.filter(it => it < line.end) {
     fewest = line.end.ceil_div(wall)
@@ -168,6 +168,6 @@ fn Divider.cuts_along(self, block: Block, axis: Axis) -> List<List<Span>> {
 }
 
 fn add_cut(edit cuts: List<List<Span>>, line: Line, count: Int, most: Int, wish: Int?) {
-  slots = List.filled(count, Slot { least: least_side, most, wish })
-  if line.divide(slots) is some(parts) { cuts.push_unique(parts) }
+  sizings = List.filled(count, Sizing { least: least_side, most, wish })
+  if line.divide(sizings) is some(parts) { cuts.push_unique(parts) }
 }

@@ -1,14 +1,14 @@
 import ../../testing/builders { locker }
 import ../van
 
-fn infill(length: Int, width: Int) -> Block {
-  Block { area: Rect.at(0, 0, length, width), thickness: 120, axes: [:x, :y] }
+fn infill(length: Int, width: Int) -> Slab {
+  Slab { area: Rect.at(0, 0, length, width), thickness: 120, axes: [:x, :y] }
 }
 
 // The length, the width and the locker of each piece.
-fn pieces(blocks: [Block], lockers: [Locker], time: Time = :day) -> List<(Int, Int, Int)>? {
+fn pieces(slabs: [Slab], lockers: [Locker], time: Time = :day) -> List<(Int, Int, Int)>? {
   var dividers = Dividers(lockers), effort = Effort.unlimited()
-  (try dividers.at(time).divide(blocks, edit effort)).flatten()
+  (try dividers.at(time).divide(slabs, edit effort)).flatten()
     .map(it => (it.rect.length(), it.rect.width(), it.locker))
 }
 
@@ -21,11 +21,11 @@ test "an infill is left whole if it fits, and halved if it has to be" {
 }
 
 test "no cut goes under the hips, and a back isn't cut into tiers" {
-  under_hips = Block { ..infill(1900, 400), hips: [Rect.at(850, 20, 300, 360)] }
+  under_hips = Slab { ..infill(1900, 400), hips: [Rect.at(850, 20, 300, 360)] }
   expect pieces([under_hips], [locker(1100, 450, 250)]) == some([(850, 400, 0), (1050, 400, 0)])
   shelf = [locker(1900, 250, 250)]
   expect pieces([infill(1900, 400)], shelf) == some([(1900, 200, 0), (1900, 200, 0)])
-  expect pieces([Block { ..infill(1900, 400), axes: [:x] }], shelf)?.size == 8
+  expect pieces([Slab { ..infill(1900, 400), axes: [:x] }], shelf)?.size == 8
 }
 
 test "the pieces are unequal if the lockers are" {
@@ -62,7 +62,7 @@ test "having nothing to stow takes no effort" {
 
 type Count = Int where 0 <= it <= 3
 
-test "whenever the effort runs out, every block is divided whole or there's no answer" (
+test "whenever the effort runs out, every slab is divided whole or there's no answer" (
   units: u16,
   count: Count,
 ) {

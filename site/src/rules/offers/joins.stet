@@ -3,9 +3,9 @@
 
 pub data Span { from: Int, to: Int }
 
-// `wish` is the size to aim for. Those that have none share what's left. `avoid` has any hips that
-// this part mustn't come under at all.
-pub data Slot { least: Int, most: Int, wish: Int? = none, avoid: List<Span> = [] }
+// The sizes that one part may have. `wish` is the one to aim for, and parts that have none share
+// what's left. `avoid` has any hips that this part mustn't come under at all.
+pub data Sizing { least: Int, most: Int, wish: Int? = none, avoid: List<Span> = [] }
 
 // A join may be at either end of some hips, but not between them.
 pub data Line { start: Int, end: Int, hips: List<Span> }
@@ -16,12 +16,12 @@ pub fn Line.origin(self) -> List<Span> { [Span { from: @start, to: @start }] }
 pub fn Line.is_complete(self, ends: [Span]) -> Bool { ends.any(it => it.to == @end) }
 
 // Everywhere that a part can end, given everywhere that it can start.
-pub fn Line.ends_of(self, slot: Slot, starts: [Span]) -> List<Span> {
+pub fn Line.ends_of(self, sizing: Sizing, starts: [Span]) -> List<Span> {
   var ends = List<Span>()
-  for lane in @lanes_for(slot) {
+  for lane in @lanes_for(sizing) {
     for it in starts {
       (from, to) = (max(it.from, lane.from), min(it.to, lane.to))
-      end = Span { from: from + slot.least, to: min(to + slot.most, lane.to) }
+      end = Span { from: from + sizing.least, to: min(to + sizing.most, lane.to) }
       if from <= to and end.from <= end.to { ends.push(end) }
     }
   }
@@ -29,8 +29,8 @@ pub fn Line.ends_of(self, slot: Slot, starts: [Span]) -> List<Span> {
   without(merged(ends), @hips)
 }
 
-fn Line.lanes_for(self, slot: Slot) -> List<Span> {
-  without([Span { from: @start, to: @end }], slot.avoid)
+fn Line.lanes_for(self, sizing: Sizing) -> List<Span> {
+  without([Span { from: @start, to: @end }], sizing.avoid)
 }
 
 fn merged(spans: [Span]) -> List<Span> {
@@ -62,20 +62,20 @@ fn without(spans: [Span], hips: [Span]) -> List<Span> {
 }
 
 // Returns where each part is, as near to its wish as it can be.
-pub fn Line.divide(self, slots: [Slot]) -> List<Span>? {
+pub fn Line.divide(self, sizings: [Sizing]) -> List<Span>? {
   var starts: List<List<Span>> = [@origin()]
-  for at, slot in slots { starts.push(@ends_of(slot, starts[at])) }
-  if not @is_complete(starts[slots.size]) { return none }
+  for at, sizing in sizings { starts.push(@ends_of(sizing, starts[at])) }
+  if not @is_complete(starts[sizings.size]) { return none }
 
   var parts = List<Span>(), to = @end
-  for at, slot in reverse slots {
-    aim = to - size_to_aim_for(slots[..at + 1], to - @start)
-    lane =
-      @lanes_for(slot).first_where(it => it.from < to <= it.to) else panic("a part ends in no lane")
+  for at, sizing in reverse sizings {
+    aim = to - size_to_aim_for(sizings[..at + 1], to - @start)
+    lane = @lanes_for(sizing).first_where(it => it.from < to <= it.to)
+      else panic("a part ends in no lane")
     from = starts[at]
         .map(it => Span {
-          from: max(it.from, max(lane.from, to - slot.most)),
-          to: min(it.to, to - slot.least),
+          from: max(it.from, max(lane.from, to - sizing.most)),
+          to: min(it.to, to - sizing.least),
         })
         .filter(it => it.from <= it.to)
         .map(it => aim.clamp(it.from, it.to))
@@ -88,8 +88,8 @@ pub fn Line.divide(self, slots: [Slot]) -> List<Span>? {
   parts.reversed()
 }
 
-// For the last of some slots, which have this much room in all.
-fn size_to_aim_for(slots: [Slot], room: Int) -> Int {
-  if slots[slots.size - 1].wish is some(wish) { return wish }
-  (room - slots.sum(it => it.wish else 0)) / slots.count(it => it.wish is none)
+// For the last of some sizings, which have this much room in all.
+fn size_to_aim_for(sizings: [Sizing], room: Int) -> Int {
+  if sizings[sizings.size - 1].wish is some(wish) { return wish }
+  (room - sizings.sum(it => it.wish else 0)) / sizings.count(it => it.wish is none)
 }

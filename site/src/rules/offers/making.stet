@@ -1,11 +1,11 @@
-// Turns a bed of patches into a set of cushions, each with its place by day and by night.
+// Turns a filled bed into a set of cushions, each with its place by day and by night.
 import ../cushion { Cushion, Lie, Time }
 import ../geometry { Rect }
-import ./dividing { Block, Dividers, Share }
+import ./dividing { Dividers, Share, Slab }
 import ./dressing { Dressing, Foam, Row, lying, place_on, standing }
 import ./effort { Effort }
 import ./ground { Ground }
-import ./strips { Patch }
+import ./strips { Placement }
 
 // What one of the supplies is, by its position in a dressing.
 pub type Source = seat(Int) | row(Int)
@@ -14,40 +14,40 @@ pub type Source = seat(Int) | row(Int)
 pub data Pattern { dressing: Dressing, sources: List<Source>, ground: Ground, foam: Foam }
 
 // A cushion as it would be if it needn't be divided. `stowed` says when that has to be tried.
-data Draft { cushion: Cushion, stowed: (Time, Block)? = none }
+data Draft { cushion: Cushion, stowed: (Time, Slab)? = none }
 
 // A back that isn't slept on is as tall as the rest of its row, unless `saves_room`.
 pub fn Pattern.cushions(
   self,
-  patches: [Patch],
+  placements: [Placement],
   saves_room: Bool,
   edit dividers: Dividers,
   edit effort: Effort,
 ) -> List<Cushion>? {
   var drafts = List<Draft>()
   for at, seat in @dressing.seats {
-    drafts.push(try @seat_draft(seat, @sources.find(:seat(at)), patches))
+    drafts.push(try @seat_draft(seat, @sources.find(:seat(at)), placements))
   }
 
   for at, row in @dressing.rows {
     supply = @sources.find(:row(at))
-    drafts += try @back_drafts(row, patches.filter(it => it.supply == supply), saves_room)
+    drafts += try @back_drafts(row, placements.filter(it => it.supply == supply), saves_room)
   }
 
-  for patch in patches.filter(it => it.supply is none) {
-    drafts.push(try @infill_draft(patch.rect))
+  for placement in placements.filter(it => it.supply is none) {
+    drafts.push(try @infill_draft(placement.rect))
   }
 
   var shares = List<List<List<Share>>>()
   for time in Time.all {
-    blocks = drafts.filter_map(it => it.stowed).filter(it => it.0 == time).map(it => it.1)
-    shares.push((try dividers.at(time).divide(blocks, edit effort)).reversed())
+    slabs = drafts.filter_map(it => it.stowed).filter(it => it.0 == time).map(it => it.1)
+    shares.push((try dividers.at(time).divide(slabs, edit effort)).reversed())
   }
 
   var cushions = List<Cushion>()
   for draft in drafts {
     if draft.stowed is some((time, _)) {
-      own = shares[Int(time)].pop() else panic("a block has no pieces")
+      own = shares[Int(time)].pop() else panic("a slab has no pieces")
       for share in own { cushions.push(try piece_of(draft.cushion, time, share)) }
     } else {
       cushions.push(draft.cushion)
@@ -63,26 +63,26 @@ fn Pattern.foam_on(self, area: Rect) -> Int? {
   if base.most - base.least > @foam.step { none } else { @foam.over(base.most) }
 }
 
-fn Pattern.seat_draft(self, seat: Cushion, supply: Int?, patches: [Patch]) -> Draft? {
+fn Pattern.seat_draft(self, seat: Cushion, supply: Int?, placements: [Placement]) -> Draft? {
   if supply is none { return Draft { cushion: seat } }
   size = seat.size
-  patch = patches.first_where(it => it.supply == supply) else {
-    block = Block {
+  placement = placements.first_where(it => it.supply == supply) else {
+    slab = Slab {
       area: Rect.at(0, 0, size.length, size.width),
       thickness: size.thickness,
       axes: [],
     }
 
-    return Draft { cushion: seat, stowed: (:night, block) }
+    return Draft { cushion: seat, stowed: (:night, slab) }
   }
 
-  if ((try @foam_on(patch.rect)) - size.thickness).abs() > @foam.step { return none }
-  Draft { cushion: seat.placed(:night, (try lying("", patch.rect, size.thickness)).night) }
+  if ((try @foam_on(placement.rect)) - size.thickness).abs() > @foam.step { return none }
+  Draft { cushion: seat.placed(:night, (try lying("", placement.rect, size.thickness)).night) }
 }
 
-fn Pattern.back_drafts(self, row: Row, patches: [Patch], saves_room: Bool) -> List<Draft>? {
+fn Pattern.back_drafts(self, row: Row, placements: [Placement], saves_room: Bool) -> List<Draft>? {
   var drafts = List<Draft>(), from = 0, height = row.lowest
-  for it in patches {
+  for it in placements {
     (length, across) = (it.rect.span(it.along), it.rect.span(it.along.other()))
     back = try row.back(from, length, across, try @foam_on(it.rect))
     drafts.push(Draft {
@@ -95,26 +95,26 @@ fn Pattern.back_drafts(self, row: Row, patches: [Patch], saves_room: Bool) -> Li
 
   if from == row.length { return drafts }
   rest = try row.back(from, row.length - from, height, @foam.thickness)
-  block = Block {
+  slab = Slab {
     area: Rect.at(0, 0, rest.size.length, height),
     thickness: @foam.thickness,
     axes: [:x],
   }
 
   is_in_the_way = (try rest.spot(:day)).footprint(rest.size).overlaps(@ground.bed)
-  drafts + [Draft { cushion: rest, stowed: if is_in_the_way { (:night, block) } else { none } }]
+  drafts + [Draft { cushion: rest, stowed: if is_in_the_way { (:night, slab) } else { none } }]
 }
 
 fn Pattern.infill_draft(self, area: Rect) -> Draft? {
   cushion = try lying("Infill", area, try @foam_on(area))
-  block = Block {
+  slab = Slab {
     area: area.moved(-area.left, -area.top),
     thickness: cushion.size.thickness,
     axes: [:x, :y],
     hips: @ground.hips.filter(it => it.overlaps(area)).map(it => it.moved(-area.left, -area.top)),
   }
 
-  Draft { cushion, stowed: (:day, block) }
+  Draft { cushion, stowed: (:day, slab) }
 }
 
 // One piece of a cushion that's stowed at this time. It takes its part of the whole's other place.

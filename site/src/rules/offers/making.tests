@@ -5,7 +5,7 @@ import ../review
 import ./dressing { furnished }
 
 // Makes cushions for a van with one bench, whose seat stays where it is.
-fn made(plan: Plan, patches: [Patch], saves_room: Bool = false) -> List<Text>? {
+fn made(plan: Plan, placements: [Placement], saves_room: Bool = false) -> List<Text>? {
   foam = Foam(plan, 120)
   pattern = Pattern {
     dressing: dressing.all(plan, foam)[0],
@@ -15,21 +15,21 @@ fn made(plan: Plan, patches: [Patch], saves_room: Bool = false) -> List<Text>? {
   }
 
   var dividers = Dividers(plan.lockers), effort = Effort.unlimited()
-  cushions = try pattern.cushions(patches, saves_room, edit dividers, edit effort)
+  cushions = try pattern.cushions(placements, saves_room, edit dividers, edit effort)
   expect review.faults(try furnished(plan, cushions)).is_empty()
   cushions.map(it => "{it.name}: {it.size.text()}")
 }
 
-fn patch(supply: Int?, x: Int, y: Int, length: Int, width: Int) -> Patch {
-  Patch { supply, rect: Rect.at(x, y, length, width), along: :x }
+fn placement(supply: Int?, x: Int, y: Int, length: Int, width: Int) -> Placement {
+  Placement { supply, rect: Rect.at(x, y, length, width), along: :x }
 }
 
 test "an infill is divided to fit the locker by day" {
   var plan = one_bench()
-  patches = [patch(none, 700, 600, 1900, 320), patch(0, 700, 920, 1900, 480)]
-  expect made(plan, patches) is none
+  placements = [placement(none, 700, 600, 1900, 320), placement(0, 700, 920, 1900, 480)]
+  expect made(plan, placements) is none
   add_locker(edit plan, 1000, 450, 250)
-  expect made(plan, patches) == some([
+  expect made(plan, placements) == some([
     "Bench: 190 × 60 × 12 cm",
     "Backrest: 190 × 48 × 12 cm",
     "Infill: 95 × 32 × 12 cm",
@@ -44,9 +44,9 @@ test "the part of a back that isn't slept on keeps the chosen thickness, and is 
   plan.van.platform.outline.length = 700
   plan.van.platform.outline.width = 1000
   add_locker(edit plan, 600, 450, 250)
-  expect made(plan, [patch(0, 700, 600, 700, 400)])?.last() == "Backrest: 120 × 40 × 12 cm"
+  expect made(plan, [placement(0, 700, 600, 700, 400)])?.last() == "Backrest: 120 × 40 × 12 cm"
   plan.van.platform.outline.x = 1900
-  expect made(plan, [patch(0, 1900, 600, 700, 400)], saves_room: true) == some([
+  expect made(plan, [placement(0, 1900, 600, 700, 400)], saves_room: true) == some([
     "Bench: 190 × 60 × 12 cm",
     "Backrest: 70 × 40 × 10 cm",
     "Backrest: 60 × 28 × 12 cm",

@@ -67,7 +67,7 @@ test "a shortfall that's over the limit is shared among the joins, if they can t
   expect search(plan).plans.is_empty()
 }
 
-test "a cupboard may take a sliver of the bed, but no more" {
+test "a cupboard may take as much of the bed as the gap limit, but no more" {
   var plan = two_benches_with_backs(300)
   resize(edit plan, 2, :length, 1890)
   resize(edit plan, 3, :length, 1890)

@@ -3,7 +3,7 @@
 import ../geometry { Axis, Rect }
 import ./dressing { least_side }
 import ./effort { Effort }
-import ./joins { Line, Slot, Span }
+import ./joins { Line, Sizing, Span }
 
 // What a cushion can be made of. A row of backs can be cut to length, and its height chosen.
 pub type Supply =
@@ -14,13 +14,13 @@ pub type Supply =
 // `supply` is a position in the list of supplies, or none for an infill.
 pub data Part { supply: Int?, length: Int }
 
-data Strip { parts: List<Part>, slot: Slot }
+data Strip { parts: List<Part>, sizing: Sizing }
 data Hole { rect: Rect, along: Axis, strips: List<Strip> = [] }
 
 pub type Filling { hips: List<Rect>, holes: List<Hole> = [] }
 
-// A cushion on the bed. `along` is the way that its strip runs.
-pub data Patch { supply: Int?, rect: Rect, along: Axis }
+// Where one cushion lies on the bed. `along` is the way that its strip runs.
+pub data Placement { supply: Int?, rect: Rect, along: Axis }
 
 // What's left to fill the bed with. Each infill takes one of the `extras`, and so does each cut.
 pub data Stock { supplies: List<Supply>, extras: Int, allows_infills: Bool }
@@ -80,12 +80,12 @@ fn Filling.add_strips(
   (rect, along) = (copy @holes[last].rect, copy @holes[last].along)
   follows_infill = @holes[last].strips.last() is some(it) and is_infill(it.parts)
   breadth = line.end - line.start
-  empty = Strip { parts: [], slot: Slot { least: least_side, most: breadth } }
+  empty = Strip { parts: [], sizing: Sizing { least: least_side, most: breadth } }
   for (plain, rest) in ways_to_finish(empty, rect.span(along), stock, 0, edit effort) {
     if not effort.spend(3 + @hips.size) { return }
     if follows_infill and is_infill(plain.parts) { continue }
     strip = @clear_of_hips(plain, rect, along)
-    next = line.ends_of(strip.slot, ends)
+    next = line.ends_of(strip.sizing, ends)
     if next.is_empty() { continue }
     @holes[last].strips.push(strip)
     @add_strips(line, next, later, rest, edit effort, found)
@@ -112,14 +112,14 @@ fn ways_to_finish(
     for (length, least, most) in ways_round(supply) {
       is_cut = length > room
       if if is_cut { supply is :seat(..) or stock.extras == 0 } else { at < first } { continue }
-      slot = Slot { least: max(strip.slot.least, least), most: min(strip.slot.most, most) }
-      if slot.least > slot.most or 0 < length - room < least_side { continue }
+      sizing = Sizing { least: max(strip.sizing.least, least), most: min(strip.sizing.most, most) }
+      if sizing.least > sizing.most or 0 < length - room < least_side { continue }
 
       var rest = copy stock
       rest.supplies[at] = if is_cut { :row(length - room, least, most) } else { :used_up }
       if is_cut { rest.extras -= 1 }
       part = Part { supply: at, length: min(length, room) }
-      longer = Strip { parts: (copy strip.parts) + [part], slot }
+      longer = Strip { parts: (copy strip.parts) + [part], sizing }
       ways += ways_to_finish(longer, room - part.length, rest, at + 1, edit effort)
     }
   }
@@ -148,10 +148,13 @@ fn Filling.clear_of_hips(self, strip: Strip, hole: Rect, along: Axis) -> Strip {
   (forward, backward) =
     (@hips_on_joins(strip.parts, hole, along), @hips_on_joins(strip.parts.reversed(), hole, along))
   if backward.size < forward.size {
-    return Strip { parts: strip.parts.reversed(), slot: Slot { ..strip.slot, avoid: backward } }
+    return Strip {
+      parts: strip.parts.reversed(),
+      sizing: Sizing { ..strip.sizing, avoid: backward },
+    }
   }
 
-  Strip { ..strip, slot: Slot { ..strip.slot, avoid: forward } }
+  Strip { ..strip, sizing: Sizing { ..strip.sizing, avoid: forward } }
 }
 
 fn Filling.hips_on_joins(self, parts: [Part], hole: Rect, along: Axis) -> List<Span> {
@@ -162,16 +165,16 @@ fn Filling.hips_on_joins(self, parts: [Part], hole: Rect, along: Axis) -> List<S
 }
 
 // The strips are as even as they can be, or else the backs as tall, which leaves the least infill.
-pub fn Filling.patches(self, likes_tall_backs: Bool) -> List<Patch> {
-  var patches = List<Patch>()
+pub fn Filling.placements(self, likes_tall_backs: Bool) -> List<Placement> {
+  var placements = List<Placement>()
   for hole in @holes {
     across = hole.along.other()
-    slots = hole.strips.map(it => {
-      has_wish = it.slot.least == it.slot.most or (likes_tall_backs and not is_infill(it.parts))
-      Slot { ..it.slot, wish: if has_wish { it.slot.most } else { none } }
+    sizings = hole.strips.map(it => {
+      has_wish = it.sizing.least == it.sizing.most or (likes_tall_backs and not is_infill(it.parts))
+      Sizing { ..it.sizing, wish: if has_wish { it.sizing.most } else { none } }
     })
 
-    lanes = line_over(hole.rect, across, @hips).divide(slots)
+    lanes = line_over(hole.rect, across, @hips).divide(sizings)
       else panic("a hole that was filled can't be divided")
     for at, lane in lanes {
       var start = hole.rect.start(hole.along)
@@ -179,11 +182,11 @@ pub fn Filling.patches(self, likes_tall_backs: Bool) -> List<Patch> {
         rect = hole.rect
           .spanning(across, lane.from, lane.to)
           .spanning(hole.along, start, start + part.length)
-        patches.push(Patch { supply: part.supply, rect, along: hole.along })
+        placements.push(Placement { supply: part.supply, rect, along: hole.along })
         start += part.length
       }
     }
   }
 
-  patches
+  placements
 }

@@ -12,7 +12,7 @@ fn fillings(
     hips,
     stock,
     edit effort,
-    (filling, _) => all.push(filling.patches(is_tall).map(it => (it.supply, it.rect))),
+    (filling, _) => all.push(filling.placements(is_tall).map(it => (it.supply, it.rect))),
   )
   all
 }

@@ -89,9 +89,9 @@ fn Tiling.fill(
   }
 
   if corner.room() <= @slack {
-    sliver = @sliver_at(corner)
-    @taken.push(sliver)
-    @fill(Progress { ..progress, bare: progress.bare - sliver.area() }, edit effort, found)
+    gap = @gap_at(corner)
+    @taken.push(gap)
+    @fill(Progress { ..progress, bare: progress.bare - gap.area() }, edit effort, found)
     @taken.pop()
     return
   }
@@ -165,19 +165,17 @@ fn Tiling.offsets(self, start: Int, edges: [Int]) -> List<(Int, Int)> {
 }
 
 // As much of a corner as is sure to be narrow enough to leave bare.
-fn Tiling.sliver_at(self, corner: Corner) -> Rect {
-  var sliver = Rect.at(corner.x, corner.y, corner.run, corner.drop)
+fn Tiling.gap_at(self, corner: Corner) -> Rect {
+  var gap = Rect.at(corner.x, corner.y, corner.run, corner.drop)
   axis = if corner.run <= @slack { Axis.y } else { Axis.x }
   for it in @taken {
-    if not it.grown(1).overlaps(sliver) { continue }
+    if not it.grown(1).overlaps(gap) { continue }
     for edge in [it.start(axis), it.end(axis)] {
-      if sliver.start(axis) < edge < sliver.end(axis) {
-        sliver = sliver.spanning(axis, sliver.start(axis), edge)
-      }
+      if gap.start(axis) < edge < gap.end(axis) { gap = gap.spanning(axis, gap.start(axis), edge) }
     }
   }
 
-  sliver
+  gap
 }
 
 fn has(bits: Int, at: Int) -> Bool { ((bits >> at) & 1) == 1 }
