@@ -1,5 +1,6 @@
 // Looks down on blocks from an angle, with no perspective, so that equal sizes look equal.
 import ./measures { Extent }
+import ./positions
 import ./solid { Solid }
 
 pub const quarter_turn = 1.5707963267948966
@@ -101,7 +102,7 @@ fn Camera.is_beyond(self, far: Solid, near: Solid) -> Bool {
 pub fn Camera.painting_order(self, solids: [Solid]) -> List<Int> {
   waits_for =
     solids.map(near => solids.map(far => @is_beyond(far, near) and not @is_beyond(near, far)))
-  var rest = List.filled_by(solids.size, at => at), order = List<Int>()
+  var rest = positions.below(solids.size), order = List<Int>()
   while rest.find_min_by(near => rest.count(far => waits_for[near][far])) is some(next) {
     order.push(rest.remove(next))
   }

@@ -4,7 +4,7 @@ import ./benches
 import ./fit
 import ./gaps
 import ./geometry { Rect }
-import ./plan { Piece, Plan }
+import ./plan { Plan }
 import ./seating
 import ./van { Fixture, Van }
 

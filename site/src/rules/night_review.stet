@@ -6,7 +6,7 @@ import ./fit
 import ./hips
 import ./measures { cm }
 import ./plan { Piece, Plan }
-import ./wording { gap_finding, listed, misfit_finding, size_of, title_of }
+import ./wording { gap_finding, listed, misfit_finding, size_of, title_of, too_thin }
 
 pub fn check_bed(plan: Plan) -> Check {
   claim (result.verdict is :good) == bed.passes(plan)
@@ -62,9 +62,8 @@ fn step_finding(plan: Plan) -> Finding {
 }
 
 fn thin_finding(plan: Plan, piece: Piece) -> Finding {
-  (cushion, least) = (piece.cushion, plan.limits.least_foam)
   Finding {
-    text: "{cushion.title()} is only {cm(cushion.size.thickness)} cm thick, and you want at least {cm(least)}.",
+    text: too_thin(piece.cushion, plan.limits.least_foam),
     marks: [Mark { kind: :misfit, rect: piece.rect() }],
   }
 }

@@ -4,6 +4,7 @@ import ./foam
 import ./measures { Extent }
 import ./parting
 import ./plan { Plan }
+import ./positions
 import ./solid { Solid }
 
 // This many tries take a few milliseconds, so the search can run during a drag.
@@ -167,9 +168,7 @@ type Search { room: Extent, ways: List<List<Extent>>, tries_left: Int, placed: L
 
 fn by_search(cushions: [Cushion], room: Extent, tries: Int) -> List<Solid>? {
   // The largest go in first, since the small ones can fill in around them.
-  order = List
-    .filled_by(cushions.size, at => at)
-    .sorted_by(at => -Lie {}.extent(cushions[at].size).volume())
+  order = positions.sorted_by(cushions, it => -Lie {}.extent(it.size).volume())
   var search = Search {
     room,
     ways: order.map(at => ways_in(cushions[at].size, room)),

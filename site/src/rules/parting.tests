@@ -1,3 +1,5 @@
+import ./positions
+
 type Span = Int where 1 <= it <= 9
 
 fn extents_of(spans: [(Span, Span, Span)]) -> List<Extent> {
@@ -12,8 +14,7 @@ test "whichever pairs of four blocks are parted, they take just the room of thei
 ) {
   extents = extents_of(spans)
   for code in 0..64 {
-    partings = List
-      .filled_by(6, at => at)
+    partings = positions.below(6)
       .filter(at => ((code >> at) & 1) == 1)
       .map(at => Parting { earlier: pairs[at].0, later: pairs[at].1, direction: :along })
 

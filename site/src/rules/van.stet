@@ -3,6 +3,7 @@ import json { Json }
 import ./cushion { Time }
 import ./geometry { Rect, covers, uncovered }
 import ./measures { Extent, Length, Outline, cm }
+import ./positions
 
 pub table Kind | label: Str | height_label: Str | usual_height: Length {
   seat         | "Seat"     | "Bench height"    | 380
@@ -116,7 +117,7 @@ fn Van.blocked_by(self, fixture: Fixture, time: Time, area: Rect) -> List<Rect> 
 
 // The fixtures' positions, with the largest first so that none hides another.
 pub fn Van.drawing_order(self) -> List<Int> {
-  List.filled_by(@fixtures.size, at => at).sorted_by(at => -@fixtures[at].rect().area())
+  positions.sorted_by(@fixtures, it => -it.rect().area())
 }
 
 // When a locker is free for cushions.
@@ -149,7 +150,7 @@ pub fn free_lockers(lockers: [Locker], time: Time) -> List<Int> {
     result.has(at) == (0 <= at < lockers.size and lockers[at].free.includes(time))
   }
 
-  List.filled_by(lockers.size, at => at).filter(at => lockers[at].free.includes(time))
+  positions.matching(lockers, it => it.free.includes(time))
 }
 
 pub fn Locker.title(self) -> Text {

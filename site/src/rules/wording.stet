@@ -1,5 +1,5 @@
 // Phrases that several parts of the page share.
-import ./cushion { Letter }
+import ./cushion { Cushion, Letter }
 import ./finding { Finding, Mark }
 import ./fit { Misfit }
 import ./geometry { Rect }
@@ -26,6 +26,10 @@ pub fn size_of(rect: Rect) -> Text { "{cm(rect.length())} × {cm(rect.width())} 
 
 pub fn title_of(plan: Plan, letter: Letter) -> Text {
   (plan.cushion(letter) else panic("no cushion has this letter")).title()
+}
+
+pub fn too_thin(cushion: Cushion, least: Int) -> Text {
+  "{cushion.title()} is only {cm(cushion.size.thickness)} cm thick, and you want at least {cm(least)}."
 }
 
 // `place` says where it is, as in "in the bed".

@@ -4,7 +4,6 @@ import ../rules/cushion { Time }
 import ../rules/finding { Check, Subject }
 import ../rules/mends { Mend }
 import ../rules/review
-import ../rules/wording { listed }
 import ../state/session
 import ../state/stages
 

@@ -7,6 +7,7 @@ import ../state/parts
 import ../state/session
 import ./cushion_drawing { LetterTile }
 import ./fields { CmField, LengthField, NameField, PanelTitle }
+import ./time_label { TimeLabel }
 
 // A select gives a locker's position, or this for a cushion that's in use.
 const in_use = -1
@@ -55,8 +56,7 @@ view Placing(cushion: Cushion, time: Time) {
 
   <div class="group">
     <h3>
-      <Icon name={if time is :day { icons.sun } else { icons.moon }}/>
-      {time.label}
+      <TimeLabel time={time}/>
       <select aria-label="Where by {time.name}" value={chosen} on.change={send_to(value)}>
         <option value={in_use}>"In use"</option>
         for at, locker in session.plan.lockers key at {

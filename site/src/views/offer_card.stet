@@ -1,5 +1,4 @@
 // One offer, with both of its views and its figures.
-import icons { Icon }
 import ../rules/cushion { Time, letter_text }
 import ../rules/frame { Frame }
 import ../rules/offers/offer { Offer }
@@ -11,6 +10,7 @@ import ../rules/wording { listed }
 import ../state/offers
 import ./cushion_drawing { CushionShape, LetterTile, drawing_order, label_area }
 import ./sleepers { Figure }
+import ./time_label { TimeLabel }
 import ./van_drawing { Body, Fittings }
 
 pub view OfferCard(number: Int, offer: Offer) {
@@ -55,9 +55,7 @@ view Preview(plan: Plan, time: Time) {
   frame = Frame(plan.van)
 
   <div class="view {time.name}" class.light={time is :day} class.dark={time is :night}>
-    <h4>
-      <Icon name={if time is :day { icons.sun } else { icons.moon }}/>{time.label}
-    </h4>
+    <h4><TimeLabel time={time}/></h4>
     <svg
       class="plan"
       viewBox="{frame.left} {frame.top} {frame.width} {frame.height}"

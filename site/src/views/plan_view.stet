@@ -1,6 +1,5 @@
 // One of the two linked views: the van by day, or by night.
 import browser
-import icons { Icon }
 import ../rules/cushion { Time }
 import ../rules/finding { Mark }
 import ../rules/frame { Frame }
@@ -19,6 +18,7 @@ import ./handles { Handles }
 import ./lockers { Lockers }
 import ./marks { Marks }
 import ./sleepers { Sleepers }
+import ./time_label { TimeLabel }
 import ./van_drawing { Body, Fittings }
 import ./van_editor { VanEditor }
 
@@ -33,9 +33,7 @@ pub view PlanView(time: Time) {
     style.--held-height="{dragging.held_height(time) else 0.0}px"
     aria-label={time.label}
   >
-    <h2>
-      <Icon name={if time is :day { icons.sun } else { icons.moon }}/>{time.label}
-    </h2>
+    <h2><TimeLabel time={time}/></h2>
     // This outlasts whatever is dragged in it, so it's what follows the pointer.
     <div
       class="board"

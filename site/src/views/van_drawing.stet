@@ -1,7 +1,7 @@
 // The van from above, with its fittings but no cushions.
 import ../rules/cushion { Time }
 import ../rules/measures { cm }
-import ../rules/van { Fixture, Van }
+import ../rules/van { Van }
 import ./shapes { Caption, Rectangle }
 
 pub view Body(van: Van, unit: F64) {

@@ -5,7 +5,7 @@ import ../night_review
 import ../plan { Plan }
 import ../review { Review }
 import ../van { Locker }
-import ../wording { listed }
+import ../wording { listed, too_thin }
 import ./designing
 import ./dressing { Foam }
 import ./offer { Command, Offer }
@@ -148,10 +148,6 @@ fn thin_snag(plan: Plan, found: Plan?) -> Snag? {
     return none
   }
 
-  details = needed
-    .filter(it => it.size.thickness < least)
-    .map(
-      it => "{it.title()} is only {cm(it.size.thickness)} cm thick, and you want at least {cm(least)}."
-    )
+  details = needed.filter(it => it.size.thickness < least).map(it => too_thin(it, least))
   if details.is_empty() { none } else { Snag { obstacle: :thin_foam, details } }
 }

@@ -6,6 +6,7 @@ import ../gaps
 import ../geometry { Rect }
 import ../measures { Length }
 import ../plan { Plan }
+import ../positions
 import ./dividing { Dividers }
 import ./dressing { Dressing, Foam, Row, furnished, is_sliver }
 import ./effort { Effort, choices }
@@ -78,12 +79,11 @@ fn footprint_of(cushion: Cushion) -> Rect {
 
 fn Search.starts(self, dressed: Dressing, lifts: Int, edit effort: Effort) -> List<Start> {
   rects = dressed.seats.map(footprint_of)
-  seats = List.filled_by(rects.size, at => at)
+  seats = positions.below(rects.size)
   on_hips = seats.filter(at => not @ground.spares_hips(rects[at]))
 
   // The backs that have to move anyway are used first.
-  rows =
-    List.filled_by(dressed.rows.size, at => at).sorted_by(at => not @is_on_bed(dressed.rows[at]))
+  rows = positions.sorted_by(dressed.rows, it => not @is_on_bed(it))
   var starts = List<Start>()
   for chosen in choices(seats.filter(at => not on_hips.has(at)), lifts) {
     if not effort.spend(50 + 10 * rects.size * rects.size) { break }

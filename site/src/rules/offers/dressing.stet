@@ -8,6 +8,7 @@ import ../gaps
 import ../geometry { Axis, Rect, uncovered }
 import ../measures { Length, Offset }
 import ../plan { Piece, Plan }
+import ../positions
 import ../seating
 import ../van { Fixture }
 
@@ -129,9 +130,7 @@ fn in_turn<T: Copy + Owned>(
   share: fn(Fixture) -> List<T>,
 ) -> List<T> {
   var shares = List.filled(fixtures.size, List<T>())
-  for at in List.filled_by(fixtures.size, at => at).sorted_by(at => turn(fixtures[at])) {
-    shares[at] = share(fixtures[at])
-  }
+  for at in positions.sorted_by(fixtures, turn) { shares[at] = share(fixtures[at]) }
 
   shares.flatten()
 }

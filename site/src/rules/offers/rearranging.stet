@@ -8,6 +8,7 @@ import ../geometry { Rect, uncovered }
 import ../measures { nearest_offset }
 import ../packing { Outcome }
 import ../plan { Plan }
+import ../positions
 import ../review { Review }
 import ./effort { Effort, choices }
 import ./ground { Ground }
@@ -98,15 +99,11 @@ fn role_of(cushion: Cushion, plan: Plan, ground: Ground) -> Role {
   if is_fit_to_lie_on and ground.spares_hips(rect) { :on_bed } else { :in_the_way }
 }
 
-fn positions<T>(items: [T], is_wanted: fn(T) -> Bool) -> List<Int> {
-  List.filled_by(items.size, at => at).filter(at => is_wanted(items[at]))
-}
-
 fn Search.try_all(edit self, manner: Manner, edit effort: Effort) {
-  on_bed = positions(@roles, it => it is :on_bed)
+  on_bed = positions.matching(@roles, it => it is :on_bed)
 
   // If there's no time to try each choice, lifting them all leaves the most room.
-  counts = List.filled_by(on_bed.size + 1, count => count).sorted_by(it => 2 < it < on_bed.size)
+  counts = positions.below(on_bed.size + 1).sorted_by(it => 2 < it < on_bed.size)
   for count in counts {
     for lifted in choices(on_bed, count) {
       if not effort.spend(2 * @roles.size + @ground.levels.size) { return }
@@ -130,14 +127,15 @@ fn Search.cover_rest(edit self, uses: [Use], manner: Manner, edit effort: Effort
   lifted = uses.count(it => it is :lifted)
   if lifted > @most_moves() { return }
   (cushions, limits) = (copy @plan.cushions, copy @plan.limits)
-  fixed = positions(uses, it => it is :kept).filter_map(at => {
+  fixed = positions.matching(uses, it => it is :kept).filter_map(at => {
     size = cushions[at].size
     Fixed { rect: (try cushions[at].spot(:day)).footprint(size), thickness: size.thickness }
   })
 
   // Those that have to move anyway are tried first, and the larger before the smaller. Of two that
   // are alike, the one that's stowed now is left there.
-  stock = positions(uses, it => it is not :kept)
+  stock = positions
+    .matching(uses, it => it is not :kept)
     .filter(at => cushions[at].size.thickness >= limits.least_foam)
     .filter(at => not (@leaves_stowed and is_stowed_now(cushions[at])))
     .sorted_by(
@@ -174,7 +172,7 @@ fn Search.finish(edit self, before: [Use], laid: [Laid], edit effort: Effort) {
   var places = copy (@put_away[uses] else return)
   for it in laid { places[it.tile] = laid_at(@plan.cushions[it.tile], it.rect) }
 
-  moves = positions(places, _ => true).count(at => places[at] != @plan.cushions[at].day)
+  moves = positions.below(places.size).count(at => places[at] != @plan.cushions[at].day)
   if moves > @most_moves() { return }
   effort.spend(places.size * (3 * places.size + @plan.van.fixtures.size + @plan.lockers.size))
   @consider(@placed(places))
@@ -205,9 +203,9 @@ fn Search.placed(self, places: [Place]) -> Plan {
 // A place for each cushion but those that are laid. A spare one is moved only to make room in its
 // locker, or because a back would topple.
 fn Search.fewest_stowed(edit self, uses: [Use], edit effort: Effort) -> List<Place>? {
-  lifted = positions(uses, it => it is :lifted)
+  lifted = positions.matching(uses, it => it is :lifted)
   if not lifted.all(at => @stower.could_take(@plan.cushions[at].size)) { return none }
-  spare = positions(uses, it => it is :spare)
+  spare = positions.matching(uses, it => it is :spare)
   for count in 0..=spare.size {
     for extra in choices(spare, count) {
       if not effort.spend(uses.size) { return none }
@@ -227,7 +225,7 @@ fn Search.fewest_stowed(edit self, uses: [Use], edit effort: Effort) -> List<Pla
 // may pass a load that the stower gives up on.
 fn Search.stowed_as_now(self, uses: [Use], edit effort: Effort) -> List<Place>? {
   var places = @plan.cushions.map(it => it.day)
-  for at in positions(uses, it => it is :lifted | :spare) {
+  for at in positions.matching(uses, it => it is :lifted | :spare) {
     if is_stowed_now(@plan.cushions[at]) {
       places[at] = @plan.cushions[at].night
     } else if uses[at] is :lifted {
@@ -236,7 +234,7 @@ fn Search.stowed_as_now(self, uses: [Use], edit effort: Effort) -> List<Place>? 
   }
 
   var left = @plan.without_cushions()
-  for at in positions(uses, it => it is not :laid) {
+  for at in positions.matching(uses, it => it is not :laid) {
     left.put(@plan.cushions[at].placed(:night, places[at]))
   }
 
@@ -281,7 +279,7 @@ fn Search.stowed(edit self, uses: [Use], edit effort: Effort) -> List<Place>? {
 // A back that's left standing may have lost a cushion that held it up.
 fn Search.stand_firm(self, uses: [Use], edit effort: Effort) -> Bool {
   var left = @plan.without_cushions()
-  for at in positions(uses, it => it is :kept | :spare) {
+  for at in positions.matching(uses, it => it is :kept | :spare) {
     cushion = @plan.cushions[at]
     left.put(cushion.placed(:night, cushion.day))
   }

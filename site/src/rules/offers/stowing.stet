@@ -3,6 +3,7 @@ import ../cushion { Cushion, Dimensions, Time }
 import ../measures { Extent }
 import ../packing
 import ../parting
+import ../positions
 import ../van { Locker, free_lockers }
 import ./effort { Effort }
 
@@ -31,7 +32,7 @@ pub fn Stower.stow(edit self, items: [Item], edit effort: Effort) -> List<Int>? 
   homes = items.map(it => @homes_of(it))
 
   // Those with the least choice go first, so that a dead end shows early.
-  order = List.filled_by(items.size, at => at).sorted_by(at => homes[at].size)
+  order = positions.sorted_by(homes, it => it.size)
   var chosen = List<Int?>.filled(items.size, none)
   if not @stow_rest(items, homes, order, edit chosen, edit effort) { return none }
   chosen.filter_map(it => it)
