@@ -8,7 +8,7 @@ import ./measures { cm }
 import ./plan { Piece, Plan }
 import ./seating { Seat, Spread }
 import ./van { Fixture }
-import ./wording { gap_finding, misfit_finding }
+import ./wording { gap_finding, misfit_finding, size_of }
 
 pub fn check_seats(plan: Plan) -> Check {
   claim (result.verdict is :good) == comfort.is_comfortable(plan)
@@ -150,7 +150,7 @@ fn seat_findings(plan: Plan, fixture: Fixture, seat: Seat) -> List<Finding> {
     faults.push("is only {cm(breadth)} cm deep, and you want at least {cm(limits.least_depth)}")
   }
 
-  seat.gaps.map(gap => gap_finding(gap, "on {name}"))
+  seat.gaps.map(gap => gap_finding(gap, size_of(gap), "on {name}"))
     + faults.map(fault => Finding { text: "{name} {fault}." })
 }
 
@@ -159,11 +159,9 @@ fn backrest_findings(plan: Plan, fixture: Fixture) -> List<Finding> {
 
   (name, backrest) = (fixture.title(), seating.measure_backrest(plan, fixture))
   height = backrest.height else return [bare(fixture)]
-  var findings = backrest.gaps.map(gap => Finding {
-    ..gap_finding(gap, ""),
-    text: "There's a gap of {cm(gap.span(fixture.rect().long_axis()))} cm along {name}.",
-  })
-
+  along = fixture.rect().long_axis()
+  var findings =
+    backrest.gaps.map(gap => gap_finding(gap, "{cm(gap.span(along))} cm", "along {name}"))
   if height.least < fixture.height {
     findings.push(Finding {
       text: "{name} rises only {cm(height.least)} cm above the seat, and you want {cm(fixture.height)}.",

@@ -51,16 +51,16 @@ pub fn Drag.apply(self, edit plan: Plan, aim: Aim) {
     :move(:cushion(letter)) => if plan.cushion(letter) is some(it) {
       plan.put(@carried(plan, it, aim))
     }
-    :move(:sleeper(at)) => @slide_sleeper(edit plan, at, aim)
+    :move(:sleeper(at)) => slide_sleeper(edit plan, at, @shift(aim))
     :move(target) => {
       rect = target.rect(plan, @time) else return
-      @set_rect(edit plan, target, @shifted(plan, rect, aim))
+      set_rect(edit plan, target, @time, @shifted(plan, rect, aim))
     }
     :resize(target, handle) => {
       rect = target.rect(plan, @time) else return
-      @set_rect(edit plan, target, @pulled(plan, rect, handle, aim))
+      set_rect(edit plan, target, @time, @pulled(plan, rect, handle, aim))
     }
-    :draw(sketch) => if @swept(plan, aim) is some(rect) { @add(edit plan, sketch, rect) }
+    :draw(sketch) => if @swept(plan, aim) is some(rect) { sketch.add(edit plan, @time, rect) }
   }
 }
 
@@ -74,14 +74,13 @@ pub fn nudge(edit plan: Plan, target: Target, time: Time, x: Int, y: Int) {
     }
   }
 
-  drag = Drag { time, grip: :move(target), from: Point { x: 0, y: 0 } }
   match target {
     :cushion(letter) => if plan.cushion(letter) is some(it) {
       plan.put(edits.nudged(plan, it, time, x, y))
     }
-    :sleeper(_) => if time is :night { drag.apply(edit plan, Aim { point: Point { x, y } }) }
+    :sleeper(at) => if time is :night { slide_sleeper(edit plan, at, Point { x, y }) }
     else => if target.rect(plan, time) is some(rect) {
-      drag.set_rect(edit plan, target, rect.moved(x, y).pushed_into(plan.van.floor()))
+      set_rect(edit plan, target, time, rect.moved(x, y).pushed_into(plan.van.floor()))
     }
   }
 }
@@ -110,8 +109,13 @@ fn Drag.snapper(self, plan: Plan, aim: Aim) -> Snapper {
   Snapper { guides, reach: aim.reach }
 }
 
+// How far the pointer has come.
+fn Drag.shift(self, aim: Aim) -> Point {
+  Point { x: aim.point.x - @from.x, y: aim.point.y - @from.y }
+}
+
 fn Drag.shifted(self, plan: Plan, rect: Rect, aim: Aim) -> Rect {
-  moved = rect.moved(aim.point.x - @from.x, aim.point.y - @from.y)
+  moved = rect.moved(@shift(aim).x, @shift(aim).y)
   @snapper(plan, aim).whole(moved).pushed_into(plan.van.floor())
 }
 
@@ -133,7 +137,7 @@ fn Drag.pulled(self, plan: Plan, rect: Rect, handle: Handle, aim: Aim) -> Rect {
   var next = rect
   for axis in Axis.all {
     (start, end) = (rect.start(axis), rect.end(axis))
-    shift = aim.point.along(axis) - @from.along(axis)
+    shift = @shift(aim).along(axis)
     pull = if axis is :x { handle.x } else { handle.y }
     if pull < 0 {
       next =
@@ -159,10 +163,10 @@ fn Drag.swept(self, plan: Plan, aim: Aim) -> Rect? {
   if min(rect.length(), rect.width()) < smallest { none } else { rect }
 }
 
-fn Drag.set_rect(self, edit plan: Plan, target: Target, rect: Rect) {
+fn set_rect(edit plan: Plan, target: Target, time: Time, rect: Rect) {
   match target {
     :cushion(letter) => if plan.cushion(letter) is some(it) {
-      plan.put(edits.reshaped(plan, it, @time, rect))
+      plan.put(edits.reshaped(plan, it, time, rect))
     }
     :fixture(at) => plan.van.fixtures[at].outline = Outline.nearest(rect)
     :platform => plan.van.platform.outline = Outline.nearest(rect)
@@ -170,9 +174,9 @@ fn Drag.set_rect(self, edit plan: Plan, target: Target, rect: Rect) {
   }
 }
 
-fn Drag.add(self, edit plan: Plan, sketch: Sketch, rect: Rect) {
-  match sketch {
-    :cushion => if homes.drawn(plan, @time, rect) is some(cushion) { plan.put(cushion) }
+fn Sketch.add(self, edit plan: Plan, time: Time, rect: Rect) {
+  match self {
+    :cushion => if homes.drawn(plan, time, rect) is some(cushion) { plan.put(cushion) }
     :platform => plan.van.platform.outline = Outline.nearest(rect)
     :fixture(kind) => {
       alike = plan.van.fixtures.filter(it => it.kind == kind)
@@ -192,15 +196,14 @@ pub fn Sketch.add_anywhere(self, edit plan: Plan) {
   floor = plan.van.floor()
   width = if self == :fixture(:backrest) { 100 } else { 600 }
   rect = Rect.at(floor.middle(:x) - 500, floor.middle(:y) - 300, 1000, width).meet(floor)
-  Drag { time: :day, grip: :draw(self), from: Point { x: 0, y: 0 } }.add(edit plan, self, rect)
+  @add(edit plan, :day, rect)
 }
 
-fn Drag.slide_sleeper(self, edit plan: Plan, at: Int, aim: Aim) {
+fn slide_sleeper(edit plan: Plan, at: Int, shift: Point) {
   var sleeper = copy (plan.sleepers.get(at) else return)
   (bed, along, grid) = (plan.van.bed(), plan.head_end.axis, Snapper { guides: [], reach: 0 })
-  sideways = aim.point.along(along.other()) - @from.along(along.other())
-  lengthways = (aim.point.along(along) - @from.along(along))
-    * if plan.head_end.is_at_start { 1 } else { -1 }
+  sideways = shift.along(along.other())
+  lengthways = shift.along(along) * if plan.head_end.is_at_start { 1 } else { -1 }
   sleeper.across = nearest_offset(
     min(grid.edge(along.other(), sleeper.across + sideways), bed.span(along.other()))
   )

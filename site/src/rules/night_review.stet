@@ -18,7 +18,7 @@ pub fn check_bed(plan: Plan) -> Check {
     return Check { title: "The bed passes", verdict: :good, notes: [describe_bed(plan)] }
   }
 
-  var findings = bed.find_gaps(plan).map(gap => gap_finding(gap, "in the bed"))
+  var findings = bed.find_gaps(plan).map(gap => gap_finding(gap, size_of(gap), "in the bed"))
   if bed.height_difference(plan) > plan.limits.step { findings.push(step_finding(plan)) }
   findings += bed.thin_cushions(plan).map(it => thin_finding(plan, it))
   findings += fit.misfits(plan, :night).map(it => misfit_finding(plan, it))

@@ -32,10 +32,10 @@ pub fn too_thin(cushion: Cushion, least: Int) -> Text {
   "{cushion.title()} is only {cm(cushion.size.thickness)} cm thick, and you want at least {cm(least)}."
 }
 
-// `place` says where it is, as in "in the bed".
-pub fn gap_finding(gap: Rect, place: Str) -> Finding {
+// `size` and `place` are phrases, such as "12 × 30 cm" and "in the bed".
+pub fn gap_finding(gap: Rect, size: Str, place: Str) -> Finding {
   Finding {
-    text: "There's a gap of {size_of(gap)} {place}.",
+    text: "There's a gap of {size} {place}.",
     marks: [Mark { kind: :gap, rect: gap, label: "gap" }],
     subject: :gap(gap),
   }
