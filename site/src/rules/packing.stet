@@ -1,5 +1,5 @@
 // Whether cushions fit in a locker. A search proposes a packing, and a small proved check decides.
-import ./cushion { Cushion, Dimensions, Letter, Lie, Time, is_same_block }
+import ./cushion { Dimensions, Lie, Time, is_same_block }
 import ./foam
 import ./measures { Extent }
 import ./parting
@@ -10,9 +10,10 @@ import ./solid { Solid }
 // This many tries take a few milliseconds, so the search can run during a drag.
 pub const most_tries = 30_000
 
-// A packing has a solid for each cushion, in the cushions' order. With more than four,
-// `no_way_found` leaves open that there's a way, since the search doesn't try them all.
-pub type Outcome = fits(List<Solid>) | too_big(Letter) | overfull | no_way_found
+// A packing has a solid for each cushion, in the cushions' order, and one that's `too_big` is known
+// by its position there. With more than four, `no_way_found` leaves open that there's a way, since
+// the search doesn't try them all.
+pub type Outcome = fits(List<Solid>) | too_big(at: Int) | overfull | no_way_found
 
 pub spec fn are_apart(a: Solid, b: Solid) -> Bool {
   a.x + a.extent.x <= b.x
@@ -24,9 +25,9 @@ pub spec fn are_apart(a: Solid, b: Solid) -> Bool {
 }
 
 // Every cushion keeps its size, is inside the walls, and shares no room with another.
-pub spec fn is_packed(solids: [Solid], cushions: [Cushion], room: Extent) -> Bool {
-  solids.size == cushions.size and every at, solid in solids {
-    is_same_block(solid.extent, cushions[at].size)
+pub spec fn is_packed(solids: [Solid], sizes: [Dimensions], room: Extent) -> Bool {
+  solids.size == sizes.size and every at, solid in solids {
+    is_same_block(solid.extent, sizes[at])
       and 0 <= solid.x
       and solid.x + solid.extent.x <= room.x
       and 0 <= solid.y
@@ -46,12 +47,12 @@ pub spec fn all_fit(plan: Plan, time: Time) -> Bool {
 pub fn pack_all(plan: Plan, time: Time) -> List<Outcome> {
   claim result.size == plan.lockers.size
   claim every at, outcome in result {
-    outcome == pack(plan.stowed(time, at), plan.lockers[at].room())
+    outcome == pack(plan.stowed(time, at).map(it => it.size), plan.lockers[at].room())
   }
 
   claim every at, outcome in result {
     if outcome is :fits(solids) {
-      is_packed(solids, plan.stowed(time, at), plan.lockers[at].room())
+      is_packed(solids, plan.stowed(time, at).map(it => it.size), plan.lockers[at].room())
     }
   }
 
@@ -59,42 +60,38 @@ pub fn pack_all(plan: Plan, time: Time) -> List<Outcome> {
     if plan.cushions.all(it => it.place(time) != :stowed(at)) { outcome is :fits(_) }
   }
 
-  List.filled_by(plan.lockers.size, at => pack(plan.stowed(time, at), plan.lockers[at].room()))
+  List.filled_by(plan.lockers.size, at => {
+    pack(plan.stowed(time, at).map(it => it.size), plan.lockers[at].room())
+  })
 }
 
-pub fn pack(cushions: [Cushion], room: Extent, tries: Int = most_tries) -> Outcome {
-  claim if result is :fits(solids) { is_packed(solids, cushions, room) }
-  claim if cushions.is_empty() { result is :fits(_) }
+pub fn pack(sizes: [Dimensions], room: Extent, tries: Int = most_tries) -> Outcome {
+  claim if result is :fits(solids) { is_packed(solids, sizes, room) }
+  claim if sizes.is_empty() { result is :fits(_) }
 
   // Four or fewer are refused only if they can't be packed, or have more volume than the locker.
-  claim if cushions.size <= 4 and result is not :fits(_) and result is not :overfull {
-    every solids: List<Solid> { not is_packed(solids, cushions, room) }
+  claim if sizes.size <= 4 and result is not :fits(_) and result is not :overfull {
+    every solids: List<Solid> { not is_packed(solids, sizes, room) }
   }
 
   claim if result is :overfull {
-    cushions.sum(it => it.size.length * it.size.width * it.size.thickness)
-      > room.x * room.y * room.z
+    sizes.sum(it => it.length * it.width * it.thickness) > room.x * room.y * room.z
   }
 
-  if cushions.is_empty() { return :fits([]) }
-  if cushions.first_where(it => ways_in(it.size, room).is_empty()) is some(cushion) {
-    return :too_big(cushion.letter)
-  }
-
-  if cushions.sum(it => Lie {}.extent(it.size).volume()) > room.volume() { return :overfull }
-  solids = propose(cushions, room, tries) else return :no_way_found
-  if not is_sound(solids, cushions, room) { panic("a packing that was proposed isn't sound") }
+  if sizes.is_empty() { return :fits([]) }
+  if sizes.find_where(it => ways_in(it, room).is_empty()) is some(at) { return :too_big(at) }
+  if sizes.sum(it => Lie {}.extent(it).volume()) > room.volume() { return :overfull }
+  solids = propose(sizes, room, tries) else return :no_way_found
+  if not is_sound(solids, sizes, room) { panic("a packing that was proposed isn't sound") }
   :fits(solids)
 }
 
-fn is_sound(solids: [Solid], cushions: [Cushion], room: Extent) -> Bool {
-  claim if result { is_packed(solids, cushions, room) }
+fn is_sound(solids: [Solid], sizes: [Dimensions], room: Extent) -> Bool {
+  claim if result { is_packed(solids, sizes, room) }
 
-  if solids.size != cushions.size { return false }
+  if solids.size != sizes.size { return false }
   for at, solid in solids {
-    if not extents_of(cushions[at].size).has(solid.extent) or not solid.is_inside(room) {
-      return false
-    }
+    if not extents_of(sizes[at]).has(solid.extent) or not solid.is_inside(room) { return false }
 
     if solids[..at].any(other => solid.overlaps(other)) { return false }
   }
@@ -131,25 +128,25 @@ fn ways_in(size: Dimensions, room: Extent) -> List<Extent> {
 
 // The search can spend all its tries on a bad start, so the plain ways are tried first. If it
 // misses with only a few cushions, every way is tried.
-fn propose(cushions: [Cushion], room: Extent, tries: Int) -> List<Solid>? {
-  claim if result is none and cushions.size <= 4 {
-    every solids: List<Solid> { not is_packed(solids, cushions, room) }
+fn propose(sizes: [Dimensions], room: Extent, tries: Int) -> List<Solid>? {
+  claim if result is none and sizes.size <= 4 {
+    every solids: List<Solid> { not is_packed(solids, sizes, room) }
   }
 
   for lie in Lie.all() {
-    if in_rows(cushions, room, lie) is some(solids) { return solids }
+    if in_rows(sizes, room, lie) is some(solids) { return solids }
   }
 
-  if by_search(cushions, room, tries) is some(solids) { return solids }
-  if cushions.size > parting.most_blocks { return none }
-  parting.find(cushions.map(it => ways_in(it.size, room)), room)
+  if by_search(sizes, room, tries) is some(solids) { return solids }
+  if sizes.size > parting.most_blocks { return none }
+  parting.find(sizes.map(it => ways_in(it, room)), room)
 }
 
 // Puts every cushion in the same way round, in rows and then in layers.
-fn in_rows(cushions: [Cushion], room: Extent, lie: Lie) -> List<Solid>? {
+fn in_rows(sizes: [Dimensions], room: Extent, lie: Lie) -> List<Solid>? {
   var solids = List<Solid>(), x = 0, y = 0, z = 0, next_row = 0, next_layer = 0
-  for cushion in cushions {
-    extent = lie.extent(foam.cut_size(cushion.size))
+  for size in sizes {
+    extent = lie.extent(foam.cut_size(size))
     if x + extent.x > room.x { (x, y) = (0, next_row) }
     if y + extent.y > room.y { (x, y, z, next_row) = (0, 0, next_layer, 0) }
     solid = Solid { x, y, z, extent }
@@ -166,14 +163,10 @@ fn in_rows(cushions: [Cushion], room: Extent, lie: Lie) -> List<Solid>? {
 
 type Search { room: Extent, ways: List<List<Extent>>, tries_left: Int, placed: List<Solid> = [] }
 
-fn by_search(cushions: [Cushion], room: Extent, tries: Int) -> List<Solid>? {
+fn by_search(sizes: [Dimensions], room: Extent, tries: Int) -> List<Solid>? {
   // The largest go in first, since the small ones can fill in around them.
-  order = positions.sorted_by(cushions, it => -Lie {}.extent(it.size).volume())
-  var search = Search {
-    room,
-    ways: order.map(at => ways_in(cushions[at].size, room)),
-    tries_left: tries,
-  }
+  order = positions.sorted_by(sizes, it => -Lie {}.extent(it).volume())
+  var search = Search { room, ways: order.map(at => ways_in(sizes[at], room)), tries_left: tries }
 
   if not search.place_rest() { return none }
 

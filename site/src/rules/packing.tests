@@ -1,20 +1,11 @@
 import ./measures { Length }
 
-fn cushions_of(sizes: [(Length, Length, Length)]) -> List<Cushion> {
-  List.filled_by(sizes.size, letter => {
-    (length, width, thickness) = sizes[letter]
-    Cushion {
-      letter,
-      name: "",
-      size: Dimensions { length, width, thickness },
-      day: :stowed(0),
-      night: :stowed(0),
-    }
-  })
+fn dimensions_of(sizes: [(Length, Length, Length)]) -> List<Dimensions> {
+  sizes.map(((length, width, thickness)) => Dimensions { length, width, thickness })
 }
 
 fn outcome(sizes: [(Length, Length, Length)], x: Int, y: Int, z: Int) -> Outcome {
-  pack(cushions_of(sizes), Extent { x, y, z })
+  pack(dimensions_of(sizes), Extent { x, y, z })
 }
 
 test "an empty locker is packed" { expect outcome([], 10, 10, 10) == :fits([]) }
@@ -83,7 +74,7 @@ type Spare = Int where 0 <= it <= 50
 
 // `lie` turns the locker, so that the piles may run along it, across it or upward.
 fn fits_in(sizes: [(Length, Length, Length)], room: Dimensions, lie: Lie) -> Bool {
-  pack(cushions_of(sizes), lie.extent(room)) is :fits(_)
+  pack(dimensions_of(sizes), lie.extent(room)) is :fits(_)
 }
 
 test "cushions of any sizes fit a locker that holds them in one pile" (
@@ -147,14 +138,14 @@ test "up to four cushions fit a locker that's built around any packing of them" 
   pairs: [(Way, Bool); 6],
 ) {
   load = foam[..each(2, 3, 4)]
-  cushions = cushions_of(load.map(it => (it.0, it.1, it.2)))
-  blocks = cushions.map(it => {
-    extent = load[it.letter].3.extent(it.size)
+  sizes = dimensions_of(load.map(it => (it.0, it.1, it.2)))
+  blocks = List.filled_by(sizes.size, at => {
+    extent = load[at].3.extent(sizes[at])
     [extent.x, extent.y, extent.z]
   })
 
   room = locker_around(blocks, pairs) else return
-  expect pack(cushions, room) is :fits(_)
+  expect pack(sizes, room) is :fits(_)
 }
 
 test "a mixed load is packed or given up on, and its packing is never unsound" (

@@ -1,5 +1,4 @@
 // Lists of positions, for the many things that are known by where they are in a list.
-import ./offers/shortlist { Rank }
 
 pub fn below(count: Int) -> List<Int> { List.filled_by(count, at => at) }
 

@@ -10,7 +10,7 @@ import ./hips
 import ./night_review
 import ./packing { Outcome, all_fit }
 import ./plan { Piece, Plan }
-import ./wording { listed, title_of }
+import ./wording { listed }
 
 pub data Review { checks: List<Check>, packings: List<Outcome> }
 
@@ -72,10 +72,11 @@ fn check_storage(plan: Plan, time: Time, packings: [Outcome]) -> Check {
   var findings = List<Finding>()
   for at, outcome in packings {
     locker = "{plan.lockers[at].title()}, which is {plan.lockers[at].size_text()}"
-    all = listed(plan.stowed(time, at).map(it => it.title()))
+    names = plan.stowed(time, at).map(it => it.title())
+    all = listed(names)
     text = match outcome {
       :fits(_) => continue
-      :too_big(letter) => "{title_of(plan, letter)} is too big for {locker}."
+      :too_big(index) => "{names[index]} is too big for {locker}."
       :overfull => "{all} take more room than there is in {locker}."
       :no_way_found => "No way was found to pack {all} into {locker}."
     }
@@ -128,7 +129,7 @@ pub proof fn is_safe_to_order(plan: Plan, time: Time) {
   claim if packing.pack_all(plan, time) returns packings {
     every at, locker in plan.lockers {
       packings[at] is :fits(solids)
-        and packing.is_packed(solids, plan.stowed(time, at), locker.room())
+        and packing.is_packed(solids, plan.stowed(time, at).map(it => it.size), locker.room())
     }
   }
 }

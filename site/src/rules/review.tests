@@ -189,6 +189,15 @@ test "the bed passes with exactly the least foam, however thin a stowed cushion 
   expect faults(plan).is_empty()
 }
 
+test "of two cushions in a locker, it's the one that's too long that is named" {
+  var plan = Example.old_cushions.plan()
+  stow(edit plan, :day, 3)
+  resize(edit plan, 3, :length, 1100)
+  resize(edit plan, 4, :length, 1101)
+  expect findings_in_words(plan, :day).last()
+    == "Infill (E) is too big for Over the cab, which is 110 × 50 × 25 cm."
+}
+
 test "a cushion that's too long for its locker is named" {
   var plan = Example.old_cushions.plan()
   stow(edit plan, :day, 3)

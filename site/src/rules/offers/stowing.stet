@@ -1,5 +1,5 @@
 // Shares cushions out among the lockers that are free at one time.
-import ../cushion { Cushion, Dimensions, Time }
+import ../cushion { Dimensions, Time }
 import ../measures { Extent }
 import ../packing
 import ../parting
@@ -105,10 +105,8 @@ fn Stower.holds(edit self, locker: Int, load: [Dimensions], edit effort: Effort)
 
   // With four or fewer, the verdict is the same however few the tries.
   is_hard = @is_thorough and load.size > parting.most_blocks
-  cushions =
-    load.map(size => Cushion { letter: 0, name: "", size, day: :stowed(0), night: :stowed(0) })
   outcome = packing.pack(
-    cushions,
+    load,
     @rooms[locker],
     tries: if is_hard { packing.most_tries } else { hasty_tries },
   )

@@ -51,15 +51,8 @@ test "a way is found just when trying each cushion in each of two lockers finds 
 }
 
 fn fits(items: [Item], lockers: [Locker], chosen: [Int]) -> Bool {
-  cushions = List.filled_by(items.size, at => Cushion {
-    letter: at,
-    name: "",
-    size: items[at].size,
-    day: :stowed(chosen[at]),
-    night: :stowed(0),
+  [0, 1].all(at => {
+    load = positions.matching(chosen, it => it == at).map(index => items[index].size)
+    packing.pack(load, lockers[at].room()) is :fits(_)
   })
-
-  [0, 1].all(
-    at => packing.pack(cushions.filter(it => it.day == :stowed(at)), lockers[at].room()) is :fits(_)
-  )
 }
