@@ -6,7 +6,8 @@ import ./fit
 import ./geometry { Point, Rect }
 import ./measures { cm }
 import ./plan { Piece, Plan }
-import ./seating { Seat, Spread }
+import ./seating { Seat }
+import ./spread { Spread }
 import ./van { Fixture }
 import ./wording { gap_finding, misfit_finding, size_of }
 

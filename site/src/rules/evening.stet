@@ -6,7 +6,7 @@ import ./cushion { Cushion, Letter, Pose, Time }
 import ./fit
 import ./geometry { covers }
 import ./plan { Piece, Plan }
-import ./seating
+import ./resting
 
 part proofs/evening
 
@@ -84,7 +84,7 @@ fn blocks_boards(plan: Plan, cushion: Cushion) -> Bool {
   boards = plan.van.boards_in(piece.rect())
   prove if boards.first() is some(part) { covers(boards, part.left, part.top) }
   not boards.is_empty()
-    and seating.solid_of(plan, :day, piece, has_boards: false).z < plan.van.platform.height
+    and resting.solid_of(plan, :day, piece, has_boards: false).z < plan.van.platform.height
 }
 
 fn lies_flat(cushion: Cushion, time: Time) -> Bool { cushion.spot(time)?.lie.pose == Pose.flat }

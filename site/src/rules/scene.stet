@@ -5,7 +5,7 @@ import ./cushion { Cushion, Letter, Lie, Time }
 import ./evening { Step, whereabouts }
 import ./packing { Outcome }
 import ./plan { Piece, Plan }
-import ./seating
+import ./resting
 import ./sliding
 import ./solid { Solid }
 
@@ -126,7 +126,7 @@ fn Scene.resting(self, cushion: Cushion, done: [Step]) -> Block {
       block_of(
         cushion,
         spot.lie,
-        seating.solid_of(@plan, time, Piece { cushion, spot }, has_boards),
+        resting.solid_of(@plan, time, Piece { cushion, spot }, has_boards),
       )
     }
     :stowed(at) => @packed(cushion, time, at)

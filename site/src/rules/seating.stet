@@ -1,35 +1,16 @@
 // How the seats and backrests measure up by day.
 import ./benches { Level }
 import ./comfort
-import ./cushion { Time }
 import ./gaps
 import ./geometry { Axis, Rect }
 import ./plan { Piece, Plan }
-import ./solid { Solid }
+import ./resting
+import ./spread { Spread, is_spread_of, spread_of }
 import ./van { Fixture, Van }
 
 // A backrest belongs to a seat that it's on, or that's no further from it than this. The claims
 // spell the number out, so that they notice if it's changed.
 const reach = 150
-
-// The least and the greatest of some measures.
-pub data Spread { least: Int, most: Int }
-
-// Whether a spread runs from the least to the greatest of some measures, or is none as they are.
-pub spec fn is_spread_of(spread: Spread?, is_measure: fn(Int) -> Bool) -> Bool {
-  found = spread else return every mm: Int { not is_measure(mm) }
-  is_measure(found.least) and is_measure(found.most) and every mm: Int {
-    if is_measure(mm) { found.least <= mm <= found.most }
-  }
-}
-
-fn spread_of(measures: [Int]) -> Spread? {
-  claim is_spread_of(result, mm => measures.has(mm))
-
-  Spread { least: try measures.min(), most: try measures.max() }
-}
-
-pub fn Spread.is_within(self, least: Int, most: Int) -> Bool { least <= @least and @most <= most }
 
 // `height` is from the floor to the top of the cushions, and `depth` is from the face of the back
 // cushions to the front of the seat. A measure is none if there's no cushion to take it from.
@@ -264,7 +245,7 @@ pub fn seat_top_near(plan: Plan, strip: Rect) -> Int? {
 }
 
 pub fn top_by_day(plan: Plan, piece: Piece) -> Int {
-  solid_of(plan, :day, piece, has_boards: false).top()
+  resting.solid_of(plan, :day, piece, has_boards: false).top()
 }
 
 // Only a backrest's length has to be filled, so a cushion may be thinner than the strip.
@@ -273,54 +254,4 @@ fn gaps_along(plan: Plan, strip: Rect) -> List<Rect> {
 
   backs = plan.in_use(:day).filter(it => not it.is_flat()).map(it => it.rect())
   gaps.find_along(strip, strip.long_axis(), backs, plan.limits.gap)
-}
-
-// The room that a cushion takes. It rests on the highest thing under it, and `has_boards` says
-// whether the platform has been set up.
-pub fn solid_of(plan: Plan, time: Time, piece: Piece, has_boards: Bool) -> Solid {
-  spec base = base_under(plan.van, piece.rect(), has_boards)
-  claim result.rect() == piece.rect() and result.extent == piece.extent()
-  claim result.z >= base and every it in plan.in_use(time) {
-    if stands_on(piece, it) { result.z >= flat_top(plan.van, it, has_boards) }
-  }
-
-  claim result.z == base or any it in plan.in_use(time) {
-    stands_on(piece, it) and result.z == flat_top(plan.van, it, has_boards)
-  }
-
-  var bottom = base_under(plan.van, piece.rect(), has_boards)
-  if not piece.is_flat() {
-    for other in plan.in_use(time) {
-      if stands_on(piece, other) { bottom = max(bottom, flat_top(plan.van, other, has_boards)) }
-    }
-  }
-
-  Solid.over(piece.rect(), bottom, piece.extent().z)
-}
-
-fn stands_on(top: Piece, bottom: Piece) -> Bool {
-  not top.is_flat() and bottom.is_flat() and top.rect().overlaps(bottom.rect())
-}
-
-fn flat_top(van: Van, piece: Piece, has_boards: Bool) -> Int {
-  base_under(van, piece.rect(), has_boards) + piece.cushion.size.thickness
-}
-
-// The height of the highest bench or board in an area, or else of the floor.
-fn base_under(van: Van, area: Rect, has_boards: Bool) -> Int {
-  spec is_on_boards = has_boards and not van.boards_in(area).is_empty()
-  claim result >= if is_on_boards { Int(van.platform.height) } else { 0 }
-  claim every it in van.fixtures {
-    if it.kind is :seat and it.rect().overlaps(area) { result >= it.height }
-  }
-
-  claim result == 0 or (is_on_boards and result == van.platform.height) or any it in van.fixtures {
-    it.kind is :seat and it.rect().overlaps(area) and result == it.height
-  }
-
-  var under = van.fixtures
-    .filter(it => it.kind is :seat and it.rect().overlaps(area))
-    .map(it => Int(it.height))
-  if has_boards and not van.boards_in(area).is_empty() { under.push(van.platform.height) }
-  under.max() else 0
 }

@@ -4,7 +4,7 @@ import ./evening { Step, whereabouts }
 import ./gaps
 import ./geometry { Rect }
 import ./plan { Piece, Plan }
-import ./seating
+import ./resting
 import ./solid { Solid }
 
 // `done` has the steps that come before the cushion is moved.
@@ -40,7 +40,7 @@ fn around(a: Rect, b: Rect) -> Rect {
 fn solid_after(plan: Plan, done: [Step], cushion: Cushion) -> Solid? {
   :at(time) = whereabouts(done, cushion.letter) else return none
   piece = Piece { cushion, spot: try cushion.spot(time) }
-  seating.solid_of(plan, time, piece, has_boards: done.has(:set_up_platform))
+  resting.solid_of(plan, time, piece, has_boards: done.has(:set_up_platform))
 }
 
 fn fittings(plan: Plan, done: [Step]) -> List<Solid> {

@@ -7,7 +7,8 @@ import ../review { Review }
 import ../van { Locker }
 import ../wording { listed, too_thin }
 import ./designing
-import ./dressing { Foam }
+import ./dressing
+import ./new_cushions { Foam }
 import ./offer { Command, Offer }
 import ./rearranging
 import ./shortlist { Shortlist, may_precede }

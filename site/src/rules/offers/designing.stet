@@ -8,10 +8,11 @@ import ../measures { Length }
 import ../plan { Plan }
 import ../positions
 import ./dividing { Dividers }
-import ./dressing { Dressing, Foam, Row, furnished, is_sliver }
+import ./dressing { Dressing, Row }
 import ./effort { Effort, choices }
 import ./ground { Ground }
 import ./making { Pattern, Source }
+import ./new_cushions { Foam, furnished, is_sliver }
 import ./offer { Offer }
 import ./shortlist { Rank, Shortlist }
 import ./strips { Filling, Stock, Supply }

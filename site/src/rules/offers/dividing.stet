@@ -3,9 +3,9 @@ import ../cushion { Dimensions, Time }
 import ../geometry { Axis, Rect }
 import ../measures { Length, nearest_length }
 import ../van { Locker }
-import ./dressing { least_side }
 import ./effort { Effort }
 import ./joins { Line, Sizing, Span }
+import ./new_cushions { least_side }
 import ./stowing { Item, Stower }
 import ./strips { line_over }
 

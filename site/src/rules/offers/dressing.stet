@@ -1,40 +1,21 @@
 // How new cushions go on the benches and backrests by day. Each bench has a cushion of its own
 // size, and each backrest a row of backs, whose heights and joins are left for the bed to decide.
-import ../cushion { Cushion, Dimensions, Lie, Place, Spot, letter_count }
+import ../cushion { Cushion, letter_count }
 import ../day_review
 import ../finding { Finding }
 import ../fit
 import ../gaps
 import ../geometry { Axis, Rect, uncovered }
-import ../measures { Length, Offset }
+import ../measures { Length }
 import ../plan { Piece, Plan }
 import ../positions
+import ../resting
 import ../seating
 import ../van { Fixture }
+import ./new_cushions { Foam, furnished, is_sliver, least_side, lying, standing }
 
 // How far a back may rise above its backrest's least height.
 pub const most_extra_rise = 200
-
-// Nobody could cover a cushion that's any shorter or narrower than this.
-pub const least_side = 100
-
-pub fn is_sliver(area: Rect) -> Bool { min(area.length(), area.width()) < least_side }
-
-// `top` is the height of the mattress, from the floor.
-pub data Foam { thickness: Length, top: Int, least: Int, step: Int }
-
-pub fn Foam.new(plan: Plan, thickness: Length) -> Foam {
-  van = plan.van
-  benches = van.fixtures.filter(it => it.kind is :seat and it.rect().overlaps(van.bed()))
-  base = benches.map(it => it.height).max() else van.platform.height
-  Foam { thickness, top: base + thickness, least: plan.limits.least_foam, step: plan.limits.step }
-}
-
-// The thickness that levels the bed over a base. One that's barely too thin is made the least.
-pub fn Foam.over(self, base: Int) -> Int {
-  level = @top - base
-  if level != @thickness and level < @least <= level + @step { @least } else { level }
-}
 
 // Where a back of some thickness stands, for the whole length of its row.
 pub data Stance { thickness: Int, footprint: Rect }
@@ -59,42 +40,6 @@ pub fn Row.back(self, from: Int, length: Int, height: Int, thickness: Int) -> Cu
     @along,
     height,
   )
-}
-
-pub fn standing(name: Str, footprint: Rect, along: Axis, height: Int) -> Cushion? {
-  size = Dimensions {
-    length: try Length.of(footprint.span(along)),
-    width: try Length.of(height),
-    thickness: try Length.of(footprint.span(along.other())),
-  }
-
-  place = try place_on(footprint, Lie { pose: :on_edge, is_turned: along is :y })
-  Cushion { letter: 0, name, size, day: place, night: place }
-}
-
-// A cushion that lies on an area in both views, with its longer side as its length.
-pub fn lying(name: Str, area: Rect, thickness: Int) -> Cushion? {
-  along = area.long_axis()
-  size = Dimensions {
-    length: try Length.of(area.span(along)),
-    width: try Length.of(area.span(along.other())),
-    thickness: try Length.of(thickness),
-  }
-
-  place = try place_on(area, Lie { is_turned: along is :y })
-  Cushion { letter: 0, name, size, day: place, night: place }
-}
-
-pub fn place_on(footprint: Rect, lie: Lie) -> Place? {
-  :in_use(Spot { x: try Offset.of(footprint.left), y: try Offset.of(footprint.top), lie })
-}
-
-// The plan with just these cushions, lettered in order. It's none if there are too many.
-pub fn furnished(plan: Plan, cushions: [Cushion]) -> Plan? {
-  var next = plan.without_cushions()
-  for it in cushions { next.put(Cushion { ..it, letter: try next.free_letter() }) }
-
-  next
 }
 
 // `faults` are those that the seats have with the lowest backs.
@@ -191,7 +136,7 @@ fn depth_below_seat(seated: Plan, backrest: Fixture, footprint: Rect) -> Int {
   seat_top = seating.seat_top_near(seated, backrest.rect()) else return 0
   back = trial_back(backrest, footprint) else return 0
   spot = back.spot(:day) else return 0
-  seat_top - seating.solid_of(seated, :day, Piece { cushion: back, spot }, has_boards: false).z
+  seat_top - resting.solid_of(seated, :day, Piece { cushion: back, spot }, has_boards: false).z
 }
 
 fn trial_back(backrest: Fixture, footprint: Rect) -> Cushion? {

@@ -52,8 +52,3 @@ test "a back that stands on the floor is taller by the seat's height" {
   plan.van.fixtures[0].outline = Outline { x: 700, y: 120, length: 1900, width: 500 }
   expect sound(plan)[0].rows.map(it => (it.lowest, it.tallest)) == [(780, 980)]
 }
-
-test "foam that would be barely too thin is made the least, if the bed is then level enough" {
-  foam = Foam(two_benches(), 120)
-  expect [380, 420, 425, 426].map(base => foam.over(base)) == [120, 80, 80, 74]
-}

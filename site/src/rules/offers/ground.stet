@@ -4,7 +4,7 @@ import ../benches { Level }
 import ../geometry { Rect }
 import ../hips
 import ../plan { Plan }
-import ../seating { Spread }
+import ../spread { Spread }
 
 pub data Ground { bed: Rect, levels: List<Level>, hips: List<Rect> }
 

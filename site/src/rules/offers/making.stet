@@ -2,9 +2,10 @@
 import ../cushion { Cushion, Lie, Time }
 import ../geometry { Rect }
 import ./dividing { Dividers, Share, Slab }
-import ./dressing { Dressing, Foam, Row, lying, place_on, standing }
+import ./dressing { Dressing, Row }
 import ./effort { Effort }
 import ./ground { Ground }
+import ./new_cushions { Foam, lying, place_on, standing }
 import ./strips { Placement }
 
 // What one of the supplies is, by its position in a dressing.

@@ -2,7 +2,8 @@ import ../../testing/builders { add_locker }
 import ../../testing/vans { one_bench }
 import ../plan { Plan }
 import ../review
-import ./dressing { furnished }
+import ./dressing
+import ./new_cushions { furnished }
 
 // Makes cushions for a van with one bench, whose seat stays where it is.
 fn made(plan: Plan, placements: [Placement], saves_room: Bool = false) -> List<Text>? {

@@ -9,9 +9,11 @@ import ../hips
 import ../measures { Length }
 import ../plan { Plan }
 import ../review
-import ../seating { Spread }
+import ../seating
+import ../spread { Spread }
 import ../van { Fixture, Van }
-import ./dressing { least_side, most_extra_rise }
+import ./dressing { most_extra_rise }
+import ./new_cushions { least_side }
 
 pub type Command = rearrange | design(thickness: Length)
 

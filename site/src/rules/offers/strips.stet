@@ -1,9 +1,9 @@
 // Fills the holes in a bed with cushions that are yet to be cut. Each hole is filled with strips
 // that run right along it or right across it, and each strip with cushions that lie end to end.
 import ../geometry { Axis, Rect }
-import ./dressing { least_side }
 import ./effort { Effort }
 import ./joins { Line, Sizing, Span }
+import ./new_cushions { least_side }
 
 // What a cushion can be made of. A row of backs can be cut to length, and its height chosen.
 pub type Supply =

@@ -3,7 +3,7 @@
 // Where gaps are allowed, it tries only a few ways to leave them.
 import ../choices { Limits }
 import ../geometry { Axis, Rect }
-import ../seating { Spread }
+import ../spread { Spread }
 import ./effort { Effort }
 import ./ground { Ground }
 
