@@ -1,5 +1,6 @@
 // Every check on one view of the plan.
 import ./bed
+import ./bed_rule
 import ./comfort
 import ./cushion { Time }
 import ./day_review
@@ -125,7 +126,7 @@ pub fn warning(plan: Plan) -> Text? {
 // make them true.
 pub proof fn is_safe_to_order(plan: Plan, time: Time) {
   require warning(plan) is none
-  claim bed.has_no_gap(plan) and bed.is_level(plan)
+  claim bed_rule.has_no_gap(plan) and bed_rule.is_level(plan)
   claim if packing.pack_all(plan, time) returns packings {
     every at, locker in plan.lockers {
       packings[at] is :fits(solids)
