@@ -1,7 +1,8 @@
-// Short ways for tests to build a plan, or to change one.
+// Short ways for tests to build a plan or a part of one, or to change it.
 import ../rules/choices { HeadEnd, Sleeper }
 import ../rules/cushion { Cushion, Dimensions, Letter, Lie, Place, Side, Spot, Time }
 import ../rules/measures { Length, Offset, Outline }
+import ../rules/offers/effort { Effort, Rigour }
 import ../rules/plan { Plan }
 import ../rules/van { Availability, Fixture, Kind, Locker, Platform, Van }
 
@@ -129,3 +130,6 @@ pub fn measured(
 fn outline_of(area: Area) -> Outline {
   Outline { x: area.0, y: area.1, length: area.2, width: area.3 }
 }
+
+// An effort that never runs out, but takes the short cuts that go with its rigour.
+pub fn endless(rigour: Rigour) -> Effort { Effort(rigour, Rigour.exhaustive.units) }

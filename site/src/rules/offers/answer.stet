@@ -8,6 +8,7 @@ import ../van { Locker }
 import ../wording { listed, too_thin }
 import ./designing
 import ./dressing
+import ./effort { Rigour }
 import ./new_cushions { Foam }
 import ./offer { Command, Offer }
 import ./rearranging
@@ -32,7 +33,7 @@ pub fn Answer.new(command: Command, plan: Plan) -> Answer {
 
   snags = plain_snags(command, plan)
   if snags.is_empty() {
-    offers = offers_from(search(command, plan, in_haste: false), command, plan)
+    offers = offers_from(search(command, plan, :usual), command, plan)
     if not offers.is_empty() { return Answer { offers } }
   }
 
@@ -52,10 +53,10 @@ fn offers_from(shortlist: Shortlist, command: Command, basis: Plan) -> List<Offe
   shortlist.plans.filter_map(it => Offer.of(command, basis, it))
 }
 
-fn search(command: Command, plan: Plan, in_haste: Bool) -> Shortlist {
+fn search(command: Command, plan: Plan, rigour: Rigour) -> Shortlist {
   match command {
-    :rearrange => rearranging.search(plan, in_haste: in_haste)
-    :design(thickness) => designing.search(plan, thickness, in_haste: in_haste)
+    :rearrange => rearranging.search(plan, rigour: rigour)
+    :design(thickness) => designing.search(plan, thickness, rigour: rigour)
   }
 }
 
@@ -122,9 +123,7 @@ fn hidden_snags(command: Command, plan: Plan, known: [Snag]) -> List<Snag> {
   snags
 }
 
-fn best(command: Command, plan: Plan) -> Plan? {
-  search(command, plan, in_haste: true).plans.first()
-}
+fn best(command: Command, plan: Plan) -> Plan? { search(command, plan, :hasty).plans.first() }
 
 fn storage_snag(roomy: Plan) -> Snag {
   needs = Time.all.filter_map(time => {

@@ -9,7 +9,7 @@ import ../plan { Plan }
 import ../positions
 import ./dividing { Dividers }
 import ./dressing { Dressing, Row }
-import ./effort { Effort, choices }
+import ./effort { Effort, Rigour, choices }
 import ./ground { Ground }
 import ./making { Pattern, Source }
 import ./new_cushions { Foam, furnished, is_sliver }
@@ -40,7 +40,7 @@ type Search {
 }
 
 // Returns the best plans, which can all be offered.
-pub fn search(plan: Plan, thickness: Length, in_haste: Bool = false) -> Shortlist {
+pub fn search(plan: Plan, thickness: Length, rigour: Rigour = :usual) -> Shortlist {
   foam = Foam(plan, thickness)
   dressings = dressing.all(plan, foam).filter(it => it.faults.is_empty())
   var it = Search {
@@ -50,13 +50,13 @@ pub fn search(plan: Plan, thickness: Length, in_haste: Bool = false) -> Shortlis
     dividers: Dividers(plan.lockers),
   }
 
-  var left = Effort.allowed(in_haste)
+  var left = rigour.effort()
   it.try_all(dressings, edit left)
 
   // A slot is left bare only if that takes fewer cushions than any plan that covers the bed.
   if it.shortlist.plans.first() is some(best) { it.most_cushions = best.cushions.size - 1 }
   it.leaves_slots = true
-  left = Effort.for_second_try(in_haste)
+  left = rigour.second_effort()
   it.try_all(dressings, edit left)
   it.shortlist
 }

@@ -36,11 +36,7 @@ pub fn Divider.new(lockers: [Locker], time: Time) -> Divider {
   var walls =
     largest.flat_map(it => [Int(it.length), Int(it.width), Int(it.height)]).sorted_by(it => -it)
   walls.dedup()
-  Divider {
-    stower: Stower(lockers, time, is_thorough: false),
-    walls,
-    volume: free.sum(it => it.room().volume()),
-  }
+  Divider { stower: Stower(lockers, time), walls, volume: free.sum(it => it.room().volume()) }
 }
 
 // A divider for each time. If both have the same lockers, the day's serves for the night too, so

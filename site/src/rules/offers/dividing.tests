@@ -1,4 +1,4 @@
-import ../../testing/builders { locker }
+import ../../testing/builders { endless, locker }
 import ../van
 
 fn infill(length: Int, width: Int) -> Slab {
@@ -7,7 +7,7 @@ fn infill(length: Int, width: Int) -> Slab {
 
 // The length, the width and the locker of each piece.
 fn pieces(slabs: [Slab], lockers: [Locker], time: Time = :day) -> List<(Int, Int, Int)>? {
-  var dividers = Dividers(lockers), effort = Effort.unlimited()
+  var dividers = Dividers(lockers), effort = endless(:usual)
   (try dividers.at(time).divide(slabs, edit effort)).flatten()
     .map(it => (it.rect.length(), it.rect.width(), it.locker))
 }
@@ -47,7 +47,7 @@ test "what's been worked out is remembered, and for both times only if they have
     (van.Availability.night_only, Time.day),
   )
   var dividers = Dividers([Locker { ..locker(1000, 450, 250), free }])
-  var plenty = Effort.unlimited(), nothing = Effort(0)
+  var plenty = endless(:usual), nothing = Effort(:usual, 0)
   found = dividers.at(then.other()).divide([infill(1900, 320)], edit plenty)
   expect found is not none
   expect dividers.at(then.other()).divide([infill(1900, 320)], edit nothing) == found
@@ -56,7 +56,7 @@ test "what's been worked out is remembered, and for both times only if they have
 }
 
 test "having nothing to stow takes no effort" {
-  var divider = Divider([], :day), nothing = Effort(0)
+  var divider = Divider([], :day), nothing = Effort(:usual, 0)
   expect divider.divide([], edit nothing) == some([])
 }
 
@@ -66,7 +66,7 @@ test "whenever the effort runs out, every slab is divided whole or there's no an
   units: u16,
   count: Count,
 ) {
-  var divider = Divider([locker(1000, 450, 500)], :day), effort = Effort(units)
+  var divider = Divider([locker(1000, 450, 500)], :day), effort = Effort(:usual, units)
   found = divider.divide(List.filled(count, infill(1900, 200)), edit effort) else return
   expect found.map(shares => shares.sum(it => it.rect.area())) == List.filled(count, 1900 * 200)
 }

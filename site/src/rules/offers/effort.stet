@@ -1,19 +1,29 @@
-// How long a search may go on. It counts work and not time, so a plan gets the same offers on any
-// device. A unit is about a microsecond on a laptop.
-pub type Effort { left: Int }
+// How hard a search tries. It counts work and not time, so a plan gets the same offers on any
+// device.
+//
+// A unit is about a microsecond on a laptop. Each cost that's given to `spend` is a rough estimate
+// of the step beside it, in the shape of that step's loops: so much for each cushion, for each pair
+// of them, or for each fitting. Their numbers follow from no rule, and were adjusted to keep the
+// plans in hardest.tests to their time. But they decide where a search stops, so changing one can
+// change the offers, and so can splitting one in two or moving it.
 
-pub fn Effort.new(units: Int) -> Effort { Effort { left: units } }
-
-// A search is made in haste if it's only to find out what was in the way of another.
-pub fn Effort.allowed(in_haste: Bool) -> Effort {
-  Effort(if in_haste { 250_000 } else { 1_000_000 })
+pub table Rigour | units: Int {
+  // It takes no short cut, and is always finished, since its units would take years to spend.
+  exhaustive     | 1_000_000_000_000_000
+  // It's what Rearrange and Design are given.
+  usual          | 1_000_000
+  // It's enough to find out what was in the way of a search that had no offer.
+  hasty          | 250_000
 }
 
-// For one more try, in another way, once a search has had its allowance.
-pub fn Effort.for_second_try(in_haste: Bool) -> Effort { Effort(Effort.allowed(in_haste).left / 4) }
+pub fn Rigour.effort(self) -> Effort { Effort(self, @units) }
 
-// For a search that has to be finished. It would take years to spend.
-pub fn Effort.unlimited() -> Effort { Effort(1_000_000_000_000_000) }
+// For one more try, in another way, once a search has had its effort.
+pub fn Rigour.second_effort(self) -> Effort { Effort(self, @units / 4) }
+
+pub type Effort { pub readonly rigour: Rigour, left: Int }
+
+pub fn Effort.new(rigour: Rigour, units: Int) -> Effort { Effort { rigour, left: units } }
 
 pub fn Effort.is_spent(self) -> Bool { @left <= 0 }
 
@@ -26,7 +36,7 @@ pub fn Effort.spend(edit self, units: Int) -> ignorable Bool {
 
 // Lets some work have only a share of what's left, so that a dead end can't use it all up.
 pub fn Effort.lend(edit self, one_in: Int, work: fn(edit Effort)) {
-  var share = Effort(@left / one_in)
+  var share = Effort(@rigour, @left / one_in)
   @left -= share.left
   work(edit share)
   @left += share.left

@@ -1,4 +1,4 @@
-import ../../testing/builders { add_locker }
+import ../../testing/builders { add_locker, endless }
 import ../../testing/vans { one_bench }
 import ../plan { Plan }
 import ../review
@@ -15,7 +15,7 @@ fn made(plan: Plan, placements: [Placement], saves_room: Bool = false) -> List<T
     foam,
   }
 
-  var dividers = Dividers(plan.lockers), effort = Effort.unlimited()
+  var dividers = Dividers(plan.lockers), effort = endless(:usual)
   cushions = try pattern.cushions(placements, saves_room, edit dividers, edit effort)
   expect review.faults(try furnished(plan, cushions)).is_empty()
   cushions.map(it => "{it.name}: {it.size.text()}")

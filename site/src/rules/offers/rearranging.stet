@@ -10,11 +10,11 @@ import ../packing { Outcome }
 import ../plan { Plan }
 import ../positions
 import ../review { Review }
-import ./effort { Effort, choices }
+import ./effort { Effort, Rigour, choices }
 import ./ground { Ground }
 import ./shortlist { Shortlist }
 import ./stowing { Item, Stower }
-import ./tiling { Fixed, Laid, Manner, Puzzle, Tile }
+import ./tiling { Fixed, Laid, Leeway, Puzzle, Tile }
 
 // What a cushion can do if it's left where it is by day. One that's `aside` is stowed or off the
 // bed. One that's `in_the_way` is on the bed and can't be slept on there, and one that's `shut_out`
@@ -41,9 +41,9 @@ type Search {
 }
 
 // Returns the best plans that have nothing wrong with them at night. The sleepers have to be on the
-// bed, and clear of each other. Unless it's `in_haste`, the search for a few cushions' exact beds
+// bed, and clear of each other. Unless it's hasty, the search for a few cushions' exact beds
 // is finished, whatever the allowance.
-pub fn search(plan: Plan, in_haste: Bool = false) -> Shortlist {
+pub fn search(plan: Plan, rigour: Rigour = :usual) -> Shortlist {
   (van, ground) = (plan.van, Ground(plan))
   usable = uncovered(van.bed().meet(van.floor()), van.blocked_in(:night, van.bed()))
   if not bed.is_wide_enough(plan) or not gaps.find(van.bed(), usable, plan.limits.gap).is_empty() {
@@ -51,21 +51,20 @@ pub fn search(plan: Plan, in_haste: Bool = false) -> Shortlist {
   }
 
   blocked = uncovered(van.bed(), usable)
-  is_certain = not in_haste and plan.cushions.size <= most_for_certain and blocked.is_empty()
   var it = Search {
     plan,
     ground,
     blocked,
     roles: plan.cushions.map(cushion => role_of(cushion, plan, ground)),
-    stower: Stower(plan.lockers, :night, is_thorough: is_certain),
+    stower: Stower(plan.lockers, :night),
   }
 
-  var left = Effort.allowed(in_haste), unlimited = Effort.unlimited()
-  if is_certain {
-    it.try_all(:thorough, edit unlimited)
-    it.stower = Stower(plan.lockers, :night, is_thorough: false)
+  var left = rigour.effort()
+  if rigour is not :hasty and plan.cushions.size <= most_for_certain and blocked.is_empty() {
+    var unlimited = Rigour.exhaustive.effort()
+    it.try_all(:exact, edit unlimited)
   } else {
-    left.lend(2, (edit share) => it.try_all(:hasty, edit share))
+    left.lend(2, (edit share) => it.try_all(:exact, edit share))
   }
 
   // However hard it would be to find, the bed that they've made may do already.
@@ -75,8 +74,8 @@ pub fn search(plan: Plan, in_haste: Bool = false) -> Shortlist {
   // With what's stowed left out, there are far fewer beds to try.
   if it.shortlist.plans.is_empty() and plan.cushions.any(is_stowed_now) {
     it.leaves_stowed = true
-    left = Effort.for_second_try(in_haste)
-    left.lend(2, (edit share) => it.try_all(:hasty, edit share))
+    left = rigour.second_effort()
+    left.lend(2, (edit share) => it.try_all(:exact, edit share))
     it.try_loosely(edit left)
   }
 
@@ -99,7 +98,7 @@ fn role_of(cushion: Cushion, plan: Plan, ground: Ground) -> Role {
   if is_fit_to_lie_on and ground.spares_hips(rect) { :on_bed } else { :in_the_way }
 }
 
-fn Search.try_all(edit self, manner: Manner, edit effort: Effort) {
+fn Search.try_all(edit self, leeway: Leeway, edit effort: Effort) {
   on_bed = positions.matching(@roles, it => it is :on_bed)
 
   // If there's no time to try each choice, lifting them all leaves the most room.
@@ -113,7 +112,7 @@ fn Search.try_all(edit self, manner: Manner, edit effort: Effort) {
         else => :lifted
       })
 
-      effort.lend(min(4, on_bed.size + 1), (edit share) => @cover_rest(uses, manner, edit share))
+      effort.lend(min(4, on_bed.size + 1), (edit share) => @cover_rest(uses, leeway, edit share))
     }
   }
 }
@@ -123,7 +122,7 @@ fn Search.most_moves(self) -> Int {
   if @shortlist.bar() is some((_, moves, _)) { moves - 1 } else { @plan.cushions.size }
 }
 
-fn Search.cover_rest(edit self, uses: [Use], manner: Manner, edit effort: Effort) {
+fn Search.cover_rest(edit self, uses: [Use], leeway: Leeway, edit effort: Effort) {
   lifted = uses.count(it => it is :lifted)
   if lifted > @most_moves() { return }
   (cushions, limits) = (copy @plan.cushions, copy @plan.limits)
@@ -151,7 +150,7 @@ fn Search.cover_rest(edit self, uses: [Use], manner: Manner, edit effort: Effort
     Tile { length: size.length, width: size.width, thickness: size.thickness, cost }
   })
 
-  puzzle = Puzzle { ground: @ground, limits, manner, tiles, fixed, blocked: @blocked }
+  puzzle = Puzzle { ground: @ground, limits, leeway, tiles, fixed, blocked: @blocked }
   tiling.search(puzzle, @most_moves() - lifted, edit effort, (laid, edit left) => {
     @finish(uses, laid.map(it => Laid { ..it, tile: stock[it.tile] }), edit left)
     @most_moves() - lifted

@@ -5,25 +5,25 @@ import ../packing
 import ../parting
 import ../positions
 import ../van { Locker, free_lockers }
-import ./effort { Effort }
+import ./effort { Effort, Rigour }
 
 // A packing that's found in these few tries is the one that the page's own check finds.
-const hasty_tries = 200
+const few_tries = 200
 
 // `locker` is where it has to go, if there's no choice.
 pub data Item { size: Dimensions, locker: Int? = none }
 
-// A thorough one finds a way whenever the page's check would pass one. Any other gives up early on
-// a locker that has more than four cushions.
+// With an exhaustive effort, it finds a way whenever the page's check would pass one. With any
+// other it gives up early on a locker that has more than four cushions, so each has its own
+// verdicts.
 pub type Stower {
   rooms: List<Extent>,
   free: List<Int>,
-  is_thorough: Bool,
-  verdicts: Map<(Int, List<Dimensions>), Bool> = Map(),
+  verdicts: Map<(Rigour, Int, List<Dimensions>), Bool> = Map(),
 }
 
-pub fn Stower.new(lockers: [Locker], time: Time, is_thorough: Bool) -> Stower {
-  Stower { rooms: lockers.map(it => it.room()), free: free_lockers(lockers, time), is_thorough }
+pub fn Stower.new(lockers: [Locker], time: Time) -> Stower {
+  Stower { rooms: lockers.map(it => it.room()), free: free_lockers(lockers, time) }
 }
 
 // Returns a locker for each item. They have to be in the plan's order, which can decide a packing.
@@ -79,7 +79,7 @@ fn Stower.stow_rest(
     load = load_of(locker, items, chosen)
 
     // With more than four, the check can miss a packing and yet find one for a larger load.
-    is_too_soon_to_say = @is_thorough and load.size > parting.most_blocks
+    is_too_soon_to_say = effort.rigour is :exhaustive and load.size > parting.most_blocks
     if (is_too_soon_to_say or @holds(locker, load, edit effort))
         and @stow_rest(items, homes, order[1..], edit chosen, edit effort) {
       return true
@@ -100,16 +100,13 @@ fn load_of(locker: Int, items: [Item], chosen: [Int?]) -> List<Dimensions> {
 }
 
 fn Stower.holds(edit self, locker: Int, load: [Dimensions], edit effort: Effort) -> Bool {
-  key = (locker, load.list())
+  key = (effort.rigour, locker, load.list())
   if @verdicts.get(key) is some(verdict) { return verdict }
 
   // With four or fewer, the verdict is the same however few the tries.
-  is_hard = @is_thorough and load.size > parting.most_blocks
-  outcome = packing.pack(
-    load,
-    @rooms[locker],
-    tries: if is_hard { packing.most_tries } else { hasty_tries },
-  )
+  is_hard = effort.rigour is :exhaustive and load.size > parting.most_blocks
+  outcome =
+    packing.pack(load, @rooms[locker], tries: if is_hard { packing.most_tries } else { few_tries })
   effort.spend(load.size * if outcome is :no_way_found { 30 * load.size } else { 10 })
   @verdicts[key] = outcome is :fits(_)
   outcome is :fits(_)

@@ -1,12 +1,12 @@
-import ../../testing/builders { locker }
+import ../../testing/builders { endless, locker }
 import ../measures { Length }
 
 fn item(length: Length, width: Length, locker: Int? = none) -> Item {
   Item { size: Dimensions { length, width, thickness: 100 }, locker }
 }
 
-fn stowed(items: [Item], lockers: [Locker], is_thorough: Bool = true) -> List<Int>? {
-  var stower = Stower(lockers, :night, is_thorough), effort = Effort.unlimited()
+fn stowed(items: [Item], lockers: [Locker], rigour: Rigour = :exhaustive) -> List<Int>? {
+  var stower = Stower(lockers, :night), effort = endless(rigour)
   stower.stow(items, edit effort)
 }
 
@@ -16,8 +16,11 @@ test "with no locker, there's room for nothing" {
 
 test "a small cushion leaves the large locker to one that needs it" {
   lockers = [locker(1000, 500, 100), locker(500, 500, 100)]
-  expect stowed([item(400, 400), item(500, 1000)], lockers, is_thorough: each(true, false))
-    == some([1, 0])
+  expect stowed(
+    [item(400, 400), item(500, 1000)],
+    lockers,
+    rigour: each(Rigour.exhaustive, Rigour.usual),
+  ) == some([1, 0])
   expect stowed([item(400, 400, locker: 0), item(500, 1000)], lockers) is none
 }
 
@@ -45,9 +48,7 @@ test "a way is found just when trying each cushion in each of two lockers finds 
   found = stowed(items, lockers)
   expect (found is not none) == is_possible
   if found is some(chosen) { expect fits(items, lockers, chosen) }
-  if stowed(items, lockers, is_thorough: false) is some(chosen) {
-    expect fits(items, lockers, chosen)
-  }
+  if stowed(items, lockers, rigour: :usual) is some(chosen) { expect fits(items, lockers, chosen) }
 }
 
 fn fits(items: [Item], lockers: [Locker], chosen: [Int]) -> Bool {

@@ -1,3 +1,5 @@
+import ./effort { Rigour }
+
 fn fillings(
   hole: Rect,
   supplies: [Supply],
@@ -5,7 +7,7 @@ fn fillings(
   hips: [Rect] = [],
   is_tall: Bool = false,
 ) -> List<List<(Int?, Rect)>> {
-  var all = List<List<(Int?, Rect)>>(), effort = Effort.unlimited()
+  var all = List<List<(Int?, Rect)>>(), effort = Rigour.exhaustive.effort()
   stock = Stock { supplies: supplies.list(), extras, allows_infills: true }
   search(
     [hole],

@@ -4,7 +4,7 @@
 import ../choices { Limits }
 import ../geometry { Axis, Rect }
 import ../spread { Spread }
-import ./effort { Effort }
+import ./effort { Effort, Rigour }
 import ./ground { Ground }
 
 // `cost` is how many more cushions are moved if this one is laid.
@@ -16,15 +16,15 @@ pub data Laid { tile: Int, rect: Rect }
 // A cushion that's on the bed already.
 pub data Fixed { rect: Rect, thickness: Int }
 
-// How hard a search tries. A `thorough` one leaves no gap, and tries each choice among cushions of
-// one size. One that's `loose` may hold this many cushions away from their neighbours.
-pub type Manner = thorough | hasty | loose(spacers: Int)
+// An `exact` bed has no gap. A `loose` one may have gaps within the limit, and may hold this many
+// cushions away from their neighbours.
+pub type Leeway = exact | loose(spacers: Int)
 
 // `blocked` has the parts of the bed that no cushion can lie on.
 pub data Puzzle {
   ground: Ground,
   limits: Limits,
-  manner: Manner,
+  leeway: Leeway,
   tiles: List<Tile>,
   fixed: List<Fixed> = [],
   blocked: List<Rect> = [],
@@ -48,7 +48,7 @@ pub fn search(
   found: fn([Laid], edit Effort) -> Int,
 ) {
   bed = puzzle.ground.bed
-  (slack, spacers) = if puzzle.manner is :loose(count) {
+  (slack, spacers) = if puzzle.leeway is :loose(count) {
     (Int(puzzle.limits.gap), count)
   } else {
     (0, 0)
@@ -116,7 +116,7 @@ fn Tiling.lay_each(
   found: fn([Laid], edit Effort) -> Int,
 ) {
   for at in 0..@puzzle.tiles.size {
-    if not @is_next(progress.open, at) { continue }
+    if not @is_next(progress.open, at, effort.rigour) { continue }
     tile = copy @puzzle.tiles[at]
     for (length, width) in ways_round(tile) {
       if progress.cost + tile.cost > @most_cost { break }
@@ -201,10 +201,10 @@ fn Tiling.open_after(self, open: Int, laid: Int) -> Int {
   bits
 }
 
-// Only a thorough search passes over a tile for its twin.
-fn Tiling.is_next(self, open: Int, at: Int) -> Bool {
+// Only an exhaustive search passes over a tile for its twin.
+fn Tiling.is_next(self, open: Int, at: Int, rigour: Rigour) -> Bool {
   if not has(open, at) { return false }
-  if @puzzle.manner is :thorough { return true }
+  if rigour is :exhaustive { return true }
   for earlier in 0..at {
     if has(open, earlier) and are_twins(@puzzle.tiles[earlier], @puzzle.tiles[at]) { return false }
   }

@@ -10,11 +10,11 @@ fn tile(length: Int, width: Int, thickness: Int = 120) -> Tile {
 }
 
 fn beds(ground: Ground, tiles: [Tile], fixed: [Fixed] = []) -> List<List<Laid>> {
-  var all = List<List<Laid>>(), effort = Effort.unlimited()
+  var all = List<List<Laid>>(), effort = Rigour.exhaustive.effort()
   puzzle = Puzzle {
     ground,
     limits: Limits {},
-    manner: :thorough,
+    leeway: :exact,
     tiles: tiles.list(),
     fixed: fixed.list(),
   }
