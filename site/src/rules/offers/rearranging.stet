@@ -2,27 +2,22 @@
 // stay there, covers the rest of it, and then puts away what's left.
 import ../bed
 import ../cushion { Cushion, Lie, Place, Spot, letter_count }
-import ../fit
 import ../gaps
 import ../geometry { Rect, uncovered }
 import ../measures { nearest_offset }
-import ../packing { Outcome }
 import ../plan { Plan }
 import ../positions
 import ../review { Review }
 import ./effort { Effort, Rigour, choices }
 import ./ground { Ground }
+import ./leftovers { Leftovers, Use, trial_of }
 import ./shortlist { Shortlist }
-import ./stowing { Item, Stower }
 import ./tiling { Fixed, Laid, Leeway, Puzzle, Tile }
 
 // What a cushion can do if it's left where it is by day. One that's `aside` is stowed or off the
 // bed. One that's `in_the_way` is on the bed and can't be slept on there, and one that's `shut_out`
 // is in a locker that isn't free at night.
 type Role = aside | on_bed | in_the_way | shut_out
-
-// A cushion's part in one bed. One that's `spare` may still be left where it is.
-type Use = kept | laid | lifted | spare
 
 // With no more cushions than this, every bed that they cover exactly is tried.
 const most_for_certain = 8
@@ -34,9 +29,8 @@ type Search {
   ground: Ground,
   blocked: List<Rect>,
   roles: List<Role>,
-  stower: Stower,
+  leftovers: Leftovers,
   leaves_stowed: Bool = false,
-  put_away: Map<List<Use>, List<Place>?> = Map(),
   shortlist: Shortlist = Shortlist(),
 }
 
@@ -56,7 +50,7 @@ pub fn search(plan: Plan, rigour: Rigour = :usual) -> Shortlist {
     ground,
     blocked,
     roles: plan.cushions.map(cushion => role_of(cushion, plan, ground)),
-    stower: Stower(plan.lockers, :night),
+    leftovers: Leftovers(plan),
   }
 
   var left = rigour.effort()
@@ -161,20 +155,14 @@ fn Search.finish(edit self, before: [Use], laid: [Laid], edit effort: Effort) {
   var uses = before.list()
   for it in laid { uses[it.tile] = :laid }
 
-  effort.spend(uses.size)
-  if not @put_away.has(uses) {
-    found = @fewest_stowed(uses, edit effort) else @stowed_as_now(uses, edit effort)
-    if found is none and effort.is_spent() { return }
-    @put_away[uses] = found
-  }
-
-  var places = copy (@put_away[uses] else return)
+  var places = @leftovers.put_away(uses, edit effort) else return
   for it in laid { places[it.tile] = laid_at(@plan.cushions[it.tile], it.rect) }
 
-  moves = positions.below(places.size).count(at => places[at] != @plan.cushions[at].day)
+  all = positions.below(places.size)
+  moves = all.count(at => places[at] != @plan.cushions[at].day)
   if moves > @most_moves() { return }
   effort.spend(places.size * (3 * places.size + @plan.van.fixtures.size + @plan.lockers.size))
-  @consider(@placed(places))
+  @consider(trial_of(@plan, places, all))
 }
 
 fn Search.consider(edit self, plan: Plan) {
@@ -192,97 +180,4 @@ fn laid_at(cushion: Cushion, rect: Rect) -> Place {
   :in_use(Spot { x: nearest_offset(rect.left), y: nearest_offset(rect.top), lie })
 }
 
-fn Search.placed(self, places: [Place]) -> Plan {
-  var plan = copy @plan
-  for at, cushion in @plan.cushions { plan.put(cushion.placed(:night, places[at])) }
-
-  plan
-}
-
-// A place for each cushion but those that are laid. A spare one is moved only to make room in its
-// locker, or because a back would topple.
-fn Search.fewest_stowed(edit self, uses: [Use], edit effort: Effort) -> List<Place>? {
-  lifted = positions.matching(uses, it => it is :lifted)
-  if not lifted.all(at => @stower.could_take(@plan.cushions[at].size)) { return none }
-  spare = positions.matching(uses, it => it is :spare)
-  for count in 0..=spare.size {
-    for extra in choices(spare, count) {
-      if not effort.spend(uses.size) { return none }
-      var fewer = uses.list()
-      for at in extra { fewer[at] = :lifted }
-
-      if @stowed(fewer, edit effort) is some(places) and @stand_firm(fewer, edit effort) {
-        return places
-      }
-    }
-  }
-
-  none
-}
-
-// The same, but only by leaving cushions where they're stowed at night now. The page's own check
-// may pass a load that the stower gives up on.
-fn Search.stowed_as_now(self, uses: [Use], edit effort: Effort) -> List<Place>? {
-  var places = @plan.cushions.map(it => it.day)
-  for at in positions.matching(uses, it => it is :lifted | :spare) {
-    if is_stowed_now(@plan.cushions[at]) {
-      places[at] = @plan.cushions[at].night
-    } else if uses[at] is :lifted {
-      return none
-    }
-  }
-
-  var left = @plan.without_cushions()
-  for at in positions.matching(uses, it => it is not :laid) {
-    left.put(@plan.cushions[at].placed(:night, places[at]))
-  }
-
-  packings = packing.pack_all(left, :night)
-  effort.spend(left.cushions.size * (10 + @plan.van.fixtures.size) + packings.sum(cost_of))
-  fits = packings.all(it => it is :fits(_))
-  if fits and fit.misfits(left, :night).is_empty() { places } else { none }
-}
-
-// About the most that the page's check spends on a locker, to come to this outcome.
-fn cost_of(outcome: Outcome) -> Int {
-  match outcome {
-    :fits(solids) => 500 * solids.size
-    :no_way_found => 5000
-    else => 10
-  }
-}
-
 fn is_stowed_now(cushion: Cushion) -> Bool { cushion.night is :stowed(_) }
-
-// Stows the lifted cushions, beside any spare ones that are in a locker already.
-fn Search.stowed(edit self, uses: [Use], edit effort: Effort) -> List<Place>? {
-  var items = List<Item>(), owners = List<Int>()
-  for at, cushion in @plan.cushions {
-    match (uses[at], cushion.day) {
-      (:lifted, _) => items.push(Item { size: cushion.size })
-      (:spare, :stowed(locker)) => items.push(Item { size: cushion.size, locker })
-      else => continue
-    }
-
-    owners.push(at)
-  }
-
-  var places = @plan.cushions.map(it => it.day)
-  for turn, locker in try @stower.stow(items, edit effort) {
-    places[owners[turn]] = :stowed(locker)
-  }
-
-  places
-}
-
-// A back that's left standing may have lost a cushion that held it up.
-fn Search.stand_firm(self, uses: [Use], edit effort: Effort) -> Bool {
-  var left = @plan.without_cushions()
-  for at in positions.matching(uses, it => it is :kept | :spare) {
-    cushion = @plan.cushions[at]
-    left.put(cushion.placed(:night, cushion.day))
-  }
-
-  effort.spend(left.cushions.size * (10 + @plan.van.fixtures.size))
-  fit.misfits(left, :night).is_empty()
-}
