@@ -1,5 +1,6 @@
-// Looks for places at night for the cushions that there are. It chooses which of those on the bed
-// stay there, covers the rest of it, and then puts away what's left.
+// Looks for places at night for the cushions that there are. `search` lists its passes. Each
+// chooses which of the cushions on the bed stay there, covers the rest of it, and puts away what's
+// left.
 import ../bed
 import ../cushion { Cushion, Lie, Place, Spot, letter_count }
 import ../gaps
@@ -14,72 +15,75 @@ import ./leftovers { Leftovers, Use, trial_of }
 import ./shortlist { Shortlist }
 import ./tiling { Fixed, Laid, Leeway, Puzzle, Tile }
 
+// With no more cushions than this, every bed that they cover exactly is tried.
+const few_cushions = 8
+
+// The cushions that may be laid on the bed: any, or only those that aren't stowed at night now.
+type Pool = any_cushion | unstowed
+
+// The beds that one pass looks for.
+data Pass { pool: Pool, leeway: Leeway }
+
 // What a cushion can do if it's left where it is by day. One that's `aside` is stowed or off the
 // bed. One that's `in_the_way` is on the bed and can't be slept on there, and one that's `shut_out`
 // is in a locker that isn't free at night.
 type Role = aside | on_bed | in_the_way | shut_out
 
-// With no more cushions than this, every bed that they cover exactly is tried.
-const most_for_certain = 8
-
-// Cushions are known by their positions in the plan. A search that `leaves_stowed` lays none that's
-// stowed at night now.
+// What the passes share. Cushions are known by their positions in the plan.
 type Search {
   plan: Plan,
   ground: Ground,
   blocked: List<Rect>,
   roles: List<Role>,
   leftovers: Leftovers,
-  leaves_stowed: Bool = false,
   shortlist: Shortlist = Shortlist(),
 }
 
 // Returns the best plans that have nothing wrong with them at night. The sleepers have to be on the
-// bed, and clear of each other. Unless it's hasty, the search for a few cushions' exact beds
-// is finished, whatever the allowance.
+// bed, and clear of each other. Of two plans that rank alike, the earlier pass's stays ahead.
 pub fn search(plan: Plan, rigour: Rigour = :usual) -> Shortlist {
-  (van, ground) = (plan.van, Ground(plan))
-  usable = uncovered(van.bed().meet(van.floor()), van.blocked_in(:night, van.bed()))
-  if not bed.is_wide_enough(plan) or not gaps.find(van.bed(), usable, plan.limits.gap).is_empty() {
-    return Shortlist()
-  }
+  var it = Search.of(plan) else return Shortlist()
+  var effort = rigour.effort()
 
-  blocked = uncovered(van.bed(), usable)
-  var it = Search {
-    plan,
-    ground,
-    blocked,
-    roles: plan.cushions.map(cushion => role_of(cushion, plan, ground)),
-    leftovers: Leftovers(plan),
-  }
-
-  var left = rigour.effort()
-  if rigour is not :hasty and plan.cushions.size <= most_for_certain and blocked.is_empty() {
-    var unlimited = Rigour.exhaustive.effort()
-    it.try_all(:exact, edit unlimited)
+  // 1. Exact beds, which are the best to sleep on. With a few cushions none is missed, and that
+  // takes nothing from the later passes.
+  if rigour is not :hasty and plan.cushions.size <= few_cushions and it.blocked.is_empty() {
+    it.try_every_exact_bed()
   } else {
-    left.lend(2, (edit share) => it.try_all(:exact, edit share))
+    it.try_exact_beds(:any_cushion, edit effort)
   }
 
-  // However hard it would be to find, the bed that they've made may do already.
+  // 2. The bed that they've made, which may do already, however hard it would be to find.
   it.consider(plan)
-  it.try_loosely(edit left)
 
-  // With what's stowed left out, there are far fewer beds to try.
+  // 3. Beds with gaps within the limit, since cushions that have been measured seldom meet exactly.
+  it.try_loose_beds(:any_cushion, edit effort)
+
+  // 4 and 5. If there's still no offer, exact and then loose beds that leave alone what's stowed.
+  // There are far fewer of those, so one can be found where the rest used up the effort.
   if it.shortlist.plans.is_empty() and plan.cushions.any(is_stowed_now) {
-    it.leaves_stowed = true
-    left = rigour.second_effort()
-    left.lend(2, (edit share) => it.try_all(:exact, edit share))
-    it.try_loosely(edit left)
+    var more = rigour.second_effort()
+    it.try_exact_beds(:unstowed, edit more)
+    it.try_loose_beds(:unstowed, edit more)
   }
 
   it.shortlist
 }
 
-fn Search.try_loosely(edit self, edit effort: Effort) {
-  if @plan.limits.gap == 0 { return }
-  for turn, spacers in [0, 2, letter_count] {
-    effort.lend(3 - turn, (edit share) => @try_all(:loose(spacers), edit share))
+// It's none if the bed couldn't pass with any cushions at all.
+fn Search.of(plan: Plan) -> Search? {
+  (van, ground) = (plan.van, Ground(plan))
+  usable = uncovered(van.bed().meet(van.floor()), van.blocked_in(:night, van.bed()))
+  if not bed.is_wide_enough(plan) or not gaps.find(van.bed(), usable, plan.limits.gap).is_empty() {
+    return none
+  }
+
+  Search {
+    plan,
+    ground,
+    blocked: uncovered(van.bed(), usable),
+    roles: plan.cushions.map(cushion => role_of(cushion, plan, ground)),
+    leftovers: Leftovers(plan),
   }
 }
 
@@ -92,7 +96,28 @@ fn role_of(cushion: Cushion, plan: Plan, ground: Ground) -> Role {
   if is_fit_to_lie_on and ground.spares_hips(rect) { :on_bed } else { :in_the_way }
 }
 
-fn Search.try_all(edit self, leeway: Leeway, edit effort: Effort) {
+fn Search.try_every_exact_bed(edit self) {
+  var effort = Rigour.exhaustive.effort()
+  @run(Pass { pool: :any_cushion, leeway: :exact }, edit effort)
+}
+
+// At least half of the effort is kept for the loose beds.
+fn Search.try_exact_beds(edit self, pool: Pool, edit effort: Effort) {
+  effort.lend(2, (edit share) => @run(Pass { pool, leeway: :exact }, edit share))
+}
+
+// Each cushion that's held away from its neighbours multiplies the beds to try. So none is at
+// first, then two are, and then any number, and each turn has an equal share of the effort that's
+// left.
+fn Search.try_loose_beds(edit self, pool: Pool, edit effort: Effort) {
+  if @plan.limits.gap == 0 { return }
+  for turn, spacers in [0, 2, letter_count] {
+    effort.lend(3 - turn, (edit share) => @run(Pass { pool, leeway: :loose(spacers) }, edit share))
+  }
+}
+
+// Tries each choice of cushions to lift off the bed.
+fn Search.run(edit self, pass: Pass, edit effort: Effort) {
   on_bed = positions.matching(@roles, it => it is :on_bed)
 
   // If there's no time to try each choice, lifting them all leaves the most room.
@@ -106,7 +131,7 @@ fn Search.try_all(edit self, leeway: Leeway, edit effort: Effort) {
         else => :lifted
       })
 
-      effort.lend(min(4, on_bed.size + 1), (edit share) => @cover_rest(uses, leeway, edit share))
+      effort.lend(min(4, on_bed.size + 1), (edit share) => @cover_rest(uses, pass, edit share))
     }
   }
 }
@@ -116,7 +141,7 @@ fn Search.most_moves(self) -> Int {
   if @shortlist.bar() is some((_, moves, _)) { moves - 1 } else { @plan.cushions.size }
 }
 
-fn Search.cover_rest(edit self, uses: [Use], leeway: Leeway, edit effort: Effort) {
+fn Search.cover_rest(edit self, uses: [Use], pass: Pass, edit effort: Effort) {
   lifted = uses.count(it => it is :lifted)
   if lifted > @most_moves() { return }
   (cushions, limits) = (copy @plan.cushions, copy @plan.limits)
@@ -130,7 +155,7 @@ fn Search.cover_rest(edit self, uses: [Use], leeway: Leeway, edit effort: Effort
   stock = positions
     .matching(uses, it => it is not :kept)
     .filter(at => cushions[at].size.thickness >= limits.least_foam)
-    .filter(at => not (@leaves_stowed and is_stowed_now(cushions[at])))
+    .filter(at => pass.pool is :any_cushion or not is_stowed_now(cushions[at]))
     .sorted_by(
       at => (
         uses[at] is :spare,
@@ -144,7 +169,7 @@ fn Search.cover_rest(edit self, uses: [Use], leeway: Leeway, edit effort: Effort
     Tile { length: size.length, width: size.width, thickness: size.thickness, cost }
   })
 
-  puzzle = Puzzle { ground: @ground, limits, leeway, tiles, fixed, blocked: @blocked }
+  puzzle = Puzzle { ground: @ground, limits, leeway: pass.leeway, tiles, fixed, blocked: @blocked }
   tiling.search(puzzle, @most_moves() - lifted, edit effort, (laid, edit left) => {
     @finish(uses, laid.map(it => Laid { ..it, tile: stock[it.tile] }), edit left)
     @most_moves() - lifted
