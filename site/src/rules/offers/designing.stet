@@ -1,5 +1,5 @@
-// Looks for a whole new set of cushions. It chooses which seats stay where they are, and fills the
-// rest of the bed, with as few cuts and infills as it can.
+// Looks for a whole new set of cushions. `search` lists its passes. Each chooses which seats stay
+// where they are, and fills the rest of the bed, with as few cuts and infills as it can.
 import ../cushion { Cushion, letter_count }
 import ../foam { volume }
 import ../gaps
@@ -27,15 +27,16 @@ const most_extras = 6
 // how many cushions it's sure to move.
 data Start { pattern: Pattern, supplies: List<Supply>, holes: List<Rect>, moves: Int }
 
-// A slot is a hole that's too narrow for a cushion. Every plan of a search that `leaves_slots` has
-// one, and no plan of any other does.
+// The beds that one pass looks for. A slot is a hole in the bed that's too narrow for a cushion,
+// and is within the gap limit.
+type Pass = full_beds | beds_with_slots(most_cushions: Int)
+
+// What the passes share.
 type Search {
   plan: Plan,
   foam: Foam,
   ground: Ground,
   dividers: Dividers,
-  leaves_slots: Bool = false,
-  most_cushions: Int = letter_count,
   shortlist: Shortlist = Shortlist(),
 }
 
@@ -50,24 +51,42 @@ pub fn search(plan: Plan, thickness: Length, rigour: Rigour = :usual) -> Shortli
     dividers: Dividers(plan.lockers),
   }
 
-  var left = rigour.effort()
-  it.try_all(dressings, edit left)
+  // 1. Beds with nothing bare, which are the best to sleep on.
+  var effort = rigour.effort()
+  it.run(:full_beds, dressings, edit effort)
 
-  // A slot is left bare only if that takes fewer cushions than any plan that covers the bed.
-  if it.shortlist.plans.first() is some(best) { it.most_cushions = best.cushions.size - 1 }
-  it.leaves_slots = true
-  left = rigour.second_effort()
-  it.try_all(dressings, edit left)
+  // 2. Beds with a slot, as there is beside a bench that's a little short. One is only worth
+  // leaving if that takes fewer cushions than any full bed that was found.
+  most_cushions = if it.shortlist.plans.first() is some(best) {
+    best.cushions.size - 1
+  } else {
+    letter_count
+  }
+
+  var more = rigour.second_effort()
+  it.run(:beds_with_slots(most_cushions), dressings, edit more)
   it.shortlist
 }
 
-fn Search.try_all(edit self, dressings: [Dressing], edit effort: Effort) {
+// No bed is looked for in both passes.
+table Pass.takes(self, has_slots: Bool) -> Bool {
+  :full_beds          | false => true
+  :beds_with_slots(_) | true  => true
+  _                   | _     => false
+}
+
+fn Pass.most_cushions(self) -> Int {
+  if self is :beds_with_slots(most) { most } else { letter_count }
+}
+
+// Tries the beds that move the fewest seats first, and of those, the ones with the fewest extras.
+fn Search.run(edit self, pass: Pass, dressings: [Dressing], edit effort: Effort) {
   for lifts in 0..=most_lifts {
     effort.lend(if lifts < most_lifts { 2 } else { 1 }, (edit share) => {
-      starts = dressings.flat_map(dressed => @starts(dressed, lifts, edit share))
+      starts = dressings.flat_map(dressed => @starts(pass, dressed, lifts, edit share))
       for extras in 0..=most_extras {
         for at, start in starts {
-          share.lend(min(3, starts.size - at), (edit part) => @fill(start, extras, edit part))
+          share.lend(min(3, starts.size - at), (edit part) => @fill(pass, start, extras, edit part))
         }
       }
     })
@@ -78,7 +97,13 @@ fn footprint_of(cushion: Cushion) -> Rect {
   (cushion.spot(:day) else panic("a seat or a back is stowed by day")).footprint(cushion.size)
 }
 
-fn Search.starts(self, dressed: Dressing, lifts: Int, edit effort: Effort) -> List<Start> {
+fn Search.starts(
+  self,
+  pass: Pass,
+  dressed: Dressing,
+  lifts: Int,
+  edit effort: Effort,
+) -> List<Start> {
   rects = dressed.seats.map(footprint_of)
   seats = positions.below(rects.size)
   on_hips = seats.filter(at => not @ground.spares_hips(rects[at]))
@@ -94,7 +119,7 @@ fn Search.starts(self, dressed: Dressing, lifts: Int, edit effort: Effort) -> Li
     supplies = pattern.sources.map(it => supply_of(it, dressed))
     moves = lifted.size + dressed.rows.count(it => @is_on_bed(it))
     kept = seats.filter(at => not lifted.has(at)).map(at => rects[at])
-    starts += @ways_to_part(kept, edit effort)
+    starts += @ways_to_part(pass, kept, edit effort)
       .map(holes => Start { pattern, supplies, holes, moves })
   }
 
@@ -114,10 +139,10 @@ fn supply_of(source: Source, dressed: Dressing) -> Supply {
 }
 
 // Each way starts with one of the bare places, and then takes the largest that's left each time.
-fn Search.ways_to_part(self, kept: [Rect], edit effort: Effort) -> List<List<Rect>> {
+fn Search.ways_to_part(self, pass: Pass, kept: [Rect], edit effort: Effort) -> List<List<Rect>> {
   firsts = @bare_places(kept)
   if firsts.is_empty() {
-    return if @leaves_slots { [] } else { [[]] }
+    return if pass.takes(has_slots: false) { [[]] } else { [] }
   }
 
   var ways = List<List<Rect>>()
@@ -129,7 +154,7 @@ fn Search.ways_to_part(self, kept: [Rect], edit effort: Effort) -> List<List<Rec
     }
 
     (slots, rest) = (holes.filter(is_sliver), holes.filter(it => not is_sliver(it)))
-    if slots.is_empty() != @leaves_slots
+    if pass.takes(has_slots: not slots.is_empty())
         and slots.all(it => min(it.length(), it.width()) <= @plan.limits.gap)
         and holes.all(it => @ground.spares_hips(it)) {
       ways.push_unique(rest.sorted_by(it => (-it.area(), it.left, it.top)))
@@ -152,17 +177,19 @@ fn Search.bare_places(self, taken: [Rect]) -> List<Rect> {
 
 fn flipped(rect: Rect) -> Rect { Rect.at(rect.top, rect.left, rect.width(), rect.length()) }
 
-fn Search.wants(self, rank: Rank) -> Bool { rank.0 <= @most_cushions and @shortlist.wants(rank) }
-
-// Once there's an offer, nothing is looked for that's sure to take more cushions.
-fn Search.is_worth(self, rank: Rank) -> Bool {
-  @wants(rank) and @shortlist.plans.first_items(1).all(it => rank.0 <= it.cushions.size)
+fn Search.wants(self, pass: Pass, rank: Rank) -> Bool {
+  rank.0 <= pass.most_cushions() and @shortlist.wants(rank)
 }
 
-fn Search.fill(edit self, start: Start, extras: Int, edit effort: Effort) {
+// Once there's an offer, nothing is looked for that's sure to take more cushions.
+fn Search.is_worth(self, pass: Pass, rank: Rank) -> Bool {
+  @wants(pass, rank) and @shortlist.plans.first_items(1).all(it => rank.0 <= it.cushions.size)
+}
+
+fn Search.fill(edit self, pass: Pass, start: Start, extras: Int, edit effort: Effort) {
   dressed = start.pattern.dressing
   at_best = (dressed.seats.size + dressed.rows.size + extras, start.moves + extras, 0)
-  if not @is_worth(at_best) { return }
+  if not @is_worth(pass, at_best) { return }
   allows_infills = @plan.lockers.any(it => it.free.includes(:day))
   stock = Stock { supplies: start.supplies, extras, allows_infills }
   strips.search(
@@ -171,13 +198,13 @@ fn Search.fill(edit self, start: Start, extras: Int, edit effort: Effort) {
     stock,
     edit effort,
     (filling, edit left) => {
-      if @is_worth(at_best) { @finish(start.pattern, filling, edit left) }
+      if @is_worth(pass, at_best) { @finish(pass, start.pattern, filling, edit left) }
     },
   )
 }
 
 // Even strips look best, but tall backs leave less to stow.
-fn Search.finish(edit self, pattern: Pattern, filling: Filling, edit effort: Effort) {
+fn Search.finish(edit self, pass: Pass, pattern: Pattern, filling: Filling, edit effort: Effort) {
   sets = [false, true].filter_map(saves_room => {
     placements = filling.placements(saves_room)
     effort.spend((placements.size + pattern.sources.size) * (4 + @ground.levels.size))
@@ -186,7 +213,7 @@ fn Search.finish(edit self, pattern: Pattern, filling: Filling, edit effort: Eff
 
   for cushions in sets.sorted_by(it => it.size) {
     rank = (cushions.size, cushions.count(it => it.is_moved()), volume(cushions))
-    if not @wants(rank) { return }
+    if not @wants(pass, rank) { return }
     plan = furnished(@plan, cushions) else return
     effort.spend(5 * cushions.size * cushions.size)
     if not @shortlist.would_keep(plan) { return }
