@@ -1,4 +1,4 @@
-// The plans that take the searches longest. test/offers_as_javascript.sh runs these too.
+// The plans that take the searches longest. test/long_offers_as_javascript.sh runs these too.
 import ../../testing/builders {
   add, add_locker, fixture, leave, on_edge, resize, set_free, van_with,
 }
